@@ -61,7 +61,9 @@ pub fn join(spans: [Span], gap: Size) -> List<Span> {
   in_order = spans.sorted_by(span => span.from)
   var joined = List<Span>()
   for at, span in in_order {
-    invariant every done in in_order[..at] { any whole in joined { whole.contains(done) } }
+    invariant every done in in_order[..at] {
+      any whole in joined { whole.contains(done) }
+    }
 
     if joined.last() is some(last) and span.from <= last.to + gap {
       spec before = joined
