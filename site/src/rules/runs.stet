@@ -1,0 +1,36 @@
+// Step 3: turns outages into runs of the generator.
+import ./spans { Span, are_apart, covers }
+
+pub type JoinMinutes = Int where 0 <= it <= 360, "Enter 0 to 360 minutes."
+pub type WarmUpMinutes = Int where 0 <= it <= 120, "Enter 0 to 120 minutes."
+
+// The generator keeps going between outages that are at most `join` minutes apart. It also does
+// if the gap is too short to stop and warm up again.
+pub fn plan(outages: [Span], join: JoinMinutes, warm_up: WarmUpMinutes) -> List<Span> {
+  // The site is never dark: one run has the whole of each outage, and its warm-up.
+  claim every outage in outages {
+    any run in result { run.from <= outage.from - warm_up and outage.to <= run.to }
+  }
+
+  // Runs never overlap, and near neighbors are never left in separate ones.
+  claim are_apart(result, 0)
+  claim are_apart(result, join - warm_up)
+
+  // No fuel is wasted: a run starts and stops for an outage, and the next is always near.
+  claim every run in result {
+    any outage in outages { run.from == outage.from - warm_up }
+  }
+
+  claim every run in result {
+    any outage in outages { run.to == outage.to }
+  }
+
+  claim every minute: Int {
+    if covers(result, minute) {
+      any outage in outages { outage.from - max(join, warm_up) <= minute < outage.to }
+    }
+  }
+
+  joined = spans.join(outages, max(join, warm_up))
+  joined.map(span => Span { from: span.from - warm_up, to: span.to })
+}
