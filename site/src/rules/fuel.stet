@@ -1,7 +1,7 @@
 // Step 4: estimates each run's fuel, and says when to refuel.
 import ./spans { Span }
 
-type Tenths = Decimal(1)
+pub type Tenths = Decimal(1)
 pub type LitresAnHour = Tenths where 0.1 <= it <= 100_000, "Enter 0.1 to 100,000 litres an hour."
 pub type Litres = Int where 0 <= it <= 10_000_000, "Enter a whole number of litres."
 

@@ -37,7 +37,7 @@ pub fn Rotation.lists(self, stage: Stage, day: DayNumber) -> Bool {
   @slots.any(slot => slot.stage == stage and slot.day_of_month == day_of_month)
 }
 
-spec fn falls_on(slot: Slot, area: Int, day: DayNumber) -> Bool {
+pub spec fn falls_on(slot: Slot, area: Int, day: DayNumber) -> Bool {
   slot.areas.has(area) and slot.day_of_month == clock.date_of(day).day
 }
 

@@ -1,0 +1,122 @@
+// The whole pipeline, from a table and announcements to a run sheet.
+import time { DayNumber }
+import ./clock
+import ./fuel { Fueling, LitresAnHour, Tank }
+import ./gaps
+import ./outages { is_shed }
+import ./rotation { DatedSlot, Rotation, falls_on }
+import ./runs { JoinMinutes, WarmUpMinutes }
+import ./spans { Span, covers }
+import ./timeline { Announcement, Stretch, stage_at }
+
+pub type FirstDay = Int where 0 <= it <= 100_000
+pub type DayCount = Int where 1 <= it <= 31
+
+pub data Generator { rate: LitresAnHour, tank: Tank, join: JoinMinutes, warm_up: WarmUpMinutes }
+
+// All that a sheet depends on, apart from the table and the notices.
+pub data Setup {
+  area: Int,
+  includes_lower: Bool,
+  generator: Generator,
+  first_day: FirstDay,
+  day_count: DayCount,
+}
+
+pub fn Setup.period(self) -> Span {
+  Span { from: clock.midnight(@first_day), to: clock.midnight(@first_day + @day_count) }
+}
+
+pub fn Setup.days(self) -> List<DayNumber> { days_from(@first_day, @day_count) }
+
+fn days_from(first: Int, count: Size) -> List<DayNumber> {
+  require -1 <= first and first + count < 200_000
+  claim result.size == count and every i in 0..count { result[i] == first + i }
+
+  List.filled_by(count, i => first + i)
+}
+
+// `runs` has each run that touches the period, whole, and `fuel` has an entry for each of those.
+// The stretches, slots and outages go on for a day each side of the period.
+pub data Sheet {
+  setup: Setup,
+  stretches: List<Stretch>,
+  slots: List<DatedSlot>,
+  outages: List<Span>,
+  runs: List<Span>,
+  fuel: List<Fueling>,
+  unknown: List<Span>,
+  unlisted: List<Span>,
+}
+
+spec fn is_warm_at(runs: [Span], minute: Int, warm_up: Int) -> Bool {
+  any run in runs { run.from <= minute - warm_up and minute < run.to }
+}
+
+pub fn make(rotation: Rotation, announcements: [Announcement], setup: Setup) -> Sheet {
+  // Whenever the table and the notices put the area off, the generator is running and warm.
+  claim every day in setup.first_day - 1..setup.first_day + setup.day_count {
+    every slot in rotation.slots {
+      spec start = day * 1440 + slot.starts
+      every minute in start..start + slot.minutes {
+        if setup.period().has(minute)
+            and falls_on(slot, setup.area, day)
+            and is_shed(slot.stage, stage_at(announcements, minute), setup.includes_lower) {
+          is_warm_at(result.runs, minute, setup.generator.warm_up)
+        }
+      }
+    }
+  }
+
+  // A minute is listed as unknown just when no notice covers it.
+  claim every minute in setup.period().from..setup.period().to {
+    covers(result.unknown, minute) == (stage_at(announcements, minute) is none)
+  }
+
+  // A run at the edge of the period may begin or end outside it, so look a day further each way.
+  days = days_from(setup.first_day - 1, setup.day_count + 2)
+  period = setup.period()
+  window = Span { from: period.from - clock.minutes_a_day, to: period.to + 2 * clock.minutes_a_day }
+  generator = setup.generator
+
+  stretches = timeline.build(announcements, window)
+  slots = rotation.slots_for(setup.area, days)
+  off = outages.find(slots, stretches, setup.includes_lower)
+  planned = runs.plan(off, generator.join, generator.warm_up).filter(run => run.overlaps(period))
+
+  prove every day in setup.first_day - 1..setup.first_day + setup.day_count {
+    days[day - setup.first_day + 1] == day
+  }
+
+  prove every dated in slots {
+    every minute in dated.span.from..dated.span.to {
+      if period.has(minute)
+          and is_shed(dated.stage, stage_at(announcements, minute), setup.includes_lower) {
+        covers(off, minute)
+      }
+    }
+  }
+
+  prove every minute in period.from..period.to {
+    if covers(off, minute) { is_warm_at(planned, minute, generator.warm_up) }
+  }
+
+  Sheet {
+    setup,
+    fuel: fuel.plan(planned, generator.tank, generator.rate),
+    unknown: gaps.unannounced(stretches, period),
+    unlisted: gaps.unlisted(stretches, setup.days(), rotation, setup.includes_lower),
+    stretches,
+    slots,
+    outages: off,
+    runs: planned,
+  }
+}
+
+pub fn Sheet.outages_in(self, run: Span) -> List<Span> { @outages.filter(it => run.contains(it)) }
+
+pub fn Sheet.outage_minutes(self) -> Int { @runs.sum(run => spans.total_minutes(@outages_in(run))) }
+
+pub fn Sheet.litres_burned(self) -> Int { @fuel.sum(step => step.burned) }
+
+pub fn Sheet.litres_added(self) -> Int { @fuel.sum(step => step.added()) }
