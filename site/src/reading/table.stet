@@ -1,0 +1,137 @@
+// Reads a pasted rotation table. A row that's skipped would be an outage that's missed, so any line
+// that looks like a row and can't be read is reported.
+import ../rules/clock
+import ../rules/rotation { Rotation, Slot, SlotMinutes }
+import ../rules/timeline { Stage }
+import ./table_line { Header, Label, Line, Separator }
+
+// `line` counts from 1, and is none for a problem with the whole table.
+pub data Problem { line: Int?, message: Text }
+
+// The rotation is empty if there's any problem.
+pub data Reading { rotation: Rotation = Rotation {}, problems: List<Problem> = [] }
+
+type BadRow { message: Text }
+
+// A row may leave its stage to a heading, or its times to the row above, as merged cells do.
+type Reader {
+  separator: Separator,
+  header: Header? = none,
+  is_after_header: Bool = false,
+  stage: Int? = none,
+  times: List<Int> = [],
+  slots: List<Slot> = [],
+  seen: Set<(Int, Int, Int)> = Set(),
+}
+
+pub fn read(text: Str) -> Reading {
+  claim result.problems.is_empty() != result.rotation.slots.is_empty()
+
+  lines = text.lines()
+  separator = Separator.all.first_where(it => has_header(lines, it))
+    else return refuse("No line lists the days of the month, as in “Day 1 2 3 … 31”.")
+
+  var reader = Reader { separator }, problems = List<Problem>()
+  for index, line in lines {
+    reader.read_line(line) catch e {
+      problems.push(Problem { line: index + 1, message: e.message })
+    }
+  }
+
+  if not problems.is_empty() { return Reading { problems } }
+  if reader.slots.all(slot => slot.areas.is_empty()) { return refuse("No row lists an area.") }
+  Reading { rotation: Rotation { slots: reader.slots } }
+}
+
+fn refuse(message: Str) -> Reading { Reading { problems: [Problem { line: none, message }] } }
+
+fn has_header(lines: [Str], separator: Separator) -> Bool {
+  lines.any(line => table_line.split(line, separator).header() is not none)
+}
+
+fn Reader.read_line(edit self, text: Str) {
+  if not has_digit(text) { return }
+  line = table_line.split(text, @separator)
+  if line.header() is some(header) {
+    @add_header(header)
+    if line.label().stage is some(stage) { @stage = stage }
+    return
+  }
+
+  @is_after_header = false
+  if not @is_title(line) { return @read_row(line) }
+  if line.label().stage is some(stage) { (@stage, @times) = (stage, []) }
+}
+
+// Some tables have the days 17 to 31 on a second line, under the days 1 to 16.
+fn Reader.add_header(edit self, header: Header) {
+  if @is_after_header and edit @header is some(above) and header.days.size <= above.days.size {
+    for column, days in header.days { above.days[column].extend(days) }
+  } else {
+    @header = header
+  }
+
+  @is_after_header = true
+}
+
+// A title such as "Stage 2 schedule, 2027" has no times, and too few numbers to be a row.
+fn Reader.is_title(self, line: Line) -> Bool {
+  label = line.label()
+  filled = line.values().count(cell => not cell.is_empty())
+  numbers = filled + label.words.count(has_digit) - if label.stage is none { 0 } else { 1 }
+  is_full_width = @header is some(header) and line.values().size >= header.days.size and filled > 0
+  label.times.is_empty() and numbers < 3 and not is_full_width
+}
+
+fn has_digit(text: Str) -> Bool { text.bytes.any(byte => byte.is_digit()) }
+
+fn Reader.read_row(edit self, whole: Line) {
+  header = copy @header else fail BadRow { message: "The days of the month have to come first." }
+  line = if @separator == :space { whole } else { whole.starting_at(header.first_column) }
+  label = with_stage_column(line.label(), header)
+  if label.stage is some(stage) { @stage = stage }
+  if label.stage is none or not label.times.is_empty() { @times = label.times }
+  if not label.numbers.is_empty() {
+    fail BadRow { message: "“{line.cells[line.label_size - 1]}” isn't an area's number." }
+  }
+
+  cells = line.values()
+  width = header.days.size
+  if cells.size < width or cells[width..].any(cell => not cell.is_empty()) {
+    fail BadRow {
+      message: "It has {cells.size.with_noun("cell", "cells")} for {width} columns of days.",
+    }
+  }
+
+  for column, days in header.days {
+    areas = table_line.read_numbers(cells[column])
+      else fail BadRow { message: "“{cells[column]}” isn't an area's number." }
+    for day in days { @add_slot(day, areas) }
+  }
+}
+
+// Under a column that's headed "Stage", a number alone is one.
+fn with_stage_column(label: Label, header: Header) -> Label {
+  if header.has_stage_column and label.stage is none and label.numbers is [stage] {
+    return Label { ..label, stage, numbers: [] }
+  }
+
+  label
+}
+
+fn Reader.add_slot(edit self, day_of_month: Int, areas: List<Int>) {
+  number = @stage else fail BadRow { message: "It has no stage. Put “Stage 1” on it, or above it." }
+  if not (1 <= number <= 16) { fail BadRow { message: "Stages go from 1 to 16." } }
+  [start, end] = @times else fail BadRow { message: "It needs two times, as in “22:00-00:30”." }
+  starts = clock.minute_of_day(start)
+  minutes = SlotMinutes.of(clock.minute_of_day(end - start))
+    else fail BadRow { message: "It starts and ends at the same time." }
+
+  // A repeat usually means that a stage's heading was lost.
+  if @seen.has((number, day_of_month, starts)) {
+    fail BadRow { message: "Stage {number} already has a slot at {clock.time_text(starts)}." }
+  }
+
+  @seen.add((number, day_of_month, starts))
+  @slots.push(Slot { stage: number, day_of_month, starts, minutes, areas })
+}
