@@ -1,0 +1,138 @@
+// Splits a notice into sentences, and a sentence into the few kinds of word that matter.
+import ../rules/clock
+import ./dates { DayName }
+import ./plain_text { pieces }
+
+pub type Token =
+  | stage(Int)
+  | time(Int)
+  | day(DayName)
+  | now
+  | further_notice
+  | from
+  | until
+  | thereafter
+  | daily
+  | pause
+  | colon
+  | part_of_day
+  | reason
+  | doubt(Text)
+  | number(Text)
+  | other
+
+const joining_words: List<Text> = ["from", "until", "till", "to", "on", "at", "and", "will", "be"]
+const number_words: List<Text> = ["one", "two", "three", "four", "five", "six", "seven", "eight"]
+
+// A sentence ends at a full stop or at the end of a line, unless the line was plainly wrapped.
+pub fn sentences(text: Str) -> List<Text> {
+  var lines = List<Text>()
+  for line in text.lines() {
+    if edit lines.last() is some(above) and is_wrapped(above, line) {
+      above.add(" {line.trim()}")
+    } else {
+      lines.push(line.trim())
+    }
+  }
+
+  found = lines.flat_map(line => line.replace(". ", ".\n").lines().map(it => "{it.trim()}"))
+  found.filter(sentence => not sentence.is_empty())
+}
+
+fn is_wrapped(above: Str, below: Str) -> Bool {
+  (top, bottom) = (pieces(above, ""), pieces(below, ""))
+  last = top.last() else return false
+  first = bottom.first() else return false
+  joining_words.has(last) or (joining_words.has(first) and first != "from")
+}
+
+pub fn read(sentence: Str) -> List<Token> {
+  words = words_of(sentence)
+  var tokens = List<Token>(), at = 0
+  while at < words.size {
+    (found, used) = read_phrase(words[at..]) else (read_word(words[at]), 1)
+    tokens.extend(found)
+    at += used
+  }
+
+  tokens
+}
+
+// Commas, dashes and colons become words of their own, except inside a date or a time.
+fn words_of(sentence: Str) -> List<Text> {
+  plain = plain_text.simplify(sentence).replace("stage", " stage ").replace(";", ",")
+  var words = List<Text>()
+  for piece in pieces(plain.replace(",", " , "), ".!?()[]*_#\"“”") {
+    word = piece.strip_suffix(":") else piece
+    is_date = word.split('-').list() is [year, _, _] and year.size == 4
+    words.extend(pieces(word.replace("-", if is_date { "/" } else { " - " }), ""))
+    if piece.ends_with(":") { words.push(":") }
+  }
+
+  words
+}
+
+// Reads what may take several words, and returns its tokens with the number of words taken.
+fn read_phrase(words: [Text]) -> (List<Token>, Size)? {
+  if dates.read(words) is some((day, used)) { return ([:day(day)], used) }
+  match words {
+    ["stage", number, ..] => ([:stage(try read_count(number))], 2)
+    ["no", "loadshedding" | "load", ..] => ([:stage(0)], 2)
+    ["further", "notice", ..] => ([:further_notice], 2)
+    ["under", "way", ..] => ([:now], 2)
+    ["after", "which" | "that", ..] => ([:thereafter], 2)
+    ["every" | "each", "day" | "night", ..] => ([:daily], 2)
+    ["this", "morning" | "afternoon" | "evening", ..] => ([:day(:after_issue(0)), :part_of_day], 2)
+    ["between", first, "and", ..] => ([:from, :time(try read_time(first)), :until], 3)
+    [hour, "am" | "pm", ..] => ([:time(try read_time(hour + words[1]))], 2)
+    else => none
+  }
+}
+
+fn read_word(word: Str) -> List<Token> {
+  if read_time(word) is some(time) { return [:time(time)] }
+  if word.bytes.any(byte => byte.is_digit()) { return [:number(word)] }
+  match word {
+    "on" | "at" | "the" => []
+    "tonight" => [:day(:after_issue(0)), :part_of_day]
+    else => [meaning_of(word)]
+  }
+}
+
+// A doubt is a word that may turn the sentence's meaning round, or that names a time vaguely.
+fn meaning_of(word: Str) -> Token {
+  match word {
+    "suspended" => :stage(0)
+    "now" | "immediate" | "immediately" | "underway" => :now
+    "from" | "starting" => :from
+    "until" | "till" | "to" | "through" | "-" => :until
+    "thereafter" | "then" | "followed" => :thereafter
+    "daily" | "nightly" => :daily
+    "," | "and" | "while" => :pause
+    ":" => :colon
+    "morning" | "afternoon" | "evening" | "night" => :part_of_day
+    "due" | "owing" | "because" | "following" => :reason
+    "not" | "won't" | "longer" | "cancelled" | "canceled" | "instead" | "except" => :doubt(word)
+    "may" | "might" | "could" | "if" | "unless" | "possible" | "possibly" | "or" => :doubt(word)
+    "end" | "ends" | "ended" | "stop" | "lifted" | "postponed" | "delayed" => :doubt(word)
+    "before" | "since" | "next" | "last" | "every" | "yesterday" => :doubt(word)
+    "week" | "weekend" | "weekends" | "weekdays" => :doubt(word)
+    else => :other
+  }
+}
+
+fn read_count(word: Str) -> Int? {
+  word.parse_digits(10) else return try number_words.find_where(name => name == word) + 1
+}
+
+// Also reads "4pm", "4:30pm", "noon", and "midnight", which is the one that ends a day.
+fn read_time(word: Str) -> Int? {
+  if word is "noon" | "midday" { return 12 * 60 }
+  if word == "midnight" { return clock.minutes_a_day }
+  if not (word.ends_with("am") or word.ends_with("pm")) { return clock.read_time(word) }
+
+  digits = word.first_bytes(word.size - 2)
+  time = try clock.read_time(if digits.has(':') { "{digits}" } else { "{digits}:00" })
+  if not (60 <= time < 13 * 60) { return none }
+  time % (12 * 60) + if word.ends_with("pm") { 12 * 60 } else { 0 }
+}
