@@ -50,6 +50,8 @@ pub fn read(sentence: Str) -> List<Token> {
   words = words_of(sentence)
   var tokens = List<Token>(), at = 0
   while at < words.size {
+    // A dash means "until" in "16:00 - 22:00", but not in "Stage 4 - 16:00".
+    if words[at] == "-" and tokens.last() is some(:time(_) | :day(_) | :now) { tokens.push(:until) }
     (found, used) = read_phrase(words[at..]) else (read_word(words[at]), 1)
     tokens.extend(found)
     at += used
@@ -93,7 +95,7 @@ fn read_word(word: Str) -> List<Token> {
   if read_time(word) is some(time) { return [:time(time)] }
   if word.bytes.any(byte => byte.is_digit()) { return [:number(word)] }
   match word {
-    "on" | "at" | "the" => []
+    "on" | "at" | "the" | "-" => []
     "tonight" => [:day(:after_issue(0)), :part_of_day]
     else => [meaning_of(word)]
   }
@@ -105,7 +107,7 @@ fn meaning_of(word: Str) -> Token {
     "suspended" => :stage(0)
     "now" | "immediate" | "immediately" | "underway" => :now
     "from" | "starting" => :from
-    "until" | "till" | "to" | "through" | "-" => :until
+    "until" | "till" | "to" | "through" => :until
     "thereafter" | "then" | "followed" => :thereafter
     "daily" | "nightly" => :daily
     "," | "and" | "while" => :pause

@@ -1,0 +1,104 @@
+// Works out what a sentence says about each stage that it names, before any date is looked up.
+import ../rules/timeline { Stage }
+import ./dates { DayName }
+import ./tokens { Token }
+
+// Why a sentence can't be read.
+pub data Unclear { reason: Text }
+
+// One end of a period, with as much as the sentence gives. It's vague if it's like "Monday night".
+pub data Point { day: DayName? = none, time: Int? = none, is_vague: Bool = false }
+
+pub fn Point.is_given(self) -> Bool { @day is not none or @time is not none }
+
+pub data Clause {
+  stage: Stage,
+  start: Point = Point {},
+  end: Point = Point {},
+  says_from: Bool = false,
+  starts_now: Bool = false,
+  follows_on: Bool = false,
+  is_until_further_notice: Bool = false,
+}
+
+// Returns a clause for each stage in the sentence.
+pub fn read_all(sentence: [Token]) -> List<Clause> {
+  var clauses = List<Clause>(), rest = without_old_stage(sentence)
+  while rest.find_where(is_stage) is some(first) {
+    cut = end_of_clause(rest, first)
+    clauses.push(read(rest[..cut]))
+    rest.remove_range(0, cut)
+  }
+
+  clauses
+}
+
+pub fn is_stage(token: Token) -> Bool { token is :stage(_) }
+
+// In "reduced from Stage 4 to Stage 2", only the second is being announced.
+fn without_old_stage(sentence: [Token]) -> List<Token> {
+  var kept = List<Token>()
+  for token in sentence {
+    if is_stage(token) and kept.size >= 3 and kept[kept.size - 3..] is [:from, :stage(_), :until] {
+      kept.truncate(kept.size - 3)
+    }
+
+    kept.push(token)
+  }
+
+  kept
+}
+
+// Between two stages, the second's clause begins at "then", or else at the last comma or "and".
+fn end_of_clause(sentence: [Token], stage_at: Size) -> Size {
+  after = sentence[stage_at + 1..]
+  between = after[..after.find_where(is_stage) else return sentence.size]
+  cut = between.find(:thereafter) else between.find_last_where(it => it == :pause) else between.size
+  stage_at + 1 + cut
+}
+
+fn read(tokens: [Token]) -> Clause {
+  var clause = Clause { stage: 0 }, is_at_end = false, is_in_reason = false
+  for at, token in tokens {
+    if token is :pause | :stage(_) | :from | :time(_) { is_in_reason = false }
+    match token {
+      :stage(number) => clause.stage = Stage.of(number)
+        else fail Unclear { reason: "Stages go up to 16." }
+      :from => (is_at_end, clause.says_from) = (false, true)
+      :until if tokens.get(at + 1) is some(next) and is_a_when(next) => {
+        (is_at_end, is_in_reason) = (true, false)
+      }
+      :now => clause.starts_now = true
+      :thereafter => clause.follows_on = true
+      :further_notice => clause.is_until_further_notice = true
+      :reason => is_in_reason = true
+      :doubt(word) => fail Unclear { reason: "The word “{word}” leaves it in doubt." }
+      // In "due to the loss of 3 units on Monday", neither the number nor the day is the stage's.
+      else => if not is_in_reason {
+        edit point = if is_at_end { clause.end } else { clause.start }
+        point.add(token)
+      }
+    }
+  }
+
+  for point in [clause.start, clause.end] {
+    if point.is_vague and point.time is none { fail Unclear { reason: "It needs a time of day." } }
+  }
+
+  clause
+}
+
+// "To" only means "until" when one of these comes next.
+fn is_a_when(token: Token) -> Bool { token is :time(_) | :day(_) | :further_notice }
+
+fn Point.add(edit self, token: Token) {
+  match token {
+    :time(_) if @time is not none => fail Unclear { reason: "It has too many times for one stage." }
+    :day(_) if @day is not none => fail Unclear { reason: "It has too many days for one stage." }
+    :time(time) => @time = time
+    :day(day) => @day = day
+    :part_of_day => @is_vague = true
+    :number(word) => fail Unclear { reason: "“{word}” isn't a time or a date." }
+    else => {}
+  }
+}

@@ -1,0 +1,140 @@
+import ../rules/helpers { at }
+
+// Reads a notice that was issued at 10:00 on Friday 8 January 2027.
+fn periods(text: Str) -> List<Text> {
+  reading = read(text, at("8 10:00"))
+  expect reading.unread == []
+  reading.statements.map(
+    it => "{it.stage}: {clock.span_text(it.span)}{if it.days > 1 { " x{it.days}" } else { "" }}"
+  )
+}
+
+fn refusal(text: Str) -> Text {
+  reading = read(text, at("8 10:00"))
+  expect reading.statements == [] and reading.unread.size == 1
+  reading.unread[0].reason
+}
+
+test "a statement in Eskom's style" {
+  text = """
+    Friday, 8 January 2027: Due to the loss of 3 units on Thursday, Stage 4 loadshedding will be
+    implemented from 16:00 today until 05:00 on Monday. Thereafter, loadshedding will be reduced
+    to Stage 2 until further notice. Eskom will publish an update on Sunday.
+    """
+  expect periods(text)
+    == ["4: Fri 8 Jan 16:00 to Mon 11 Jan 05:00", "2: Mon 11 Jan 05:00 until further notice"]
+}
+
+test "a list in the City of Cape Town's style" {
+  text = """
+    Load-shedding update
+    8 January
+    Stage 3: under way until 22:00
+    Stage 4: 22:00 - 05:00
+    Stage 2: 05:00 - 06:00
+
+    10 January:
+    No load-shedding: 05:00 - 16:00
+    11 January
+    Stage 1
+    """
+  expect periods(text) == [
+    "3: Fri 8 Jan 10:00 to 22:00", "4: Fri 8 Jan 22:00 to Sat 05:00", "2: Sat 9 Jan 05:00 to 06:00",
+    "0: Sun 10 Jan 05:00 to 16:00", "1: Mon 11 Jan 00:00 to Tue 00:00",
+  ]
+}
+
+test "one period, in many wordings" {
+  for text in [
+    "Stage 4 from 16:00 until 05:00",
+    "Stage 4 - 16:00 to 05:00 tomorrow",
+    "From 4pm this afternoon until 5am on Saturday, Stage 4 will apply.",
+    "2027-01-08 16:00 to 2027-01-09 05:00 Stage 4",
+    "Stage 4 between 16:00 and 05:00",
+    "Loadshedding will be increased from Stage 2 to Stage 4 at 16h00 until Saturday at 05h00.",
+    "Stage 4 from 16:00 due to breakdowns until 05:00",
+  ] {
+    expect periods(text) == ["4: Fri 8 Jan 16:00 to Sat 05:00"]
+  }
+}
+
+test "a day with no time is the whole day, or what's left of today" {
+  expect periods("Stage 2 on Sunday") == ["2: Sun 10 Jan 00:00 to Mon 00:00"]
+  expect periods("Loadshedding is suspended today") == ["0: Fri 8 Jan 10:00 to Sat 00:00"]
+  expect periods("Stage 2 from Sunday to Monday") == ["2: Sun 10 Jan 00:00 to Tue 12 Jan 00:00"]
+}
+
+test "times that share a day, midnight, and a weekday that has come round again" {
+  expect periods("Suspended from 05:00 until 16:00 on Sunday") == ["0: Sun 10 Jan 05:00 to 16:00"]
+  expect periods("Stage 1 until midnight, then Stage 3 from midnight until 05:00")
+    == ["1: Fri 8 Jan 10:00 to Sat 00:00", "3: Sat 9 Jan 00:00 to 05:00"]
+  expect periods("Stage 1 from 16:00 until 05:00 on Friday")
+    == ["1: Fri 8 Jan 16:00 to Fri 15 Jan 05:00"]
+}
+
+test "a stage with no end lasts until the next, and doesn't come back after it" {
+  expect periods("Stage 2 with immediate effect. Stage 4 from 16:00 to 22:00.")
+    == ["2: Fri 8 Jan 10:00 to 16:00", "4: Fri 8 Jan 16:00 to 22:00"]
+  expect periods("Stage 6 from 12:00") == ["6: Fri 8 Jan 12:00 until further notice"]
+}
+
+test "a daily pattern" {
+  expect periods(
+    "Stage 2 from 05:00 to 16:00 and Stage 4 from 16:00 to 05:00 daily until Monday. Then Stage 1."
+  )
+    == [
+      "2: Fri 8 Jan 05:00 to 16:00 x4",
+      "4: Fri 8 Jan 16:00 to Sat 05:00 x4",
+      "1: Tue 12 Jan 05:00 until further notice",
+    ]
+  expect periods(
+    "Stage 6 until 05:00 on Sunday, followed by Stage 1 until 16:00 and Stage 3 until 05:00. This pattern will be repeated daily until further notice."
+  )
+    == [
+      "6: Fri 8 Jan 10:00 to Sun 10 Jan 05:00",
+      "1: Sun 10 Jan 05:00 to 16:00 x62",
+      "3: Sun 10 Jan 16:00 to Mon 05:00 x62",
+    ]
+
+  announced =
+    read("Stage 3 daily from 22:00 to 02:00 until tomorrow", at("8 10:00")).announcements(5)
+  expect announced.map(it => clock.span_text(it.span))
+    == ["Fri 8 Jan 22:00 to Sat 02:00", "Sat 9 Jan 22:00 to Sun 02:00"]
+}
+
+test "what can't be read for sure is reported, and announces nothing" {
+  expect refusal("Stage 4 will not be implemented at 16:00") == "The word “not” leaves it in doubt."
+  expect refusal("Stage 4 ends at 16:00") == "The word “ends” leaves it in doubt."
+  expect refusal("Stage 4 is regretted") == "It doesn't say when."
+  expect refusal("Suspended until Monday morning") == "It needs a time of day."
+  expect refusal("Stage 4 on Monday from 16 to 22") == "“16” isn't a time or a date."
+  expect refusal("Stage 4 on Monday and Tuesday") == "It has too many days for one stage."
+  expect refusal("Stage 4 05:00-10:00, 16:00-22:00") == "It has too many times for one stage."
+  expect refusal("Stage 4 from 16:00 until 05:00 today") == "It ends before it starts."
+  expect refusal("Stage 4 on 31 February") == "That date doesn't exist, or isn't on that weekday."
+  expect refusal("Stage 17 from 16:00") == "Stages go up to 16."
+  expect refusal("Loadshedding resumes at 16:00") == "It has a time, but names no stage."
+  expect refusal("Thereafter Stage 2") == "It isn't clear what it follows."
+  expect refusal("Stage 2 daily from 16:00") == "What's repeated daily has to fit in 24 hours."
+}
+
+test "half of a sentence is never kept, and the others still are" {
+  reading = read(
+    "Stage 1 until 12:00. Stage 2 until 16:00, then Stage 3 until late 9. Then Stage 4.",
+    at("8 10:00"),
+  )
+  expect reading.statements.map(it => it.stage) == [1] and reading.unread.size == 2
+}
+
+const vocabulary: List<Text> = [
+  "Stage 2", "Stage 6", "suspended", "from", "until", "16:00", "05:00", "midnight", "today",
+  "Monday", "31 December 2099", "1 January 2000", "then", "daily", "further notice", "now", ",",
+  ".", ":", "\n",
+]
+
+test "any jumble that names a stage is either read or reported" (picks: List<u8>) {
+  text = picks.map(pick => vocabulary[Int(pick) % vocabulary.size]).join(" ")
+  reading = read(text, at("8 10:00"))
+  _ = reading.announcements(0).map(it => clock.span_text(it.span))
+  if text.contains("Stage") { expect reading != Reading {} }
+}
