@@ -1,4 +1,5 @@
 // Step 4: estimates each run's fuel, and says when to refuel.
+import json { Json }
 import ./spans { Span }
 
 pub type Tenths = Decimal(1)
@@ -8,6 +9,8 @@ pub type Litres = Int where 0 <= it <= 10_000_000, "Enter a whole number of litr
 // `level` is what the tank holds before the first run, and `reserve` is never to be burned.
 pub data Tank { capacity: Litres, reserve: Litres, level: Litres }
   where reserve < capacity and level <= capacity
+
+Tank is Json
 
 // What happens to the tank in one run, in litres. Fuel is added during a run only if a full tank
 // won't last it.

@@ -1,4 +1,5 @@
 // The whole pipeline, from a table and announcements to a run sheet.
+import json { Json }
 import time { DayNumber }
 import ./clock
 import ./fuel { Fueling, LitresAnHour, Tank }
@@ -13,6 +14,7 @@ pub type FirstDay = Int where 0 <= it <= 100_000
 pub type DayCount = Int where 1 <= it <= 31
 
 pub data Generator { rate: LitresAnHour, tank: Tank, join: JoinMinutes, warm_up: WarmUpMinutes }
+Generator is Json
 
 // All that a sheet depends on, apart from the table and the notices.
 pub data Setup {

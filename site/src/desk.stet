@@ -1,0 +1,50 @@
+// Everything that the manager has entered, which is all that the page saves.
+import json { Json }
+import ./reading/notice
+import ./rules/rotation { Rotation }
+import ./rules/sheet { DayCount, FirstDay, Generator, Setup }
+import ./rules/timeline { Announcement }
+
+// A minute before the year 2100 or so.
+pub type Issued = Int where 0 <= it <= 70_000_000
+
+pub data Notice { key id: Int, issued: Issued, text: Text, is_example: Bool = false }
+Notice is Json
+
+pub fn Notice.reading(self) -> notice.Reading { notice.read(@text, @issued) }
+
+pub fn Notice.announcements(self) -> List<Announcement> { @reading().announcements(@issued) }
+
+// `includes_lower` is none until she has confirmed it, one way or the other.
+pub data Desk {
+  table: Text = "",
+  area: Int? = none,
+  includes_lower: Bool? = none,
+  notices: List<Notice> = [],
+  next_id: Int = 1,
+  generator: Generator,
+  first_day: FirstDay,
+  day_count: DayCount = 7,
+}
+
+Desk is Json
+
+// Returns the notices from the oldest to the newest.
+pub fn Desk.notices_in_order(self) -> List<Notice> { @notices.sorted_by(it => (it.issued, it.id)) }
+
+// Returns none until there's an area that the table has, and an answer about the lower stages.
+pub fn Desk.setup(self, rotation: Rotation) -> Setup? {
+  claim if result is some(setup) {
+    @includes_lower == setup.includes_lower and @area == setup.area
+  }
+
+  area = try @area
+  if not rotation.areas().has(area) { return none }
+  Setup {
+    area,
+    includes_lower: try @includes_lower,
+    generator: @generator,
+    first_day: @first_day,
+    day_count: @day_count,
+  }
+}

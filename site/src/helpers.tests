@@ -1,0 +1,58 @@
+// A small site whose sheet can be worked out by hand. A page test starts at 11:00 on Monday 1 March
+// 2027, South African time.
+import json
+import test_tabs { BrowserTab, css, open_blank_tab }
+import ./desk { Desk, Notice }
+import ./rules/clock
+import ./rules/fuel { Tank }
+import ./rules/helpers { at }
+import ./rules/sheet { Generator }
+
+pub const small_table = """
+  Day          1  2  3
+  Stage 1
+  06:00-08:30  1  7  1
+  14:00-16:30  7  1  1
+  18:00-20:30  1  1  7
+  22:00-00:30  7  1  1
+  Stage 2
+  06:00-08:30  2  2  7
+  14:00-16:30  2  7  2
+  18:00-20:30  7  2  2
+  22:00-00:30  2  2  2
+  """
+
+// Area 7 is off on Monday 14:00-16:30, 18:00-20:30 and 22:00-00:30, and on Tuesday 06:00-08:30 and
+// 14:00-16:30. The generator burns two litres a minute.
+pub fn small_desk() -> Desk {
+  text = "Stage 2 from 12:00 today until midnight on Tuesday."
+  Desk {
+    table: small_table,
+    area: 7,
+    includes_lower: true,
+    notices: [Notice { id: 1, issued: at("2027-03-01 08:00"), text }],
+    next_id: 2,
+    generator: Generator {
+      rate: 120,
+      tank: Tank { capacity: 1000, reserve: 100, level: 800 },
+      join: 30,
+      warm_up: 10,
+    },
+    first_day: clock.day_of(at("2027-03-01 00:00")),
+    day_count: 3,
+  }
+}
+
+pub fn open_with(desk: Desk) -> BrowserTab {
+  tab = open_blank_tab()
+  tab.store(:local, "desk", json.encode(desk))
+  tab.visit("/")
+  tab
+}
+
+// Returns each run's row, with a bar between its cells.
+pub fn runs_shown(tab: BrowserTab) -> List<Text> {
+  tab.texts(css("tr.run td")).chunks(7).list().map(cells => cells.join(" | "))
+}
+
+pub fn totals_shown(tab: BrowserTab) -> Text { tab.texts(css(".totals dd")).join(" | ") }

@@ -1,0 +1,22 @@
+// What the page knows. The desk is saved, and the rest is worked out from it.
+import storage
+import ./desk { Desk }
+import ./example
+import ./reading/table
+import ./rules/clock
+import ./rules/sheet { Sheet }
+
+var first_visit = example.desk_for(clock.day_of(clock.from_moment(Clock.now())))
+live saved = storage.slot("desk", @first_visit)
+
+pub live entered: Desk = @saved.value
+
+// The table is read again only when its own text changes.
+live table_text = @entered.table
+pub live rotation = table.read(@table_text).rotation
+
+pub live notices = @entered.notices_in_order()
+live announcements = @notices.flat_map(notice => notice.announcements())
+
+pub live run_sheet: Sheet? =
+  @entered.setup(@rotation).map(setup => sheet.make(@rotation, @announcements, setup))

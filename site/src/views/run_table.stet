@@ -1,0 +1,68 @@
+// The run sheet itself.
+import icons { Icon }
+import extra/data_table { Query }
+import ../rows { Row, litres_text }
+import ../rules/clock
+import ../rules/sheet { Sheet }
+
+fn column(field: Str, label: Str, numeric: Bool = false) -> data_table.Column {
+  data_table.column(field, label, numeric: numeric, cell_class: "wrap", has_data: false)
+}
+
+pub view RunTable(sheet: Sheet) {
+  live lines = rows.list(sheet)
+  live columns = [
+    column("run", "Run"),
+    column("start", "Start"),
+    column("stop", "Stop"),
+    column("off", "Grid off"),
+    column("length", "Running", numeric: true),
+    column("fuel", "Fuel", numeric: true),
+    column("left", "Tank after", numeric: true),
+  ]
+
+  // It's read from top to bottom, and printed, so it's all on one page.
+  live table = data_table.table(@lines, row => row.id(), @columns, Query { page_size: 1000 })
+
+  <data_table.Table
+    table={@table}
+    label="Run sheet"
+    class="run-table"
+    empty="No outages fall on these days."
+  >
+    view row(index, row) {
+      if row.record.kind == :run {
+        <data_table.TableRow table={@table} index={index} row={row} cell={RunCell} class="run"/>
+      } else {
+        <NoteRow row={row.record} width={@columns.size}/>
+      }
+    }
+  </data_table.Table>
+}
+
+view RunCell(row: Row, field: Text) {
+  match field {
+    "run" => <span>{row.title()}</span>
+    "start" => <span>
+      "{clock.day_text(clock.day_of(row.from))} " <b>{clock.time_text(row.from)}</b>
+    </span>
+    "stop" => <b>{clock.later_text(row.to, row.from)}</b>
+    "off" => "{row.outages}"
+    "length" => "{clock.duration_text(row.to - row.from)}"
+    "fuel" => "{litres_text(row.litres)}"
+    else => "{litres_text(row.left)}"
+  }
+}
+
+view NoteRow(row: Row, width: Int) {
+  is_fuel = row.kind is :refuel | :top_up
+
+  <tr class="note-row kind-{row.kind.name}">
+    <td colspan={width}>
+      <p>
+        <Icon name={if is_fuel { icons.fuel } else { icons.circle_question_mark }}/>
+        <span><b>"{row.title()}. "</b> {row.note}</span>
+      </p>
+    </td>
+  </tr>
+}
