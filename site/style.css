@@ -12,7 +12,8 @@
   --hatch: repeating-linear-gradient(135deg, light-dark(#00000012, #ffffff16) 0 2px, transparent 2px 8px);
 }
 
-body { background: var(--paper); font-variant-numeric: tabular-nums }
+html, body { background: var(--paper) }
+body { font-variant-numeric: tabular-nums }
 
 /* The frame */
 
@@ -24,8 +25,74 @@ body { background: var(--paper); font-variant-numeric: tabular-nums }
 .workspace { max-width: 96rem; margin-inline: auto; padding: 1.5rem }
 .workspace > * { display: grid; grid-template-columns: minmax(0, 1fr); gap: 1rem; align-content: start }
 
+.panel { display: grid; grid-template-columns: minmax(0, 1fr); gap: 1rem; padding: 1.25rem; border: 1px solid var(--border); border-radius: 12px; background: var(--card) }
+
+/* A stage has the same color wherever it's shown. */
+
+.shade { background: var(--shade); color: var(--on-shade, #3b2405) }
+.shade--1 { background: var(--hatch), var(--muted); color: var(--foreground) }
+.shade-0 { --shade: #cfe8d2; --on-shade: #14421d }
+.shade-1 { --shade: #fdf3c4 }
+.shade-2 { --shade: #fde596 }
+.shade-3 { --shade: #fccb7c }
+.shade-4 { --shade: #f9a867 }
+.shade-5 { --shade: #f58660 }
+.shade-6 { --shade: #cb3f35; --on-shade: #fff }
+.shade-7 { --shade: #a12444; --on-shade: #fff }
+.shade-8 { --shade: #6f1a54; --on-shade: #fff }
+.chip.shade { display: inline-block; flex: none; padding: .1rem .5rem; border-radius: 5px; font-size: .78rem; font-weight: 600; white-space: nowrap }
+
+/* Right now, and the totals */
+
+.now-banner { display: flex; flex-wrap: wrap; align-items: center; gap: .4rem .8rem; padding: .85rem 1.25rem; border-radius: 12px; background: light-dark(var(--night), #2b2622); color: #e7e5e4 }
+.now-banner p { flex: 1 1 16rem; margin: 0; font-size: 1rem }
+.now-banner b { color: var(--lamp) }
+.now-banner time { color: #c9c3bd; font-size: .85rem }
+
+.totals { margin: 0 }
+.totals > div { padding-top: 0; border: 0 }
+.totals dt + dd { font-size: clamp(1.25rem, 2vw, 1.7rem); white-space: nowrap }
+
+/* The charts */
+
+.chart { --label-width: 5.25rem; display: grid; gap: .45rem }
+.chart-row { display: grid; grid-template-columns: var(--label-width) minmax(0, 1fr); align-items: center; gap: .5rem; break-inside: avoid }
+.chart-row small { color: var(--muted-foreground); white-space: nowrap }
+.chart-row.today > span > * { color: var(--primary-text) }
+.lanes { position: relative; border-radius: 5px; background: linear-gradient(90deg, var(--border) 1px, transparent 0) 0 0 / 12.5% 100%, var(--paper) }
+.lane { position: relative; height: 1.9rem }
+.lane.stages { height: 1.05rem; overflow: hidden; border-radius: 5px 5px 0 0 }
+.lane.hours { height: 1rem; color: var(--muted-foreground); font-size: .72rem }
+.lane.hours span { position: absolute }
+.lane.hours i { font-style: normal }
+
+.bar { position: absolute; inset-block: 4px; display: flex; align-items: center; justify-content: center; overflow: hidden; container-type: inline-size; border-radius: 4px; font-size: .7rem; line-height: 1; white-space: nowrap }
+.bar.from-before { border-start-start-radius: 0; border-end-start-radius: 0 }
+.bar.runs-on { border-start-end-radius: 0; border-end-end-radius: 0 }
+.stages .bar { inset-block: 0; justify-content: start; border-radius: 0; font-weight: 600 }
+.stages .bar span { padding-left: .35rem }
+.bar.blind { inset-block: 0; border-radius: 0; background: var(--hatch) }
+.outage { background: light-dark(#26221f, #e7e5e4); color: light-dark(#fff, #1c1917) }
+.running { background: light-dark(#7cb8ec, #3b82c4) }
+
+/* A bar too narrow for its words goes without, and still has its tooltip. */
+@container (width < 2.9rem) { .stages .bar span { display: none } }
+@container (width < 4.2rem) { .lane:not(.stages) .bar span { display: none } }
+
+.now { position: absolute; inset-block: -3px; width: 2px; margin-left: -1px; background: #e11d48; pointer-events: none }
+.now::before { content: ""; position: absolute; top: -4px; left: -3px; width: 8px; height: 8px; border-radius: 50%; background: inherit }
+.refuel-mark { position: absolute; top: 50%; display: grid; padding: 3px; translate: -105% -50%; border-radius: 50%; background: var(--diesel-wash); color: var(--diesel) }
+.refuel-mark svg { width: .9rem; height: .9rem }
+
+.legend { display: flex; flex-wrap: wrap; gap: .3rem 1.1rem; margin: 0; padding: 0; list-style: none; color: var(--muted-foreground); font-size: .78rem }
+.legend li { display: flex; align-items: center; gap: .35rem; margin: 0 }
+.legend i { width: 1.1rem; height: .7rem; border-radius: 3px }
+.legend .diesel svg { color: var(--diesel) }
+
 /* The run sheet */
 
+.run-table { --row-background: var(--card) }
+.run-table :is(th, td) { padding-inline: .6rem }
 .run-table td { white-space: nowrap }
 .run-table td:nth-child(4) { white-space: normal }
 .run-table .note-row td { white-space: normal }

@@ -1,5 +1,8 @@
 import icons { Icon }
+import widgets/tooltips
 import ./state
+import ./views/now_banner { NowBanner }
+import ./views/week_chart { WeekChart }
 import ./views/run_table { RunTable }
 import ./views/totals { Totals }
 
@@ -11,9 +14,16 @@ view Page() {
   <div class="workspace">
     <main>
       if state.run_sheet is some(sheet) {
-        <Totals sheet={sheet}/>
-        <RunTable sheet={sheet}/>
+        <NowBanner sheet={sheet} now={state.now}/>
+        <section class="panel" aria-label="Overview">
+          <Totals sheet={sheet}/>
+          <WeekChart sheet={sheet} now={state.now}/>
+        </section>
+        <section class="panel" aria-label="Runs">
+          <RunTable sheet={sheet}/>
+        </section>
       }
     </main>
   </div>
+  <tooltips.Tooltips/>
 }

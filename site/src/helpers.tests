@@ -43,8 +43,9 @@ pub fn small_desk() -> Desk {
   }
 }
 
-pub fn open_with(desk: Desk) -> BrowserTab {
+pub fn open_with(desk: Desk, zone: Str = "Africa/Johannesburg") -> BrowserTab {
   tab = open_blank_tab()
+  tab.set_time_zone(zone)
   tab.store(:local, "desk", json.encode(desk))
   tab.visit("/")
   tab

@@ -6,7 +6,16 @@ import ./reading/table
 import ./rules/clock
 import ./rules/sheet { Sheet }
 
-var first_visit = example.desk_for(clock.day_of(clock.from_moment(Clock.now())))
+pub var now = clock.from_moment(Clock.now())
+
+task keep_time {
+  loop {
+    await sleep(5s)
+    @now = clock.from_moment(Clock.now())
+  }
+}
+
+var first_visit = example.desk_for(clock.day_of(@now))
 live saved = storage.slot("desk", @first_visit)
 
 pub live entered: Desk = @saved.value

@@ -1,0 +1,59 @@
+// The whole period at a glance, with a row for each day.
+import icons { Icon }
+import ../rows { litres_text }
+import ../rules/clock
+import ../rules/sheet { Sheet }
+import ./lanes { Bar, HourAxis, RunBars, StageLane, percent_of_day }
+
+pub view WeekChart(sheet: Sheet, now: Int) {
+  <div
+    class="chart week"
+    role="img"
+    aria-label="Stages and generator runs by day, as in the run sheet"
+  >
+    <div class="chart-row"><span></span><HourAxis/></div>
+    for day in sheet.setup.days() { <DayRow sheet={sheet} day={day} now={now}/> }
+  </div>
+  <ul class="legend">
+    <li><i class="outage"></i>"Grid off"</li>
+    <li><i class="running"></i>"Warm-up, or a joined gap"</li>
+    <li><i class="shade shade--1"></i>"Unknown"</li>
+    <li class="diesel"><Icon name={icons.fuel}/>"Refuel by then"</li>
+  </ul>
+}
+
+view DayRow(sheet: Sheet, day: Int, now: Int) {
+  is_today = clock.day_of(now) == day
+
+  <div class="chart-row day" class.today={is_today}>
+    <span><b>{clock.weekday_text(day)}</b>" " <small>{clock.date_text(day)}</small></span>
+    <div class="lanes">
+      <StageLane stretches={sheet.stretches} day={day}/>
+      <div class="lane runs">
+        for span in sheet.unknown key span.from { <Bar span={span} day={day} class="blind"/> }
+        for span in sheet.unlisted key span.from {
+          <Bar span={span} day={day} class="blind"><span>"Not in the table"</span></Bar>
+        }
+        <RunBars sheet={sheet} day={day}/>
+        <RefuelMarks sheet={sheet} day={day}/>
+      </div>
+      if is_today {
+        <div class="now" style.left="{percent_of_day(clock.minute_of_day(now))}%"></div>
+      }
+    </div>
+  </div>
+}
+
+view RefuelMarks(sheet: Sheet, day: Int) {
+  for row in rows.list(sheet) key row.id() {
+    if row.kind is :refuel | :top_up and clock.day_of(row.from) == day {
+      <span
+        class="refuel-mark"
+        style.left="{percent_of_day(clock.minute_of_day(row.from))}%"
+        data-tip="Add {litres_text(row.litres)} by {clock.time_text(row.from)}"
+      >
+        <Icon name={icons.fuel}/>
+      </span>
+    }
+  }
+}

@@ -1,0 +1,46 @@
+import test_tabs { BrowserTab, css, wait }
+import ../helpers { open_with, small_desk }
+
+with test_tabs
+
+// Reads back from a bar's style the minutes of the day that it's drawn over.
+fn drawn_minutes(tab: BrowserTab, selector: Str) -> (Int, Int) {
+  style = tab.attribute(css(selector), "style") else panic("a bar has a style")
+  numbers = style.replace("%", " ").replace(":", " ").words().list().filter_map(it => it.to_float())
+  minutes = numbers.map(percent => (percent * 14.4).round().to_int() else panic("it's a number"))
+  (minutes[0], minutes.sum())
+}
+
+test "the chart draws each day's stages, and a run on both sides of midnight" {
+  tab = open_with(small_desk())
+  expect tab.texts(css(".week .stages .bar")) == ["Unknown", "Stage 2", "Stage 2", "Unknown"]
+  expect drawn_minutes(tab, ".week .today .shade-2") == (12 * 60, 24 * 60)
+  expect drawn_minutes(tab, ".week .today .blind") == (0, 12 * 60)
+  expect drawn_minutes(tab, ".week .running.runs-on") == (21 * 60 + 50, 24 * 60)
+  expect drawn_minutes(tab, ".week .outage.runs-on") == (22 * 60, 24 * 60)
+  expect drawn_minutes(tab, ".week .outage.from-before") == (0, 30)
+  expect drawn_minutes(tab, ".week .today .refuel-mark").0 == 21 * 60 + 50
+  expect drawn_minutes(tab, ".week .now").0 == 11 * 60
+
+  // The half hour after midnight is too narrow for a label.
+  expect tab.texts(css(".week .outage"))
+    == ["14:00–16:30", "18:00–20:30", "22:00–00:30", "", "06:00–08:30", "14:00–16:30"]
+}
+
+test "the banner follows the clock, in South African time wherever the device is" {
+  tab = open_with(small_desk(), zone: "Asia/Tokyo")
+  expect tab.texts(css(".now-banner > *")) == [
+    "Unknown",
+    "No stage is announced for now. Start the generator at 13:50, in 2 h 50 min.",
+    "Mon 1 Mar 11:00 SAST",
+  ]
+  wait(175m + 10s)
+  expect tab.texts(css(".now-banner p"))
+    == ["No outage is due now. Keep the generator running until 16:30."]
+  wait(5m)
+  expect tab.texts(css(".now-banner p"))
+    == ["Grid off until 16:30. Keep the generator running until 16:30."]
+  wait(7h)
+  expect tab.texts(css(".now-banner p"))
+    == ["No outage is due now. Refuel, then start the generator at 21:50, in 50 min."]
+}
