@@ -22,10 +22,37 @@ body { font-variant-numeric: tabular-nums }
 .masthead h1 svg { color: var(--lamp) }
 .masthead p { margin: 0; color: #c9c3bd }
 
-.workspace { max-width: 96rem; margin-inline: auto; padding: 1.5rem }
+.workspace { display: grid; grid-template-columns: 22rem minmax(0, 1fr); gap: 1.25rem; max-width: 96rem; margin-inline: auto; padding: 1.5rem }
 .workspace > * { display: grid; grid-template-columns: minmax(0, 1fr); gap: 1rem; align-content: start }
 
 .panel { display: grid; grid-template-columns: minmax(0, 1fr); gap: 1rem; padding: 1.25rem; border: 1px solid var(--border); border-radius: 12px; background: var(--card) }
+
+.panel h2 { margin: 0; font-size: 1rem }
+.panel p { margin: 0 }
+.panel > header { display: flex; flex-wrap: wrap; align-items: center; gap: .5rem }
+.panel > header > :is(h2, hgroup) { flex: 1 }
+
+.missing { justify-items: center; gap: .5rem; padding-block: 6rem; background: var(--hatch), var(--card); text-align: center }
+.missing svg { width: 2.5rem; height: 2.5rem; color: var(--primary-text) }
+
+/* The inputs */
+
+.step { gap: .8rem; padding: 1rem }
+.step-number { display: grid; place-items: center; width: 1.5rem; height: 1.5rem; border: 1.5px dashed var(--muted-foreground); border-radius: 50%; font-size: .8rem; font-weight: 700 }
+.step-number.done { border: 0; background: var(--lamp); color: var(--night) }
+label.beside { grid-template-columns: 1fr 9rem; align-items: center }
+.choices { display: grid; gap: .35rem; margin: 0 }
+.choices small { color: var(--muted-foreground) }
+
+.warning-note { display: flex; gap: .5rem; padding: .55rem .7rem; border-radius: var(--radius); background: light-dark(#fdf1d3, #3a2c0c); color: light-dark(#6b3f05, #fde596); overflow-wrap: anywhere }
+.warning-note svg { flex: none; margin-top: .15em }
+.warning-note p { margin: 0 }
+
+dialog.editor { width: 40rem; max-width: calc(100vw - 1.5rem) }
+dialog.editor.wide { width: 62rem }
+dialog.editor form { grid-template-columns: minmax(0, 1fr); max-width: none }
+dialog.editor footer .ghost { margin-inline-end: auto }
+textarea.grid-text { field-sizing: fixed; width: 100%; height: min(45vh, 24rem); max-height: none; font: .8rem/1.45 ui-monospace, monospace; white-space: pre; overflow: auto }
 
 /* A stage has the same color wherever it's shown. */
 

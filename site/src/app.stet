@@ -1,10 +1,8 @@
 import icons { Icon }
 import widgets/tooltips
 import ./state
-import ./views/now_banner { NowBanner }
-import ./views/week_chart { WeekChart }
-import ./views/run_table { RunTable }
-import ./views/totals { Totals }
+import ./views/results { Results, WhatsMissing }
+import ./views/table_step { TableStep }
 
 view Page() {
   <header class="masthead">
@@ -12,17 +10,11 @@ view Page() {
     <p>"From load-shedding notices to generator runs and diesel."</p>
   </header>
   <div class="workspace">
+    <aside aria-label="Inputs">
+      <TableStep/>
+    </aside>
     <main>
-      if state.run_sheet is some(sheet) {
-        <NowBanner sheet={sheet} now={state.now}/>
-        <section class="panel" aria-label="Overview">
-          <Totals sheet={sheet}/>
-          <WeekChart sheet={sheet} now={state.now}/>
-        </section>
-        <section class="panel" aria-label="Runs">
-          <RunTable sheet={sheet}/>
-        </section>
-      }
+      if state.run_sheet is some(sheet) { <Results sheet={sheet}/> } else { <WhatsMissing/> }
     </main>
   </div>
   <tooltips.Tooltips/>

@@ -32,19 +32,30 @@ Desk is Json
 // Returns the notices from the oldest to the newest.
 pub fn Desk.notices_in_order(self) -> List<Notice> { @notices.sorted_by(it => (it.issued, it.id)) }
 
+// Returns the chosen area, unless the table doesn't have it.
+pub fn Desk.area_in(self, rotation: Rotation) -> Int? {
+  if rotation.areas().has(try @area) { @area } else { none }
+}
+
 // Returns none until there's an area that the table has, and an answer about the lower stages.
 pub fn Desk.setup(self, rotation: Rotation) -> Setup? {
   claim if result is some(setup) {
     @includes_lower == setup.includes_lower and @area == setup.area
   }
 
-  area = try @area
-  if not rotation.areas().has(area) { return none }
   Setup {
-    area,
+    area: try @area_in(rotation),
     includes_lower: try @includes_lower,
     generator: @generator,
     first_day: @first_day,
     day_count: @day_count,
   }
+}
+
+// The answer about lower stages was for the old table, so a new one needs it again.
+pub fn Desk.set_table(edit self, text: Str) {
+  claim @table == text
+  claim text == old @table or @includes_lower is none
+
+  if text != @table { (@table, @includes_lower) = (text, none) }
 }

@@ -10,7 +10,7 @@ pub var now = clock.from_moment(Clock.now())
 
 task keep_time {
   loop {
-    await sleep(5s)
+    await sleep(Duration.from_ms(60_000 - Clock.now().ms().floor_mod(60_000)))
     @now = clock.from_moment(Clock.now())
   }
 }
@@ -23,9 +23,22 @@ pub live entered: Desk = @saved.value
 // The table is read again only when its own text changes.
 live table_text = @entered.table
 pub live rotation = table.read(@table_text).rotation
+pub live area = @entered.area_in(@rotation)
 
 pub live notices = @entered.notices_in_order()
 live announcements = @notices.flat_map(notice => notice.announcements())
 
 pub live run_sheet: Sheet? =
   @entered.setup(@rotation).map(setup => sheet.make(@rotation, @announcements, setup))
+
+pub fn set_table(text: Text) {
+  @saved.change(it => {
+    // The example's area was never her choice.
+    if it.table == example.table and text != example.table { it.area = none }
+    it.set_table(text)
+  })
+}
+
+pub fn set_area(area: Int?) { @saved.change(it => it.area = area) }
+
+pub fn confirm_lower_stages(answer: Bool) { @saved.change(it => it.includes_lower = answer) }

@@ -25,6 +25,8 @@ pub fn Rotation.areas(self) -> List<Int> { different(@slots.flat_map(slot => slo
 
 pub fn Rotation.stages(self) -> List<Int> { different(@slots.map(slot => Int(slot.stage))) }
 
+pub fn Rotation.days(self) -> List<Int> { different(@slots.map(slot => Int(slot.day_of_month))) }
+
 fn different(numbers: [Int]) -> List<Int> {
   var found = List<Int>()
   for number in Set.of(numbers) { found.push(number) }

@@ -13,6 +13,7 @@ fn drawn_minutes(tab: BrowserTab, selector: Str) -> (Int, Int) {
 
 test "the chart draws each day's stages, and a run on both sides of midnight" {
   tab = open_with(small_desk())
+  tab.resize(1600, 900)
   expect tab.texts(css(".week .stages .bar")) == ["Unknown", "Stage 2", "Stage 2", "Unknown"]
   expect drawn_minutes(tab, ".week .today .shade-2") == (12 * 60, 24 * 60)
   expect drawn_minutes(tab, ".week .today .blind") == (0, 12 * 60)

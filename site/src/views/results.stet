@@ -1,0 +1,36 @@
+// All that's worked out from the inputs.
+import icons { Icon }
+import ../rules/sheet { Sheet }
+import ../state
+import ./now_banner { NowBanner }
+import ./run_table { RunTable }
+import ./totals { Totals }
+import ./week_chart { WeekChart }
+
+pub view Results(sheet: Sheet) {
+  <NowBanner sheet={sheet} now={state.now}/>
+  <section class="panel" aria-label="Overview">
+    <Totals sheet={sheet}/>
+    <WeekChart sheet={sheet} now={state.now}/>
+  </section>
+  <section class="panel" aria-label="Runs">
+    <RunTable sheet={sheet}/>
+  </section>
+}
+
+// Stands in for the sheet, and names the next thing that it needs.
+pub view WhatsMissing() {
+  <section class="panel missing">
+    <Icon name={icons.clipboard_list}/>
+    <h2>"No run sheet yet"</h2>
+    <p>
+      if state.rotation.slots.is_empty() {
+        "Paste your rotation table to begin."
+      } else if state.area is none {
+        "Choose your area from the table."
+      } else {
+        "Confirm whether higher stages include the lower ones."
+      }
+    </p>
+  </section>
+}

@@ -1,0 +1,66 @@
+import test_tabs { css, open_tab }
+import ../helpers { open_with, runs_shown, small_desk, small_table, totals_shown }
+
+with test_tabs
+
+const yes = "Yes, Stage 3 also sheds 1 and 2"
+const no = "No, each stage's list is complete"
+
+test "a pasted table gives no sheet until the area and the lower stages are confirmed" {
+  tab = open_tab("/")
+  tab.click("Edit table")
+  tab.type(css("textarea"), small_table)
+  tab.click("Use this table")
+  expect tab.texts(css(".table-summary")) == ["Stages 1–2 · areas 1–2, 7 · days 1–3"]
+  expect tab.is_visible("Choose your area from the table.")
+  tab.type("Your area", "7")
+  expect tab.is_visible("Confirm whether higher stages include the lower ones.")
+  expect not tab.is_checked(yes) and not tab.is_checked(no) and runs_shown(tab) == []
+  tab.click(yes)
+  tab.reload()
+  expect runs_shown(tab)[0].starts_with("Run 1 | Mon 1 Mar 13:50")
+}
+
+test "the answer and the area decide which slots count" {
+  tab = open_with(small_desk())
+  tab.click(no)
+  expect tab.texts(css("tr.run td:nth-child(4)")) == ["18:00–20:30", "14:00–16:30"]
+  tab.type("Your area", "2")
+  expect totals_shown(tab).starts_with("12 h 30 min | in 5 outages")
+  tab.type("Your area", "1")
+  expect runs_shown(tab) == []
+}
+
+test "a bad row blocks the table, and canceling or saving it unchanged changes nothing" {
+  tab = open_with(small_desk())
+  tab.click("Edit table")
+  tab.type(css("textarea"), small_table.replace("1  7  1", "1  7"))
+  expect tab.texts(css("dialog .warning-note")) == ["Line 3: It has 2 cells for 3 columns of days."]
+  expect tab.is_disabled("Use this table")
+  tab.click("Cancel")
+  tab.click("Edit table")
+  expect tab.value(css("textarea")) == small_table
+  tab.click("Use this table")
+  expect runs_shown(tab).size == 5
+}
+
+test "a new table that lacks the area asks for another" {
+  tab = open_with(small_desk())
+  tab.click("Edit table")
+  tab.type(css("textarea"), small_table.replace("7", "8"))
+  tab.click("Use this table")
+  tab.click(yes)
+  expect tab.is_visible("Choose your area from the table.")
+}
+
+test "a table from a file, which repeats its lower stage and was cut short" {
+  tab = open_with(small_desk())
+  expect tab.has_text(css(".choices small"), "usually means yes")
+  tab.click("Edit table")
+  csv = "Day,1,2\nStage 1 06:00-08:30,7,1\nStage 1 08:00-10:30,,\nStage 2 06:00-08:30,7/2,1/3"
+  tab.add_file("table.csv", "text/csv", csv.bytes)
+  tab.type(css("input[type=file]"), "table.csv")
+  tab.click("Use this table")
+  expect tab.has_text(css(".choices small"), "both answers give the same runs")
+  expect tab.is_visible("Stage 2 has fewer rows than the others. Was the paste cut short?")
+}
