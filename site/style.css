@@ -48,6 +48,23 @@ label.beside { grid-template-columns: 1fr 9rem; align-items: center }
 .warning-note svg { flex: none; margin-top: .15em }
 .warning-note p { margin: 0 }
 
+.notice { display: grid; grid-template-columns: minmax(0, 1fr); gap: .4rem; padding-top: .5rem; border-top: 1px solid var(--border) }
+.notice header { display: flex; align-items: center }
+.notice h3 { flex: 1; margin: 0; font-size: .9rem }
+.notice h3 small { margin-left: .25rem; color: var(--muted-foreground); font-weight: 400 }
+.notice blockquote { display: -webkit-box; -webkit-box-orient: vertical; -webkit-line-clamp: 2; overflow: hidden; margin: 0; padding: 0; border: 0; color: var(--muted-foreground); font-size: .8rem }
+.statements { display: grid; gap: .3rem; margin: 0; padding: 0; list-style: none; font-size: .82rem }
+.statements:empty { display: none }
+.statements li { display: grid; grid-template-columns: 5.3rem 1fr; align-items: baseline; gap: .5rem; margin: 0 }
+.statements .chip { padding-inline: 0; text-align: center }
+
+.field-pair { display: grid; grid-template-columns: repeat(2, minmax(0, 1fr)); gap: .5rem .75rem; align-items: end }
+.field-pair > small { grid-column: 1 / -1; color: var(--muted-foreground) }
+.read-as { display: grid; gap: .5rem; align-content: start; min-height: 6.5rem; padding: .75rem; border-radius: var(--radius); background: var(--paper) }
+.read-as :is(h3, p) { margin: 0; font-size: .875rem }
+.read-as .statements { font-size: .875rem }
+textarea.notice-text { min-height: 7rem; max-height: 40vh }
+
 dialog.editor { width: 40rem; max-width: calc(100vw - 1.5rem) }
 dialog.editor.wide { width: 62rem }
 dialog.editor form { grid-template-columns: minmax(0, 1fr); max-width: none }

@@ -1,6 +1,8 @@
 import icons { Icon }
+import widgets/toasts
 import widgets/tooltips
 import ./state
+import ./views/notices_step { NoticesStep }
 import ./views/results { Results, WhatsMissing }
 import ./views/table_step { TableStep }
 
@@ -12,10 +14,12 @@ view Page() {
   <div class="workspace">
     <aside aria-label="Inputs">
       <TableStep/>
+      <NoticesStep/>
     </aside>
     <main>
       if state.run_sheet is some(sheet) { <Results sheet={sheet}/> } else { <WhatsMissing/> }
     </main>
   </div>
+  <toasts.ToastList/>
   <tooltips.Tooltips/>
 }

@@ -59,3 +59,16 @@ pub fn Desk.set_table(edit self, text: Str) {
 
   if text != @table { (@table, @includes_lower) = (text, none) }
 }
+
+pub fn Desk.add_notice(edit self, issued: Issued, text: Str) {
+  @notices.push(Notice { id: @next_id, issued, text })
+  @next_id += 1
+}
+
+// Puts a notice in place of the one with its id, or brings it back if that has gone.
+pub fn Desk.put_notice(edit self, notice: Notice) {
+  @remove_notice(notice.id)
+  @notices.push(notice)
+}
+
+pub fn Desk.remove_notice(edit self, id: Int) { @notices.retain(it => it.id != id) }

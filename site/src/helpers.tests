@@ -51,6 +51,14 @@ pub fn open_with(desk: Desk, zone: Str = "Africa/Johannesburg") -> BrowserTab {
   tab
 }
 
+pub fn paste_notice(tab: BrowserTab, text: Str) {
+  tab.click("Paste a notice")
+  tab.type(css("textarea"), text)
+  tab.click("Save notice")
+}
+
+pub fn outages_shown(tab: BrowserTab) -> List<Text> { tab.texts(css("tr.run td:nth-child(4)")) }
+
 // Returns each run's row, with a bar between its cells.
 pub fn runs_shown(tab: BrowserTab) -> List<Text> {
   tab.texts(css("tr.run td")).chunks(7).list().map(cells => cells.join(" | "))

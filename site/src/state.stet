@@ -1,6 +1,7 @@
 // What the page knows. The desk is saved, and the rest is worked out from it.
 import storage
-import ./desk { Desk }
+import widgets/toasts
+import ./desk { Desk, Issued, Notice }
 import ./example
 import ./reading/table
 import ./rules/clock
@@ -27,6 +28,7 @@ pub live area = @entered.area_in(@rotation)
 
 pub live notices = @entered.notices_in_order()
 live announcements = @notices.flat_map(notice => notice.announcements())
+pub live unread_count = @notices.sum(notice => notice.reading().unread.size)
 
 pub live run_sheet: Sheet? =
   @entered.setup(@rotation).map(setup => sheet.make(@rotation, @announcements, setup))
@@ -42,3 +44,14 @@ pub fn set_table(text: Text) {
 pub fn set_area(area: Int?) { @saved.change(it => it.area = area) }
 
 pub fn confirm_lower_stages(answer: Bool) { @saved.change(it => it.includes_lower = answer) }
+
+pub fn add_notice(issued: Issued, text: Text) { @saved.change(it => it.add_notice(issued, text)) }
+
+pub fn put_notice(notice: Notice) { @saved.change(it => it.put_notice(notice)) }
+
+pub action remove_notice(notice: Notice) {
+  overlap if running
+
+  @saved.change(it => it.remove_notice(notice.id))
+  if await toasts.show_with_button("The notice was removed.", "Undo") { put_notice(notice) }
+}

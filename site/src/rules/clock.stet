@@ -1,6 +1,6 @@
 // Dates and times in South Africa, which keeps UTC+2 all year. A time is a count of minutes, and a
 // day is a count of days, both from the start of 1970 there.
-import time { Date }
+import time { Date, TimeOfDay }
 import ./spans { Span }
 
 pub const minutes_a_day = 1440
@@ -29,6 +29,15 @@ pub fn midnight(day: Int) -> Int { day * minutes_a_day }
 pub fn whole_day(day: Int) -> Span { Span { from: midnight(day), to: midnight(day + 1) } }
 
 pub fn date_of(day: Int) -> Date { Date.from_day_number(day) }
+
+pub fn time_of_day(minute: Int) -> TimeOfDay {
+  TimeOfDay.from_ms_since_midnight(minute_of_day(minute) * 60_000)
+}
+
+// Returns the minute that a form's date and time fields give, once both are filled in.
+pub fn combine(date: NearDate?, clock_time: TimeOfDay?) -> Int? {
+  midnight((try date).day_number()) + (try clock_time).ms_since_midnight() / 60_000
+}
 
 // Reads "16:00", "4:00", "16h00" or a spreadsheet's "16:00:00" as minutes after midnight. "24:00"
 // is the end of the day.

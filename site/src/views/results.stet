@@ -4,11 +4,18 @@ import ../rules/sheet { Sheet }
 import ../state
 import ./now_banner { NowBanner }
 import ./run_table { RunTable }
+import ./step { Warning }
 import ./totals { Totals }
 import ./week_chart { WeekChart }
 
 pub view Results(sheet: Sheet) {
   <NowBanner sheet={sheet} now={state.now}/>
+  if state.unread_count > 0 {
+    <Warning>
+      "This sheet leaves out {state.unread_count.with_noun("sentence", "sentences")} that couldn't be read. "
+      "Look for “Not read” in your notices."
+    </Warning>
+  }
   <section class="panel" aria-label="Overview">
     <Totals sheet={sheet}/>
     <WeekChart sheet={sheet} now={state.now}/>

@@ -1,5 +1,5 @@
 import test_tabs { css, open_tab }
-import ../helpers { open_with, runs_shown, small_desk, small_table, totals_shown }
+import ../helpers { open_with, outages_shown, runs_shown, small_desk, small_table, totals_shown }
 
 with test_tabs
 
@@ -24,7 +24,7 @@ test "a pasted table gives no sheet until the area and the lower stages are conf
 test "the answer and the area decide which slots count" {
   tab = open_with(small_desk())
   tab.click(no)
-  expect tab.texts(css("tr.run td:nth-child(4)")) == ["18:00–20:30", "14:00–16:30"]
+  expect outages_shown(tab) == ["18:00–20:30", "14:00–16:30"]
   tab.type("Your area", "2")
   expect totals_shown(tab).starts_with("12 h 30 min | in 5 outages")
   tab.type("Your area", "1")

@@ -1,0 +1,87 @@
+import test_tabs { css, open_tab }
+import ../helpers { open_with, outages_shown, paste_notice, small_desk, totals_shown }
+
+with test_tabs
+
+const suspension = "Loadshedding is suspended from 17:00 until 21:00."
+
+test "a newer notice overrides the older for its own period only" {
+  tab = open_with(small_desk())
+  paste_notice(tab, suspension)
+  tab.reload()
+  expect outages_shown(tab) == ["14:00–16:30", "22:00–00:30", "06:00–08:30", "14:00–16:30"]
+  expect tab.texts(css(".notice h3")) == ["Notice 2 Mon 1 Mar 11:00", "Notice 1 Mon 1 Mar 08:00"]
+}
+
+test "a notice that was issued earlier loses, though it's pasted later" {
+  tab = open_with(small_desk())
+  tab.click("Paste a notice")
+  tab.type(css("textarea"), "Suspended from 17:00 tomorrow until 21:00")
+  tab.type("Issued on", "2027-02-28")
+  expect tab.texts(css("dialog .statements span")) == ["Suspended", "Mon 1 Mar 17:00 to 21:00"]
+  expect tab.is_visible("You have a newer notice, which wins wherever the two overlap.")
+  tab.click("Save notice")
+  expect outages_shown(tab).size == 5
+}
+
+test "a notice with no stage, or no time of issue, can't be saved" {
+  tab = open_with(small_desk())
+  tab.click("Paste a notice")
+  tab.type(css("textarea"), "Eskom thanks you for your patience.")
+  expect tab.is_disabled("Save notice")
+  tab.type(css("textarea"), suspension)
+  expect not tab.is_disabled("Save notice")
+  for date in ["", "0027-03-01"] {
+    tab.type("Issued on", date)
+    expect tab.is_disabled("Save notice")
+  }
+
+  tab.press("escape")
+  expect tab.count(css(".notice")) == 1
+}
+
+test "a sentence that wasn't read is flagged on the sheet until it's corrected" {
+  tab = open_with(small_desk())
+  paste_notice(tab, "Stage 1 daily from 05:00 to 09:00 until Wednesday. Stage 2 may follow.")
+  expect tab.texts(css(".notice .statements span"))[1]
+    == "05:00–09:00 daily, Mon 1 Mar to Wed 3 Mar"
+  expect tab.texts(css(".notice .warning-note"))
+    == ["Not read: “Stage 2 may follow.” The word “may” leaves it in doubt."]
+  expect tab.has_text(css("main"), "leaves out 1 sentence")
+  tab.click("Edit notice 2")
+  tab.type(css("textarea"), suspension)
+  tab.click("Save notice")
+  expect tab.count(css(".warning-note")) == 0 and tab.count(css(".notice")) == 2
+}
+
+test "pasting the same notice twice is caught" {
+  tab = open_with(small_desk())
+  paste_notice(tab, suspension)
+  tab.click("Paste a notice")
+  tab.type(css("textarea"), "{suspension}\n")
+  expect tab.is_visible("You already have this notice.") and tab.is_disabled("Save notice")
+}
+
+test "with no notices all is unknown, and Undo keeps what was pasted meanwhile" {
+  tab = open_with(small_desk())
+  tab.click("Remove notice 1")
+  expect totals_shown(tab)
+    == "0 h | in 0 outages | 0 h | in 0 runs | 0 L | none to add | 72 h | may hold more outages"
+  paste_notice(tab, suspension)
+  tab.click("Undo")
+  expect tab.count(css(".notice")) == 2 and outages_shown(tab).size == 4
+}
+
+test "two tabs that each add a notice keep both" {
+  (first, second) = (open_with(small_desk()), open_tab("/"))
+  first.click("Paste a notice")
+  first.type(css("textarea"), suspension)
+  paste_notice(second, "Stage 1 on Wednesday")
+  first.click("Save notice")
+  expect outages_shown(second)
+    == ["14:00–16:30", "22:00–00:30", "06:00–08:30", "14:00–16:30", "18:00–20:30"]
+  paste_notice(first, "Stage 2 on Thursday")
+  expect second.count(css(".notice")) == 3
+  second.click("Show all 4 notices")
+  expect second.count(css(".notice")) == 4
+}
