@@ -40,7 +40,6 @@ body { font-variant-numeric: tabular-nums }
 .step { gap: .8rem; padding: 1rem }
 .step-number { display: grid; place-items: center; width: 1.5rem; height: 1.5rem; border: 1.5px dashed var(--muted-foreground); border-radius: 50%; font-size: .8rem; font-weight: 700 }
 .step-number.done { border: 0; background: var(--lamp); color: var(--night) }
-label.beside { grid-template-columns: 1fr 9rem; align-items: center }
 .choices { display: grid; gap: .35rem; margin: 0 }
 .choices small { color: var(--muted-foreground) }
 
@@ -57,6 +56,15 @@ label.beside { grid-template-columns: 1fr 9rem; align-items: center }
 .statements:empty { display: none }
 .statements li { display: grid; grid-template-columns: 5.3rem 1fr; align-items: baseline; gap: .5rem; margin: 0 }
 .statements .chip { padding-inline: 0; text-align: center }
+
+.fuel-facts { display: flex; flex-wrap: wrap; justify-content: space-between; gap: .5rem; margin: 0 }
+.fuel-facts dt { color: var(--muted-foreground); font-size: .78rem; font-weight: 400 }
+.fuel-facts dd { margin: 0; font-weight: 600 }
+label.slider { gap: .15rem; font-weight: 400 }
+.period { --gap: .5rem }
+.period form { display: flex; flex-direction: row; gap: .5rem; width: auto }
+.period :is(input, select) { width: auto }
+.panel .sheet-title { min-width: 14rem; font-size: 1.15rem }
 
 .field-pair { display: grid; grid-template-columns: repeat(2, minmax(0, 1fr)); gap: .5rem .75rem; align-items: end }
 .field-pair > small { grid-column: 1 / -1; color: var(--muted-foreground) }

@@ -2,6 +2,7 @@ import icons { Icon }
 import widgets/toasts
 import widgets/tooltips
 import ./state
+import ./views/generator_step { GeneratorStep }
 import ./views/notices_step { NoticesStep }
 import ./views/results { Results, WhatsMissing }
 import ./views/table_step { TableStep }
@@ -15,6 +16,7 @@ view Page() {
     <aside aria-label="Inputs">
       <TableStep/>
       <NoticesStep/>
+      <GeneratorStep/>
     </aside>
     <main>
       if state.run_sheet is some(sheet) { <Results sheet={sheet}/> } else { <WhatsMissing/> }

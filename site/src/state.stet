@@ -5,7 +5,9 @@ import ./desk { Desk, Issued, Notice }
 import ./example
 import ./reading/table
 import ./rules/clock
-import ./rules/sheet { Sheet }
+import ./rules/fuel { LitresAnHour, Tank }
+import ./rules/runs { JoinMinutes, WarmUpMinutes }
+import ./rules/sheet { DayCount, FirstDay, Generator, Sheet }
 
 pub var now = clock.from_moment(Clock.now())
 
@@ -55,3 +57,15 @@ pub action remove_notice(notice: Notice) {
   @saved.change(it => it.remove_notice(notice.id))
   if await toasts.show_with_button("The notice was removed.", "Undo") { put_notice(notice) }
 }
+
+pub fn set_join(minutes: JoinMinutes) { @saved.change(it => it.generator.join = minutes) }
+
+pub fn set_warm_up(minutes: WarmUpMinutes) { @saved.change(it => it.generator.warm_up = minutes) }
+
+pub fn set_fuel(rate: LitresAnHour, tank: Tank) {
+  @saved.change(it => it.generator = Generator { ..it.generator, rate, tank })
+}
+
+pub fn set_first_day(day: FirstDay) { @saved.change(it => it.first_day = day) }
+
+pub fn set_day_count(count: DayCount) { @saved.change(it => it.day_count = count) }

@@ -2,7 +2,7 @@
 import ./spans { Span, are_apart, covers }
 
 pub type JoinMinutes = Int where 0 <= it <= 360, "Enter 0 to 360 minutes."
-pub type WarmUpMinutes = Int where 0 <= it <= 120, "Enter 0 to 120 minutes."
+pub type WarmUpMinutes = Int where 0 <= it <= 60, "Enter 0 to 60 minutes."
 
 // The generator keeps going between outages that are at most `join` minutes apart. It also does
 // if the gap is too short to stop and warm up again.

@@ -10,7 +10,8 @@ import ./runs { JoinMinutes, WarmUpMinutes }
 import ./spans { Span, covers }
 import ./timeline { Announcement, Stretch, stage_at }
 
-pub type FirstDay = Int where 0 <= it <= 100_000
+// A day in the years 2000 to 2099.
+pub type FirstDay = Int where 10_957 <= it <= 47_481
 pub type DayCount = Int where 1 <= it <= 31
 
 pub data Generator { rate: LitresAnHour, tank: Tank, join: JoinMinutes, warm_up: WarmUpMinutes }

@@ -3,6 +3,7 @@ import icons { Icon }
 import ../rules/sheet { Sheet }
 import ../state
 import ./now_banner { NowBanner }
+import ./period_header { PeriodHeader }
 import ./run_table { RunTable }
 import ./step { Warning }
 import ./totals { Totals }
@@ -17,6 +18,7 @@ pub view Results(sheet: Sheet) {
     </Warning>
   }
   <section class="panel" aria-label="Overview">
+    <PeriodHeader setup={sheet.setup}/>
     <Totals sheet={sheet}/>
     <WeekChart sheet={sheet} now={state.now}/>
   </section>

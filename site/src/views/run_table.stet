@@ -6,7 +6,7 @@ import ../rules/clock
 import ../rules/sheet { Sheet }
 
 fn column(field: Str, label: Str, numeric: Bool = false) -> data_table.Column {
-  data_table.column(field, label, numeric: numeric, cell_class: "wrap", has_data: false)
+  data_table.column(field, label, numeric: numeric, has_data: false)
 }
 
 pub view RunTable(sheet: Sheet) {

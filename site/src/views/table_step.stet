@@ -30,7 +30,7 @@ pub view TableStep() {
 }
 
 view AreaField() {
-  <label class="beside">
+  <label>
     "Your area"
     <select value={state.area} on.change={state.set_area(value)}>
       <option value="" disabled>"Choose…"</option>
