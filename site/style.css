@@ -74,10 +74,9 @@ label.slider { gap: .15rem; font-weight: 400 }
 textarea.notice-text { min-height: 7rem; max-height: 40vh }
 
 dialog.editor { width: 40rem; max-width: calc(100vw - 1.5rem) }
-dialog.editor.wide { width: 62rem }
+dialog.editor.wide { --code-min-height: min(45vh, 24rem); --code-max-height: min(45vh, 24rem); width: 62rem }
 dialog.editor form { grid-template-columns: minmax(0, 1fr); max-width: none }
 dialog.editor footer .ghost { margin-inline-end: auto }
-textarea.grid-text { field-sizing: fixed; width: 100%; height: min(45vh, 24rem); max-height: none; font: .8rem/1.45 ui-monospace, monospace; white-space: pre; overflow: auto }
 
 /* A stage has the same color wherever it's shown. */
 

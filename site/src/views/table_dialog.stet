@@ -1,4 +1,5 @@
 // Where a table is pasted. It's read as it changes, and can't be used until every row reads.
+import extra/code_view { Mark }
 import uploads
 import widgets/dialog
 import ../reading/table { Problem }
@@ -37,21 +38,19 @@ pub view TableDialog(on.close) {
   >
     <form on.submit={use_table()}>
       <h2>"Rotation table"</h2>
-      <label>
-        "Table"
-        <textarea
-          class="grid-text"
-          wrap="off"
-          spellcheck="false"
-          autofocus
-          placeholder={layout_hint}
-          value={edit @text}
-        ></textarea>
-        <small>
-          "Days of the month go across, and time slots go down, with area numbers in the cells. "
-          "Name each stage above its rows or on them. Tabs, commas or spaces can divide the cells."
-        </small>
-      </label>
+      <p class="muted">
+        "Days of the month go across, and time slots go down, with area numbers in the cells. "
+        "Name each stage above its rows or on them. Tabs, commas or spaces can divide the cells."
+      </p>
+      // In this field, Escape frees the Tab key, so it mustn't also close the dialog.
+      <code_view.CodeField
+        on.keydown.escape={event.prevent_default()}
+        aria-label="Table"
+        autofocus
+        placeholder={layout_hint}
+        marks={marks_for(@text, @reading.problems)}
+        value={edit @text}
+      />
       <div role="status" class="stack">
         if @is_file_unreadable {
           <Warning>"That file isn't text. Save it as CSV, or paste its cells."</Warning>
@@ -78,6 +77,11 @@ pub view TableDialog(on.close) {
       </footer>
     </form>
   </dialog.AlertDialog>
+}
+
+fn marks_for(text: Str, problems: [Problem]) -> List<Mark> {
+  lines = text.lines()
+  problems.filter_map(it => it.line).map(line => Mark { line, start: 0, end: lines[line - 1].size })
 }
 
 view Problems(problems: [Problem]) {

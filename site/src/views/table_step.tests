@@ -44,6 +44,14 @@ test "a bad row blocks the table, and canceling or saving it unchanged changes n
   expect runs_shown(tab).size == 5
 }
 
+test "the keyboard can leave the table's field without losing the paste" {
+  tab = open_with(small_desk())
+  tab.click("Edit table")
+  tab.press("escape")
+  tab.press("tab")
+  expect tab.is_focused("Open a file")
+}
+
 test "a new table that lacks the area asks for another" {
   tab = open_with(small_desk())
   tab.click("Edit table")
