@@ -124,6 +124,7 @@ dialog.editor footer .ghost { margin-inline-end: auto }
 .stages .bar span { padding-left: .35rem }
 .bar.blind { inset-block: 0; border-radius: 0; background: var(--hatch) }
 .outage { background: light-dark(#26221f, #e7e5e4); color: light-dark(#fff, #1c1917) }
+.ghost-run { border: 1.5px dashed var(--muted-foreground) }
 .running { background: light-dark(#7cb8ec, #3b82c4) }
 
 /* A bar too narrow for its words goes without, and still has its tooltip. */
@@ -139,6 +140,16 @@ dialog.editor footer .ghost { margin-inline-end: auto }
 .legend li { display: flex; align-items: center; gap: .35rem; margin: 0 }
 .legend i { width: 1.1rem; height: .7rem; border-radius: 3px }
 .legend .diesel svg { color: var(--diesel) }
+
+/* Changes */
+
+.changes { gap: .7rem }
+.changes > header > h2 { flex: 1 0 auto }
+.changes ul { display: grid; gap: .35rem; margin: 0; padding: 0; list-style: none }
+.changes ul:empty { display: none }
+.changes li { display: grid; grid-template-columns: 4.8rem 1fr; align-items: baseline; gap: .6rem; margin: 0 }
+.changes .badge { justify-content: center }
+.changes .dropped span + span { color: var(--muted-foreground); text-decoration: line-through }
 
 /* The run sheet */
 

@@ -1,9 +1,11 @@
 // What the page knows. The desk is saved, and the rest is worked out from it.
 import storage
 import widgets/toasts
+import ./comparison { Comparison }
 import ./desk { Desk, Issued, Notice }
 import ./example
 import ./reading/table
+import ./rules/changes { Change }
 import ./rules/clock
 import ./rules/fuel { LitresAnHour, Tank }
 import ./rules/runs { JoinMinutes, WarmUpMinutes }
@@ -34,6 +36,16 @@ pub live unread_count = @notices.sum(notice => notice.reading().unread.size)
 
 pub live run_sheet: Sheet? =
   @entered.setup(@rotation).map(setup => sheet.make(@rotation, @announcements, setup))
+
+// The same sheet without the newest notice is what that notice is compared with.
+pub live last_change: Comparison? = if @run_sheet is some(after) and @notices.size > 1 {
+  earlier = @notices[..@notices.size - 1].flat_map(notice => notice.announcements())
+  comparison.compare(sheet.make(@rotation, earlier, after.setup), after)
+} else {
+  none
+}
+
+pub live run_changes: List<Change> = @last_change?.changes else []
 
 pub fn set_table(text: Text) {
   @saved.change(it => {

@@ -2,6 +2,7 @@
 import icons { Icon }
 import ../rules/sheet { Sheet }
 import ../state
+import ./changes_panel { ChangesPanel }
 import ./now_banner { NowBanner }
 import ./period_header { PeriodHeader }
 import ./run_table { RunTable }
@@ -20,8 +21,11 @@ pub view Results(sheet: Sheet) {
   <section class="panel" aria-label="Overview">
     <PeriodHeader setup={sheet.setup}/>
     <Totals sheet={sheet}/>
-    <WeekChart sheet={sheet} now={state.now}/>
+    <WeekChart sheet={sheet} changes={state.run_changes} now={state.now}/>
   </section>
+  if state.last_change is some(comparison) {
+    <ChangesPanel comparison={comparison} notice_count={state.notices.size}/>
+  }
   <section class="panel" aria-label="Runs">
     <RunTable sheet={sheet}/>
   </section>

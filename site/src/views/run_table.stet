@@ -4,6 +4,8 @@ import extra/data_table { Query }
 import ../rows { Row, litres_text }
 import ../rules/clock
 import ../rules/sheet { Sheet }
+import ../state
+import ./changes_panel { VerdictBadge }
 
 fn column(field: Str, label: Str, numeric: Bool = false) -> data_table.Column {
   data_table.column(field, label, numeric: numeric, has_data: false)
@@ -42,7 +44,12 @@ pub view RunTable(sheet: Sheet) {
 
 view RunCell(row: Row, field: Text) {
   match field {
-    "run" => <span>{row.title()}</span>
+    "run" => <span>
+      "{row.title()} "
+      if state.run_changes.first_where(it => it.run.from == row.from) is some(change) {
+        <VerdictBadge verdict={change.verdict}/>
+      }
+    </span>
     "start" => <span>
       "{clock.day_text(clock.day_of(row.from))} " <b>{clock.time_text(row.from)}</b>
     </span>

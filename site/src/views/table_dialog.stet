@@ -1,6 +1,6 @@
 // Where a table is pasted. It's read as it changes, and can't be used until every row reads.
-import extra/code_view { Mark }
 import uploads
+import extra/code_view { Mark }
 import widgets/dialog
 import ../reading/table { Problem }
 import ../state

@@ -1,28 +1,37 @@
 // The whole period at a glance, with a row for each day.
 import icons { Icon }
 import ../rows { litres_text }
+import ../rules/changes { Change }
 import ../rules/clock
 import ../rules/sheet { Sheet }
+import ../rules/spans { Span }
 import ./lanes { Bar, HourAxis, RunBars, StageLane, percent_of_day }
 
-pub view WeekChart(sheet: Sheet, now: Int) {
+pub view WeekChart(sheet: Sheet, changes: [Change], now: Int) {
+  dropped = changes.filter(it => it.verdict == :dropped).map(it => it.run)
+
   <div
     class="chart week"
     role="img"
     aria-label="Stages and generator runs by day, as in the run sheet"
   >
     <div class="chart-row"><span></span><HourAxis/></div>
-    for day in sheet.setup.days() { <DayRow sheet={sheet} day={day} now={now}/> }
+    for day in sheet.setup.days() {
+      <DayRow sheet={sheet} dropped={dropped} day={day} now={now}/>
+    }
   </div>
   <ul class="legend">
     <li><i class="outage"></i>"Grid off"</li>
     <li><i class="running"></i>"Warm-up, or a joined gap"</li>
     <li><i class="shade shade--1"></i>"Unknown"</li>
+    if not dropped.is_empty() {
+      <li><i class="ghost-run"></i>"Dropped by the newest notice"</li>
+    }
     <li class="diesel"><Icon name={icons.fuel}/>"Refuel by then"</li>
   </ul>
 }
 
-view DayRow(sheet: Sheet, day: Int, now: Int) {
+view DayRow(sheet: Sheet, dropped: [Span], day: Int, now: Int) {
   is_today = clock.day_of(now) == day
 
   <div class="chart-row day" class.today={is_today}>
@@ -33,6 +42,9 @@ view DayRow(sheet: Sheet, day: Int, now: Int) {
         for span in sheet.unknown key span.from { <Bar span={span} day={day} class="blind"/> }
         for span in sheet.unlisted key span.from {
           <Bar span={span} day={day} class="blind"><span>"Not in the table"</span></Bar>
+        }
+        for run in dropped key run.from {
+          <Bar span={run} day={day} class="ghost-run" data-tip="Dropped: {clock.span_text(run)}"/>
         }
         <RunBars sheet={sheet} day={day}/>
         <RefuelMarks sheet={sheet} day={day}/>

@@ -1,0 +1,53 @@
+// Puts into words what the newest notice did to the sheet.
+import ./rows { litres_text }
+import ./rules/changes { Change, Verdict }
+import ./rules/clock { duration_text }
+import ./rules/sheet { Sheet }
+import ./rules/spans { total_minutes }
+
+// Each of the numbers is how much more the sheet has now.
+pub data Comparison { changes: List<Change>, running: Int, litres: Int, unknown: Int }
+
+pub fn compare(before: Sheet, after: Sheet) -> Comparison {
+  Comparison {
+    changes: changes.between(before.runs, after.runs),
+    running: total_minutes(after.runs) - total_minutes(before.runs),
+    litres: after.litres_burned() - before.litres_burned(),
+    unknown: total_minutes(after.unknown) - total_minutes(before.unknown),
+  }
+}
+
+// "2 h 40 min more running, 227 L more fuel."
+pub fn Comparison.summary(self) -> Text {
+  var parts = List<Text>()
+  if @running != 0 {
+    parts.push("{duration_text(@running.abs())} {more_or_less(@running)} running")
+  }
+
+  if @litres != 0 {
+    parts.push("{litres_text(@litres.abs())} {more_or_less(@litres)} fuel")
+  }
+
+  if @unknown != 0 {
+    parts.push("{duration_text(@unknown.abs())} {more_or_less(@unknown)} unknown")
+  }
+
+  if not parts.is_empty() { return "{parts.join(", ")}." }
+  if @changes.is_empty() { "No run has changed." } else { "The totals are the same." }
+}
+
+fn more_or_less(difference: Int) -> Str {
+  if difference > 0 { "more" } else { "less" }
+}
+
+pub table verdict_text(verdict: Verdict) -> Str {
+  :added    => "New"
+  :moved(_) => "Changed"
+  :dropped  => "Dropped"
+}
+
+// "Mon 1 Mar 13:50 to 20:30, was 13:50–16:30 and 17:50–20:30"
+pub fn change_text(change: Change) -> Text {
+  :moved(was) = change.verdict else return clock.span_text(change.run)
+  "{clock.span_text(change.run)}, was {was.map(clock.times_text).join(" and ")}"
+}

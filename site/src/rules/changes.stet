@@ -1,0 +1,53 @@
+// Step 5: says how the runs differ from those of the sheet before the newest notice.
+import ./spans { Span }
+
+// A run that's `moved` overlaps the earlier runs in `was`, but isn't the same as any of them.
+pub type Verdict = added | moved(was: List<Span>) | dropped
+
+pub data Change { run: Span, verdict: Verdict }
+
+// Returns none if the run was there before, at the same times.
+pub fn verdict_on(run: Span, before: [Span]) -> Verdict? {
+  claim (result is none) == before.has(run)
+  claim (result == :added) == every earlier in before { not earlier.overlaps(run) }
+  claim result != :dropped
+  claim if result is some(:moved(was)) {
+    every earlier in before { was.has(earlier) == earlier.overlaps(run) }
+  }
+
+  if before.has(run) { return none }
+  was = before.filter(earlier => earlier.overlaps(run))
+  if was.is_empty() { :added } else { :moved(was) }
+}
+
+// Returns the changes in time order.
+pub fn between(before: [Span], after: [Span]) -> List<Change> {
+  // Every run that's new or different is listed, and so is every one that has gone altogether.
+  claim every run in after {
+    before.has(run) or any change in result { change.run == run }
+  }
+
+  claim every run in before {
+    after.any(it => it.overlaps(run)) or result.has(Change { run, verdict: :dropped })
+  }
+
+  // Nothing else is, so nobody is told to skip a run that's still needed.
+  claim every change in result {
+    if change.verdict == :dropped {
+      before.has(change.run) and every run in after { not run.overlaps(change.run) }
+    } else {
+      after.has(change.run) and not before.has(change.run)
+    }
+  }
+
+  var found = List<Change>()
+  for run in after {
+    if verdict_on(run, before) is some(verdict) { found.push(Change { run, verdict }) }
+  }
+
+  for run in before {
+    if not after.any(it => it.overlaps(run)) { found.push(Change { run, verdict: :dropped }) }
+  }
+
+  found.sorted_by(change => change.run.from)
+}
