@@ -136,6 +136,17 @@ dialog.editor footer .ghost { margin-inline-end: auto }
 .refuel-mark { position: absolute; top: 50%; display: grid; padding: 3px; translate: -105% -50%; border-radius: 50%; background: var(--diesel-wash); color: var(--diesel) }
 .refuel-mark svg { width: .9rem; height: .9rem }
 
+.chart-panel { display: grid; grid-template-columns: minmax(0, 1fr); gap: .9rem; margin: 0; padding: 0 }
+.working { gap: .25rem; font-size: .8rem }
+.working .days { --gap: .3rem; margin-bottom: .5rem }
+.working .days [aria-pressed=true] { background: var(--foreground); color: var(--card) }
+.working h3 { margin: .7rem 0 .2rem; font-size: .875rem }
+.working h3 small { color: var(--muted-foreground); font-size: inherit; font-weight: 400 }
+.working .chart-row:not(.outcome) > span { color: var(--muted-foreground) }
+.working .outcome > span { font-weight: 700 }
+.working .lane:is(.stages, .thin) { height: 1.25rem; border-radius: 5px }
+.listed { border: 1px solid var(--muted-foreground) }
+
 .legend { display: flex; flex-wrap: wrap; gap: .3rem 1.1rem; margin: 0; padding: 0; list-style: none; color: var(--muted-foreground); font-size: .78rem }
 .legend li { display: flex; align-items: center; gap: .35rem; margin: 0 }
 .legend i { width: 1.1rem; height: .7rem; border-radius: 3px }

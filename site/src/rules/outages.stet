@@ -47,7 +47,7 @@ pub fn find(slots: [DatedSlot], stretches: [Stretch], includes_lower: Bool) -> L
 }
 
 // Returns the part of one slot that the area is off for.
-fn outage_in(slot: DatedSlot, stretches: [Stretch], includes_lower: Bool) -> Span? {
+pub fn outage_in(slot: DatedSlot, stretches: [Stretch], includes_lower: Bool) -> Span? {
   claim every minute: Int {
     (result is some(piece) and piece.has(minute))
       == any part in stretches { is_off(slot, part, includes_lower, minute) }

@@ -4,11 +4,9 @@ import ../rules/sheet { Sheet }
 import ../state
 import ./changes_panel { ChangesPanel }
 import ./now_banner { NowBanner }
-import ./period_header { PeriodHeader }
+import ./overview { Overview }
 import ./run_table { RunTable }
 import ./step { Warning }
-import ./totals { Totals }
-import ./week_chart { WeekChart }
 
 pub view Results(sheet: Sheet) {
   <NowBanner sheet={sheet} now={state.now}/>
@@ -18,11 +16,7 @@ pub view Results(sheet: Sheet) {
       "Look for “Not read” in your notices."
     </Warning>
   }
-  <section class="panel" aria-label="Overview">
-    <PeriodHeader setup={sheet.setup}/>
-    <Totals sheet={sheet}/>
-    <WeekChart sheet={sheet} changes={state.run_changes} now={state.now}/>
-  </section>
+  <Overview sheet={sheet}/>
   if state.last_change is some(comparison) {
     <ChangesPanel comparison={comparison} notice_count={state.notices.size}/>
   }

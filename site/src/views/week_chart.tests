@@ -1,15 +1,7 @@
-import test_tabs { BrowserTab, css, wait }
-import ../helpers { open_with, small_desk }
+import test_tabs { css, wait }
+import ../helpers { drawn_minutes, open_with, small_desk }
 
 with test_tabs
-
-// Reads back from a bar's style the minutes of the day that it's drawn over.
-fn drawn_minutes(tab: BrowserTab, selector: Str) -> (Int, Int) {
-  style = tab.attribute(css(selector), "style") else panic("a bar has a style")
-  numbers = style.replace("%", " ").replace(":", " ").words().list().filter_map(it => it.to_float())
-  minutes = numbers.map(percent => (percent * 14.4).round().to_int() else panic("it's a number"))
-  (minutes[0], minutes.sum())
-}
 
 test "the chart draws each day's stages, and a run on both sides of midnight" {
   tab = open_with(small_desk())
