@@ -147,6 +147,17 @@ dialog.editor footer .ghost { margin-inline-end: auto }
 .working .lane:is(.stages, .thin) { height: 1.25rem; border-radius: 5px }
 .listed { border: 1px solid var(--muted-foreground) }
 
+.tank { position: relative; height: 18rem; margin: 1rem 0 1.4rem 4.25rem; background: var(--paper); font-size: .78rem }
+.tank svg { position: absolute; inset: 0; width: 100%; height: 100%; overflow: visible }
+.tank svg * { vector-effect: non-scaling-stroke }
+.tank polygon { fill: var(--diesel); opacity: .14 }
+.tank polyline { fill: none; stroke: var(--diesel); stroke-width: 2; stroke-linejoin: round }
+.tank line { stroke: #e11d48; stroke-dasharray: 5 4 }
+.tank small { color: var(--muted-foreground); font-size: inherit; white-space: nowrap }
+.tank .level { position: absolute; right: calc(100% + .5rem); display: grid; translate: 0 -50%; text-align: right }
+.tank .day { position: absolute; inset-block: 0; border-left: 1px solid var(--border) }
+.tank .day small { position: absolute; top: calc(100% + .25rem) }
+
 .legend { display: flex; flex-wrap: wrap; gap: .3rem 1.1rem; margin: 0; padding: 0; list-style: none; color: var(--muted-foreground); font-size: .78rem }
 .legend li { display: flex; align-items: center; gap: .35rem; margin: 0 }
 .legend i { width: 1.1rem; height: .7rem; border-radius: 3px }

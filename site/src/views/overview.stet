@@ -3,12 +3,14 @@ import widgets/tabs
 import ../rules/sheet { Sheet }
 import ../state
 import ./period_header { PeriodHeader }
+import ./tank_chart { TankChart }
 import ./totals { Totals }
 import ./week_chart { WeekChart }
 import ./working { Working }
 
 table Chart | label: Str {
   days      | "Day by day"
+  tank      | "Tank level"
   working   | "Step by step"
 }
 
@@ -30,6 +32,7 @@ pub view Overview(sheet: Sheet) {
     <tabs.Panel id="charts" class="chart-panel">
       match @chart {
         :days => <WeekChart sheet={sheet} changes={state.run_changes} now={state.now}/>
+        :tank => <TankChart sheet={sheet}/>
         :working => <Working sheet={sheet} notices={state.notices}/>
       }
     </tabs.Panel>

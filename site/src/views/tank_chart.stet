@@ -1,0 +1,89 @@
+// The tank's level through the period, as the plan has it.
+import ../rows { litres_text }
+import ../rules/clock
+import ../rules/fuel
+import ../rules/sheet { Sheet }
+import ../rules/spans { Span }
+
+const max_day_labels = 7
+
+// The period, with the whole of any run that crosses its ends.
+fn extent(sheet: Sheet) -> Span {
+  period = sheet.setup.period()
+  Span {
+    from: min(period.from, sheet.runs.first()?.from else period.from),
+    to: max(period.to, sheet.runs.last()?.to else period.to),
+  }
+}
+
+// Returns each corner of the line, as a minute and the litres in the tank.
+fn corners(sheet: Sheet) -> List<(Int, Int)> {
+  generator = sheet.setup.generator
+  var level: Int = generator.tank.level
+  var found: List<(Int, Int)> = [(extent(sheet).from, level)]
+  for index, run in sheet.runs {
+    step = sheet.fuel[index]
+    found.push((run.from, level))
+    if step.added_before > 0 { found.push((run.from, step.at_start)) }
+    if step.added_during > 0 {
+      lasts = fuel.minutes_above_reserve(step.at_start, generator.tank, generator.rate)
+      found.push((run.from + lasts, step.left))
+    }
+
+    level = step.left
+    found.push((run.to, level))
+  }
+
+  found.push((extent(sheet).to, level))
+  found
+}
+
+fn percent(part: Int, whole: Int) -> F64 { F64(part) * 100.0 / F64(whole) }
+
+pub view TankChart(sheet: Sheet) {
+  (span, tank) = (extent(sheet), sheet.setup.generator.tank)
+  points = corners(sheet)
+
+  // The drawing's units are minutes across and litres down.
+  line = points.map(((minute, litres)) => "{minute - span.from},{tank.capacity - litres}").join(" ")
+  lowest = points.map(point => point.1).min() else tank.level
+
+  <div class="tank">
+    <span class="level" style.top="0%">"Full" <small>{litres_text(tank.capacity)}</small></span>
+    <span class="level" style.top="{percent(tank.capacity - tank.reserve, tank.capacity)}%">
+      "Reserve" <small>{litres_text(tank.reserve)}</small>
+    </span>
+    for gap in sheet.unknown + sheet.unlisted key gap.from {
+      <div
+        class="bar blind"
+        style.left="{percent(gap.from - span.from, span.minutes())}%"
+        style.width="{percent(gap.minutes(), span.minutes())}%"
+      ></div>
+    }
+    for index, day in sheet.setup.days() key day {
+      if index % sheet.setup.day_count.ceil_div(max_day_labels) == 0 {
+        <span class="day" style.left="{percent(clock.midnight(day) - span.from, span.minutes())}%">
+          <small>{clock.date_text(day)}</small>
+        </span>
+      }
+    }
+    <svg
+      viewBox="0 0 {span.minutes()} {tank.capacity}"
+      preserveAspectRatio="none"
+      role="img"
+      aria-label="The tank's level"
+    >
+      <polygon points="0,{tank.capacity} {line} {span.minutes()},{tank.capacity}"/>
+      <line
+        x1="0"
+        x2={span.minutes()}
+        y1={tank.capacity - tank.reserve}
+        y2={tank.capacity - tank.reserve}
+      />
+      <polyline points={line}/>
+    </svg>
+  </div>
+  <p class="muted tank-note">
+    "The lowest level is {litres_text(lowest)}. Hatched times may have outages that aren't counted."
+  </p>
+}
