@@ -21,6 +21,11 @@ body { font-variant-numeric: tabular-nums }
 .masthead h1 { display: flex; align-items: center; gap: .5rem; margin: 0; font-size: 1.15rem; color: inherit }
 .masthead h1 svg { color: var(--lamp) }
 .masthead p { margin: 0; color: #c9c3bd }
+.masthead button { margin-left: auto; background: #ffffff1a; color: inherit }
+
+.example-strip { display: flex; flex-wrap: wrap; align-items: center; justify-content: center; gap: .3rem .9rem; padding: .4rem 1rem; background: #fde596; color: var(--night) }
+.example-strip p { margin: 0 }
+.example-strip button { background: #fffaeb; color: inherit }
 
 .workspace { display: grid; grid-template-columns: 22rem minmax(0, 1fr); gap: 1.25rem; max-width: 96rem; margin-inline: auto; padding: 1.5rem }
 .workspace > * { display: grid; grid-template-columns: minmax(0, 1fr); gap: 1rem; align-content: start }
@@ -175,6 +180,7 @@ dialog.editor footer .ghost { margin-inline-end: auto }
 
 /* The run sheet */
 
+.basis { font-size: .8rem }
 .run-table { --row-background: var(--card) }
 .run-table :is(th, td) { padding-inline: .6rem }
 .run-table td { white-space: nowrap }
@@ -184,3 +190,15 @@ dialog.editor footer .ghost { margin-inline-end: auto }
 .note-row svg { flex: none; margin-top: .15em }
 .kind-refuel td, .kind-top_up td { background: var(--diesel-wash); color: var(--diesel) }
 .kind-unknown td, .kind-unlisted td { background: var(--hatch) }
+
+/* On paper, there's just the sheet and what explains it. */
+
+@media print {
+  html, body { background: none; font-size: 12px }
+  aside, button, .now-banner, .now, .period, .masthead p, [role=tablist] { display: none !important }
+  .masthead { padding: 0 0 .5rem; background: none; color: inherit }
+  .workspace { display: block; padding: 0 }
+  .panel { padding: .75rem 0 0; border-width: 1px 0 0; border-radius: 0 }
+  .chart, .legend, .tank, .note-row, .badge { print-color-adjust: exact }
+  .run-table :is(th, td) { height: auto; padding-block: .3rem }
+}

@@ -1,4 +1,5 @@
 import icons { Icon }
+import widgets/dialog
 import widgets/toasts
 import widgets/tooltips
 import ./state
@@ -11,7 +12,9 @@ view Page() {
   <header class="masthead">
     <h1><Icon name={icons.zap_off}/>"Blackout Run Sheet"</h1>
     <p>"From load-shedding notices to generator runs and diesel."</p>
+    <button class="small" on.click={state.start_over()}>"Start over"</button>
   </header>
+  if state.example_warning != "" { <ExampleStrip/> }
   <div class="workspace">
     <aside aria-label="Inputs">
       <TableStep/>
@@ -22,6 +25,17 @@ view Page() {
       if state.run_sheet is some(sheet) { <Results sheet={sheet}/> } else { <WhatsMissing/> }
     </main>
   </div>
+  <dialog.ConfirmDialog/>
   <toasts.ToastList/>
   <tooltips.Tooltips/>
+}
+
+view ExampleStrip() {
+  <div class="example-strip">
+    <p>
+      if state.is_save_unreadable { "What this browser had saved couldn't be read. " }
+      <b>{state.example_warning}</b>
+    </p>
+    <button class="small" on.click={state.remove_example()}>"Clear the example"</button>
+  </div>
 }

@@ -1,5 +1,5 @@
-import test_tabs { css, open_tab }
-import ./helpers { open_with, runs_shown, small_desk, totals_shown }
+import test_tabs { css, open_blank_tab, open_tab }
+import ./helpers { open_with, paste_notice, runs_shown, small_desk, totals_shown }
 
 with test_tabs
 
@@ -55,4 +55,39 @@ test "a first visit shows the example" {
 
   // On the 1st, Stage 1 takes the areas in order from midnight, so the seventh slot is area 7's.
   expect runs_shown(tab)[0].starts_with("Run 1 | Mon 1 Mar 11:50 | 14:30")
+}
+
+test "the example says that it's one, even in a copy, and clearing it keeps what was pasted" {
+  tab = open_tab("/")
+  paste_notice(tab, "Stage 1 on Sunday")
+  expect tab.is_visible("This uses the made-up example's table and notices.")
+  tab.click("Copy")
+  expect (tab.copied() else "").contains("made-up example")
+  tab.click("Clear the example")
+  tab.reload()
+  expect tab.is_visible("Paste your rotation table to begin.")
+  expect tab.texts(css(".notice blockquote")) == ["Stage 1 on Sunday"]
+  expect tab.count(css(".example-strip")) == 0
+}
+
+test "starting over asks first" {
+  tab = open_with(small_desk())
+  tab.click("Start over")
+  tab.click("Cancel")
+  expect runs_shown(tab).size == 5
+  tab.click("Start over")
+  tab.click("Erase")
+  expect tab.is_visible("Clear the example")
+}
+
+test "a damaged save is reported" {
+  tab = open_blank_tab()
+  tab.store(:local, "desk", `{"table": 7}`)
+  tab.visit("/")
+  expect tab.has_text(css(".example-strip"), "couldn't be read")
+}
+
+test "random use doesn't break the page" {
+  set_time_limit(120s)
+  open_with(small_desk()).run_random_steps(60)
 }

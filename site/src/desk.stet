@@ -15,6 +15,11 @@ pub fn Notice.reading(self) -> notice.Reading { notice.read(@text, @issued) }
 
 pub fn Notice.announcements(self) -> List<Announcement> { @reading().announcements(@issued) }
 
+// An example that's given other words is no longer one.
+pub fn Notice.corrected(self, issued: Issued, text: Str) -> Notice {
+  Notice { id: @id, issued, text, is_example: @is_example and text == @text }
+}
+
 // `includes_lower` is none until she has confirmed it, one way or the other.
 pub data Desk {
   table: Text = "",
@@ -31,6 +36,18 @@ Desk is Json
 
 // Returns the notices from the oldest to the newest.
 pub fn Desk.notices_in_order(self) -> List<Notice> { @notices.sorted_by(it => (it.issued, it.id)) }
+
+pub fn Desk.unread_warnings(self) -> List<Text> {
+  var found = List<Text>()
+  for index, it in @notices_in_order() {
+    unread = it.reading().unread.size
+    if unread == 0 { continue }
+    sentences = unread.with_noun("sentence", "sentences")
+    found.push("This sheet leaves out {sentences} of notice {index + 1} that couldn't be read.")
+  }
+
+  found
+}
 
 // Returns the chosen area, unless the table doesn't have it.
 pub fn Desk.area_in(self, rotation: Rotation) -> Int? {

@@ -57,3 +57,20 @@ fn notices(today: Int) -> List<Notice> {
 }
 
 fn weekday(day: Int) -> Text { clock.weekday_names[clock.date_of(day).weekday() - 1] }
+
+// Says what's still the example's, so that it's never taken for real. It's empty if nothing is.
+pub fn warning_for(desk: Desk) -> Text {
+  var parts = List<Text>()
+  if desk.table == table { parts.push("table") }
+  if desk.notices.any(notice => notice.is_example) { parts.push("notices") }
+  if parts.is_empty() { "" } else { "This uses the made-up example's {parts.join(" and ")}." }
+}
+
+// Takes out the example's table and notices, and keeps whatever was pasted beside them.
+pub fn remove_from(edit desk: Desk) {
+  if desk.table == table {
+    (desk.table, desk.area, desk.includes_lower) = ("", none, none)
+  }
+
+  desk.notices.retain(notice => not notice.is_example)
+}

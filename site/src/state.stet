@@ -1,5 +1,6 @@
 // What the page knows. The desk is saved, and the rest is worked out from it.
 import storage
+import widgets/dialog
 import widgets/toasts
 import ./comparison { Comparison }
 import ./desk { Desk, Issued, Notice }
@@ -32,7 +33,9 @@ pub live area = @entered.area_in(@rotation)
 
 pub live notices = @entered.notices_in_order()
 live announcements = @notices.flat_map(notice => notice.announcements())
-pub live unread_count = @notices.sum(notice => notice.reading().unread.size)
+pub live example_warning = example.warning_for(@entered)
+pub live is_save_unreadable = @saved.is_unreadable
+pub live unread_warnings = @entered.unread_warnings()
 
 pub live run_sheet: Sheet? =
   @entered.setup(@rotation).map(setup => sheet.make(@rotation, @announcements, setup))
@@ -81,3 +84,14 @@ pub fn set_fuel(rate: LitresAnHour, tank: Tank) {
 pub fn set_first_day(day: FirstDay) { @saved.change(it => it.first_day = day) }
 
 pub fn set_day_count(count: DayCount) { @saved.change(it => it.day_count = count) }
+
+pub fn remove_example() { @saved.change(it => example.remove_from(edit it)) }
+
+pub action start_over() {
+  skip if running
+
+  detail = "Your table, notices and generator settings will be erased from this browser."
+  if await dialog.confirm("Start over?", detail: detail, accept: "Erase", is_destructive: true) {
+    @saved.set(example.desk_for(clock.day_of(@now)))
+  }
+}

@@ -27,7 +27,7 @@ pub view NoticeDialog(original: Notice?, on.close) {
     when = @issued else return
     if not @can_save { return }
     match original {
-      some(before) => state.put_notice(Notice { ..before, issued: when, text: @text.trim() })
+      some(before) => state.put_notice(before.corrected(when, @text.trim()))
       none => state.add_notice(when, @text.trim())
     }
 

@@ -1,18 +1,12 @@
 // Names the area and the days that the sheet is for, and lets the days be changed.
 import widgets/toasts
+import ../handout
 import ../rows { litres_text }
 import ../rules/clock { NearDate }
 import ../rules/sheet { Setup }
 import ../state
 
 const day_counts = [1, 2, 3, 7, 14, 31]
-
-// "Area 7, Mon 1 Mar to Sun 7 Mar 2027"
-pub fn title(setup: Setup) -> Text {
-  last = setup.first_day + setup.day_count - 1
-  first = if setup.day_count > 1 { "{clock.day_text(setup.first_day)} to " } else { "" }
-  "Area {setup.area}, {first}{clock.day_text(last)} {clock.date_of(last).year}"
-}
 
 // Nothing here knows what was really burned or delivered, so the tank's level has to be checked.
 fn move_to(day: Int) {
@@ -28,7 +22,7 @@ pub view PeriodHeader(setup: Setup) {
   live today = clock.day_of(state.now)
 
   <header>
-    <h2 class="sheet-title">{title(setup)}</h2>
+    <h2 class="sheet-title">{handout.title(setup)}</h2>
     <div class="row period">
       if setup.first_day != @today {
         <button class="small" on.click={move_to(@today)}>"Start from today"</button>

@@ -5,24 +5,17 @@ import ../state
 import ./changes_panel { ChangesPanel }
 import ./now_banner { NowBanner }
 import ./overview { Overview }
-import ./run_table { RunTable }
+import ./sheet_panel { SheetPanel }
 import ./step { Warning }
 
 pub view Results(sheet: Sheet) {
   <NowBanner sheet={sheet} now={state.now}/>
-  if state.unread_count > 0 {
-    <Warning>
-      "This sheet leaves out {state.unread_count.with_noun("sentence", "sentences")} that couldn't be read. "
-      "Look for “Not read” in your notices."
-    </Warning>
-  }
+  for warning in state.unread_warnings { <Warning>{warning}</Warning> }
   <Overview sheet={sheet}/>
   if state.last_change is some(comparison) {
     <ChangesPanel comparison={comparison} notice_count={state.notices.size}/>
   }
-  <section class="panel" aria-label="Runs">
-    <RunTable sheet={sheet}/>
-  </section>
+  <SheetPanel sheet={sheet}/>
 }
 
 // Stands in for the sheet, and names the next thing that it needs.

@@ -1,0 +1,71 @@
+// The sheet as text to send to the shift, and as a spreadsheet. Both keep its gaps and warnings.
+import csv
+import ./comparison { Comparison, change_text, verdict_text }
+import ./rows { Row, litres_text }
+import ./rules/clock
+import ./rules/sheet { Setup, Sheet }
+
+// "Area 7, Mon 1 Mar to Sun 7 Mar 2027"
+pub fn title(setup: Setup) -> Text {
+  last = setup.first_day + setup.day_count - 1
+  first = if setup.day_count > 1 { "{clock.day_text(setup.first_day)} to " } else { "" }
+  "Area {setup.area}, {first}{clock.day_text(last)} {clock.date_of(last).year}"
+}
+
+// What a reader who can't see the inputs needs to know about them.
+pub fn basis(setup: Setup, newest_issued: Int?) -> Text {
+  generator = setup.generator
+  notice =
+    newest_issued.map(it => "As of the notice of {clock.moment_text(it)}.") else "No notices."
+  "{notice} Times are SAST. Starts include {generator.warm_up} min of warm-up. "
+    + "Fuel assumes {generator.rate} L/h, from {litres_text(generator.tank.level)} in the tank."
+}
+
+pub fn as_text(sheet: Sheet, notes: [Text], last_change: Comparison?) -> Text {
+  var lines: List<Text> = ["Generator run sheet: {title(sheet.setup)}"]
+  lines.extend(notes)
+  lines.push("")
+  lines.extend(rows.list(sheet).map(row_text))
+  lines.push(
+    "\nFuel burned: {litres_text(sheet.litres_burned())}. To add: {litres_text(sheet.litres_added())}."
+  )
+  if last_change is some(change) {
+    lines.push("\nSince the previous notice: {change.summary()}")
+    lines.extend(change.changes.map(it => "{verdict_text(it.verdict)}: {change_text(it)}"))
+  }
+
+  lines.join("\n")
+}
+
+fn row_text(row: Row) -> Text {
+  if row.kind != :run { return "{row.title()}: {row.note}" }
+  times = "start {clock.moment_text(row.from)}, stop {clock.later_text(row.to, row.from)}"
+  "{row.title()}: {times}. Grid off {row.outages}. Burns {litres_text(row.litres)}."
+}
+
+const csv_columns: List<Text> = [
+  "What", "From (SAST)", "To (SAST)", "Grid off", "Minutes running", "Litres burned",
+  "Litres added", "Litres left", "Note",
+]
+
+pub fn as_csv(sheet: Sheet, notes: [Text]) -> Text {
+  var writer = csv.Writer.for_people(',')
+  writer.write_row(csv_columns)
+  for row in rows.list(sheet) { writer.write_row(cells(row)) }
+  for note in notes { writer.write_row(["Note", "", "", "", "", "", "", "", note]) }
+  writer.take_text()
+}
+
+fn cells(row: Row) -> List<Text> {
+  figures: List<Text> = match row.kind {
+    :run => [row.outages, "{row.to - row.from}", "{row.litres}", "", "{row.left}"]
+    :refuel | :top_up => ["", "", "", "{row.litres}", ""]
+    :unknown | :unlisted => ["", "", "", "", ""]
+  }
+
+  [row.title(), stamp(row.from), stamp(row.to)] + figures + [row.note]
+}
+
+fn stamp(minute: Int) -> Text {
+  "{clock.date_of(clock.day_of(minute))} {clock.time_text(minute)}"
+}

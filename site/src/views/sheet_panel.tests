@@ -1,0 +1,54 @@
+import test_tabs { css }
+import ../helpers { open_with, paste_notice, runs_shown, small_desk }
+
+with test_tabs
+
+fn open_monday() -> test_tabs.BrowserTab {
+  var desk = small_desk()
+  desk.day_count = 1
+  desk.generator.tank.level = 500
+  tab = open_with(desk)
+  paste_notice(tab, "Stage 1 from 17:00 to 21:00. Stage 8 is possible.")
+  tab
+}
+
+test "the copied text has the runs, the refuelling, the gaps, the warnings and the changes" {
+  tab = open_monday()
+  tab.click("Copy")
+  expect tab.copied() == """
+    Generator run sheet: Area 7, Mon 1 Mar 2027
+    As of the notice of Mon 1 Mar 11:00. Times are SAST. Starts include 10 min of warm-up. Fuel assumes 120.0 L/h, from 500 L in the tank.
+    This sheet leaves out 1 sentence of notice 2 that couldn't be read.
+
+    Unknown: No stage is announced from Mon 1 Mar 00:00 to 12:00. There may be outages that aren't listed.
+    Run 1: start Mon 1 Mar 13:50, stop 16:30. Grid off 14:00–16:30. Burns 320 L.
+    Refuel: Add 820 L to fill the tank, after run 1 and before Mon 1 Mar 21:50.
+    Run 2: start Mon 1 Mar 21:50, stop Tue 00:30. Grid off 22:00–00:30. Burns 320 L.
+
+    Fuel burned: 640 L. To add: 820 L.
+
+    Since the previous notice: 2 h 40 min less running, 320 L less fuel.
+    Dropped: Mon 1 Mar 17:50 to 20:30
+    """
+}
+
+test "the spreadsheet has the same rows, with each figure in its column" {
+  tab = open_monday()
+  tab.click("CSV")
+  [file] = tab.downloads() else panic("there's one download")
+  expect file.name == "run-sheet-2027-03-01.csv"
+  lines = file.text().lines()
+  expect lines[1].starts_with("Unknown,2027-03-01 00:00,2027-03-01 12:00,,,,,,No stage")
+  expect lines[2] == "Run 1,2027-03-01 13:50,2027-03-01 16:30,14:00–16:30,160,320,,180,"
+  expect lines[3].starts_with("Refuel,2027-03-01 21:50,2027-03-01 21:50,,,,820,,")
+  expect lines[4] == "Run 2,2027-03-01 21:50,2027-03-02 00:30,22:00–00:30,160,320,,680,"
+  expect lines[6].ends_with("of notice 2 that couldn't be read.")
+}
+
+test "a printout keeps the runs and the warning, and drops the inputs" {
+  tab = open_monday()
+  expect tab.is_visible("Paste a notice")
+  tab.set_printing(true)
+  expect runs_shown(tab).size == 2 and not tab.is_visible("Paste a notice")
+  expect tab.is_visible(css("main .warning-note"))
+}
