@@ -37,6 +37,7 @@ body { font-variant-numeric: tabular-nums }
 .panel > header { display: flex; flex-wrap: wrap; align-items: center; gap: .5rem }
 .panel > header > :is(h2, hgroup) { flex: 1 }
 
+.to-inputs { display: none }
 .missing { justify-items: center; gap: .5rem; padding-block: 6rem; background: var(--hatch), var(--card); text-align: center }
 .missing svg { width: 2.5rem; height: 2.5rem; color: var(--primary-text) }
 
@@ -105,7 +106,7 @@ dialog.editor footer .ghost { margin-inline-end: auto }
 .now-banner b { color: var(--lamp) }
 .now-banner time { color: #c9c3bd; font-size: .85rem }
 
-.totals { margin: 0 }
+.totals { display: grid; grid-template-columns: repeat(4, auto); gap: 1rem; margin: 0 }
 .totals > div { padding-top: 0; border: 0 }
 .totals dt + dd { font-size: clamp(1.25rem, 2vw, 1.7rem); white-space: nowrap }
 
@@ -122,7 +123,7 @@ dialog.editor footer .ghost { margin-inline-end: auto }
 .lane.hours span { position: absolute }
 .lane.hours i { font-style: normal }
 
-.bar { position: absolute; inset-block: 4px; display: flex; align-items: center; justify-content: center; overflow: hidden; container-type: inline-size; border-radius: 4px; font-size: .7rem; line-height: 1; white-space: nowrap }
+.bar { position: absolute; inset-block: 4px; display: flex; align-items: center; justify-content: center; overflow: hidden; container-type: inline-size; border-radius: 4px; font-size: .66rem; line-height: 1; white-space: nowrap }
 .bar.from-before { border-start-start-radius: 0; border-end-start-radius: 0 }
 .bar.runs-on { border-start-end-radius: 0; border-end-end-radius: 0 }
 .stages .bar { inset-block: 0; justify-content: start; border-radius: 0; font-weight: 600 }
@@ -134,7 +135,7 @@ dialog.editor footer .ghost { margin-inline-end: auto }
 
 /* A bar too narrow for its words goes without, and still has its tooltip. */
 @container (width < 2.9rem) { .stages .bar span { display: none } }
-@container (width < 4.2rem) { .lane:not(.stages) .bar span { display: none } }
+@container (width < 3.9rem) { .lane:not(.stages) .bar span { display: none } }
 
 .now { position: absolute; inset-block: -3px; width: 2px; margin-left: -1px; background: #e11d48; pointer-events: none }
 .now::before { content: ""; position: absolute; top: -4px; left: -3px; width: 8px; height: 8px; border-radius: 50%; background: inherit }
@@ -182,7 +183,11 @@ dialog.editor footer .ghost { margin-inline-end: auto }
 
 .basis { font-size: .8rem }
 .run-table { --row-background: var(--card) }
-.run-table :is(th, td) { padding-inline: .6rem }
+
+/* On a phone each row is a card, whose cells keep their labels in their padding. */
+@media print, (width > 48rem) { .run-table :is(th, td) { padding: .4rem .6rem } }
+
+.outages span { white-space: nowrap }
 .run-table td { white-space: nowrap }
 .run-table td:nth-child(4) { white-space: normal }
 .run-table .note-row td { white-space: normal }
@@ -201,4 +206,26 @@ dialog.editor footer .ghost { margin-inline-end: auto }
   .panel { padding: .75rem 0 0; border-width: 1px 0 0; border-radius: 0 }
   .chart, .legend, .tank, .note-row, .badge { print-color-adjust: exact }
   .run-table :is(th, td) { height: auto; padding-block: .3rem }
+}
+
+/* On a narrow screen the inputs go below the sheet, once there is one. */
+
+@media screen and (width < 70rem) {
+  .workspace { grid-template-columns: minmax(0, 1fr); padding: 1rem }
+  .workspace > aside { grid-template-columns: repeat(auto-fit, minmax(min(19rem, 100%), 1fr)); align-items: start }
+  .workspace .to-inputs { display: flex }
+  .workspace:has(.totals) > aside { order: 1 }
+}
+
+@media screen and (width <= 48rem) {
+  .masthead { padding-inline: 1rem }
+  .masthead p, .lane.hours i { display: none }
+  .workspace { padding: .6rem }
+  .panel { padding: .85rem }
+  .totals { grid-template-columns: 1fr 1fr }
+  .chart { --label-width: 2.6rem }
+  .chart-row small { display: block; font-size: .7rem }
+  .run-table .note-row { padding-block: 0 }
+  .run-table .note-row td { width: 100%; padding: .6rem; font-weight: 400 }
+  .working { --label-width: 4.6rem }
 }

@@ -16,7 +16,7 @@ view Page() {
   </header>
   if state.example_warning != "" { <ExampleStrip/> }
   <div class="workspace">
-    <aside aria-label="Inputs">
+    <aside id="inputs" aria-label="Inputs">
       <TableStep/>
       <NoticesStep/>
       <GeneratorStep/>

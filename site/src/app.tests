@@ -91,3 +91,21 @@ test "random use doesn't break the page" {
   set_time_limit(120s)
   open_with(small_desk()).run_random_steps(60)
 }
+
+test "the page fits a phone, with the inputs a tap away" {
+  tab = open_tab("/")
+  tab.resize(360, 800)
+  for chart in ["Day by day", "Tank level", "Step by step"] {
+    tab.click(chart)
+    expect not tab.overflows_horizontally(css("html"))
+  }
+
+  tab.click("Table, notices and generator")
+  expect tab.is_visible("Paste a notice")
+}
+
+test "no column of the sheet is cut off on a small laptop" {
+  tab = open_tab("/")
+  tab.resize(1180, 800)
+  expect not tab.overflows_horizontally(css(".run-table"))
+}

@@ -40,7 +40,7 @@ pub fn as_text(sheet: Sheet, notes: [Text], last_change: Comparison?) -> Text {
 fn row_text(row: Row) -> Text {
   if row.kind != :run { return "{row.title()}: {row.note}" }
   times = "start {clock.moment_text(row.from)}, stop {clock.later_text(row.to, row.from)}"
-  "{row.title()}: {times}. Grid off {row.outages}. Burns {litres_text(row.litres)}."
+  "{row.title()}: {times}. Grid off {row.outages.join(", ")}. Burns {litres_text(row.litres)}."
 }
 
 const csv_columns: List<Text> = [
@@ -58,7 +58,7 @@ pub fn as_csv(sheet: Sheet, notes: [Text]) -> Text {
 
 fn cells(row: Row) -> List<Text> {
   figures: List<Text> = match row.kind {
-    :run => [row.outages, "{row.to - row.from}", "{row.litres}", "", "{row.left}"]
+    :run => [row.outages.join(", "), "{row.to - row.from}", "{row.litres}", "", "{row.left}"]
     :refuel | :top_up => ["", "", "", "{row.litres}", ""]
     :unknown | :unlisted => ["", "", "", "", ""]
   }

@@ -21,7 +21,7 @@ pub data Row {
   note: Text = "",
   litres: Int = 0,
   number: Int = 0,
-  outages: Text = "",
+  outages: List<Text> = [],
   left: Int = 0,
 }
 
@@ -60,7 +60,7 @@ fn run_row(sheet: Sheet, index: Size) -> Row {
     to: run.to,
     litres: step.burned,
     number: index + 1,
-    outages: sheet.outages_in(run).map(clock.times_text).join(", "),
+    outages: sheet.outages_in(run).map(clock.times_text),
     left: step.left,
   }
 }

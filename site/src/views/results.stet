@@ -10,6 +10,9 @@ import ./step { Warning }
 
 pub view Results(sheet: Sheet) {
   <NowBanner sheet={sheet} now={state.now}/>
+  <button class="to-inputs" on.click={Window.scroll_to("inputs")}>
+    <Icon name={icons.arrow_down}/>"Table, notices and generator"
+  </button>
   for warning in state.unread_warnings { <Warning>{warning}</Warning> }
   <Overview sheet={sheet}/>
   if state.last_change is some(comparison) {

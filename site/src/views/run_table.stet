@@ -54,7 +54,11 @@ view RunCell(row: Row, field: Text) {
       "{clock.day_text(clock.day_of(row.from))} " <b>{clock.time_text(row.from)}</b>
     </span>
     "stop" => <b>{clock.later_text(row.to, row.from)}</b>
-    "off" => "{row.outages}"
+    "off" => <span class="outages">
+      for i, times in row.outages key i {
+        if i > 0 { ", " } <span>{times}</span>
+      }
+    </span>
     "length" => "{clock.duration_text(row.to - row.from)}"
     "fuel" => "{litres_text(row.litres)}"
     else => "{litres_text(row.left)}"
