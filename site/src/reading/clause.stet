@@ -17,6 +17,7 @@ pub data Clause {
   end: Point = Point {},
   says_from: Bool = false,
   starts_now: Bool = false,
+  is_under_way: Bool = false,
   follows_on: Bool = false,
   is_until_further_notice: Bool = false,
 }
@@ -35,12 +36,16 @@ pub fn read_all(sentence: [Token]) -> List<Clause> {
 
 pub fn is_stage(token: Token) -> Bool { token is :stage(_) }
 
-// In "reduced from Stage 4 to Stage 2", only the second is being announced.
+// In "reduced from Stage 4 to Stage 2" and "Stage 4 is suspended", Stage 4 isn't being announced.
 fn without_old_stage(sentence: [Token]) -> List<Token> {
   var kept = List<Token>()
   for token in sentence {
     if is_stage(token) and kept.size >= 3 and kept[kept.size - 3..] is [:from, :stage(_), :until] {
       kept.truncate(kept.size - 3)
+    }
+
+    if token == :stage(0) and kept.find_last_where(it => it != :other) is some(at) {
+      if is_stage(kept[at]) { kept.truncate(at) }
     }
 
     kept.push(token)
@@ -69,6 +74,7 @@ fn read(tokens: [Token]) -> Clause {
         (is_at_end, is_in_reason) = (true, false)
       }
       :now => clause.starts_now = true
+      :continues => clause.is_under_way = true
       :thereafter => clause.follows_on = true
       :further_notice => clause.is_until_further_notice = true
       :reason => is_in_reason = true
@@ -81,11 +87,26 @@ fn read(tokens: [Token]) -> Clause {
     }
   }
 
+  // In "suspended, and will resume at 16:00", the time isn't when the suspension starts.
+  if clause.stage == 0 and tokens.has(:resumes) {
+    fail Unclear { reason: "It doesn't say which stage resumes." }
+  }
+
   for point in [clause.start, clause.end] {
     if point.is_vague and point.time is none { fail Unclear { reason: "It needs a time of day." } }
   }
 
   clause
+}
+
+// Whether a sentence says when something starts or stops, as "This continues until Friday" does.
+pub fn sets_a_time(sentence: [Token]) -> Bool {
+  for at, token in sentence {
+    if token is :time(_) | :resumes { return true }
+    if token == :until and sentence.get(at + 1) is some(next) and is_a_when(next) { return true }
+  }
+
+  false
 }
 
 // "To" only means "until" when one of these comes next.

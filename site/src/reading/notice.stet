@@ -57,7 +57,8 @@ pub fn read(text: Str, issued: Int) -> Reading {
 
 fn Reader.read_sentence(edit self, whole: [Token]) {
   sentence = whole[@read_heading(whole)..]
-  if not sentence.any(clause.is_stage) and sentence.any(token => token is :time(_)) {
+  is_pattern = sentence.has(:daily) and not sentence.any(token => token is :time(_))
+  if not sentence.any(clause.is_stage) and not is_pattern and clause.sets_a_time(sentence) {
     fail Unclear { reason: "It has a time, but names no stage." }
   }
 
@@ -117,7 +118,7 @@ fn Reader.start_of(self, part: Clause) -> Int {
     }
   }
 
-  @ended else @opening_of(@day)
+  if part.is_under_way { @issued } else { @ended else @opening_of(@day) }
 }
 
 // A notice that gives a day and no time doesn't reach back to before it was issued.

@@ -78,6 +78,21 @@ test "a stage with no end lasts until the next, and doesn't come back after it" 
   expect periods("Stage 6 from 12:00") == ["6: Fri 8 Jan 12:00 until further notice"]
 }
 
+test "a stage that remains starts now, and one that's suspended isn't announced" {
+  expect periods("Stage 4 from 16:00 to 22:00. Loadshedding remains suspended until 16:00.")
+    == ["4: Fri 8 Jan 16:00 to 22:00", "0: Fri 8 Jan 10:00 to 16:00"]
+  expect periods("9 January: Stage 4 loadshedding is suspended until 16:00")
+    == ["0: Sat 9 Jan 00:00 to 16:00"]
+}
+
+test "what would bring load shedding back, or extend it, is never passed over" {
+  expect refusal("Loadshedding is suspended and will resume at 16:00")
+    == "It doesn't say which stage resumes."
+  expect refusal("Loadshedding resumes on Monday") == "It has a time, but names no stage."
+  expect refusal("This will continue until Friday") == "It has a time, but names no stage."
+  expect refusal("Stages 2 and 3 on Monday") == "The word “stages” leaves it in doubt."
+}
+
 test "a daily pattern" {
   expect periods(
     "Stage 2 from 05:00 to 16:00 and Stage 4 from 16:00 to 05:00 daily until Monday. Then Stage 1."

@@ -8,6 +8,8 @@ pub type Token =
   | time(Int)
   | day(DayName)
   | now
+  | continues
+  | resumes
   | further_notice
   | from
   | until
@@ -78,6 +80,8 @@ fn words_of(sentence: Str) -> List<Text> {
 fn read_phrase(words: [Text]) -> (List<Token>, Size)? {
   if dates.read(words) is some((day, used)) { return ([:day(day)], used) }
   match words {
+    // "Stages 2 and 3" counts as naming a stage, so that it's reported.
+    ["stage", "s", number, ..] if read_count(number) is not none => ([:stage(0), :doubt("stages")], 3)
     ["stage", number, ..] => ([:stage(try read_count(number))], 2)
     ["no", "loadshedding" | "load", ..] => ([:stage(0)], 2)
     ["further", "notice", ..] => ([:further_notice], 2)
@@ -106,6 +110,8 @@ fn meaning_of(word: Str) -> Token {
   match word {
     "suspended" => :stage(0)
     "now" | "immediate" | "immediately" | "underway" => :now
+    "remain" | "remains" | "continue" | "continues" => :continues
+    "resume" | "resumes" | "resumed" => :resumes
     "from" | "starting" => :from
     "until" | "till" | "to" | "through" => :until
     "thereafter" | "then" | "followed" => :thereafter
