@@ -176,6 +176,7 @@ dialog.editor footer .ghost { margin-inline-end: auto }
 .changes ul { display: grid; gap: .35rem; margin: 0; padding: 0; list-style: none }
 .changes ul:empty { display: none }
 .changes li { display: grid; grid-template-columns: 4.8rem 1fr; align-items: baseline; gap: .6rem; margin: 0 }
+.changes .refuelling { color: var(--diesel); font-weight: 600 }
 .changes .badge { justify-content: center }
 .changes .dropped span + span { color: var(--muted-foreground); text-decoration: line-through }
 

@@ -5,8 +5,15 @@ import ./rules/clock { duration_text }
 import ./rules/sheet { Sheet }
 import ./rules/spans { total_minutes }
 
-// Each of the numbers is how much more the sheet has now.
-pub data Comparison { changes: List<Change>, running: Int, litres: Int, unknown: Int }
+// Each of the numbers is how much more the sheet has now. `refuelling` is empty unless the first
+// refuelling has moved.
+pub data Comparison {
+  changes: List<Change>,
+  running: Int,
+  litres: Int,
+  unknown: Int,
+  refuelling: Text,
+}
 
 pub fn compare(before: Sheet, after: Sheet) -> Comparison {
   Comparison {
@@ -14,7 +21,19 @@ pub fn compare(before: Sheet, after: Sheet) -> Comparison {
     running: total_minutes(after.runs) - total_minutes(before.runs),
     litres: after.litres_burned() - before.litres_burned(),
     unknown: total_minutes(after.unknown) - total_minutes(before.unknown),
+    refuelling: refuelling_text(first_refuelling(before), first_refuelling(after)),
   }
+}
+
+fn first_refuelling(sheet: Sheet) -> Int? {
+  rows.list(sheet).first_where(row => row.kind is :refuel | :top_up)?.from
+}
+
+fn refuelling_text(before: Int?, after: Int?) -> Text {
+  if before == after { return "" }
+  due = after else return "No refuelling is needed now."
+  was = before.map(it => "not {clock.moment_text(it)}") else "where none was needed"
+  "The first refuelling is now due by {clock.moment_text(due)}, {was}."
 }
 
 // "2 h 40 min more running, 227 L more fuel."

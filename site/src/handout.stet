@@ -32,6 +32,7 @@ pub fn as_text(sheet: Sheet, notes: [Text], last_change: Comparison?) -> Text {
   if last_change is some(change) {
     lines.push("\nSince the previous notice: {change.summary()}")
     lines.extend(change.changes.map(it => "{verdict_text(it.verdict)}: {change_text(it)}"))
+    if change.refuelling != "" { lines.push(change.refuelling) }
   }
 
   lines.join("\n")

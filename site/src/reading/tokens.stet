@@ -81,7 +81,8 @@ fn read_phrase(words: [Text]) -> (List<Token>, Size)? {
   if dates.read(words) is some((day, used)) { return ([:day(day)], used) }
   match words {
     // "Stages 2 and 3" counts as naming a stage, so that it's reported.
-    ["stage", "s", number, ..] if read_count(number) is not none => ([:stage(0), :doubt("stages")], 3)
+    ["stage", "s", number, ..] if read_count(number) is not none =>
+      ([:stage(0), :doubt("stages")], 3)
     ["stage", number, ..] => ([:stage(try read_count(number))], 2)
     ["no", "loadshedding" | "load", ..] => ([:stage(0)], 2)
     ["further", "notice", ..] => ([:further_notice], 2)

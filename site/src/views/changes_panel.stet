@@ -16,6 +16,7 @@ pub view ChangesPanel(comparison: Comparison, notice_count: Int) {
         </li>
       }
     </ul>
+    if comparison.refuelling != "" { <p class="refuelling">{comparison.refuelling}</p> }
   </section>
 }
 

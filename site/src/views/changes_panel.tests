@@ -19,6 +19,8 @@ test "a notice that drops one run, shortens another and adds a third" {
     == ["What notice 2 changed", "1 h less running, 120 L less fuel, 25 h less unknown."]
   expect tab.texts(css("tr.run td:first-child"))
     == ["Run 1 Changed", "Run 2", "Run 3", "Run 4", "Run 5 New"]
+  expect tab.texts(css(".refuelling"))
+    == ["The first refuelling is now due by Tue 2 Mar 05:50, not Mon 1 Mar 21:50."]
   expect tab.attribute(css(".week .ghost-run"), "data-tip") == "Dropped: Mon 1 Mar 17:50 to 20:30"
 }
 
@@ -30,5 +32,5 @@ test "only the newest notice is compared, and with the same settings on both sid
   paste_notice(tab, "Stage 2 on Tuesday")
   tab.type("Warm-up minutes", "30")
   expect tab.texts(css(".changes header > *")) == ["What notice 3 changed", "No run has changed."]
-  expect tab.count(css(".changes li")) == 0
+  expect tab.count(css(".changes li")) == 0 and tab.count(css(".refuelling")) == 0
 }

@@ -29,6 +29,7 @@ test "the copied text has the runs, the refuelling, the gaps, the warnings and t
 
     Since the previous notice: 2 h 40 min less running, 320 L less fuel.
     Dropped: Mon 1 Mar 17:50 to 20:30
+    The first refuelling is now due by Mon 1 Mar 21:50, not Mon 1 Mar 17:50.
     """
 }
 
