@@ -68,6 +68,7 @@ test "the example says that it's one, even in a copy, and clearing it keeps what
   expect tab.is_visible("Paste your rotation table to begin.")
   expect tab.texts(css(".notice blockquote")) == ["Stage 1 on Sunday"]
   expect tab.count(css(".example-strip")) == 0
+  expect tab.is_visible("These are the example's figures. Enter your own.")
 }
 
 test "starting over asks first" {
@@ -108,4 +109,16 @@ test "no column of the sheet is cut off on a small laptop" {
   tab = open_tab("/")
   tab.resize(1180, 800)
   expect not tab.overflows_horizontally(css(".run-table"))
+}
+
+test "a run that goes far past the sheet's ends doesn't pass for whole" {
+  var desk = small_desk()
+  desk.table = "Day 1 2 3\nStage 1\n00:00-10:00 7 7 7\n12:00-22:00 7 7 7"
+  desk.notices[0].text = "Stage 1 until further notice"
+  desk.generator.join = 120
+  (desk.first_day, desk.day_count) = (desk.first_day + 1, 1)
+  expect open_with(desk).texts(css("main .warning-note")) == [
+    "Run 1 starts well before these days, and may start earlier than it says.",
+    "Run 1 goes on well past these days, and may stop later than it says.",
+  ]
 }

@@ -37,18 +37,6 @@ Desk is Json
 // Returns the notices from the oldest to the newest.
 pub fn Desk.notices_in_order(self) -> List<Notice> { @notices.sorted_by(it => (it.issued, it.id)) }
 
-pub fn Desk.unread_warnings(self) -> List<Text> {
-  var found = List<Text>()
-  for index, it in @notices_in_order() {
-    unread = it.reading().unread.size
-    if unread == 0 { continue }
-    sentences = unread.with_noun("sentence", "sentences")
-    found.push("This sheet leaves out {sentences} of notice {index + 1} that couldn't be read.")
-  }
-
-  found
-}
-
 // Returns the chosen area, unless the table doesn't have it.
 pub fn Desk.area_in(self, rotation: Rotation) -> Int? {
   if rotation.areas().has(try @area) { @area } else { none }

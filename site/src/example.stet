@@ -28,6 +28,13 @@ fn write_row(label: Str, cells: [Text]) -> Text {
   label.pad_end(11) + cells.map(cell => cell.pad_start(6)).join("")
 }
 
+const generator = Generator {
+  rate: 85,
+  tank: Tank { capacity: 1500, reserve: 300, level: 1200 },
+  join: 90,
+  warm_up: 10,
+}
+
 pub fn desk_for(today: Int) -> Desk {
   Desk {
     table,
@@ -35,12 +42,7 @@ pub fn desk_for(today: Int) -> Desk {
     includes_lower: true,
     notices: notices(today),
     next_id: 3,
-    generator: Generator {
-      rate: 85,
-      tank: Tank { capacity: 1500, reserve: 300, level: 1200 },
-      join: 90,
-      warm_up: 10,
-    },
+    generator,
     first_day: today,
   }
 }
@@ -73,4 +75,8 @@ pub fn remove_from(edit desk: Desk) {
   }
 
   desk.notices.retain(notice => not notice.is_example)
+}
+
+pub fn has_its_fuel(other: Generator) -> Bool {
+  other.rate == generator.rate and other.tank == generator.tank
 }

@@ -11,6 +11,7 @@ import ./rules/clock
 import ./rules/fuel { LitresAnHour, Tank }
 import ./rules/runs { JoinMinutes, WarmUpMinutes }
 import ./rules/sheet { DayCount, FirstDay, Generator, Sheet }
+import ./warnings
 
 pub var now = clock.from_moment(Clock.now())
 
@@ -35,10 +36,13 @@ pub live notices = @entered.notices_in_order()
 live announcements = @notices.flat_map(notice => notice.announcements())
 pub live example_warning = example.warning_for(@entered)
 pub live is_save_unreadable = @saved.is_unreadable
-pub live unread_warnings = @entered.unread_warnings()
+live notice_warnings = warnings.about_notices(@notices)
 
 pub live run_sheet: Sheet? =
   @entered.setup(@rotation).map(setup => sheet.make(@rotation, @announcements, setup))
+
+pub live sheet_warnings: List<Text> =
+  @notice_warnings + (@run_sheet.map(it => warnings.about_runs(it)) else [])
 
 // The same sheet without the newest notice is what that notice is compared with.
 pub live last_change: Comparison? = if @run_sheet is some(after) and @notices.size > 1 {

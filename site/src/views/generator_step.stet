@@ -1,4 +1,5 @@
 // How the generator is run, what it burns, and what its tank holds.
+import ../example
 import ../rows { litres_text }
 import ../rules/clock { duration_text }
 import ../state
@@ -8,8 +9,9 @@ import ./step { Step }
 pub view GeneratorStep() {
   var is_editing = false
   live generator = state.entered.generator
+  live is_example = example.has_its_fuel(@generator)
 
-  <Step number={3} title="Generator" is_done={true}>
+  <Step number={3} title="Generator" is_done={not @is_example}>
     view button() {
       <button class="small" on.click={@is_editing = true}>"Edit fuel"</button>
     }
@@ -19,6 +21,9 @@ pub view GeneratorStep() {
       <div><dt>"Starts at"</dt><dd>{litres_text(@generator.tank.level)}</dd></div>
       <div><dt>"Reserve"</dt><dd>{litres_text(@generator.tank.reserve)}</dd></div>
     </dl>
+    if @is_example {
+      <small class="muted">"These are the example's figures. Enter your own."</small>
+    }
     <label class="slider">
       <span>"Warm up for " <b>"{@generator.warm_up} min"</b></span>
       <input

@@ -13,7 +13,7 @@ pub view Results(sheet: Sheet) {
   <button class="to-inputs" on.click={Window.scroll_to("inputs")}>
     <Icon name={icons.arrow_down}/>"Table, notices and generator"
   </button>
-  for warning in state.unread_warnings { <Warning>{warning}</Warning> }
+  for warning in state.sheet_warnings { <Warning>{warning}</Warning> }
   <Overview sheet={sheet}/>
   if state.last_change is some(comparison) {
     <ChangesPanel comparison={comparison} notice_count={state.notices.size}/>

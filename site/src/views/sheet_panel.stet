@@ -11,7 +11,7 @@ import ./run_table { RunTable }
 pub view SheetPanel(sheet: Sheet) {
   live basis = handout.basis(sheet.setup, state.notices.last()?.issued)
   live notes: List<Text> =
-    [@basis, state.example_warning].filter(it => it != "") + state.unread_warnings
+    [@basis, state.example_warning].filter(it => it != "") + state.sheet_warnings
 
   action copy_text() {
     skip if running

@@ -37,3 +37,11 @@ test "the banner follows the clock, in South African time wherever the device is
   expect tab.texts(css(".now-banner p"))
     == ["No outage is due now. Refuel, then start the generator at 21:50, in 50 min."]
 }
+
+test "the banner says when what's known runs out before the next run" {
+  var desk = small_desk()
+  desk.notices[0].text = "Suspended until 12:00. Stage 1 on Tuesday."
+  expect open_with(desk).texts(css(".now-banner p")) == [
+    "No outage is due now. Start the generator at 23:50, in 12 h 50 min. Outages are unknown from 12:00.",
+  ]
+}
