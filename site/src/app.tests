@@ -1,4 +1,5 @@
 import test_tabs { css, open_blank_tab, open_tab }
+import ./example
 import ./helpers { open_with, paste_notice, runs_shown, small_desk, totals_shown }
 
 with test_tabs
@@ -121,4 +122,24 @@ test "a run that goes far past the sheet's ends doesn't pass for whole" {
     "Run 1 starts well before these days, and may start earlier than it says.",
     "Run 1 goes on well past these days, and may stop later than it says.",
   ]
+}
+
+test "a month at Stage 8, after a year of notices, shows every run" {
+  set_time_limit(120s)
+  var desk = small_desk()
+  (desk.table, desk.day_count) = (example.table, 31)
+  today = desk.notices[0].issued
+  for days_ago in 0..365 {
+    desk.add_notice(
+      today - days_ago * 1440,
+      "Stage 8 daily from 00:00 to 24:00 until further notice.",
+    )
+  }
+
+  tab = open_with(desk)
+  tab.type("Warm-up minutes", "0")
+  runs = runs_shown(tab)
+  expect runs.size > 100 and runs[runs.size - 1].contains("Wed 31 Mar")
+  expect totals_shown(tab).contains("in {runs.size} runs")
+  expect totals_shown(tab).ends_with("0 h | every hour is announced")
 }

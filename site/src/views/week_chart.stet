@@ -1,6 +1,6 @@
 // The whole period at a glance, with a row for each day.
 import icons { Icon }
-import ../rows { litres_text }
+import ../rows { Row, litres_text }
 import ../rules/changes { Change }
 import ../rules/clock
 import ../rules/sheet { Sheet }
@@ -9,6 +9,7 @@ import ./lanes { Bar, HourAxis, RunBars, StageLane, percent_of_day }
 
 pub view WeekChart(sheet: Sheet, changes: [Change], now: Int) {
   dropped = changes.filter(it => it.verdict == :dropped).map(it => it.run)
+  refuels = rows.list(sheet).filter(row => row.kind is :refuel | :top_up)
 
   <div
     class="chart week"
@@ -17,7 +18,7 @@ pub view WeekChart(sheet: Sheet, changes: [Change], now: Int) {
   >
     <div class="chart-row"><span></span><HourAxis/></div>
     for day in sheet.setup.days() {
-      <DayRow sheet={sheet} dropped={dropped} day={day} now={now}/>
+      <DayRow sheet={sheet} dropped={dropped} refuels={refuels} day={day} now={now}/>
     }
   </div>
   <ul class="legend">
@@ -31,7 +32,7 @@ pub view WeekChart(sheet: Sheet, changes: [Change], now: Int) {
   </ul>
 }
 
-view DayRow(sheet: Sheet, dropped: [Span], day: Int, now: Int) {
+view DayRow(sheet: Sheet, dropped: [Span], refuels: [Row], day: Int, now: Int) {
   is_today = clock.day_of(now) == day
 
   <div class="chart-row day" class.today={is_today}>
@@ -47,7 +48,7 @@ view DayRow(sheet: Sheet, dropped: [Span], day: Int, now: Int) {
           <Bar span={run} day={day} class="ghost-run" data-tip="Dropped: {clock.span_text(run)}"/>
         }
         <RunBars sheet={sheet} day={day}/>
-        <RefuelMarks sheet={sheet} day={day}/>
+        <RefuelMarks refuels={refuels} day={day}/>
       </div>
       if is_today {
         <div class="now" style.left="{percent_of_day(clock.minute_of_day(now))}%"></div>
@@ -56,16 +57,15 @@ view DayRow(sheet: Sheet, dropped: [Span], day: Int, now: Int) {
   </div>
 }
 
-view RefuelMarks(sheet: Sheet, day: Int) {
-  for row in rows.list(sheet) key row.id() {
-    if row.kind is :refuel | :top_up and clock.day_of(row.from) == day {
-      <span
-        class="refuel-mark"
-        style.left="{percent_of_day(clock.minute_of_day(row.from))}%"
-        data-tip="Add {litres_text(row.litres)} by {clock.time_text(row.from)}"
-      >
-        <Icon name={icons.fuel}/>
-      </span>
-    }
+view RefuelMarks(refuels: [Row], day: Int) {
+  for row in refuels key row.id() {
+    if clock.day_of(row.from) != day { continue }
+    <span
+      class="refuel-mark"
+      style.left="{percent_of_day(clock.minute_of_day(row.from))}%"
+      data-tip="Add {litres_text(row.litres)} by {clock.time_text(row.from)}"
+    >
+      <Icon name={icons.fuel}/>
+    </span>
   }
 }
