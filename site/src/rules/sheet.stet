@@ -76,6 +76,13 @@ pub fn make(rotation: Rotation, announcements: [Announcement], setup: Setup) -> 
     covers(result.unknown, minute) == (stage_at(announcements, minute) is none)
   }
 
+  // Each run has its fuel, and none leaves the tank below its reserve.
+  claim result.fuel.size == result.runs.size
+  claim every i, step in result.fuel {
+    step.burned * 600 >= (result.runs[i].to - result.runs[i].from) * setup.generator.rate.units
+      and setup.generator.tank.reserve <= step.left
+  }
+
   // A run at the edge of the period may begin or end outside it, so look a day further each way.
   days = days_from(setup.first_day - 1, setup.day_count + 2)
   period = setup.period()

@@ -39,6 +39,13 @@ test "a stage or a day that the table lacks is reported, as is a time with no no
   expect sheet.runs == [during("8 09:50", "8 12:30")]
 }
 
+test "a lower stage's rows are missed only if they're included" {
+  (rotation, announcements) =
+    (Rotation { slots: [slot(2, 8, 10)] }, [announced(2, "8 05:00", "8 16:00")])
+  expect make(rotation, announcements, two_days()).unlisted == [during("8 05:00", "8 16:00")]
+  expect make(rotation, announcements, Setup { ..two_days(), includes_lower: false }).unlisted == []
+}
+
 // The model counts in half hours from the 8th, so that drawn slots and notices often meet.
 type LowStage = Int where 0 <= it <= 3
 type Halves = Int where 1 <= it <= 40

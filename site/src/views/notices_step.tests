@@ -22,6 +22,8 @@ test "a notice that was issued earlier loses, though it's pasted later" {
   expect tab.is_visible("You have a newer notice, which wins wherever the two overlap.")
   tab.click("Save notice")
   expect outages_shown(tab).size == 5
+  expect tab.texts(css(".notice h3")) == ["Notice 2 Mon 1 Mar 08:00", "Notice 1 Sun 28 Feb 11:00"]
+  expect tab.has_text(css(".basis"), "As of the notice of Mon 1 Mar 08:00.")
 }
 
 test "a notice with no stage, or no time of issue, can't be saved" {

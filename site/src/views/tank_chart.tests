@@ -14,6 +14,7 @@ test "the line falls in each run, jumps at a refuelling, and holds at the reserv
     == "0,200 830,200 830,0 1280,900 1470,900 "
       + "1790,900 1790,0 1950,320 2270,320 2430,640 4320,640"
   expect tab.attribute(css(".tank line"), "y1") == "900"
+  expect tab.attribute(css(".tank .level + .blind"), "style")?.starts_with("left: 0%") == true
   expect tab.texts(css(".tank small")) == ["1,000 L", "100 L", "1 Mar", "2 Mar", "3 Mar"]
   expect tab.has_text(css(".tank-note"), "The lowest level is 100 L.")
 }

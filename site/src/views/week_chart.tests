@@ -13,11 +13,21 @@ test "the chart draws each day's stages, and a run on both sides of midnight" {
   expect drawn_minutes(tab, ".week .outage.runs-on") == (22 * 60, 24 * 60)
   expect drawn_minutes(tab, ".week .outage.from-before") == (0, 30)
   expect drawn_minutes(tab, ".week .today .refuel-mark").0 == 21 * 60 + 50
+  expect tab.attribute(css(".week .running.runs-on"), "data-tip")
+    == "Run 3: Mon 1 Mar 21:50 to Tue 00:30"
   expect drawn_minutes(tab, ".week .now").0 == 11 * 60
 
   // The half hour after midnight is too narrow for a label.
   expect tab.texts(css(".week .outage"))
     == ["14:00–16:30", "18:00–20:30", "22:00–00:30", "", "06:00–08:30", "14:00–16:30"]
+}
+
+test "a stage that the table lacks is hatched, and isn't called quiet" {
+  var desk = small_desk()
+  desk.notices[0].text = "Stage 3 from 10:00 until 20:00"
+  tab = open_with(desk)
+  expect drawn_minutes(tab, ".week .blind:has(span)") == (10 * 60, 20 * 60)
+  expect tab.texts(css(".now-banner b")) == ["The table doesn't cover now."]
 }
 
 test "the banner follows the clock, in South African time wherever the device is" {

@@ -27,3 +27,11 @@ test "an unannounced day sheds nothing, and a day that leaves the sheet isn't ke
   tab.type("Days", "2")
   expect tab.texts(css(".days [aria-pressed=true]")) == ["Mon 1 Mar"]
 }
+
+test "a lower stage's slots stay hollow if stages don't include the lower ones" {
+  var desk = small_desk()
+  desk.includes_lower = false
+  tab = open_with(desk)
+  tab.click("Step by step")
+  expect drawn_minutes(tab, ".slot-lane .outage") == (18 * 60, 20 * 60 + 30)
+}
