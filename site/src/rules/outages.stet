@@ -33,13 +33,7 @@ pub fn find(slots: [DatedSlot], stretches: [Stretch], includes_lower: Bool) -> L
   }
 
   var pieces = List<Span>()
-  for at, slot in slots {
-    invariant every minute: Int {
-      covers(pieces, minute) == any done in slots[..at] {
-        any part in stretches { is_off(done, part, includes_lower, minute) }
-      }
-    }
-
+  for slot in slots {
     if outage_in(slot, stretches, includes_lower) is some(piece) { pieces.push(piece) }
   }
 

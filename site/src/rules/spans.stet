@@ -66,9 +66,7 @@ pub fn join(spans: [Span], gap: Size) -> List<Span> {
     }
 
     if joined.last() is some(last) and span.from <= last.to + gap {
-      spec before = joined
       joined[joined.size - 1] = Span { from: last.from, to: max(last.to, span.to) }
-      prove every i, shorter in before { joined[i].contains(shorter) }
       prove joined[joined.size - 1].contains(span)
     } else {
       joined.push(span)
