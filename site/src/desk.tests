@@ -1,0 +1,59 @@
+// Notices from end to end, on the example's table and generator. 1 March 2027 is a Monday.
+import ./example
+import ./reading/table
+import ./rules/clock
+import ./rules/helpers
+import ./rules/sheet
+
+// Reads "1 16:00" as a time in March 2027.
+fn march(time: Str) -> Int { helpers.at("2027-03-{time.pad_start(8, fill: '0')}") }
+
+// The desk has an older notice of Stage 3, and then this one.
+fn desk_with(issued: Str, text: Str) -> Desk {
+  var desk = example.desk_for(clock.day_of(march("1 00:00")))
+  (desk.notices, desk.day_count) = ([], 16)
+  desk.add_notice(march("1 00:00"), "Stage 3 from 00:00 today until further notice.")
+  desk.add_notice(march(issued), text)
+  desk
+}
+
+fn Desk.read_as(self) -> List<Text> {
+  @notices[1].reading().statements.map(it => "{it.stage}: {clock.span_text(it.span)}")
+}
+
+fn Desk.flagged(self) -> List<Text> { @notices[1].reading().unread.map(it => it.sentence) }
+
+// Returns the runs that start on a day in March.
+fn Desk.runs_on(self, day: Int) -> List<Text> {
+  rotation = table.read(@table).rotation
+  setup = @setup(rotation) else panic("the example is complete")
+  runs = sheet.make(rotation, @notices.flat_map(it => it.announcements()), setup).runs
+  runs.filter(run => clock.day_of(run.from) == @first_day + day - 1).map(clock.times_text)
+}
+
+const two_lines = "No loadshedding: 05:00 - 16:00\nStage 4: 16:00 - 05:00"
+
+test "a list under tomorrow's heading leaves today's runs alone" {
+  for heading in [
+    "Outlook for Tuesday, 2 March:",
+    "Tomorrow (Tuesday):",
+    "Loadshedding for tomorrow is as follows:",
+  ] {
+    desk = desk_with("1 11:00", "{heading}\n{two_lines}")
+    expect desk.read_as() == ["0: Tue 2 Mar 05:00 to 16:00", "4: Tue 2 Mar 16:00 to Wed 05:00"]
+    expect desk.flagged() == [] and desk.runs_on(1).has("11:50–14:30")
+  }
+}
+
+test "a list under several days is flagged, and none of it is used" {
+  for heading in ["Saturday and Sunday", "2 - 4 March"] {
+    desk = desk_with("5 11:00", "{heading}\n{two_lines}")
+    expect desk.read_as() == [] and desk.flagged() == two_lines.lines().map(it => "{it}")
+    expect desk.runs_on(5) == desk_with("5 11:00", "").runs_on(5)
+  }
+}
+
+test "news that names a day is no heading" {
+  desk = desk_with("1 11:00", "Two units broke down on Sunday.\nStage 4 from 16:00 until 05:00.")
+  expect desk.read_as() == ["4: Mon 1 Mar 16:00 to Tue 05:00"] and desk.flagged() == []
+}
