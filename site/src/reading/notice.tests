@@ -1,3 +1,4 @@
+import sim
 import ../rules/helpers { at }
 
 // Reads a notice that was issued at 10:00 on Friday 8 January 2027.
@@ -152,4 +153,86 @@ test "any jumble that names a stage is either read or reported" (picks: List<u8>
   reading = read(text, at("8 10:00"))
   _ = reading.announcements(0).map(it => clock.span_text(it.span))
   if text.contains("Stage") { expect reading != Reading {} }
+}
+
+// Each has a # where its day or days go.
+const heading_wordings: List<Text> = [
+  "#",
+  "#:",
+  "#.",
+  "*#*",
+  "Outlook for #",
+  "Outlook for #:",
+  "City of Cape Town update - #",
+  "Loadshedding on #",
+  "Loadshedding for # is as follows:",
+  "Here is the schedule for #.",
+  "The following applies on #:",
+  "Update 2 for # (times may change):",
+  "# (2 units are back):",
+  "Due to breakdowns on Wednesday, the outlook for # is:",
+  "Two units failed on Wednesday, so expect this on #:",
+  "Friday, 8 January 2027: Outlook for #:",
+]
+
+// Lines that take their day from a heading, with the hours after its midnight that they cover.
+const list_lines: List<(Text, Int, Int)> = [
+  ("No loadshedding: 05:00 - 16:00", 5, 16),
+  ("Stage 4 from 16:00 until 05:00.", 16, 29),
+  ("Stage 2", 0, 24),
+  ("Stage 1 until 09:00", 0, 9),
+  ("Stage 3 continues until 09:00", 0, 9),
+]
+
+// Returns ways to write a day in January 2027.
+fn names_of(day: Int) -> List<Text> {
+  weekday = clock.weekday_names[clock.date_of(day).weekday() - 1]
+  date = clock.date_of(day).day
+  [
+    weekday,
+    "{weekday}, {date} January",
+    "{date} Jan 2027",
+    "{weekday} the {date}th",
+    "{date}/01/2027",
+    "{if date == 9 { "Tomorrow" } else { "{date} January" }} ({weekday})",
+  ]
+}
+
+// Writes a heading and a line, perhaps with a sentence that's flagged between them.
+fn under(days: Str, line: Str) -> Text {
+  heading = sim.one_of(heading_wordings).replace("#", days)
+  gaps: List<Text> = ["\n", "\n\n", "\nStage 8 is possible.\n"]
+  if heading.ends_with(":") and Sim.below(3) == 0 {
+    return "{heading} {sim.one_of(["", "Stage 8 is possible.\n"])}{line}"
+  }
+
+  "{heading}{sim.one_of(gaps)}{line}"
+}
+
+test "a heading gives its one day to the list, whatever else it says" (_run: u16) {
+  day = clock.day_of(at("9 00:00")) + Sim.below(6)
+  (line, from, to) = sim.one_of(list_lines)
+  text = under(sim.one_of(names_of(day)), line)
+  reading = read(text, at("8 10:00"))
+  expect (text, reading.statements.map(it => it.span))
+    == (text, [Span { from: midnight(day) + from * 60, to: midnight(day) + to * 60 }])
+  expect reading.unread.all(it => it.sentence.ends_with("Stage 8 is possible."))
+}
+
+const not_one_day: List<Text> = [
+  "Saturday and Sunday", "Sat & Sun", "Saturday/Sunday", "Monday - Wednesday", "11 - 13 January",
+  "11, 12 and 13 January", "January 11-13", "11/12 January", "the weekend", "next Tuesday",
+  "Mondays", "the 12th", "Tuesday the 19th", "Tomorrow (Sunday)", "Monday, 12 January",
+  "Tuesday onwards", "12-01-2027",
+]
+
+test "nothing is used from under a heading that doesn't come to one day" (_run: u16) {
+  line = sim.one_of(list_lines).0
+  text = under(sim.one_of(not_one_day), line)
+  reading = read(text, at("8 10:00"))
+
+  // "Monday - Wednesday: Stage 2" is a whole period in itself.
+  if text.ends_with("Wednesday: Stage 2") { return }
+  expect (text, reading.statements) == (text, [])
+  expect reading.unread.any(it => it.sentence.ends_with(line))
 }
