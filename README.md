@@ -61,6 +61,11 @@ written by hand in the style of real ones, and none was copied from a municipali
 
 - All times are South African (UTC+2), wherever the device is.
 - "Newer" goes by the time of issue that you give. Of two issued together, the later paste wins.
+- A heading that names one day gives it to the lines below, up to the next heading. Under one that
+  doesn't come to one day, such as "Saturday and Sunday", each line that needs the day is flagged
+  and isn't used. A heading with no stage below it is flagged too.
+- A line is a heading if it ends in a colon, says "as follows" or reads like a title. A day in news
+  or in a reason, as in "Two units broke down on Sunday", heads nothing.
 - A stage with a start and no end lasts until its notice's next one, or until further notice.
   "Until Friday" includes Friday. A daily pattern is followed for 62 days at most.
 - "From 05:00 until 16:00 on Sunday" is all on Sunday, while "from 16:00 until 05:00 on Sunday"

@@ -48,7 +48,8 @@ test "a list under tomorrow's heading leaves today's runs alone" {
 test "a list under several days is flagged, and none of it is used" {
   for heading in ["Saturday and Sunday", "2 - 4 March"] {
     desk = desk_with("5 11:00", "{heading}\n{two_lines}")
-    expect desk.read_as() == [] and desk.flagged() == two_lines.lines().map(it => "{it}")
+    expect desk.read_as() == []
+      and desk.flagged() == [heading] + two_lines.lines().map(it => "{it}")
     expect desk.runs_on(5) == desk_with("5 11:00", "").runs_on(5)
   }
 }

@@ -1,7 +1,7 @@
 // Works out what a sentence says about each stage that it names, before any date is looked up.
 import ../rules/timeline { Stage }
 import ./dates { DayName }
-import ./tokens { Token }
+import ./tokens { Token, is_filler }
 
 // Why a sentence can't be read.
 pub data Unclear { reason: Text }
@@ -36,6 +36,13 @@ pub fn read_all(sentence: [Token]) -> List<Clause> {
 
 pub fn is_stage(token: Token) -> Bool { token is :stage(_) }
 
+pub fn is_time(token: Token) -> Bool { token is :time(_) }
+
+pub fn resolve(name: DayName, issue_day: Int, earliest: Int) -> Int {
+  name.resolve(issue_day, earliest)
+    else fail Unclear { reason: "That date doesn't exist, or isn't on that weekday." }
+}
+
 // In "reduced from Stage 4 to Stage 2" and "Stage 4 is suspended", Stage 4 isn't being announced.
 fn without_old_stage(sentence: [Token]) -> List<Token> {
   var kept = List<Token>()
@@ -44,7 +51,7 @@ fn without_old_stage(sentence: [Token]) -> List<Token> {
       kept.truncate(kept.size - 3)
     }
 
-    if token == :stage(0) and kept.find_last_where(it => it != :other) is some(at) {
+    if token == :stage(0) and kept.find_last_where(it => not is_filler(it)) is some(at) {
       if is_stage(kept[at]) { kept.truncate(at) }
     }
 

@@ -5,6 +5,7 @@ import ../rules/spans { Span }
 import ../rules/timeline { Announcement, Stage }
 import ./clause { Clause, Unclear }
 import ./dates { DayName }
+import ./heading { Heading, Section }
 import ./tokens { Token }
 
 // A daily pattern is followed for this long at most. After that, the stage is unknown.
@@ -31,12 +32,14 @@ fn Statement.on_day(self, day: Int, issued: Int) -> Announcement {
 }
 
 // `day` is the one that's being talked about, which a time with no day of its own falls on.
-// `ended` is when the statement before this one ended, if it said.
+// `ended` is when the statement before this one ended, if it said. `heading_day` is none under a
+// heading that doesn't come to one day.
 type Reader {
   issued: Int,
   day: Int,
   ended: Int? = none,
-  is_under_heading: Bool = false,
+  heading: Heading? = none,
+  heading_day: Int? = none,
   is_last_unfinished: Bool = false,
   statements: List<Statement> = [],
 }
@@ -44,20 +47,77 @@ type Reader {
 // Words such as "today" and "Monday" count from when the notice was issued.
 pub fn read(text: Str, issued: Int) -> Reading {
   var reader = Reader { issued, day: clock.day_of(issued) }, unread = List<Unread>()
-  for sentence in tokens.sentences(text) {
-    before = copy reader
-    reader.read_sentence(tokens.read(sentence)) catch e {
-      reader = Reader { ..before, ended: none }
-      unread.push(Unread { sentence, reason: e.reason })
+  sections = heading.sections(text)
+  for at, section in sections {
+    found = reader.read_section(section)
+    if reader.heading_flaw(section, found, sections[at + 1..]) is some(reason) {
+      unread.push(Unread { sentence: section.sentences[0].text, reason })
     }
+
+    unread.extend(found)
   }
 
   Reading { statements: reader.statements, unread }
 }
 
-fn Reader.read_sentence(edit self, whole: [Token]) {
-  sentence = whole[@read_heading(whole)..]
-  is_pattern = sentence.has(:daily) and not sentence.any(token => token is :time(_))
+// Returns the sentences that it couldn't read.
+fn Reader.read_section(edit self, section: Section) -> List<Unread> {
+  var unread = List<Unread>()
+  for at, sentence in section.sentences {
+    {
+      if at == 0 and section.heading is some(heading) { @begin(heading) }
+      @read_whole(sentence.tokens)
+    } catch e {
+      unread.push(Unread { sentence: sentence.text, reason: e.reason })
+    }
+  }
+
+  unread
+}
+
+fn Reader.begin(edit self, heading: Heading) {
+  previous = @heading_day
+  (@heading, @heading_day, @ended) = (heading, none, none)
+  @heading_day = heading.day(clock.day_of(@issued), previous)
+  @day = @heading_day else @day
+}
+
+// Says why a heading that wasn't followed has to be flagged, if it isn't already. The notice's date
+// needs no stage below it, and nor does a title over the next heading.
+fn Reader.heading_flaw(self, section: Section, unread: [Unread], later: [Section]) -> Text? {
+  heading = try section.heading
+  if unread.first() is some(first) {
+    is_flagged = first.sentence == section.sentences[0].text
+    return if @heading_day is none and not is_flagged {
+      "It doesn't come to one day."
+    } else {
+      none
+    }
+  }
+
+  if heading.is_news or heading.is_guess { return none }
+  if section.sentences.any(it => it.tokens.any(clause.is_stage)) { return none }
+  today = clock.day_of(@issued)
+  next_days = later.first()?.heading?.days else []
+  is_title = match @heading_day {
+    some(day) => day <= today or next_days.any(name => name.resolve(today, day) == day)
+    none => not later.is_empty() and section.sentences.size == 1
+  }
+
+  if is_title { none } else { "It names a day, but no stage follows." }
+}
+
+// Keeps none of a sentence that it can't read.
+fn Reader.read_whole(edit self, sentence: [Token]) {
+  before = copy self
+  @read_sentence(sentence) catch e {
+    self = Reader { ..before, ended: none }
+    fail e
+  }
+}
+
+fn Reader.read_sentence(edit self, sentence: [Token]) {
+  is_pattern = sentence.has(:daily) and not sentence.any(clause.is_time)
   if not sentence.any(clause.is_stage) and not is_pattern and clause.sets_a_time(sentence) {
     fail Unclear { reason: "It has a time, but names no stage." }
   }
@@ -66,21 +126,17 @@ fn Reader.read_sentence(edit self, whole: [Token]) {
   for part in clause.read_all(sentence) { @add(part) }
 }
 
-// A heading is a day that's alone on its line, or that's followed by a colon. Returns how many
-// tokens it took.
-fn Reader.read_heading(edit self, sentence: [Token]) -> Size {
-  at = sentence.find_where(token => token != :other) else return 0
-  :day(name) = sentence[at] else return 0
-  is_alone = sentence.size <= 3 and sentence[at + 1..].all(token => token is :other | :colon)
-  if not is_alone and not (at == 0 and sentence.get(1) == :colon) { return 0 }
-
-  (@day, @ended, @is_under_heading) = (@resolve(name, clock.day_of(@issued)), none, true)
-  at + 1
+fn Reader.resolve(self, name: DayName, earliest: Int) -> Int {
+  clause.resolve(name, clock.day_of(@issued), earliest)
 }
 
-fn Reader.resolve(self, name: DayName, earliest: Int) -> Int {
-  name.resolve(clock.day_of(@issued), earliest)
-    else fail Unclear { reason: "That date doesn't exist, or isn't on that weekday." }
+// Returns the day for a start that has none of its own.
+fn Reader.current_day(self) -> Int {
+  if @heading is not none and @heading_day is none {
+    fail Unclear { reason: "Its heading doesn't give it one day." }
+  }
+
+  @day
 }
 
 fn Reader.add(edit self, part: Clause) {
@@ -112,13 +168,19 @@ fn Reader.start_of(self, part: Clause) -> Int {
     return @ended else fail Unclear { reason: "It isn't clear what it follows." }
   }
 
-  if not part.end.is_given() and not part.is_until_further_notice {
-    if not @is_under_heading or @ended is not none {
-      fail Unclear { reason: "It doesn't say when." }
-    }
+  day = @current_day()
+  has_end = part.end.is_given() or part.is_until_further_notice
+  if not has_end and (@heading is none or @ended is not none) {
+    fail Unclear { reason: "It doesn't say when." }
   }
 
-  if part.is_under_way { @issued } else { @ended else @opening_of(@day) }
+  is_later = @heading_day is some(it) and it > clock.day_of(@issued)
+  if @heading?.is_part_of_day == true and @ended is none and (is_later or not has_end) {
+    fail Unclear { reason: "It needs a time of day." }
+  }
+
+  if not part.is_under_way { return @ended else @opening_of(day) }
+  if is_later { midnight(day) } else { @issued }
 }
 
 // A notice that gives a day and no time doesn't reach back to before it was issued.
@@ -137,7 +199,7 @@ fn Reader.place_start(self, time: Int, part: Clause) -> Int {
     return ended + clock.minute_of_day(time - ended)
   }
 
-  midnight(@day) + time
+  midnight(@current_day()) + time
 }
 
 // Returns none if the clause gives no end.
@@ -150,7 +212,8 @@ fn Reader.end_of(self, part: Clause, from: Int) -> Int? {
   if part.end.time is some(time) { return from + clock.minute_of_day(time - from - 1) + 1 }
   if part.is_until_further_notice { return forever }
   has_start = part.start.time is not none or part.says_from or part.starts_now or part.follows_on
-  if has_start { none } else { midnight(clock.day_of(from) + 1) }
+  is_from_heading = @heading?.says_from == true and not part.start.is_given()
+  if has_start or is_from_heading { none } else { midnight(clock.day_of(from) + 1) }
 }
 
 // "Daily" repeats the stages in its own sentence. If there are none, as in "This pattern will be

@@ -1,5 +1,5 @@
 import sim
-import ../rules/helpers { at }
+import ../rules/helpers { at, during }
 
 // Reads a notice that was issued at 10:00 on Friday 8 January 2027.
 fn periods(text: Str) -> List<Text> {
@@ -232,7 +232,62 @@ test "nothing is used from under a heading that doesn't come to one day" (_run: 
   reading = read(text, at("8 10:00"))
 
   // "Monday - Wednesday: Stage 2" is a whole period in itself.
-  if text.ends_with("Wednesday: Stage 2") { return }
+  if text.contains("Monday - Wednesday") and text.ends_with(": Stage 2") {
+    expect reading.statements.all(it => it.span == during("11 00:00", "14 00:00"))
+    expect reading != Reading {}
+    return
+  }
+
   expect (text, reading.statements) == (text, [])
   expect reading.unread.any(it => it.sentence.ends_with(line))
+}
+
+test "news and reasons don't give their day to what follows" {
+  for news in [
+    "Two units broke down on Sunday",
+    "Units failed on Sunday.",
+    "Next update: Sunday",
+    "Eskom will publish an update on Sunday",
+    "Due to breakdowns on Sunday:",
+    "After Sunday's breakdowns, the schedule is as follows:",
+    "Call 086 003 7566",
+    "Update 2:",
+  ] {
+    expect periods("{news}\nStage 4 from 16:00 until 05:00.") == ["4: Fri 8 Jan 16:00 to Sat 05:00"]
+  }
+}
+
+test "headings with a possessive, a bullet, a full stop or a start" {
+  for heading in [
+    "Changes to Sunday's schedule:",
+    "•Sunday",
+    "Sun. 10 Jan:",
+    "Outage times for Sunday.",
+  ] {
+    expect periods("{heading}\nStage 4: 16:00 - 22:00") == ["4: Sun 10 Jan 16:00 to 22:00"]
+  }
+
+  expect periods("From Sunday:\nStage 4") == ["4: Sun 10 Jan 00:00 until further notice"]
+  expect refusal("Sunday evening:\nSuspended") == "It needs a time of day."
+}
+
+test "days before a colon can be a stage's own start and end" {
+  expect periods("Until Sunday: Stage 4") == ["4: Fri 8 Jan 10:00 to Mon 11 Jan 00:00"]
+  expect periods("Sunday to Monday: Stage 4") == ["4: Sun 10 Jan 00:00 to Tue 12 Jan 00:00"]
+}
+
+test "a week of headings runs on into the next" {
+  expect periods("Outlook for the week:\nThursday: Stage 1\nFriday: Stage 2")
+    == ["1: Thu 14 Jan 00:00 to Fri 00:00", "2: Fri 15 Jan 00:00 to Sat 00:00"]
+}
+
+test "a line with its own day is still read under several days" {
+  expect periods("Saturday and Sunday:\nStage 4 from 16:00 on Sunday until 05:00")
+    == ["4: Sun 10 Jan 16:00 to Mon 05:00"]
+}
+
+test "a heading with no stage below it is flagged" {
+  for text in ["Sunday", "Sunday:\nNo change", "Saturday and Sunday:"] {
+    expect refusal(text) == "It names a day, but no stage follows."
+  }
 }

@@ -1,12 +1,14 @@
 // Splits a notice into sentences, and a sentence into the few kinds of word that matter.
 import ../rules/clock
 import ./dates { DayName }
+import ./hints { Hint }
 import ./plain_text { pieces }
 
 pub type Token =
   | stage(Int)
   | time(Int)
   | day(DayName)
+  | of_day(DayName)
   | now
   | continues
   | resumes
@@ -16,12 +18,17 @@ pub type Token =
   | thereafter
   | daily
   | pause
+  | ampersand
   | colon
   | part_of_day
   | reason
+  | after
   | doubt(Text)
   | number(Text)
+  | hint(Hint)
   | other
+
+pub fn is_filler(token: Token) -> Bool { token is :hint(_) | :other }
 
 const joining_words: List<Text> = ["from", "until", "till", "to", "on", "at", "and", "will", "be"]
 const number_words: List<Text> = ["one", "two", "three", "four", "five", "six", "seven", "eight"]
@@ -85,6 +92,7 @@ fn read_phrase(words: [Text]) -> (List<Token>, Size)? {
       ([:stage(0), :doubt("stages")], 3)
     ["stage", number, ..] => ([:stage(try read_count(number))], 2)
     ["no", "loadshedding" | "load", ..] => ([:stage(0)], 2)
+    ["the", "following", ..] | ["as", "follows", ..] => ([:hint(:lead_in)], 2)
     ["further", "notice", ..] => ([:further_notice], 2)
     ["under", "way", ..] => ([:now], 2)
     ["after", "which" | "that", ..] => ([:thereafter], 2)
@@ -99,11 +107,23 @@ fn read_phrase(words: [Text]) -> (List<Token>, Size)? {
 fn read_word(word: Str) -> List<Token> {
   if read_time(word) is some(time) { return [:time(time)] }
   if word.bytes.any(byte => byte.is_digit()) { return [:number(word)] }
-  match word {
-    "on" | "at" | "the" | "-" => []
-    "tonight" => [:day(:after_issue(0)), :part_of_day]
-    else => [meaning_of(word)]
+  if word is "on" | "at" | "the" | "-" { return [] }
+  if word == "tonight" { return [:day(:after_issue(0)), :part_of_day] }
+  if word.strip_suffix("'s") is some(owner) and dates.read(["{owner}"]) is some((day, _)) {
+    return [:of_day(day)]
   }
+
+  if read_hidden_days(word) is some(found) { return found }
+  (meaning, hinted) = (meaning_of(word), hints.of(word).map(hint => Token.hint(hint)))
+  if meaning == :other and not hinted.is_empty() { hinted } else { [meaning] + hinted }
+}
+
+// "•Monday" is a day. "Mondays" and "Sat/Sun" name days too, but not in a way that's read.
+fn read_hidden_days(word: Str) -> List<Token>? {
+  plain = if word.ends_with("days") { word.first_bytes(word.size - 1) } else { word }
+  runs = plain.bytes.split_where(byte => byte is not 'a'..='z').filter(run => not run.is_empty())
+  (day, _) = try runs.filter_map(run => dates.read([run.utf8_lossy()])).first()
+  if runs.size == 1 and plain == word { [:day(day)] } else { [:doubt(word), :hint(:some_days)] }
 }
 
 // A doubt is a word that may turn the sentence's meaning round, or that names a time vaguely.
@@ -118,9 +138,11 @@ fn meaning_of(word: Str) -> Token {
     "thereafter" | "then" | "followed" => :thereafter
     "daily" | "nightly" => :daily
     "," | "and" | "while" => :pause
+    "&" | "+" => :ampersand
     ":" => :colon
     "morning" | "afternoon" | "evening" | "night" => :part_of_day
     "due" | "owing" | "because" | "following" => :reason
+    "after" => :after
     "not" | "won't" | "longer" | "cancelled" | "canceled" | "instead" | "except" => :doubt(word)
     "may" | "might" | "could" | "if" | "unless" | "possible" | "possibly" | "or" => :doubt(word)
     "end" | "ends" | "ended" | "stop" | "lifted" | "postponed" | "delayed" => :doubt(word)

@@ -1,0 +1,204 @@
+// Finds a notice's headings, which give their day to the lines below them.
+import ../rules/clock
+import ./clause { Unclear, is_stage, is_time }
+import ./dates { DayName }
+import ./tokens { Token, is_filler }
+
+// `days` has each day that it names, and `numbers` each bare day of the month, such as the 2 in
+// "2 - 4 March". It's in doubt if it may cover other days, and `is_guess` if it may be no heading.
+pub data Heading {
+  days: List<DayName>,
+  numbers: List<Int>,
+  is_in_doubt: Bool,
+  is_part_of_day: Bool,
+  says_from: Bool,
+  is_news: Bool,
+  is_guess: Bool = false,
+}
+
+pub data Sentence { text: Text, tokens: List<Token> }
+
+// The first sentence under a heading is the heading's own, with whatever else that has to say.
+pub data Section { heading: Heading? = none, sentences: List<Sentence> = [] }
+
+pub fn sections(notice: Str) -> List<Section> {
+  var found = List<Section>(), section = Section {}
+  for text in tokens.sentences(notice) {
+    var rest = tokens.read(text), is_heading = false
+    while find(text, rest) is some((heading, used)) {
+      if is_heading { section.sentences.push(Sentence { text, tokens: [] }) }
+      found.push(replace(edit section, Section { heading }))
+      rest.remove_range(0, used)
+      is_heading = true
+      if used == 0 { break }
+    }
+
+    section.sentences.push(Sentence { text, tokens: rest })
+  }
+
+  found + [section]
+}
+
+// Returns the heading that a sentence is or starts with, and how many of its tokens that uses up.
+fn find(text: Str, sentence: [Token]) -> (Heading, Size)? {
+  for at, token in sentence {
+    if is_stage(token) or is_time(token) or token == :daily { break }
+    if token == :colon and at + 1 < sentence.size and read(sentence[..at]) is some(heading) {
+      // In "Saturday to Monday: Stage 2" and "Until Monday: Stage 2", the days are the stage's own.
+      label = own_part(sentence[..at])
+      if sentence.any(is_stage) and not sentence.any(is_time) {
+        if label.first_where(it => not is_filler(it)) == :until { return none }
+        if label.has(:until) { return (heading, 0) }
+      }
+
+      return (heading, at + 1)
+    }
+  }
+
+  heading = try read(sentence)
+  has_more = sentence.any(it => is_stage(it) or is_time(it))
+  match look_of(text, sentence) {
+    :heading => (heading, if has_more { 0 } else { sentence.size })
+    :either => if has_more { none } else { (Heading { ..heading, is_guess: true }, 0) }
+    :prose => none
+  }
+}
+
+type Look = heading | prose | either
+
+// "Outlook for Tuesday" looks like a heading, and "Two units broke down on Sunday" doesn't.
+fn look_of(text: Str, sentence: [Token]) -> Look {
+  if sentence.last() == :colon { return :heading }
+  if sentence.any(it => is_stage(it) or it is :daily | :hint(:likewise)) and not is_bare(sentence) {
+    return :prose
+  }
+
+  if own_part(sentence).is_empty() { return :prose }
+  if is_bare(sentence) or sentence.has(:hint(:lead_in)) { return :heading }
+  if [".", "!", "?", ","].any(mark => text.ends_with(mark)) { return :prose }
+
+  // A verb well after the day is only a remark, as in "Tuesday (times are approximate)".
+  opening = sentence.first_items((sentence.find_where(is_day) else sentence.size) + 2)
+  is_sentence = opening.any(it => it is :hint(:verb | :past) | :continues | :resumes)
+    or (text.contains(" on ") and not sentence.has(:hint(:topic)))
+    or sentence.starts_with([:doubt("next"), :hint(:news)])
+  if not is_sentence { :heading } else if sentence.has(:hint(:news)) { :prose } else { :either }
+}
+
+// Whether it's just days, or a day and a word or two.
+fn is_bare(sentence: [Token]) -> Bool {
+  words = sentence.filter(it => not (is_day(it) or is_link(it) or it is :number(_)))
+  if words.all(it => it is :doubt(_) | :hint(:some_days)) { return true }
+  is_short = sentence.size <= 3 or (words.has(:hint(:topic)) and words.count(it => it == :other) <= 1)
+  is_short and words.size < sentence.size and words.all(is_title_word)
+}
+
+fn is_title_word(token: Token) -> Bool {
+  is_filler(token) and token is not :hint(:verb | :past | :likewise)
+}
+
+fn is_day(token: Token) -> Bool { token is :day(_) | :of_day(_) }
+
+fn is_link(token: Token) -> Bool { token is :pause | :until | :ampersand | :doubt("or") }
+
+// Returns none if the words name no day.
+fn read(words: [Token]) -> Heading? {
+  own = own_part(words)
+  days = own.filter_map(it => if it is :day(name) | :of_day(name) { name } else { none })
+  numbers = day_numbers(own)
+  is_open = days.is_empty() or own.any(it => it is :from | :until)
+  is_in_doubt = own.any(it => it is :hint(:some_days) | :further_notice)
+    or (is_open and own.has(:daily) and not own.has(:hint(:news)))
+    or (own.find_where(is_day) is some(at) and at > 0 and own[at - 1..] is [:until, :day(_), ..] | [:doubt(_), ..])
+    or has_odd_date(own)
+    or (days.is_empty() and parts(words).last() is some(last) and may_own_its_day(last))
+  if days.is_empty() and numbers.is_empty() and not is_in_doubt { return none }
+
+  Heading {
+    days,
+    numbers,
+    is_in_doubt,
+    is_part_of_day: own.any(it => it is :part_of_day | :time(_)),
+    says_from: own.has(:from),
+    is_news: own.has(:hint(:news)),
+  }
+}
+
+// The day in "Changes due on Tuesday" only seems to be part of a reason.
+fn may_own_its_day(part: [Token]) -> Bool {
+  is_reason = part.any(it => it is :reason | :after) and part.has(:hint(:news))
+  part.count(is_day) > if is_reason { 1 } else { 0 }
+}
+
+// Splits a sentence at each comma or "and" that isn't in a list of days.
+fn parts(sentence: [Token]) -> List<List<Token>> {
+  var found = List<List<Token>>(), part = List<Token>()
+  for at, token in sentence {
+    part.push(token)
+    is_in_list = at > 0 and sentence[at - 1..] is [:day(_), _, :day(_), ..]
+    if token == :pause and not is_in_list and at + 1 < sentence.size {
+      found.push(replace(edit part, []))
+    }
+  }
+
+  found + [part]
+}
+
+// Leaves out the reasons and the history, such as "due to breakdowns on Sunday", whose days aren't
+// the stages'.
+fn own_part(sentence: [Token]) -> List<Token> {
+  var own = List<Token>()
+  for part in parts(sentence) {
+    var is_aside = part.has(:hint(:past)) and not part.has(:hint(:topic))
+    for token in part {
+      if token is :reason | :after { is_aside = true }
+      if token == :hint(:topic) { is_aside = false }
+      if not is_aside { own.push(token) }
+    }
+  }
+
+  own
+}
+
+// Returns the numbers that are days of the month, as in "2 - 4 March" and "Tuesday the 9th", but
+// not "Update 2 for Tuesday" or "Tuesday (2 units are back)".
+fn day_numbers(sentence: [Token]) -> List<Int> {
+  words = sentence.filter(it => not is_link(it))
+  var found = List<Int>()
+  for at, token in words {
+    :number(word) = token else continue
+    number = clock.read_day_of_month(word) else continue
+    next = words.get(at + 1) else :colon
+    if next == :hint(:news) { continue }
+    is_ordinal = word.to_int() is none
+    is_before_date = next is :day(:date(date)) and date.weekday is none
+    is_after_day = at > 0 and is_day(words[at - 1])
+    if is_ordinal or is_before_date or is_after_day { found.push(number) }
+  }
+
+  found
+}
+
+// Whether there's a date in a form that isn't read, such as "2/3 March" or "02-03-2027".
+fn has_odd_date(sentence: [Token]) -> Bool {
+  for at, token in sentence {
+    if token is :number(word) and word.has('/') and word != "24/7" { return true }
+    if sentence[at..] is [:number(day), :number(month), :number(year), ..] {
+      if day.size <= 2 and month.size <= 2 and year.size == 4 { return true }
+    }
+  }
+
+  false
+}
+
+// Returns the one day that the heading comes to, if there is one. A weekday is the first such day
+// from the day of issue, or else the day after `previous`, which was the last heading's.
+pub fn Heading.day(self, issue_day: Int, previous: Int?) -> Int? {
+  found = @days.map(name => {
+    next = (previous else issue_day - 1) + 1
+    if name.resolve(issue_day, next) == next { next } else { clause.resolve(name, issue_day, issue_day) }
+  })
+  day = try found.first()
+  is_one = found.all(it => it == day) and @numbers.all(it => it == clock.date_of(day).day)
+  if is_one and not @is_in_doubt and not @is_guess { day } else { none }
+}
