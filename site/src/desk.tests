@@ -58,3 +58,24 @@ test "news that names a day is no heading" {
   desk = desk_with("1 11:00", "Two units broke down on Sunday.\nStage 4 from 16:00 until 05:00.")
   expect desk.read_as() == ["4: Mon 1 Mar 16:00 to Tue 05:00"] and desk.flagged() == []
 }
+
+test "a start after “thereafter” is where the previous period ends" {
+  text = "Stage 4 until 05:00 on Tuesday. Thereafter, Stage 6 from 05:00 until 16:00 on Friday."
+  desk = desk_with("1 11:00", text)
+  expect desk.read_as()
+    == ["4: Mon 1 Mar 11:00 to Tue 05:00", "6: Tue 2 Mar 05:00 to Fri 5 Mar 16:00"]
+  expect desk.runs_on(3) == ["03:50–14:30", "19:50–22:30"]
+  expect desk_with("1 11:00", text.replace("Thereafter, ", "")).read_as()[1]
+    == "6: Fri 5 Mar 05:00 to 16:00"
+}
+
+test "a start at the weekday and time when the previous period ends is right there" {
+  desk = desk_with(
+    "7 15:00",
+    "Stage 3 from 05:00 on Monday until 16:00 on Sunday. Loadshedding will be suspended from 16:00 on Sunday until 05:00 on Monday.",
+  )
+  expect desk.read_as()
+    == ["3: Mon 8 Mar 05:00 to Sun 14 Mar 16:00", "0: Sun 14 Mar 16:00 to Mon 05:00"]
+  expect desk.runs_on(8).has("01:50–04:30")
+  expect not desk.runs_on(14).any(run => run.starts_with("21:50"))
+}
