@@ -291,3 +291,38 @@ test "a heading with no stage below it is flagged" {
     expect refusal(text) == "It names a day, but no stage follows."
   }
 }
+
+// "16:00 on Sunday", where 00:00 may be written as the midnight that ends the day before.
+fn weekday_and_time(minute: Int, says_midnight: Bool) -> (Text, Text) {
+  is_midnight = says_midnight and clock.minute_of_day(minute) == 0
+  day = clock.day_of(minute) - if is_midnight { 1 } else { 0 }
+  weekday = clock.weekday_names[clock.date_of(day).weekday() - 1]
+  (weekday, if is_midnight { "midnight" } else { clock.time_text(minute) })
+}
+
+test "periods that are written end to end are read end to end, for weeks" (_run: u16) {
+  issued = at("8 03:00") + Sim.below(7) * minutes_a_day
+  var text = "", spans = List<Span>(), from = issued
+  for index in 0..2 + Sim.below(4) {
+    to = midnight(clock.day_of(from) + 1 + Sim.below(5)) + sim.one_of([0, 5, 16, 22]) * 60
+    (from_day, from_time) = weekday_and_time(from, Sim.below(2) == 0)
+    (to_day, to_time) = weekday_and_time(to, Sim.below(2) == 0)
+    stage = "Stage {index + 1}"
+    openings: List<Text> = [
+      ". Thereafter, {stage}",
+      ". Thereafter, {stage} from {from_time}",
+      ", then {stage} from {from_time}",
+      ", followed by {stage} from {from_time}",
+      ". Thereafter:\n{stage} from {from_time}",
+      ", followed by\n{stage} from {from_time}",
+      ". {stage} from {from_time} on {from_day}",
+      ". Then {stage} from {from_day} at {from_time}",
+      ". Stage 8 is possible. {stage} from {from_time} on {from_day}",
+    ]
+    text.add("{if index == 0 { stage } else { sim.one_of(openings) }} until {to_time} on {to_day}")
+    spans.push(Span { from, to })
+    from = to
+  }
+
+  expect (text, read(text, issued).statements.map(it => it.span)) == (text, spans)
+}
