@@ -70,6 +70,8 @@ written by hand in the style of real ones, and none was copied from a municipali
   "Until Friday" includes Friday. A daily pattern is followed for 62 days at most.
 - "From 05:00 until 16:00 on Sunday" is all on Sunday, while "from 16:00 until 05:00 on Sunday"
   starts on the day that the notice is talking about.
+- A start is right where the previous period ends if it gives that weekday and time, or gives just
+  that time after "thereafter", "then" or "followed by".
 - A gap too short to warm up in is run through, whatever the joining limit.
 - A run that crosses either end of the sheet is listed and fuelled whole, as far as a day beyond.
   The sheet warns if one may go on further.

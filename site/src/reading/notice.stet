@@ -32,11 +32,13 @@ fn Statement.on_day(self, day: Int, issued: Int) -> Announcement {
 }
 
 // `day` is the one that's being talked about, which a time with no day of its own falls on.
-// `ended` is when the statement before this one ended, if it said. `heading_day` is none under a
-// heading that doesn't come to one day.
+// `last_end` is when the statement before this one ended, if it said, and `ended` is the same
+// unless a heading or an unread sentence has come since. `heading_day` is none under a heading that
+// doesn't come to one day.
 type Reader {
   issued: Int,
   day: Int,
+  last_end: Int? = none,
   ended: Int? = none,
   heading: Heading? = none,
   heading_day: Int? = none,
@@ -153,13 +155,15 @@ fn Reader.add(edit self, part: Clause) {
   @statements.push(Statement { stage: part.stage, span: Span { from, to } })
   @is_last_unfinished = end is none
   @ended = if to < forever { to } else { none }
+  @last_end = @ended
   @day = clock.day_of(from)
 }
 
 fn Reader.start_of(self, part: Clause) -> Int {
   if part.start.day is some(name) {
-    day = @resolve(name, clock.day_of(@issued))
-    return midnight(day) + (part.start.time else return @opening_of(day))
+    if part.start.time is some(time) { return @start_on(name, time, part) }
+    if part.says_from and @last_end_at(name, 0) is some(end) { return end }
+    return @opening_of(@start_day(name, part))
   }
 
   if part.start.time is some(time) { return @place_start(time, part) }
@@ -183,6 +187,23 @@ fn Reader.start_of(self, part: Clause) -> Int {
   if is_later { midnight(day) } else { @issued }
 }
 
+fn Reader.start_on(self, name: DayName, time: Int, part: Clause) -> Int {
+  @last_end_at(name, time) else (midnight(@start_day(name, part)) + time)
+}
+
+// A weekday after "thereafter" counts from the previous period's last day.
+fn Reader.start_day(self, name: DayName, part: Clause) -> Int {
+  since = if part.follows_on and @ended is some(ended) { max(ended - 1, @issued) } else { @issued }
+  @resolve(name, clock.day_of(since))
+}
+
+// Returns the end of the previous period, if that's on this day and at this time.
+fn Reader.last_end_at(self, name: DayName, time: Int) -> Int? {
+  end = try @last_end
+  day = try name.resolve(clock.day_of(@issued), clock.day_of(end - time))
+  if midnight(day) + time == end { end } else { none }
+}
+
 // A notice that gives a day and no time doesn't reach back to before it was issued.
 fn Reader.opening_of(self, day: Int) -> Int {
   if day == clock.day_of(@issued) { @issued } else { midnight(day) }
@@ -190,16 +211,23 @@ fn Reader.opening_of(self, day: Int) -> Int {
 
 // Finds the day for a start that has only a time.
 fn Reader.place_start(self, time: Int, part: Clause) -> Int {
+  // "Thereafter, from 05:00" is right where a period ends at 05:00, whatever day its own end names.
+  if part.follows_on and @ended is some(ended) and clock.minute_of_day(ended - time) == 0 {
+    return ended
+  }
+
   // "From 05:00 until 16:00 on Sunday" is all on Sunday.
   if part.end.day is some(name) and part.end.time is some(end_time) and time < end_time {
-    return midnight(@resolve(name, clock.day_of(@issued))) + time
+    return @start_on(name, time, part)
   }
 
   if @ended is some(ended) and (part.follows_on or clock.minute_of_day(ended - time) == 0) {
     return ended + clock.minute_of_day(time - ended)
   }
 
-  midnight(@current_day()) + time
+  day = @current_day()
+  if @heading?.days is some([name]) and @last_end_at(name, time) is some(end) { return end }
+  midnight(day) + time
 }
 
 // Returns none if the clause gives no end.
@@ -272,4 +300,5 @@ fn Reader.repeat(edit self, first: Size, last_day: DayName?) {
   }
 
   @ended = if until is none { none } else { ended }
+  @last_end = @ended
 }

@@ -326,3 +326,19 @@ test "periods that are written end to end are read end to end, for weeks" (_run:
 
   expect (text, read(text, issued).statements.map(it => it.span)) == (text, spans)
 }
+
+test "a weekday a week on is found however the start names it" {
+  for second in [
+    "Suspended from 16:00 until 22:00 on Friday.",
+    "Friday:\nSuspended: 16:00 - 22:00",
+    "Then suspended from 16:00 on Friday until 22:00.",
+  ] {
+    expect periods("Stage 3 from Saturday until 16:00 on Friday.\n{second}")[1]
+      == "0: Fri 15 Jan 16:00 to 22:00"
+  }
+
+  expect periods("Stage 3 from Saturday until Friday. Stage 1 from Saturday.")[1]
+    == "1: Sat 16 Jan 00:00 until further notice"
+  expect periods("Stage 3 until 16:00 on Thursday. Thereafter, Stage 1 from 05:00 on Saturday.")[1]
+    == "1: Sat 16 Jan 05:00 until further notice"
+}
