@@ -79,3 +79,11 @@ test "a start at the weekday and time when the previous period ends is right the
   expect desk.runs_on(8).has("01:50–04:30")
   expect not desk.runs_on(14).any(run => run.starts_with("21:50"))
 }
+
+test "an evening notice's 05:00 is tomorrow's, and one that's pasted a little late is today's" {
+  desk = desk_with("1 19:00", "Loadshedding will be suspended from 05:00 until further notice.")
+  expect desk.read_as() == ["0: Tue 2 Mar 05:00 until further notice"]
+  expect desk.runs_on(1).has("19:50–22:30") and desk.runs_on(2) == ["03:50–06:30"]
+  expect desk_with("1 16:20", "Stage 4 from 16:00 until 05:00").read_as()
+    == ["4: Mon 1 Mar 16:00 to Tue 05:00"]
+}
