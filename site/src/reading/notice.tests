@@ -342,3 +342,21 @@ test "a weekday a week on is found however the start names it" {
   expect periods("Stage 3 until 16:00 on Thursday. Thereafter, Stage 1 from 05:00 on Saturday.")[1]
     == "1: Sat 16 Jan 05:00 until further notice"
 }
+
+test "a start with no day doesn't reach far back, at whatever hour it's issued" (
+  issue_time: clock.MinuteOfDay,
+  time: clock.MinuteOfDay,
+) {
+  (issued, todays) = (at("8 00:00") + issue_time, at("8 00:00") + time)
+  for ending in ["", " until further notice", " until Wednesday", " until 00:00 on Wednesday"] {
+    reading = read("Suspended from {clock.time_text(time)}{ending}", issued)
+    starts = reading.statements.map(it => it.span.from)
+    if issued - todays <= 6 * 60 {
+      expect starts == [todays]
+    } else if issued - todays <= 12 * 60 {
+      expect starts == [] and reading.unread.size == 1
+    } else {
+      expect starts == [todays + minutes_a_day]
+    }
+  }
+}
