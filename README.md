@@ -70,6 +70,11 @@ written by hand in the style of real ones, and none was copied from a municipali
   "Until Friday" includes Friday. A daily pattern is followed for 62 days at most.
 - "From 05:00 until 16:00 on Sunday" is all on Sunday, while "from 16:00 until 05:00 on Sunday"
   starts on the day that the notice is talking about.
+- The words can't always settle which day or week is meant, so check **Read as**. A weekday is the
+  first such day from the day of issue, which counts. A start with only a time is today's if it was
+  at most 6 hours before the issue, and tomorrow's if it was over 12. In between it's flagged,
+  unless it's for a day at most and is still under way. A daily pattern starts today, and so does a
+  list under today's heading, though an open-ended start over 12 hours old is flagged under a date.
 - A start is right where the previous period ends if it gives that weekday and time, or gives just
   that time after "thereafter", "then" or "followed by".
 - A gap too short to warm up in is run through, whatever the joining limit.

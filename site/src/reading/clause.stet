@@ -7,7 +7,7 @@ import ./tokens { Token, is_filler }
 pub data Unclear { reason: Text }
 
 // One end of a period, with as much as the sentence gives. It's vague if it's like "Monday night".
-pub data Point { day: DayName? = none, time: Int? = none, is_vague: Bool = false }
+pub data Point { day: DayName? = none, time: Int? = none, is_vague: Bool = false, is_night: Bool = false }
 
 pub fn Point.is_given(self) -> Bool { @day is not none or @time is not none }
 
@@ -20,6 +20,7 @@ pub data Clause {
   is_under_way: Bool = false,
   follows_on: Bool = false,
   is_until_further_notice: Bool = false,
+  is_daily: Bool = false,
 }
 
 // Returns a clause for each stage in the sentence.
@@ -103,6 +104,11 @@ fn read(tokens: [Token]) -> Clause {
     if point.is_vague and point.time is none { fail Unclear { reason: "It needs a time of day." } }
   }
 
+  // "02:00 on Monday night" is often meant to be on Tuesday.
+  if clause.start.is_night and clause.start.time is some(time) and time <= 12 * 60 {
+    fail Unclear { reason: "That time of night could be on either of two days." }
+  }
+
   clause
 }
 
@@ -126,6 +132,7 @@ fn Point.add(edit self, token: Token) {
     :time(time) => @time = time
     :day(day) => @day = day
     :part_of_day => @is_vague = true
+    :night => (@is_vague, @is_night) = (true, true)
     :number(word) => fail Unclear { reason: "“{word}” isn't a time or a date." }
     else => {}
   }

@@ -118,7 +118,7 @@ fn read(words: [Token]) -> Heading? {
     days,
     numbers,
     is_in_doubt,
-    is_part_of_day: own.any(it => it is :part_of_day | :time(_)),
+    is_part_of_day: own.any(it => it is :part_of_day | :night | :time(_)),
     says_from: own.has(:from),
     is_news: own.has(:hint(:news)),
   }

@@ -11,6 +11,9 @@ import ./tokens { Token }
 // A daily pattern is followed for this long at most. After that, the stage is unknown.
 const max_repeats = 62
 
+// A notice may be pasted this many minutes after the start that it announces.
+const max_lateness = 6 * 60
+
 // A stage for a period, which comes round at the same times on `days` days in a row.
 pub data Statement { stage: Stage, span: Span, days: Size = 1 }
 
@@ -227,7 +230,30 @@ fn Reader.place_start(self, time: Int, part: Clause) -> Int {
 
   day = @current_day()
   if @heading?.days is some([name]) and @last_end_at(name, time) is some(end) { return end }
-  midnight(day) + time
+  start = midnight(day) + time
+  is_long_past = day == clock.day_of(@issued) and @issued - start > max_lateness
+  if is_long_past and not part.is_daily { @place_past_start(start, part) } else { start }
+}
+
+// Chooses between a start that went by much earlier today, and the same time tomorrow.
+fn Reader.place_past_start(self, start: Int, part: Clause) -> Int {
+  end = @end_of(part, start) else forever
+  is_short = end <= start + minutes_a_day
+  is_tomorrow_nearer = @issued - start > minutes_a_day / 2
+  if @heading is some(heading) {
+    // A date over an open-ended stage may be only the day that the notice came out.
+    is_dated = heading.days.any(name => name is :date(_))
+    if is_short or not (is_dated and is_tomorrow_nearer) { return start }
+  } else if is_short and part.end.day is not none {
+    return start
+  } else if is_tomorrow_nearer {
+    return start + minutes_a_day
+  }
+
+  if is_short and end > @issued { return start }
+  fail Unclear {
+    reason: "{clock.time_text(start)} has gone by, so it could be today's or tomorrow's.",
+  }
 }
 
 // Returns none if the clause gives no end.
@@ -249,7 +275,7 @@ fn Reader.end_of(self, part: Clause, from: Int) -> Int? {
 fn Reader.read_daily(edit self, sentence: [Token]) {
   (rest, last_day) = split_off_last_day(sentence)
   var first = @statements.size
-  for part in clause.read_all(rest) { @add(part) }
+  for part in clause.read_all(rest) { @add(Clause { ..part, is_daily: true }) }
   if first == @statements.size {
     if rest.any(token => token is :doubt(_) | :day(_)) or @ended is none {
       fail Unclear { reason: "It isn't clear what's repeated, or when." }

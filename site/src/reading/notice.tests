@@ -360,3 +360,25 @@ test "a start with no day doesn't reach far back, at whatever hour it's issued" 
     }
   }
 }
+
+test "the rest of a notice can settle that a start long past is today's" {
+  for (issued, text, expected) in [
+    ("8 23:00", "Stage 4 from 16:00 until 05:00", "Fri 8 Jan 16:00 to Sat 05:00"),
+    ("8 19:00", "Stage 4 from 06:00 until 05:00 on Saturday", "Fri 8 Jan 06:00 to Sat 05:00"),
+    ("8 19:00", "8 January\nStage 4: 05:00 - 16:00", "Fri 8 Jan 05:00 to 16:00"),
+    ("8 19:00", "Today:\nStage 4 from 05:00", "Fri 8 Jan 05:00 until further notice"),
+    ("8 19:00", "Stage 4 daily from 05:00 to 22:00", "Fri 8 Jan 05:00 to 22:00"),
+    ("8 19:00", "Stage 4 from 05:00 to 22:00", "Sat 9 Jan 05:00 to 22:00"),
+  ] {
+    expect read(text, at(issued)).statements.map(it => clock.span_text(it.span)) == [expected]
+  }
+}
+
+test "a start that could be today's or tomorrow's is flagged" {
+  expect refusal("Suspended from 02:00 until 04:00")
+    == "02:00 has gone by, so it could be today's or tomorrow's."
+  dated = read("Friday, 8 January 2027: Suspended from 05:00 until further notice", at("8 19:00"))
+  expect dated.statements == [] and dated.unread.size == 1
+  expect refusal("Suspended from 02:00 tonight")
+    == "That time of night could be on either of two days."
+}

@@ -21,6 +21,7 @@ pub type Token =
   | ampersand
   | colon
   | part_of_day
+  | night
   | reason
   | after
   | doubt(Text)
@@ -113,7 +114,7 @@ fn read_word(word: Str) -> List<Token> {
   if read_time(word) is some(time) { return [:time(time)] }
   if word.bytes.any(byte => byte.is_digit()) { return [:number(word)] }
   if word is "on" | "at" | "the" | "-" { return [] }
-  if word == "tonight" { return [:day(:after_issue(0)), :part_of_day] }
+  if word == "tonight" { return [:day(:after_issue(0)), :night] }
   if word.strip_suffix("'s") is some(owner) and dates.read(["{owner}"]) is some((day, _)) {
     return [:of_day(day)]
   }
@@ -145,7 +146,8 @@ fn meaning_of(word: Str) -> Token {
     "," | "and" | "while" => :pause
     "&" | "+" => :ampersand
     ":" => :colon
-    "morning" | "afternoon" | "evening" | "night" => :part_of_day
+    "morning" | "afternoon" | "evening" => :part_of_day
+    "night" => :night
     "due" | "owing" | "because" | "following" => :reason
     "after" => :after
     "not" | "won't" | "longer" | "cancelled" | "canceled" | "instead" | "except" => :doubt(word)
