@@ -31,6 +31,14 @@ fn Desk.runs_on(self, day: Int) -> List<Text> {
   runs.filter(run => clock.day_of(run.from) == @first_day + day - 1).map(clock.times_text)
 }
 
+fn Desk.stages_on(self, day: Int) -> List<Text> {
+  announcements = @notices.flat_map(it => it.announcements())
+  stretches = timeline.build(announcements, clock.whole_day(@first_day + day - 1))
+  stretches.map(
+    it => "{it.stage else panic("it's announced")} from {clock.time_text(it.span.from)}"
+  )
+}
+
 const two_lines = "No loadshedding: 05:00 - 16:00\nStage 4: 16:00 - 05:00"
 
 test "a list under tomorrow's heading leaves today's runs alone" {
@@ -86,4 +94,27 @@ test "an evening notice's 05:00 is tomorrow's, and one that's pasted a little la
   expect desk.runs_on(1).has("19:50–22:30") and desk.runs_on(2) == ["03:50–06:30"]
   expect desk_with("1 16:20", "Stage 4 from 16:00 until 05:00").read_as()
     == ["4: Mon 1 Mar 16:00 to Tue 05:00"]
+}
+
+test "a stage that continues gives way to its own notice's other periods" {
+  (rise, rest) = ("Stage 6 from 16:00 until 22:00.", "Stage 3 will continue until 05:00 on Friday.")
+  for text in ["{rise} {rest}", "{rest} {rise}"] {
+    desk = desk_with("2 11:00", text)
+    expect desk.stages_on(2) == ["3 from 00:00", "6 from 16:00", "3 from 22:00"]
+    expect desk.runs_on(2).last() == "17:50–22:30" and desk.flagged() == []
+  }
+}
+
+test "one day of a daily pattern can be suspended without a warning" {
+  desk = desk_with(
+    "1 11:00",
+    "Stage 4 daily from 16:00 to 22:00 until Friday. Loadshedding is suspended on Wednesday.",
+  )
+  expect desk.stages_on(3) == ["0 from 00:00"] and desk.flagged() == []
+}
+
+test "a period that its own notice wipes out is flagged" {
+  desk = desk_with("2 11:00", "Stage 6 from 16:00 until 22:00. Stage 2 from now until Friday.")
+  expect desk.read_as() == ["2: Tue 2 Mar 11:00 to Sat 6 Mar 00:00"]
+  expect desk.flagged() == ["Stage 6 from 16:00 until 22:00."]
 }
