@@ -382,3 +382,42 @@ test "a start that could be today's or tomorrow's is flagged" {
   expect refusal("Suspended from 02:00 tonight")
     == "That time of night could be on either of two days."
 }
+
+// Each has a # for the stage and an @ for the times, and says whether the stage is one that
+// continues.
+const period_wordings: List<(Text, Bool)> = [
+  ("Stage # @.", false),
+  ("Stage # @, as the system remains constrained.", false),
+  ("Repairs continue, and Stage # applies @.", false),
+  ("Stage # will continue @.", true),
+  ("Loadshedding remains at Stage # @.", true),
+]
+
+test "each period of a notice counts or is flagged, and one that continues gives way" (_run: u16) {
+  (issued, first_hour) = (at("8 10:00"), at("9 00:00"))
+  var sentences = List<Text>(), drawn = List<(Span, Stage, Bool)>()
+  for stage in 1..=2 + Sim.below(3) {
+    (from, hours) = (Sim.below(6), 1 + Sim.below(6))
+    (wording, continues) = sim.one_of(period_wordings)
+    times = "from 0{from}:00 on Saturday until {from + hours}:00"
+    sentences.push(wording.replace("#", "{stage}").replace("@", times))
+    span = Span { from: first_hour + from * 60, to: first_hour + (from + hours) * 60 }
+    drawn.push((span, stage, continues))
+  }
+
+  reading = read(sentences.join(" "), issued)
+  announcements = reading.announcements(issued)
+  var shown = Set<Stage>()
+  for minute in first_hour - 60..first_hour + 12 * 60 by 60 {
+    covering = drawn.filter(it => it.0.has(minute))
+    stage = timeline.stage_at(announcements, minute)
+    expect (stage is none) == covering.is_empty()
+    if covering.last_where(it => not it.2) is some(winner) { expect stage == winner.1 }
+    if stage is some(it) { shown.add(it) }
+  }
+
+  for index, (_, stage, _) in drawn {
+    expect reading.statements.any(it => it.stage == stage) == shown.has(stage)
+    expect reading.unread.any(it => it.sentence == sentences[index]) != shown.has(stage)
+  }
+}
