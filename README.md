@@ -77,6 +77,8 @@ written by hand in the style of real ones, and none was copied from a municipali
   list under today's heading, though an open-ended start over 12 hours old is flagged under a date.
 - A start is right where the previous period ends if it gives that weekday and time, or gives just
   that time after "thereafter", "then" or "followed by".
+- Where a notice's own periods overlap, the later one wins, but a stage that "continues" or
+  "remains" gives way. A period that would be wiped out altogether is flagged, and isn't used.
 - A gap too short to warm up in is run through, whatever the joining limit.
 - A run that crosses either end of the sheet is listed and fuelled whole, as far as a day beyond.
   The sheet warns if one may go on further.

@@ -18,6 +18,7 @@ pub data Clause {
   says_from: Bool = false,
   starts_now: Bool = false,
   is_under_way: Bool = false,
+  gives_way: Bool = false,
   follows_on: Bool = false,
   is_until_further_notice: Bool = false,
   is_daily: Bool = false,
@@ -82,7 +83,10 @@ fn read(tokens: [Token]) -> Clause {
         (is_at_end, is_in_reason) = (true, false)
       }
       :now => clause.starts_now = true
-      :continues => clause.is_under_way = true
+      :continues => {
+        clause.is_under_way = true
+        if not is_in_reason and is_said_of_stage(tokens, at) { clause.gives_way = true }
+      }
       :thereafter => clause.follows_on = true
       :further_notice => clause.is_until_further_notice = true
       :reason => is_in_reason = true
@@ -110,6 +114,17 @@ fn read(tokens: [Token]) -> Clause {
   }
 
   clause
+}
+
+// Whether it's the stage that continues or remains, and not "the system remains constrained".
+fn is_said_of_stage(tokens: [Token], verb_at: Size) -> Bool {
+  if tokens[verb_at + 1..].filter(it => not is_filler(it)) is [:until, next, ..] and is_a_when(next) {
+    return true
+  }
+
+  stage_at = tokens.find_where(is_stage) else return false
+  between = tokens[min(stage_at, verb_at) + 1..max(stage_at, verb_at)]
+  between.all(it => is_filler(it) or it is :until | :now) and between.count(it => it == :other) <= 2
 }
 
 // Whether a sentence says when something starts or stops, as "This continues until Friday" does.

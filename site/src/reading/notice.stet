@@ -5,7 +5,7 @@ import ../rules/spans { Span }
 import ../rules/timeline { Announcement, Stage }
 import ./clause { Clause, Unclear }
 import ./dates { DayName }
-import ./heading { Heading, Section }
+import ./heading { Heading, Section, Sentence }
 import ./tokens { Token }
 
 // A daily pattern is followed for this long at most. After that, the stage is unknown.
@@ -15,14 +15,54 @@ const max_repeats = 62
 const max_lateness = 6 * 60
 
 // A stage for a period, which comes round at the same times on `days` days in a row.
-pub data Statement { stage: Stage, span: Span, days: Size = 1 }
+// It gives way to its notice's other periods if it's one that "continues" or "remains".
+pub data Statement {
+  stage: Stage,
+  span: Span,
+  days: Size = 1,
+  gives_way: Bool = false,
+  sentence: Text = "",
+}
 
 pub data Unread { sentence: Text, reason: Text }
 
 pub data Reading { statements: List<Statement> = [], unread: List<Unread> = [] }
 
+// The later in the list wins, so those that give way come first, each before any that it contains.
 pub fn Reading.announcements(self, issued: Int) -> List<Announcement> {
-  @statements.flat_map(it => List.filled_by(it.days, day => it.on_day(day, issued)))
+  beneath = @statements.filter(it => it.gives_way).sorted_by(it => (it.span.from, -it.span.to))
+  layers = beneath + @statements.filter(it => not it.gives_way)
+  layers.flat_map(it => List.filled_by(it.days, day => it.on_day(day, issued)))
+}
+
+// Flags each period whose stage never applies because of the notice's others, and takes it out.
+fn Reading.flag_wiped_out(edit self, issued: Int) {
+  announced = @announcements(issued)
+  for it in replace(edit @statements, []) {
+    if it.ever_applies(announced) {
+      @statements.push(it)
+      continue
+    }
+
+    reason = "The rest of the notice overrides all of {clock.span_text(it.span)}."
+    if edit @unread.last() is some(last) and last.sentence == it.sentence {
+      last.reason.add(" {reason}")
+    } else {
+      @unread.push(Unread { sentence: it.sentence, reason })
+    }
+  }
+}
+
+fn Statement.ever_applies(self, announced: [Announcement]) -> Bool {
+  for day in 0..@days {
+    span = @on_day(day, 0).span
+
+    // The stage only changes where a period starts or ends.
+    edges = announced.flat_map(it => [it.span.from, it.span.to]).filter(edge => span.has(edge))
+    if edges.any(edge => timeline.stage_at(announced, edge) == @stage) { return true }
+  }
+
+  false
 }
 
 fn Statement.on_day(self, day: Int, issued: Int) -> Announcement {
@@ -62,7 +102,9 @@ pub fn read(text: Str, issued: Int) -> Reading {
     unread.extend(found)
   }
 
-  Reading { statements: reader.statements, unread }
+  var reading = Reading { statements: reader.statements, unread }
+  reading.flag_wiped_out(issued)
+  reading
 }
 
 // Returns the sentences that it couldn't read.
@@ -71,7 +113,7 @@ fn Reader.read_section(edit self, section: Section) -> List<Unread> {
   for at, sentence in section.sentences {
     {
       if at == 0 and section.heading is some(heading) { @begin(heading) }
-      @read_whole(sentence.tokens)
+      @read_whole(sentence)
     } catch e {
       unread.push(Unread { sentence: sentence.text, reason: e.reason })
     }
@@ -113,12 +155,14 @@ fn Reader.heading_flaw(self, section: Section, unread: [Unread], later: [Section
 }
 
 // Keeps none of a sentence that it can't read.
-fn Reader.read_whole(edit self, sentence: [Token]) {
-  before = copy self
-  @read_sentence(sentence) catch e {
+fn Reader.read_whole(edit self, sentence: Sentence) {
+  (before, first_new) = (copy self, @statements.size)
+  @read_sentence(sentence.tokens) catch e {
     self = Reader { ..before, ended: none }
     fail e
   }
+
+  for edit it in @statements[first_new..] { it.sentence = sentence.text }
 }
 
 fn Reader.read_sentence(edit self, sentence: [Token]) {
@@ -155,7 +199,12 @@ fn Reader.add(edit self, part: Clause) {
     last.span = Span { from: last.span.from, to: from }
   }
 
-  @statements.push(Statement { stage: part.stage, span: Span { from, to } })
+  @statements.push(Statement {
+    stage: part.stage,
+    span: Span { from, to },
+    gives_way: part.gives_way,
+  })
+
   @is_last_unfinished = end is none
   @ended = if to < forever { to } else { none }
   @last_end = @ended

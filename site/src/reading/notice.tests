@@ -421,3 +421,16 @@ test "each period of a notice counts or is flagged, and one that continues gives
     expect reading.unread.any(it => it.sentence == sentences[index]) != shown.has(stage)
   }
 }
+
+test "a stage that's said twice, or remains within another that does, isn't wiped out" {
+  expect periods("Stage 4 from 16:00 to 22:00. Stage 4 from 16:00 to 05:00.").size == 2
+  expect periods("Stage 6 remains until 22:00. Stage 3 will continue until Sunday.").size == 2
+}
+
+test "a sentence is flagged once, for all of its periods that are wiped out" {
+  text = "Stage 2 until 16:00, then Stage 4 until 22:00. Suspended today."
+  expect read(text, at("8 10:00")).unread.map(it => it.reason) == [
+    "The rest of the notice overrides all of Fri 8 Jan 10:00 to 16:00. "
+      + "The rest of the notice overrides all of Fri 8 Jan 16:00 to 22:00.",
+  ]
+}
