@@ -118,3 +118,15 @@ test "a period that its own notice wipes out is flagged" {
   expect desk.read_as() == ["2: Tue 2 Mar 11:00 to Sat 6 Mar 00:00"]
   expect desk.flagged() == ["Stage 6 from 16:00 until 22:00."]
 }
+
+test "a sentence that says that a pattern repeats is flagged" {
+  for days in ["for the rest of the week", "on Tuesday and Wednesday"] {
+    last = "This pattern will be repeated {days}."
+    desk = desk_with(
+      "1 11:00",
+      "Stage 6 from 16:00 until 05:00, followed by Stage 4 until 16:00. {last}",
+    )
+    expect desk.read_as() == ["6: Mon 1 Mar 16:00 to Tue 05:00", "4: Tue 2 Mar 05:00 to 16:00"]
+    expect desk.flagged() == [last]
+  }
+}
