@@ -434,3 +434,65 @@ test "a sentence is flagged once, for all of its periods that are wiped out" {
       + "The rest of the notice overrides all of Fri 8 Jan 16:00 to 22:00.",
   ]
 }
+
+const evening = "Stage 6 from 16:00 until 22:00"
+
+// Each of these, with any of the days below, takes a stage beyond today.
+const ways_to_repeat: List<Text> = [
+  ". This pattern will be repeated",
+  ". This repeats",
+  ". The same applies",
+  ". Same again",
+  ".\nThe same times",
+  ". This will continue",
+  ". These stages also apply",
+  ". Loadshedding will also be implemented",
+  ". The schedule is unchanged",
+  ". Likewise",
+  ". Units are down, so expect this",
+  ". This pattern will be repeated daily",
+  ", repeated",
+  ", and again",
+  ", and the same",
+]
+
+const more_days: List<Text> = [
+  "for the rest of the week", "on Saturday and Sunday", "tomorrow", "on Sunday", "over the weekend",
+  "until Monday", "until further notice", "for 3 days", "for three days", "on Saturdays",
+  "each evening", "every weekday", "for the rest of January", "indefinitely",
+]
+
+test "whatever takes a stage beyond today is followed or flagged" {
+  for way in ways_to_repeat {
+    for days in more_days {
+      text = "{evening}{way} {days}."
+      reading = read(text, at("8 10:00"))
+      repeats = reading.statements.map(it => it.days)
+      is_followed = repeats == [if days == "until Monday" { 4 } else { max_repeats }]
+        and days is "until Monday" | "until further notice" | "indefinitely" | "each evening"
+      expect (text, is_followed or not reading.unread.is_empty()) == (text, true)
+    }
+  }
+}
+
+test "what doesn't say when a stage applies changes nothing, and isn't flagged" {
+  for aside in [
+    "Eskom will communicate again on Wednesday.",
+    "Three units will return to service on Tuesday.",
+    "Eskom will give an update on loadshedding on Sunday.",
+    "This is due to breakdowns on Thursday.",
+    "This follows the loss of two units on Thursday.",
+    "Eskom regrets today's loadshedding.",
+    "Loadshedding was severe last week.",
+    "Loadshedding is a last resort.",
+    "Enjoy the weekend.",
+    "Eskom apologises for the repeated breakdowns.",
+    "Our offices are closed on Monday.",
+    "This is to replenish the reserves for the week ahead.",
+  ] {
+    for text in ["{evening}. {aside}", "{aside} {evening}."] {
+      expect (text, read(text, at("8 10:00")).unread) == (text, [])
+      expect periods(text) == ["6: Fri 8 Jan 16:00 to 22:00"]
+    }
+  }
+}
