@@ -79,6 +79,8 @@ written by hand in the style of real ones, and none was copied from a municipali
   that time after "thereafter", "then" or "followed by".
 - Where a notice's own periods overlap, the later one wins, but a stage that "continues" or
   "remains" gives way. A period that would be wiped out altogether is flagged, and isn't used.
+- Only "daily", "nightly" and "every day" or "night" repeat a period. Any other sentence that says
+  that something repeats, or takes the stages to other days, is flagged.
 - A gap too short to warm up in is run through, whatever the joining limit.
 - A run that crosses either end of the sheet is listed and fuelled whole, as far as a day beyond.
   The sheet warns if one may go on further.

@@ -25,11 +25,11 @@ pub data Clause {
 }
 
 // Returns a clause for each stage in the sentence.
-pub fn read_all(sentence: [Token]) -> List<Clause> {
+pub fn read_all(sentence: [Token], is_daily: Bool = false) -> List<Clause> {
   var clauses = List<Clause>(), rest = without_old_stage(sentence)
   while rest.find_where(is_stage) is some(first) {
     cut = end_of_clause(rest, first)
-    clauses.push(read(rest[..cut]))
+    clauses.push(read(rest[..cut], is_daily))
     rest.remove_range(0, cut)
   }
 
@@ -71,8 +71,8 @@ fn end_of_clause(sentence: [Token], stage_at: Size) -> Size {
   stage_at + 1 + cut
 }
 
-fn read(tokens: [Token]) -> Clause {
-  var clause = Clause { stage: 0 }, is_at_end = false, is_in_reason = false
+fn read(tokens: [Token], is_daily: Bool) -> Clause {
+  var clause = Clause { stage: 0, is_daily }, is_at_end = false, is_in_reason = false
   for at, token in tokens {
     if token is :pause | :stage(_) | :from | :time(_) { is_in_reason = false }
     match token {
@@ -113,7 +113,41 @@ fn read(tokens: [Token]) -> Clause {
     fail Unclear { reason: "That time of night could be on either of two days." }
   }
 
+  if clause.leaves_days_out(tokens) { fail Unclear { reason: "It isn't clear which days it's for." } }
   clause
+}
+
+// Whether the words take the stage to days that the clause, as it was read, doesn't have.
+fn Clause.leaves_days_out(self, tokens: [Token]) -> Bool {
+  said = without_reasons(tokens)
+  has_hours = @start.time is not none and @end.time is not none
+  if has_hours and @end.day is none and said.has(:hint(:some_days)) { return true }
+  if @is_daily { return false }
+
+  // "From 16:00 to 22:00 until Friday" has two ends, since it comes round each day.
+  if has_hours and (count_ends(said) > 1 or said.any(it => it is :further_notice | :hint(:onwards))) {
+    return true
+  }
+
+  // "Stage 4 will be repeated on Sunday" is one period, and "at 16:00, and again on Sunday" is two.
+  rest = said[said.find_where(is_a_when) else said.size..]
+  after_pause = rest[rest.find(:pause) else rest.size..]
+  has_day = @start.day is not none or @end.day is not none
+  rest.has(:hint(:repeats))
+    or (said.has(:hint(:repeats)) and not has_day)
+    or (after_pause.has(:hint(:likewise)) and after_pause.any(it => it is :day(_)))
+}
+
+// Leaves out what follows "due to" or "after", or news such as "to rebuild reserves for some days".
+pub fn without_reasons(tokens: [Token]) -> List<Token> {
+  var kept = List<Token>(), is_in_reason = false
+  for token in tokens {
+    if token is :pause | :stage(_) | :from | :time(_) { is_in_reason = false }
+    if token is :reason | :after | :hint(:news) { is_in_reason = true }
+    if not is_in_reason { kept.push(token) }
+  }
+
+  kept
 }
 
 // Whether it's the stage that continues or remains, and not "the system remains constrained".
@@ -129,12 +163,16 @@ fn is_said_of_stage(tokens: [Token], verb_at: Size) -> Bool {
 
 // Whether a sentence says when something starts or stops, as "This continues until Friday" does.
 pub fn sets_a_time(sentence: [Token]) -> Bool {
-  for at, token in sentence {
-    if token is :time(_) | :resumes { return true }
-    if token == :until and sentence.get(at + 1) is some(next) and is_a_when(next) { return true }
+  sentence.any(token => token is :time(_) | :resumes) or count_ends(sentence) > 0
+}
+
+fn count_ends(tokens: [Token]) -> Int {
+  var count = 0
+  for at, token in tokens {
+    if token == :until and tokens.get(at + 1) is some(next) and is_a_when(next) { count += 1 }
   }
 
-  false
+  count
 }
 
 // "To" only means "until" when one of these comes next.

@@ -24,7 +24,7 @@ fn is_short_for(word: Str, name: Str) -> Bool {
   word.size >= 3 and name.lower_ascii().starts_with(word)
 }
 
-fn read_month(word: Str) -> Int? {
+pub fn read_month(word: Str) -> Int? {
   try time.month_names.find_where(name => is_short_for(word, name)) + 1
 }
 

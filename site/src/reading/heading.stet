@@ -1,4 +1,5 @@
-// Finds a notice's headings, which give their day to the lines below them.
+// Finds a notice's headings, which give their day to the lines below them, and tells what else a
+// line with no stage is about.
 import ../rules/clock
 import ./clause { Unclear, is_stage, is_time }
 import ./dates { DayName }
@@ -69,7 +70,7 @@ type Look = heading | prose | either
 // "Outlook for Tuesday" looks like a heading, and "Two units broke down on Sunday" doesn't.
 fn look_of(text: Str, sentence: [Token]) -> Look {
   if sentence.last() == :colon { return :heading }
-  if sentence.any(it => is_stage(it) or it is :daily | :hint(:likewise)) and not is_bare(sentence) {
+  if sentence.any(it => is_stage(it) or it is :daily | :hint(:likewise | :repeats)) and not is_bare(sentence) {
     return :prose
   }
 
@@ -88,13 +89,13 @@ fn look_of(text: Str, sentence: [Token]) -> Look {
 // Whether it's just days, or a day and a word or two.
 fn is_bare(sentence: [Token]) -> Bool {
   words = sentence.filter(it => not (is_day(it) or is_link(it) or it is :number(_)))
-  if words.all(it => it is :doubt(_) | :hint(:some_days)) { return true }
+  if words.all(it => it is :doubt(_) | :hint(:some_days | :onwards)) { return true }
   is_short = sentence.size <= 3 or (words.has(:hint(:topic)) and words.count(it => it == :other) <= 1)
   is_short and words.size < sentence.size and words.all(is_title_word)
 }
 
 fn is_title_word(token: Token) -> Bool {
-  is_filler(token) and token is not :hint(:verb | :past | :likewise)
+  is_filler(token) and token is not :hint(:verb | :past | :likewise | :repeats)
 }
 
 fn is_day(token: Token) -> Bool { token is :day(_) | :of_day(_) }
@@ -107,7 +108,7 @@ fn read(words: [Token]) -> Heading? {
   days = own.filter_map(it => if it is :day(name) | :of_day(name) { name } else { none })
   numbers = day_numbers(own)
   is_open = days.is_empty() or own.any(it => it is :from | :until)
-  is_in_doubt = own.any(it => it is :hint(:some_days) | :further_notice)
+  is_in_doubt = own.any(it => it is :hint(:some_days | :onwards | :repeats) | :further_notice)
     or (is_open and own.has(:daily) and not own.has(:hint(:news)))
     or (own.find_where(is_day) is some(at) and at > 0 and own[at - 1..] is [:until, :day(_), ..] | [:doubt(_), ..])
     or has_odd_date(own)
@@ -189,6 +190,24 @@ fn has_odd_date(sentence: [Token]) -> Bool {
   }
 
   false
+}
+
+// Whether a sentence with no stage may still say when one applies, as "The same goes for Sunday"
+// does. "Two units will return on Sunday" doesn't, and nor does "Loadshedding starts today".
+pub fn may_time_a_stage(sentence: [Token]) -> Bool {
+  said = parts(own_part(sentence))
+    .filter(part => part.has(:hint(:applies)) or not part.any(it => it is :hint(:news | :past)))
+    .flatten()
+  applies = said.has(:hint(:applies))
+  if sentence.has(:hint(:repeats)) or (applies and said.has(:continues)) { return true }
+  when = read(said) else return false
+  is_just_today = when.days == [:after_issue(0)] and not when.is_in_doubt
+  applies or (is_about_stages(said) and not is_just_today)
+}
+
+pub fn is_about_stages(sentence: [Token]) -> Bool {
+  sentence.first() == :continues
+    or sentence.any(it => it is :hint(:topic | :refers | :likewise | :repeats))
 }
 
 // Returns the one day that the heading comes to, if there is one. A weekday is the first such day

@@ -2,26 +2,36 @@
 
 pub type Hint =
   | topic  // It's about load shedding.
+  | refers  // It opens with "this", which may be the stages above.
+  | applies  // It says that something holds, even if it has news in it too.
+  | repeats  // It says that something happens again.
   | lead_in  // It points at what's below.
   | news  // It's about the power stations, or about Eskom's own affairs.
   | past  // It tells what has already happened.
   | verb  // It's a sentence, and not a title.
   | likewise  // It adds to what was said before.
   | some_days  // It covers days that it doesn't name one by one.
+  | onwards  // It has no end.
 
 pub fn of(word: Str) -> List<Hint> {
   match word {
     "loadshedding" | "shedding" | "stage" | "outage" | "outages" | "cuts" | "blackouts" => [:topic]
+    "suspension" => [:topic]
     "schedule" | "schedules" | "outlook" | "forecast" | "times" | "slots" | "expect" => [:topic]
-    "apply" | "applies" => [:topic, :verb]
+    "apply" | "applies" => [:topic, :verb, :applies]
+    "pattern" => [:topic, :applies]
+    "repeat" | "repeats" | "repeated" | "repeating" | "recur" | "recurs" | "recurring" => [:repeats]
     "below" | "here" | "here's" => [:lead_in]
     "unit" | "units" | "breakdown" | "breakdowns" | "repairs" | "maintenance" => [:news]
+    "failures" | "faults" | "trips" | "generation" | "communicate" => [:news]
     "reserves" | "update" | "updates" | "statement" | "briefing" | "media" => [:news]
     "was" | "were" | "had" | "broke" | "failed" | "tripped" | "lost" | "returned" => [:past]
     "is" | "are" | "will" | "has" | "have" => [:verb]
-    "same" | "again" | "also" | "too" | "likewise" | "above" => [:likewise]
+    "same" | "likewise" | "ditto" => [:likewise, :applies]
+    "again" | "also" | "too" | "above" | "similar" | "unchanged" => [:likewise]
     "week" | "weekend" | "weekends" | "weekday" | "weekdays" | "month" => [:some_days]
-    "days" | "nights" | "evenings" | "mornings" | "onwards" | "onward" => [:some_days]
+    "days" | "nights" | "evenings" | "mornings" | "weekly" => [:some_days]
+    "onwards" | "onward" | "indefinitely" | "foreseeable" => [:onwards]
     else => []
   }
 }

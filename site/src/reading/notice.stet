@@ -1,5 +1,5 @@
-// Reads a pasted notice as the periods that it announces. A sentence that has a stage or a time in
-// it is either read whole or reported, and is never passed over.
+// Reads a pasted notice as the periods that it announces. A heading, or a sentence that has a stage
+// or says when one applies, is either read whole or reported, and is never passed over.
 import ../rules/clock { forever, midnight, minutes_a_day }
 import ../rules/spans { Span }
 import ../rules/timeline { Announcement, Stage }
@@ -167,8 +167,14 @@ fn Reader.read_whole(edit self, sentence: Sentence) {
 
 fn Reader.read_sentence(edit self, sentence: [Token]) {
   is_pattern = sentence.has(:daily) and not sentence.any(clause.is_time)
-  if not sentence.any(clause.is_stage) and not is_pattern and clause.sets_a_time(sentence) {
-    fail Unclear { reason: "It has a time, but names no stage." }
+  if not sentence.any(clause.is_stage) and not is_pattern {
+    if clause.sets_a_time(sentence) {
+      fail Unclear { reason: "It has a time, but names no stage." }
+    }
+
+    if heading.may_time_a_stage(sentence) {
+      fail Unclear { reason: "It may say when a stage applies or repeats, but names none." }
+    }
   }
 
   if sentence.has(:daily) { return @read_daily(sentence) }
@@ -324,9 +330,13 @@ fn Reader.end_of(self, part: Clause, from: Int) -> Int? {
 fn Reader.read_daily(edit self, sentence: [Token]) {
   (rest, last_day) = split_off_last_day(sentence)
   var first = @statements.size
-  for part in clause.read_all(rest) { @add(Clause { ..part, is_daily: true }) }
+  for part in clause.read_all(rest, is_daily: true) { @add(part) }
   if first == @statements.size {
-    if rest.any(token => token is :doubt(_) | :day(_)) or @ended is none {
+    has_limit = rest.any(it => it is :doubt(_) | :day(_))
+      or clause.without_reasons(rest).any(it => it is :number(_) | :hint(:some_days))
+    is_other_news =
+      rest.any(it => it is :other | :hint(:news)) and not heading.is_about_stages(rest)
+    if has_limit or is_other_news or @ended is none {
       fail Unclear { reason: "It isn't clear what's repeated, or when." }
     }
 

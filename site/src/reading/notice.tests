@@ -457,9 +457,22 @@ const ways_to_repeat: List<Text> = [
 ]
 
 const more_days: List<Text> = [
-  "for the rest of the week", "on Saturday and Sunday", "tomorrow", "on Sunday", "over the weekend",
-  "until Monday", "until further notice", "for 3 days", "for three days", "on Saturdays",
-  "each evening", "every weekday", "for the rest of January", "indefinitely",
+  "for the rest of the week",
+  "on Saturday and Sunday",
+  "tomorrow",
+  "on Sunday",
+  "over the weekend",
+  "until Monday",
+  "until further notice",
+  "for 3 days",
+  "for three days",
+  "on Saturdays",
+  "each evening",
+  "every weekday",
+  "for the rest of January",
+  "indefinitely",
+  "every other day",
+  "on the 12th",
 ]
 
 test "whatever takes a stage beyond today is followed or flagged" {
@@ -488,6 +501,7 @@ test "what doesn't say when a stage applies changes nothing, and isn't flagged" 
     "Enjoy the weekend.",
     "Eskom apologises for the repeated breakdowns.",
     "Our offices are closed on Monday.",
+    "The system remains constrained this week.",
     "This is to replenish the reserves for the week ahead.",
   ] {
     for text in ["{evening}. {aside}", "{aside} {evening}."] {
@@ -495,4 +509,24 @@ test "what doesn't say when a stage applies changes nothing, and isn't flagged" 
       expect periods(text) == ["6: Fri 8 Jan 16:00 to 22:00"]
     }
   }
+}
+
+test "“daily” only repeats the stages if it's about them" {
+  expect read("{evening}. Eskom will publish updates daily.", at("8 10:00")).statements[0].days == 1
+  for pattern in ["Daily until Monday", "It will be repeated daily until Monday, due to 3 faults"] {
+    expect periods("{evening}. {pattern}.") == ["6: Fri 8 Jan 16:00 to 22:00 x4"]
+  }
+}
+
+test "a stage's own sentence may say “repeated” or “again” of one period" {
+  for text in [
+    "Stage 6 will be repeated on Sunday from 16:00 to 22:00",
+    "Stage 6: 16:00 - 22:00 - Sunday",
+    "Stage 6 from 16:00 to 22:00 again on Sunday, after repeated breakdowns",
+  ] {
+    expect periods(text) == ["6: Sun 10 Jan 16:00 to 22:00"]
+  }
+
+  expect refusal("Stage 6 from 16:00 to 22:00 until Sunday")
+    == "It isn't clear which days it's for."
 }

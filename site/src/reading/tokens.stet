@@ -65,14 +65,23 @@ pub fn read(sentence: Str) -> List<Token> {
   words = words_of(sentence)
   var tokens = List<Token>(), at = 0
   while at < words.size {
-    // A dash means "until" in "16:00 - 22:00", but not in "Stage 4 - 16:00".
-    if words[at] == "-" and tokens.last() is some(:time(_) | :day(_) | :now) { tokens.push(:until) }
+    if words[at] == "-" and ends_in_a_start(tokens) { tokens.push(:until) }
     (found, used) = read_phrase(words[at..]) else (read_word(words[at]), 1)
     tokens.extend(found)
     at += used
   }
 
+  refers = words.first() is some("this" | "these" | "that")
+    or (words.first() == "it" and tokens.any(token => token is :continues | :daily))
+  if refers and tokens.first() == :other { tokens[0] = :hint(:refers) }
+
   tokens
+}
+
+// A dash means "until" in "16:00 - 22:00", but not in "Stage 4 - 16:00" or "until 22:00 - Monday".
+fn ends_in_a_start(tokens: [Token]) -> Bool {
+  before = tokens.find_last_where(it => it is not :time(_) | :day(_) | :now)
+  not tokens.is_empty() and before != tokens.size - 1 and before.map(at => tokens[at]) != :until
 }
 
 // Commas, dashes and colons become words of their own, except inside a date or a time.
@@ -103,6 +112,14 @@ fn read_phrase(words: [Text]) -> (List<Token>, Size)? {
     ["under", "way", ..] => ([:now], 2)
     ["after", "which" | "that", ..] => ([:thereafter], 2)
     ["every" | "each", "day" | "night", ..] => ([:daily], 2)
+    ["every" | "each", "morning" | "afternoon" | "evening" | "other" | "second", ..] =>
+      ([:doubt(words[0]), :hint(:some_days)], 2)
+    ["for" | "next" | "every" | "another", count, "hours" | "days" | "nights", ..]
+      if read_count(count) is not none => ([:number(count), :hint(:some_days)], 3)
+    ["rest" | "remainder" | "end", "of", month, ..] if dates.read_month(month) is not none =>
+      ([:doubt(month), :hint(:some_days)], 3)
+    ["like", ..] if dates.read(words[1..]) is not none => ([:hint(:likewise)], 1)
+    ["repeated", noun, ..] if hints.of(noun).has(:news) => ([:other], 1)
     ["this", "morning" | "afternoon" | "evening", ..] => ([:day(:after_issue(0)), :part_of_day], 2)
     ["between", first, "and", ..] => ([:from, :time(try read_time(first)), :until], 3)
     [hour, "am" | "pm", ..] => ([:time(try read_time(hour + words[1]))], 2)
@@ -142,7 +159,7 @@ fn meaning_of(word: Str) -> Token {
     "from" | "starting" => :from
     "until" | "till" | "to" | "through" => :until
     "thereafter" | "then" | "followed" => :thereafter
-    "daily" | "nightly" => :daily
+    "daily" | "nightly" | "everyday" => :daily
     "," | "and" | "while" => :pause
     "&" | "+" => :ampersand
     ":" => :colon
