@@ -53,3 +53,26 @@ test "a printout keeps the runs and the warning, and drops the inputs" {
   expect runs_shown(tab).size == 2 and not tab.is_visible("Paste a notice")
   expect tab.is_visible(css("main .warning-note"))
 }
+
+test "thirteen notices with an unread sentence make one warning, wherever the sheet goes" {
+  var desk = small_desk()
+  geysers = "Please switch off geysers from 17:00 to 21:00."
+  for minute in 0..13 {
+    desk.add_notice(desk.notices[0].issued + minute, "Stage 2 from 16:00 until 22:00. {geysers}")
+  }
+
+  tab = open_with(desk)
+  warning = "This sheet leaves out 13 sentences of notices 2 to 14 that couldn't be read."
+  expect tab.texts(css("main .warning-note")) == [warning]
+  tab.click("Show all 14 notices")
+  expect tab.texts(css(".notice .warning-note"))
+    == List.filled(13, "Not read: “{geysers}” It has a time, but names no stage.")
+  tab.click("Copy")
+  tab.click("CSV")
+  for text in [tab.copied() else "", tab.downloads()[0].text()] {
+    expect text.contains(warning) and text.lines().count(line => line.contains("be read")) == 1
+  }
+
+  tab.set_printing(true)
+  expect tab.texts(css("main .warning-note")) == [warning] and tab.is_visible(warning)
+}
