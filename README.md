@@ -17,7 +17,8 @@ It opens on a made-up example. Press **Clear the example**, and then:
    A row that can't be read is marked, and has to be mended before the table can be used.
 2. **Paste each notice** as it comes, such as "Stage 4 from 16:00 today until 05:00 on Monday.
    Thereafter, Stage 2 until further notice." Check the periods that it shows you. It knows common
-   English wordings, and can misread others. A sentence that it can't read is flagged on the sheet.
+   English wordings, and can misread others. A sentence that it can't read is flagged under its
+   notice, and one warning on the sheet names all such notices.
 3. **Enter the generator's figures:** its fuel, its warm-up, and the longest gap to run through.
 
 You get the runs, when to refuel, and what the newest notice changed, to copy, print or download.

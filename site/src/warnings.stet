@@ -5,16 +5,33 @@ import ./rules/sheet { Sheet }
 // A sheet looks a day beyond its ends. A run that goes half that far may go on further still.
 const max_overhang = 12 * 60
 
+// Returns one warning for all the notices with unread sentences, if there are any.
 pub fn about_notices(notices: [Notice]) -> List<Text> {
-  var found = List<Text>()
+  var numbers = List<Int>(), total = 0
   for index, notice in notices {
     unread = notice.reading().unread.size
-    if unread == 0 { continue }
-    sentences = unread.with_noun("sentence", "sentences")
-    found.push("This sheet leaves out {sentences} of notice {index + 1} that couldn't be read.")
+    if unread > 0 { numbers.push(index + 1) }
+    total += unread
   }
 
-  found
+  if numbers.is_empty() { return [] }
+  sentences = total.with_noun("sentence", "sentences")
+  named = "{if numbers.size == 1 { "notice" } else { "notices" }} {numbers_text(numbers)}"
+  ["This sheet leaves out {sentences} of {named} that couldn't be read."]
+}
+
+// "1, 2, 4 to 6 and 9"
+fn numbers_text(numbers: [Int]) -> Text {
+  var parts = List<Text>(), first = 0
+  for at, number in numbers {
+    if numbers.get(at + 1) == number + 1 { continue }
+    row = numbers[first..=at]
+    parts.extend(if row.size > 2 { ["{row[0]} to {number}"] } else { row.map(it => "{it}") })
+    first = at + 1
+  }
+
+  last = parts.pop() else return ""
+  if parts.is_empty() { last } else { "{parts.join(", ")} and {last}" }
 }
 
 pub fn about_runs(sheet: Sheet) -> List<Text> {

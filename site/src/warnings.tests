@@ -27,3 +27,5 @@ test "one warning names the flagged notices, and no others" (flags: List<Bool>) 
   flagged = List.filled_by(flags.size, i => i + 1).filter(number => flags[number - 1])
   expect about_notices(notices(flags)).map(named) == if flagged.is_empty() { [] } else { [flagged] }
 }
+
+expect numbers_text([1, 2, 4, 5, 6, 9]) == "1, 2, 4 to 6 and 9"
