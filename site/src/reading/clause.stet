@@ -99,6 +99,8 @@ fn read(tokens: [Token], is_daily: Bool) -> Clause {
     }
   }
 
+  if clause.start.day is none and clause.end.day is none { clause.start.day = whose_day(tokens) }
+
   // In "suspended, and will resume at 16:00", the time isn't when the suspension starts.
   if clause.stage == 0 and tokens.has(:resumes) {
     fail Unclear { reason: "It doesn't say which stage resumes." }
@@ -115,6 +117,14 @@ fn read(tokens: [Token], is_daily: Bool) -> Clause {
 
   if clause.leaves_days_out(tokens) { fail Unclear { reason: "It isn't clear which days it's for." } }
   clause
+}
+
+// Finds the day in "Tuesday's loadshedding will be Stage 4".
+fn whose_day(tokens: [Token]) -> DayName? {
+  said = without_reasons(tokens)
+  at = try said.find_where(it => it is :of_day(_))
+  [:of_day(name), :hint(:topic), ..] = said[at..] else return none
+  if said.has(:hint(:past)) { none } else { name }
 }
 
 // Whether the words take the stage to days that the clause, as it was read, doesn't have.

@@ -1,7 +1,7 @@
 // Finds a notice's headings, which give their day to the lines below them, and tells what else a
 // line with no stage is about.
 import ../rules/clock
-import ./clause { Unclear, is_stage, is_time }
+import ./clause { is_stage, is_time }
 import ./dates { DayName }
 import ./tokens { Token, is_filler }
 
@@ -14,6 +14,7 @@ pub data Heading {
   is_part_of_day: Bool,
   says_from: Bool,
   is_news: Bool,
+  is_this_week: Bool,
   is_guess: Bool = false,
 }
 
@@ -56,6 +57,7 @@ fn find(text: Str, sentence: [Token]) -> (Heading, Size)? {
     }
   }
 
+  if sentence.any(is_stage) and sentence.any(is_time) { return none }
   heading = try read(sentence)
   has_more = sentence.any(it => is_stage(it) or is_time(it))
   match look_of(text, sentence) {
@@ -75,13 +77,16 @@ fn look_of(text: Str, sentence: [Token]) -> Look {
   }
 
   if own_part(sentence).is_empty() { return :prose }
-  if is_bare(sentence) or sentence.has(:hint(:lead_in)) { return :heading }
+
+  // "Koeberg returns on Sunday" is as short as a title, but says that something else happens then.
+  is_event = text.contains(" on ") and not sentence.has(:hint(:topic))
+  if (is_bare(sentence) and not is_event) or sentence.has(:hint(:lead_in)) { return :heading }
   if [".", "!", "?", ","].any(mark => text.ends_with(mark)) { return :prose }
 
   // A verb well after the day is only a remark, as in "Tuesday (times are approximate)".
   opening = sentence.first_items((sentence.find_where(is_day) else sentence.size) + 2)
   is_sentence = opening.any(it => it is :hint(:verb | :past) | :continues | :resumes)
-    or (text.contains(" on ") and not sentence.has(:hint(:topic)))
+    or is_event
     or sentence.starts_with([:doubt("next"), :hint(:news)])
   if not is_sentence { :heading } else if sentence.has(:hint(:news)) { :prose } else { :either }
 }
@@ -89,7 +94,7 @@ fn look_of(text: Str, sentence: [Token]) -> Look {
 // Whether it's just days, or a day and a word or two.
 fn is_bare(sentence: [Token]) -> Bool {
   words = sentence.filter(it => not (is_day(it) or is_link(it) or it is :number(_)))
-  if words.all(it => it is :doubt(_) | :hint(:some_days | :onwards)) { return true }
+  if words.all(it => it is :doubt(_) | :hint(:some_days | :week | :onwards)) { return true }
   is_short = sentence.size <= 3 or (words.has(:hint(:topic)) and words.count(it => it == :other) <= 1)
   is_short and words.size < sentence.size and words.all(is_title_word)
 }
@@ -121,6 +126,7 @@ fn read(words: [Token]) -> Heading? {
     is_in_doubt,
     is_part_of_day: own.any(it => it is :part_of_day | :night | :time(_)),
     says_from: own.has(:from),
+    is_this_week: own.has(:hint(:week)) and not own.has(:doubt("next")) and days.is_empty() and numbers.is_empty(),
     is_news: own.has(:hint(:news)),
   }
 }

@@ -11,12 +11,13 @@ pub type Hint =
   | verb  // It's a sentence, and not a title.
   | likewise  // It adds to what was said before.
   | some_days  // It covers days that it doesn't name one by one.
+  | week  // Those days are a week.
   | onwards  // It has no end.
 
 pub fn of(word: Str) -> List<Hint> {
   match word {
     "loadshedding" | "shedding" | "stage" | "outage" | "outages" | "cuts" | "blackouts" => [:topic]
-    "suspension" => [:topic]
+    "suspension" | "effective" => [:topic]
     "schedule" | "schedules" | "outlook" | "forecast" | "times" | "slots" | "expect" => [:topic]
     "apply" | "applies" => [:topic, :verb, :applies]
     "pattern" => [:topic, :applies]
@@ -29,7 +30,8 @@ pub fn of(word: Str) -> List<Hint> {
     "is" | "are" | "will" | "has" | "have" => [:verb]
     "same" | "likewise" | "ditto" => [:likewise, :applies]
     "again" | "also" | "too" | "above" | "similar" | "unchanged" => [:likewise]
-    "week" | "weekend" | "weekends" | "weekday" | "weekdays" | "month" => [:some_days]
+    "week" | "week's" => [:some_days, :week]
+    "weekend" | "weekend's" | "weekends" | "weekday" | "weekdays" | "month" => [:some_days]
     "days" | "nights" | "evenings" | "mornings" | "weekly" => [:some_days]
     "onwards" | "onward" | "indefinitely" | "foreseeable" => [:onwards]
     else => []

@@ -77,7 +77,7 @@ fn Statement.on_day(self, day: Int, issued: Int) -> Announcement {
 // `day` is the one that's being talked about, which a time with no day of its own falls on.
 // `last_end` is when the statement before this one ended, if it said, and `ended` is the same
 // unless a heading or an unread sentence has come since. `heading_day` is none under a heading that
-// doesn't come to one day.
+// doesn't come to one day, and `heading_at` is how many statements came before the heading.
 type Reader {
   issued: Int,
   day: Int,
@@ -85,6 +85,7 @@ type Reader {
   ended: Int? = none,
   heading: Heading? = none,
   heading_day: Int? = none,
+  heading_at: Size = 0,
   is_last_unfinished: Bool = false,
   statements: List<Statement> = [],
 }
@@ -124,7 +125,7 @@ fn Reader.read_section(edit self, section: Section) -> List<Unread> {
 
 fn Reader.begin(edit self, heading: Heading) {
   previous = @heading_day
-  (@heading, @heading_day, @ended) = (heading, none, none)
+  (@heading, @heading_day, @heading_at, @ended) = (heading, none, @statements.size, none)
   @heading_day = heading.day(clock.day_of(@issued), previous)
   @day = @heading_day else @day
 }
@@ -186,12 +187,21 @@ fn Reader.resolve(self, name: DayName, earliest: Int) -> Int {
 }
 
 // Returns the day for a start that has none of its own.
-fn Reader.current_day(self) -> Int {
-  if @heading is not none and @heading_day is none {
+fn Reader.current_day(self, part: Clause) -> Int {
+  if @heading is some(heading) and @heading_day is none {
+    // "Stage 4 until Tuesday" needs no day from "Outlook for this week".
+    if heading.is_this_week and (part.end.day is not none or part.is_until_further_notice) {
+      return @day
+    }
+
     fail Unclear { reason: "Its heading doesn't give it one day." }
   }
 
   @day
+}
+
+fn Reader.is_under_later_day(self) -> Bool {
+  @heading_day is some(day) and day > clock.day_of(@issued)
 }
 
 fn Reader.add(edit self, part: Clause) {
@@ -230,13 +240,13 @@ fn Reader.start_of(self, part: Clause) -> Int {
     return @ended else fail Unclear { reason: "It isn't clear what it follows." }
   }
 
-  day = @current_day()
+  day = @current_day(part)
   has_end = part.end.is_given() or part.is_until_further_notice
   if not has_end and (@heading is none or @ended is not none) {
     fail Unclear { reason: "It doesn't say when." }
   }
 
-  is_later = @heading_day is some(it) and it > clock.day_of(@issued)
+  is_later = @is_under_later_day()
   if @heading?.is_part_of_day == true and @ended is none and (is_later or not has_end) {
     fail Unclear { reason: "It needs a time of day." }
   }
@@ -276,14 +286,20 @@ fn Reader.place_start(self, time: Int, part: Clause) -> Int {
 
   // "From 05:00 until 16:00 on Sunday" is all on Sunday.
   if part.end.day is some(name) and part.end.time is some(end_time) and time < end_time {
-    return @start_on(name, time, part)
+    if not @is_under_later_day() or @statements.size > @heading_at {
+      return @start_on(name, time, part)
+    }
+
+    if @resolve(name, @day) != @day {
+      fail Unclear { reason: "It could start on its heading's day, or on the day that it ends." }
+    }
   }
 
   if @ended is some(ended) and (part.follows_on or clock.minute_of_day(ended - time) == 0) {
     return ended + clock.minute_of_day(time - ended)
   }
 
-  day = @current_day()
+  day = @current_day(part)
   if @heading?.days is some([name]) and @last_end_at(name, time) is some(end) { return end }
   start = midnight(day) + time
   is_long_past = day == clock.day_of(@issued) and @issued - start > max_lateness
@@ -297,7 +313,7 @@ fn Reader.place_past_start(self, start: Int, part: Clause) -> Int {
   is_tomorrow_nearer = @issued - start > minutes_a_day / 2
   if @heading is some(heading) {
     // A date over an open-ended stage may be only the day that the notice came out.
-    is_dated = heading.days.any(name => name is :date(_))
+    is_dated = heading.days.any(name => name != :after_issue(0))
     if is_short or not (is_dated and is_tomorrow_nearer) { return start }
   } else if is_short and part.end.day is not none {
     return start

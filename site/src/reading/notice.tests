@@ -223,29 +223,31 @@ const not_one_day: List<Text> = [
   "Saturday and Sunday", "Sat & Sun", "Saturday/Sunday", "Monday - Wednesday", "11 - 13 January",
   "11, 12 and 13 January", "January 11-13", "11/12 January", "the weekend", "next Tuesday",
   "Mondays", "the 12th", "Tuesday the 19th", "Tomorrow (Sunday)", "Monday, 12 January",
-  "Tuesday onwards", "12-01-2027",
+  "Tuesday onwards", "next week", "12-01-2027",
 ]
 
 test "nothing is used from under a heading that doesn't come to one day" (_run: u16) {
   line = sim.one_of(list_lines).0
-  text = under(sim.one_of(not_one_day), line)
-  reading = read(text, at("8 10:00"))
+  for days in not_one_day {
+    text = under(days, line)
+    reading = read(text, at("8 10:00"))
 
-  // "Monday - Wednesday: Stage 2" is a whole period in itself.
-  if text.contains("Monday - Wednesday") and text.ends_with(": Stage 2") {
-    expect reading.statements.all(it => it.span == during("11 00:00", "14 00:00"))
-    expect reading != Reading {}
-    return
+    // "Monday - Wednesday: Stage 2" is a whole period in itself.
+    if days == "Monday - Wednesday" and text.ends_with(": Stage 2") {
+      expect reading.statements.all(it => it.span == during("11 00:00", "14 00:00"))
+      expect reading != Reading {}
+    } else {
+      expect (text, reading.statements) == (text, [])
+      expect reading.unread.any(it => it.sentence.ends_with(line))
+    }
   }
-
-  expect (text, reading.statements) == (text, [])
-  expect reading.unread.any(it => it.sentence.ends_with(line))
 }
 
 test "news and reasons don't give their day to what follows" {
   for news in [
     "Two units broke down on Sunday",
     "Units failed on Sunday.",
+    "Koeberg returns on Sunday.",
     "Next update: Sunday",
     "Eskom will publish an update on Sunday",
     "Due to breakdowns on Sunday:",
@@ -284,6 +286,32 @@ test "a week of headings runs on into the next" {
 test "a line with its own day is still read under several days" {
   expect periods("Saturday and Sunday:\nStage 4 from 16:00 on Sunday until 05:00")
     == ["4: Sun 10 Jan 16:00 to Mon 05:00"]
+}
+
+test "a title for this week leaves a stage with its own end alone, but not a list" {
+  expect periods("This week's outlook\nStage 4 until 05:00 on Monday.")
+    == ["4: Fri 8 Jan 10:00 to Mon 11 Jan 05:00"]
+  for text in [
+    "This week's outlook\nStage 4: 16:00 - 22:00",
+    "Next week's outlook\nStage 4 until Monday",
+  ] {
+    expect read(text, at("8 10:00")).statements == []
+  }
+}
+
+test "a heading isn't passed over for the day on which its first line ends" {
+  line = "Stage 4 from 05:00 until 16:00 on Friday"
+  expect periods("15 January:\n{line}") == ["4: Fri 15 Jan 05:00 to 16:00"]
+  expect refusal("Sunday:\n{line}")
+    == "It could start on its heading's day, or on the day that it ends."
+}
+
+test "a stage's own sentence can give its day by a possessive, or end in a colon" {
+  expect periods("Sunday's loadshedding will be Stage 4 from 16:00 to 22:00")
+    == ["4: Sun 10 Jan 16:00 to 22:00"]
+  expect periods("After Thursday's outages, Stage 4 from 16:00 to 22:00")
+    == ["4: Fri 8 Jan 16:00 to 22:00"]
+  expect periods("Stage 4 until 05:00 on Sunday:") == ["4: Fri 8 Jan 10:00 to Sun 10 Jan 05:00"]
 }
 
 test "a heading with no stage below it is flagged" {

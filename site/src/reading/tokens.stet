@@ -53,12 +53,9 @@ fn is_wrapped(above: Str, below: Str) -> Bool {
   (top, bottom) = (pieces(above, ""), pieces(below, ""))
   last = top.last() else return false
   first = bottom.first() else return false
-  leads_on = top.last_items(2)
-    .map(word => plain_text.simplify(word.replace(":", "").replace(",", ""))) is [
-      ..,
-      "thereafter" | "then",
-    ] | ["followed", "by"]
-  leads_on or joining_words.has(last) or (joining_words.has(first) and first != "from")
+  ending = pieces(plain_text.simplify(top.last_items(2).join(" ")), ":,")
+  if ending is [.., "thereafter" | "then"] | ["followed", "by"] { return true }
+  joining_words.has(last) or (joining_words.has(first) and first != "from")
 }
 
 pub fn read(sentence: Str) -> List<Token> {
