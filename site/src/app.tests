@@ -143,3 +143,17 @@ test "a month at Stage 8, after a year of notices, shows every run" {
   expect totals_shown(tab).contains("in {runs.size} runs")
   expect totals_shown(tab).ends_with("0 h | every hour is announced")
 }
+
+test "one notice with hundreds of overlapping periods still opens" {
+  set_time_limit(120s)
+  var desk = small_desk(), text = ""
+  (desk.table, desk.day_count) = (example.table, 31)
+  for i in 0..300 {
+    text.add("Outlook for {i % 28 + 1} March:\nStage {i % 8 + 1}: 05:00 - 16:00\n")
+    text.add("Stage {i % 5} from 16:00 until further notice\nStage 2 daily from 01:00 to 03:00\n")
+  }
+
+  desk.add_notice(desk.notices[0].issued, text)
+  tab = open_with(desk)
+  expect runs_shown(tab).size > 0 and tab.count(css("main .warning-note")) == 1
+}

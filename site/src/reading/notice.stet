@@ -37,9 +37,20 @@ pub fn Reading.announcements(self, issued: Int) -> List<Announcement> {
 
 // Flags each period whose stage never applies because of the notice's others, and takes it out.
 fn Reading.flag_wiped_out(edit self, issued: Int) {
+  if @statements.size < 2 { return }
+
+  // The stage only changes where a period starts or ends, so lay the periods down over those edges.
   announced = @announcements(issued)
+  edges = Set.of(announced.flat_map(it => [it.span.from, it.span.to])).keys().sorted()
+  var stages = List<Stage?>.filled(edges.size, none)
+  for it in announced {
+    (first, end) = edges_in(it.span, edges)
+    stages[first..end].fill(it.stage)
+  }
+
   for it in replace(edit @statements, []) {
-    if it.ever_applies(announced) {
+    ranges = List.filled_by(it.days, day => edges_in(it.on_day(day, issued).span, edges))
+    if ranges.any(((first, end)) => stages[first..end].has(it.stage)) {
       @statements.push(it)
       continue
     }
@@ -53,16 +64,9 @@ fn Reading.flag_wiped_out(edit self, issued: Int) {
   }
 }
 
-fn Statement.ever_applies(self, announced: [Announcement]) -> Bool {
-  for day in 0..@days {
-    span = @on_day(day, 0).span
-
-    // The stage only changes where a period starts or ends.
-    edges = announced.flat_map(it => [it.span.from, it.span.to]).filter(edge => span.has(edge))
-    if edges.any(edge => timeline.stage_at(announced, edge) == @stage) { return true }
-  }
-
-  false
+// Returns the range of the sorted edges that lie in the span.
+fn edges_in(span: Span, edges: [Int]) -> (Int, Int) {
+  (edges.partition_point(it => it < span.from), edges.partition_point(it => it < span.to))
 }
 
 fn Statement.on_day(self, day: Int, issued: Int) -> Announcement {
