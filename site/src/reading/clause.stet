@@ -7,7 +7,12 @@ import ./tokens { Token, is_filler }
 pub data Unclear { reason: Text }
 
 // One end of a period, with as much as the sentence gives. It's vague if it's like "Monday night".
-pub data Point { day: DayName? = none, time: Int? = none, is_vague: Bool = false, is_night: Bool = false }
+pub data Point {
+  day: DayName? = none,
+  time: Int? = none,
+  is_vague: Bool = false,
+  is_night: Bool = false,
+}
 
 pub fn Point.is_given(self) -> Bool { @day is not none or @time is not none }
 
@@ -115,7 +120,10 @@ fn read(tokens: [Token], is_daily: Bool) -> Clause {
     fail Unclear { reason: "That time of night could be on either of two days." }
   }
 
-  if clause.leaves_days_out(tokens) { fail Unclear { reason: "It isn't clear which days it's for." } }
+  if clause.leaves_days_out(tokens) {
+    fail Unclear { reason: "It isn't clear which days it's for." }
+  }
+
   clause
 }
 
@@ -135,7 +143,8 @@ fn Clause.leaves_days_out(self, tokens: [Token]) -> Bool {
   if @is_daily { return false }
 
   // "From 16:00 to 22:00 until Friday" has two ends, since it comes round each day.
-  if has_hours and (count_ends(said) > 1 or said.any(it => it is :further_notice | :hint(:onwards))) {
+  if has_hours
+      and (count_ends(said) > 1 or said.any(it => it is :further_notice | :hint(:onwards))) {
     return true
   }
 
@@ -162,7 +171,8 @@ pub fn without_reasons(tokens: [Token]) -> List<Token> {
 
 // Whether it's the stage that continues or remains, and not "the system remains constrained".
 fn is_said_of_stage(tokens: [Token], verb_at: Size) -> Bool {
-  if tokens[verb_at + 1..].filter(it => not is_filler(it)) is [:until, next, ..] and is_a_when(next) {
+  if tokens[verb_at + 1..].filter(it => not is_filler(it)) is [:until, next, ..]
+      and is_a_when(next) {
     return true
   }
 

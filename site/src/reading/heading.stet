@@ -7,6 +7,7 @@ import ./tokens { Token, is_filler }
 
 // `days` has each day that it names, and `numbers` each bare day of the month, such as the 2 in
 // "2 - 4 March". It's in doubt if it may cover other days, and `is_guess` if it may be no heading.
+// `is_this_week` is for a title such as "Outlook for the week", which names no day.
 pub data Heading {
   days: List<DayName>,
   numbers: List<Int>,
@@ -72,21 +73,22 @@ type Look = heading | prose | either
 // "Outlook for Tuesday" looks like a heading, and "Two units broke down on Sunday" doesn't.
 fn look_of(text: Str, sentence: [Token]) -> Look {
   if sentence.last() == :colon { return :heading }
-  if sentence.any(it => is_stage(it) or it is :daily | :hint(:likewise | :repeats)) and not is_bare(sentence) {
-    return :prose
-  }
-
+  if sentence.any(is_stage) or sentence.has(:hint(:repeats)) { return :prose }
+  if is_daily(sentence) and not sentence.starts_with([:daily, :hint(:topic)]) { return :prose }
   if own_part(sentence).is_empty() { return :prose }
 
   // "Koeberg returns on Sunday" is as short as a title, but says that something else happens then.
-  is_event = text.contains(" on ") and not sentence.has(:hint(:topic))
-  if (is_bare(sentence) and not is_event) or sentence.has(:hint(:lead_in)) { return :heading }
+  has_topic = sentence.has(:hint(:topic))
+  is_event = text.contains(" on ") and not has_topic
+  leads_in = sentence.last() == :hint(:lead_in) or (has_topic and sentence.has(:hint(:lead_in)))
+  if leads_in or (is_bare(sentence) and not is_event) { return :heading }
   if [".", "!", "?", ","].any(mark => text.ends_with(mark)) { return :prose }
 
   // A verb well after the day is only a remark, as in "Tuesday (times are approximate)".
   opening = sentence.first_items((sentence.find_where(is_day) else sentence.size) + 2)
   is_sentence = opening.any(it => it is :hint(:verb | :past) | :continues | :resumes)
     or is_event
+    or sentence.has(:hint(:likewise))
     or sentence.starts_with([:doubt("next"), :hint(:news)])
   if not is_sentence { :heading } else if sentence.has(:hint(:news)) { :prose } else { :either }
 }
@@ -95,12 +97,18 @@ fn look_of(text: Str, sentence: [Token]) -> Look {
 fn is_bare(sentence: [Token]) -> Bool {
   words = sentence.filter(it => not (is_day(it) or is_link(it) or it is :number(_)))
   if words.all(it => it is :doubt(_) | :hint(:some_days | :week | :onwards)) { return true }
-  is_short = sentence.size <= 3 or (words.has(:hint(:topic)) and words.count(it => it == :other) <= 1)
+  is_short =
+    sentence.size <= 3 or (words.has(:hint(:topic)) and words.count(it => it == :other) <= 1)
   is_short and words.size < sentence.size and words.all(is_title_word)
 }
 
+// "Daily until Friday" repeats something, but "Daily outlook for Friday" doesn't.
+fn is_daily(sentence: [Token]) -> Bool {
+  sentence.has(:daily) and (not sentence.any(is_day) or sentence.any(it => it is :from | :until))
+}
+
 fn is_title_word(token: Token) -> Bool {
-  is_filler(token) and token is not :hint(:verb | :past | :likewise | :repeats)
+  is_filler(token) and token is not :hint(:verb | :past | :likewise)
 }
 
 fn is_day(token: Token) -> Bool { token is :day(_) | :of_day(_) }
@@ -112,10 +120,11 @@ fn read(words: [Token]) -> Heading? {
   own = own_part(words)
   days = own.filter_map(it => if it is :day(name) | :of_day(name) { name } else { none })
   numbers = day_numbers(own)
-  is_open = days.is_empty() or own.any(it => it is :from | :until)
   is_in_doubt = own.any(it => it is :hint(:some_days | :onwards | :repeats) | :further_notice)
-    or (is_open and own.has(:daily) and not own.has(:hint(:news)))
-    or (own.find_where(is_day) is some(at) and at > 0 and own[at - 1..] is [:until, :day(_), ..] | [:doubt(_), ..])
+    or (is_daily(own) and not own.has(:hint(:news)))
+    or (own.find_where(is_day) is some(at)
+      and at > 0
+      and own[at - 1..] is [:until, :day(_), ..] | [:doubt(_), ..])
     or has_odd_date(own)
     or (days.is_empty() and parts(words).last() is some(last) and may_own_its_day(last))
   if days.is_empty() and numbers.is_empty() and not is_in_doubt { return none }
@@ -126,7 +135,10 @@ fn read(words: [Token]) -> Heading? {
     is_in_doubt,
     is_part_of_day: own.any(it => it is :part_of_day | :night | :time(_)),
     says_from: own.has(:from),
-    is_this_week: own.has(:hint(:week)) and not own.has(:doubt("next")) and days.is_empty() and numbers.is_empty(),
+    is_this_week: own.has(:hint(:week))
+      and not own.has(:doubt("next"))
+      and days.is_empty()
+      and numbers.is_empty(),
     is_news: own.has(:hint(:news)),
   }
 }
@@ -221,8 +233,13 @@ pub fn is_about_stages(sentence: [Token]) -> Bool {
 pub fn Heading.day(self, issue_day: Int, previous: Int?) -> Int? {
   found = @days.map(name => {
     next = (previous else issue_day - 1) + 1
-    if name.resolve(issue_day, next) == next { next } else { clause.resolve(name, issue_day, issue_day) }
+    if name.resolve(issue_day, next) == next {
+      next
+    } else {
+      clause.resolve(name, issue_day, issue_day)
+    }
   })
+
   day = try found.first()
   is_one = found.all(it => it == day) and @numbers.all(it => it == clock.date_of(day).day)
   if is_one and not @is_in_doubt and not @is_guess { day } else { none }

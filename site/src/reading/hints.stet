@@ -1,18 +1,18 @@
 // Ordinary words that help to tell what a line is for when it names no stage.
 
 pub type Hint =
-  | topic  // It's about load shedding.
-  | refers  // It opens with "this", which may be the stages above.
-  | applies  // It says that something holds, even if it has news in it too.
-  | repeats  // It says that something happens again.
-  | lead_in  // It points at what's below.
-  | news  // It's about the power stations, or about Eskom's own affairs.
-  | past  // It tells what has already happened.
-  | verb  // It's a sentence, and not a title.
-  | likewise  // It adds to what was said before.
+  | topic      // It's about load shedding.
+  | refers     // It opens with "this", which may be the stages above.
+  | applies    // It says that something holds, even if it has news in it too.
+  | repeats    // It says that something happens again.
+  | lead_in    // It points at what's below.
+  | news       // It's about the power stations, or about Eskom's own affairs.
+  | past       // It tells what has already happened.
+  | verb       // It's a sentence, and not a title.
+  | likewise   // It adds to what was said before.
   | some_days  // It covers days that it doesn't name one by one.
-  | week  // Those days are a week.
-  | onwards  // It has no end.
+  | week       // Those days are a week.
+  | onwards    // It has no end.
 
 pub fn of(word: Str) -> List<Hint> {
   match word {

@@ -162,6 +162,7 @@ const heading_wordings: List<Text> = [
   "#.",
   "*#*",
   "Outlook for #",
+  "Daily outlook for #",
   "Outlook for #:",
   "City of Cape Town update - #",
   "Loadshedding on #",
@@ -248,6 +249,8 @@ test "news and reasons don't give their day to what follows" {
     "Two units broke down on Sunday",
     "Units failed on Sunday.",
     "Koeberg returns on Sunday.",
+    "It will be below zero on Sunday.",
+    "The following units return on Sunday.",
     "Next update: Sunday",
     "Eskom will publish an update on Sunday",
     "Due to breakdowns on Sunday:",

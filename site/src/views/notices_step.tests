@@ -1,5 +1,7 @@
 import test_tabs { css, open_tab }
-import ../helpers { open_with, outages_shown, paste_notice, small_desk, totals_shown }
+import ../example
+import ../helpers { open_with, outages_shown, paste_notice, runs_shown, small_desk, totals_shown }
+import ../rules/clock { midnight }
 
 with test_tabs
 
@@ -86,4 +88,20 @@ test "two tabs that each add a notice keep both" {
   expect second.count(css(".notice")) == 3
   second.click("Show all 4 notices")
   expect second.count(css(".notice")) == 4
+}
+
+test "a rise within a stage that continues is on the sheet, as it's listed" {
+  var desk = example.desk_for(small_desk().first_day)
+  desk.notices = []
+  desk.add_notice(midnight(desk.first_day), "Stage 3 from 00:00 today until further notice.")
+  desk.add_notice(
+    midnight(desk.first_day + 1) + 11 * 60,
+    "Stage 6 from 16:00 until 22:00. Stage 3 will continue until 05:00 on Friday.",
+  )
+  tab = open_with(desk)
+  expect tab.texts(css(".notice .statements span")).first_items(4)
+    == ["Stage 6", "Tue 2 Mar 16:00 to 22:00", "Stage 3", "Tue 2 Mar 11:00 to Fri 5 Mar 05:00"]
+  expect runs_shown(tab)
+    .any(run => run.contains("Tue 2 Mar 17:50 | 22:30") and run.contains("| 397 L |"))
+  expect tab.count(css(".warning-note")) == 0
 }
