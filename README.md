@@ -18,21 +18,11 @@ It opens on a made-up example. Press **Clear the example**, and then:
 2. **Paste each notice** as it comes, such as "Stage 4 from 16:00 today until 05:00 on Monday.
    Thereafter, Stage 2 until further notice." Check the periods that it shows you. It knows common
    English wordings, and can misread others. A sentence that it can't read is flagged under its
-   notice, and one warning on the sheet names all such notices.
+   notice. One warning names all such notices, on the sheet and wherever that's copied or printed.
 3. **Enter the generator's figures:** its fuel, its warm-up, and the longest gap to run through.
 
 You get the runs, when to refuel, and what the newest notice changed, to copy, print or download.
 **Step by step** shows how any day was worked out.
-
-## Open questions
-
-The brief doesn't settle these, so the page takes the side that keeps the lights on.
-
-- **What if the stage changes during a slot?** A slot that has begun runs to its end, even if a
-  notice drops or suspends the stage meanwhile. If a stage starts partway through one of its slots,
-  the rest of that slot is an outage.
-- **What if the table lacks the announced stage, or the day?** That time is flagged "Not in the
-  table", and whatever slots are known still count.
 
 ## The rules, and what's proved
 
@@ -58,30 +48,47 @@ the table", the totals, saving, and all that's drawn, copied or downloaded. The 
 compared with a plain model on generated tables and notices. The test tables and notices were
 written by hand in the style of real ones, and none was copied from a municipality or Eskom.
 
+## How a notice is read
+
+A heading, or a sentence that says when a stage applies or repeats, is followed or flagged. Both are
+known by their words and punctuation, so an unusual one can still be missed. No period under **Read
+as** is wiped out by its own notice. These rules are tested on drawn notices, and aren't proved.
+
+- A heading that names one day gives it to the lines below, up to the next heading. Under one that
+  doesn't come to one day, such as "Saturday and Sunday", each line that needs the day is flagged
+  and isn't used. A heading for a later day is flagged if no stage follows it.
+- A line that names a day is a heading if it ends in a colon, says "as follows" or reads like a
+  title. A day in news or in a reason, as in "Two units broke down on Sunday.", heads nothing.
+- A stage with a start and no end lasts until its notice's next one, or until further notice.
+  "Until Friday" includes Friday.
+- A start is right where the previous period ends if it gives that weekday and time, or gives just
+  that time after "thereafter", "then" or "followed by".
+- Otherwise "from 05:00 until 16:00 on Sunday" is all on Sunday, while "from 16:00 until 05:00 on
+  Sunday" starts on the day that the notice is talking about.
+- Where a notice's own periods overlap, the later one wins, but a stage that "continues" or
+  "remains" gives way. A period that would be wiped out altogether is flagged, and isn't used.
+- "Daily", "nightly", "every day" and "every night" repeat a period, for 62 days at most. Any other
+  sentence that repeats the stages, or takes them to other days, is flagged.
+
+The words can't always settle which day or week is meant. The page then goes by these rules, which
+can be wrong, so check **Read as**, and add the day or the date to the notice if it is.
+
+- **A weekday** is the first such day from the day of issue, so on a Monday, "Monday" is today.
+  After "thereafter" it counts from the previous period's last day, and a heading for the day after
+  the last heading's is that day.
+- **A start with only a time** is today's if it's at most 6 hours before the time of issue, and
+  tomorrow's if it's over 12. In between it's flagged, unless the period is a day at most and is
+  still under way. A daily pattern starts today, and so does a list under today's heading. Under
+  today's date or weekday, a longer period that started over 12 hours ago is flagged.
+
 ## Other things it does
 
 - All times are South African (UTC+2), wherever the device is.
 - "Newer" goes by the time of issue that you give. Of two issued together, the later paste wins.
-- A heading that names one day gives it to the lines below, up to the next heading. Under one that
-  doesn't come to one day, such as "Saturday and Sunday", each line that needs the day is flagged
-  and isn't used. A heading with no stage below it is flagged too.
-- A line is a heading if it ends in a colon, says "as follows" or reads like a title. A day in news
-  or in a reason, as in "Two units broke down on Sunday", heads nothing.
-- A stage with a start and no end lasts until its notice's next one, or until further notice.
-  "Until Friday" includes Friday. A daily pattern is followed for 62 days at most.
-- "From 05:00 until 16:00 on Sunday" is all on Sunday, while "from 16:00 until 05:00 on Sunday"
-  starts on the day that the notice is talking about.
-- The words can't always settle which day or week is meant, so check **Read as**. A weekday is the
-  first such day from the day of issue, which counts. A start with only a time is today's if it was
-  at most 6 hours before the issue, and tomorrow's if it was over 12. In between it's flagged,
-  unless it's for a day at most and is still under way. A daily pattern starts today, and so does a
-  list under today's heading, though an open-ended start over 12 hours old is flagged under a date.
-- A start is right where the previous period ends if it gives that weekday and time, or gives just
-  that time after "thereafter", "then" or "followed by".
-- Where a notice's own periods overlap, the later one wins, but a stage that "continues" or
-  "remains" gives way. A period that would be wiped out altogether is flagged, and isn't used.
-- Only "daily", "nightly" and "every day" or "night" repeat a period. Any other sentence that says
-  that something repeats, or takes the stages to other days, is flagged.
+- A slot that has begun runs to its end, even if a notice drops or suspends the stage meanwhile. If
+  a stage starts partway through one of its slots, the rest of that slot is an outage.
+- If the table lacks the announced stage or the day, that time is flagged "Not in the table", and
+  whatever slots are known still count.
 - A gap too short to warm up in is run through, whatever the joining limit.
 - A run that crosses either end of the sheet is listed and fuelled whole, as far as a day beyond.
   The sheet warns if one may go on further.
@@ -95,7 +102,7 @@ written by hand in the style of real ones, and none was copied from a municipali
 
 In `site/src/`, `reading/` turns pasted text into values, and `rules/` is the pipeline, with
 `sheet.stet` joining its steps. `desk.stet` is what's saved, `state.stet` holds it, and `views/`
-draws it.
+draws it. The words that mark a heading, a repeat or mere news are in `reading/hints.stet`.
 
 It uses Stet's look, data table, code field, dialogs, tabs, toasts, tooltips, file button and icons.
 The charts are drawn by hand, since Stet has no part for them here. Three parts were left:
