@@ -29,6 +29,7 @@ pub fn sections(notice: Str) -> List<Section> {
   for text in tokens.sentences(notice) {
     var rest = tokens.read(text), is_heading = false
     while find(text, rest) is some((heading, used)) {
+      if is_heading and heading.is_guess { break }
       if is_heading { section.sentences.push(Sentence { text, tokens: [] }) }
       found.push(replace(edit section, Section { heading }))
       rest.remove_range(0, used)

@@ -321,6 +321,9 @@ test "a heading with no stage below it is flagged" {
   for text in ["Sunday", "Sunday:\nNo change", "Saturday and Sunday:"] {
     expect refusal(text) == "It names a day, but no stage follows."
   }
+
+  expect refusal("Sunday: same as Saturday")
+    == "It may say when a stage applies or repeats, but names none."
 }
 
 // "16:00 on Sunday", where 00:00 may be written as the midnight that ends the day before.
