@@ -23,12 +23,15 @@ fn Desk.read_as(self) -> List<Text> {
 
 fn Desk.flagged(self) -> List<Text> { @notices[1].reading().unread.map(it => it.sentence) }
 
-// Returns the runs that start on a day in March.
-fn Desk.runs_on(self, day: Int) -> List<Text> {
+fn Desk.sheet(self) -> sheet.Sheet {
   rotation = table.read(@table).rotation
   setup = @setup(rotation) else panic("the example is complete")
-  runs = sheet.make(rotation, @notices.flat_map(it => it.announcements()), setup).runs
-  runs.filter(run => clock.day_of(run.from) == @first_day + day - 1).map(clock.times_text)
+  sheet.make(rotation, @notices.flat_map(it => it.announcements()), setup)
+}
+
+// Returns the runs that start on a day in March.
+fn Desk.runs_on(self, day: Int) -> List<Text> {
+  @sheet().runs.filter(run => clock.day_of(run.from) == @first_day + day - 1).map(clock.times_text)
 }
 
 fn Desk.stages_on(self, day: Int) -> List<Text> {
@@ -129,4 +132,96 @@ test "a sentence that says that a pattern repeats is flagged" {
     expect desk.read_as() == ["6: Mon 1 Mar 16:00 to Tue 05:00", "4: Tue 2 Mar 05:00 to 16:00"]
     expect desk.flagged() == [last]
   }
+}
+
+const repeated = "This pattern will be repeated daily until further notice."
+const night_then_day = "Stage 6 until 05:00 on Tuesday. Thereafter, Stage 4 from 05:00 until 16:00."
+const day_and_night: List<Text> = ["6 from 00:00", "4 from 05:00", "6 from 16:00"]
+
+fn week_with(issued: Str, text: Str) -> Desk { Desk { ..desk_with(issued, text), day_count: 7 } }
+
+// Whether these are the stages of every day from this one to Sunday.
+fn Desk.keeps_to(self, stages: [Text], from: Int = 2) -> Bool {
+  List.filled_by(8 - from, i => @stages_on(from + i)).all(it => it == stages)
+}
+
+test "a period that starts before a pattern's 24 hours is repeated for the part inside" {
+  var desk = week_with("1 14:00", "{night_then_day} {repeated}")
+  expect desk.stages_on(1) == ["3 from 00:00", "6 from 14:00"] and desk.keeps_to(day_and_night)
+  expect desk.runs_on(4) == ["01:50–06:30", "11:50–22:30"] and desk.flagged() == []
+  expect (desk.sheet().runs.size, desk.sheet().litres_burned()) == (18, 6806)
+  desk.remove_notice(desk.notices[0].id)
+  expect desk.sheet().unknown.map(clock.span_text) == ["Mon 1 Mar 00:00 to 14:00"]
+}
+
+test "a pattern is the same whenever its notice was issued" {
+  late = week_with("1 20:00", "{night_then_day} {repeated}")
+  expect late.stages_on(1) == ["3 from 00:00", "6 from 20:00"] and late.keeps_to(day_and_night)
+  expect late.runs_on(2).last() == "17:50–22:30" and late.flagged() == []
+
+  text = night_then_day.replace("Stage 6", "Stage 6 from 14:00")
+  early = week_with("1 11:00", "{text} {repeated}")
+  expect early.stages_on(1) == ["3 from 00:00", "6 from 14:00"] and early.keeps_to(day_and_night)
+  expect early.flagged() == []
+}
+
+test "a period that starts at the time of issue is repeated from the start of the 24 hours" {
+  for text in [
+    "Stage 4 until 16:00. Thereafter, Stage 6 from 16:00 until 05:00. {repeated}",
+    "Stage 4 until 16:00 and Stage 6 from 16:00 until 05:00 daily until further notice.",
+  ] {
+    desk = week_with("1 14:00", text)
+    expect desk.stages_on(1) == ["3 from 00:00", "4 from 14:00", "6 from 16:00"]
+    expect desk.keeps_to(day_and_night) and desk.flagged() == []
+    expect desk.runs_on(6).has("09:50–12:30")
+  }
+}
+
+test "a suspension that remains is repeated from the start of the 24 hours" {
+  text = "Loadshedding will remain suspended until 16:00. "
+    + "Thereafter, Stage 3 from 16:00 until midnight. {repeated}"
+  desk = week_with("1 14:00", text)
+  expect desk.stages_on(1) == ["3 from 00:00", "0 from 14:00", "3 from 16:00"]
+  expect desk.keeps_to(["0 from 00:00", "3 from 16:00"])
+  expect desk.sheet().runs.map(run => clock.moment_text(run.from)) == [
+    "Mon 1 Mar 11:50", "Mon 1 Mar 19:50", "Tue 2 Mar 19:50", "Thu 4 Mar 19:50", "Fri 5 Mar 17:50",
+    "Sat 6 Mar 17:50",
+  ]
+  expect desk.sheet().litres_burned() == 1362
+}
+
+test "each period of a pattern last starts on its last day" {
+  desk = week_with("1 14:00", "{night_then_day} {repeated.replace("further notice", "Thursday")}")
+  expect desk.stages_on(4) == day_and_night
+  expect desk.stages_on(5) == ["6 from 00:00", "3 from 05:00"]
+  expect desk.keeps_to(["3 from 00:00"], from: 6)
+  expect (desk.sheet().runs.size, desk.sheet().litres_burned()) == (16, 5332)
+}
+
+test "what's outside a pattern isn't repeated" {
+  evenings = week_with("1 11:00", "Stage 6 from 16:00 until 22:00. {repeated}")
+  expect evenings.keeps_to(["3 from 00:00", "6 from 16:00", "3 from 22:00"], from: 1)
+
+  text = "Stage 8 until 05:00 on Tuesday. "
+    + "Thereafter, Stage 4 from 05:00 until 16:00, followed by Stage 6 until 05:00. {repeated}"
+  after_a_night = week_with("1 11:00", text)
+  expect after_a_night.stages_on(2) == ["8 from 00:00", "4 from 05:00", "6 from 16:00"]
+  expect after_a_night.keeps_to(day_and_night, from: 3)
+
+  own_sentence = week_with(
+    "1 11:00",
+    "Stage 6 until 05:00 on Tuesday. Thereafter, Stage 4 daily from 05:00 until 16:00 until further notice.",
+  )
+  expect own_sentence.keeps_to(["3 from 00:00", "4 from 05:00", "3 from 16:00"], from: 3)
+  expect [evenings, after_a_night, own_sentence].all(desk => desk.flagged() == [])
+}
+
+test "a repeat is flagged if it would stretch a period that's alone or before a break" {
+  alone = week_with("1 11:00", "Stage 4 until 16:00 daily.")
+  expect alone.flagged() == ["Stage 4 until 16:00 daily."] and alone.read_as() == []
+
+  desk = week_with("1 11:00", "Stage 6 until 14:00. Stage 4 from 16:00 until 22:00. {repeated}")
+  expect desk.flagged() == [repeated]
+  expect desk.read_as() == ["6: Mon 1 Mar 11:00 to 14:00", "4: Mon 1 Mar 16:00 to 22:00"]
+  expect desk.keeps_to(["3 from 00:00"])
 }
