@@ -564,3 +564,111 @@ test "a stage's own sentence may say “repeated” or “again” of one period
   expect refusal("Stage 6 from 16:00 to 22:00 until Sunday")
     == "It isn't clear which days it's for."
 }
+
+// "16:00 on Sunday"
+fn when(minute: Int) -> Text {
+  (weekday, time) = weekday_and_time(minute, false)
+  "{time} on {weekday}"
+}
+
+fn stage_by(reading: Reading, minute: Int) -> Stage? {
+  timeline.stage_at(reading.announcements(0), minute)
+}
+
+// Each starts at the time of issue, and has a # for the stage.
+const ways_to_start_now: List<Text> = [
+  "Stage #", "Stage # from now", "Stage # with immediate effect", "Stage # from today",
+  "Stage # will continue", "Loadshedding remains at Stage #", "Today:\nStage #",
+]
+
+const repeat_daily = "This pattern will be repeated daily"
+
+test "a pattern repeats its last 24 hours, at whatever hour it's issued" (_run: u16) {
+  for _ in 0..10 {
+    issued = at("8 00:30") + Sim.below(47) * 30
+    var to = issued - issued % 60 + (1 + Sim.below(30)) * 60
+    starts_now = Sim.below(3) > 0
+    from = if starts_now { issued } else { issued + Sim.below(to - issued) }
+    opening = if starts_now { sim.one_of(ways_to_start_now) } else { "Stage # from {when(from)}" }
+    var text = "{opening.replace("#", "1")} until {when(to)}.", drawn = [Span { from, to }].list()
+    for stage in 2..2 + Sim.below(4) {
+      start = to + sim.one_of([0, 0, 0, 2]) * 60
+      to = start + (1 + Sim.below(13)) * 60
+      text.add(" Stage {stage} from {when(start)} until {when(to)}.")
+      drawn.push(Span { from: start, to })
+    }
+
+    last_day = if Sim.below(2) == 0 { none } else { clock.day_of(to) + Sim.below(3) }
+    until = last_day.map(day => "{clock.date_of(day).day} January") else "further notice"
+    sentence = "{repeat_daily} until {until}."
+    reading = read("{text} {sentence}", issued)
+
+    opens = to - minutes_a_day
+    first = drawn.find_where(it => it.to > opens) else panic("the last period is in the 24 hours")
+    is_refitted = drawn[first].from < opens or (starts_now and first == 0)
+    is_flagged = is_refitted and drawn.get(first + 1)?.from != drawn[first].to
+    expect (text, reading.unread.map(it => it.sentence))
+      == (text, if is_flagged { [sentence] } else { [] })
+
+    for minute in issued - minutes_a_day..to + 4 * minutes_a_day by 30 {
+      var expected = drawn.find_where(it => it.has(minute))
+      if minute >= to and not is_flagged {
+        shift = (minute - opens) / minutes_a_day * minutes_a_day
+        for index in first..drawn.size {
+          start = if index == first and is_refitted { opens } else { drawn[index].from }
+          is_in_time = clock.day_of(start + shift) <= (last_day else forever)
+          if start <= minute - shift < drawn[index].to and is_in_time { expected = index }
+        }
+      }
+
+      expect (text, minute, stage_by(reading, minute)) == (text, minute, expected.map(it => it + 1))
+    }
+  }
+}
+
+// Every time in these notices is on the hour, so a change at 7 minutes past comes from the issue.
+test "however periods overlap, a repeat loses none and starts none at the time of issue" (
+  _run: u16,
+) {
+  for _ in 0..10 {
+    first_hour = at("8 10:00")
+    issued = first_hour + 4 * 60 + 7
+    end = issued - 7 + (1 + Sim.below(30)) * 60
+    count = 1 + Sim.below(4)
+    var sentences = List<Text>()
+    for stage in 1..=count {
+      from = first_hour + Sim.below((end - first_hour) / 60) * 60
+      to = max(from, issued - 7) + (1 + Sim.below(20)) * 60
+      opening = sim.one_of(["Stage # from now", "Stage # will continue", "Stage # @", "Stage # @"])
+      ending = if stage == count {
+        " until {when(end)}"
+      } else {
+        sim.one_of([" until {when(to)}", " until {when(to)}", " until further notice", ""])
+      }
+
+      sentences.push(
+        opening.replace("#", "{stage}").replace("@", "from {when(from)}") + "{ending}."
+      )
+    }
+
+    text = sentences.join(" ")
+    (once, reading) = (read(text, issued), read("{text} {repeat_daily}.", issued))
+    if reading.unread.any(it => it.sentence.starts_with(repeat_daily)) {
+      expect (text, reading.statements) == (text, once.statements)
+      continue
+    }
+
+    for minute in end - minutes_a_day + 30..end by 60 {
+      stage = stage_by(once, minute)
+      expect (text, stage_by(reading, minute)) == (text, stage)
+      if stage is none and minute < issued { continue }
+      for days in [1, 2, 30] {
+        expect (text, stage_by(reading, minute + days * minutes_a_day)) == (text, stage)
+      }
+    }
+
+    for minute in issued + minutes_a_day..issued + 4 * minutes_a_day by minutes_a_day {
+      expect (text, stage_by(reading, minute - 1)) == (text, stage_by(reading, minute))
+    }
+  }
+}
