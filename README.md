@@ -70,6 +70,23 @@ as** is wiped out by its own notice. These rules are tested on drawn notices, an
 - "Daily", "nightly", "every day" and "every night" repeat a period, for 62 days at most. Any other
   sentence that repeats the stages, or takes them to other days, is flagged.
 
+A sentence that names no stage, and repeats the pattern daily, repeats **the 24 hours that end with
+the last period before it**. Every period that reaches into them is repeated, or the sentence is
+flagged, and the time of issue never becomes the start of a period on a later day.
+
+- A period that starts before those 24 hours is repeated for the part inside. One that starts within
+  them only because that's the time of issue is repeated from the beginning of the 24 hours.
+- The periods as first announced stay as they are. **Read as** shows them, and the repeated hours.
+- The sentence is flagged if such a period is the only one, or there's a break between it and the
+  next. Where periods overlap, it's flagged too if the later days would lose an earlier period,
+  bring back one that's wiped out, or change stage at the time of issue.
+- A period that goes on past the 24 hours, or is already daily, is left as it is if it lasts through
+  the pattern's last day. Otherwise the sentence is flagged, so no period outlives its own end.
+- Where "daily" is in the stages' own sentence, only those stages repeat. They have to fit in 24
+  hours, and one that starts at the time of issue follows the same rule.
+- With "until Thursday", each period last starts on Thursday. The weekday counts from the first
+  period that isn't cut or stretched.
+
 The words can't always settle which day or week is meant. The page then goes by these rules, which
 can be wrong, so check **Read as**, and add the day or the date to the notice if it is.
 
@@ -102,7 +119,8 @@ can be wrong, so check **Read as**, and add the day or the date to the notice if
 
 In `site/src/`, `reading/` turns pasted text into values, and `rules/` is the pipeline, with
 `sheet.stet` joining its steps. `desk.stet` is what's saved, `state.stet` holds it, and `views/`
-draws it. The words that mark a heading, a repeat or mere news are in `reading/hints.stet`.
+draws it. The words that mark a heading, a repeat or mere news are in `reading/hints.stet`, and what
+a daily pattern repeats is worked out in `reading/pattern.stet`.
 
 It uses Stet's look, data table, code field, dialogs, tabs, toasts, tooltips, file button and icons.
 The charts are drawn by hand, since Stet has no part for them here. Three parts were left:

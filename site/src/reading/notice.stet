@@ -6,33 +6,50 @@ import ../rules/timeline { Announcement, Stage }
 import ./clause { Clause, Unclear }
 import ./dates { DayName }
 import ./heading { Heading, Section, Sentence }
+import ./pattern { max_repeats }
 import ./tokens { Token }
-
-// A daily pattern is followed for this long at most. After that, the stage is unknown.
-const max_repeats = 62
 
 // A notice may be pasted this many minutes after the start that it announces.
 const max_lateness = 6 * 60
 
-// A stage for a period, which comes round at the same times on `days` days in a row.
+// A stage for a period, which comes round on `days` days in a row. The days after the first have
+// the times of `repeated_as`, which is the period as it's cut or stretched to fit its pattern.
 // It gives way to its notice's other periods if it's one that "continues" or "remains".
 pub data Statement {
   stage: Stage,
   span: Span,
   days: Size = 1,
+  repeated_as: Span? = none,
+  starts_at_issue: Bool = false,
   gives_way: Bool = false,
   sentence: Text = "",
+}
+
+// Returns the hours that come round each day, as they fall on the first.
+pub fn Statement.hours(self) -> Span { @repeated_as else @span }
+
+// Returns the period on each of its days.
+pub fn Statement.spans(self) -> List<Span> {
+  hours = @hours()
+  List.filled_by(@days, day => {
+    shift = day * minutes_a_day
+    if day == 0 { @span } else { Span { from: hours.from + shift, to: hours.to + shift } }
+  })
 }
 
 pub data Unread { sentence: Text, reason: Text }
 
 pub data Reading { statements: List<Statement> = [], unread: List<Unread> = [] }
 
-// The later in the list wins, so those that give way come first, each before any that it contains.
 pub fn Reading.announcements(self, issued: Int) -> List<Announcement> {
-  beneath = @statements.filter(it => it.gives_way).sorted_by(it => (it.span.from, -it.span.to))
-  layers = beneath + @statements.filter(it => not it.gives_way)
-  layers.flat_map(it => List.filled_by(it.days, day => it.on_day(day, issued)))
+  in_layers(@statements)
+    .flat_map(it => it.spans().map(span => Announcement { span, stage: it.stage, issued }))
+}
+
+// The later in the list wins, so those that give way come first, each before any that it contains.
+pub fn in_layers(statements: [Statement]) -> List<Statement> {
+  beneath = statements.filter(it => it.gives_way).sorted_by(it => (it.span.from, -it.span.to))
+  beneath + statements.filter(it => not it.gives_way)
 }
 
 // Flags each period whose stage never applies because of the notice's others, and takes it out.
@@ -49,7 +66,7 @@ fn Reading.flag_wiped_out(edit self, issued: Int) {
   }
 
   for it in replace(edit @statements, []) {
-    ranges = List.filled_by(it.days, day => edges_in(it.on_day(day, issued).span, edges))
+    ranges = it.spans().map(span => edges_in(span, edges))
     if ranges.any(((first, end)) => stages[first..end].has(it.stage)) {
       @statements.push(it)
       continue
@@ -67,15 +84,6 @@ fn Reading.flag_wiped_out(edit self, issued: Int) {
 // Returns the range of the sorted edges that lie in the span.
 fn edges_in(span: Span, edges: [Int]) -> (Int, Int) {
   (edges.partition_point(it => it < span.from), edges.partition_point(it => it < span.to))
-}
-
-fn Statement.on_day(self, day: Int, issued: Int) -> Announcement {
-  shift = day * minutes_a_day
-  Announcement {
-    span: Span { from: @span.from + shift, to: @span.to + shift },
-    stage: @stage,
-    issued,
-  }
 }
 
 // `day` is the one that's being talked about, which a time with no day of its own falls on.
@@ -209,7 +217,8 @@ fn Reader.is_under_later_day(self) -> Bool {
 }
 
 fn Reader.add(edit self, part: Clause) {
-  from = @start_of(part)
+  start = @start_of(part)
+  from = start else @issued
   end = @end_of(part, from)
   to = end else forever
   if to <= from { fail Unclear { reason: "It ends before it starts." } }
@@ -222,6 +231,7 @@ fn Reader.add(edit self, part: Clause) {
   @statements.push(Statement {
     stage: part.stage,
     span: Span { from, to },
+    starts_at_issue: start is none,
     gives_way: part.gives_way,
   })
 
@@ -231,7 +241,8 @@ fn Reader.add(edit self, part: Clause) {
   @day = clock.day_of(from)
 }
 
-fn Reader.start_of(self, part: Clause) -> Int {
+// Returns none if it starts at the time of issue, for want of a start of its own.
+fn Reader.start_of(self, part: Clause) -> Int? {
   if part.start.day is some(name) {
     if part.start.time is some(time) { return @start_on(name, time, part) }
     if part.says_from and @last_end_at(name, 0) is some(end) { return end }
@@ -239,7 +250,7 @@ fn Reader.start_of(self, part: Clause) -> Int {
   }
 
   if part.start.time is some(time) { return @place_start(time, part) }
-  if part.starts_now and not part.follows_on { return @issued }
+  if part.starts_now and not part.follows_on { return none }
   if part.follows_on {
     return @ended else fail Unclear { reason: "It isn't clear what it follows." }
   }
@@ -255,8 +266,11 @@ fn Reader.start_of(self, part: Clause) -> Int {
     fail Unclear { reason: "It needs a time of day." }
   }
 
-  if not part.is_under_way { return @ended else @opening_of(day) }
-  if is_later { midnight(day) } else { @issued }
+  if not part.is_under_way {
+    return if @ended is none { @opening_of(day) } else { @ended }
+  }
+
+  if is_later { midnight(day) } else { none }
 }
 
 fn Reader.start_on(self, name: DayName, time: Int, part: Clause) -> Int {
@@ -277,8 +291,8 @@ fn Reader.last_end_at(self, name: DayName, time: Int) -> Int? {
 }
 
 // A notice that gives a day and no time doesn't reach back to before it was issued.
-fn Reader.opening_of(self, day: Int) -> Int {
-  if day == clock.day_of(@issued) { @issued } else { midnight(day) }
+fn Reader.opening_of(self, day: Int) -> Int? {
+  if day == clock.day_of(@issued) { none } else { midnight(day) }
 }
 
 // Finds the day for a start that has only a time.
@@ -346,10 +360,10 @@ fn Reader.end_of(self, part: Clause, from: Int) -> Int? {
 }
 
 // "Daily" repeats the stages in its own sentence. If there are none, as in "This pattern will be
-// repeated daily", it repeats the last 24 hours that the notice has announced.
+// repeated daily", it repeats the 24 hours that end with the period before it.
 fn Reader.read_daily(edit self, sentence: [Token]) {
   (rest, last_day) = split_off_last_day(sentence)
-  var first = @statements.size
+  first = @statements.size
   for part in clause.read_all(rest, is_daily: true) { @add(part) }
   if first == @statements.size {
     has_limit = rest.any(it => it is :doubt(_) | :day(_))
@@ -360,15 +374,15 @@ fn Reader.read_daily(edit self, sentence: [Token]) {
       fail Unclear { reason: "It isn't clear what's repeated, or when." }
     }
 
-    first = @start_of_last_24_hours()
+    return @repeat(0, @last_24_hours(), last_day)
   }
 
-  if first == @statements.size or first < @start_of_last_24_hours() {
-    fail Unclear { reason: "What's repeated daily has to fit in 24 hours." }
-  }
-
-  @repeat(first, last_day)
+  window = @last_24_hours()
+  if not @statements[first..].all(it => window.contains(it.span)) { fail too_long }
+  @repeat(first, window, last_day)
 }
+
+const too_long = Unclear { reason: "What's repeated daily has to fit in 24 hours." }
 
 // Takes "until Friday" or "until further notice" out of a sentence about a daily pattern.
 fn split_off_last_day(sentence: [Token]) -> (List<Token>, DayName?) {
@@ -383,25 +397,29 @@ fn split_off_last_day(sentence: [Token]) -> (List<Token>, DayName?) {
   (sentence.filter(token => token != :further_notice), none)
 }
 
-// Returns the position of the first of the statements that make up the notice's last 24 hours.
-fn Reader.start_of_last_24_hours(self) -> Size {
-  end = @ended else return @statements.size
-  outside = @statements.find_last_where(
-    it => it.days > 1 or it.span.from < end - minutes_a_day or it.span.to > end
-  )
-  (outside else return 0) + 1
+fn Reader.last_24_hours(self) -> Span {
+  end = @ended else fail too_long
+  Span { from: end - minutes_a_day, to: end }
 }
 
-fn Reader.repeat(edit self, first: Size, last_day: DayName?) {
-  first_day = clock.day_of(@statements[first].span.from)
+// Repeats what the statements from `first` on announce for the window.
+fn Reader.repeat(edit self, first: Size, window: Span, last_day: DayName?) {
+  // A weekday counts from the first whole period, whose day doesn't depend on the time of issue.
+  members = @statements[first..].filter(it => pattern.is_member(it, window))
+  last = members.last() else fail too_long
+  whole = members.first_where(it => not pattern.is_refitted(it, window)) else last
+  first_day = clock.day_of(whole.span.from)
   until = last_day.map(name => @resolve(name, first_day))
   if until is some(day) and day < first_day { fail Unclear { reason: "It ends before it starts." } }
+  pattern.check(@statements[first..], window, until, @issued)
 
   var ended = 0
   for edit it in @statements[first..] {
-    wanted = until.map(day => day - clock.day_of(it.span.from) + 1) else max_repeats
-    it.days = wanted.clamp(1, max_repeats)
-    ended = max(ended, it.span.to + (it.days - 1) * minutes_a_day)
+    if not pattern.is_member(it, window) { continue }
+    hours = pattern.hours_of(it, window)
+    wanted = until.map(day => day - clock.day_of(hours.from) + 1) else max_repeats
+    (it.days, it.repeated_as) = (wanted.clamp(1, max_repeats), hours)
+    ended = max(ended, hours.to + (it.days - 1) * minutes_a_day)
   }
 
   @ended = if until is none { none } else { ended }

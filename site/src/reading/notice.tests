@@ -663,7 +663,9 @@ test "however periods overlap, a repeat loses none and starts none at the time o
       expect (text, stage_by(reading, minute)) == (text, stage)
       if stage is none and minute < issued { continue }
       for days in [1, 2, 30] {
-        expect (text, stage_by(reading, minute + days * minutes_a_day)) == (text, stage)
+        later = minute + days * minutes_a_day
+        expected = if stage is none { stage_by(once, later) } else { stage }
+        expect (text, stage_by(reading, later)) == (text, expected)
       }
     }
 
@@ -671,4 +673,40 @@ test "however periods overlap, a repeat loses none and starts none at the time o
       expect (text, stage_by(reading, minute - 1)) == (text, stage_by(reading, minute))
     }
   }
+}
+
+test "a period that runs on past a pattern has to last as long, or the repeat is flagged" {
+  pattern = "{evening}. {repeat_daily}"
+  expect periods("Stage 3 until further notice. {pattern}.")
+    == ["3: Fri 8 Jan 10:00 until further notice", "6: Fri 8 Jan 16:00 to 22:00 x62"]
+  expect periods("Stage 3 will continue until Monday. {pattern} until Monday.")
+    == ["3: Fri 8 Jan 10:00 to Tue 12 Jan 00:00", "6: Fri 8 Jan 16:00 to 22:00 x4"]
+  expect periods("Stage 3 daily from 05:00 to 16:00. {pattern}.")
+    == ["3: Fri 8 Jan 05:00 to 16:00 x62", "6: Fri 8 Jan 16:00 to 22:00 x62"]
+  for first in ["Suspended until Monday", "Suspended daily from 05:00 to 16:00 until Monday"] {
+    reading = read("{first}. {pattern} until Tuesday.", at("8 10:00"))
+    expect reading.unread.map(it => it.sentence) == ["{repeat_daily} until Tuesday."]
+  }
+}
+
+test "a pattern's last weekday doesn't depend on the hour of issue" {
+  text = "Stage 6 until 05:00 on Saturday, then Stage 4 until 16:00. {repeat_daily} until Friday."
+  for issued in ["8 14:00", "8 16:00", "8 20:00"] {
+    expect read(text, at(issued)).statements.map(it => clock.span_text(it.spans()[it.days - 1]))
+      == ["Fri 15 Jan 16:00 to Sat 05:00", "Fri 15 Jan 05:00 to 16:00"]
+  }
+}
+
+test "a lone period from the time of issue isn't repeated, even if it lasts just 24 hours" {
+  expect refusal("Suspended until 10:00 daily")
+    == "It isn't clear when Fri 8 Jan 10:00 to Sat 10:00 starts on the later days. "
+      + "Give each period that's repeated a start and an end, all within 24 hours."
+  expect periods("Suspended from 10:00 until 10:00 daily")
+    == ["0: Fri 8 Jan 10:00 to Sat 10:00 x62"]
+}
+
+test "a repeat doesn't stretch a period that its notice has wiped out" {
+  text = "Suspended until 16:00. Stage 4 from 05:00 until 16:00. {repeat_daily}."
+  expect read(text, at("8 10:00")).unread.map(it => it.sentence)
+    == ["{repeat_daily}.", "Suspended until 16:00."]
 }

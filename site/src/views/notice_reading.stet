@@ -1,6 +1,7 @@
 // Shows how a notice was understood, so that it can be checked against the notice's own words.
 import ../reading/notice { Reading, Statement }
 import ../rules/clock
+import ../rules/spans { Span }
 import ./lanes { stage_shade, stage_text }
 import ./step { Warning }
 
@@ -22,7 +23,17 @@ pub view NoticeReading(reading: Reading) {
 
 fn when_text(statement: Statement) -> Text {
   if statement.days == 1 { return clock.span_text(statement.span) }
-  first = clock.day_of(statement.span.from)
-  days = "{clock.day_text(first)} to {clock.day_text(first + statement.days - 1)}"
-  "{clock.times_text(statement.span)} daily, {days}"
+  hours = statement.hours()
+  first = clock.day_of(hours.from)
+  last = first + statement.days - 1
+  if hours == statement.span { return daily_text(hours, first, last) }
+  "{clock.span_text(statement.span)}, then {daily_text(hours, first + 1, last)}"
+}
+
+fn daily_text(hours: Span, first: Int, last: Int) -> Text {
+  if first == last {
+    return "{clock.times_text(hours)} on {clock.day_text(first)}"
+  }
+
+  "{clock.times_text(hours)} daily, {clock.day_text(first)} to {clock.day_text(last)}"
 }

@@ -105,3 +105,25 @@ test "a rise within a stage that continues is on the sheet, as it's listed" {
     .any(run => run.contains("Tue 2 Mar 17:50 | 22:30") and run.contains("| 397 L |"))
   expect tab.count(css(".warning-note")) == 0
 }
+
+test "“Read as” shows a period as it's announced, and then the hours that are repeated" {
+  tab = open_with(small_desk())
+  tab.click("Paste a notice")
+  (repeated, shown) = ("This pattern will be repeated daily", css("dialog li span:not(.chip)"))
+  tab.type(
+    css("textarea"),
+    "Stage 6 until 05:00 on Tuesday. Thereafter, Stage 4 until 16:00. {repeated} until Thursday.",
+  )
+  expect tab.texts(shown) == [
+    "Mon 1 Mar 11:00 to Tue 05:00, then 16:00–05:00 daily, Tue 2 Mar to Thu 4 Mar",
+    "05:00–16:00 daily, Tue 2 Mar to Thu 4 Mar",
+  ]
+  tab.type(
+    css("textarea"),
+    "Stage 4 until 16:00. Thereafter, Stage 6 until 05:00. {repeated} until Tuesday.",
+  )
+  expect tab.texts(shown) == [
+    "Mon 1 Mar 11:00 to 16:00, then 05:00–16:00 on Tue 2 Mar",
+    "16:00–05:00 daily, Mon 1 Mar to Tue 2 Mar",
+  ]
+}
