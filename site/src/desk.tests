@@ -225,3 +225,23 @@ test "a repeat is flagged if it would stretch a period that's alone or before a 
   expect desk.read_as() == ["6: Mon 1 Mar 11:00 to 14:00", "4: Mon 1 Mar 16:00 to 22:00"]
   expect desk.keeps_to(["3 from 00:00"])
 }
+
+test "a heading that stops its list says how to mend it" {
+  list = "Stage 2: 05:00 - 16:00\nStage 4: 16:00 - 05:00"
+  for heading in [
+    "City customers on Tuesday, 2 March",
+    "Loadshedding update 1/2",
+    "Saturday and Sunday",
+  ] {
+    desk = week_with("1 11:00", "{heading}\n{list}")
+    expect desk.read_as() == [] and desk.flagged() == [heading] + list.lines().map(it => "{it}")
+    for unread in desk.notices[1].reading().unread {
+      expect unread.reason.contains("Put one day alone on")
+      expect unread.reason.ends_with("line if it's no heading.")
+    }
+  }
+
+  mended = week_with("1 11:00", "Tuesday, 2 March\n{list}")
+  expect mended.read_as() == ["2: Tue 2 Mar 05:00 to 16:00", "4: Tue 2 Mar 16:00 to Wed 05:00"]
+  expect mended.flagged() == []
+}
