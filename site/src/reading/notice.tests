@@ -239,7 +239,8 @@ test "nothing is used from under a heading that doesn't come to one day" (_run: 
       expect reading != Reading {}
     } else {
       expect (text, reading.statements) == (text, [])
-      expect reading.unread.any(it => it.sentence.ends_with(line))
+      flag = reading.unread.last_where(it => it.sentence.ends_with(line))
+      expect (text, flag.map(it => it.reason.contains("Put one day alone on"))) == (text, true)
     }
   }
 }
@@ -709,4 +710,37 @@ test "a repeat doesn't stretch a period that its notice has wiped out" {
   text = "Suspended until 16:00. Stage 4 from 05:00 until 16:00. {repeat_daily}."
   expect read(text, at("8 10:00")).unread.map(it => it.sentence)
     == ["{repeat_daily}.", "Suspended until 16:00."]
+}
+
+// Lines that are read rightly after the evening's period, if no heading comes between.
+const lines_after_the_evening: List<Text> = [
+  "Stage 4: 22:00 - 05:00",
+  "Stage 4 until 09:00",
+  "Stage 4 on Monday",
+  "Stage 4 until 05:00 tomorrow",
+  "Stage 4 from 05:00 until 16:00 on Thursday",
+  "Stage 4 from 05:00 until further notice",
+  "Thereafter, Stage 4 until 05:00",
+  "Stage 4 daily from 22:00 to 05:00",
+  "{repeat_daily}.",
+]
+
+test "whenever a heading stops a line from being read, the line's flag says what to do" {
+  other_days: List<Text> = ["Sunday", "Sunday evening", "8 January", "31 February"]
+  var headings: List<Text> = ["Cold weather expected on Sunday", "Loadshedding update 1/2"]
+  for wording in ["#", "#:", "Outlook for #", "City customers on #"] {
+    headings.extend((not_one_day + other_days).map(days => wording.replace("#", days)))
+  }
+
+  for line in lines_after_the_evening {
+    for before in ["", "{evening}.\n"] {
+      if read("{before}{line}", at("8 19:00")).unread != [] { continue }
+      for heading in headings {
+        text = "{before}{heading}{if heading.ends_with(":") { " " } else { "\n" }}{line}"
+        for unread in read(text, at("8 19:00")).unread.filter(it => it.sentence.ends_with(line)) {
+          expect (text, unread.reason.ends_with("line if it's no heading.")) == (text, true)
+        }
+      }
+    }
+  }
 }
