@@ -12,6 +12,10 @@ import ./tokens { Token }
 // A notice may be pasted this many minutes after the start that it announces.
 const max_lateness = 6 * 60
 
+// Wherever a heading stops a line from being read, the flag ends with how to mend it.
+const mend_heading =
+  "Put one day alone on the heading's line, or remove that line if it's no heading."
+
 // A stage for a period, which comes round on `days` days in a row. The days after the first have
 // the times of `repeated_as`, which is the period as it's cut or stretched to fit its pattern.
 // It gives way to its notice's other periods if it's one that "continues" or "remains".
@@ -138,7 +142,10 @@ fn Reader.read_section(edit self, section: Section) -> List<Unread> {
 fn Reader.begin(edit self, heading: Heading) {
   previous = @heading_day
   (@heading, @heading_day, @heading_at, @ended) = (heading, none, @statements.size, none)
-  @heading_day = heading.day(clock.day_of(@issued), previous)
+  @heading_day = heading.day(clock.day_of(@issued), previous) catch e {
+    fail Unclear { reason: "{e.reason} {mend_heading}" }
+  }
+
   @day = @heading_day else @day
 }
 
@@ -149,7 +156,8 @@ fn Reader.heading_flaw(self, section: Section, unread: [Unread], later: [Section
   if unread.first() is some(first) {
     is_flagged = first.sentence == section.sentences[0].text
     return if @heading_day is none and not is_flagged {
-      "It doesn't come to one day."
+      "It may be a heading, but it leaves the day of the lines below in doubt. "
+        + "Put one day alone on this line, or remove the line if it's no heading."
     } else {
       none
     }
@@ -206,10 +214,26 @@ fn Reader.current_day(self, part: Clause) -> Int {
       return @day
     }
 
-    fail Unclear { reason: "Its heading doesn't give it one day." }
+    fail Unclear { reason: "It needs a day, and its heading leaves that in doubt. {mend_heading}" }
   }
 
   @day
+}
+
+// For a line whose start doesn't agree with the day that its heading gives.
+fn at_odds(reason: Str) -> Unclear {
+  Unclear {
+    reason: "{reason} Say which day it starts on, or remove the heading's line if it's no heading.",
+  }
+}
+
+// For a line that needs the end of the period before it, which a heading may have cut it off from.
+fn Reader.nothing_before(self, reason: Str) -> Unclear {
+  if @last_end is none or @heading_at < @statements.size { return Unclear { reason } }
+  Unclear {
+    reason: "A heading comes between it and the period before. "
+      + "Move it above the heading's line, or remove that line if it's no heading.",
+  }
 }
 
 fn Reader.is_under_later_day(self) -> Bool {
@@ -221,7 +245,14 @@ fn Reader.add(edit self, part: Clause) {
   from = start else @issued
   end = @end_of(part, from)
   to = end else forever
-  if to <= from { fail Unclear { reason: "It ends before it starts." } }
+  if to <= from {
+    reason = "It ends before it starts."
+    fail if @is_under_later_day() and part.start.day is none {
+      at_odds(reason)
+    } else {
+      Unclear { reason }
+    }
+  }
 
   // A stage that was given no end lasts until the notice's next one starts.
   if @is_last_unfinished and edit @statements.last() is some(last) and last.span.from < from {
@@ -252,7 +283,7 @@ fn Reader.start_of(self, part: Clause) -> Int? {
   if part.start.time is some(time) { return @place_start(time, part) }
   if part.starts_now and not part.follows_on { return none }
   if part.follows_on {
-    return @ended else fail Unclear { reason: "It isn't clear what it follows." }
+    return @ended else fail @nothing_before("It isn't clear what it follows.")
   }
 
   day = @current_day(part)
@@ -263,7 +294,9 @@ fn Reader.start_of(self, part: Clause) -> Int? {
 
   is_later = @is_under_later_day()
   if @heading?.is_part_of_day == true and @ended is none and (is_later or not has_end) {
-    fail Unclear { reason: "It needs a time of day." }
+    fail Unclear {
+      reason: "It needs a time, since its heading is for part of a day. {mend_heading}",
+    }
   }
 
   if not part.is_under_way {
@@ -309,7 +342,7 @@ fn Reader.place_start(self, time: Int, part: Clause) -> Int {
     }
 
     if @resolve(name, @day) != @day {
-      fail Unclear { reason: "It could start on its heading's day, or on the day that it ends." }
+      fail at_odds("It could start on its heading's day, or on the day that it ends.")
     }
   }
 
@@ -340,9 +373,8 @@ fn Reader.place_past_start(self, start: Int, part: Clause) -> Int {
   }
 
   if is_short and end > @issued { return start }
-  fail Unclear {
-    reason: "{clock.time_text(start)} has gone by, so it could be today's or tomorrow's.",
-  }
+  reason = "{clock.time_text(start)} has gone by, so it could be today's or tomorrow's."
+  fail if @heading is none { Unclear { reason } } else { at_odds(reason) }
 }
 
 // Returns none if the clause gives no end.
@@ -370,10 +402,9 @@ fn Reader.read_daily(edit self, sentence: [Token]) {
       or clause.without_reasons(rest).any(it => it is :number(_) | :hint(:some_days))
     is_other_news =
       rest.any(it => it is :other | :hint(:news)) and not heading.is_about_stages(rest)
-    if has_limit or is_other_news or @ended is none {
-      fail Unclear { reason: "It isn't clear what's repeated, or when." }
-    }
-
+    reason = "It isn't clear what's repeated, or when."
+    if has_limit or is_other_news { fail Unclear { reason } }
+    if @ended is none { fail @nothing_before(reason) }
     return @repeat(0, @last_24_hours(), last_day)
   }
 
