@@ -77,11 +77,13 @@ A sentence that names no stage, and repeats the pattern daily, repeats **the 24 
 the last period before it**. Every period that reaches into them is repeated, or the sentence is
 flagged, and the time of issue never becomes the start of a period on a later day.
 
-- A period that starts before those 24 hours is repeated for the part inside. One that starts within
-  them only because that's the time of issue is repeated from the beginning of the 24 hours.
+- A period that starts before those 24 hours and reaches into them is repeated for the part inside.
+- One that starts within them only because that's the time of issue is repeated from the beginning
+  of the 24 hours.
 - The periods as first announced stay as they are. **Read as** shows them, and the repeated hours.
-- The sentence is flagged if such a period is the only one, or there's a break between it and the
-  next. Where periods overlap, it's flagged too if the later days would lose an earlier period,
+- If a period that has to be cut or stretched is the only one, or there's a break between it and the
+  next, the sentence is flagged. One that starts at the time of issue always counts as stretched.
+- Where periods overlap, the sentence is flagged if the later days would lose an earlier period,
   bring back one that's wiped out, or change stage at the time of issue.
 - A period that goes on past the 24 hours, or is already daily, is left as it is if it lasts through
   the pattern's last day. Otherwise the sentence is flagged, so no period outlives its own end.
