@@ -3,7 +3,7 @@ import json { Json }
 import ./reading/notice
 import ./rules/rotation { Rotation }
 import ./rules/sheet { DayCount, FirstDay, Generator, Setup }
-import ./rules/timeline { Announcement }
+import ./rules/timeline { Announcement, Stage, stage_at }
 
 // A minute before the year 2100 or so.
 pub type Issued = Int where 0 <= it <= 70_000_000
@@ -13,7 +13,69 @@ Notice is Json
 
 pub fn Notice.reading(self) -> notice.Reading { notice.read(@text, @issued) }
 
-pub fn Notice.announcements(self) -> List<Announcement> { @reading().announcements(@issued) }
+pub fn Notice.announcements(self) -> List<Announcement> {
+  claim every announced in result { announced.issued == @issued }
+
+  @reading().announcements(@issued)
+}
+
+// Of two that were issued together, the one with the higher id was pasted later.
+spec fn is_older(notice: Notice, other: Notice) -> Bool {
+  notice.issued < other.issued or (notice.issued == other.issued and notice.id < other.id)
+}
+
+// The stage that one notice gives a minute, when it's read by itself.
+spec fn says(notice: Notice, minute: Int) -> Stage? { stage_at(notice.announcements(), minute) }
+
+fn oldest_first(notices: [Notice]) -> List<Notice> { notices.sorted_by(it => (it.issued, it.id)) }
+
+// Returns all that the notices announce, for a sheet to be made from. They may be in any order.
+pub fn announcements_in(notices: [Notice]) -> List<Announcement> {
+  // A minute has no stage just when no notice gives it one.
+  claim every minute: Int {
+    (stage_at(result, minute) is none) == every notice in notices { says(notice, minute) is none }
+  }
+
+  // Otherwise it has the stage from a notice that covers it, and no newer notice does.
+  claim every minute: Int {
+    stage_at(result, minute) is none or any notice in notices {
+      says(notice, minute) == stage_at(result, minute)
+        and every other in notices { not is_older(notice, other) or says(other, minute) is none }
+    }
+  }
+
+  in_order = oldest_first(notices)
+  var found = List<Announcement>()
+  for at, notice in in_order {
+    invariant every announced in found {
+      any done in in_order[..at] { announced.issued == done.issued }
+    }
+
+    invariant every minute: Int {
+      (stage_at(found, minute) is none)
+        == every done in in_order[..at] { says(done, minute) is none }
+    }
+
+    invariant every minute: Int {
+      stage_at(found, minute) is none or any i in 0..at {
+        says(in_order[i], minute) == stage_at(found, minute)
+          and every later in i + 1..at { says(in_order[later], minute) is none }
+      }
+    }
+
+    announced = notice.announcements()
+    spec older = found
+    found.extend(announced)
+    prove every minute: Int {
+      stage_at(found, minute)
+        == if says(notice, minute) is none { stage_at(older, minute) } else { says(notice, minute) }
+    } by {
+      timeline.overrides_as_a_whole(older, announced, found, minute)
+    }
+  }
+
+  found
+}
 
 // An example that's given other words is no longer one.
 pub fn Notice.corrected(self, issued: Issued, text: Str) -> Notice {
@@ -35,7 +97,14 @@ pub data Desk {
 Desk is Json
 
 // Returns the notices from the oldest to the newest.
-pub fn Desk.notices_in_order(self) -> List<Notice> { @notices.sorted_by(it => (it.issued, it.id)) }
+pub fn Desk.notices_in_order(self) -> List<Notice> {
+  claim is_permutation(result, @notices)
+  claim every later in 0..result.size {
+    every earlier in 0..later { not is_older(result[later], result[earlier]) }
+  }
+
+  oldest_first(@notices)
+}
 
 // Returns the chosen area, unless the table doesn't have it.
 pub fn Desk.area_in(self, rotation: Rotation) -> Int? {

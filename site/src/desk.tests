@@ -26,7 +26,7 @@ fn Desk.flagged(self) -> List<Text> { @notices[1].reading().unread.map(it => it.
 fn Desk.sheet(self) -> sheet.Sheet {
   rotation = table.read(@table).rotation
   setup = @setup(rotation) else panic("the example is complete")
-  sheet.make(rotation, @notices.flat_map(it => it.announcements()), setup)
+  sheet.make(rotation, announcements_in(@notices), setup)
 }
 
 // Returns the runs that start on a day in March.
@@ -35,7 +35,7 @@ fn Desk.runs_on(self, day: Int) -> List<Text> {
 }
 
 fn Desk.stages_on(self, day: Int) -> List<Text> {
-  announcements = @notices.flat_map(it => it.announcements())
+  announcements = announcements_in(@notices)
   stretches = timeline.build(announcements, clock.whole_day(@first_day + day - 1))
   stretches.map(
     it => "{it.stage else panic("it's announced")} from {clock.time_text(it.span.from)}"
@@ -244,4 +244,70 @@ test "a heading that stops its list says how to mend it" {
   mended = week_with("1 11:00", "Tuesday, 2 March\n{list}")
   expect mended.read_as() == ["2: Tue 2 Mar 05:00 to 16:00", "4: Tue 2 Mar 16:00 to Wed 05:00"]
   expect mended.flagged() == []
+}
+
+// There are few times of issue and few hours, so that notices often tie and overlap.
+type Few = Int where 0 <= it <= 3
+data Draft { issued: Few, stage: Few, from: Few, hours: Few, has_second_period: Bool }
+type Step = paste(Draft) | correct(which: u8, Draft)
+type Steps = List<Step> where it.size <= 12
+
+fn Draft.time_of_issue(self) -> Issued { march("1 08:00") + @issued }
+
+// Returns each period's stage, and its first and last hour. A second one overrides the first.
+fn Draft.periods(self) -> List<(Int, Int, Int)> {
+  var found: List<(Int, Int, Int)> = [(@stage + 1, 12 + @from, 13 + @from + @hours)]
+  if @has_second_period { found.push((@stage + 5, 13 + @from, 14 + @from)) }
+  found
+}
+
+fn Draft.text(self) -> Text {
+  @periods()
+    .map(((stage, from, last)) => "Stage {stage} from {from}:00 until {last + 1}:00.")
+    .join(" ")
+}
+
+// Paints on the drafts, which are in the order that they were pasted, one time of issue at a time.
+fn painted(drafts: [Draft]) -> List<Int?> {
+  var stages: List<Int?> = List.filled(24, none)
+  for issued in 0..=3 {
+    for (stage, from, last) in drafts
+        .filter(it => it.issued == issued)
+        .flat_map(it => it.periods()) {
+      stages[from..=last].fill(stage)
+    }
+  }
+
+  stages
+}
+
+fn hourly_stages(notices: [Notice]) -> List<Int?> {
+  announcements = announcements_in(notices)
+  List.filled_by(
+    24,
+    hour => stage_at(announcements, march("1 00:00") + hour * 60).map(it => Int(it)),
+  )
+}
+
+test "whole notices override by time of issue and then by paste, even once corrected" (
+  steps: Steps,
+) {
+  var desk = Desk { ..desk_with("1 00:00", ""), notices: [] }, pasted = List<(Int, Draft)>()
+  for step in steps {
+    match step {
+      :paste(draft) => {
+        desk.add_notice(draft.time_of_issue(), draft.text())
+        pasted.push((desk.notices[desk.notices.size - 1].id, draft))
+      }
+      :correct(which, draft) => if not pasted.is_empty() {
+        edit entry = pasted[Int(which) % pasted.size]
+        entry.1 = draft
+        desk.put_notice(Notice { id: entry.0, issued: draft.time_of_issue(), text: draft.text() })
+      }
+    }
+
+    expected = painted(pasted.map(it => it.1))
+    expect hourly_stages(desk.notices) == expected
+    expect hourly_stages(desk.notices_in_order()) == expected
+  }
 }

@@ -33,7 +33,7 @@ pub live rotation = table.read(@table_text).rotation
 pub live area = @entered.area_in(@rotation)
 
 pub live notices = @entered.notices_in_order()
-live announcements = @notices.flat_map(notice => notice.announcements())
+live announcements = desk.announcements_in(@notices)
 pub live example_warning = example.warning_for(@entered)
 pub live is_save_unreadable = @saved.is_unreadable
 live notice_warnings = warnings.about_notices(@notices)
@@ -46,7 +46,7 @@ pub live sheet_warnings: List<Text> =
 
 // The same sheet without the newest notice is what that notice is compared with.
 pub live last_change: Comparison? = if @run_sheet is some(after) and @notices.size > 1 {
-  earlier = @notices[..@notices.size - 1].flat_map(notice => notice.announcements())
+  earlier = desk.announcements_in(@notices[..@notices.size - 1])
   comparison.compare(sheet.make(@rotation, earlier, after.setup), after)
 } else {
   none

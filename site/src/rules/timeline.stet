@@ -31,6 +31,11 @@ pub fn stage_at(announcements: [Announcement], minute: Int) -> Stage? {
 }
 
 fn newest(announcements: [Announcement], minute: Int) -> Size? {
+  claim match result {
+    some(best) => best < announcements.size and has_last_word(announcements, best, minute)
+    none => every announced in announcements { not announced.span.has(minute) }
+  }
+
   var found: Size? = none
   for index, announced in announcements {
     invariant match found {
@@ -57,6 +62,31 @@ pub proof fn overrides_only_its_period(announcements: [Announcement], minute: In
 
   claim if newer.span.has(minute) { stage_at(announcements, minute) == newer.stage }
   claim if not newer.span.has(minute) { stage_at(announcements, minute) == stage_at(older, minute) }
+}
+
+// A whole notice that's put after older ones decides the minutes that it covers, and no others.
+pub proof fn overrides_as_a_whole(
+  older: [Announcement],
+  newer: [Announcement],
+  both: [Announcement],
+  minute: Int,
+) {
+  require both == older + newer
+  require every first in older {
+    every second in newer { first.issued <= second.issued }
+  }
+
+  claim if stage_at(newer, minute) is none { stage_at(both, minute) == stage_at(older, minute) }
+  claim if stage_at(newer, minute) is not none { stage_at(both, minute) == stage_at(newer, minute) }
+
+  prove every i in 0..older.size { both[i] == older[i] }
+  prove every i in 0..newer.size { both[older.size + i] == newer[i] }
+
+  if newest(newer, minute) is some(index) {
+    prove has_last_word(both, older.size + index, minute)
+  } else if newest(older, minute) is some(index) {
+    prove has_last_word(both, index, minute)
+  }
 }
 
 // Returns the first minute after `minute` at which an announcement starts or ends, or else `limit`.
