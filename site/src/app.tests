@@ -82,11 +82,15 @@ test "starting over asks first" {
   expect tab.is_visible("Clear the example")
 }
 
-test "a damaged save is reported" {
+test "a damaged save is reported, until starting over replaces it" {
   tab = open_blank_tab()
   tab.store(:local, "desk", `{"table": 7}`)
   tab.visit("/")
   expect tab.has_text(css(".example-strip"), "couldn't be read")
+  tab.click("Start over")
+  tab.click("Erase")
+  tab.reload()
+  expect not tab.has_text(css(".example-strip"), "couldn't be read")
 }
 
 test "random use doesn't break the page" {

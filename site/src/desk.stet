@@ -135,14 +135,39 @@ pub fn Desk.set_table(edit self, text: Str) {
 }
 
 pub fn Desk.add_notice(edit self, issued: Issued, text: Str) {
-  @notices.push(Notice { id: @next_id, issued, text })
-  @next_id += 1
+  claim @notices == old @notices + [Notice { id: @next_id - 1, issued, text }]
+
+  // It wins a tie with any notice on the desk, and its id isn't one that Undo could bring back.
+  claim every earlier in old @notices { earlier.id < @next_id - 1 }
+  claim old @next_id < @next_id
+
+  // An older version of the page could save a `next_id` that was already taken.
+  var id = @next_id
+  for notice in @notices { id = max(id, notice.id + 1) }
+  @notices.push(Notice { id, issued, text })
+  @next_id = id + 1
 }
 
 // Puts a notice in place of the one with its id, or brings it back if that has gone.
 pub fn Desk.put_notice(edit self, notice: Notice) {
+  claim @notices == (old @notices).filter(it => it.id != notice.id) + [notice]
+  claim @next_id == old @next_id
+
   @remove_notice(notice.id)
   @notices.push(notice)
 }
 
-pub fn Desk.remove_notice(edit self, id: Int) { @notices.retain(it => it.id != id) }
+pub fn Desk.remove_notice(edit self, id: Int) {
+  claim @notices == (old @notices).filter(it => it.id != id)
+  claim @next_id == old @next_id
+
+  @notices.retain(it => it.id != id)
+}
+
+// The ids go on counting up, since a notice from before can still come back by Undo.
+pub fn Desk.replaced_by(self, fresh: Desk) -> Desk {
+  claim result.next_id >= @next_id and result.next_id >= fresh.next_id
+  claim identical(result, Desk { ..fresh, next_id: result.next_id })
+
+  Desk { ..fresh, next_id: max(@next_id, fresh.next_id) }
+}

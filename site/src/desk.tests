@@ -249,7 +249,7 @@ test "a heading that stops its list says how to mend it" {
 // There are few times of issue and few hours, so that notices often tie and overlap.
 type Few = Int where 0 <= it <= 3
 data Draft { issued: Few, stage: Few, from: Few, hours: Few, has_second_period: Bool }
-type Step = paste(Draft) | correct(which: u8, Draft)
+type Step = paste(Draft) | correct(which: u8, Draft) | remove(which: u8) | undo | start_over
 type Steps = List<Step> where it.size <= 12
 
 fn Draft.time_of_issue(self) -> Issued { march("1 08:00") + @issued }
@@ -289,25 +289,53 @@ fn hourly_stages(notices: [Notice]) -> List<Int?> {
   )
 }
 
-test "whole notices override by time of issue and then by paste, even once corrected" (
+data Pasted { id: Int, draft: Draft, is_on_desk: Bool = true }
+
+fn Pasted.notice(self) -> Notice {
+  Notice { id: @id, issued: @draft.time_of_issue(), text: @draft.text() }
+}
+
+test "whole notices override by time of issue and then by paste, whatever is done to them" (
   steps: Steps,
 ) {
-  var desk = Desk { ..desk_with("1 00:00", ""), notices: [] }, pasted = List<(Int, Draft)>()
+  empty = Desk { ..desk_with("1 00:00", ""), notices: [] }
+  var desk = copy empty, pasted = List<Pasted>(), removed = List<Size>()
   for step in steps {
     match step {
       :paste(draft) => {
         desk.add_notice(draft.time_of_issue(), draft.text())
-        pasted.push((desk.notices[desk.notices.size - 1].id, draft))
+        pasted.push(Pasted { id: desk.notices[desk.notices.size - 1].id, draft })
       }
       :correct(which, draft) => if not pasted.is_empty() {
         edit entry = pasted[Int(which) % pasted.size]
-        entry.1 = draft
-        desk.put_notice(Notice { id: entry.0, issued: draft.time_of_issue(), text: draft.text() })
+        (entry.draft, entry.is_on_desk) = (draft, true)
+        desk.put_notice(entry.notice())
+      }
+      :remove(which) => if not pasted.is_empty() {
+        at = Int(which) % pasted.size
+        desk.remove_notice(pasted[at].id)
+        pasted[at].is_on_desk = false
+        removed.push(at)
+      }
+      :undo => if removed.pop() is some(at) {
+        desk.put_notice(pasted[at].notice())
+        pasted[at].is_on_desk = true
+      }
+      :start_over => {
+        desk = desk.replaced_by(empty)
+        for edit entry in pasted { entry.is_on_desk = false }
       }
     }
 
-    expected = painted(pasted.map(it => it.1))
-    expect hourly_stages(desk.notices) == expected
-    expect hourly_stages(desk.notices_in_order()) == expected
+    kept = pasted.filter(it => it.is_on_desk).map(it => it.draft)
+    expect desk.notices.size == kept.size
+    expect hourly_stages(desk.notices) == painted(kept)
+    expect hourly_stages(desk.notices_in_order()) == painted(kept)
   }
+}
+
+test "a save whose next id is already taken still gives a new notice its own" {
+  var desk = Desk { ..desk_with("1 11:00", "Stage 2 today."), next_id: 3 }
+  desk.add_notice(march("1 11:00"), "Stage 4 today.")
+  expect desk.notices_in_order().map(it => it.id) == [3, 4, 5]
 }

@@ -13,6 +13,8 @@ import ./rules/runs { JoinMinutes, WarmUpMinutes }
 import ./rules/sheet { DayCount, FirstDay, Generator, Sheet }
 import ./warnings
 
+const storage_key = "desk"
+
 pub var now = clock.from_moment(Clock.now())
 
 task keep_time {
@@ -23,7 +25,7 @@ task keep_time {
 }
 
 var first_visit = example.desk_for(clock.day_of(@now))
-live saved = storage.slot("desk", @first_visit)
+live saved = storage.slot(storage_key, @first_visit)
 
 pub live entered: Desk = @saved.value
 
@@ -96,6 +98,9 @@ pub action start_over() {
 
   detail = "Your table, notices and generator settings will be erased from this browser."
   if await dialog.confirm("Start over?", detail: detail, accept: "Erase", is_destructive: true) {
-    @saved.set(example.desk_for(clock.day_of(@now)))
+    // The example already stands in for a damaged save, so setting it wouldn't write over that.
+    if @saved.is_unreadable { _ = Storage.set(:local, storage_key, none) }
+    fresh = example.desk_for(clock.day_of(@now))
+    @saved.change(it => it = it.replaced_by(fresh))
   }
 }

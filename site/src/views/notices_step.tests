@@ -127,3 +127,27 @@ test "“Read as” shows a period as it's announced, and then the hours that ar
     "16:00–05:00 daily, Mon 1 Mar to Tue 2 Mar",
   ]
 }
+
+test "Undo after starting over doesn't replace a notice that was pasted since" {
+  tab = open_tab("/")
+  paste_notice(tab, "Stage 1 on Saturday")
+  tab.click("Remove notice 3")
+  tab.click("Start over")
+  tab.click("Erase")
+  paste_notice(tab, "Stage 2 on Sunday")
+  tab.click("Undo")
+  expect tab.texts(css(".notice blockquote")).first_items(2)
+    == ["Stage 2 on Sunday", "Stage 1 on Saturday"]
+}
+
+test "a notice that comes back after starting over isn't removed with a later one" {
+  tab = open_tab("/")
+  paste_notice(tab, "Stage 1 on Saturday")
+  tab.click("Remove notice 3")
+  tab.click("Start over")
+  tab.click("Erase")
+  tab.click("Undo")
+  paste_notice(tab, "Stage 2 on Sunday")
+  tab.click("Remove notice 4")
+  expect tab.texts(css(".notice blockquote"))[0] == "Stage 1 on Saturday"
+}
