@@ -1,3 +1,7 @@
+import ./helpers { small_desk }
+import ./reading/table
+import ./rules/clock
+
 fn notices(flags: [Bool]) -> List<Notice> {
   var found = List<Notice>()
   for id, is_flagged in flags {
@@ -29,3 +33,17 @@ test "one warning names the flagged notices, and no others" (flags: List<Bool>) 
 }
 
 expect numbers_text([1, 2, 4, 5, 6, 9]) == "1, 2, 4 to 6 and 9"
+
+test "a run that's joined to a long slot of two days before doesn't pass for whole" {
+  var entered = small_desk()
+  entered.table = "Day 1 2 3\nStage 1\n20:00-19:00 7 - -\n21:00-00:30 - 7 -"
+  entered.notices[0].text = "Stage 1 until further notice"
+  entered.generator.join = 120
+  (entered.first_day, entered.day_count) = (entered.first_day + 2, 1)
+  rotation = table.read(entered.table).rotation
+  setup = entered.setup(rotation) else panic("it's complete")
+  made = sheet.make(rotation, desk.announcements_in(entered.notices), setup)
+  expect made.runs.map(clock.span_text) == ["Mon 1 Mar 19:50 to Wed 3 Mar 00:30"]
+  expect about_runs(made)
+    == ["Run 1 starts well before these days, and may start earlier than it says."]
+}

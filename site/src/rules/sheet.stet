@@ -30,6 +30,11 @@ pub fn Setup.period(self) -> Span {
   Span { from: clock.midnight(@first_day), to: clock.midnight(@first_day + @day_count) }
 }
 
+// The period, with a day on each side of it.
+pub fn Setup.reach(self) -> Span {
+  Span { from: clock.midnight(@first_day - 1), to: clock.midnight(@first_day + @day_count + 1) }
+}
+
 pub fn Setup.days(self) -> List<DayNumber> { days_from(@first_day, @day_count) }
 
 fn days_from(first: Int, count: Size) -> List<DayNumber> {
@@ -40,7 +45,7 @@ fn days_from(first: Int, count: Size) -> List<DayNumber> {
 }
 
 // `runs` has each run that touches the period, whole, and `fuel` has an entry for each of those.
-// The stretches, slots and outages go on for a day each side of the period.
+// The slots and outages are those within its reach, and the stretches go on further still.
 pub data Sheet {
   setup: Setup,
   stretches: List<Stretch>,
@@ -84,18 +89,19 @@ pub fn make(rotation: Rotation, announcements: [Announcement], setup: Setup) -> 
   }
 
   // A run at the edge of the period may begin or end outside it, so look a day further each way.
-  days = days_from(setup.first_day - 1, setup.day_count + 2)
-  period = setup.period()
-  window = Span { from: period.from - clock.minutes_a_day, to: period.to + 2 * clock.minutes_a_day }
+  // A slot that reaches into those days may start on the day before them, or end on the day after.
+  (period, reach) = (setup.period(), setup.reach())
+  days = days_from(setup.first_day - 2, setup.day_count + 3)
+  window = Span { from: reach.from - clock.minutes_a_day, to: reach.to + clock.minutes_a_day }
   generator = setup.generator
 
   stretches = timeline.build(announcements, window)
-  slots = rotation.slots_for(setup.area, days)
+  slots = rotation.slots_for(setup.area, days).filter(slot => slot.span.overlaps(reach))
   off = outages.find(slots, stretches, setup.includes_lower)
   planned = runs.plan(off, generator.join, generator.warm_up).filter(run => run.overlaps(period))
 
   prove every day in setup.first_day - 1..setup.first_day + setup.day_count {
-    days[day - setup.first_day + 1] == day
+    days[day - setup.first_day + 2] == day
   }
 
   prove every dated in slots {
