@@ -5,9 +5,9 @@ import ./clock
 import ./fuel { Fueling, LitresAnHour, Tank }
 import ./gaps
 import ./outages { is_shed }
-import ./rotation { DatedSlot, Rotation, falls_on }
+import ./rotation { DatedSlot, Rotation, Slot, falls_on }
 import ./runs { JoinMinutes, WarmUpMinutes }
-import ./spans { Span, covers }
+import ./spans { Span, are_apart, covers }
 import ./timeline { Announcement, Stretch, stage_at }
 
 // A day in the years 2000 to 2099.
@@ -27,11 +27,15 @@ pub data Setup {
 }
 
 pub fn Setup.period(self) -> Span {
+  claim result.from == @first_day * 1440 and result.to - result.from == @day_count * 1440
+
   Span { from: clock.midnight(@first_day), to: clock.midnight(@first_day + @day_count) }
 }
 
 // The period, with a day on each side of it.
 pub fn Setup.reach(self) -> Span {
+  claim result.from == @period().from - 1440 and result.to == @period().to + 1440
+
   Span { from: clock.midnight(@first_day - 1), to: clock.midnight(@first_day + @day_count + 1) }
 }
 
@@ -61,6 +65,101 @@ spec fn is_warm_at(runs: [Span], minute: Int, warm_up: Int) -> Bool {
   any run in runs { run.from <= minute - warm_up and minute < run.to }
 }
 
+// The minute is in this day's slot, which has been shed at some time since it started.
+spec fn has_begun(
+  slot: Slot,
+  day: Int,
+  announcements: [Announcement],
+  setup: Setup,
+  minute: Int,
+) -> Bool {
+  spec start = day * 1440 + slot.starts
+  minute < start + slot.minutes and any since: Int {
+    start <= since <= minute
+      and is_shed(slot.stage, stage_at(announcements, since), setup.includes_lower)
+  }
+}
+
+// Whether the table and the notices put the area off at this minute.
+pub spec fn is_off(
+  rotation: Rotation,
+  announcements: [Announcement],
+  setup: Setup,
+  minute: Int,
+) -> Bool {
+  any day: DayNumber {
+    any slot in rotation.slots {
+      falls_on(slot, setup.area, day) and has_begun(slot, day, announcements, setup, minute)
+    }
+  }
+}
+
+// The first two steps, which don't depend on the generator.
+data Grid { stretches: List<Stretch>, slots: List<DatedSlot>, outages: List<Span> }
+
+fn grid_for(rotation: Rotation, announcements: [Announcement], setup: Setup) -> Grid {
+  claim every minute in setup.period().from..setup.period().to {
+    any part in result.stretches { part.span.has(minute) }
+  }
+
+  claim every part in result.stretches {
+    every minute in part.span.from..part.span.to { part.stage == stage_at(announcements, minute) }
+  }
+
+  claim are_apart(result.outages, 0)
+  claim every minute: Int {
+    if covers(result.outages, minute) { is_off(rotation, announcements, setup, minute) }
+  }
+
+  claim every minute in setup.reach().from..setup.reach().to {
+    if is_off(rotation, announcements, setup, minute) { covers(result.outages, minute) }
+  }
+
+  // A run at the edge of the period may begin or end outside it, so look a day further each way.
+  // A slot that reaches into those days may start on the day before them, or end on the day after.
+  reach = setup.reach()
+  days = days_from(setup.first_day - 2, setup.day_count + 3)
+  window = Span { from: reach.from - clock.minutes_a_day, to: reach.to + clock.minutes_a_day }
+  stretches = timeline.build(announcements, window)
+  slots = rotation.slots_for(setup.area, days).filter(slot => slot.span.overlaps(reach))
+  off = outages.find(slots, stretches, setup.includes_lower)
+  prove every day in setup.first_day - 2..setup.first_day + setup.day_count + 1 {
+    days[day - setup.first_day + 2] == day
+  }
+
+  prove every dated in slots { window.contains(dated.span) }
+  prove every dated in slots {
+    every since in dated.span.from..dated.span.to {
+      every minute in since..dated.span.to {
+        if is_shed(dated.stage, stage_at(announcements, since), setup.includes_lower) {
+          covers(off, minute)
+        }
+      }
+    }
+  }
+
+  prove every dated in slots {
+    every part in stretches {
+      if part.span.overlaps(dated.span) {
+        stage_at(announcements, max(part.span.from, dated.span.from)) == part.stage
+      }
+    }
+  }
+
+  prove every minute: Int {
+    if covers(off, minute) {
+      any dated in slots {
+        minute < dated.span.to and any since: Int {
+          dated.span.from <= since <= minute
+            and is_shed(dated.stage, stage_at(announcements, since), setup.includes_lower)
+        }
+      }
+    }
+  }
+
+  Grid { stretches, slots, outages: off }
+}
+
 pub fn make(rotation: Rotation, announcements: [Announcement], setup: Setup) -> Sheet {
   // Whenever the table and the notices put the area off, the generator is running and warm.
   claim every day in setup.first_day - 1..setup.first_day + setup.day_count {
@@ -76,6 +175,52 @@ pub fn make(rotation: Rotation, announcements: [Announcement], setup: Setup) -> 
     }
   }
 
+  // The outages are the minutes that the area is off, each of them once.
+  claim are_apart(result.outages, 0)
+  claim every minute: Int {
+    if covers(result.outages, minute) { is_off(rotation, announcements, setup, minute) }
+  }
+
+  claim every minute in setup.reach().from..setup.reach().to {
+    if is_off(rotation, announcements, setup, minute) { covers(result.outages, minute) }
+  }
+
+  // No run is for nothing. It starts just the warm-up before the area is off, and stops while it
+  // is.
+  spec warm_up = setup.generator.warm_up
+  claim every run in result.runs {
+    run.overlaps(setup.period())
+      and run.from + warm_up < run.to
+      and is_off(rotation, announcements, setup, run.from + warm_up)
+      and is_off(rotation, announcements, setup, run.to - 1)
+  }
+
+  // A gap is run through if it's within the joining limit, or too short to warm up in. With
+  // `first == last`, this says that the generator is warm for every minute that the area is off.
+  spec longest_gap = max(setup.generator.join, warm_up)
+  claim every first in setup.reach().from..setup.reach().to {
+    every last in first..setup.reach().to {
+      if is_off(rotation, announcements, setup, first)
+          and is_off(rotation, announcements, setup, last)
+          and last - first - 1 <= longest_gap
+          and first - warm_up < setup.period().to
+          and last >= setup.period().from {
+        any run in result.runs { run.from <= first - warm_up and last < run.to }
+      }
+    }
+  }
+
+  // No longer gap is, and the runs are in order and never overlap.
+  claim every minute: Int {
+    if covers(result.runs, minute) {
+      any next: Int {
+        minute <= next <= minute + longest_gap and is_off(rotation, announcements, setup, next)
+      }
+    }
+  }
+
+  claim are_apart(result.runs, 0)
+
   // A minute is listed as unknown just when no notice covers it.
   claim every minute in setup.period().from..setup.period().to {
     covers(result.unknown, minute) == (stage_at(announcements, minute) is none)
@@ -88,43 +233,33 @@ pub fn make(rotation: Rotation, announcements: [Announcement], setup: Setup) -> 
       and setup.generator.tank.reserve <= step.left
   }
 
-  // A run at the edge of the period may begin or end outside it, so look a day further each way.
-  // A slot that reaches into those days may start on the day before them, or end on the day after.
-  (period, reach) = (setup.period(), setup.reach())
-  days = days_from(setup.first_day - 2, setup.day_count + 3)
-  window = Span { from: reach.from - clock.minutes_a_day, to: reach.to + clock.minutes_a_day }
-  generator = setup.generator
+  claim result.setup == setup
 
-  stretches = timeline.build(announcements, window)
-  slots = rotation.slots_for(setup.area, days).filter(slot => slot.span.overlaps(reach))
-  off = outages.find(slots, stretches, setup.includes_lower)
-  planned = runs.plan(off, generator.join, generator.warm_up).filter(run => run.overlaps(period))
+  (period, generator) = (setup.period(), setup.generator)
+  grid = grid_for(rotation, announcements, setup)
+  all_runs = runs.plan(grid.outages, generator.join, generator.warm_up)
+  planned = all_runs.filter(run => run.overlaps(period))
 
-  prove every day in setup.first_day - 1..setup.first_day + setup.day_count {
-    days[day - setup.first_day + 2] == day
+  prove every outage in grid.outages {
+    covers(grid.outages, outage.from) and covers(grid.outages, outage.to - 1)
   }
 
-  prove every dated in slots {
-    every minute in dated.span.from..dated.span.to {
-      if period.has(minute)
-          and is_shed(dated.stage, stage_at(announcements, minute), setup.includes_lower) {
-        covers(off, minute)
-      }
-    }
+  prove every outage in grid.outages {
+    every minute in outage.from..outage.to { is_off(rotation, announcements, setup, minute) }
   }
 
   prove every minute in period.from..period.to {
-    if covers(off, minute) { is_warm_at(planned, minute, generator.warm_up) }
+    if covers(grid.outages, minute) { is_warm_at(planned, minute, generator.warm_up) }
   }
 
   Sheet {
     setup,
     fuel: fuel.plan(planned, generator.tank, generator.rate),
-    unknown: gaps.unannounced(stretches, period),
-    unlisted: gaps.unlisted(stretches, setup.days(), rotation, setup.includes_lower),
-    stretches,
-    slots,
-    outages: off,
+    unknown: gaps.unannounced(grid.stretches, period),
+    unlisted: gaps.unlisted(grid.stretches, setup.days(), rotation, setup.includes_lower),
+    stretches: grid.stretches,
+    slots: grid.slots,
+    outages: grid.outages,
     runs: planned,
   }
 }
