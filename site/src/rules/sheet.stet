@@ -3,7 +3,7 @@ import json { Json }
 import time { DayNumber }
 import ./clock
 import ./fuel { Fueling, LitresAnHour, Tank }
-import ./gaps
+import ./gaps { is_unlisted }
 import ./outages { is_shed }
 import ./rotation { DatedSlot, Rotation, Slot, falls_on }
 import ./runs { JoinMinutes, WarmUpMinutes }
@@ -226,6 +226,32 @@ pub fn make(rotation: Rotation, announcements: [Announcement], setup: Setup) -> 
     covers(result.unknown, minute) == (stage_at(announcements, minute) is none)
   }
 
+  // It's listed as not in the table just when its stage needs a list that the table lacks that day.
+  claim every day in setup.first_day..setup.first_day + setup.day_count {
+    every minute in day * 1440..(day + 1) * 1440 {
+      covers(result.unlisted, minute)
+        == is_unlisted(rotation, stage_at(announcements, minute), day, setup.includes_lower)
+    }
+  }
+
+  // With no rows for a day, none of it passes for quiet unless load shedding is suspended.
+  claim every day in setup.first_day..setup.first_day + setup.day_count {
+    if every slot in rotation.slots { slot.day_of_month != clock.date_of(day).day } {
+      every minute in day * 1440..(day + 1) * 1440 {
+        covers(result.unknown, minute)
+          or covers(result.unlisted, minute)
+          or stage_at(announcements, minute) == 0
+      }
+    }
+  }
+
+  // Neither list has a minute from outside the period.
+  claim every minute: Int {
+    if covers(result.unknown, minute) or covers(result.unlisted, minute) {
+      setup.period().has(minute)
+    }
+  }
+
   // Each run has its fuel, and none leaves the tank below its reserve.
   claim result.fuel.size == result.runs.size
   claim every i, step in result.fuel {
@@ -252,11 +278,16 @@ pub fn make(rotation: Rotation, announcements: [Announcement], setup: Setup) -> 
     if covers(grid.outages, minute) { is_warm_at(planned, minute, generator.warm_up) }
   }
 
+  days = setup.days()
+  prove every day in setup.first_day..setup.first_day + setup.day_count {
+    days[day - setup.first_day] == day
+  }
+
   Sheet {
     setup,
     fuel: fuel.plan(planned, generator.tank, generator.rate),
     unknown: gaps.unannounced(grid.stretches, period),
-    unlisted: gaps.unlisted(grid.stretches, setup.days(), rotation, setup.includes_lower),
+    unlisted: gaps.unlisted(grid.stretches, days, rotation, setup.includes_lower),
     stretches: grid.stretches,
     slots: grid.slots,
     outages: grid.outages,
