@@ -223,3 +223,54 @@ test "the times that are unknown, or not in the table, are the model's" (_run: u
       == spans_of(marks)
   }
 }
+
+// Follows the tank through the runs, and lists what the shift is told as (kind, minute, litres). It
+// burns a minute at a time, in 600ths of a litre.
+fn Site.duties(self, runs: [Span]) -> List<(rows.Kind, Int, Int)> {
+  var found = List<(rows.Kind, Int, Int)>(), level: Int = @generator.tank.level
+  (capacity, reserve) = (@generator.tank.capacity, @generator.tank.reserve)
+  for run in runs {
+    var burned = 0
+    while burned * 600 < (run.to - run.from) * @generator.rate.units { burned += 1 }
+    if level - burned < reserve and level < capacity {
+      found.push((:refuel, run.from, capacity - level))
+      level = capacity
+    }
+
+    found.push((:run, run.from, burned))
+    var held = level * 600
+    for minute in run.from..run.to {
+      held -= @generator.rate.units
+      if held < reserve * 600 {
+        found.push((:top_up, minute, reserve + burned - level))
+        break
+      }
+    }
+
+    level = max(level - burned, reserve)
+  }
+
+  found
+}
+
+test "the fuel, the refuelling and its deadlines are the model's" (_run: u16) {
+  site = draw_site()
+  made = site.sheet()
+  listed = rows.list(made).filter(row => row.kind is :run | :refuel | :top_up)
+  expected = site.duties(made.runs)
+  expect listed.map(row => (row.kind, row.from, row.litres)) == expected
+  expect made.litres_burned() == expected.filter(it => it.0 == :run).sum(it => it.2)
+  expect made.litres_added() == expected.filter(it => it.0 != :run).sum(it => it.2)
+
+  var level: Int = site.generator.tank.level
+  for row in listed {
+    if row.kind == :run {
+      level = max(level - row.litres, site.generator.tank.reserve)
+      expect row.left == level
+    } else {
+      if row.kind == :refuel { level += row.litres }
+      expect row.note.contains("Add {row.litres.with_commas()} L ")
+      expect row.note.ends_with(" {clock.moment_text(row.from)}.")
+    }
+  }
+}

@@ -1,7 +1,6 @@
 // Puts a sheet into words, as one list in time order: its runs, its refuelling and its gaps.
 import fields
 import ./rules/clock
-import ./rules/fuel
 import ./rules/sheet { Sheet }
 import ./rules/spans { Span }
 
@@ -35,12 +34,56 @@ pub fn Row.title(self) -> Text {
 
 pub fn litres_text(litres: Int) -> Text { "{litres.with_commas()} L" }
 
+// The row is one of those for the run at `index`, and has that run's times and litres.
+spec fn is_for(row: Row, kind: Kind, sheet: Sheet, index: Int) -> Bool {
+  spec run = sheet.runs[index]
+  spec step = sheet.fuel[index]
+  row.kind == kind and match kind {
+    :run => (row.from, row.to, row.litres, row.left) == (run.from, run.to, step.burned, step.left)
+    :refuel => step.added_before > 0 and (row.from, row.litres) == (run.from, step.added_before)
+    :top_up => step.top_up_by == row.from and row.litres == step.added_during
+    :unknown | :unlisted => false
+  }
+}
+
+spec fn is_gap(row: Row, kind: Kind, span: Span) -> Bool {
+  (row.kind, row.from, row.to) == (kind, span.from, span.to)
+}
+
 pub fn list(sheet: Sheet) -> List<Row> {
+  require sheet.fuel.size == sheet.runs.size
+
+  // Every run, refuelling and gap has its row.
+  claim every index, step in sheet.fuel {
+    (any row in result { is_for(row, :run, sheet, index) })
+      and (step.added_before <= 0 or any row in result { is_for(row, :refuel, sheet, index) })
+      and (step.top_up_by is none or any row in result { is_for(row, :top_up, sheet, index) })
+  }
+
+  claim every span in sheet.unknown {
+    any row in result { is_gap(row, :unknown, span) }
+  }
+
+  claim every span in sheet.unlisted {
+    any row in result { is_gap(row, :unlisted, span) }
+  }
+
+  // No row is for anything else, and they're in time order.
+  claim every row in result {
+    match row.kind {
+      :unknown => any span in sheet.unknown { is_gap(row, :unknown, span) }
+      :unlisted => any span in sheet.unlisted { is_gap(row, :unlisted, span) }
+      else => any index in 0..sheet.runs.size { is_for(row, row.kind, sheet, index) }
+    }
+  }
+
+  claim every i in 1..result.size { result[i - 1].from <= result[i].from }
+
   var rows = List<Row>()
   for index, step in sheet.fuel {
     if step.added_before > 0 { rows.push(refuel_row(sheet, index)) }
     rows.push(run_row(sheet, index))
-    if step.added_during > 0 { rows.push(top_up_row(sheet, index)) }
+    if step.top_up_by is some(due) { rows.push(top_up_row(sheet, index, due)) }
   }
 
   for span in sheet.unknown { rows.push(gap_row(:unknown, span, "No stage is announced")) }
@@ -72,9 +115,8 @@ fn refuel_row(sheet: Sheet, index: Size) -> Row {
   Row { kind: :refuel, from: due, to: due, note, litres }
 }
 
-fn top_up_row(sheet: Sheet, index: Size) -> Row {
-  (run, step, generator) = (sheet.runs[index], sheet.fuel[index], sheet.setup.generator)
-  due = run.from + fuel.minutes_above_reserve(step.at_start, generator.tank, generator.rate)
+fn top_up_row(sheet: Sheet, index: Size, due: Int) -> Row {
+  (run, step) = (sheet.runs[index], sheet.fuel[index])
   note = "A full tank won't last run {index + 1}. Add {litres_text(step.added_during)} as it runs, "
     + "starting by {clock.moment_text(due)}."
   Row { kind: :top_up, from: due, to: run.to, note, litres: step.added_during }

@@ -13,8 +13,15 @@ pub data Tank { capacity: Litres, reserve: Litres, level: Litres }
 Tank is Json
 
 // What happens to the tank in one run, in litres. Fuel is added during a run only if a full tank
-// won't last it.
-pub data Fueling { added_before: Int, at_start: Int, burned: Int, added_during: Int, left: Int }
+// won't last it, and that has to start by the minute `top_up_by`.
+pub data Fueling {
+  added_before: Int,
+  at_start: Int,
+  burned: Int,
+  added_during: Int,
+  top_up_by: Int?,
+  left: Int,
+}
 
 pub fn Fueling.added(self) -> Int { @added_before + @added_during }
 
@@ -26,7 +33,7 @@ pub fn litres_for(minutes: Int, rate: LitresAnHour) -> Int {
 }
 
 // How long the generator can run from this level before it would touch the reserve.
-pub fn minutes_above_reserve(level: Int, tank: Tank, rate: LitresAnHour) -> Int {
+fn minutes_above_reserve(level: Int, tank: Tank, rate: LitresAnHour) -> Int {
   claim result * rate.units <= (level - tank.reserve) * 600 < (result + 1) * rate.units
 
   ((level - tank.reserve) * 600).floor_div(rate.units)
@@ -47,6 +54,17 @@ spec fn is_needed(step: Fueling, tank: Tank) -> Bool {
     and (step.added_during == 0 or (step.at_start == tank.capacity and step.left == tank.reserve))
 }
 
+// With nothing added since the run started, the reserve is still whole at this minute.
+pub spec fn lasts_until(
+  minute: Int,
+  run: Span,
+  step: Fueling,
+  tank: Tank,
+  rate: LitresAnHour,
+) -> Bool {
+  step.at_start * 600 - (minute - run.from) * rate.units >= tank.reserve * 600
+}
+
 // Returns what happens to the tank in each run.
 pub fn plan(runs: [Span], tank: Tank, rate: LitresAnHour) -> List<Fueling> {
   claim result.size == runs.size
@@ -60,6 +78,21 @@ pub fn plan(runs: [Span], tank: Tank, rate: LitresAnHour) -> List<Fueling> {
     step.at_start - step.added_before == if i == 0 { tank.level } else { result[i - 1].left }
   }
 
+  // A top-up is due within its run, at the last minute before the reserve would be touched.
+  claim every i, step in result {
+    (step.top_up_by is none) == (step.added_during == 0)
+      and if step.top_up_by is some(due) {
+        runs[i].has(due)
+          and lasts_until(due, runs[i], step, tank, rate)
+          and not lasts_until(due + 1, runs[i], step, tank, rate)
+      }
+  }
+
+  // The generator is never into its reserve before the sheet has asked for fuel.
+  claim every i, step in result {
+    lasts_until(step.top_up_by else runs[i].to, runs[i], step, tank, rate)
+  }
+
   var steps = List<Fueling>()
   for run in runs {
     level = steps.last()?.left else tank.level
@@ -67,7 +100,20 @@ pub fn plan(runs: [Span], tank: Tank, rate: LitresAnHour) -> List<Fueling> {
     at_start = if level - burned < tank.reserve { tank.capacity } else { level }
     added_during = max(0, tank.reserve + burned - at_start)
     left = at_start + added_during - burned
-    steps.push(Fueling { added_before: at_start - level, at_start, burned, added_during, left })
+    top_up_by: Int? = if added_during > 0 {
+      run.from + minutes_above_reserve(at_start, tank, rate)
+    } else {
+      none
+    }
+
+    steps.push(Fueling {
+      added_before: at_start - level,
+      at_start,
+      burned,
+      added_during,
+      top_up_by,
+      left,
+    })
   }
 
   steps

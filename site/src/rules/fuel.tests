@@ -13,8 +13,16 @@ test "the tank is filled before the first run that would go into the reserve" {
 }
 
 test "a run that a full tank won't last is topped up as it goes" {
-  expect plan([hours(6)], tank, 100)
-    == [Fueling { added_before: 200, at_start: 500, burned: 600, added_during: 200, left: 100 }]
+  expect plan([hours(6)], tank, 100) == [
+    Fueling {
+      added_before: 200,
+      at_start: 500,
+      burned: 600,
+      added_during: 200,
+      top_up_by: 240,
+      left: 100,
+    },
+  ]
 }
 
 test "a tank that starts below its reserve is filled first" {

@@ -259,6 +259,8 @@ pub fn make(rotation: Rotation, announcements: [Announcement], setup: Setup) -> 
       and setup.generator.tank.reserve <= step.left
   }
 
+  // All that fuel.plan claims holds of these runs, with the tank and the rate that were entered.
+  claim result.fuel == fuel.plan(result.runs, setup.generator.tank, setup.generator.rate)
   claim result.setup == setup
 
   (period, generator) = (setup.period(), setup.generator)

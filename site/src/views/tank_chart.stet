@@ -1,7 +1,6 @@
 // The tank's level through the period, as the plan has it.
 import ../rows { litres_text }
 import ../rules/clock
-import ../rules/fuel
 import ../rules/sheet { Sheet }
 import ../rules/spans { Span }
 
@@ -18,18 +17,13 @@ fn extent(sheet: Sheet) -> Span {
 
 // Returns each corner of the line, as a minute and the litres in the tank.
 fn corners(sheet: Sheet) -> List<(Int, Int)> {
-  generator = sheet.setup.generator
-  var level: Int = generator.tank.level
+  var level: Int = sheet.setup.generator.tank.level
   var found: List<(Int, Int)> = [(extent(sheet).from, level)]
   for index, run in sheet.runs {
     step = sheet.fuel[index]
     found.push((run.from, level))
     if step.added_before > 0 { found.push((run.from, step.at_start)) }
-    if step.added_during > 0 {
-      lasts = fuel.minutes_above_reserve(step.at_start, generator.tank, generator.rate)
-      found.push((run.from + lasts, step.left))
-    }
-
+    if step.top_up_by is some(due) { found.push((due, step.left)) }
     level = step.left
     found.push((run.to, level))
   }
