@@ -1,7 +1,9 @@
 // Puts into words what the newest notice did to the sheet.
+import ./desk { Notice }
 import ./rows { litres_text }
 import ./rules/changes { Change, Verdict }
 import ./rules/clock { duration_text }
+import ./rules/rotation { Rotation }
 import ./rules/sheet { Sheet }
 import ./rules/spans { total_minutes }
 
@@ -15,9 +17,46 @@ pub data Comparison {
   refuelling: Text,
 }
 
-pub fn compare(before: Sheet, after: Sheet) -> Comparison {
+// Compares the sheet with the same one without the last of its notices, which are oldest first.
+pub fn since_previous(rotation: Rotation, notices: [Notice], after: Sheet) -> Comparison? {
+  if notices.size < 2 { return none }
+  earlier = desk.announcements_in(notices[..notices.size - 1])
+  compare(sheet.make(rotation, earlier, after.setup), after)
+}
+
+fn compare(before: Sheet, after: Sheet) -> Comparison {
+  // Each run that's new or different is listed, and so is each that has gone altogether. A
+  // run beyond the sheet's ends counts if it's what is left of one that crossed them.
+  claim every run in after.nearby_runs {
+    if after.runs.has(run) or before.runs.any(it => it.overlaps(run)) {
+      before.runs.has(run) or any change in result.changes { change.run == run }
+    }
+  }
+
+  claim every run in before.runs {
+    after.nearby_runs.any(it => it.overlaps(run)) or result.changes.has(Change { run, verdict: :dropped })
+  }
+
+  // Nothing else is.
+  claim every change in result.changes {
+    if change.verdict == :dropped {
+      before.runs.has(change.run) and every run in after.nearby_runs { not run.overlaps(change.run) }
+    } else {
+      changes.verdict_on(change.run, before.runs) == change.verdict
+        and after.nearby_runs.has(change.run)
+        and (after.runs.has(change.run) or change.verdict != :added)
+    }
+  }
+
+  // Nobody is told to skip a run while the area is still off for some of it.
+  claim every change in result.changes {
+    change.verdict != :dropped or every outage in after.outages { not outage.overlaps(change.run) }
+  }
+
+  period = after.setup.period()
+  to_compare = after.nearby_runs.filter(run => run.overlaps(period) or before.runs.any(it => it.overlaps(run)))
   Comparison {
-    changes: changes.between(before.runs, after.runs),
+    changes: changes.between(before.runs, to_compare),
     running: total_minutes(after.runs) - total_minutes(before.runs),
     litres: after.litres_burned() - before.litres_burned(),
     unknown: total_minutes(after.unknown) - total_minutes(before.unknown),

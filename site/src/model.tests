@@ -1,8 +1,10 @@
 // The whole pipeline beside a plain model, which goes a minute at a time and shares none of its
 // code. Times here count from 28 January 2027, and the sheet starts on the 31st, so the model sees
 // past both its ends.
+import ./comparison
 import ./desk { Desk }
 import ./rows
+import ./rules/changes { Change }
 import ./rules/clock
 import ./rules/fuel { LitresAnHour, Tank }
 import ./rules/helpers { at }
@@ -37,9 +39,10 @@ fn draw_site() -> Site {
     DrawnSlot { stage: 1 + Random.below(3), from, to, is_ours: Random.below(4) > 0 }
   })
 
+  // Half the notices start at midnight, as the sheet does, and many of those last a day.
   notices = List.filled_by(1 + Random.below(6), _ => {
-    from = Random.below(5 * 48) * 30
-    to = from + (1 + Random.below(one_of([8, 48, 140]))) * 30
+    from = one_of([Random.below(5 * 48) * 30, (2 + Random.below(3)) * 1440])
+    to = from + one_of([48, 1 + Random.below(8), 1 + Random.below(140)]) * 30
     DrawnNotice { stage: Random.below(5), from, to, issued: Random.below(3) }
   })
 
@@ -138,6 +141,19 @@ fn Site.off(self) -> List<Bool> {
   off
 }
 
+// Leaves out what's more than a day beyond the sheet's ends.
+fn Site.off_nearby(self) -> List<Bool> {
+  var off = @off()
+  off[..sheet_starts - 1440].fill(false)
+  off[sheet_starts + (@day_count + 1) * 1440..].fill(false)
+  off
+}
+
+fn Site.unknown(self) -> List<Bool> {
+  stages = @stages()
+  List.filled_by(all_minutes, it => @is_on_sheet(it) and stages[it] is none)
+}
+
 fn Site.lacks_rows(self, announced: Int?, day: Int) -> Bool {
   (lowest, highest) = @lists_shed(announced)
   for stage in lowest..highest + 1 {
@@ -193,12 +209,7 @@ test "the runs are the model's as far as a day beyond, and whole unless the shee
 ) {
   site = draw_site()
   (made, off) = (site.sheet(), site.off())
-  nearby = List.filled_by(
-    all_minutes,
-    it => off[it]
-      and (site.is_on_sheet(it - 1440) or site.is_on_sheet(it) or site.is_on_sheet(it + 1440)),
-  )
-  expect site.cut_short(made.runs) == site.cut_short(site.sheet_runs_for(nearby))
+  expect site.cut_short(made.runs) == site.cut_short(site.sheet_runs_for(site.off_nearby()))
 
   if warnings.about_runs(made).is_empty() {
     expected = site.sheet_runs_for(off)
@@ -212,13 +223,12 @@ test "the runs are the model's as far as a day beyond, and whole unless the shee
 test "the times that are unknown, or not in the table, are the model's" (_run: u16) {
   site = draw_site()
   (listed, stages) = (rows.list(site.sheet()), site.stages())
-  unknown = List.filled_by(all_minutes, it => site.is_on_sheet(it) and stages[it] is none)
   unlisted = List.filled_by(
     all_minutes,
     it => site.is_on_sheet(it) and site.lacks_rows(stages[it], it / 1440),
   )
 
-  for (kind, marks) in [(rows.Kind.unknown, unknown), (rows.Kind.unlisted, unlisted)] {
+  for (kind, marks) in [(rows.Kind.unknown, site.unknown()), (rows.Kind.unlisted, unlisted)] {
     expect listed.filter(it => it.kind == kind).map(it => Span { from: it.from, to: it.to })
       == spans_of(marks)
   }
@@ -259,7 +269,7 @@ test "the fuel, the refuelling and its deadlines are the model's" (_run: u16) {
   listed = rows.list(made).filter(row => row.kind is :run | :refuel | :top_up)
   expected = site.duties(made.runs)
   expect listed.map(row => (row.kind, row.from, row.litres)) == expected
-  expect made.litres_burned() == expected.filter(it => it.0 == :run).sum(it => it.2)
+  expect made.litres_burned() == site.litres_for(made.runs)
   expect made.litres_added() == expected.filter(it => it.0 != :run).sum(it => it.2)
 
   var level: Int = site.generator.tank.level
@@ -272,5 +282,70 @@ test "the fuel, the refuelling and its deadlines are the model's" (_run: u16) {
       expect row.note.contains("Add {row.litres.with_commas()} L ")
       expect row.note.ends_with(" {clock.moment_text(row.from)}.")
     }
+  }
+}
+
+fn Site.without_newest(self) -> Site {
+  Site { ..self, notices: @notices.sorted_by(it => it.issued)[..@notices.size - 1] }
+}
+
+fn Site.litres_for(self, runs: [Span]) -> Int {
+  @duties(runs).filter(it => it.0 == :run).sum(it => it.2)
+}
+
+fn Site.first_refuelling(self, runs: [Span]) -> Int? {
+  @duties(runs).first_where(it => it.0 != :run).map(it => it.1)
+}
+
+fn share_a_minute(a: Span, b: Span) -> Bool { max(a.from, b.from) < min(a.to, b.to) }
+
+test "the changes are the model's, and nothing is dropped that still has an outage" (_run: u16) {
+  site = draw_site()
+  (made, previous) = (site.sheet(), site.without_newest())
+  found = comparison.since_previous(site.rotation(), site.desk().notices_in_order(), made)
+  expect (found is none) == (site.notices.size == 1)
+  compared = found else return
+
+  outages = spans_of(site.off_nearby())
+  for change in compared.changes.filter(it => it.verdict == :dropped) {
+    expect not outages.any(outage => share_a_minute(outage, change.run))
+  }
+
+  // Beyond its ends, the sheet may have only part of a run, as the first test allows.
+  if [made, previous.sheet()].any(it => not warnings.about_runs(it).is_empty()) { return }
+
+  (before, after) = (previous.sheet_runs_for(previous.off()), site.sheet_runs_for(site.off()))
+  everywhere = site.runs_for(site.off())
+  var expected = List<Change>()
+  for run in everywhere.filter(it => not before.has(it)) {
+    was = before.filter(it => share_a_minute(it, run))
+    if not was.is_empty() {
+      expected.push(Change { run, verdict: :moved(was) })
+    } else if after.has(run) {
+      expected.push(Change { run, verdict: :added })
+    }
+  }
+
+  for run in before {
+    if not everywhere.any(it => share_a_minute(it, run)) {
+      expected.push(Change { run, verdict: :dropped })
+    }
+  }
+
+  expect compared.changes == expected.sorted_by(it => it.run.from)
+  expect compared.running == after.sum(it => it.to - it.from) - before.sum(it => it.to - it.from)
+  expect compared.litres == site.litres_for(after) - site.litres_for(before)
+  expect compared.unknown == site.unknown().count(it => it) - previous.unknown().count(it => it)
+
+  (was_due, due) = (site.first_refuelling(before), site.first_refuelling(after))
+  expect (compared.refuelling == "") == (was_due == due)
+  if was_due != due {
+    expect compared.refuelling.contains(
+      due.map(it => "now due by {clock.moment_text(it)},") else "No refuelling is needed now."
+    )
+    expect due is none
+      or compared.refuelling.contains(
+        was_due.map(it => "not {clock.moment_text(it)}.") else "none was needed"
+      )
   }
 }

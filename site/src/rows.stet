@@ -51,8 +51,6 @@ spec fn is_gap(row: Row, kind: Kind, span: Span) -> Bool {
 }
 
 pub fn list(sheet: Sheet) -> List<Row> {
-  require sheet.fuel.size == sheet.runs.size
-
   // Every run, refuelling and gap has its row.
   claim every index, step in sheet.fuel {
     (any row in result { is_for(row, :run, sheet, index) })

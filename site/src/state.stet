@@ -46,13 +46,8 @@ pub live run_sheet: Sheet? =
 pub live sheet_warnings: List<Text> =
   @notice_warnings + (@run_sheet.map(it => warnings.about_runs(it)) else [])
 
-// The same sheet without the newest notice is what that notice is compared with.
-pub live last_change: Comparison? = if @run_sheet is some(after) and @notices.size > 1 {
-  earlier = desk.announcements_in(@notices[..@notices.size - 1])
-  comparison.compare(sheet.make(@rotation, earlier, after.setup), after)
-} else {
-  none
-}
+pub live last_change: Comparison? =
+  if @run_sheet is some(after) { comparison.since_previous(@rotation, @notices, after) } else { none }
 
 pub live run_changes: List<Change> = @last_change?.changes else []
 

@@ -49,17 +49,21 @@ fn days_from(first: Int, count: Size) -> List<DayNumber> {
 }
 
 // `runs` has each run that touches the period, whole, and `fuel` has an entry for each of those.
-// The slots and outages are those within its reach, and the stretches go on further still.
-pub data Sheet {
-  setup: Setup,
-  stretches: List<Stretch>,
-  slots: List<DatedSlot>,
-  outages: List<Span>,
-  runs: List<Span>,
-  fuel: List<Fueling>,
-  unknown: List<Span>,
-  unlisted: List<Span>,
+// The slots, outages and `nearby_runs` are all those within its reach.
+pub type Sheet {
+  pub readonly setup: Setup,
+  pub readonly stretches: List<Stretch>,
+  pub readonly slots: List<DatedSlot>,
+  pub readonly outages: List<Span>,
+  pub readonly nearby_runs: List<Span>,
+  pub readonly runs: List<Span>,
+  pub readonly fuel: List<Fueling>,
+  pub readonly unknown: List<Span>,
+  pub readonly unlisted: List<Span>,
 }
+  claim @fuel.size == @runs.size
+  claim @runs == @nearby_runs.filter(run => run.overlaps(@setup.period()))
+  claim every outage in @outages { any run in @nearby_runs { run.contains(outage) } }
 
 spec fn is_warm_at(runs: [Span], minute: Int, warm_up: Int) -> Bool {
   any run in runs { run.from <= minute - warm_up and minute < run.to }
@@ -253,7 +257,6 @@ pub fn make(rotation: Rotation, announcements: [Announcement], setup: Setup) -> 
   }
 
   // Each run has its fuel, and none leaves the tank below its reserve.
-  claim result.fuel.size == result.runs.size
   claim every i, step in result.fuel {
     step.burned * 600 >= (result.runs[i].to - result.runs[i].from) * setup.generator.rate.units
       and setup.generator.tank.reserve <= step.left
@@ -265,8 +268,8 @@ pub fn make(rotation: Rotation, announcements: [Announcement], setup: Setup) -> 
 
   (period, generator) = (setup.period(), setup.generator)
   grid = grid_for(rotation, announcements, setup)
-  all_runs = runs.plan(grid.outages, generator.join, generator.warm_up)
-  planned = all_runs.filter(run => run.overlaps(period))
+  nearby_runs = runs.plan(grid.outages, generator.join, generator.warm_up)
+  planned = nearby_runs.filter(run => run.overlaps(period))
 
   prove every outage in grid.outages {
     covers(grid.outages, outage.from) and covers(grid.outages, outage.to - 1)
@@ -293,6 +296,7 @@ pub fn make(rotation: Rotation, announcements: [Announcement], setup: Setup) -> 
     stretches: grid.stretches,
     slots: grid.slots,
     outages: grid.outages,
+    nearby_runs,
     runs: planned,
   }
 }

@@ -1,5 +1,5 @@
 import test_tabs { css }
-import ../helpers { open_with, paste_notice, small_desk }
+import ../helpers { open_with, paste_notice, runs_shown, small_desk }
 
 with test_tabs
 
@@ -33,4 +33,16 @@ test "only the newest notice is compared, and with the same settings on both sid
   tab.type("Warm-up minutes", "30")
   expect tab.texts(css(".changes header > *")) == ["What notice 3 changed", "No run has changed."]
   expect tab.count(css(".changes li")) == 0 and tab.count(css(".refuelling")) == 0
+}
+
+test "a run isn't called dropped while its part past the sheet's end is still needed" {
+  var desk = small_desk()
+  desk.table = "Day 1 2\nStage 2\n20:00-22:30 7 -\n00:30-03:00 - 7"
+  (desk.generator.join, desk.day_count, desk.includes_lower) = (120, 1, false)
+  tab = open_with(desk)
+  expect runs_shown(tab)[0].starts_with("Run 1 | Mon 1 Mar 19:50 | Tue 03:00")
+  paste_notice(tab, "Loadshedding is suspended until midnight.")
+  expect runs_shown(tab) == []
+  expect tab.texts(css(".changes li span"))
+    == ["Changed", "Tue 2 Mar 00:20 to 03:00, was 19:50–03:00"]
 }
