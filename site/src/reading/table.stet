@@ -52,7 +52,7 @@ fn has_header(lines: [Str], separator: Separator) -> Bool {
 fn Reader.read_line(edit self, text: Str) {
   if not has_digit(text) { return }
   line = table_line.split(text, @separator)
-  if line.header() is some(header) {
+  if line.header() is some(header) and not @starts_under_stage(line, header) {
     @add_header(header)
     if line.label().stage is some(stage) { @stage = stage }
     return
@@ -61,6 +61,16 @@ fn Reader.read_line(edit self, text: Str) {
   @is_after_header = false
   if not @is_title(line) { return @read_row(line) }
   if line.label().stage is some(stage) { (@stage, @times) = (stage, []) }
+}
+
+// A row with only its stage and its areas, such as ",2,3,4", may count up as days do.
+fn Reader.starts_under_stage(self, line: Line, header: Header) -> Bool {
+  above = @header else return false
+  above.has_stage_column
+    and @separator != :space
+    and not @is_after_header
+    and line.label().words.is_empty()
+    and header.first_column < above.first_column
 }
 
 // Some tables have the days 17 to 31 on a second line, under the days 1 to 16.

@@ -66,3 +66,231 @@ test "a damaged table never stops the reader" (layout: u8, at: u8, cut: u8, extr
   from = Int(at) % bytes.size
   _ = read(concat([bytes[..from], extra, bytes[min(from + cut % 8, bytes.size)..]]).utf8_lossy())
 }
+
+// A drawn table is written out in a drawn layout, so its right reading is known. Each row has the
+// areas for each column, and each column is for the days in `columns`.
+data DrawnRow { stage: Int, starts: Int, minutes: Int, areas: List<List<Int>> }
+data DrawnTable { columns: List<List<Int>>, rows: List<DrawnRow> }
+
+// Where a row's stage is written: in a heading, as "Stage 2" on the row, or as "2" under "Stage".
+type StagePlace = heading | label | column
+
+// With `is_merged`, a row leaves out the times that it shares with the row above.
+data Layout {
+  mark: Text,
+  stage_place: StagePlace,
+  is_merged: Bool,
+  has_two_header_lines: Bool,
+  splits_times: Bool,
+  spare_cells: Int,
+  time_style: Int,
+  dash: Text,
+  between_areas: Text,
+  blank: Text,
+  line_end: Text,
+}
+
+fn one_of(choices: [Text]) -> Text { choices[Random.below(choices.size)] }
+
+fn toss() -> Bool { Random.below(2) == 0 }
+
+// Some rows count up as a header does, and some are empty.
+fn draw_areas(width: Size) -> List<List<Int>> {
+  (kind, first) = (Random.below(8), 1 + Random.below(4))
+  List.filled_by(width, column => match kind {
+    0 => [first + column]
+    1 => []
+    2 | 3 => List.filled_by(Random.below(4), _ => 1 + Random.below(120))
+    else => [1 + Random.below(16)]
+  })
+}
+
+fn draw_table() -> DrawnTable {
+  (width, is_paired) = [(2, false), (3, false), (4, true), (16, true), (31, false)][Random.below(5)]
+  columns = List.filled_by(
+    width,
+    i => [i + 1, i + 17].filter(day => day == i + 1 or (is_paired and day <= 31)),
+  )
+  (first_stage, stages) = (1 + Random.below(14), 1 + Random.below(3))
+  (first_start, minutes) = (Random.below(16) * 30, 30 + Random.below(24) * 30)
+  var rows = List<DrawnRow>()
+  for slot in 0..1 + Random.below(3) {
+    for stage in first_stage..first_stage + stages {
+      rows.push(DrawnRow {
+        stage,
+        starts: first_start + slot * 480,
+        minutes,
+        areas: draw_areas(width),
+      })
+    }
+  }
+
+  // A table with no area at all is refused.
+  rows[0].areas[width - 1].push(7)
+  DrawnTable { columns, rows }
+}
+
+fn draw_layout() -> Layout {
+  mark = one_of([" ", "\t", "|", ";", ","])
+  stage_place = StagePlace.all[Random.below(3)]
+  Layout {
+    mark,
+    stage_place,
+    is_merged: stage_place != :heading and toss() and not (mark == " " and stage_place == :column),
+    has_two_header_lines: toss(),
+    splits_times: toss(),
+    spare_cells: if mark == " " { 0 } else { Random.below(3) },
+    time_style: Random.below(4),
+    dash: one_of(["-", " - ", "–", " to "]),
+    between_areas: one_of([",", ", ", "/", " / ", " & ", "+"]),
+    blank: if mark == " " { "-" } else { one_of(["", "-", "–"]) },
+    line_end: one_of(["\n", "\r\n", "\n\n"]),
+  }
+}
+
+fn Layout.time(self, minute: Int) -> Text {
+  hour = if minute == 1440 and @time_style != 1 { 24 } else { minute / 60 % 24 }
+  rest = (minute % 60).zero_pad(2)
+  match @time_style {
+    0 => "{hour.zero_pad(2)}:{rest}"
+    1 => "{hour}:{rest}"
+    2 => "{hour.zero_pad(2)}h{rest}"
+    else => "{hour.zero_pad(2)}:{rest}:00"
+  }
+}
+
+fn Layout.line(self, cells: [Text]) -> Text {
+  quoted = cells.map(it => if @mark == "," and it.has(',') { "\"{it}\"" } else { "{it}" })
+  line = (quoted + List.filled(@spare_cells, "")).join(@mark)
+  if @mark == "|" { "|{line}|".replace("|", " | ").trim() } else { line }
+}
+
+// Returns the cells that come before a line's days or areas.
+fn Layout.label(self, stage: Str, from: Str, to: Str, is_stage_first: Bool) -> List<Text> {
+  times: List<Text> = if @splits_times {
+    [from, to]
+  } else {
+    [if from == "" or to == "" { "{from}" } else { "{from}{@dash}{to}" }]
+  }
+
+  if @stage_place == :heading { return times }
+  stage_cell: List<Text> = [stage]
+  if is_stage_first { stage_cell + times } else { times + stage_cell }
+}
+
+// A line of the written table. `areas_at` is where its areas start, if it's a row.
+data Written { cells: List<Text>, areas_at: Size? = none }
+
+fn write(drawn: DrawnTable, layout: Layout) -> List<Written> {
+  // Between spaces, "Stage 1 2 3" could be a row, so the stage's column can't come last.
+  is_stage_first = toss() or (layout.mark == " " and layout.stage_place == :column)
+  titles = layout.label(
+    if layout.stage_place == :column { "Stage" } else { "" },
+    "Time",
+    "",
+    is_stage_first,
+  )
+  var header = List<Written>()
+  if layout.has_two_header_lines and drawn.columns[0].size == 2 {
+    header.push(Written { cells: titles + drawn.columns.map(days => "{days[0]}") })
+    header.push(Written {
+      cells: titles.map(_ => "") + drawn.columns.filter_map(days => days.get(1).map(it => "{it}")),
+    })
+  } else {
+    header.push(Written {
+      cells: titles + drawn.columns.map(days => days.map(it => "{it}").join("/")),
+    })
+  }
+
+  var lines: List<Written> = if toss() { [Written { cells: ["City schedule 2027"] }] } else { [] }
+  repeats_header = layout.stage_place == :heading and toss()
+  if not repeats_header { lines.extend(header) }
+
+  in_order = drawn.rows.sorted_by(row => if layout.is_merged { row.starts } else { row.stage })
+  for at, row in in_order {
+    if layout.stage_place == :heading and (at == 0 or in_order[at - 1].stage != row.stage) {
+      lines.push(Written {
+        cells: [one_of(["Stage {row.stage}", "STAGE {row.stage}:", "Stage{row.stage} schedule"])],
+      })
+
+      if repeats_header { lines.extend(header) }
+    }
+
+    stage = if layout.stage_place == :column { "{row.stage}" } else { "Stage {row.stage}" }
+
+    // With no times and nothing in its cells, "Stage 2" would be a heading and not a row.
+    is_bare =
+      layout.stage_place == :label and layout.blank == "" and row.areas.all(it => it.is_empty())
+    label = if layout.is_merged
+        and at > 0
+        and in_order[at - 1].starts == row.starts
+        and not is_bare {
+      layout.label(stage, "", "", is_stage_first)
+    } else {
+      layout.label(
+        stage,
+        layout.time(row.starts),
+        layout.time(row.starts + row.minutes),
+        is_stage_first,
+      )
+    }
+
+    areas = row.areas.map(cell => if cell.is_empty() {
+      layout.blank
+    } else {
+      cell.map(it => "{it}").join(layout.between_areas)
+    })
+
+    lines.push(Written { cells: label + areas, areas_at: label.size })
+  }
+
+  lines
+}
+
+fn Layout.text(self, lines: [Written]) -> Text { lines.map(it => @line(it.cells)).join(@line_end) }
+
+fn in_one_order(slots: [Slot]) -> List<Slot> {
+  slots.sorted_by(it => (it.stage, it.day_of_month, it.starts))
+}
+
+fn DrawnTable.slots(self) -> List<Slot> {
+  var slots = List<Slot>()
+  for row in @rows {
+    for column, days in @columns {
+      for day in days {
+        slots.push(Slot {
+          stage: row.stage,
+          day_of_month: day,
+          starts: row.starts,
+          minutes: row.minutes,
+          areas: row.areas[column],
+        })
+      }
+    }
+  }
+
+  in_one_order(slots)
+}
+
+// The text is in the answer, so that a failure shows it.
+fn verdict(text: Str, drawn: DrawnTable) -> Text {
+  reading = read(text)
+  if not reading.problems.is_empty() { return "refused: {problems_of(text)[0]}\n{text}" }
+  if in_one_order(reading.rotation.slots) == drawn.slots() { "right" } else { "misread:\n{text}" }
+}
+
+test "a drawn table is read back exactly, in whatever layout it's written" (_run: u16) {
+  (drawn, layout) = (draw_table(), draw_layout())
+  expect verdict(layout.text(write(drawn, layout)), drawn) == "right"
+}
+
+test "a row isn't taken for the days because its stage and its areas count up" {
+  expect slots_of("Time;Stage;1;2\n06:00-08:30;1;7;8\n;2;3;4")
+    == ["1/1 06:00+150 7", "1/2 06:00+150 8", "2/1 06:00+150 3", "2/2 06:00+150 4"]
+}
+
+test "a stage with no times and empty cells is a heading, which lends no times to a row" {
+  top = "Time;;1;2\n06:00-08:30;Stage 1;7;8\n;Stage 2;;"
+  expect slots_of(top) == ["1/1 06:00+150 7", "1/2 06:00+150 8"]
+  expect problems_of("{top}\n;Stage 3;1;9") == ["4: It needs two times, as in “22:00-00:30”."]
+}
