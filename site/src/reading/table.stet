@@ -3,7 +3,7 @@
 import ../rules/clock
 import ../rules/rotation { Rotation, Slot, SlotMinutes }
 import ../rules/timeline { Stage }
-import ./table_line { Header, Label, Line, Separator }
+import ./table_line { Header, Label, Line, Separator, has_digit }
 
 // `line` counts from 1, and is none for a problem with the whole table.
 pub data Problem { line: Int?, message: Text }
@@ -18,6 +18,7 @@ type Reader {
   separator: Separator,
   header: Header? = none,
   is_after_header: Bool = false,
+  has_stages_on_rows: Bool = false,
   stage: Int? = none,
   times: List<Int> = [],
   slots: List<Slot> = [],
@@ -52,7 +53,7 @@ fn has_header(lines: [Str], separator: Separator) -> Bool {
 fn Reader.read_line(edit self, text: Str) {
   if not has_digit(text) { return }
   line = table_line.split(text, @separator)
-  if line.header() is some(header) and not @starts_under_stage(line, header) {
+  if line.header() is some(header) and not @is_really_a_row(header) {
     @add_header(header)
     if line.label().stage is some(stage) { @stage = stage }
     return
@@ -63,13 +64,17 @@ fn Reader.read_line(edit self, text: Str) {
   if line.label().stage is some(stage) { (@stage, @times) = (stage, []) }
 }
 
-// A row with only its stage and its areas, such as ",2,3,4", may count up as days do.
-fn Reader.starts_under_stage(self, line: Line, header: Header) -> Bool {
+// A row's areas may count up as days do. It's then known by how it starts: with times that can't
+// be read, or with its stage's number, as ",2,3,4" does.
+fn Reader.is_really_a_row(self, header: Header) -> Bool {
   above = @header else return false
+  if header.title.first() is some(word) {
+    return word[0].is_digit() and header.title != above.title
+  }
+
   above.has_stage_column
     and @separator != :space
     and not @is_after_header
-    and line.label().words.is_empty()
     and header.first_column < above.first_column
 }
 
@@ -90,17 +95,30 @@ fn Reader.is_title(self, line: Line) -> Bool {
   filled = line.values().count(cell => not cell.is_empty())
   numbers = filled + label.words.count(has_digit) - if label.stage is none { 0 } else { 1 }
   is_full_width = @header is some(header) and line.values().size >= header.days.size and filled > 0
-  label.times.is_empty() and numbers < 3 and not is_full_width
+  label.times.is_empty() and numbers < 3 and not is_full_width and not @has_cells_after_stage(line)
 }
 
-fn has_digit(text: Str) -> Bool { text.bytes.any(byte => byte.is_digit()) }
+// Where the rows name their stages, a stage with cells after it is a row, however short or spoilt.
+fn Reader.has_cells_after_stage(self, line: Line) -> Bool {
+  if not @has_stages_on_rows { return false }
+  filled = line.cells.filter(cell => not cell.is_empty())
+  if @separator == :space {
+    return filled is ["stage", _, ..]
+      and filled[2..].any(cell => table_line.read_numbers(cell) is not none)
+  }
+
+  first = filled.first() else return false
+  if first.starts_with("stage") { return filled.size > 1 }
+  @header?.has_stage_column == true and first.parse_digits(10) is not none
+}
 
 fn Reader.read_row(edit self, whole: Line) {
   header = copy @header else fail BadRow { message: "The days of the month have to come first." }
   line = if @separator == :space { whole } else { whole.starting_at(header.first_column) }
   label = with_stage_column(line.label(), header)
   if label.stage is some(stage) { @stage = stage }
-  if label.stage is none or not label.times.is_empty() { @times = label.times }
+  @has_stages_on_rows = label.stage is not none
+  if label.stage is none or label.has_a_time() { @times = label.times }
   if not label.numbers.is_empty() {
     fail BadRow { message: "“{line.cells[line.label_size - 1]}” isn't an area's number." }
   }
@@ -111,6 +129,12 @@ fn Reader.read_row(edit self, whole: Line) {
     fail BadRow {
       message: "It has {cells.size.with_noun("cell", "cells")} for {width} columns of days.",
     }
+  }
+
+  // A spoilt cell reads as the label's end, and blanks beyond the table would make up the width.
+  is_label_long = @separator != :space and line.label_size > header.first_column
+  if is_label_long and cells[width - 1].is_empty() and not line.ends_in_time_or_stage() {
+    fail BadRow { message: "“{line.cells[line.label_size - 1]}” isn't an area's number." }
   }
 
   for column, days in header.days {

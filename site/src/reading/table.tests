@@ -1,3 +1,5 @@
+import ./plain_text
+
 // Lists each slot as "stage/day start+minutes areas", in one order whatever the layout.
 fn slots_of(text: Str) -> List<Text> {
   reading = read(text)
@@ -178,8 +180,8 @@ fn Layout.label(self, stage: Str, from: Str, to: Str, is_stage_first: Bool) -> L
   if is_stage_first { stage_cell + times } else { times + stage_cell }
 }
 
-// A line of the written table. `areas_at` is where its areas start, if it's a row.
-data Written { cells: List<Text>, areas_at: Size? = none }
+// A line of the written table. If it's a row, `areas_at` is where its areas start.
+data Written { cells: List<Text>, row: DrawnRow? = none, areas_at: Size = 0 }
 
 fn write(drawn: DrawnTable, layout: Layout) -> List<Written> {
   // Between spaces, "Stage 1 2 3" could be a row, so the stage's column can't come last.
@@ -241,7 +243,7 @@ fn write(drawn: DrawnTable, layout: Layout) -> List<Written> {
       cell.map(it => "{it}").join(layout.between_areas)
     })
 
-    lines.push(Written { cells: label + areas, areas_at: label.size })
+    lines.push(Written { cells: label + areas, row, areas_at: label.size })
   }
 
   lines
@@ -293,4 +295,100 @@ test "a stage with no times and empty cells is a heading, which lends no times t
   top = "Time;;1;2\n06:00-08:30;Stage 1;7;8\n;Stage 2;;"
   expect slots_of(top) == ["1/1 06:00+150 7", "1/2 06:00+150 8"]
   expect problems_of("{top}\n;Stage 3;1;9") == ["4: It needs two times, as in “22:00-00:30”."]
+}
+
+type Damage = bad_cell | extra_cell | lost_cell | lost_blanks | bad_time | bad_times
+
+// Returns none if this can't be done to the row, or would make it a good row of some other table.
+fn Written.damaged(self, damage: Damage, layout: Layout) -> Written? {
+  (row, areas_at) = (try @row, @areas_at)
+  var cells = @cells
+  chosen = areas_at + Random.below(cells.size - areas_at)
+  match damage {
+    :bad_cell => cells[chosen] = one_of(["1O", "x", "n/a", "7-9", "7.5", "?"])
+    :extra_cell => cells.push("5")
+    :lost_cell => cells.remove(chosen)
+    :lost_blanks => while cells.last() == "" { _ = cells.pop() }
+    :bad_time | :bad_times => {
+      var is_first = true
+      for edit cell in cells[..areas_at] {
+        var words = plain_text.pieces(cell, "-–")
+        if not words.any(word => clock.read_time(word) is not none) { continue }
+        for edit word in words {
+          if clock.read_time(word) is none or not (is_first or damage == :bad_times) { continue }
+          word = one_of(["22.00", "2200", "25:30", "10pm", "22:5"])
+          is_first = false
+        }
+
+        cell = words.join(" ")
+      }
+    }
+  }
+
+  // A spare cell at the end of the line would stand in for one that's lost.
+  if cells == @cells or (cells.size < @cells.size and layout.spare_cells > 0) { return none }
+  Written { cells, row, areas_at }
+}
+
+fn Written.is_blank(self) -> Bool {
+  @cells[min(@areas_at, @cells.size)..].all(cell => cell == "")
+}
+
+fn with_areas(slots: [Slot]) -> List<Slot> {
+  in_one_order(slots.filter(it => not it.areas.is_empty()))
+}
+
+test "a damaged row is reported by its line, so no area is lost or moved" (_run: u16) {
+  (drawn, layout) = (draw_table(), draw_layout())
+  whole = write(drawn, layout)
+  for damage in Damage.all {
+    var lines = copy whole
+    at = Random.below(lines.size)
+    lines[at] = lines[at].damaged(damage, layout) else continue
+    text = layout.text(lines)
+    reading = read(text)
+
+    // A row with no times to read and nothing in its cells can't be told from a title.
+    if lines[at].is_blank() {
+      others = DrawnTable { ..drawn, rows: drawn.rows.filter(row => row != lines[at].row) }
+      expect not reading.problems.is_empty()
+        or with_areas(reading.rotation.slots) == with_areas(others.slots())
+    } else {
+      line = 1 + at * layout.line_end.bytes.count(it => it == '\n')
+      is_reported = reading.problems.first()?.line == line
+      expect (if is_reported { "reported" } else { "line {line} passed:\n{text}" }) == "reported"
+    }
+  }
+}
+
+test "a spoilt or lost cell doesn't move its row's areas to other days" {
+  expect problems_of("Time;1;2;3;\nStage 1\n06:00-08:30;1O;7;8;")
+    == ["3: “1o” isn't an area's number."]
+  expect problems_of("| Time | 1 | 2 | 3 |\nStage 1\n| 06:00-08:30 | 7 | 8 |")
+    == ["3: It has 2 cells for 3 columns of days."]
+}
+
+test "a damaged row isn't taken for a heading, for the days, or for the slot above" {
+  top = "Time;;1;2;3\n06:00-08:30;Stage 1;7;8;9\n"
+  needs_times: List<Text> = ["3: It needs two times, as in “22:00-00:30”."]
+  expect problems_of("{top};Stage 2;7") == ["3: It has 1 cell for 3 columns of days."]
+  expect problems_of("{top};Stage 2;;;1O") == ["3: It has 0 cells for 3 columns of days."]
+  expect problems_of("{top}22.00-00.30;Stage 2;7;8;9") == needs_times
+  expect problems_of("{top}22.00-00.30;;7;8;9") == needs_times
+}
+
+test "titles and later headers aren't taken for damaged rows" {
+  for text in [
+    "Time;;1;2\nStage 1;;;\n06:00-08:30;Stage 1;7;8\nStage 2;;;\n06:00-08:30;Stage 2;9;3\nPage 1",
+    "Day 1 2\nStage 1 06:00-08:30 7 8\nStage 2 schedule\nStage 2 06:00-08:30 9 3\nUpdated 12.03.2027",
+    "2027 rota;1;2\nStage 1\n06:00-08:30;7;8\nStage 2;(2000 MW)\n2027 rota;1;2\n06:00-08:30;9;3",
+    "Time;;1;2\n06:00-08:30;Stage 1 (1000MW);7;8\n;Stage 2 (2000MW);9;3",
+  ] {
+    expect slots_of(text)
+      == ["1/1 06:00+150 7", "1/2 06:00+150 8", "2/1 06:00+150 9", "2/2 06:00+150 3"]
+  }
+
+  weeks = "Stage 1\nWeek 1;1;2\n06:00-08:30;7;8\nWeek 2;8;9\n06:00-08:30;9;3"
+  expect slots_of(weeks)
+    == ["1/1 06:00+150 7", "1/2 06:00+150 8", "1/8 06:00+150 9", "1/9 06:00+150 3"]
 }

@@ -9,6 +9,16 @@ pub type Separator = tab | bar | semicolon | comma | space
 // are neither a time nor a stage.
 pub data Label { words: List<Text>, times: List<Int>, stage: Int?, numbers: List<Int> }
 
+// Whether it has a time, even one that can't be read, such as "22.00" or "10pm".
+pub fn Label.has_a_time(self) -> Bool {
+  @words.any(word => {
+    parts = pieces(word, ":.h")
+    has_digit(word) and (parts.size > 1 or word.ends_with("am") or word.ends_with("pm"))
+  })
+}
+
+pub fn has_digit(text: Str) -> Bool { text.bytes.any(byte => byte.is_digit()) }
+
 // The first `label_size` of the cells are the label.
 pub data Line { cells: List<Text>, label_size: Size } where label_size <= cells.size
 
@@ -24,11 +34,16 @@ pub fn split(text: Str, separator: Separator) -> Line {
 fn split_cells(text: Str, separator: Separator) -> List<Text> {
   match separator {
     :tab => split_as_csv(text, '\t')
-    :bar => split_as_csv(text, '|')
+    :bar => split_as_csv(without_last_bar(text), '|')
     :semicolon => split_as_csv(text, ';')
     :comma => split_as_csv(text, ',')
     :space => pieces(text.replace(", ", ",").replace(" / ", "/").replace(" & ", "&"), "")
   }
+}
+
+// The bar that closes "| 7 | 8 |" has no cell after it, which could stand in for a lost one.
+fn without_last_bar(text: Str) -> Str {
+  if text.trim().starts_with("|") { text.trim().strip_suffix("|") else text } else { text }
 }
 
 fn split_as_csv(text: Str, mark: csv.Separator) -> List<Text> {
@@ -77,10 +92,17 @@ pub fn Line.starting_at(self, column: Size) -> Line {
   Line { cells: @cells, label_size: min(max(@label_size, column), @cells.size) }
 }
 
+// Whether the label's last cell has what a label is for.
+pub fn Line.ends_in_time_or_stage(self) -> Bool {
+  cell = @cells[..@label_size].last() else return false
+  label = Line { cells: [cell], label_size: 1 }.label()
+  not label.times.is_empty() or label.stage is not none
+}
+
 pub fn Line.values(self) -> [Text] { @cells[@label_size..] }
 
 // The line that heads the columns. `days` has the days of the month that each one is for.
-pub data Header { first_column: Size, days: List<List<Int>>, has_stage_column: Bool }
+pub data Header { title: List<Text>, first_column: Size, days: List<List<Int>>, has_stage_column: Bool }
 
 // Returns none unless the line's cells count up through days of the month.
 pub fn Line.header(self) -> Header? {
@@ -98,5 +120,5 @@ pub fn Line.header(self) -> Header? {
   }
 
   if days.size < 2 { return none }
-  Header { first_column: @label_size + first, days, has_stage_column: label.words.has("stage") }
+  Header { title: label.words, first_column: @label_size + first, days, has_stage_column: label.words.has("stage") }
 }
