@@ -79,6 +79,9 @@ pub fn announcements_in(notices: [Notice]) -> List<Announcement> {
 
 // An example that's given other words is no longer one.
 pub fn Notice.corrected(self, issued: Issued, text: Str) -> Notice {
+  // It keeps its place among the notices that were issued with it.
+  claim result.id == @id and result.issued == issued and result.text == text
+
   Notice { id: @id, issued, text, is_example: @is_example and text == @text }
 }
 
@@ -115,6 +118,10 @@ pub fn Desk.area_in(self, rotation: Rotation) -> Int? {
 pub fn Desk.setup(self, rotation: Rotation) -> Setup? {
   claim if result is some(setup) {
     @includes_lower == setup.includes_lower and @area == setup.area
+  }
+
+  claim if result is some(setup) {
+    (setup.generator, setup.first_day, setup.day_count) == (@generator, @first_day, @day_count)
   }
 
   Setup {

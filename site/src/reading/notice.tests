@@ -756,3 +756,25 @@ test "whenever a heading stops a line from being read, the line's flag says what
     }
   }
 }
+
+test "each way of saying “daily” repeats a period, for 62 days at most" {
+  for daily in ["daily", "nightly", "every day", "every night", "each day", "each night"] {
+    text = "Stage 4 {daily} from 22:00 to 05:00"
+    expect periods("{text} until Sunday.") == ["4: Fri 8 Jan 22:00 to Sat 05:00 x3"]
+    expect periods("{text} until 30 June.") == ["4: Fri 8 Jan 22:00 to Sat 05:00 x62"]
+  }
+}
+
+test "hours on days that aren't named are flagged, and not read as today's alone" {
+  for days in ["on some evenings", "in the mornings", "on most nights", "weekly"] {
+    expect refusal("Stage 4 from 16:00 to 22:00 {days}.") != ""
+  }
+}
+
+test "“after which”, a day's own loadshedding, and a web page's spaces and apostrophes" {
+  expect periods("Stage 4 until 16:00 on Sunday, after which Stage 2 until 22:00.")
+    == ["4: Fri 8 Jan 10:00 to Sun 10 Jan 16:00", "2: Sun 10 Jan 16:00 to 22:00"]
+  expect periods("Tuesday’s loadshedding will be Stage\u{a0}4 from 16:00\u{a0}to 22:00.")
+    == ["4: Tue 12 Jan 16:00 to 22:00"]
+  expect refusal("Stage 4 won’t apply from 16:00 to 22:00.").contains("won't")
+}
