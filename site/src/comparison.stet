@@ -34,13 +34,15 @@ fn compare(before: Sheet, after: Sheet) -> Comparison {
   }
 
   claim every run in before.runs {
-    after.nearby_runs.any(it => it.overlaps(run)) or result.changes.has(Change { run, verdict: :dropped })
+    after.nearby_runs.any(it => it.overlaps(run))
+      or result.changes.has(Change { run, verdict: :dropped })
   }
 
   // Nothing else is.
   claim every change in result.changes {
     if change.verdict == :dropped {
-      before.runs.has(change.run) and every run in after.nearby_runs { not run.overlaps(change.run) }
+      before.runs.has(change.run)
+        and every run in after.nearby_runs { not run.overlaps(change.run) }
     } else {
       changes.verdict_on(change.run, before.runs) == change.verdict
         and after.nearby_runs.has(change.run)
@@ -54,7 +56,8 @@ fn compare(before: Sheet, after: Sheet) -> Comparison {
   }
 
   period = after.setup.period()
-  to_compare = after.nearby_runs.filter(run => run.overlaps(period) or before.runs.any(it => it.overlaps(run)))
+  to_compare =
+    after.nearby_runs.filter(run => run.overlaps(period) or before.runs.any(it => it.overlaps(run)))
   Comparison {
     changes: changes.between(before.runs, to_compare),
     running: total_minutes(after.runs) - total_minutes(before.runs),

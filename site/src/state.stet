@@ -46,8 +46,11 @@ pub live run_sheet: Sheet? =
 pub live sheet_warnings: List<Text> =
   @notice_warnings + (@run_sheet.map(it => warnings.about_runs(it)) else [])
 
-pub live last_change: Comparison? =
-  if @run_sheet is some(after) { comparison.since_previous(@rotation, @notices, after) } else { none }
+pub live last_change: Comparison? = if @run_sheet is some(after) {
+  comparison.since_previous(@rotation, @notices, after)
+} else {
+  none
+}
 
 pub live run_changes: List<Change> = @last_change?.changes else []
 

@@ -102,7 +102,12 @@ pub fn Line.ends_in_time_or_stage(self) -> Bool {
 pub fn Line.values(self) -> [Text] { @cells[@label_size..] }
 
 // The line that heads the columns. `days` has the days of the month that each one is for.
-pub data Header { title: List<Text>, first_column: Size, days: List<List<Int>>, has_stage_column: Bool }
+pub data Header {
+  title: List<Text>,
+  first_column: Size,
+  days: List<List<Int>>,
+  has_stage_column: Bool,
+}
 
 // Returns none unless the line's cells count up through days of the month.
 pub fn Line.header(self) -> Header? {
@@ -120,5 +125,10 @@ pub fn Line.header(self) -> Header? {
   }
 
   if days.size < 2 { return none }
-  Header { title: label.words, first_column: @label_size + first, days, has_stage_column: label.words.has("stage") }
+  Header {
+    title: label.words,
+    first_column: @label_size + first,
+    days,
+    has_stage_column: label.words.has("stage"),
+  }
 }

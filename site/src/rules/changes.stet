@@ -36,7 +36,9 @@ pub fn between(before: [Span], after: [Span]) -> List<Change> {
     if change.verdict == :dropped {
       before.has(change.run) and every run in after { not run.overlaps(change.run) }
     } else {
-      after.has(change.run) and not before.has(change.run) and verdict_on(change.run, before) == change.verdict
+      after.has(change.run)
+        and not before.has(change.run)
+        and verdict_on(change.run, before) == change.verdict
     }
   }
 

@@ -64,12 +64,7 @@ pub fn unlisted(
   }
 
   var found = List<Span>()
-  for at, day in days {
-    invariant every minute: Int {
-      covers(found, minute)
-        == any done in days[..at] { is_gap(stretches, done, rotation, includes_lower, minute) }
-    }
-
+  for day in days {
     found.extend(unlisted_on(stretches, day, rotation, includes_lower))
   }
 

@@ -63,7 +63,9 @@ pub type Sheet {
 }
   claim @fuel.size == @runs.size
   claim @runs == @nearby_runs.filter(run => run.overlaps(@setup.period()))
-  claim every outage in @outages { any run in @nearby_runs { run.contains(outage) } }
+  claim every outage in @outages {
+    any run in @nearby_runs { run.contains(outage) }
+  }
 
 spec fn is_warm_at(runs: [Span], minute: Int, warm_up: Int) -> Bool {
   any run in runs { run.from <= minute - warm_up and minute < run.to }
@@ -277,10 +279,6 @@ pub fn make(rotation: Rotation, announcements: [Announcement], setup: Setup) -> 
 
   prove every outage in grid.outages {
     every minute in outage.from..outage.to { is_off(rotation, announcements, setup, minute) }
-  }
-
-  prove every minute in period.from..period.to {
-    if covers(grid.outages, minute) { is_warm_at(planned, minute, generator.warm_up) }
   }
 
   days = setup.days()

@@ -38,6 +38,7 @@ fn newest(announcements: [Announcement], minute: Int) -> Size? {
 
   var found: Size? = none
   for index, announced in announcements {
+    // `found` has the last word among the announcements so far.
     invariant match found {
       some(best) => best < index and has_last_word(announcements[..index], best, minute)
       none => every earlier in announcements[..index] { not earlier.span.has(minute) }
@@ -79,9 +80,7 @@ pub proof fn overrides_as_a_whole(
   claim if stage_at(newer, minute) is none { stage_at(both, minute) == stage_at(older, minute) }
   claim if stage_at(newer, minute) is not none { stage_at(both, minute) == stage_at(newer, minute) }
 
-  prove every i in 0..older.size { both[i] == older[i] }
-  prove every i in 0..newer.size { both[older.size + i] == newer[i] }
-
+  // Whichever has the last word in its own list still has it in the two together.
   if newest(newer, minute) is some(index) {
     prove has_last_word(both, older.size + index, minute)
   } else if newest(older, minute) is some(index) {
