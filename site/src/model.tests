@@ -1,6 +1,7 @@
 // The whole pipeline beside a plain model, which goes a minute at a time and shares none of its
 // code. Times here count from 28 January 2027, and the sheet starts on the 31st, so the model sees
 // past both its ends.
+import random { Rng }
 import ./comparison
 import ./desk { Desk }
 import ./rows
@@ -28,39 +29,41 @@ data Site {
   day_count: Int,
 }
 
-fn one_of(choices: [Int]) -> Int { choices[Random.below(choices.size)] }
+fn one_of(edit rng: Rng, choices: [Int]) -> Int { choices[rng.below(choices.size)] }
 
 // Times are on the half hour, and limits within a minute of one, so that they often just meet.
-fn draw_site() -> Site {
-  longest = one_of([2, 5, 9, 47])
-  slots = List.filled_by(one_of([3, 12, 30, 60]), _ => {
-    from = Random.below(7 * 48) * 30
-    to = from + (1 + Random.below(longest)) * 30
-    DrawnSlot { stage: 1 + Random.below(3), from, to, is_ours: Random.below(4) > 0 }
+fn draw_site(seed: u64) -> Site {
+  var rng = random.new(seed)
+  longest = one_of(edit rng, [2, 5, 9, 47])
+  slots = List.filled_by(one_of(edit rng, [3, 12, 30, 60]), _ => {
+    from = rng.below(7 * 48) * 30
+    to = from + (1 + rng.below(longest)) * 30
+    DrawnSlot { stage: 1 + rng.below(3), from, to, is_ours: rng.below(4) > 0 }
   })
 
   // Half the notices start at midnight, as the sheet does, and many of those last a day.
-  notices = List.filled_by(1 + Random.below(6), _ => {
-    from = one_of([Random.below(5 * 48) * 30, (2 + Random.below(3)) * 1440])
-    to = from + one_of([48, 1 + Random.below(8), 1 + Random.below(140)]) * 30
-    DrawnNotice { stage: Random.below(5), from, to, issued: Random.below(3) }
+  notices = List.filled_by(1 + rng.below(6), _ => {
+    from = if rng.chance(0.5) { rng.below(5 * 48) * 30 } else { (2 + rng.below(3)) * 1440 }
+    lengths = [48, 1 + rng.below(8), 1 + rng.below(140)]
+    to = from + one_of(edit rng, lengths) * 30
+    DrawnNotice { stage: rng.below(5), from, to, issued: rng.below(3) }
   })
 
-  capacity = one_of([60, 200, 1000])
+  capacity = one_of(edit rng, [60, 200, 1000])
   generator = Generator {
-    rate: LitresAnHour.units(one_of([7, 125, 600, 853])),
-    tank: Tank { capacity, reserve: one_of([0, 20, 59]), level: Random.below(capacity + 1) },
-    join: one_of([0, 29, 30, 60, 89, 90, 240, 360]),
-    warm_up: one_of([0, 10, 29, 30, 60]),
+    rate: LitresAnHour.units(one_of(edit rng, [7, 125, 600, 853])),
+    tank: Tank { capacity, reserve: one_of(edit rng, [0, 20, 59]), level: rng.below(capacity + 1) },
+    join: one_of(edit rng, [0, 29, 30, 60, 89, 90, 240, 360]),
+    warm_up: one_of(edit rng, [0, 10, 29, 30, 60]),
   }
 
   standing = DrawnNotice { stage: 3, from: 0, to: all_minutes - 30, issued: 0 }
   Site {
     slots,
-    notices: if Random.below(2) == 0 { [standing] + notices } else { notices },
-    includes_lower: Random.below(3) > 0,
+    notices: if rng.below(2) == 0 { [standing] + notices } else { notices },
+    includes_lower: rng.below(3) > 0,
     generator,
-    day_count: 1 + Random.below(2),
+    day_count: 1 + rng.below(2),
   }
 }
 
@@ -205,9 +208,9 @@ fn Site.cut_short(self, runs: [Span]) -> List<(Int, Int)> {
 }
 
 test "the runs are the model's as far as a day beyond, and whole unless the sheet warns" (
-  _run: u16,
+  seed: u64,
 ) {
-  site = draw_site()
+  site = draw_site(seed)
   (made, off) = (site.sheet(), site.off())
   expect site.cut_short(made.runs) == site.cut_short(site.sheet_runs_for(site.off_nearby()))
 
@@ -220,8 +223,8 @@ test "the runs are the model's as far as a day beyond, and whole unless the shee
   }
 }
 
-test "the times that are unknown, or not in the table, are the model's" (_run: u16) {
-  site = draw_site()
+test "the times that are unknown, or not in the table, are the model's" (seed: u64) {
+  site = draw_site(seed)
   (listed, stages) = (rows.list(site.sheet()), site.stages())
   unlisted = List.filled_by(
     all_minutes,
@@ -263,8 +266,8 @@ fn Site.duties(self, runs: [Span]) -> List<(rows.Kind, Int, Int)> {
   found
 }
 
-test "the fuel, the refuelling and its deadlines are the model's" (_run: u16) {
-  site = draw_site()
+test "the fuel, the refuelling and its deadlines are the model's" (seed: u64) {
+  site = draw_site(seed)
   made = site.sheet()
   listed = rows.list(made).filter(row => row.kind is :run | :refuel | :top_up)
   expected = site.duties(made.runs)
@@ -299,8 +302,8 @@ fn Site.first_refuelling(self, runs: [Span]) -> Int? {
 
 fn share_a_minute(a: Span, b: Span) -> Bool { max(a.from, b.from) < min(a.to, b.to) }
 
-test "the changes are the model's, and nothing is dropped that still has an outage" (_run: u16) {
-  site = draw_site()
+test "the changes are the model's, and nothing is dropped that still has an outage" (seed: u64) {
+  site = draw_site(seed)
   (made, previous) = (site.sheet(), site.without_newest())
   found = comparison.since_previous(site.rotation(), site.desk().notices_in_order(), made)
   expect (found is none) == (site.notices.size == 1)

@@ -1,3 +1,4 @@
+import random { Rng }
 import ./plain_text
 
 // Lists each slot as "stage/day start+minutes areas", in one order whatever the layout.
@@ -92,37 +93,35 @@ data Layout {
   line_end: Text,
 }
 
-fn one_of(choices: [Text]) -> Text { choices[Random.below(choices.size)] }
-
-fn toss() -> Bool { Random.below(2) == 0 }
+fn one_of(edit rng: Rng, choices: [Text]) -> Text { choices[rng.below(choices.size)] }
 
 // Some rows count up as a header does, and some are empty.
-fn draw_areas(width: Size) -> List<List<Int>> {
-  (kind, first) = (Random.below(8), 1 + Random.below(4))
+fn draw_areas(edit rng: Rng, width: Size) -> List<List<Int>> {
+  (kind, first) = (rng.below(8), 1 + rng.below(4))
   List.filled_by(width, column => match kind {
     0 => [first + column]
     1 => []
-    2 | 3 => List.filled_by(Random.below(4), _ => 1 + Random.below(120))
-    else => [1 + Random.below(16)]
+    2 | 3 => List.filled_by(rng.below(4), _ => 1 + rng.below(120))
+    else => [1 + rng.below(16)]
   })
 }
 
-fn draw_table() -> DrawnTable {
-  (width, is_paired) = [(2, false), (3, false), (4, true), (16, true), (31, false)][Random.below(5)]
+fn draw_table(edit rng: Rng) -> DrawnTable {
+  (width, is_paired) = [(2, false), (3, false), (4, true), (16, true), (31, false)][rng.below(5)]
   columns = List.filled_by(
     width,
     i => [i + 1, i + 17].filter(day => day == i + 1 or (is_paired and day <= 31)),
   )
-  (first_stage, stages) = (1 + Random.below(14), 1 + Random.below(3))
-  (first_start, minutes) = (Random.below(16) * 30, 30 + Random.below(24) * 30)
+  (first_stage, stages) = (1 + rng.below(14), 1 + rng.below(3))
+  (first_start, minutes) = (rng.below(16) * 30, 30 + rng.below(24) * 30)
   var rows = List<DrawnRow>()
-  for slot in 0..1 + Random.below(3) {
+  for slot in 0..1 + rng.below(3) {
     for stage in first_stage..first_stage + stages {
       rows.push(DrawnRow {
         stage,
         starts: first_start + slot * 480,
         minutes,
-        areas: draw_areas(width),
+        areas: draw_areas(edit rng, width),
       })
     }
   }
@@ -132,21 +131,23 @@ fn draw_table() -> DrawnTable {
   DrawnTable { columns, rows }
 }
 
-fn draw_layout() -> Layout {
-  mark = one_of([" ", "\t", "|", ";", ","])
-  stage_place = StagePlace.all[Random.below(3)]
+fn draw_layout(edit rng: Rng) -> Layout {
+  mark = one_of(edit rng, [" ", "\t", "|", ";", ","])
+  stage_place = StagePlace.all[rng.below(3)]
   Layout {
     mark,
     stage_place,
-    is_merged: stage_place != :heading and toss() and not (mark == " " and stage_place == :column),
-    has_two_header_lines: toss(),
-    splits_times: toss(),
-    spare_cells: if mark == " " { 0 } else { Random.below(3) },
-    time_style: Random.below(4),
-    dash: one_of(["-", " - ", "–", " to "]),
-    between_areas: one_of([",", ", ", "/", " / ", " & ", "+"]),
-    blank: if mark == " " { "-" } else { one_of(["", "-", "–"]) },
-    line_end: one_of(["\n", "\r\n", "\n\n"]),
+    is_merged: stage_place != :heading
+      and rng.chance(0.5)
+      and not (mark == " " and stage_place == :column),
+    has_two_header_lines: rng.chance(0.5),
+    splits_times: rng.chance(0.5),
+    spare_cells: if mark == " " { 0 } else { rng.below(3) },
+    time_style: rng.below(4),
+    dash: one_of(edit rng, ["-", " - ", "–", " to "]),
+    between_areas: one_of(edit rng, [",", ", ", "/", " / ", " & ", "+"]),
+    blank: if mark == " " { "-" } else { one_of(edit rng, ["", "-", "–"]) },
+    line_end: one_of(edit rng, ["\n", "\r\n", "\n\n"]),
   }
 }
 
@@ -183,9 +184,9 @@ fn Layout.label(self, stage: Str, from: Str, to: Str, is_stage_first: Bool) -> L
 // A line of the written table. If it's a row, `areas_at` is where its areas start.
 data Written { cells: List<Text>, row: DrawnRow? = none, areas_at: Size = 0 }
 
-fn write(drawn: DrawnTable, layout: Layout) -> List<Written> {
+fn write(edit rng: Rng, drawn: DrawnTable, layout: Layout) -> List<Written> {
   // Between spaces, "Stage 1 2 3" could be a row, so the stage's column can't come last.
-  is_stage_first = toss() or (layout.mark == " " and layout.stage_place == :column)
+  is_stage_first = rng.chance(0.5) or (layout.mark == " " and layout.stage_place == :column)
   titles = layout.label(
     if layout.stage_place == :column { "Stage" } else { "" },
     "Time",
@@ -204,15 +205,26 @@ fn write(drawn: DrawnTable, layout: Layout) -> List<Written> {
     })
   }
 
-  var lines: List<Written> = if toss() { [Written { cells: ["City schedule 2027"] }] } else { [] }
-  repeats_header = layout.stage_place == :heading and toss()
+  var lines: List<Written> = if rng.chance(0.5) {
+    [Written { cells: ["City schedule 2027"] }]
+  } else {
+    []
+  }
+
+  repeats_header = layout.stage_place == :heading and rng.chance(0.5)
   if not repeats_header { lines.extend(header) }
 
   in_order = drawn.rows.sorted_by(row => if layout.is_merged { row.starts } else { row.stage })
   for at, row in in_order {
     if layout.stage_place == :heading and (at == 0 or in_order[at - 1].stage != row.stage) {
       lines.push(Written {
-        cells: [one_of(["Stage {row.stage}", "STAGE {row.stage}:", "Stage{row.stage} schedule"])],
+        cells: [
+          one_of(edit rng, [
+            "Stage {row.stage}",
+            "STAGE {row.stage}:",
+            "Stage{row.stage} schedule",
+          ]),
+        ],
       })
 
       if repeats_header { lines.extend(header) }
@@ -281,9 +293,10 @@ fn verdict(text: Str, drawn: DrawnTable) -> Text {
   if in_one_order(reading.rotation.slots) == drawn.slots() { "right" } else { "misread:\n{text}" }
 }
 
-test "a drawn table is read back exactly, in whatever layout it's written" (_run: u16) {
-  (drawn, layout) = (draw_table(), draw_layout())
-  expect verdict(layout.text(write(drawn, layout)), drawn) == "right"
+test "a drawn table is read back exactly, in whatever layout it's written" (seed: u64) {
+  var rng = random.new(seed)
+  (drawn, layout) = (draw_table(edit rng), draw_layout(edit rng))
+  expect verdict(layout.text(write(edit rng, drawn, layout)), drawn) == "right"
 }
 
 test "a row isn't taken for the days because its stage and its areas count up" {
@@ -300,12 +313,12 @@ test "a stage with no times and empty cells is a heading, which lends no times t
 type Damage = bad_cell | extra_cell | lost_cell | lost_blanks | bad_time | bad_times
 
 // Returns none if this can't be done to the row, or would make it a good row of some other table.
-fn Written.damaged(self, damage: Damage, layout: Layout) -> Written? {
+fn Written.damaged(self, edit rng: Rng, damage: Damage, layout: Layout) -> Written? {
   (row, areas_at) = (try @row, @areas_at)
   var cells = @cells
-  chosen = areas_at + Random.below(cells.size - areas_at)
+  chosen = areas_at + rng.below(cells.size - areas_at)
   match damage {
-    :bad_cell => cells[chosen] = one_of(["1O", "x", "n/a", "7-9", "7.5", "?"])
+    :bad_cell => cells[chosen] = one_of(edit rng, ["1O", "x", "n/a", "7-9", "7.5", "?"])
     :extra_cell => cells.push("5")
     :lost_cell => cells.remove(chosen)
     :lost_blanks => while cells.last() == "" { _ = cells.pop() }
@@ -316,7 +329,7 @@ fn Written.damaged(self, damage: Damage, layout: Layout) -> Written? {
         if not words.any(word => clock.read_time(word) is not none) { continue }
         for edit word in words {
           if clock.read_time(word) is none or not (is_first or damage == :bad_times) { continue }
-          word = one_of(["22.00", "2200", "25:30", "10pm", "22:5"])
+          word = one_of(edit rng, ["22.00", "2200", "25:30", "10pm", "22:5"])
           is_first = false
         }
 
@@ -338,13 +351,14 @@ fn with_areas(slots: [Slot]) -> List<Slot> {
   in_one_order(slots.filter(it => not it.areas.is_empty()))
 }
 
-test "a damaged row is reported by its line, so no area is lost or moved" (_run: u16) {
-  (drawn, layout) = (draw_table(), draw_layout())
-  whole = write(drawn, layout)
+test "a damaged row is reported by its line, so no area is lost or moved" (seed: u64) {
+  var rng = random.new(seed)
+  (drawn, layout) = (draw_table(edit rng), draw_layout(edit rng))
+  whole = write(edit rng, drawn, layout)
   for damage in Damage.all {
     var lines = copy whole
-    at = Random.below(lines.size)
-    lines[at] = lines[at].damaged(damage, layout) else continue
+    at = rng.below(lines.size)
+    lines[at] = lines[at].damaged(edit rng, damage, layout) else continue
     text = layout.text(lines)
     reading = read(text)
 
