@@ -26,27 +26,61 @@ You get the runs, when to refuel, and what the newest notice changed, to copy, p
 
 ## The rules, and what's proved
 
-These are proved for every input, from the table and the notices as they were read. The claims are
-in `site/src/rules/`.
+These are proved for every input, starting from the table and each notice's periods as they were
+read. The claims are in `site/src/`: in `rules/`, `desk.stet`, `rows.stet` and `comparison.stet`.
 
-- A newer notice decides the minutes that it covers, and changes no others.
-- A minute of the sheet is listed as unknown just when no notice covers it.
-- A slot keeps its full length past midnight. If it's shed as it starts, all of it is an outage.
-- The outages hold exactly the minutes that are shed, and none is in two of them.
-- Whenever the table and the notices put the area off during the sheet's days, a run covers that
-  minute, and began at least the warm-up before it.
-- Near neighbors share a run, runs never overlap, and each starts and stops for an outage.
+**The notices**
+
+- Each minute has the stage from the newest notice that covers it, so a newer notice changes no
+  other minute. That's by time of issue, and then by paste, whatever order they're kept in.
+- Pasting, correcting or removing a notice leaves the others as they are.
+
+**The finished sheet**
+
+- A minute is listed as unknown just when no notice covers it.
+- It's listed as "Not in the table" just when its stage needs a list that has no cell for that day.
+- The outages are exactly the minutes that the area is off, as far as a day beyond the sheet, and
+  none is in two of them. Once a slot is shed, it's an outage to its end, even past midnight.
+- Whenever the area is off during the sheet's days, a run covers that minute, and began at least the
+  warm-up before it.
+- No run is for nothing. Each starts just the warm-up before a minute that's off, and ends with one.
+- On the sheet's days, a gap between two outages is run through just when it's within the joining
+  limit, or no longer than the warm-up. Runs never overlap.
 - A run's fuel is its length times the rate, rounded up. No run starts with more than the tank
   holds or ends below the reserve, and fuel is added only when a run would go into the reserve.
-- The changes list every run that's new, different or gone, and no other.
+- "Refuel while running" is due within its run, at the last minute that the reserve is still whole.
+  A run without it lasts to its end.
+- The sheet's rows have every run, refuelling and gap, and no other, in time order, with the sheet's
+  own times and litres.
 
-The second rule, the fifth and the reserve are proved of the finished sheet. The others are proved
-of their own step, and it's only tested that each step is given the right values.
+**The changes**
 
-These are only tested too: reading tables and notices, dates and the clock, finding what's "Not in
-the table", the totals, saving, and all that's drawn, copied or downloaded. The pipeline is also
-compared with a plain model on generated tables and notices. The test tables and notices were
-written by hand in the style of real ones, and none was copied from a municipality or Eskom.
+- Between two sheets, they list every run that's new, different or gone, and no other.
+- No run is called dropped while the newer sheet has an outage in it, even beyond the sheet's ends.
+
+**Where the proofs stop.** They say nothing of a call that panics, and they take the day of the
+month from the same date code as the sheet does. They don't follow the page's own wiring in
+`state.stet`. These are only tested:
+
+- Reading tables and notices, which includes how one notice's own periods are layered. Drawn tables
+  are written in drawn layouts and read back, and a row that's then damaged has to be reported.
+- That the changes are from the sheet without its newest notice, and the figures beside them.
+- That a run which crosses an end of the sheet is whole unless the sheet warns.
+- The totals, the rows' words, dates and the clock, saving, Undo, and all that's drawn, copied or
+  downloaded.
+
+`model.tests` compares the runs, gaps, fuel, deadlines, totals and changes with a plain model that
+goes a minute at a time, on drawn tables, notices and generators. The test tables and notices are
+made up in the style of real ones, and none was copied from a municipality or Eskom.
+
+## How a table is read
+
+- A line with a stage and nothing else is a heading, even if it has empty cells. A row with no
+  readable times and nothing in its cells may be passed over.
+- A row that has lost a cell is reported, unless a spare blank after the last day takes its place.
+  Its areas are then read a day early, and nothing shows it.
+- A line with no label whose numbers count up is taken for days of the month, unless it starts in a
+  column that's headed "Stage".
 
 ## How a notice is read
 
@@ -111,13 +145,16 @@ can be wrong, so check **Read as**, and add the day or the date to the notice if
   a stage starts partway through one of its slots, the rest of that slot is an outage.
 - If the table lacks the announced stage or the day, that time is flagged "Not in the table", and
   whatever slots are known still count.
+- Only the unknown or unlisted time itself is flagged, though a slot that began in it could run on
+  past its end.
 - A gap too short to warm up in is run through, whatever the joining limit.
 - A run that crosses either end of the sheet is listed and fuelled whole, as far as a day beyond.
   The sheet warns if one may go on further.
 - Fuel is one rate, for warm-up too. Unknown times burn none. A refuelling fills the tank, and
   a run that outlasts a full tank is topped up as it goes.
 - The page doesn't track the real tank, so enter its level again when you move the first day.
-- The changes compare the sheet with the same one without its newest notice.
+- The changes compare the sheet with the same one without its newest notice. If all that's left of a
+  run lies beyond an end of the sheet, it's listed as changed, with the times that are left.
 - A new table asks again whether higher stages include the lower ones.
 
 ## The code

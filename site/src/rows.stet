@@ -40,8 +40,9 @@ spec fn is_for(row: Row, kind: Kind, sheet: Sheet, index: Int) -> Bool {
   spec step = sheet.fuel[index]
   row.kind == kind and match kind {
     :run => (row.from, row.to, row.litres, row.left) == (run.from, run.to, step.burned, step.left)
-    :refuel => step.added_before > 0 and (row.from, row.litres) == (run.from, step.added_before)
-    :top_up => step.top_up_by == row.from and row.litres == step.added_during
+    :refuel => step.added_before > 0
+      and (row.from, row.to, row.litres) == (run.from, run.from, step.added_before)
+    :top_up => step.top_up_by == row.from and (row.to, row.litres) == (run.to, step.added_during)
     :unknown | :unlisted => false
   }
 }

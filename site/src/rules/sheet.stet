@@ -191,8 +191,7 @@ pub fn make(rotation: Rotation, announcements: [Announcement], setup: Setup) -> 
     if is_off(rotation, announcements, setup, minute) { covers(result.outages, minute) }
   }
 
-  // No run is for nothing. It starts just the warm-up before the area is off, and stops while it
-  // is.
+  // No run is for nothing: it warms up for a minute that's off, and its last minute is off too.
   spec warm_up = setup.generator.warm_up
   claim every run in result.runs {
     run.overlaps(setup.period())
