@@ -47,18 +47,20 @@ spec fn is_for(row: Row, kind: Kind, sheet: Sheet, index: Int) -> Bool {
   }
 }
 
+spec fn has_rows_for(rows: [Row], sheet: Sheet, index: Int) -> Bool {
+  spec step = sheet.fuel[index]
+  (any row in rows { is_for(row, :run, sheet, index) })
+    and (step.added_before <= 0 or any row in rows { is_for(row, :refuel, sheet, index) })
+    and (step.top_up_by is none or any row in rows { is_for(row, :top_up, sheet, index) })
+}
+
 spec fn is_gap(row: Row, kind: Kind, span: Span) -> Bool {
   (row.kind, row.from, row.to) == (kind, span.from, span.to)
 }
 
 pub fn list(sheet: Sheet) -> List<Row> {
   // Every run, refuelling and gap has its row.
-  claim every index, step in sheet.fuel {
-    (any row in result { is_for(row, :run, sheet, index) })
-      and (step.added_before <= 0 or any row in result { is_for(row, :refuel, sheet, index) })
-      and (step.top_up_by is none or any row in result { is_for(row, :top_up, sheet, index) })
-  }
-
+  claim every index in 0..sheet.runs.size { has_rows_for(result, sheet, index) }
   claim every span in sheet.unknown {
     any row in result { is_gap(row, :unknown, span) }
   }
@@ -79,19 +81,29 @@ pub fn list(sheet: Sheet) -> List<Row> {
   claim every i in 1..result.size { result[i - 1].from <= result[i].from }
 
   var rows = List<Row>()
-  for index, step in sheet.fuel {
+  for index in 0..sheet.runs.size {
+    // The runs so far have their rows, which saves the prover a long search.
+    invariant every done in 0..index { has_rows_for(rows, sheet, done) }
+
+    step = sheet.fuel[index]
     if step.added_before > 0 { rows.push(refuel_row(sheet, index)) }
     rows.push(run_row(sheet, index))
     if step.top_up_by is some(due) { rows.push(top_up_row(sheet, index, due)) }
   }
 
+  spec for_runs = rows
   for span in sheet.unknown { rows.push(gap_row(:unknown, span, "No stage is announced")) }
   for span in sheet.unlisted {
     rows.push(gap_row(:unlisted, span, "The table lacks rows for the stage or the day"))
   }
 
+  // Neither the gaps nor the sort takes a run's rows away.
+  prove every row in for_runs { rows.has(row) }
+
   // The sort is stable, so a refuelling stays just above the run that it's for.
-  rows.sorted_by(row => row.from)
+  in_order = rows.sorted_by(row => row.from)
+  prove every row in for_runs { in_order.has(row) }
+  in_order
 }
 
 fn run_row(sheet: Sheet, index: Size) -> Row {
