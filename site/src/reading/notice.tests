@@ -778,3 +778,10 @@ test "“after which”, a day's own loadshedding, and a web page's spaces and a
     == ["4: Tue 12 Jan 16:00 to 22:00"]
   expect refusal("Stage 4 won’t apply from 16:00 to 22:00.").contains("won't")
 }
+
+test "yesterday's news doesn't move today's stage to next week" {
+  expect refusal("After two units tripped on Thursday, Stage 4 applies from 16:00 until 22:00.")
+    == "A day or a time in it may belong to other news. Take that news out."
+  expect refusal("Loadshedding was suspended on Wednesday.")
+    == "It may tell of a day gone by. Give the date, or take it out."
+}
