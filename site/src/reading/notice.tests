@@ -785,3 +785,76 @@ test "yesterday's news doesn't move today's stage to next week" {
   expect refusal("Loadshedding was suspended on Wednesday.")
     == "It may tell of a day gone by. Give the date, or take it out."
 }
+
+// Each has a # for a day or a time that isn't the stage's.
+const dated_news: List<Text> = [
+  "after two units tripped #",
+  "after the outages #",
+  "as two units broke down #",
+  "as announced #",
+  "as Koeberg tripped #",
+  "due to a breakdown #",
+  "following the storm #",
+  "with an update #",
+  "to allow for maintenance #",
+  "while repairs continue #",
+]
+
+// Each has a # for the news, and an @ for the stage's own times.
+const places_for_news: List<Text> = [
+  "#, Stage 4 will apply @.",
+  "# Stage 4 will apply @.",
+  "Stage 4, #, will apply @.",
+  "Stage 4 will apply @ #.",
+  "Stage 4 will apply @, #.",
+]
+
+test "news beside a stage leaves its period as it is, or has the sentence flagged" {
+  for times in ["from 16:00 until 22:00", "until further notice", "from 16:00", "until Monday"] {
+    alone = read("Stage 4 will apply {times}.", at("8 10:00")).announcements(0)
+    for place in places_for_news {
+      for news in dated_news {
+        sentence = place.replace("@", times).replace("#", news)
+        undated = sentence.replace(" #", "")
+        expect (undated, read(undated, at("8 10:00")).announcements(0)) == (undated, alone)
+
+        for date in ["on Thursday", "on 12 January", "at 14:00", "at 14:00 on Thursday"] {
+          text = sentence.replace("#", date)
+          reading = read(text, at("8 10:00"))
+          expect (text, reading.announcements(0))
+            == (text, if reading.unread.is_empty() { alone } else { [] })
+        }
+      }
+    }
+  }
+}
+
+test "what a stage was on an earlier weekday changes nothing that's to come" {
+  standing = "Stage 4 until further notice."
+  for history in ["Loadshedding was suspended", "Stage 2 was implemented", "We had Stage 1"] {
+    for date in [
+      "on Thursday",
+      "at 05:00 on Tuesday",
+      "from 05:00 until 16:00 on Wednesday",
+      "from Monday to Wednesday",
+      "until Thursday",
+    ] {
+      for text in ["{standing} {history} {date}.", "{standing} {date}, {history}."] {
+        expect (text, read(text, at("8 10:00")).announcements(0))
+          == (text, read(standing, at("8 10:00")).announcements(0))
+      }
+    }
+  }
+}
+
+test "a stage keeps its own days beside news, a title or a past start" {
+  for (text, expected) in [
+    ("Stage 4 was implemented at 05:00 and will continue until Monday.", "Fri 8 Jan 05:00"),
+    ("Stage 4 will apply to replenish reserves from Sunday until Monday.", "Sun 10 Jan 00:00"),
+    ("Two units tripped, so Stage 4 will apply until Monday.", "Fri 8 Jan 10:00"),
+    ("Loadshedding update for Sunday - Stage 4 from 16:00 until Monday", "Sun 10 Jan 16:00"),
+    ("After 16:00 on Sunday, Stage 4 until Monday.", "Sun 10 Jan 16:00"),
+  ] {
+    expect periods(text) == ["4: {expected} to Tue 12 Jan 00:00"]
+  }
+}
