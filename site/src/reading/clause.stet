@@ -84,9 +84,7 @@ fn read(tokens: [Token], is_daily: Bool) -> Clause {
       :stage(number) => clause.stage = Stage.of(number)
         else fail Unclear { reason: "Stages go up to 16." }
       :from => (is_at_end, clause.says_from) = (false, true)
-      :until if tokens.get(at + 1) is some(next) and is_a_when(next) => {
-        (is_at_end, is_in_reason) = (true, false)
-      }
+      :until if is_an_end(tokens, at) => (is_at_end, is_in_reason) = (true, false)
       :now => clause.starts_now = true
       :continues => {
         clause.is_under_way = true
@@ -102,6 +100,14 @@ fn read(tokens: [Token], is_daily: Bool) -> Clause {
         point.add(token)
       }
     }
+  }
+
+  if dates_other_news(tokens) {
+    fail Unclear { reason: "A day or a time in it may belong to other news. Take that news out." }
+  }
+
+  if has_past_weekday(tokens) {
+    fail Unclear { reason: "It may tell of a day gone by. Give the date, or take it out." }
   }
 
   if clause.start.day is none and clause.end.day is none { clause.start.day = whose_day(tokens) }
@@ -125,6 +131,44 @@ fn read(tokens: [Token], is_daily: Bool) -> Clause {
   }
 
   clause
+}
+
+// Whether a day or a time may not be the stage's, as in "after two units tripped on Thursday".
+fn dates_other_news(tokens: [Token]) -> Bool {
+  for part in tokens.split_where(it => it is :pause | :colon) {
+    before_stage = part[..part.find_where(is_stage) else part.size]
+    var opener: Token? = none
+    for at, token in part {
+      if token is :stage(_) | :from or is_an_end(part, at) { opener = none }
+      if token == :reason or (opener is none and opens_news(part, at)) { opener = token }
+      if opener is none { continue }
+      if is_time(token) { return true }
+
+      // A reason's day is passed over. Other news that comes before any stage is news throughout.
+      is_dated = token is :day(_) or (at < before_stage.size and before_stage.any(is_a_when))
+      if opener != :reason and is_dated { return true }
+    }
+  }
+
+  false
+}
+
+// "After 16:00" is a start, and "Loadshedding update" is a title.
+fn opens_news(part: [Token], at: Size) -> Bool {
+  match part[at] {
+    :after => not (part.get(at + 1) is some(next) and is_a_when(next))
+    :hint(:news) => not (part[..at].last() == :hint(:topic) and part[at..].any(is_stage))
+    :hint(:event) => true
+    else => false
+  }
+}
+
+// A weekday is read as one to come, which it isn't in "Stage 2 was implemented on Tuesday".
+fn has_past_weekday(tokens: [Token]) -> Bool {
+  said = without_reasons(tokens)
+  verb_at = said.find_last_where(it => it == :hint(:past)) else return false
+  rest = said[verb_at..]
+  said[..verb_at + (rest.find(:pause) else rest.size)].any(it => it is :day(:weekday(_)))
 }
 
 // Finds the day in "Tuesday's loadshedding will be Stage 4".
@@ -162,7 +206,7 @@ pub fn without_reasons(tokens: [Token]) -> List<Token> {
   var kept = List<Token>(), is_in_reason = false
   for token in tokens {
     if token is :pause | :stage(_) | :from | :time(_) { is_in_reason = false }
-    if token is :reason | :after | :hint(:news) { is_in_reason = true }
+    if token is :reason | :after | :hint(:news | :event) { is_in_reason = true }
     if not is_in_reason { kept.push(token) }
   }
 
@@ -188,11 +232,15 @@ pub fn sets_a_time(sentence: [Token]) -> Bool {
 
 fn count_ends(tokens: [Token]) -> Int {
   var count = 0
-  for at, token in tokens {
-    if token == :until and tokens.get(at + 1) is some(next) and is_a_when(next) { count += 1 }
+  for at in 0..tokens.size {
+    if is_an_end(tokens, at) { count += 1 }
   }
 
   count
+}
+
+fn is_an_end(tokens: [Token], at: Size) -> Bool {
+  tokens[at..] is [:until, next, ..] and is_a_when(next)
 }
 
 // "To" only means "until" when one of these comes next.

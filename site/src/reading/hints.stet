@@ -8,6 +8,7 @@ pub type Hint =
   | lead_in    // It points at what's below.
   | news       // It's about the power stations, or about Eskom's own affairs.
   | past       // It tells what has already happened.
+  | event      // What happened isn't a stage.
   | verb       // It's a sentence, and not a title.
   | likewise   // It adds to what was said before.
   | some_days  // It covers days that it doesn't name one by one.
@@ -26,7 +27,8 @@ pub fn of(word: Str) -> List<Hint> {
     "unit" | "units" | "breakdown" | "breakdowns" | "repairs" | "maintenance" => [:news]
     "failures" | "faults" | "trips" | "generation" | "communicate" => [:news]
     "reserves" | "update" | "updates" | "statement" | "briefing" | "media" => [:news]
-    "was" | "were" | "had" | "broke" | "failed" | "tripped" | "lost" | "returned" => [:past]
+    "was" | "were" | "had" | "began" | "started" => [:past]
+    "broke" | "failed" | "tripped" | "lost" | "returned" => [:event, :past]
     "is" | "are" | "will" | "has" | "have" => [:verb]
     "same" | "likewise" | "ditto" => [:likewise, :applies]
     "again" | "also" | "too" | "above" | "similar" | "unchanged" => [:likewise]

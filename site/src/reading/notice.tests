@@ -798,6 +798,7 @@ const dated_news: List<Text> = [
   "with an update #",
   "to allow for maintenance #",
   "while repairs continue #",
+  "while repairs continue until #",
 ]
 
 // Each has a # for the news, and an @ for the stage's own times.
@@ -853,6 +854,7 @@ test "a stage keeps its own days beside news, a title or a past start" {
     ("Stage 4 will apply to replenish reserves from Sunday until Monday.", "Sun 10 Jan 00:00"),
     ("Two units tripped, so Stage 4 will apply until Monday.", "Fri 8 Jan 10:00"),
     ("Loadshedding update for Sunday - Stage 4 from 16:00 until Monday", "Sun 10 Jan 16:00"),
+    ("Media statement: From 16:00, Stage 4 until Monday.", "Fri 8 Jan 16:00"),
     ("After 16:00 on Sunday, Stage 4 until Monday.", "Sun 10 Jan 16:00"),
   ] {
     expect periods(text) == ["4: {expected} to Tue 12 Jan 00:00"]

@@ -105,6 +105,7 @@ fn read_phrase(words: [Text]) -> (List<Token>, Size)? {
     ["stage", number, ..] => ([:stage(try read_count(number))], 2)
     ["no", "loadshedding" | "load", ..] => ([:stage(0)], 2)
     ["the", "following", ..] | ["as", "follows", ..] => ([:hint(:lead_in)], 2)
+    ["announced" | "communicated" | "said", "on" | "at", ..] => ([:hint(:event)], 1)
     ["further", "notice", ..] => ([:further_notice], 2)
     ["under", "way", ..] => ([:now], 2)
     ["after", "which" | "that", ..] => ([:thereafter], 2)
