@@ -860,3 +860,13 @@ test "a stage keeps its own days beside news, a title or a past start" {
     expect periods(text) == ["4: {expected} to Tue 12 Jan 00:00"]
   }
 }
+
+test "what isn't a suspension of loadshedding takes no run away" {
+  expect refusal("Loadshedding cannot be suspended on Sunday.")
+    == "The word “cannot” leaves it in doubt."
+  expect refusal("Maintenance is suspended until Monday.")
+    == "The word “maintenance” leaves it in doubt."
+  expect refusal("Loadshedding is suspended during the day until further notice.")
+    == "It needs a time of day."
+  expect periods("There will be no load reduction on Sunday.") == []
+}
