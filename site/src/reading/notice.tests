@@ -870,3 +870,63 @@ test "what isn't a suspension of loadshedding takes no run away" {
     == "It needs a time of day."
   expect periods("There will be no load reduction on Sunday.") == []
 }
+
+// Each of these three parts of a sentence says whether it leaves loadshedding plainly suspended.
+const subjects: List<(Text, Bool)> = [
+  ("Loadshedding", true),
+  ("Load shedding", true),
+  ("•Load-shedding", true),
+  ("Stage four", true),
+  ("Stage 4", true),
+  ("Due to repairs, it", true),
+  ("Maintenance", false),
+  ("The strike", false),
+  ("Load reduction", false),
+  ("Due to loadshedding, the train service", false),
+]
+
+const verbs: List<(Text, Bool)> = [
+  ("is", true), ("will be", true), ("has been", true), ("will remain", true),
+  ("is temporarily", true), ("is expected to stay", true), ("isn't", false), ("cannot be", false),
+  ("can’t be", false), ("is unlikely to be", false), ("would be", false), ("should be", false),
+  ("is partly", false), ("will hopefully be", false), ("is never", false),
+]
+
+const extents: List<(Text, Bool)> = [
+  ("", true), ("all day", true), ("during the day", false), ("overnight", false),
+  ("in the daytime", false), ("in off-peak hours", false), ("outside peak times", false),
+  ("in the mornings", false), ("provided that demand falls", false),
+]
+
+test "loadshedding is suspended just when a sentence plainly says so, and else it's flagged" {
+  sunday = [Announcement { span: during("10 00:00", "11 00:00"), stage: 0, issued: 0 }].list()
+  for (subject, is_ours) in subjects {
+    for (verb, is_sure) in verbs {
+      for (extent, is_whole) in extents {
+        text = "{subject} {verb} suspended on Sunday {extent}."
+        (reading, is_plain) = (read(text, at("8 10:00")), is_ours and is_sure and is_whole)
+        expect (text, reading.announcements(0)) == (text, if is_plain { sunday } else { [] })
+        expect reading.unread.is_empty() == is_plain
+      }
+    }
+  }
+
+  for opening in [
+    "Eskom has suspended loadshedding", "No load shedding", "No load-shedding", "•Suspended",
+    "✅ Suspended", "Status: suspended", "Status - suspended",
+  ] {
+    expect periods("{opening} on Sunday") == ["0: Sun 10 Jan 00:00 to Mon 00:00"]
+  }
+}
+
+test "a stage that's denied, stopped or only hoped for is flagged, and not announced" {
+  for wording in [
+    "There will be no #", "# isn't needed", "# cannot go ahead", "# is unlikely",
+    "Eskom hopes for #", "Should demand fall, #", "Eskom will suspend #", "The suspension of #",
+    "# stops", "# is ending",
+  ] {
+    for times in ["on Sunday", "at 22:00"] {
+      expect refusal("{wording.replace("#", "Stage 1")} {times}.").ends_with("leaves it in doubt.")
+    }
+  }
+}
