@@ -58,8 +58,9 @@ fn without_old_stage(sentence: [Token]) -> List<Token> {
       kept.truncate(kept.size - 3)
     }
 
-    if token == :stage(0) and kept.find_last_where(it => not is_filler(it)) is some(at) {
-      if is_stage(kept[at]) { kept.truncate(at) }
+    if token == :stage(0) {
+      subject = kept.find_last_where(it => not is_filler(it) and it is not :continues | :until)
+      if subject is some(at) and is_stage(kept[at]) { kept.remove(at) }
     }
 
     kept.push(token)

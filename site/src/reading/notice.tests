@@ -832,7 +832,12 @@ test "news beside a stage leaves its period as it is, or has the sentence flagge
 
 test "what a stage was on an earlier weekday changes nothing that's to come" {
   standing = "Stage 4 until further notice."
-  for history in ["Loadshedding was suspended", "Stage 2 was implemented", "We had Stage 1"] {
+  for history in [
+    "Loadshedding was suspended",
+    "Stage 4 was suspended",
+    "Stage 2 was implemented",
+    "We had Stage 1",
+  ] {
     for date in [
       "on Thursday",
       "at 05:00 on Tuesday",

@@ -34,6 +34,13 @@ pub fn is_filler(token: Token) -> Bool { token is :hint(_) | :other }
 const joining_words: List<Text> = ["from", "until", "till", "to", "on", "at", "and", "will", "be"]
 const number_words: List<Text> = ["one", "two", "three", "four", "five", "six", "seven", "eight"]
 
+// The words that may stand between "loadshedding" and "suspended".
+const helping_words: List<Text> = [
+  "is", "are", "was", "were", "be", "been", "being", "has", "have", "will", "remain", "remains",
+  "stay", "stays", "continue", "continues", "expected", "to", "now", "then", "still", "again",
+  "also", "currently", "temporarily", "therefore",
+]
+
 // A sentence ends at a full stop or at the end of a line, unless the line was plainly wrapped.
 pub fn sentences(text: Str) -> List<Text> {
   var lines = List<Text>()
@@ -63,6 +70,7 @@ pub fn read(sentence: Str) -> List<Token> {
   var tokens = List<Token>(), at = 0
   while at < words.size {
     if words[at] == "-" and ends_in_a_start(tokens) { tokens.push(:until) }
+    if doubt_about_suspension(words, at) is some(word) { tokens.push(:doubt(word)) }
     (found, used) = read_phrase(words[at..]) else (read_word(words[at]), 1)
     tokens.extend(found)
     at += used
@@ -75,6 +83,24 @@ pub fn read(sentence: Str) -> List<Token> {
   tokens
 }
 
+// A suspension takes runs away, so "suspended" has to be said plainly of loadshedding, or stand by
+// itself. Returns the word that's in the way, such as "maintenance" or "partly".
+fn doubt_about_suspension(words: [Text], at: Size) -> Text? {
+  if words[at] != "suspended" or starts_with_loadshedding(words[at + 1..]) { return none }
+  subject = try words[..at].last_where(word => not helping_words.has(word))
+  is_plain = subject == "it"
+    or hints.of(subject).has(:topic)
+    or not read_word(subject).any(is_filler)
+    or not subject.bytes.any(byte => byte is 'a'..='z')
+    or read_count(subject) is not none
+    or dates.read_month(subject) is not none
+  if is_plain { none } else { subject }
+}
+
+fn starts_with_loadshedding(words: [Text]) -> Bool {
+  words is ["loadshedding", ..] | ["load", "shedding", ..] | ["load", "-", "shedding", ..]
+}
+
 // A dash means "until" in "16:00 - 22:00", but not in "Stage 4 - 16:00" or "until 22:00 - Monday".
 fn ends_in_a_start(tokens: [Token]) -> Bool {
   before = tokens.find_last_where(it => it is not :time(_) | :day(_) | :now)
@@ -85,7 +111,7 @@ fn ends_in_a_start(tokens: [Token]) -> Bool {
 fn words_of(sentence: Str) -> List<Text> {
   plain = plain_text.simplify(sentence).replace("stage", " stage ").replace(";", ",")
   var words = List<Text>()
-  for piece in pieces(plain.replace(",", " , "), ".!?()[]*_#\"“”") {
+  for piece in pieces(plain.replace(",", " , "), ".!?()[]*_#•\"“”") {
     word = piece.strip_suffix(":") else piece
     is_date = word.split('-').list() is [year, _, _] and year.size == 4
     words.extend(pieces(word.replace("-", if is_date { "/" } else { " - " }), ""))
@@ -103,7 +129,11 @@ fn read_phrase(words: [Text]) -> (List<Token>, Size)? {
     ["stage", "s", number, ..] if read_count(number) is not none =>
       ([:stage(0), :doubt("stages")], 3)
     ["stage", number, ..] => ([:stage(try read_count(number))], 2)
-    ["no", "loadshedding" | "load", ..] => ([:stage(0)], 2)
+    ["no", ..] if starts_with_loadshedding(words[1..]) => ([:stage(0)], 2)
+    ["no" | "suspend" | "suspends" | "suspending", "stage", ..] => ([:doubt(words[0])], 1)
+    ["suspension", "of", "stage", ..] | ["provided", "that", ..] => ([:doubt(words[0])], 2)
+    ["during", "the", "day", ..] | ["off", "-", "peak", ..] => ([:part_of_day], 3)
+    ["peak", "hours" | "times" | "periods", ..] => ([:part_of_day], 2)
     ["the", "following", ..] | ["as", "follows", ..] => ([:hint(:lead_in)], 2)
     ["announced" | "communicated" | "said", "on" | "at", ..] => ([:hint(:event)], 1)
     ["further", "notice", ..] => ([:further_notice], 2)
@@ -129,6 +159,7 @@ fn read_word(word: Str) -> List<Token> {
   if read_time(word) is some(time) { return [:time(time)] }
   if word.bytes.any(byte => byte.is_digit()) { return [:number(word)] }
   if word is "on" | "at" | "the" | "-" { return [] }
+  if word.ends_with("n't") { return [:doubt(word)] }
   if word == "tonight" { return [:day(:after_issue(0)), :night] }
   if word.strip_suffix("'s") is some(owner) and dates.read(["{owner}"]) is some((day, _)) {
     return [:of_day(day)]
@@ -161,13 +192,16 @@ fn meaning_of(word: Str) -> Token {
     "," | "and" | "while" => :pause
     "&" | "+" => :ampersand
     ":" => :colon
-    "morning" | "afternoon" | "evening" => :part_of_day
+    "morning" | "afternoon" | "evening" | "daytime" | "overnight" => :part_of_day
+    "mornings" | "afternoons" | "evenings" | "nights" => :part_of_day
     "night" => :night
     "due" | "owing" | "because" | "following" => :reason
     "after" => :after
-    "not" | "won't" | "longer" | "cancelled" | "canceled" | "instead" | "except" => :doubt(word)
+    "not" | "never" | "longer" | "cancelled" | "canceled" | "instead" | "except" => :doubt(word)
     "may" | "might" | "could" | "if" | "unless" | "possible" | "possibly" | "or" => :doubt(word)
-    "end" | "ends" | "ended" | "stop" | "lifted" | "postponed" | "delayed" => :doubt(word)
+    "cannot" | "unlikely" | "should" | "would" | "hope" | "hopes" => :doubt(word)
+    "end" | "ends" | "ended" | "ending" | "stop" | "stops" | "stopped" => :doubt(word)
+    "lifted" | "postponed" | "delayed" => :doubt(word)
     "before" | "since" | "next" | "last" | "every" | "yesterday" => :doubt(word)
     "week" | "weekend" | "weekends" | "weekdays" => :doubt(word)
     else => :other
