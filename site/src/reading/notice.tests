@@ -935,3 +935,8 @@ test "a stage that's denied, stopped or only hoped for is flagged, and not annou
     }
   }
 }
+
+test "the stage that's being left doesn't take the new one's times" {
+  expect refusal("8 January: Loadshedding will be increased to Stage 6 from Stage 4 at 16:00.")
+    == "It isn't clear which stage the times are for. Take the old stage out."
+}
