@@ -940,3 +940,29 @@ test "the stage that's being left doesn't take the new one's times" {
   expect refusal("8 January: Loadshedding will be increased to Stage 6 from Stage 4 at 16:00.")
     == "It isn't clear which stage the times are for. Take the old stage out."
 }
+
+test "a change of stage announces the new one alone, or is flagged" {
+  for heading in ["", "Friday, 8 January: ", "Sunday:\n"] {
+    for times in ["at 16:00", "until 22:00", "from 16:00 until Monday"] {
+      alone = read("{heading}Stage 6 {times}.", at("8 10:00")).announcements(0)
+      for (wording, has_to_be_read) in [
+        ("It rises from Stage 4 to Stage 6 @", true),
+        ("It rises @ from Stage 4 to Stage 6", true),
+        ("It rises from Stage 4 loadshedding to Stage 6 @", true),
+        ("It rises from the current Stage 4 to Stage 6 @", true),
+        ("It rises to Stage 6 from Stage 4 @", false),
+        ("It rises to Stage 6 from the current Stage 4 @", false),
+        ("It rises @ to Stage 6 from Stage 4", false),
+        ("Stage 6, up from Stage 4, @", false),
+        ("Stage 6 @, up from Stage 4 today", false),
+        ("Stage 6 replaces Stage 4 @", false),
+        ("Stage 6 rather than Stage 4 @", false),
+      ] {
+        text = "{heading}{wording.replace("@", times)}."
+        reading = read(text, at("8 10:00"))
+        expect (text, reading.announcements(0))
+          == (text, if has_to_be_read or reading.unread.is_empty() { alone } else { [] })
+      }
+    }
+  }
+}
