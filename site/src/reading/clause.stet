@@ -54,8 +54,8 @@ pub fn resolve(name: DayName, issue_day: Int, earliest: Int) -> Int {
 fn without_old_stage(sentence: [Token]) -> List<Token> {
   var kept = List<Token>()
   for token in sentence {
-    if is_stage(token) and kept.size >= 3 and kept[kept.size - 3..] is [:from, :stage(_), :until] {
-      kept.truncate(kept.size - 3)
+    if is_stage(token) and find_old_stage(kept) is some(at) {
+      if without_fillers(kept[at..]) is [:from, :stage(_), :until] { kept.truncate(at) }
     }
 
     if token == :stage(0) {
@@ -66,8 +66,23 @@ fn without_old_stage(sentence: [Token]) -> List<Token> {
     kept.push(token)
   }
 
+  if find_old_stage(kept) is not none {
+    fail Unclear { reason: "It isn't clear which stage the times are for. Take the old stage out." }
+  }
+
   kept
 }
+
+// Returns where "from Stage 4" or "from the current Stage 4" starts.
+fn find_old_stage(tokens: [Token]) -> Size? {
+  for at, token in tokens {
+    if token == :from and without_fillers(tokens[at..]) is [_, :stage(_), ..] { return at }
+  }
+
+  none
+}
+
+fn without_fillers(tokens: [Token]) -> List<Token> { tokens.filter(it => not is_filler(it)) }
 
 // Between two stages, the second's clause begins at "then", or else at the last comma or "and".
 fn end_of_clause(sentence: [Token], stage_at: Size) -> Size {
@@ -216,10 +231,7 @@ pub fn without_reasons(tokens: [Token]) -> List<Token> {
 
 // Whether it's the stage that continues or remains, and not "the system remains constrained".
 fn is_said_of_stage(tokens: [Token], verb_at: Size) -> Bool {
-  if tokens[verb_at + 1..].filter(it => not is_filler(it)) is [:until, next, ..]
-      and is_a_when(next) {
-    return true
-  }
+  if is_an_end(without_fillers(tokens[verb_at + 1..]), 0) { return true }
 
   stage_at = tokens.find_where(is_stage) else return false
   between = tokens[min(stage_at, verb_at) + 1..max(stage_at, verb_at)]

@@ -201,7 +201,7 @@ fn meaning_of(word: Str) -> Token {
     "may" | "might" | "could" | "if" | "unless" | "possible" | "possibly" | "or" => :doubt(word)
     "cannot" | "unlikely" | "should" | "would" | "hope" | "hopes" => :doubt(word)
     "end" | "ends" | "ended" | "ending" | "stop" | "stops" | "stopped" => :doubt(word)
-    "lifted" | "postponed" | "delayed" => :doubt(word)
+    "lifted" | "postponed" | "delayed" | "replaces" | "replacing" | "rather" => :doubt(word)
     "before" | "since" | "next" | "last" | "every" | "yesterday" => :doubt(word)
     "week" | "weekend" | "weekends" | "weekdays" => :doubt(word)
     else => :other
