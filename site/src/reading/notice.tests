@@ -966,3 +966,8 @@ test "a change of stage announces the new one alone, or is flagged" {
     }
   }
 }
+
+test "a suspension from the evening ends when the next morning's stage starts" {
+  expect periods("Suspended from 22:00, then Stage 4 from 05:00 until 16:00.")
+    == ["0: Fri 8 Jan 22:00 to Sat 05:00", "4: Sat 9 Jan 05:00 to 16:00"]
+}
