@@ -1,3 +1,4 @@
+import random
 import sim
 import ../rules/helpers { at, during }
 
@@ -970,4 +971,32 @@ test "a change of stage announces the new one alone, or is flagged" {
 test "a suspension from the evening ends when the next morning's stage starts" {
   expect periods("Suspended from 22:00, then Stage 4 from 05:00 until 16:00.")
     == ["0: Fri 8 Jan 22:00 to Sat 05:00", "4: Sat 9 Jan 05:00 to 16:00"]
+}
+
+test "periods that give only their starts each last until the next, or are flagged" (seed: u64) {
+  var rng = random.new(seed)
+  issued = at("8 10:00") + rng.below(7) * minutes_a_day
+  var starts = [issued + (1 + rng.below(140)) * 60].list(), are_all_linked = true
+  var text = "Stage 1 from {when(starts[0])}"
+  for stage in 2..3 + rng.below(3) {
+    from = starts[stage - 2] + (1 + rng.below(23)) * 60
+    link = [", then", ", followed by", ". Thereafter,", "."][rng.below(4)]
+    if link == "." { are_all_linked = false }
+    start = if link != "." and rng.chance(0.5) { when(from) } else { clock.time_text(from) }
+    text.add("{link} Stage {stage} from {start}")
+    starts.push(from)
+  }
+
+  reading = read(text, issued)
+  if not are_all_linked and not reading.unread.is_empty() { return }
+  expected =
+    List.filled_by(starts.size, i => Span { from: starts[i], to: starts.get(i + 1) else forever })
+  expect (text, reading.statements.map(it => it.span)) == (text, expected)
+}
+
+test "a start that's before an open period's, and doesn't say that it follows, is flagged" {
+  reading = read("Suspended from 22:00. Stage 4 from 05:00 until 16:00.", at("8 10:00"))
+  expect reading.unread.map(it => it.reason) == [
+    "It could start before the stage above it, or on the day after. Say which day it starts on.",
+  ]
 }
