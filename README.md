@@ -102,7 +102,8 @@ as** is wiped out by its own notice. These rules are tested on drawn notices, an
   "City customers on Tuesday, 2 March" and "Loadshedding update 1/2" are two. Put one day alone on
   that line, or remove the line if it's no heading. The flags say how to mend it.
 - A stage with a start and no end lasts until its notice's next one, or until further notice.
-  "Until Friday" includes Friday.
+  If the next gives only an earlier time of day, that's on the day after if it says "then", and is
+  flagged if it doesn't. "Until Friday" includes Friday.
 - A start is right where the previous period ends if it gives that weekday and time, or gives just
   that time after "thereafter", "then" or "followed by".
 - Otherwise "from 05:00 until 16:00 on Sunday" is all on Sunday, while "from 16:00 until 05:00 on

@@ -310,10 +310,16 @@ fn Reader.start_on(self, name: DayName, time: Int, part: Clause) -> Int {
   @last_end_at(name, time) else (midnight(@start_day(name, part)) + time)
 }
 
-// A weekday after "thereafter" counts from the previous period's last day.
+// A weekday after "thereafter" counts from the previous period's last day, or else its first.
 fn Reader.start_day(self, name: DayName, part: Clause) -> Int {
-  since = if part.follows_on and @ended is some(ended) { max(ended - 1, @issued) } else { @issued }
-  @resolve(name, clock.day_of(since))
+  previous = if @ended is some(ended) { ended - 1 } else { @open_since() else @issued }
+  @resolve(name, clock.day_of(if part.follows_on { max(previous, @issued) } else { @issued }))
+}
+
+// Returns the start that the previous period gave, if it gave no end and no heading has come since.
+fn Reader.open_since(self) -> Int? {
+  last = try @statements[@heading_at..].last()
+  if @is_last_unfinished and not last.starts_at_issue { last.span.from } else { none }
 }
 
 // Returns the end of the previous period, if that's on this day and at this time.
@@ -353,6 +359,14 @@ fn Reader.place_start(self, time: Int, part: Clause) -> Int {
   day = @current_day(part)
   if @heading?.days is some([name]) and @last_end_at(name, time) is some(end) { return end }
   start = midnight(day) + time
+  if @open_since() is some(since) and start < since and not part.is_daily {
+    if part.follows_on { return since + clock.minute_of_day(time - since) }
+    fail Unclear {
+      reason: "It could start before the stage above it, or on the day after. "
+        + "Say which day it starts on.",
+    }
+  }
+
   is_long_past = day == clock.day_of(@issued) and @issued - start > max_lateness
   if is_long_past and not part.is_daily { @place_past_start(start, part) } else { start }
 }
