@@ -1000,3 +1000,10 @@ test "a start that's before an open period's, and doesn't say that it follows, i
     "It could start before the stage above it, or on the day after. Say which day it starts on.",
   ]
 }
+
+test "a suspension that has just ended doesn't last another day" {
+  reading = read("Loadshedding is suspended until 16:00.", at("8 16:05"))
+  expect reading.statements == []
+  expect reading.unread.map(it => it.reason)
+    == ["16:00 has just gone by. Check the time of issue, or give the date that it ends on."]
+}
