@@ -1007,3 +1007,25 @@ test "a suspension that has just ended doesn't last another day" {
   expect reading.unread.map(it => it.reason)
     == ["16:00 has just gone by. Check the time of issue, or give the date that it ends on."]
 }
+
+test "an end that went by within six hours isn't put off by a day or a week" (seed: u64) {
+  var rng = random.new(seed)
+  issued = at("8 00:00") + rng.below(minutes_a_day)
+  ago = [0, 360, 361, rng.below(minutes_a_day)][rng.below(4)]
+  for (end, days_on) in [(clock.time_text(issued - ago), 1), (when(issued - ago), 7)] {
+    for opening in ways_to_start_now {
+      text = "{opening.replace("#", "1")} until {end}"
+      reading = read(text, issued)
+      expect (text, reading.statements.map(it => it.span.to))
+        == (text, if ago <= 6 * 60 { [] } else { [issued - ago + days_on * minutes_a_day] })
+      expect reading != Reading {}
+    }
+  }
+}
+
+test "the small hours of a named night are flagged at either end of a period" {
+  for end in ["from", "until"] {
+    expect refusal("Stage 4 {end} 02:00 on Monday night")
+      == "That time of night could be on either of two days."
+  }
+}
