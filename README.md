@@ -142,6 +142,8 @@ can be wrong, so check **Read as**, and add the day or the date to the notice if
   tomorrow's if it's over 12. In between it's flagged, unless the period is a day at most and is
   still under way. A daily pattern starts today, and so does a list under today's heading. Under
   today's date or weekday, a longer period that started over 12 hours ago is flagged.
+- **An end with only a time,** or a time and a weekday, is the next such time. If the period has no
+  start, and that time went by at most 6 hours before the time of issue, it's flagged.
 
 ## Other things it does
 

@@ -135,11 +135,11 @@ fn read(tokens: [Token], is_daily: Bool) -> Clause {
 
   for point in [clause.start, clause.end] {
     if point.is_vague and point.time is none { fail Unclear { reason: "It needs a time of day." } }
-  }
 
-  // "02:00 on Monday night" is often meant to be on Tuesday.
-  if clause.start.is_night and clause.start.time is some(time) and time <= 12 * 60 {
-    fail Unclear { reason: "That time of night could be on either of two days." }
+    // "02:00 on Monday night" is often meant to be on Tuesday.
+    if point.is_night and point.time is some(time) and time <= 12 * 60 {
+      fail Unclear { reason: "That time of night could be on either of two days." }
+    }
   }
 
   if clause.leaves_days_out(tokens) {

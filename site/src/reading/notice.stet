@@ -3,13 +3,13 @@
 import ../rules/clock { forever, midnight, minutes_a_day }
 import ../rules/spans { Span }
 import ../rules/timeline { Announcement, Stage }
-import ./clause { Clause, Unclear }
+import ./clause { Clause, Point, Unclear }
 import ./dates { DayName }
 import ./heading { Heading, Section, Sentence }
 import ./pattern { max_repeats }
 import ./tokens { Token }
 
-// A notice may be pasted this many minutes after the start that it announces.
+// A notice may be pasted this many minutes after a start or an end that it announces.
 const max_lateness = 6 * 60
 
 // Wherever a heading stops a line from being read, the flag ends with how to mend it.
@@ -254,6 +254,13 @@ fn Reader.add(edit self, part: Clause) {
     }
   }
 
+  if start is none and not part.is_daily and @may_be_over(part.end, to) {
+    fail Unclear {
+      reason: "{clock.time_text(to)} has just gone by. "
+        + "Check the time of issue, or give the date that it ends on.",
+    }
+  }
+
   // A stage that was given no end lasts until the notice's next one starts.
   if @is_last_unfinished and edit @statements.last() is some(last) and last.span.from < from {
     last.span = Span { from: last.span.from, to: from }
@@ -270,6 +277,17 @@ fn Reader.add(edit self, part: Clause) {
   @ended = if to < forever { to } else { none }
   @last_end = @ended
   @day = clock.day_of(from)
+}
+
+// Whether the words that were read as `to` also fit a time shortly before the notice's own.
+fn Reader.may_be_over(self, end: Point, to: Int) -> Bool {
+  days_apart = match end.day {
+    none => 1
+    some(:weekday(_)) => 7
+    else => return false
+  }
+
+  end.time is not none and @issued - (to - days_apart * minutes_a_day) <= max_lateness
 }
 
 // Returns none if it starts at the time of issue, for want of a start of its own.
