@@ -406,3 +406,11 @@ test "titles and later headers aren't taken for damaged rows" {
   expect slots_of(weeks)
     == ["1/1 06:00+150 7", "1/2 06:00+150 8", "1/8 06:00+150 9", "1/9 06:00+150 3"]
 }
+
+test "an afternoon's slot isn't taken for the night's, nor a spoilt stage for the one above" {
+  top = "Time,1,2\nStage 1\n06:00-08:30,7,1\n"
+  expect problems_of("{top}2:00 PM - 4:30 PM,1,7")
+    == ["4: It needs times on the 24-hour clock, as in “14:00-16:30”."]
+  expect problems_of("{top}Stage 2.\n14:00-16:30,1,7")
+    == ["5: It has no stage. Put “Stage 1” on it, or above it."]
+}
