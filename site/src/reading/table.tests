@@ -414,3 +414,40 @@ test "an afternoon's slot isn't taken for the night's, nor a spoilt stage for th
   expect problems_of("{top}Stage 2.\n14:00-16:30,1,7")
     == ["5: It has no stage. Put “Stage 1” on it, or above it."]
 }
+
+test "a row with twelve-hour times, or under a spoilt stage, is reported" (seed: u64) {
+  var rng = random.new(seed)
+  layout = Layout { ..draw_layout(edit rng), is_merged: false }
+
+  // Each stage has its own times, so that no row is reported just for repeating a slot.
+  var drawn = draw_table(edit rng)
+  for edit row in drawn.rows { row.starts += row.stage }
+  whole = write(edit rng, drawn, layout)
+  row = drawn.rows[rng.below(drawn.rows.size)]
+  at = whole.find_where(it => it.row == row) else panic("every row is written")
+
+  var twelve_hour = copy whole
+  half =
+    one_of(edit rng, ["#M", "#m", "#.m."]).replace("#", if row.starts < 720 { "A" } else { "P" })
+  time = "{layout.time((row.starts + 660) % 720 + 60)} {half}"
+  for edit cell in twelve_hour[at].cells { cell = cell.replace(layout.time(row.starts), time) }
+  expect verdict(layout.text(twelve_hour), drawn).starts_with("refused")
+
+  var spoilt = copy whole
+  if layout.stage_place == :column {
+    column = spoilt[at].cells.find("{row.stage}") else panic("the row has its stage")
+    spoilt[at].cells[column] = "{row.stage}x"
+  } else {
+    named_at = whole[..=at].find_last_where(it => it.cells.any(is_stage_cell))
+      else panic("the row has a stage")
+    for edit cell in spoilt[named_at].cells {
+      if is_stage_cell(cell) {
+        cell = one_of(edit rng, ["Stage two", "Stage 2.", "Stage 3A", "Stage"])
+      }
+    }
+  }
+
+  expect verdict(layout.text(spoilt), drawn).starts_with("refused")
+}
+
+fn is_stage_cell(cell: Text) -> Bool { cell.lower_ascii().starts_with("stage") }
