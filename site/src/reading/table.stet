@@ -51,8 +51,8 @@ fn has_header(lines: [Str], separator: Separator) -> Bool {
 }
 
 fn Reader.read_line(edit self, text: Str) {
-  if not has_digit(text) { return }
   line = table_line.split(text, @separator)
+  if not has_digit(text) { return @read_title(line.label()) }
   if line.header() is some(header) and not @is_really_a_row(header) {
     @add_header(header)
     if line.label().stage is some(stage) { @stage = stage }
@@ -60,8 +60,14 @@ fn Reader.read_line(edit self, text: Str) {
   }
 
   @is_after_header = false
-  if not @is_title(line) { return @read_row(line) }
-  if line.label().stage is some(stage) { (@stage, @times) = (stage, []) }
+  if @is_title(line) { @read_title(line.label()) } else { @read_row(line) }
+}
+
+// A heading ends the stage above it, even if its own can't be read.
+fn Reader.read_title(edit self, label: Label) {
+  if label.stage is not none or label.words.first() == "stage" {
+    (@stage, @times) = (label.stage, [])
+  }
 }
 
 // A row's areas may count up as days do. It's then known by how it starts: with times that can't
@@ -116,11 +122,15 @@ fn Reader.read_row(edit self, whole: Line) {
   header = copy @header else fail BadRow { message: "The days of the month have to come first." }
   line = if @separator == :space { whole } else { whole.starting_at(header.first_column) }
   label = with_stage_column(line.label(), header)
-  if label.stage is some(stage) { @stage = stage }
+  if label.stage is not none or has_spoilt_stage(label, header) { @stage = label.stage }
   @has_stages_on_rows = label.stage is not none
   if label.stage is none or label.has_a_time() { @times = label.times }
   if not label.numbers.is_empty() {
     fail BadRow { message: "“{line.cells[line.label_size - 1]}” isn't an area's number." }
+  }
+
+  if label.words.any(word => word.replace(".", "") is "am" | "pm") {
+    fail BadRow { message: "It needs times on the 24-hour clock, as in “14:00-16:30”." }
   }
 
   cells = line.values()
@@ -151,6 +161,11 @@ fn with_stage_column(label: Label, header: Header) -> Label {
   }
 
   label
+}
+
+// Whether a row that gave no stage has something in its place, and not just a merged cell.
+fn has_spoilt_stage(label: Label, header: Header) -> Bool {
+  label.words.has("stage") or (header.has_stage_column and label.words.count(has_digit) > 2)
 }
 
 fn Reader.add_slot(edit self, day_of_month: Int, areas: List<Int>) {

@@ -52,7 +52,8 @@ test "a row that can't be read is reported by its line" {
   expect problems_of("{top}02:00-02:00 1 2 3") == ["4: It starts and ends at the same time."]
   expect problems_of("{top}Stage 17 4 5 6") == ["4: Stages go from 1 to 16."]
   expect problems_of("{top}Stage two\n00:00-02:30 4 5 6")
-    == ["5: Stage 1 already has a slot at 00:00."]
+    == ["5: It has no stage. Put “Stage 1” on it, or above it."]
+  expect problems_of("{top}00:00-02:30 4 5 6") == ["4: Stage 1 already has a slot at 00:00."]
 }
 
 test "a table needs days, stages and areas" {
