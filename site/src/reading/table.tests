@@ -452,3 +452,10 @@ test "a row with twelve-hour times, or under a spoilt stage, is reported" (seed:
 }
 
 fn is_stage_cell(cell: Text) -> Bool { cell.lower_ascii().starts_with("stage") }
+
+test "a spare blank doesn't hide a lost cell, and a row without its times isn't the days" {
+  expect problems_of("Time;1;2;3;\nStage 1\n06:00-08:30;7;8;")
+    == ["3: It may have lost a cell. Put “-” under the last day if that has no area."]
+  expect problems_of("Time;1;2;3\nStage 1\n06:00-08:30;7;1;1\n;5;6;7\n10:00-12:30;7;7;7")
+    == ["4: It needs two times, as in “22:00-00:30”."]
+}
