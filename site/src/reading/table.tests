@@ -311,7 +311,7 @@ test "a stage with no times and empty cells is a heading, which lends no times t
   expect problems_of("{top}\n;Stage 3;1;9") == ["4: It needs two times, as in “22:00-00:30”."]
 }
 
-type Damage = bad_cell | extra_cell | lost_cell | lost_blanks | bad_time | bad_times
+type Damage = bad_cell | extra_cell | lost_cell | lost_blanks | lost_label | bad_time | bad_times
 
 // Returns none if this can't be done to the row, or would make it a good row of some other table.
 fn Written.damaged(self, edit rng: Rng, damage: Damage, layout: Layout) -> Written? {
@@ -323,6 +323,7 @@ fn Written.damaged(self, edit rng: Rng, damage: Damage, layout: Layout) -> Writt
     :extra_cell => cells.push("5")
     :lost_cell => cells.remove(chosen)
     :lost_blanks => while cells.last() == "" { _ = cells.pop() }
+    :lost_label => cells[..areas_at].fill("")
     :bad_time | :bad_times => {
       var is_first = true
       for edit cell in cells[..areas_at] {
@@ -339,8 +340,8 @@ fn Written.damaged(self, edit rng: Rng, damage: Damage, layout: Layout) -> Writt
     }
   }
 
-  // A spare cell at the end of the line would stand in for one that's lost.
-  if cells == @cells or (cells.size < @cells.size and layout.spare_cells > 0) { return none }
+  // Spare blanks that stand in for lost ones move no area.
+  if cells == @cells or (damage == :lost_blanks and layout.spare_cells > 0) { return none }
   Written { cells, row, areas_at }
 }
 
@@ -359,6 +360,9 @@ test "a damaged row is reported by its line, so no area is lost or moved" (seed:
   for damage in Damage.all {
     var lines = copy whole
     at = rng.below(lines.size)
+
+    // Right under the days, numbers alone may be a second line of them.
+    if damage == :lost_label and lines[..at].last()?.row is none { continue }
     lines[at] = lines[at].damaged(edit rng, damage, layout) else continue
     text = layout.text(lines)
     reading = read(text)
@@ -458,4 +462,11 @@ test "a spare blank doesn't hide a lost cell, and a row without its times isn't 
     == ["3: It may have lost a cell. Put “-” under the last day if that has no area."]
   expect problems_of("Time;1;2;3\nStage 1\n06:00-08:30;7;1;1\n;5;6;7\n10:00-12:30;7;7;7")
     == ["4: It needs two times, as in “22:00-00:30”."]
+}
+
+test "under days with no label, a line with none is the same days, other days or a row" {
+  for (line, is_row) in [(";1;2;3", false), (";4;5;6", false), (";2;3;4", true), (";3;4;5", true)] {
+    text = ";1;2;3\nStage 1\n06:00-08:30;7;1;1\n{line}\n10:00-12:30;7;7;7"
+    expect (line, read(text).problems.map(it => it.line)) == (line, if is_row { [4] } else { [] })
+  }
 }
