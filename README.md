@@ -78,10 +78,10 @@ made up in the style of real ones, and none was copied from a municipality or Es
 - A line with a stage and nothing else is a heading, even if it has empty cells. A row with no
   readable times and nothing in its cells may be passed over.
 - Times have to be on the 24-hour clock. A row is reported if its stage can't be read.
-- A row that has lost a cell is reported, unless a spare blank after the last day takes its place.
-  Its areas are then read a day early, and nothing shows it.
-- A line with no label whose numbers count up is taken for days of the month, unless it starts in a
-  column that's headed "Stage".
+- A row that has lost a cell is reported. So is one that's shorter than the line of days and blank
+  under the last day, since a spare blank may have taken the lost cell's place.
+- A line with no label whose numbers count up is more days if it's right under the days. Lower down
+  it's reported, unless the days had no label either, and it starts as they do or shares none of them.
 
 ## How a notice is read
 

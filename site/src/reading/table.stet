@@ -71,17 +71,19 @@ fn Reader.read_title(edit self, label: Label) {
 }
 
 // A row's areas may count up as days do. It's then known by how it starts: with times that can't
-// be read, or with its stage's number, as ",2,3,4" does.
+// be read, or without the label that the days had. If they had none, it's known by having some of
+// them, but starting at another.
 fn Reader.is_really_a_row(self, header: Header) -> Bool {
   above = @header else return false
   if header.title.first() is some(word) {
     return word[0].is_digit() and header.title != above.title
   }
 
-  above.has_stage_column
-    and @separator != :space
-    and not @is_after_header
-    and header.first_column < above.first_column
+  if @is_after_header { return false }
+  days_above = above.days.flatten()
+  not above.title.is_empty()
+    or (header.days[0][0] != days_above[0]
+      and header.days.flatten().any(day => days_above.has(day)))
 }
 
 // Some tables have the days 17 to 31 on a second line, under the days 1 to 16.
@@ -145,6 +147,13 @@ fn Reader.read_row(edit self, whole: Line) {
   is_label_long = @separator != :space and line.label_size > header.first_column
   if is_label_long and cells[width - 1].is_empty() and not line.ends_in_time_or_stage() {
     fail BadRow { message: "“{line.cells[line.label_size - 1]}” isn't an area's number." }
+  }
+
+  // A row with fewer of those blanks than the days' line may have had one move into the table.
+  if line.cells.size < header.cell_count and cells[width - 1].is_empty() {
+    fail BadRow {
+      message: "It may have lost a cell. Put “-” under the last day if that has no area.",
+    }
   }
 
   for column, days in header.days {

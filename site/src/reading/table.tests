@@ -367,8 +367,9 @@ test "a damaged row is reported by its line, so no area is lost or moved" (seed:
     text = layout.text(lines)
     reading = read(text)
 
-    // A row with no times to read and nothing in its cells can't be told from a title.
-    if lines[at].is_blank() {
+    // A row with no times to read and nothing in its cells can't be told from a title, nor one of
+    // dashes alone from a rule.
+    if lines[at].is_blank() or not lines[at].cells.any(has_digit) {
       others = DrawnTable { ..drawn, rows: drawn.rows.filter(row => row != lines[at].row) }
       expect not reading.problems.is_empty()
         or with_areas(reading.rotation.slots) == with_areas(others.slots())

@@ -105,6 +105,7 @@ pub fn Line.values(self) -> [Text] { @cells[@label_size..] }
 pub data Header {
   title: List<Text>,
   first_column: Size,
+  cell_count: Size,
   days: List<List<Int>>,
   has_stage_column: Bool,
 }
@@ -128,6 +129,7 @@ pub fn Line.header(self) -> Header? {
   Header {
     title: label.words,
     first_column: @label_size + first,
+    cell_count: @cells.size,
     days,
     has_stage_column: label.words.has("stage"),
   }
