@@ -72,3 +72,12 @@ test "a table from a file, which repeats its lower stage and was cut short" {
   expect tab.has_text(css(".choices small"), "both answers give the same runs")
   expect tab.is_visible("Stage 2 has fewer rows than the others. Was the paste cut short?")
 }
+
+test "a saved table that no longer reads is there to be mended" {
+  var desk = small_desk()
+  desk.table = small_table.replace("1  7  1", "1  7")
+  tab = open_with(desk)
+  expect tab.is_visible("Your table has rows that can't be read. Press Edit table to mend them.")
+  tab.click("Edit table")
+  expect tab.texts(css("dialog .warning-note")) == ["Line 3: It has 2 cells for 3 columns of days."]
+}
