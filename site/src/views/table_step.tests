@@ -81,3 +81,14 @@ test "a saved table that no longer reads is there to be mended" {
   tab.click("Edit table")
   expect tab.texts(css("dialog .warning-note")) == ["Line 3: It has 2 cells for 3 columns of days."]
 }
+
+test "a first table is asked for just when none is saved" {
+  for text in ["", small_table, "no days", "Day 1 2", "Day 1 2\n06:00-08:30 7 1"] {
+    var desk = small_desk()
+    desk.table = text
+    tab = open_with(desk)
+    expect tab.is_visible("Paste your rotation table to begin.") == (text == "")
+    expect tab.is_visible("Edit table") == (text != "")
+    tab.close()
+  }
+}
