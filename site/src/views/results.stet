@@ -27,8 +27,10 @@ pub view WhatsMissing() {
     <Icon name={icons.clipboard_list}/>
     <h2>"No run sheet yet"</h2>
     <p>
-      if state.rotation.slots.is_empty() {
+      if state.entered.table == "" {
         "Paste your rotation table to begin."
+      } else if state.rotation.slots.is_empty() {
+        "Your table has rows that can't be read. Press Edit table to mend them."
       } else if state.area is none {
         "Choose your area from the table."
       } else {

@@ -6,23 +6,24 @@ import ./table_dialog { TableDialog }
 
 pub view TableStep() {
   var is_editing = false
-  live has_table = not state.rotation.slots.is_empty()
+  live has_table = state.entered.table != ""
+  live is_read = not state.rotation.slots.is_empty()
   live short_stage = table_facts.short_stage(state.rotation)
 
   <Step number={1} title="Rotation table" is_done={state.run_sheet is not none}>
     view button() {
-      <button class="small" class.primary={not @has_table} on.click={@is_editing = true}>
+      <button class="small" class.primary={not @is_read} on.click={@is_editing = true}>
         if @has_table { "Edit table" } else { "Paste table" }
       </button>
     }
-    if @has_table {
+    if @is_read {
       <p class="muted table-summary">{table_facts.summary(state.rotation)}</p>
       if @short_stage is some(stage) {
         <Warning>"Stage {stage} has fewer rows than the others. Was the paste cut short?"</Warning>
       }
       <AreaField/>
       <LowerStagesField/>
-    } else {
+    } else if not @has_table {
       <p class="muted">"Copy the schedule from your municipality's page or spreadsheet."</p>
     }
   </Step>
