@@ -1,5 +1,5 @@
 import test_tabs { css }
-import ../helpers { open_with, paste_notice, runs_shown, small_desk }
+import ../helpers { open_with, paste_notice, runs_shown, small_desk, small_table }
 
 with test_tabs
 
@@ -75,4 +75,12 @@ test "thirteen notices with an unread sentence make one warning, wherever the sh
 
   tab.set_printing(true)
   expect tab.texts(css("main .warning-note")) == [warning] and tab.is_visible(warning)
+}
+
+test "the copied sheet says that its table may have been cut short" {
+  var desk = small_desk()
+  desk.table = small_table.lines()[..9].join("\n")
+  tab = open_with(desk)
+  tab.click("Copy")
+  expect (tab.copied() else "").contains("Stage 2 has fewer rows")
 }
