@@ -1,4 +1,5 @@
 import test_tabs { css }
+import ../example
 import ../helpers { open_with, paste_notice, runs_shown, small_desk, small_table }
 
 with test_tabs
@@ -83,4 +84,33 @@ test "the copied sheet says that its table may have been cut short" {
   tab = open_with(desk)
   tab.click("Copy")
   expect (tab.copied() else "").contains("Stage 2 has fewer rows")
+}
+
+table Doubt      | words: Str {
+  short_table    | "has fewer rows"
+  unread_notice  | "couldn't be read"
+  example_notice | "example's notices"
+  example_fuel   | "example's fuel"
+}
+
+test "each doubt about the inputs is in the copy, the file and the printout, and no other is" {
+  for doubt in Doubt.all {
+    var desk = small_desk()
+    match doubt {
+      :short_table => desk.table = small_table.lines()[..9].join("\n")
+      :unread_notice => desk.notices[0].text.add(" Stage 8 is possible.")
+      :example_notice => desk.notices[0].is_example = true
+      :example_fuel => desk.generator = example.desk_for(desk.first_day).generator
+    }
+
+    tab = open_with(desk)
+    tab.click("Copy")
+    tab.click("CSV")
+    tab.set_printing(true)
+    for text in [tab.copied() else "", tab.downloads()[0].text(), tab.screen()] {
+      expect Doubt.all.filter(it => text.contains(it.words)) == [doubt]
+    }
+
+    tab.close()
+  }
 }
