@@ -38,13 +38,14 @@ pub live notices = @entered.notices_in_order()
 live announcements = desk.announcements_in(@notices)
 pub live example_warning = example.warning_for(@entered)
 pub live is_save_unreadable = @saved.is_unreadable
+live table_warnings = warnings.about_table(@rotation)
 live notice_warnings = warnings.about_notices(@notices)
 
 pub live run_sheet: Sheet? =
   @entered.setup(@rotation).map(setup => sheet.make(@rotation, @announcements, setup))
 
 pub live sheet_warnings: List<Text> =
-  @notice_warnings + (@run_sheet.map(it => warnings.about_runs(it)) else [])
+  @table_warnings + @notice_warnings + warnings.about_fuel(@entered) + (@run_sheet.map(it => warnings.about_runs(it)) else [])
 
 pub live last_change: Comparison? = if @run_sheet is some(after) {
   comparison.since_previous(@rotation, @notices, after)

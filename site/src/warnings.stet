@@ -1,9 +1,23 @@
 // The reasons not to rely on a sheet, which go wherever it does.
-import ./desk { Notice }
+import ./desk { Desk, Notice }
+import ./example
+import ./rules/rotation { Rotation }
 import ./rules/sheet { Sheet }
+import ./table_facts
 
 // A sheet looks a day beyond its ends. A run that goes half that far may go on further still.
 const max_overhang = 12 * 60
+
+pub fn about_table(rotation: Rotation) -> List<Text> {
+  stage = table_facts.short_stage(rotation) else return []
+  ["Stage {stage} has fewer rows in the table than the others, so outages may be missing."]
+}
+
+// With the example's table, the whole sheet is already marked as made up.
+pub fn about_fuel(entered: Desk) -> List<Text> {
+  if entered.table == example.table or not example.has_its_fuel(entered.generator) { return [] }
+  ["This sheet uses the made-up example's fuel figures."]
+}
 
 // Returns one warning for all the notices with unread sentences, if there are any.
 pub fn about_notices(notices: [Notice]) -> List<Text> {

@@ -93,24 +93,22 @@ table Doubt      | words: Str {
   example_fuel   | "example's fuel"
 }
 
-test "each doubt about the inputs is in the copy, the file and the printout, and no other is" {
-  for doubt in Doubt.all {
-    var desk = small_desk()
-    match doubt {
-      :short_table => desk.table = small_table.lines()[..9].join("\n")
-      :unread_notice => desk.notices[0].text.add(" Stage 8 is possible.")
-      :example_notice => desk.notices[0].is_example = true
-      :example_fuel => desk.generator = example.desk_for(desk.first_day).generator
-    }
+test "each doubt about the inputs is in the copy, the file and the printout, and no other is" (
+  doubt: Doubt,
+) {
+  var desk = small_desk()
+  match doubt {
+    :short_table => desk.table = small_table.lines()[..9].join("\n")
+    :unread_notice => desk.notices[0].text.add(" Stage 8 is possible.")
+    :example_notice => desk.notices[0].is_example = true
+    :example_fuel => desk.generator = example.desk_for(desk.first_day).generator
+  }
 
-    tab = open_with(desk)
-    tab.click("Copy")
-    tab.click("CSV")
-    tab.set_printing(true)
-    for text in [tab.copied() else "", tab.downloads()[0].text(), tab.screen()] {
-      expect Doubt.all.filter(it => text.contains(it.words)) == [doubt]
-    }
-
-    tab.close()
+  tab = open_with(desk)
+  tab.click("Copy")
+  tab.click("CSV")
+  tab.set_printing(true)
+  for text in [tab.copied() else "", tab.downloads()[0].text(), tab.screen()] {
+    expect Doubt.all.filter(it => text.contains(it.words)) == [doubt]
   }
 }
