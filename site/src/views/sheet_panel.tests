@@ -112,3 +112,9 @@ test "each doubt about the inputs is in the copy, the file and the printout, and
     expect Doubt.all.filter(it => text.contains(it.words)) == [doubt]
   }
 }
+
+test "the spreadsheet says which run the newest notice dropped" {
+  tab = open_monday()
+  tab.click("CSV")
+  expect tab.downloads()[0].text().contains("Dropped: Mon 1 Mar 17:50 to 20:30")
+}
