@@ -118,3 +118,14 @@ test "the spreadsheet says which run the newest notice dropped" {
   tab.click("CSV")
   expect tab.downloads()[0].text().contains("Dropped: Mon 1 Mar 17:50 to 20:30")
 }
+
+test "whatever the copied text says around its rows, the spreadsheet says too" {
+  tab = open_monday()
+  tab.click("Copy")
+  tab.click("CSV")
+  copied = tab.copied() else ""
+  [top, _, fuel, changes] = copied.split_text("\n\n").list() else panic("it has four paragraphs")
+  for line in top.lines() + fuel.lines() + changes.lines() {
+    expect tab.downloads()[0].text().contains(line)
+  }
+}
