@@ -22,20 +22,27 @@ pub fn basis(setup: Setup, newest_issued: Int?) -> Text {
 }
 
 pub fn as_text(sheet: Sheet, notes: [Text], last_change: Comparison?) -> Text {
-  var lines: List<Text> = ["Generator run sheet: {title(sheet.setup)}"]
-  lines.extend(notes)
-  lines.push("")
-  lines.extend(rows.list(sheet).map(row_text))
-  lines.push(
-    "\nFuel burned: {litres_text(sheet.litres_burned())}. To add: {litres_text(sheet.litres_added())}."
-  )
-  if last_change is some(change) {
-    lines.push("\nSince the previous notice: {change.summary()}")
-    lines.extend(change.changes.map(it => "{verdict_text(it.verdict)}: {change_text(it)}"))
-    if change.refuelling != "" { lines.push(change.refuelling) }
-  }
+  paragraphs: List<List<Text>> = [
+    [heading(sheet)] + notes,
+    rows.list(sheet).map(row_text),
+    [fuel_text(sheet)],
+    change_lines(last_change),
+  ]
+  paragraphs.filter(lines => not lines.is_empty()).map(lines => lines.join("\n")).join("\n\n")
+}
 
-  lines.join("\n")
+fn heading(sheet: Sheet) -> Text { "Generator run sheet: {title(sheet.setup)}" }
+
+fn fuel_text(sheet: Sheet) -> Text {
+  "Fuel burned: {litres_text(sheet.litres_burned())}. To add: {litres_text(sheet.litres_added())}."
+}
+
+fn change_lines(last_change: Comparison?) -> List<Text> {
+  change = last_change else return []
+  var lines: List<Text> = ["Since the previous notice: {change.summary()}"]
+  lines.extend(change.changes.map(it => "{verdict_text(it.verdict)}: {change_text(it)}"))
+  if change.refuelling != "" { lines.push(change.refuelling) }
+  lines
 }
 
 fn row_text(row: Row) -> Text {
@@ -49,11 +56,14 @@ const csv_columns: List<Text> = [
   "Litres added", "Litres left", "Note",
 ]
 
-pub fn as_csv(sheet: Sheet, notes: [Text]) -> Text {
+pub fn as_csv(sheet: Sheet, notes: [Text], last_change: Comparison?) -> Text {
   var writer = csv.Writer.for_people(',')
   writer.write_row(csv_columns)
   for row in rows.list(sheet) { writer.write_row(cells(row)) }
-  for note in notes { writer.write_row(["Note", "", "", "", "", "", "", "", note]) }
+  for note in notes + [heading(sheet), fuel_text(sheet)] + change_lines(last_change) {
+    writer.write_row(["Note", "", "", "", "", "", "", "", note])
+  }
+
   writer.take_text()
 }
 

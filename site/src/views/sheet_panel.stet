@@ -27,7 +27,7 @@ pub view SheetPanel(sheet: Sheet) {
     name = "run-sheet-{clock.date_of(sheet.setup.first_day)}.csv"
 
     // The byte-order mark tells Excel that the file is UTF-8.
-    Files.download(File(["\u{feff}", handout.as_csv(sheet, @notes)], name))
+    Files.download(File(["\u{feff}", handout.as_csv(sheet, @notes, state.last_change)], name))
   }
 
   <section class="panel" aria-label="Runs">
