@@ -93,9 +93,8 @@ table Doubt      | words: Str {
   example_fuel   | "example's fuel"
 }
 
-test "each doubt about the inputs is in the copy, the file and the printout, and no other is" (
-  doubt: Doubt,
-) {
+test "each doubt about the inputs is in the copy, the file and the printout, and no other is" {
+  doubt = Doubt.all[each(0..Doubt.all.size)]
   var desk = small_desk()
   match doubt {
     :short_table => desk.table = small_table.lines()[..9].join("\n")
