@@ -46,3 +46,19 @@ test "a run isn't called dropped while its part past the sheet's end is still ne
   expect tab.texts(css(".changes li span"))
     == ["Changed", "Tue 2 Mar 00:20 to 03:00, was 19:50–03:00"]
 }
+
+test "a rise to a stage that the table lacks drops no run" {
+  var desk = small_desk()
+  desk.includes_lower = false
+  tab = open_with(desk)
+  paste_notice(tab, "Stage 6 until further notice")
+  expect tab.texts(css(".changes li span")) == [
+    "In doubt",
+    "Mon 1 Mar 17:50 to 20:30, since the table lacks rows for it",
+    "In doubt",
+    "Tue 2 Mar 13:50 to 16:30, since the table lacks rows for it",
+  ]
+  expect tab.texts(css(".change-summary"))
+    == ["5 h 20 min less running, 640 L less fuel, 25 h less unknown, 61 h more not in the table."]
+  expect tab.count(css(".week .ghost-run")) == 0
+}
