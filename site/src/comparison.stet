@@ -3,6 +3,7 @@ import ./desk { Notice }
 import ./rows { litres_text }
 import ./rules/changes { Change, Verdict }
 import ./rules/clock { duration_text }
+import ./rules/gaps
 import ./rules/rotation { Rotation }
 import ./rules/sheet { Sheet }
 import ./rules/spans { total_minutes }
@@ -21,10 +22,10 @@ pub data Comparison {
 pub fn since_previous(rotation: Rotation, notices: [Notice], after: Sheet) -> Comparison? {
   if notices.size < 2 { return none }
   earlier = desk.announcements_in(notices[..notices.size - 1])
-  compare(sheet.make(rotation, earlier, after.setup), after)
+  compare(rotation, sheet.make(rotation, earlier, after.setup), after)
 }
 
-fn compare(before: Sheet, after: Sheet) -> Comparison {
+fn compare(rotation: Rotation, before: Sheet, after: Sheet) -> Comparison {
   // Each run that's new or different is listed, and so is each that has gone altogether. A
   // run beyond the sheet's ends counts if it's what is left of one that crossed them.
   claim every run in after.nearby_runs {
@@ -53,6 +54,15 @@ fn compare(before: Sheet, after: Sheet) -> Comparison {
   // Nobody is told to skip a run while the area is still off for some of it.
   claim every change in result.changes {
     change.verdict != :dropped or every outage in after.outages { not outage.overlaps(change.run) }
+  }
+
+  // Nor while the table can't say whether it is, on the sheet's days or a day beyond them.
+  claim every change in result.changes {
+    change.verdict != :dropped or every day in after.setup.days_in_reach() {
+      every minute in change.run.from..change.run.to {
+        not gaps.is_gap(after.stretches, day, rotation, after.setup.includes_lower, minute)
+      }
+    }
   }
 
   period = after.setup.period()

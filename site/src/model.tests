@@ -166,6 +166,14 @@ fn Site.lacks_rows(self, announced: Int?, day: Int) -> Bool {
   false
 }
 
+fn Site.unlisted_nearby(self) -> List<Bool> {
+  stages = @stages()
+  List.filled_by(all_minutes, it => {
+    is_nearby = sheet_starts - 1440 <= it < sheet_starts + (@day_count + 1) * 1440
+    is_nearby and @lacks_rows(stages[it], it / 1440)
+  })
+}
+
 // Returns each unbroken row of marked minutes, in the sheet's own times.
 fn spans_of(marks: [Bool]) -> List<Span> {
   var found = List<Span>(), start = 0
@@ -309,9 +317,10 @@ test "the changes are the model's, and nothing is dropped that still has an outa
   expect (found is none) == (site.notices.size == 1)
   compared = found else return
 
-  outages = spans_of(site.off_nearby())
+  (outages, unlisted) = (spans_of(site.off_nearby()), spans_of(site.unlisted_nearby()))
   for change in compared.changes.filter(it => it.verdict == :dropped) {
     expect not outages.any(outage => share_a_minute(outage, change.run))
+    expect not unlisted.any(gap => share_a_minute(gap, change.run))
   }
 
   // Beyond its ends, the sheet may have only part of a run, as the first test allows.

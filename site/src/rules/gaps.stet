@@ -38,7 +38,8 @@ pub spec fn is_unlisted(
   }
 }
 
-spec fn is_gap(
+// The minute is on this day, and its stage needs a list that the table lacks.
+pub spec fn is_gap(
   stretches: [Stretch],
   day: DayNumber,
   rotation: Rotation,

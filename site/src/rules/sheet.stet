@@ -41,6 +41,12 @@ pub fn Setup.reach(self) -> Span {
 
 pub fn Setup.days(self) -> List<DayNumber> { days_from(@first_day, @day_count) }
 
+pub fn Setup.days_in_reach(self) -> List<DayNumber> {
+  claim result.size == @day_count + 2 and every i, day in result { day == @first_day - 1 + i }
+
+  days_from(@first_day - 1, @day_count + 2)
+}
+
 fn days_from(first: Int, count: Size) -> List<DayNumber> {
   require -1 <= first and first + count < 200_000
   claim result.size == count and every i in 0..count { result[i] == first + i }
