@@ -15,6 +15,7 @@ pub data Comparison {
   running: Int,
   litres: Int,
   unknown: Int,
+  unlisted: Int,
   refuelling: Text,
 }
 
@@ -36,12 +37,12 @@ fn compare(rotation: Rotation, before: Sheet, after: Sheet) -> Comparison {
 
   claim every run in before.runs {
     after.nearby_runs.any(it => it.overlaps(run))
-      or result.changes.has(Change { run, verdict: :dropped })
+      or any change in result.changes { change.run == run }
   }
 
   // Nothing else is.
   claim every change in result.changes {
-    if change.verdict == :dropped {
+    if change.verdict is :dropped | :in_doubt {
       before.runs.has(change.run)
         and every run in after.nearby_runs { not run.overlaps(change.run) }
     } else {
@@ -68,11 +69,14 @@ fn compare(rotation: Rotation, before: Sheet, after: Sheet) -> Comparison {
   period = after.setup.period()
   to_compare =
     after.nearby_runs.filter(run => run.overlaps(period) or before.runs.any(it => it.overlaps(run)))
+  days = after.setup.days_in_reach()
+  unlisted = gaps.unlisted(after.stretches, days, rotation, after.setup.includes_lower)
   Comparison {
-    changes: changes.between(before.runs, to_compare),
+    changes: changes.between(before.runs, to_compare, unlisted),
     running: total_minutes(after.runs) - total_minutes(before.runs),
     litres: after.litres_burned() - before.litres_burned(),
     unknown: total_minutes(after.unknown) - total_minutes(before.unknown),
+    unlisted: total_minutes(after.unlisted) - total_minutes(before.unlisted),
     refuelling: refuelling_text(first_refuelling(before), first_refuelling(after)),
   }
 }
@@ -103,6 +107,10 @@ pub fn Comparison.summary(self) -> Text {
     parts.push("{duration_text(@unknown.abs())} {more_or_less(@unknown)} unknown")
   }
 
+  if @unlisted != 0 {
+    parts.push("{duration_text(@unlisted.abs())} {more_or_less(@unlisted)} not in the table")
+  }
+
   if not parts.is_empty() { return "{parts.join(", ")}." }
   if @changes.is_empty() { "No run has changed." } else { "The totals are the same." }
 }
@@ -115,10 +123,15 @@ pub table verdict_text(verdict: Verdict) -> Str {
   :added    => "New"
   :moved(_) => "Changed"
   :dropped  => "Dropped"
+  :in_doubt => "In doubt"
 }
 
 // "Mon 1 Mar 13:50 to 20:30, was 13:50–16:30 and 17:50–20:30"
 pub fn change_text(change: Change) -> Text {
-  :moved(was) = change.verdict else return clock.span_text(change.run)
-  "{clock.span_text(change.run)}, was {was.map(clock.times_text).join(" and ")}"
+  times = clock.span_text(change.run)
+  match change.verdict {
+    :added | :dropped => times
+    :moved(was) => "{times}, was {was.map(clock.times_text).join(" and ")}"
+    :in_doubt => "{times}, since the table lacks rows for it"
+  }
 }

@@ -340,7 +340,8 @@ test "the changes are the model's, and nothing is dropped that still has an outa
 
   for run in before {
     if not everywhere.any(it => share_a_minute(it, run)) {
-      expected.push(Change { run, verdict: :dropped })
+      is_unlisted = unlisted.any(gap => share_a_minute(gap, run))
+      expected.push(Change { run, verdict: if is_unlisted { :in_doubt } else { :dropped } })
     }
   }
 

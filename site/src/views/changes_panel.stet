@@ -24,7 +24,7 @@ pub view VerdictBadge(verdict: Verdict) {
   <span
     class="badge"
     class.danger={verdict == :added}
-    class.warning={verdict is :moved(_)}
+    class.warning={verdict is :moved(_) | :in_doubt}
     class.success={verdict == :dropped}
   >
     {verdict_text(verdict)}
