@@ -1,4 +1,4 @@
-import test_tabs { css }
+import test_tabs { css, role }
 import ../helpers { drawn_minutes, open_with, paste_notice, small_desk }
 
 with test_tabs
@@ -34,4 +34,12 @@ test "a lower stage's slots stay hollow if stages don't include the lower ones" 
   tab = open_with(desk)
   tab.click("Step by step")
   expect drawn_minutes(tab, ".slot-lane .outage") == (18 * 60, 20 * 60 + 30)
+}
+
+test "the keyboard can find out when a slot is listed" {
+  tab = open_with(small_desk())
+  tab.click("Step by step")
+  tab.focus("Wed 3 Mar")
+  for _ in 0..4 { tab.press("tab") }
+  expect tab.texts(role(:tooltip)) == ["Listed under Stage 1: Mon 1 Mar 14:00 to 16:30"]
 }
