@@ -43,3 +43,11 @@ test "the keyboard can find out when a slot is listed" {
   for _ in 0..4 { tab.press("tab") }
   expect tab.texts(role(:tooltip)) == ["Listed under Stage 1: Mon 1 Mar 14:00 to 16:30"]
 }
+
+test "every bar with a tooltip takes the focus, but for the runs, which the sheet lists" {
+  tab = open_with(small_desk())
+  tab.click("Step by step")
+  bars = ".working [data-tip]:not([data-tip^=Run])"
+  expect tab.count(css(bars)) > 0
+  expect tab.count(css("{bars}[tabindex='0']")) == tab.count(css(bars))
+}
