@@ -153,6 +153,10 @@ dialog.editor footer .ghost { margin-inline-end: auto }
 .working .lane:is(.stages, .thin) { height: 1.25rem; border-radius: 5px }
 .listed { border: 1px solid var(--muted-foreground) }
 
+/* A slot's shed part lies over the slot, which has the tooltip and the focus. */
+.slot-lane .outage { pointer-events: none }
+.stages .bar:focus-visible { outline: 2px solid currentColor; outline-offset: -3px }
+
 .tank { position: relative; height: 18rem; margin: 1rem 0 1.4rem 4.25rem; background: var(--paper); font-size: .78rem }
 .tank svg { position: absolute; inset: 0; width: 100%; height: 100%; overflow: visible }
 .tank svg * { vector-effect: non-scaling-stroke }

@@ -41,7 +41,7 @@ pub view HourAxis() {
   </div>
 }
 
-pub view StageLane(stretches: [Stretch], day: Int) {
+pub view StageLane(stretches: [Stretch], day: Int, tabindex: Int? = none) {
   <div class="lane stages">
     for i, part in stretches key i {
       today = part.span.within(clock.whole_day(day)) else continue
@@ -50,6 +50,7 @@ pub view StageLane(stretches: [Stretch], day: Int) {
         day={day}
         class="shade shade-{stage_shade(part.stage)}"
         data-tip="{stage_text(part.stage)}, {clock.times_text(today)}"
+        tabindex={tabindex}
       >
         <span>{stage_text(part.stage)}</span>
       </Bar>

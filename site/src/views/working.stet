@@ -24,7 +24,9 @@ pub view Working(sheet: Sheet, notices: [Notice]) {
     for i, notice in notices {
       <NoticeLane notice={notice} number={i + 1} day={@day}/>
     }
-    <Row label="Stage" class="outcome"><StageLane stretches={sheet.stretches} day={@day}/></Row>
+    <Row label="Stage" class="outcome">
+      <StageLane stretches={sheet.stretches} day={@day} tabindex={0}/>
+    </Row>
     <h3>
       "Take area {sheet.setup.area}'s slots. "
       <small>"Solid ones are shed, and overlaps count once."</small>
@@ -33,7 +35,13 @@ pub view Working(sheet: Sheet, notices: [Notice]) {
     <Row label="Grid off" class="outcome grid-off">
       <div class="lane">
         for outage in sheet.outages key outage.from {
-          <Bar span={outage} day={@day} class="outage" data-tip={clock.span_text(outage)}>
+          <Bar
+            span={outage}
+            day={@day}
+            class="outage"
+            data-tip={clock.span_text(outage)}
+            tabindex="0"
+          >
             <span>{clock.times_text(outage)}</span>
           </Bar>
         }
@@ -70,6 +78,7 @@ view NoticeLane(notice: Notice, number: Int, day: Int) {
           day={day}
           class="shade shade-{stage_shade(it.stage)}"
           data-tip="{stage_text(it.stage)}, {clock.span_text(it.span)}"
+          tabindex="0"
         >
           <span>{stage_text(it.stage)}</span>
         </Bar>
@@ -88,9 +97,9 @@ view SlotLane(sheet: Sheet, stage: Int, day: Int) {
     <div class="lane thin">
       for i, slot in slots key i {
         tip = "Listed under Stage {stage}: {clock.span_text(slot.span)}"
-        <Bar span={slot.span} day={day} class="listed" data-tip={tip}/>
+        <Bar span={slot.span} day={day} class="listed" data-tip={tip} tabindex="0"/>
         if outages.outage_in(slot, sheet.stretches, sheet.setup.includes_lower) is some(shed) {
-          <Bar span={shed} day={day} class="outage" data-tip={tip}/>
+          <Bar span={shed} day={day} class="outage"/>
         }
       }
     </div>
