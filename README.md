@@ -8,6 +8,24 @@ written in Stet, whose pages are experimental, and it has been tried only in Chr
     stet test           # runs the tests
     stet prove          # proves the claims
 
+## Questions for the owner
+
+SPEC.md doesn't settle these, and each can leave the site short of a run or of fuel.
+
+1. **Should hours that no row of the table covers be flagged?** They're taken to be quiet. The sheet
+   warns if one stage has fewer rows than another, but not if a paste lost the same hours from all.
+   Flagging them would also flag a table that has no slots at night.
+2. **Should "Unknown" last to the end of a slot that began in it?** If a suspension starts at 15:00
+   and nothing was announced before, the rest of a 14:00–16:30 slot is shown as quiet, though a slot
+   that has begun runs to its end. The same goes for "Not in the table".
+3. **How long does refuelling take?** The plan allows it no time, and can ask for a fill in the five
+   minutes between two runs. With a least time, it could fill up sooner.
+4. **Should a notice's periods have to be confirmed?** The reader passes over words that it doesn't
+   know, and only **Read as** shows it. "Stage 4 from 16:00 until 22:00 ahead of the rugby on Sunday"
+   lands on Sunday, "from 4:00 to 10:00 pm" starts at 04:00, and "Level 6 on Sunday" is left out.
+5. **Does a list run on past midnight?** After "Stage 4: 22:00 - 05:00", "Stage 2: 06:00 - 16:00" is
+   on the list's own day, since it doesn't start at 05:00. It could be the next morning, or flagged.
+
 ## Using it
 
 It opens on a made-up example. Press **Clear the example**, and then:
@@ -66,6 +84,7 @@ month from the same date code as the sheet does. They don't follow the page's ow
 - Reading tables and notices, which includes how one notice's own periods are layered. Drawn tables
   are written in drawn layouts and read back, and a row that's then damaged has to be reported.
 - That the changes are from the sheet without its newest notice, and the figures beside them.
+- That no row or change is listed twice, and that a table with a short stage is warned of.
 - That a run which crosses an end of the sheet is whole unless the sheet warns.
 - The totals, the rows' words, dates and the clock, saving, Undo, and all that's drawn, copied or
   downloaded.
