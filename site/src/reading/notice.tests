@@ -1029,3 +1029,11 @@ test "the small hours of a named night are flagged at either end of a period" {
       == "That time of night could be on either of two days."
   }
 }
+
+test "a stage that lasts until a suspension isn't taken for what's suspended" {
+  for verb in ["will continue", "remains", "applies", ""] {
+    for link in ["until it is", "till loadshedding is", "until"] {
+      expect refusal("Stage 4 {verb} {link} suspended at 22:00.") == "It doesn't say when."
+    }
+  }
+}
