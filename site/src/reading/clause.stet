@@ -59,7 +59,7 @@ fn without_old_stage(sentence: [Token]) -> List<Token> {
     }
 
     if token == :stage(0) {
-      subject = kept.find_last_where(it => not is_filler(it) and it is not :continues | :until)
+      subject = kept.find_last_where(it => not is_filler(it) and it != :continues)
       if subject is some(at) and is_stage(kept[at]) { kept.remove(at) }
     }
 

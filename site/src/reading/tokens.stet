@@ -137,6 +137,7 @@ fn read_phrase(words: [Text]) -> (List<Token>, Size)? {
     ["the", "following", ..] | ["as", "follows", ..] => ([:hint(:lead_in)], 2)
     ["announced" | "communicated" | "said", "on" | "at", ..] => ([:hint(:event)], 1)
     ["further", "notice", ..] => ([:further_notice], 2)
+    ["to", "be" | "stay" | "remain", "suspended", ..] => ([], 1)
     ["under", "way", ..] => ([:now], 2)
     ["after", "which" | "that", ..] => ([:thereafter], 2)
     ["every" | "each", "day" | "night", ..] => ([:daily], 2)
