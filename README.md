@@ -21,10 +21,12 @@ SPEC.md doesn't settle these, and each can leave the site short of a run or of f
 3. **How long does refuelling take?** The plan allows it no time, and can ask for a fill in the five
    minutes between two runs. With a least time, it could fill up sooner.
 4. **Should a notice's periods have to be confirmed?** The reader passes over words that it doesn't
-   know, and only **Read as** shows it. "Stage 4 from 16:00 until 22:00 ahead of the rugby on Sunday"
-   lands on Sunday, "from 4:00 to 10:00 pm" starts at 04:00, and "Level 6 on Sunday" is left out.
+   know, and only **Read as** shows it. "Stage 4 from 16:00 until 22:00 ahead of the rugby on
+   Sunday" lands on Sunday, "from 4:00 to 10:00 pm" starts at 04:00, and "Level 6" is left out.
 5. **Does a list run on past midnight?** After "Stage 4: 22:00 - 05:00", "Stage 2: 06:00 - 16:00" is
    on the list's own day, since it doesn't start at 05:00. It could be the next morning, or flagged.
+6. **Should the line of days need a label?** Without one, a row that has lost its times, and whose
+   areas count up just as more days would, is taken for days. A label such as "Day" rules that out.
 
 ## Using it
 
@@ -101,7 +103,7 @@ made up in the style of real ones, and none was copied from a municipality or Es
 - A row that has lost a cell is reported. So is one that's shorter than the line of days and blank
   under the last day, since a spare blank may have taken the lost cell's place.
 - A line with no label whose numbers count up is more days if it's right under the days. Lower down
-  it's reported, unless the days had no label either, and it starts as they do or shares none of them.
+  it's reported, unless the days had no label either, and it starts as they do or has none of them.
 
 ## How a notice is read
 

@@ -44,8 +44,10 @@ live notice_warnings = warnings.about_notices(@notices)
 pub live run_sheet: Sheet? =
   @entered.setup(@rotation).map(setup => sheet.make(@rotation, @announcements, setup))
 
-pub live sheet_warnings: List<Text> =
-  @table_warnings + @notice_warnings + warnings.about_fuel(@entered) + (@run_sheet.map(it => warnings.about_runs(it)) else [])
+pub live sheet_warnings: List<Text> = @table_warnings
+  + @notice_warnings
+  + warnings.about_fuel(@entered)
+  + (@run_sheet.map(it => warnings.about_runs(it)) else [])
 
 pub live last_change: Comparison? = if @run_sheet is some(after) {
   comparison.since_previous(@rotation, @notices, after)

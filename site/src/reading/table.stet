@@ -172,7 +172,8 @@ fn with_stage_column(label: Label, header: Header) -> Label {
   label
 }
 
-// Whether a row that gave no stage has something in its place, and not just a merged cell.
+// Whether a row that gave no stage has something in its place, and not just a merged cell. Two of
+// its words with digits are its times.
 fn has_spoilt_stage(label: Label, header: Header) -> Bool {
   label.words.has("stage") or (header.has_stage_column and label.words.count(has_digit) > 2)
 }
