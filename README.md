@@ -15,18 +15,9 @@ SPEC.md doesn't settle these, and each can leave the site short of a run or of f
 1. **Should hours that no row of the table covers be flagged?** They're taken to be quiet. The sheet
    warns if one stage has fewer rows than another, but not if a paste lost the same hours from all.
    Flagging them would also flag a table that has no slots at night.
-2. **Should "Unknown" last to the end of a slot that began in it?** If a suspension starts at 15:00
-   and nothing was announced before, the rest of a 14:00–16:30 slot is shown as quiet, though a slot
-   that has begun runs to its end. The same goes for "Not in the table".
-3. **How long does refuelling take?** The plan allows it no time, and can ask for a fill in the five
-   minutes between two runs. With a least time, it could fill up sooner.
-4. **Should a notice's periods have to be confirmed?** The reader passes over words that it doesn't
+2. **Should a notice's periods have to be confirmed?** The reader passes over words that it doesn't
    know, and only **Read as** shows it. "Stage 4 from 16:00 until 22:00 ahead of the rugby on
    Sunday" lands on Sunday, "from 4:00 to 10:00 pm" starts at 04:00, and "Level 6" is left out.
-5. **Does a list run on past midnight?** After "Stage 4: 22:00 - 05:00", "Stage 2: 06:00 - 16:00" is
-   on the list's own day, since it doesn't start at 05:00. It could be the next morning, or flagged.
-6. **Should the line of days need a label?** Without one, a row that has lost its times, and whose
-   areas count up just as more days would, is taken for days. A label such as "Day" rules that out.
 
 ## Using it
 
@@ -104,6 +95,8 @@ made up in the style of real ones, and none was copied from a municipality or Es
   under the last day, since a spare blank may have taken the lost cell's place.
 - A line with no label whose numbers count up is more days if it's right under the days. Lower down
   it's reported, unless the days had no label either, and it starts as they do or has none of them.
+- The days need no label, since published tables often have none. Without one, a row that has lost
+  its times, and whose areas count up just as more days would, is taken for days.
 
 ## How a notice is read
 
@@ -165,6 +158,8 @@ can be wrong, so check **Read as**, and add the day or the date to the notice if
   tomorrow's if it's over 12. In between it's flagged, unless the period is a day at most and is
   still under way. A daily pattern starts today, and so does a list under today's heading. Under
   today's date or weekday, a longer period that started over 12 hours ago is flagged.
+- **A list's line after midnight** stays on its list's own day, unless it starts just as the line
+  above ends. After "Stage 4: 22:00 - 05:00", "Stage 2: 06:00 - 16:00" isn't the next morning.
 - **An end with only a time,** or a time and a weekday, is the next such time. If the period has no
   start, and that time went by at most 6 hours before the time of issue, it's flagged.
 
@@ -176,13 +171,14 @@ can be wrong, so check **Read as**, and add the day or the date to the notice if
   a stage starts partway through one of its slots, the rest of that slot is an outage.
 - If the table lacks the announced stage or the day, that time is flagged "Not in the table", and
   whatever slots are known still count.
-- Only the unknown or unlisted time itself is flagged, though a slot that began in it could run on
-  past its end.
+- Only the unknown or unlisted time itself is flagged. A slot that began in it could run on past its
+  end, where it's shown as quiet, and both kinds of row say so.
 - A gap too short to warm up in is run through, whatever the joining limit.
 - A run that crosses either end of the sheet is listed and fuelled whole, as far as a day beyond.
   The sheet warns if one may go on further.
 - Fuel is one rate, for warm-up too. Unknown times burn none. A refuelling fills the tank, and
   a run that outlasts a full tank is topped up as it goes.
+- Refuelling is allowed no time, so the plan can ask for a fill in five minutes between two runs.
 - The page doesn't track the real tank, so enter its level again when you move the first day.
 - The changes compare the sheet with the same one without its newest notice. If all that's left of a
   run lies beyond an end of the sheet, it's listed as changed, with the times that are left.

@@ -14,10 +14,10 @@ test "the sheet lists each run, with its fuel, and the times that are unknown" {
     "Run 5 | Tue 2 Mar 13:50 | 16:30 | 14:00–16:30 | 2 h 40 min | 320 L | 680 L",
   ]
   expect tab.texts(css(".note-row")) == [
-    "Unknown. No stage is announced from Mon 1 Mar 00:00 to 12:00. There may be outages that aren't listed.",
+    "Unknown. No stage is announced from Mon 1 Mar 00:00 to 12:00. There may be outages that aren't listed, and one may run on past the end.",
     "Refuel. Add 840 L to fill the tank, after run 2 and before Mon 1 Mar 21:50.",
     "Refuel. Add 640 L to fill the tank, after run 4 and before Tue 2 Mar 13:50.",
-    "Unknown. No stage is announced from Wed 3 Mar 00:00 to Thu 00:00. There may be outages that aren't listed.",
+    "Unknown. No stage is announced from Wed 3 Mar 00:00 to Thu 00:00. There may be outages that aren't listed, and one may run on past the end.",
   ]
   expect tab.texts(css(".run-table tbody tr")).map(row => row.first_bytes(3))
     == ["Unk", "Run", "Run", "Ref", "Run", "Run", "Ref", "Run", "Unk"]
@@ -47,7 +47,7 @@ test "a stage that the table doesn't have is flagged" {
   desk.notices[0].text = "Stage 3 on Tuesday"
   tab = open_with(desk)
   expect tab.texts(css(".kind-unlisted")) == [
-    "Not in the table. The table lacks rows for the stage or the day from Tue 2 Mar 00:00 to Wed 00:00. There may be outages that aren't listed.",
+    "Not in the table. The table lacks rows for the stage or the day from Tue 2 Mar 00:00 to Wed 00:00. There may be outages that aren't listed, and one may run on past the end.",
   ]
 }
 

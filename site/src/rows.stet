@@ -134,6 +134,7 @@ fn top_up_row(sheet: Sheet, index: Size, due: Int) -> Row {
 }
 
 fn gap_row(kind: Kind, span: Span, what: Str) -> Row {
-  note = "{what} from {clock.span_text(span)}. There may be outages that aren't listed."
+  note = "{what} from {clock.span_text(span)}. "
+    + "There may be outages that aren't listed, and one may run on past the end."
   Row { kind, from: span.from, to: span.to, note }
 }

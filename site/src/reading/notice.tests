@@ -46,6 +46,11 @@ test "a list in the City of Cape Town's style" {
   ]
 }
 
+test "a list's line stays on the list's day, unless it starts as the line above ends" {
+  expect periods("Sunday:\nStage 4: 22:00 - 05:00\nStage 2: 06:00 - 16:00")
+    == ["4: Sun 10 Jan 22:00 to Mon 05:00", "2: Sun 10 Jan 06:00 to 16:00"]
+}
+
 test "one period, in many wordings" {
   for text in [
     "Stage 4 from 16:00 until 05:00",

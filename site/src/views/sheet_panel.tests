@@ -21,7 +21,7 @@ test "the copied text has the runs, the refuelling, the gaps, the warnings and t
     As of the notice of Mon 1 Mar 11:00. Times are SAST. Starts include 10 min of warm-up. Fuel assumes 120.0 L/h, from 500 L in the tank.
     This sheet leaves out 1 sentence of notice 2 that couldn't be read.
 
-    Unknown: No stage is announced from Mon 1 Mar 00:00 to 12:00. There may be outages that aren't listed.
+    Unknown: No stage is announced from Mon 1 Mar 00:00 to 12:00. There may be outages that aren't listed, and one may run on past the end.
     Run 1: start Mon 1 Mar 13:50, stop 16:30. Grid off 14:00–16:30. Burns 320 L.
     Refuel: Add 820 L to fill the tank, after run 1 and before Mon 1 Mar 21:50.
     Run 2: start Mon 1 Mar 21:50, stop Tue 00:30. Grid off 22:00–00:30. Burns 320 L.
@@ -40,7 +40,7 @@ test "the spreadsheet has the same rows, with each figure in its column" {
   [file] = tab.downloads() else panic("there's one download")
   expect file.name == "run-sheet-2027-03-01.csv"
   lines = file.text().lines()
-  expect lines[1].starts_with("Unknown,2027-03-01 00:00,2027-03-01 12:00,,,,,,No stage")
+  expect lines[1].starts_with("Unknown,2027-03-01 00:00,2027-03-01 12:00,,,,,,\"No stage")
   expect lines[2] == "Run 1,2027-03-01 13:50,2027-03-01 16:30,14:00–16:30,160,320,,180,"
   expect lines[3].starts_with("Refuel,2027-03-01 21:50,2027-03-01 21:50,,,,820,,")
   expect lines[4] == "Run 2,2027-03-01 21:50,2027-03-02 00:30,22:00–00:30,160,320,,680,"
