@@ -3,6 +3,7 @@
 import json
 import test_tabs { BrowserTab, css, open_blank_tab }
 import ./desk { Desk, Notice }
+import ./example
 import ./rules/clock
 import ./rules/fuel { Tank }
 import ./rules/helpers { at }
@@ -41,6 +42,20 @@ pub fn small_desk() -> Desk {
     first_day: clock.day_of(at("2027-03-01 00:00")),
     day_count: 3,
   }
+}
+
+// The example's table and generator, for a week at Stage 3 from Monday 1 March. That's 15 runs.
+pub fn week_desk() -> Desk {
+  monday = at("2027-03-01 00:00")
+  var desk = Desk { ..example.desk_for(clock.day_of(monday)), notices: [] }
+  desk.add_notice(monday, "Stage 3 from 00:00 today until further notice.")
+  desk
+}
+
+// The example's table, without each stage's rows that start at these hours.
+pub fn table_without(hours: [Int]) -> Text {
+  starts = hours.map(hour => clock.time_text(hour * 60))
+  example.table.lines().filter(line => not starts.any(it => line.starts_with(it))).join("\n")
 }
 
 pub fn open_with(desk: Desk, zone: Str = "Africa/Johannesburg") -> BrowserTab {

@@ -1,5 +1,8 @@
 import test_tabs { css, open_tab }
-import ../helpers { open_with, outages_shown, runs_shown, small_desk, small_table, totals_shown }
+import ../helpers {
+  open_with, outages_shown, runs_shown, small_desk, small_table, table_without, totals_shown,
+  week_desk,
+}
 
 with test_tabs
 
@@ -90,5 +93,22 @@ test "a first table is asked for just when none is saved" {
     expect tab.is_visible("Paste your rotation table to begin.") == (text == "")
     expect tab.is_visible("Edit table") == (text != "")
     tab.close()
+  }
+}
+
+test "half a table is used, with a warning beside it and on every form of the sheet" {
+  var desk = week_desk()
+  desk.table = table_without([12, 14, 16, 18, 20, 22])
+  tab = open_with(desk)
+  expect runs_shown(tab).size == 7 and totals_shown(tab).contains("| 1,589 L |")
+
+  warning = "The table has no row for 12:30–00:00, so outages may be missing."
+  expect tab.texts(css("[aria-label='Rotation table'] .warning-note")) == [warning]
+  expect tab.texts(css("main .warning-note")).has(warning)
+  tab.click("Copy")
+  tab.click("CSV")
+  tab.set_printing(true)
+  for text in [tab.copied() else "", tab.downloads()[0].text(), tab.screen()] {
+    expect text.lines().count(line => line.contains(warning)) == 1
   }
 }
