@@ -1,7 +1,7 @@
 // The reasons not to rely on a sheet, which go wherever it does.
 import ./desk { Desk, Notice }
 import ./example
-import ./rules/rotation { Rotation }
+import ./rules/rotation { Rotation, lacks_hour }
 import ./rules/sheet { Sheet }
 import ./table_facts
 
@@ -9,6 +9,11 @@ import ./table_facts
 const max_overhang = 12 * 60
 
 pub fn about_table(rotation: Rotation) -> List<Text> {
+  // It says that rows are missing just when a listed day has an hour without one.
+  claim result.any(it => it.starts_with("The table has no row for ")) == any day in 1..=31 {
+    any from in 0..1440 { lacks_hour(rotation, day, from) }
+  }
+
   stage = table_facts.short_stage(rotation) else return []
   ["Stage {stage} has fewer rows in the table than the others, so outages may be missing."]
 }

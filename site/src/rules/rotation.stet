@@ -39,6 +39,19 @@ pub fn Rotation.lists(self, stage: Stage, day: DayNumber) -> Bool {
   @slots.any(slot => slot.stage == stage and slot.day_of_month == day_of_month)
 }
 
+// Some row of this day of the month, at any stage, has this time on the clock.
+pub spec fn has_row(rotation: Rotation, day_of_month: Int, minute: Int) -> Bool {
+  any slot in rotation.slots {
+    slot.day_of_month == day_of_month and (minute - slot.starts).floor_mod(1440) < slot.minutes
+  }
+}
+
+// The table lists this day of the month, but has no row for the hour that starts at `from`.
+pub spec fn lacks_hour(rotation: Rotation, day_of_month: Int, from: Int) -> Bool {
+  (any slot in rotation.slots { slot.day_of_month == day_of_month })
+    and every minute in from..from + 60 { not has_row(rotation, day_of_month, minute) }
+}
+
 pub spec fn falls_on(slot: Slot, area: Int, day: DayNumber) -> Bool {
   slot.areas.has(area) and slot.day_of_month == clock.date_of(day).day
 }
