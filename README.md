@@ -12,10 +12,7 @@ written in Stet, whose pages are experimental, and it has been tried only in Chr
 
 SPEC.md doesn't settle these, and each can leave the site short of a run or of fuel.
 
-1. **Should hours that no row of the table covers be flagged?** They're taken to be quiet. The sheet
-   warns if one stage has fewer rows than another, but not if a paste lost the same hours from all.
-   Flagging them would also flag a table that has no slots at night.
-2. **Should a notice's periods have to be confirmed?** The reader passes over words that it doesn't
+1. **Should a notice's periods have to be confirmed?** The reader passes over words that it doesn't
    know, and only **Read as** shows it. "Stage 4 from 16:00 until 22:00 ahead of the rugby on
    Sunday" lands on Sunday, "from 4:00 to 10:00 pm" starts at 04:00, and "Level 6" is left out.
 
@@ -38,7 +35,13 @@ You get the runs, when to refuel, and what the newest notice changed, to copy, p
 ## The rules, and what's proved
 
 These are proved for every input, starting from the table and each notice's periods as they were
-read. The claims are in `site/src/`: in `rules/`, `desk.stet`, `rows.stet` and `comparison.stet`.
+read. The claims are in `site/src/`: in `rules/`, `desk.stet`, `rows.stet`, `comparison.stet` and
+`warnings.stet`.
+
+**The table**
+
+- There's a warning of missing rows just when a listed day has an hour or more on end without one.
+  The stretches found are whole, and take in every such hour.
 
 **The notices**
 
@@ -78,6 +81,8 @@ month from the same date code as the sheet does. They don't follow the page's ow
   are written in drawn layouts and read back, and a row that's then damaged has to be reported.
 - That the changes are from the sheet without its newest notice, and the figures beside them.
 - That no row or change is listed twice, and that a table with a short stage is warned of.
+- That the warning of missing rows names each stretch once, and is beside the table and on the
+  sheet, its copy, its file and its printout.
 - That a run which crosses an end of the sheet is whole unless the sheet warns.
 - The totals, the rows' words, dates and the clock, saving, Undo, and all that's drawn, copied or
   downloaded.
@@ -97,6 +102,12 @@ made up in the style of real ones, and none was copied from a municipality or Es
   it's reported, unless the days had no label either, and it starts as they do or has none of them.
 - The days need no label, since published tables often have none. Without one, a row that has lost
   its times, and whose areas count up just as more days would, is taken for days.
+- If a listed day's rows, of all stages together, leave an hour or more of the clock uncovered, one
+  warning names each such stretch, beside the table and on every form of the sheet. The table is
+  still used. One that has no slots at night is warned of too.
+- A row that runs past midnight covers the early hours of its own day's clock. Stretches of under an
+  hour aren't added up, and pass for quiet. So do a day's lost rows if another stage has their hours,
+  unless that leaves one stage with fewer rows than another.
 
 ## How a notice is read
 

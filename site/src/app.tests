@@ -123,6 +123,7 @@ test "a run that goes far past the sheet's ends doesn't pass for whole" {
   desk.generator.join = 120
   (desk.first_day, desk.day_count) = (desk.first_day + 1, 1)
   expect open_with(desk).texts(css("main .warning-note")) == [
+    "The table has no row for 10:00–12:00 and 22:00–00:00, so outages may be missing.",
     "Run 1 starts well before these days, and may start earlier than it says.",
     "Run 1 goes on well past these days, and may stop later than it says.",
   ]

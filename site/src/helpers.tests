@@ -9,6 +9,7 @@ import ./rules/fuel { Tank }
 import ./rules/helpers { at }
 import ./rules/sheet { Generator }
 
+// Each stage ends with an empty row, so that the rows go round the clock.
 pub const small_table = """
   Day          1  2  3
   Stage 1
@@ -16,11 +17,13 @@ pub const small_table = """
   14:00-16:30  7  1  1
   18:00-20:30  1  1  7
   22:00-00:30  7  1  1
+  00:30-22:00  -  -  -
   Stage 2
   06:00-08:30  2  2  7
   14:00-16:30  2  7  2
   18:00-20:30  7  2  2
   22:00-00:30  2  2  2
+  00:30-22:00  -  -  -
   """
 
 // Area 7 is off on Monday 14:00-16:30, 18:00-20:30 and 22:00-00:30, and on Tuesday 06:00-08:30 and

@@ -38,6 +38,7 @@ pub live notices = @entered.notices_in_order()
 live announcements = desk.announcements_in(@notices)
 pub live example_warning = example.warning_for(@entered)
 pub live is_save_unreadable = @saved.is_unreadable
+pub live hour_warnings = warnings.about_hours(@rotation)
 live table_warnings = warnings.about_table(@rotation)
 live notice_warnings = warnings.about_notices(@notices)
 

@@ -1,6 +1,8 @@
 // The reasons not to rely on a sheet, which go wherever it does.
 import ./desk { Desk, Notice }
 import ./example
+import ./rules/clock
+import ./rules/coverage
 import ./rules/rotation { Rotation, lacks_hour }
 import ./rules/sheet { Sheet }
 import ./table_facts
@@ -14,8 +16,28 @@ pub fn about_table(rotation: Rotation) -> List<Text> {
     any from in 0..1440 { lacks_hour(rotation, day, from) }
   }
 
-  stage = table_facts.short_stage(rotation) else return []
-  ["Stage {stage} has fewer rows in the table than the others, so outages may be missing."]
+  var found = about_hours(rotation)
+  if table_facts.short_stage(rotation) is some(stage) {
+    found.push(
+      "Stage {stage} has fewer rows in the table than the others, so outages may be missing."
+    )
+  }
+
+  found
+}
+
+// Returns one warning for all the stretches of the clock that have no row, if there are any.
+pub fn about_hours(rotation: Rotation) -> List<Text> {
+  claim every warning in result { warning.starts_with("The table has no row for ") }
+  claim not result.is_empty() == any day in 1..=31 {
+    any from in 0..1440 { lacks_hour(rotation, day, from) }
+  }
+
+  stretches = coverage.uncovered(rotation)
+  if stretches.is_empty() { return [] }
+  prove any day in 1..=31 { lacks_hour(rotation, day, stretches[0].from) }
+  times = list_text(stretches.map(clock.times_text))
+  ["The table has no row for {times}, so outages may be missing."]
 }
 
 // With the example's table, the whole sheet is already marked as made up.
@@ -49,6 +71,10 @@ fn numbers_text(numbers: [Int]) -> Text {
     first = at + 1
   }
 
+  list_text(parts)
+}
+
+fn list_text(take parts: List<Text>) -> Text {
   last = parts.pop() else return ""
   if parts.is_empty() { last } else { "{parts.join(", ")} and {last}" }
 }

@@ -83,3 +83,33 @@ pub fn merge(spans: [Span]) -> List<Span> {
 
   join(spans, 0)
 }
+
+// Returns the minutes of the window that none of the spans has.
+pub fn left_out(spans: [Span], window: Span) -> List<Span> {
+  claim every gap in result {
+    window.contains(gap)
+      and (gap.from == window.from or covers(spans, gap.from - 1))
+      and (gap.to == window.to or covers(spans, gap.to))
+  }
+
+  claim every minute: Int {
+    covers(result, minute) == (window.has(minute) and not covers(spans, minute))
+  }
+
+  var gaps = List<Span>(), from = window.from
+  in_order = spans.sorted_by(span => span.from)
+  for at, span in in_order {
+    invariant every done in in_order[..at] { done.to <= from }
+    invariant every minute: Int {
+      covers(gaps, minute) == (window.has(minute) and minute < from and not covers(spans, minute))
+    }
+
+    prove every other in in_order { other.to <= from or span.from <= other.from }
+    to = min(span.from, window.to)
+    if from < to { gaps.push(Span { from, to }) }
+    from = max(from, span.to)
+  }
+
+  if from < window.to { gaps.push(Span { from, to: window.to }) }
+  gaps
+}

@@ -88,6 +88,7 @@ test "the copied sheet says that its table may have been cut short" {
 
 table Doubt      | words: Str {
   short_table    | "has fewer rows"
+  missing_hours  | "has no row for"
   unread_notice  | "couldn't be read"
   example_notice | "example's notices"
   example_fuel   | "example's fuel"
@@ -98,6 +99,7 @@ test "each doubt about the inputs is in the copy, the file and the printout, and
   var desk = small_desk()
   match doubt {
     :short_table => desk.table = small_table.lines()[..9].join("\n")
+    :missing_hours => desk.table = small_table.replace("00:30-22:00", "01:30-22:00")
     :unread_notice => desk.notices[0].text.add(" Stage 8 is possible.")
     :example_notice => desk.notices[0].is_example = true
     :example_fuel => desk.generator = example.desk_for(desk.first_day).generator

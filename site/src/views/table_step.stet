@@ -18,6 +18,7 @@ pub view TableStep() {
     }
     if @is_read {
       <p class="muted table-summary">{table_facts.summary(state.rotation)}</p>
+      for warning in state.hour_warnings { <Warning>{warning}</Warning> }
       if @short_stage is some(stage) {
         <Warning>"Stage {stage} has fewer rows than the others. Was the paste cut short?"</Warning>
       }
