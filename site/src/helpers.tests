@@ -69,6 +69,15 @@ pub fn open_with(desk: Desk, zone: Str = "Africa/Johannesburg") -> BrowserTab {
   tab
 }
 
+// Opens that week with a second notice, which was issued on Monday at 11:00.
+pub fn open_week_after(notice: Str) -> BrowserTab {
+  var desk = week_desk()
+  desk.add_notice(at("2027-03-01 11:00"), notice)
+  open_with(desk)
+}
+
+pub fn changes_shown(tab: BrowserTab) -> List<Text> { tab.texts(css(".changes li span")) }
+
 pub fn paste_notice(tab: BrowserTab, text: Str) {
   tab.click("Paste a notice")
   tab.type(css("textarea"), text)

@@ -1042,3 +1042,12 @@ test "a stage that lasts until a suspension isn't taken for what's suspended" {
     }
   }
 }
+
+test "an outage that's suspended isn't loadshedding" {
+  for text in [
+    "The planned outage in Bellville on Tuesday has been suspended.",
+    "The Koeberg unit's outage has been suspended until further notice.",
+  ] {
+    expect refusal(text).ends_with("leaves it in doubt.")
+  }
+}

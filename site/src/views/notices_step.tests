@@ -1,6 +1,9 @@
 import test_tabs { css, open_tab }
 import ../example
-import ../helpers { open_with, outages_shown, paste_notice, runs_shown, small_desk, totals_shown }
+import ../helpers {
+  changes_shown, open_week_after, open_with, outages_shown, paste_notice, runs_shown, small_desk,
+  totals_shown,
+}
 import ../rules/clock { midnight }
 
 with test_tabs
@@ -150,4 +153,16 @@ test "a notice that comes back after starting over isn't removed with a later on
   paste_notice(tab, "Stage 2 on Sunday")
   tab.click("Remove notice 4")
   expect tab.texts(css(".notice blockquote"))[0] == "Stage 1 on Saturday"
+}
+
+const one_left_out = "This sheet leaves out 1 sentence of notice 2 that couldn't be read."
+
+test "a planned outage that's suspended drops no run, and loadshedding that's suspended does" {
+  planned = open_week_after("The planned outage in Bellville on Tuesday has been suspended.")
+  expect runs_shown(planned).size == 15 and planned.is_visible(one_left_out)
+
+  tab = open_week_after("Loadshedding on Tuesday has been suspended.")
+  expect runs_shown(tab).size == 13 and totals_shown(tab).contains("| 2,951 L |")
+  expect changes_shown(tab)
+    == ["Dropped", "Tue 2 Mar 03:50 to 06:30", "Dropped", "Tue 2 Mar 19:50 to 22:30"]
 }
