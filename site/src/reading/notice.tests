@@ -894,6 +894,19 @@ const subjects: List<(Text, Bool)> = [
   ("The strike", false),
   ("Load reduction", false),
   ("Due to loadshedding, the train service", false),
+  ("Power cuts", true),
+  ("Outages", true),
+  ("Stage 4 outages", true),
+  ("The loadshedding schedule", true),
+  ("The outage", false),
+  ("The Koeberg unit's outage", false),
+  ("Planned outages", false),
+  ("Water cuts", false),
+  ("The maintenance schedule", false),
+  ("The strike in Ward 7", false),
+  ("The strike in Bellville, Cape Town,", false),
+  ("Due to loadshedding, the outage", false),
+  ("Koeberg's outage can wait, so it", false),
 ]
 
 const verbs: List<(Text, Bool)> = [
@@ -1049,5 +1062,35 @@ test "an outage that's suspended isn't loadshedding" {
     "The Koeberg unit's outage has been suspended until further notice.",
   ] {
     expect refusal(text).ends_with("leaves it in doubt.")
+  }
+}
+
+test "a day or a time after the subject doesn't hide what's suspended" {
+  sunday = [Announcement { span: during("10 00:00", "11 00:00"), stage: 0, issued: 0 }].list()
+  for (subject, is_ours) in subjects {
+    for extent in [
+      "on Sunday", "for 10 January 2027", "on Sunday, 10 January", "planned for Sunday",
+      "from 00:00 to 24:00 on Sunday", "on Sunday 00:00 - 24:00", "on Sunday,",
+    ] {
+      text = "{subject} {extent} has been suspended."
+      reading = read(text, at("8 10:00"))
+
+      // A stage with a day of its own may be one that's announced, so that's flagged as well.
+      is_plain = is_ours and not subject.starts_with("Stage")
+      expect (text, reading.announcements(0)) == (text, if is_plain { sunday } else { [] })
+      expect reading.unread.is_empty() == is_plain
+    }
+  }
+}
+
+test "a suspension that stands by itself, or follows on from a stage, needs no subject" {
+  for text in [
+    "On Sunday, suspended until 22:00.",
+    "Sunday 00:00 - 22:00 suspended",
+    "Outage times for Sunday: suspended until 22:00",
+    "Stage 4 will run until Saturday then suspended until 22:00.",
+    "Stage 4 will run until Saturday and will then be suspended until 22:00.",
+  ] {
+    expect periods(text).last() == "0: Sun 10 Jan 00:00 to 22:00"
   }
 }
