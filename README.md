@@ -123,7 +123,8 @@ as** is wiped out by its own notice. These rules are tested on drawn notices, an
 - A stage's sentence is flagged if it also dates other news, as "after two units tripped on
   Thursday" does, or tells of a weekday gone by. A day after "due to" is passed over.
 - "Suspended" has to be said plainly of loadshedding or a stage, or stand by itself. It's flagged if
-  it's said of something else, is hedged, or is for hours such as "during the day".
+  it's said of something else, such as "the outage on Tuesday", is hedged, or is for hours such as
+  "during the day". Plain "power cuts" and "outages" are taken to be loadshedding.
 - "From Stage 4 to Stage 6" announces Stage 6 alone. "To Stage 6 from Stage 4" is flagged.
 - A doubtful line, which may or may not be a heading, also stops the lines below it that need a day.
   "City customers on Tuesday, 2 March" and "Loadshedding update 1/2" are two. Put one day alone on

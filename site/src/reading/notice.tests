@@ -896,6 +896,7 @@ const subjects: List<(Text, Bool)> = [
   ("Due to loadshedding, the train service", false),
   ("Power cuts", true),
   ("Outages", true),
+  ("Please note that power cuts", true),
   ("Stage 4 outages", true),
   ("The loadshedding schedule", true),
   ("The outage", false),
@@ -1088,6 +1089,7 @@ test "a suspension that stands by itself, or follows on from a stage, needs no s
     "On Sunday, suspended until 22:00.",
     "Sunday 00:00 - 22:00 suspended",
     "Outage times for Sunday: suspended until 22:00",
+    "Stage 4 until Saturday due to an outage, then suspended until 22:00.",
     "Stage 4 will run until Saturday then suspended until 22:00.",
     "Stage 4 will run until Saturday and will then be suspended until 22:00.",
   ] {

@@ -3,6 +3,7 @@ import ../rules/clock
 import ./dates { DayName }
 import ./hints { Hint }
 import ./plain_text { pieces }
+import ./suspension
 
 pub type Token =
   | stage(Int)
@@ -34,13 +35,6 @@ pub fn is_filler(token: Token) -> Bool { token is :hint(_) | :other }
 const joining_words: List<Text> = ["from", "until", "till", "to", "on", "at", "and", "will", "be"]
 const number_words: List<Text> = ["one", "two", "three", "four", "five", "six", "seven", "eight"]
 
-// The words that may stand between "loadshedding" and "suspended".
-const helping_words: List<Text> = [
-  "is", "are", "was", "were", "be", "been", "being", "has", "have", "will", "remain", "remains",
-  "stay", "stays", "continue", "continues", "expected", "to", "now", "then", "still", "again",
-  "also", "currently", "temporarily", "therefore",
-]
-
 // A sentence ends at a full stop or at the end of a line, unless the line was plainly wrapped.
 pub fn sentences(text: Str) -> List<Text> {
   var lines = List<Text>()
@@ -70,7 +64,7 @@ pub fn read(sentence: Str) -> List<Token> {
   var tokens = List<Token>(), at = 0
   while at < words.size {
     if words[at] == "-" and ends_in_a_start(tokens) { tokens.push(:until) }
-    if doubt_about_suspension(words, at) is some(word) { tokens.push(:doubt(word)) }
+    if suspension.doubt(words, at) is some(word) { tokens.push(:doubt(word)) }
     (found, used) = read_phrase(words[at..]) else (read_word(words[at]), 1)
     tokens.extend(found)
     at += used
@@ -83,21 +77,7 @@ pub fn read(sentence: Str) -> List<Token> {
   tokens
 }
 
-// A suspension takes runs away, so "suspended" has to be said plainly of loadshedding, or stand by
-// itself. Returns the word that's in the way, such as "maintenance" or "partly".
-fn doubt_about_suspension(words: [Text], at: Size) -> Text? {
-  if words[at] != "suspended" or starts_with_loadshedding(words[at + 1..]) { return none }
-  subject = try words[..at].last_where(word => not helping_words.has(word))
-  is_plain = subject == "it"
-    or hints.of(subject).has(:topic)
-    or not read_word(subject).any(is_filler)
-    or not subject.bytes.any(byte => byte is 'a'..='z')
-    or read_count(subject) is not none
-    or dates.read_month(subject) is not none
-  if is_plain { none } else { subject }
-}
-
-fn starts_with_loadshedding(words: [Text]) -> Bool {
+pub fn starts_with_loadshedding(words: [Text]) -> Bool {
   words is ["loadshedding", ..] | ["load", "shedding", ..] | ["load", "-", "shedding", ..]
 }
 
@@ -156,7 +136,7 @@ fn read_phrase(words: [Text]) -> (List<Token>, Size)? {
   }
 }
 
-fn read_word(word: Str) -> List<Token> {
+pub fn read_word(word: Str) -> List<Token> {
   if read_time(word) is some(time) { return [:time(time)] }
   if word.bytes.any(byte => byte.is_digit()) { return [:number(word)] }
   if word is "on" | "at" | "the" | "-" { return [] }
@@ -209,7 +189,7 @@ fn meaning_of(word: Str) -> Token {
   }
 }
 
-fn read_count(word: Str) -> Int? {
+pub fn read_count(word: Str) -> Int? {
   word.parse_digits(10) else return try number_words.find_where(name => name == word) + 1
 }
 
