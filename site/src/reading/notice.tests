@@ -1096,3 +1096,35 @@ test "a suspension that stands by itself, or follows on from a stage, needs no s
     expect periods(text).last() == "0: Sun 10 Jan 00:00 to 22:00"
   }
 }
+
+// Reads a notice that was issued at 11:00 on Monday 1 March 2027, and lists its flags as well.
+fn on_monday(text: Str) -> List<Text> {
+  reading = read(text, at("2027-03-01 11:00"))
+  reading.statements.map(it => "{it.stage}: {clock.span_text(it.span)}")
+    + reading.unread.map(it => it.reason)
+}
+
+const stray_day =
+  "A day in it may not be the stage's. Put it right after the stage, or take it out."
+
+test "the day of the rugby isn't the stage's" {
+  for text in [
+    "Stage 6 from 16:00 until 22:00 ahead of the rugby on Sunday.",
+    "Ahead of the cold front on Thursday, Stage 6 will be implemented from 16:00 until 22:00.",
+    "Stage 6 from 16:00 until further notice and will be reviewed on Thursday.",
+    "Stage 6 from 16:00 until 22:00 and on Tuesday.",
+  ] {
+    expect on_monday(text) == [stray_day]
+  }
+
+  for text in [
+    "Stage 6 loadshedding will be implemented on Thursday from 16:00 until 22:00.",
+    "On Thursday, Stage 6 from 16:00 until 22:00.",
+    "Stage 6 from 16:00 until 22:00 on Thursday, 4 March.",
+  ] {
+    expect on_monday(text) == ["6: Thu 4 Mar 16:00 to 22:00"]
+  }
+
+  expect on_monday("Stage 6 from 16:00 until 22:00 due to the cold front on Thursday.")
+    == ["6: Mon 1 Mar 16:00 to 22:00"]
+}
