@@ -1128,3 +1128,60 @@ test "the day of the rugby isn't the stage's" {
   expect on_monday("Stage 6 from 16:00 until 22:00 due to the cold front on Thursday.")
     == ["6: Mon 1 Mar 16:00 to 22:00"]
 }
+
+// Each has a # for something that the reader has never heard of, and an @ for its day.
+const unknown_news: List<Text> = [
+  "ahead of the # on @", "for the # @", "as the # starts on @", "with a # expected for @",
+  "and will be # on @", "prior to the # outage on @", "ahead of the # on Wednesday and @",
+  "owing to the # on Wednesday and @", "# @", "# of @'s outages",
+]
+
+test "no day moves a stage from behind a word that the reader doesn't know" (seed: u64) {
+  var rng = random.new(seed), word = "q"
+  for _ in 0..rng.below(8) { word.push(u8(97 + rng.below(26))) }
+  day = ["Thursday", "tomorrow", "4 March", "Thursday, 4 March", "04/03/2027"][rng.below(5)]
+  times = ["from 16:00 until 22:00", "from 16:00", "daily from 16:00 to 22:00"][rng.below(3)]
+  for place in places_for_news {
+    for news in unknown_news {
+      if news.contains("'s") and day is not "Thursday" | "tomorrow" { continue }
+      text = place.replace("@", times).replace("#", news.replace("#", word).replace("@", day))
+      expect (text, on_monday(text).join("; ")) == (text, stray_day)
+    }
+  }
+}
+
+test "a day counts where it opens a clause, or follows the stage, a time or a known word" {
+  for wording in [
+    "#, Stage 6 @",
+    "This #: Stage 6 @",
+    "⚡ # - Stage 6 @",
+    "However, on # Stage 6 @",
+    "Stage 1 until 12:00, and on # Stage 6 @",
+    "Stage 1 until Tuesday and on # Stage 6 @",
+    "Stage 1 until 12:00, then on # Stage 6 @",
+    "Due to the cold on Wednesday, on # Stage 6 @",
+    "Stage 6 for # @",
+    "Stage 6, #, @",
+    "Stage 6 load shedding on # @",
+    "Stage 6 @ on #",
+    "Stage 6 @, #",
+    "Stage 6 @ SAST this #",
+    "Stage 6 is expected on # @",
+    "Stage 6 will be in effect on # @",
+    "Stage 6 will sadly be implemented on # @",
+    "Cape Town's loadshedding on # is Stage 6 @",
+  ] {
+    for day in ["Thursday", "4 March", "Thursday, 4 March"] {
+      text = wording.replace("#", day).replace("@", "from 16:00 until 22:00")
+      expect (text, on_monday(text).last()) == (text, "6: Thu 4 Mar 16:00 to 22:00")
+    }
+  }
+}
+
+test "after its stage, a day that's only tacked on is flagged" {
+  for link in [" and", ", and on", " &", " plus", " like", " as on", " for the rugby, on"] {
+    expect on_monday("{evening}{link} Tuesday.") == [stray_day]
+  }
+
+  expect on_monday("{evening}, and on Tuesday, Stage 4 from 05:00.") == [stray_day]
+}
