@@ -13,8 +13,8 @@ written in Stet, whose pages are experimental, and it has been tried only in Chr
 SPEC.md doesn't settle these, and each can leave the site short of a run or of fuel.
 
 1. **Should a notice's periods have to be confirmed?** The reader passes over words that it doesn't
-   know, and only **Read as** shows it. "Stage 4 from 16:00 until 22:00 ahead of the rugby on
-   Sunday" lands on Sunday, "from 4:00 to 10:00 pm" starts at 04:00, and "Level 6" is left out.
+   know, and only **Read as** shows it. 
+   "from 4:00 to 10:00 pm" starts at 04:00, and "Level 6" is left out.
 
 ## Using it
 
@@ -122,6 +122,10 @@ as** is wiped out by its own notice. These rules are tested on drawn notices, an
   title. A day in news or in a reason, as in "Two units broke down on Sunday.", heads nothing.
 - A stage's sentence is flagged if it also dates other news, as "after two units tripped on
   Thursday" does, or tells of a weekday gone by. A day after "due to" is passed over.
+- In a stage's sentence, a day counts only if it opens the sentence or its clause, or follows the
+  stage, a time, a date or a known word such as "implemented" or "until", passing over "on", "is
+  expected" and the like. Otherwise the sentence is flagged, as for "ahead of the rugby on Sunday".
+  The words are in `reading/lead.stet`.
 - "Suspended" has to be said plainly of loadshedding or a stage, or stand by itself. It's flagged if
   it's said of something else, such as "the outage on Tuesday", is hedged, or is for hours such as
   "during the day". Plain "power cuts" and "outages" are taken to be loadshedding.

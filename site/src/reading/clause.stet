@@ -1,6 +1,7 @@
 // Works out what a sentence says about each stage that it names, before any date is looked up.
 import ../rules/timeline { Stage }
 import ./dates { DayName }
+import ./lead { Lead }
 import ./tokens { Token, is_filler }
 
 // Why a sentence can't be read.
@@ -94,6 +95,7 @@ fn end_of_clause(sentence: [Token], stage_at: Size) -> Size {
 
 fn read(tokens: [Token], is_daily: Bool) -> Clause {
   var clause = Clause { stage: 0, is_daily }, is_at_end = false, is_in_reason = false
+  var has_stray_day = false
   for at, token in tokens {
     if token is :pause | :stage(_) | :from | :time(_) { is_in_reason = false }
     match token {
@@ -114,6 +116,7 @@ fn read(tokens: [Token], is_daily: Bool) -> Clause {
       else => if not is_in_reason {
         edit point = if is_at_end { clause.end } else { clause.start }
         point.add(token)
+        if token is :day(_, lead) and not counts(lead, tokens[..at]) { has_stray_day = true }
       }
     }
   }
@@ -146,7 +149,19 @@ fn read(tokens: [Token], is_daily: Bool) -> Clause {
     fail Unclear { reason: "It isn't clear which days it's for." }
   }
 
+  if has_stray_day { fail stray_day }
   clause
+}
+
+const stray_day = Unclear {
+  reason: "A day in it may not be the stage's. Put it right after the stage, or take it out.",
+}
+
+// A day counts only if it opens its clause, or follows the stage, a time, a date or a known word.
+// Nothing opens a clause after its stage, or in a list such as "due to rain on Monday and Tuesday".
+fn counts(lead: Lead, before: [Token]) -> Bool {
+  can_open = not before.any(is_stage) and before is not [.., :day(_, _), :pause | :ampersand]
+  lead == :known or before.last() is some(:from | :until) or (lead == :opening and can_open)
 }
 
 // Whether a day or a time may not be the stage's, as in "after two units tripped on Thursday".
@@ -161,7 +176,7 @@ fn dates_other_news(tokens: [Token]) -> Bool {
       if is_time(token) { return true }
 
       // A reason's day is passed over. Other news that comes before any stage is news throughout.
-      is_dated = token is :day(_) or (at < before_stage.size and before_stage.any(is_a_when))
+      is_dated = token is :day(_, _) or (at < before_stage.size and before_stage.any(is_a_when))
       if opener != :reason and is_dated { return true }
     }
   }
@@ -184,15 +199,17 @@ fn has_past_weekday(tokens: [Token]) -> Bool {
   said = without_reasons(tokens)
   verb_at = said.find_last_where(it => it == :hint(:past)) else return false
   rest = said[verb_at..]
-  said[..verb_at + (rest.find(:pause) else rest.size)].any(it => it is :day(:weekday(_)))
+  said[..verb_at + (rest.find(:pause) else rest.size)].any(it => it is :day(:weekday(_), _))
 }
 
 // Finds the day in "Tuesday's loadshedding will be Stage 4".
 fn whose_day(tokens: [Token]) -> DayName? {
   said = without_reasons(tokens)
-  at = try said.find_where(it => it is :of_day(_))
-  [:of_day(name), :hint(:topic), ..] = said[at..] else return none
-  if said.has(:hint(:past)) { none } else { name }
+  at = try said.find_where(it => it is :of_day(_, _))
+  [:of_day(name, lead), :hint(:topic), ..] = said[at..] else return none
+  if said.has(:hint(:past)) { return none }
+  if not counts(lead, said[..at]) { fail stray_day }
+  name
 }
 
 // Whether the words take the stage to days that the clause, as it was read, doesn't have.
@@ -214,7 +231,7 @@ fn Clause.leaves_days_out(self, tokens: [Token]) -> Bool {
   has_day = @start.day is not none or @end.day is not none
   rest.has(:hint(:repeats))
     or (said.has(:hint(:repeats)) and not has_day)
-    or (after_pause.has(:hint(:likewise)) and after_pause.any(it => it is :day(_)))
+    or (after_pause.has(:hint(:likewise)) and after_pause.any(it => it is :day(_, _)))
 }
 
 // Leaves out what follows "due to" or "after", or news such as "to rebuild reserves for some days".
@@ -257,14 +274,14 @@ fn is_an_end(tokens: [Token], at: Size) -> Bool {
 }
 
 // "To" only means "until" when one of these comes next.
-fn is_a_when(token: Token) -> Bool { token is :time(_) | :day(_) | :further_notice }
+fn is_a_when(token: Token) -> Bool { token is :time(_) | :day(_, _) | :further_notice }
 
 fn Point.add(edit self, token: Token) {
   match token {
     :time(_) if @time is not none => fail Unclear { reason: "It has too many times for one stage." }
-    :day(_) if @day is not none => fail Unclear { reason: "It has too many days for one stage." }
+    :day(_, _) if @day is not none => fail Unclear { reason: "It has too many days for one stage." }
     :time(time) => @time = time
-    :day(day) => @day = day
+    :day(day, _) => @day = day
     :part_of_day => @is_vague = true
     :night => (@is_vague, @is_night) = (true, true)
     :number(word) => fail Unclear { reason: "“{word}” isn't a time or a date." }

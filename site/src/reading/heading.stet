@@ -112,20 +112,20 @@ fn is_title_word(token: Token) -> Bool {
   is_filler(token) and token is not :hint(:verb | :past | :likewise)
 }
 
-fn is_day(token: Token) -> Bool { token is :day(_) | :of_day(_) }
+fn is_day(token: Token) -> Bool { token is :day(_, _) | :of_day(_, _) }
 
 fn is_link(token: Token) -> Bool { token is :pause | :until | :ampersand | :doubt("or") }
 
 // Returns none if the words name no day.
 fn read(words: [Token]) -> Heading? {
   own = own_part(words)
-  days = own.filter_map(it => if it is :day(name) | :of_day(name) { name } else { none })
+  days = own.filter_map(it => if it is :day(name, _) | :of_day(name, _) { name } else { none })
   numbers = day_numbers(own)
   is_in_doubt = own.any(it => it is :hint(:some_days | :onwards | :repeats) | :further_notice)
     or (is_daily(own) and not own.has(:hint(:news)))
     or (own.find_where(is_day) is some(at)
       and at > 0
-      and own[at - 1..] is [:until, :day(_), ..] | [:doubt(_), ..])
+      and own[at - 1..] is [:until, :day(_, _), ..] | [:doubt(_), ..])
     or has_odd_date(own)
     or (days.is_empty() and parts(words).last() is some(last) and may_own_its_day(last))
   if days.is_empty() and numbers.is_empty() and not is_in_doubt { return none }
@@ -155,7 +155,7 @@ fn parts(sentence: [Token]) -> List<List<Token>> {
   var found = List<List<Token>>(), part = List<Token>()
   for at, token in sentence {
     part.push(token)
-    is_in_list = at > 0 and sentence[at - 1..] is [:day(_), _, :day(_), ..]
+    is_in_list = at > 0 and sentence[at - 1..] is [:day(_, _), _, :day(_, _), ..]
     if token == :pause and not is_in_list and at + 1 < sentence.size {
       found.push(replace(edit part, []))
     }
@@ -191,7 +191,7 @@ fn day_numbers(sentence: [Token]) -> List<Int> {
     next = words.get(at + 1) else :colon
     if next == :hint(:news) { continue }
     is_ordinal = word.to_int() is none
-    is_before_date = next is :day(:date(date)) and date.weekday is none
+    is_before_date = next is :day(:date(date), _) and date.weekday is none
     is_after_day = at > 0 and is_day(words[at - 1])
     if is_ordinal or is_before_date or is_after_day { found.push(number) }
   }

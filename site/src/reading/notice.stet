@@ -430,7 +430,7 @@ fn Reader.read_daily(edit self, sentence: [Token]) {
   first = @statements.size
   for part in clause.read_all(rest, is_daily: true) { @add(part) }
   if first == @statements.size {
-    has_limit = rest.any(it => it is :doubt(_) | :day(_))
+    has_limit = rest.any(it => it is :doubt(_) | :day(_, _))
       or clause.without_reasons(rest).any(it => it is :number(_) | :hint(:some_days))
     is_other_news =
       rest.any(it => it is :other | :hint(:news)) and not heading.is_about_stages(rest)
@@ -451,8 +451,8 @@ const too_long = Unclear { reason: "What's repeated daily has to fit in 24 hours
 fn split_off_last_day(sentence: [Token]) -> (List<Token>, DayName?) {
   for at in reverse 0..sentence.size {
     match sentence[at..] {
-      [:until, :day(_), :time(_), ..] => {}
-      [:until, :day(name), ..] => return (sentence[..at] + sentence[at + 2..], name)
+      [:until, :day(_, _), :time(_), ..] => {}
+      [:until, :day(name, _), ..] => return (sentence[..at] + sentence[at + 2..], name)
       else => {}
     }
   }

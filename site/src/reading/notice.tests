@@ -1076,8 +1076,8 @@ test "a day or a time after the subject doesn't hide what's suspended" {
       text = "{subject} {extent} has been suspended."
       reading = read(text, at("8 10:00"))
 
-      // A stage with a day of its own may be one that's announced, so that's flagged as well.
-      is_plain = is_ours and not subject.starts_with("Stage")
+      // A stage with a day of its own may be one that's announced, and "it" may plan anything.
+      is_plain = is_ours and not text.starts_with("Stage") and not text.contains(" it planned")
       expect (text, reading.announcements(0)) == (text, if is_plain { sunday } else { [] })
       expect reading.unread.is_empty() == is_plain
     }
@@ -1145,7 +1145,13 @@ test "no day moves a stage from behind a word that the reader doesn't know" (see
     for news in unknown_news {
       if news.contains("'s") and day is not "Thursday" | "tomorrow" { continue }
       text = place.replace("@", times).replace("#", news.replace("#", word).replace("@", day))
-      expect (text, on_monday(text).join("; ")) == (text, stray_day)
+      reason = if news.starts_with("ahead of the # on Wednesday") {
+        "It has too many days for one stage."
+      } else {
+        stray_day
+      }
+
+      expect (text, on_monday(text).join("; ")) == (text, reason)
     }
   }
 }

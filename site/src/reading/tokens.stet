@@ -2,14 +2,15 @@
 import ../rules/clock
 import ./dates { DayName }
 import ./hints { Hint }
+import ./lead { Lead }
 import ./plain_text { pieces }
 import ./suspension
 
 pub type Token =
   | stage(Int)
   | time(Int)
-  | day(DayName)
-  | of_day(DayName)
+  | day(DayName, Lead)
+  | of_day(DayName, Lead)
   | now
   | continues
   | resumes
@@ -61,11 +62,12 @@ fn is_wrapped(above: Str, below: Str) -> Bool {
 
 pub fn read(sentence: Str) -> List<Token> {
   words = words_of(sentence)
-  var tokens = List<Token>(), at = 0
+  var tokens = List<Token>(), at = 0, lead = Lead.opening
   while at < words.size {
     if words[at] == "-" and ends_in_a_start(tokens) { tokens.push(:until) }
     if suspension.doubt(words, at) is some(word) { tokens.push(:doubt(word)) }
-    (found, used) = read_phrase(words[at..]) else (read_word(words[at]), 1)
+    (found, used) = read_phrase(words[at..], lead) else (read_word(words[at], lead), 1)
+    lead = lead.after(words[at..], found)
     tokens.extend(found)
     at += used
   }
@@ -83,7 +85,7 @@ pub fn starts_with_loadshedding(words: [Text]) -> Bool {
 
 // A dash means "until" in "16:00 - 22:00", but not in "Stage 4 - 16:00" or "until 22:00 - Monday".
 fn ends_in_a_start(tokens: [Token]) -> Bool {
-  before = tokens.find_last_where(it => it is not :time(_) | :day(_) | :now)
+  before = tokens.find_last_where(it => it is not :time(_) | :day(_, _) | :now)
   not tokens.is_empty() and before != tokens.size - 1 and before.map(at => tokens[at]) != :until
 }
 
@@ -102,8 +104,8 @@ fn words_of(sentence: Str) -> List<Text> {
 }
 
 // Reads what may take several words, and returns its tokens with the number of words taken.
-fn read_phrase(words: [Text]) -> (List<Token>, Size)? {
-  if dates.read(words) is some((day, used)) { return ([:day(day)], used) }
+fn read_phrase(words: [Text], lead: Lead) -> (List<Token>, Size)? {
+  if dates.read(words) is some((day, used)) { return ([:day(day, lead)], used) }
   match words {
     // "Stages 2 and 3" counts as naming a stage, so that it's reported.
     ["stage", "s", number, ..] if read_count(number) is not none =>
@@ -129,34 +131,39 @@ fn read_phrase(words: [Text]) -> (List<Token>, Size)? {
       ([:doubt(month), :hint(:some_days)], 3)
     ["like", ..] if dates.read(words[1..]) is not none => ([:hint(:likewise)], 1)
     ["repeated", noun, ..] if hints.of(noun).has(:news) => ([:other], 1)
-    ["this", "morning" | "afternoon" | "evening", ..] => ([:day(:after_issue(0)), :part_of_day], 2)
+    ["this", "morning" | "afternoon" | "evening", ..] =>
+      ([:day(:after_issue(0), lead), :part_of_day], 2)
     ["between", first, "and", ..] => ([:from, :time(try read_time(first)), :until], 3)
     [hour, "am" | "pm", ..] => ([:time(try read_time(hour + words[1]))], 2)
     else => none
   }
 }
 
-pub fn read_word(word: Str) -> List<Token> {
+pub fn read_word(word: Str, lead: Lead = :opening) -> List<Token> {
   if read_time(word) is some(time) { return [:time(time)] }
   if word.bytes.any(byte => byte.is_digit()) { return [:number(word)] }
   if word is "on" | "at" | "the" | "-" { return [] }
   if word.ends_with("n't") { return [:doubt(word)] }
-  if word == "tonight" { return [:day(:after_issue(0)), :night] }
+  if word == "tonight" { return [:day(:after_issue(0), lead), :night] }
   if word.strip_suffix("'s") is some(owner) and dates.read(["{owner}"]) is some((day, _)) {
-    return [:of_day(day)]
+    return [:of_day(day, lead)]
   }
 
-  if read_hidden_days(word) is some(found) { return found }
+  if read_hidden_days(word, lead) is some(found) { return found }
   (meaning, hinted) = (meaning_of(word), hints.of(word).map(hint => Token.hint(hint)))
   if meaning == :other and not hinted.is_empty() { hinted } else { [meaning] + hinted }
 }
 
 // "•Monday" is a day. "Mondays" and "Sat/Sun" name days too, but not in a way that's read.
-fn read_hidden_days(word: Str) -> List<Token>? {
+fn read_hidden_days(word: Str, lead: Lead) -> List<Token>? {
   plain = if word.ends_with("days") { word.first_bytes(word.size - 1) } else { word }
   runs = plain.bytes.split_where(byte => byte is not 'a'..='z').filter(run => not run.is_empty())
   (day, _) = try runs.filter_map(run => dates.read([run.utf8_lossy()])).first()
-  if runs.size == 1 and plain == word { [:day(day)] } else { [:doubt(word), :hint(:some_days)] }
+  if runs.size == 1 and plain == word {
+    [:day(day, lead)]
+  } else {
+    [:doubt(word), :hint(:some_days)]
+  }
 }
 
 // A doubt is a word that may turn the sentence's meaning round, or that names a time vaguely.

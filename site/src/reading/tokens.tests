@@ -11,5 +11,5 @@ test "times and stages are found however they're written" {
 }
 
 test "a dash inside a date doesn't mean until" {
-  expect read("2027-01-08 16:00-22:00") is [:day(_), :time(960), :until, :time(1320)]
+  expect read("2027-01-08 16:00-22:00") is [:day(_, _), :time(960), :until, :time(1320)]
 }
