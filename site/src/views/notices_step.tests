@@ -166,3 +166,15 @@ test "a planned outage that's suspended drops no run, and loadshedding that's su
   expect changes_shown(tab)
     == ["Dropped", "Tue 2 Mar 03:50 to 06:30", "Dropped", "Tue 2 Mar 19:50 to 22:30"]
 }
+
+test "a suspension from “4:00 to 10:00 pm” leaves the morning's run" {
+  unsure = open_week_after("Loadshedding is suspended on Tuesday from 4:00 to 10:00 pm.")
+  expect changes_shown(unsure) == [] and unsure.is_visible(one_left_out)
+
+  for times in ["4:00 pm to 10:00 pm", "4pm to 22:00", "09:00 to 10 pm"] {
+    tab = open_week_after("Loadshedding is suspended on Tuesday from {times}.")
+    expect changes_shown(tab) == ["Changed", "Tue 2 Mar 21:50 to 22:30, was 19:50–22:30"]
+    expect totals_shown(tab).contains("| 3,235 L |") and not tab.is_visible(one_left_out)
+    tab.close()
+  }
+}
