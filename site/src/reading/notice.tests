@@ -1191,3 +1191,42 @@ test "after its stage, a day that's only tacked on is flagged" {
 
   expect on_monday("{evening}, and on Tuesday, Stage 4 from 05:00.") == [stray_day]
 }
+
+// Ways to write a time, each with whether it has am or pm, and whether it could be either.
+const clock_wordings: List<(Text, Bool, Bool)> = [
+  ("4:00 pm", true, false), ("4pm", true, false), ("10 PM", true, false), ("9:30am", true, false),
+  ("12:15 am", true, false), ("1:00", false, true), ("4:00", false, true), ("4h30", false, true),
+  ("10:00", false, true), ("12:59", false, true), ("0:59", false, false), ("01:00", false, false),
+  ("09:00", false, false), ("13:00", false, false), ("22h00", false, false),
+  ("noon", false, false),
+]
+
+test "a sentence is flagged just when it has am or pm beside a time that could be either" {
+  for (start, has_half, is_open) in clock_wordings {
+    for (end, end_has_half, is_end_open) in clock_wordings {
+      is_mixed = (has_half and is_end_open) or (is_open and end_has_half)
+      for text in [
+        "Loadshedding is suspended on Tuesday from {start} to {end}.",
+        "Tuesday: Stage 4 {start}-{end}",
+        "Stage 4 from {start} on Tuesday, then Stage 2 from {end} on Wednesday.",
+        "I am told that Stage 4 applies daily from {start} to {end}.",
+      ] {
+        reading = read(text, at("2027-03-01 11:00"))
+        expect (text, reading.unread.size) == (text, if is_mixed { 1 } else { 0 })
+        expect reading.statements.is_empty() == is_mixed
+      }
+    }
+  }
+}
+
+test "am or pm counts with full stops or after “between”, but only in its own sentence" {
+  for times in ["from 4:00 to 10:00 p.m.", "from 4:00 to 11:00 a.m.", "between 4:00 and 10pm."] {
+    expect on_monday("Suspended on Tuesday {times}")
+      == ["“4:00” could be am or pm. Write the times on the 24-hour clock."]
+  }
+
+  expect on_monday("Suspended on Tuesday from 09:00 to 11:00 a.m.")
+    == ["0: Tue 2 Mar 09:00 to 11:00"]
+  expect on_monday("Stage 2 until 4 pm. Then Stage 1 until 10:00.")
+    == ["2: Mon 1 Mar 11:00 to 16:00", "1: Mon 1 Mar 16:00 to Tue 10:00"]
+}
