@@ -14,7 +14,7 @@ SPEC.md doesn't settle these, and each can leave the site short of a run or of f
 
 1. **Should a notice's periods have to be confirmed?** The reader passes over words that it doesn't
    know, and only **Read as** shows it. 
-   "from 4:00 to 10:00 pm" starts at 04:00, and "Level 6" is left out.
+   "Level 6" is left out.
 
 ## Using it
 
@@ -129,6 +129,8 @@ as** is wiped out by its own notice. These rules are tested on drawn notices, an
 - "Suspended" has to be said plainly of loadshedding or a stage, or stand by itself. It's flagged if
   it's said of something else, such as "the outage on Tuesday", is hedged, or is for hours such as
   "during the day". Plain "power cuts" and "outages" are taken to be loadshedding.
+- A sentence that has am or pm is flagged if it also has a time from 1:00 to 12:59 with neither and
+  no leading zero, as "from 4:00 to 10:00 pm" does. With no am or pm, "4:00" is 04:00.
 - "From Stage 4 to Stage 6" announces Stage 6 alone. "To Stage 6 from Stage 4" is flagged.
 - A doubtful line, which may or may not be a heading, also stops the lines below it that need a day.
   "City customers on Tuesday, 2 March" and "Loadshedding update 1/2" are two. Put one day alone on

@@ -4,6 +4,7 @@ import ../rules/clock
 import ./clause { is_stage, is_time }
 import ./dates { DayName }
 import ./tokens { Token, is_filler }
+import ./wording
 
 // `days` has each day that it names, and `numbers` each bare day of the month, such as the 2 in
 // "2 - 4 March". It's in doubt if it may cover other days, and `is_guess` if it may be no heading.
@@ -19,7 +20,8 @@ pub data Heading {
   is_guess: Bool = false,
 }
 
-pub data Sentence { text: Text, tokens: List<Token> }
+// `flaw` says why its wording can't be trusted, even if its tokens can be read.
+pub data Sentence { text: Text, tokens: List<Token>, flaw: Text? = none }
 
 // The first sentence under a heading is the heading's own, with whatever else that has to say.
 pub data Section { heading: Heading? = none, sentences: List<Sentence> = [] }
@@ -37,7 +39,7 @@ pub fn sections(notice: Str) -> List<Section> {
       if used == 0 { break }
     }
 
-    section.sentences.push(Sentence { text, tokens: rest })
+    section.sentences.push(Sentence { text, tokens: rest, flaw: wording.flaw(text) })
   }
 
   found + [section]

@@ -178,7 +178,10 @@ fn Reader.heading_flaw(self, section: Section, unread: [Unread], later: [Section
 // Keeps none of a sentence that it can't read.
 fn Reader.read_whole(edit self, sentence: Sentence) {
   (before, first_new) = (copy self, @statements.size)
-  @read_sentence(sentence.tokens) catch e {
+  {
+    @read_sentence(sentence.tokens)
+    if sentence.flaw is some(reason) { fail Unclear { reason } }
+  } catch e {
     self = Reader { ..before, ended: none }
     fail e
   }

@@ -90,7 +90,7 @@ fn ends_in_a_start(tokens: [Token]) -> Bool {
 }
 
 // Commas, dashes and colons become words of their own, except inside a date or a time.
-fn words_of(sentence: Str) -> List<Text> {
+pub fn words_of(sentence: Str) -> List<Text> {
   plain = plain_text.simplify(sentence).replace("stage", " stage ").replace(";", ",")
   var words = List<Text>()
   for piece in pieces(plain.replace(",", " , "), ".!?()[]*_#•\"“”") {
