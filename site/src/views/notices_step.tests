@@ -178,3 +178,13 @@ test "a suspension from “4:00 to 10:00 pm” leaves the morning's run" {
     tab.close()
   }
 }
+
+test "“Level 6” is flagged, and the stage before it is used" {
+  tab = open_week_after("Stage 2 until 16:00. Level 6 on Tuesday.")
+  expect tab.texts(css(".notice .statements span")).first_items(2)
+    == ["Stage 2", "Mon 1 Mar 11:00 to 16:00"]
+  expect tab.texts(css(".notice .warning-note")) == [
+    "Not read: “Level 6 on Tuesday.” It has “Level” and a number. If that's a stage, write “Stage”.",
+  ]
+  expect tab.is_visible(one_left_out)
+}
