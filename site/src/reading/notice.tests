@@ -1230,3 +1230,30 @@ test "am or pm counts with full stops or after “between”, but only in its ow
   expect on_monday("Stage 2 until 4 pm. Then Stage 1 until 10:00.")
     == ["2: Mon 1 Mar 11:00 to 16:00", "1: Mon 1 Mar 16:00 to Tue 10:00"]
 }
+
+test "a sentence with “Level” and a number is flagged once, wherever they are" {
+  for level in ["Level 6", "LEVEL six", "Level6", "level-6", "⚡Level: 6", "Levels 4 and 6"] {
+    for wording in [
+      "#", "# on Tuesday.", "# today", "# on Tuesday:", "Tuesday: #", "# from 16:00 until 22:00.",
+      "Two units failed, so it's #.", "Stage 4 on Tuesday due to #.", "This is # daily.",
+    ] {
+      sentence = wording.replace("#", level)
+      reading = read("Stage 2 until 16:00. {sentence}", at("8 10:00"))
+      expect reading.unread.map(it => it.sentence) == [sentence]
+      expect reading.announcements(0)
+        == read("Stage 2 until 16:00.", at("8 10:00")).announcements(0)
+    }
+  }
+
+  expect refusal("The level goes up to 6 on Tuesday.").contains("“Level”")
+}
+
+test "a level with no number of its own changes nothing" {
+  for text in [
+    "Stage 2 until 16:00 on 8 January, as the diesel level is low.",
+    "Stage 2 until 16:00 due to low diesel levels at 3 stations.",
+    "Stage 2 until 16:00. The dam level is low.",
+  ] {
+    expect periods(text) == ["2: Fri 8 Jan 10:00 to 16:00"]
+  }
+}
