@@ -8,14 +8,6 @@ written in Stet, whose pages are experimental, and it has been tried only in Chr
     stet test           # runs the tests
     stet prove          # proves the claims
 
-## Questions for the owner
-
-SPEC.md doesn't settle these, and each can leave the site short of a run or of fuel.
-
-1. **Should a notice's periods have to be confirmed?** The reader passes over words that it doesn't
-   know, and only **Read as** shows it. 
-   "Level 6" is left out.
-
 ## Using it
 
 It opens on a made-up example. Press **Clear the example**, and then:
@@ -115,6 +107,10 @@ A heading, or a sentence that says when a stage applies or repeats, is followed 
 known by their words and punctuation, so an unusual one can still be missed. No period under **Read
 as** is wiped out by its own notice. These rules are tested on drawn notices, and aren't proved.
 
+A notice's periods are used without being confirmed. The reader passes over other words that it
+doesn't know, and only **Read as** shows what that did. "Phase 6" is left out, "until this Thursday"
+is read as "on Thursday", and "Ahead of the rugby on Sunday:" is a heading for Sunday.
+
 - A heading that names one day gives it to the lines below, up to the next heading. Under one that
   doesn't come to one day, such as "Saturday and Sunday", each line that needs the day is flagged
   and isn't used. A heading for a later day is flagged if no stage follows it.
@@ -131,6 +127,7 @@ as** is wiped out by its own notice. These rules are tested on drawn notices, an
   "during the day". Plain "power cuts" and "outages" are taken to be loadshedding.
 - A sentence that has am or pm is flagged if it also has a time from 1:00 to 12:59 with neither and
   no leading zero, as "from 4:00 to 10:00 pm" does. With no am or pm, "4:00" is 04:00.
+- A sentence is flagged if it has "Level" and a number that isn't a stage's, a time or a date.
 - "From Stage 4 to Stage 6" announces Stage 6 alone. "To Stage 6 from Stage 4" is flagged.
 - A doubtful line, which may or may not be a heading, also stops the lines below it that need a day.
   "City customers on Tuesday, 2 March" and "Loadshedding update 1/2" are two. Put one day alone on

@@ -30,6 +30,7 @@ pub fn sections(notice: Str) -> List<Section> {
   var found = List<Section>(), section = Section {}
   for text in tokens.sentences(notice) {
     var rest = tokens.read(text), is_heading = false
+    flaw = wording.flaw(text, rest)
     while find(text, rest) is some((heading, used)) {
       if is_heading and heading.is_guess { break }
       if is_heading { section.sentences.push(Sentence { text, tokens: [] }) }
@@ -39,7 +40,7 @@ pub fn sections(notice: Str) -> List<Section> {
       if used == 0 { break }
     }
 
-    section.sentences.push(Sentence { text, tokens: rest, flaw: wording.flaw(text) })
+    section.sentences.push(Sentence { text, tokens: rest, flaw })
   }
 
   found + [section]

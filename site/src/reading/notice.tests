@@ -1232,7 +1232,9 @@ test "am or pm counts with full stops or after “between”, but only in its ow
 }
 
 test "a sentence with “Level” and a number is flagged once, wherever they are" {
-  for level in ["Level 6", "LEVEL six", "Level6", "level-6", "⚡Level: 6", "Levels 4 and 6"] {
+  for level in [
+    "Level 6", "LEVEL six", "Level6", "Level:6", "level-6", "⚡Level: 6", "Levels 4 and 6",
+  ] {
     for wording in [
       "#", "# on Tuesday.", "# today", "# on Tuesday:", "Tuesday: #", "# from 16:00 until 22:00.",
       "Two units failed, so it's #.", "Stage 4 on Tuesday due to #.", "This is # daily.",

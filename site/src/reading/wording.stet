@@ -1,12 +1,31 @@
 // Wordings that leave a whole sentence in doubt, whatever its stages and headings are.
 import ../rules/clock
-import ./tokens
+import ./tokens { Token }
 
 // Says why the sentence has to be flagged, if it does.
-pub fn flaw(sentence: Str) -> Text? {
+pub fn flaw(sentence: Str, found: [Token]) -> Text? {
   words = tokens.words_of(sentence)
+  if has_level(words, found) {
+    return "It has “Level” and a number. If that's a stage, write “Stage”."
+  }
+
   time = try time_without_half(words)
   "“{time}” could be am or pm. Write the times on the 24-hour clock."
+}
+
+// The number may be anywhere, as in "the level goes up to 6", unless it's a stage, a time or a date.
+// "Levels" are mostly of diesel or water, so they need theirs right after.
+fn has_level(words: [Text], found: [Token]) -> Bool {
+  for at, word in words {
+    (before, some(ending)) = word.cut_text("level") else continue
+    if before.bytes.any(byte => byte is 'a'..='z') { continue }
+    is_count_next = words.get(at + 1) is some(next) and tokens.read_count(next) is not none
+    if ending is "" | "s" and is_count_next { return true }
+    if ending.bytes.any(byte => byte.is_digit()) { return true }
+    if ending == "" and found.any(it => it is :number(_)) { return true }
+  }
+
+  false
 }
 
 // Finds the "4:00" in "from 4:00 to 10:00 pm". With no am or pm about, it's on the 24-hour clock.
