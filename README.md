@@ -169,10 +169,12 @@ can be wrong, so check **Read as**, and add the day or the date to the notice if
 - **A weekday** is the first such day from the day of issue, so on a Monday, "Monday" is today.
   After "thereafter" it counts from the previous period's last day, and a heading for the day after
   the last heading's is that day.
-- **A start with only a time** is today's if it's at most 6 hours before the time of issue, and
-  tomorrow's if it's over 12. In between it's flagged, unless the period is a day at most and is
-  still under way. A daily pattern starts today, and so does a list under today's heading. Under
-  today's date or weekday, a longer period that started over 12 hours ago is flagged.
+- **A start with only a time** is on the day that the period before it started, unless another rule
+  places it. Where that's today, or there's no period before it, it's today's if it's at most 6
+  hours before the time of issue, and tomorrow's if it's over 12. In between it's flagged, unless
+  the period is a day at most and is still under way. A daily pattern starts today, and so does a
+  list under today's heading. Under today's date or weekday, a longer period that started over 12
+  hours ago is flagged.
 - **A list's line after midnight** stays on its list's own day, unless it starts just as the line
   above ends. After "Stage 4: 22:00 - 05:00", "Stage 2: 06:00 - 16:00" isn't the next morning.
 - **An end with only a time,** or a time and a weekday, is the next such time. If the period has no

@@ -1259,3 +1259,18 @@ test "a level with no number of its own changes nothing" {
     expect periods(text) == ["2: Fri 8 Jan 10:00 to 16:00"]
   }
 }
+
+test "a start with only a time is on the day that the period before it started" {
+  for days_on in 1..=6 {
+    start = at("8 05:00") + days_on * minutes_a_day
+
+    // The first period ends that morning, on the next day, or not at all.
+    for ending in [" until 10:00", " until 04:00", " until further notice", ""] {
+      for link in [", and", ".", "\n"] {
+        text = "Stage 2 from {when(start)}{ending}{link} {evening}."
+        expect (text, read(text, at("8 10:00")).statements.last()?.span)
+          == (text, Span { from: start + 11 * 60, to: start + 17 * 60 })
+      }
+    }
+  }
+}

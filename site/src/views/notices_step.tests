@@ -188,3 +188,13 @@ test "“Level 6” is flagged, and the stage before it is used" {
   ]
   expect tab.is_visible(one_left_out)
 }
+
+test "a second period with only its times is on the first one's day" {
+  tab = open_week_after(
+    "On Wednesday, Stage 2 from 05:00 until 10:00, and Stage 6 from 16:00 until 22:00."
+  )
+  expect tab.texts(css(".notice .statements span")).first_items(4)
+    == ["Stage 2", "Wed 3 Mar 05:00 to 10:00", "Stage 6", "Wed 3 Mar 16:00 to 22:00"]
+  expect changes_shown(tab) == ["New", "Wed 3 Mar 19:50 to 22:30"]
+  expect totals_shown(tab).contains("| 3,632 L |")
+}
