@@ -1274,3 +1274,17 @@ test "a start with only a time is on the day that the period before it started" 
     }
   }
 }
+
+test "after “thereafter”, a weekday counts from the previous period's last day" {
+  for date in 9..=14 {
+    (last_day, _) = weekday_and_time(at("{date} 00:00"), false)
+    for end in [last_day, "midnight on {last_day}", "05:00 on {last_day}"] {
+      for days_on in 0..7 {
+        start = at("{date + days_on} 16:00")
+        text = "Stage 4 until {end}. Thereafter, Stage 2 from {when(start)}."
+        expect (text, read(text, at("8 10:00")).statements.last()?.span)
+          == (text, Span { from: start, to: forever })
+      }
+    }
+  }
+}

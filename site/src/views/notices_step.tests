@@ -198,3 +198,12 @@ test "a second period with only its times is on the first one's day" {
   expect changes_shown(tab) == ["New", "Wed 3 Mar 19:50 to 22:30"]
   expect totals_shown(tab).contains("| 3,632 L |")
 }
+
+test "after “until Tuesday”, “thereafter … on Tuesday” is that same Tuesday" {
+  tab = open_week_after(
+    "Stage 4 until Tuesday. Thereafter, Stage 2 from 16:00 on Tuesday until 05:00 on Friday."
+  )
+  expect tab.texts(css(".notice .statements span"))[2..4]
+    == ["Stage 2", "Tue 2 Mar 16:00 to Fri 5 Mar 05:00"]
+  expect runs_shown(tab).size == 14 and totals_shown(tab).contains("| 3,178 L |")
+}
