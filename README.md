@@ -63,7 +63,8 @@ read. The claims are in `site/src/`: in `rules/`, `desk.stet`, `rows.stet`, `com
 
 - Between two sheets, they list every run that's new, different or gone, and no other.
 - No run is called dropped while the newer sheet has an outage in it, even beyond the sheet's ends.
-  Nor is one whose time is now "Not in the table", as far as a day beyond. That one is "In doubt".
+- A run that has gone is "In doubt" just when some of its time is now "Not in the table", on the
+  sheet's days or a day beyond them, and "Dropped" otherwise.
 
 **Where the proofs stop.** They say nothing of a call that panics, and they take the day of the
 month from the same date code as the sheet does. They don't follow the page's own wiring in

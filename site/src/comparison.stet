@@ -66,11 +66,26 @@ fn compare(rotation: Rotation, before: Sheet, after: Sheet) -> Comparison {
     }
   }
 
+  // Only then is a run in doubt, so any other that has gone is dropped.
+  claim every change in result.changes {
+    change.verdict != :in_doubt or any day in after.setup.days_in_reach() {
+      any minute in change.run.from..change.run.to {
+        gaps.is_gap(after.stretches, day, rotation, after.setup.includes_lower, minute)
+      }
+    }
+  }
+
   period = after.setup.period()
   to_compare =
     after.nearby_runs.filter(run => run.overlaps(period) or before.runs.any(it => it.overlaps(run)))
   days = after.setup.days_in_reach()
   unlisted = gaps.unlisted(after.stretches, days, rotation, after.setup.includes_lower)
+  prove every gap in unlisted {
+    every run in before.runs {
+      not gap.overlaps(run) or spans.covers(unlisted, max(gap.from, run.from))
+    }
+  }
+
   Comparison {
     changes: changes.between(before.runs, to_compare, unlisted),
     running: total_minutes(after.runs) - total_minutes(before.runs),

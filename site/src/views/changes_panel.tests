@@ -1,5 +1,7 @@
 import test_tabs { css }
-import ../helpers { open_with, paste_notice, runs_shown, small_desk }
+import ../helpers {
+  changes_shown, open_week_after, week_desk, open_with, paste_notice, runs_shown, small_desk,
+}
 
 with test_tabs
 
@@ -61,4 +63,19 @@ test "a rise to a stage that the table lacks drops no run" {
   expect tab.texts(css(".change-summary"))
     == ["5 h 20 min less running, 640 L less fuel, 25 h less unknown, 61 h more not in the table."]
   expect tab.count(css(".week .ghost-run")) == 0
+}
+
+test "a suspension drops its day's runs, and a stage that the table lacks leaves them in doubt" {
+  expect changes_shown(open_week_after("Loadshedding is suspended on Wednesday."))
+    == ["Dropped", "Wed 3 Mar 03:50 to 06:30", "Dropped", "Wed 3 Mar 11:50 to 14:30"]
+
+  var desk = week_desk()
+  desk.includes_lower = false
+  tab = open_with(desk)
+  paste_notice(tab, "Stage 9 on Wednesday.")
+  expect changes_shown(tab)
+    == ["In doubt", "Wed 3 Mar 03:50 to 06:30, since the table lacks rows for it"]
+  expect tab.texts(css(".kind-unlisted")) == [
+    "Not in the table. The table lacks rows for the stage or the day from Wed 3 Mar 00:00 to Thu 00:00. There may be outages that aren't listed, and one may run on past the end.",
+  ]
 }
