@@ -41,7 +41,8 @@ fn role_of_word(word: Str) -> Role {
     "on" | "at" | "the" | "for" | "of" | "in" | "into" | "by" | "with" | "this" | "it" => :small
     "during" | "throughout" | "all" | "day" | "whole" | "rest" | "remainder" | "coming" => :small
     "early" | "later" | "only" | "effective" | "sast" | "hrs" | "hours" | "o'clock" => :small
-    "is" | "are" | "will" | "be" | "has" | "have" | "been" | "again" | "still" | "nationwide" => :link
+    "is" | "are" | "will" | "be" | "has" | "have" | "been" | "again" | "still" | "nationwide" =>
+      :link
     "also" | "currently" | "therefore" | "unfortunately" | "regrettably" => :link
     "expected" | "planned" | "scheduled" | "set" | "forecast" | "announced" | "declared" => :link
     "start" | "starts" | "begin" | "begins" | "beginning" | "commence" | "commences" => :link

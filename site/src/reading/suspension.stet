@@ -25,7 +25,8 @@ pub fn doubt(words: [Text], at: Size) -> Text? {
   has_verb = verb.any(word => hints.of(word).has(:verb))
   subject = without_when(before[..before.size - verb.size], verb, has_verb)
 
-  // Whose they are tells "Stage 4 outages" and "power cuts" from "planned outages" and "water cuts".
+  // Whose they are tells "Stage 4 outages" and "power cuts" from "planned outages" and "water
+  // cuts".
   owner = without_last(subject, word => is_general(word) or says_when(word))
   if owner.last() is some(word) and is_loadshedding(word) { return none }
 

@@ -13,8 +13,8 @@ pub fn flaw(sentence: Str, found: [Token]) -> Text? {
   "“{time}” could be am or pm. Write the times on the 24-hour clock."
 }
 
-// The number may be anywhere, as in "the level goes up to 6", unless it's a stage, a time or a date.
-// "Levels" are mostly of diesel or water, so they need theirs right after.
+// The number may be anywhere, as in "the level goes up to 6", unless it's a stage, a time or a
+// date. "Levels" are mostly of diesel or water, so they need theirs right after.
 fn has_level(words: [Text], found: [Token]) -> Bool {
   for at, word in words {
     (before, some(ending)) = word.cut_text("level") else continue
