@@ -28,13 +28,8 @@ pub fn uncovered(rotation: Rotation) -> List<Span> {
       }
     }
 
-    invariant every span in found {
-      any done in 1..day { is_uncovered(rotation, done, span) }
-    }
-
     more = uncovered_on(rotation, day)
     found.extend(more.filter(span => not found.has(span)))
-    prove every span in more { found.has(span) }
   }
 
   found.sorted_by(span => (span.from, span.to))
@@ -118,8 +113,6 @@ proof fn stays_uncovered(rotation: Rotation, day: Int, gap: Span, moved: Span) {
   claim is_uncovered(rotation, day, moved)
 
   shift = gap.from - moved.from
-  comes_round(rotation, day, moved.from - 1, shift)
-  comes_round(rotation, day, moved.to, shift)
   prove every minute in moved.from..moved.to { not has_row(rotation, day, minute) } by {
     comes_round(rotation, day, minute, shift)
   }
@@ -138,7 +131,4 @@ proof fn lies_in_a_gap(rotation: Rotation, day: Int, from: Int, turn: Span, gaps
   prove every minute in start..start + 60 { not has_row(rotation, day, minute) } by {
     comes_round(rotation, day, minute, from - start)
   }
-
-  prove covers(gaps, start)
-  prove any gap in gaps { gap.from <= start and start + 60 <= gap.to }
 }

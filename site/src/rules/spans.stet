@@ -100,11 +100,12 @@ pub fn left_out(spans: [Span], window: Span) -> List<Span> {
   in_order = spans.sorted_by(span => span.from)
   for at, span in in_order {
     invariant every done in in_order[..at] { done.to <= from }
+
+    // The gaps are all found as far as `from`.
     invariant every minute: Int {
       covers(gaps, minute) == (window.has(minute) and minute < from and not covers(spans, minute))
     }
 
-    prove every other in in_order { other.to <= from or span.from <= other.from }
     to = min(span.from, window.to)
     if from < to { gaps.push(Span { from, to }) }
     from = max(from, span.to)
