@@ -29,8 +29,9 @@ pub data Section { heading: Heading? = none, sentences: List<Sentence> = [] }
 pub fn sections(notice: Str) -> List<Section> {
   var found = List<Section>(), section = Section {}
   for text in tokens.sentences(notice) {
-    var rest = tokens.read(text), is_heading = false
-    flaw = wording.flaw(text, rest)
+    words = tokens.words_of(text)
+    var rest = tokens.read(words), is_heading = false
+    flaw = wording.flaw(words, rest)
     while find(text, rest) is some((heading, used)) {
       if is_heading and heading.is_guess { break }
       if is_heading { section.sentences.push(Sentence { text, tokens: [] }) }

@@ -41,9 +41,8 @@ fn role_of_word(word: Str) -> Role {
     "on" | "at" | "the" | "for" | "of" | "in" | "into" | "by" | "with" | "this" | "it" => :small
     "during" | "throughout" | "all" | "day" | "whole" | "rest" | "remainder" | "coming" => :small
     "early" | "later" | "only" | "effective" | "sast" | "hrs" | "hours" | "o'clock" => :small
-    "is" | "are" | "will" | "be" | "has" | "have" | "been" | "again" | "still" | "nationwide" =>
-      :link
-    "also" | "currently" | "therefore" | "unfortunately" | "regrettably" => :link
+    "is" | "are" | "will" | "be" | "has" | "have" | "been" | "again" | "still" => :link
+    "also" | "currently" | "therefore" | "unfortunately" | "regrettably" | "nationwide" => :link
     "expected" | "planned" | "scheduled" | "set" | "forecast" | "announced" | "declared" => :link
     "start" | "starts" | "begin" | "begins" | "beginning" | "commence" | "commences" => :link
     "take" | "takes" | "come" | "comes" | "kick" | "kicks" | "effect" | "force" | "place" => :link

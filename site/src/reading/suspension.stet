@@ -25,8 +25,7 @@ pub fn doubt(words: [Text], at: Size) -> Text? {
   has_verb = verb.any(word => hints.of(word).has(:verb))
   subject = without_when(before[..before.size - verb.size], verb, has_verb)
 
-  // Whose they are tells "Stage 4 outages" and "power cuts" from "planned outages" and "water
-  // cuts".
+  // "Stage 4 outages" and "water cuts" are told apart by the word before the general one.
   owner = without_last(subject, word => is_general(word) or says_when(word))
   if owner.last() is some(word) and is_loadshedding(word) { return none }
 
@@ -49,7 +48,7 @@ fn without_when(subject: [Text], verb: [Text], has_verb: Bool) -> [Text] {
   said = if has_verb { without_last(subject, word => word == ",") } else { subject }
   if not (said.last() is some(last) and says_when(last)) { return subject }
 
-  // In "until 16:00 then suspended", the time is the stage's before.
+  // In "until 16:00 then suspended", the time belongs to the stage before.
   if verb.first() == "then" and not has_verb { return subject[..0] }
   without_last(said, word => {
     if is_break(word) { return has_verb and word is "," | "-" }
@@ -70,7 +69,7 @@ fn is_general(word: Str) -> Bool {
 }
 
 fn is_break(word: Str) -> Bool {
-  word is "and" | "while" | "then" | "thereafter"
+  word is "and" | "while" | "then" | "thereafter" | "suspended"
     or not word.bytes.any(byte => byte is 'a'..='z' | '0'..='9')
 }
 

@@ -60,8 +60,7 @@ fn is_wrapped(above: Str, below: Str) -> Bool {
   joining_words.has(last) or (joining_words.has(first) and first != "from")
 }
 
-pub fn read(sentence: Str) -> List<Token> {
-  words = words_of(sentence)
+pub fn read(words: [Text]) -> List<Token> {
   var tokens = List<Token>(), at = 0, lead = Lead.opening
   while at < words.size {
     if words[at] == "-" and ends_in_a_start(tokens) { tokens.push(:until) }

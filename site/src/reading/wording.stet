@@ -3,8 +3,7 @@ import ../rules/clock
 import ./tokens { Token }
 
 // Says why the sentence has to be flagged, if it does.
-pub fn flaw(sentence: Str, found: [Token]) -> Text? {
-  words = tokens.words_of(sentence)
+pub fn flaw(words: [Text], found: [Token]) -> Text? {
   if has_level(words, found) {
     return "It has “Level” and a number. If that's a stage, write “Stage”."
   }
