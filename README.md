@@ -99,8 +99,8 @@ made up in the style of real ones, and none was copied from a municipality or Es
   warning names each such stretch, beside the table and on every form of the sheet. The table is
   still used. One that has no slots at night is warned of too.
 - A row that runs past midnight covers the early hours of its own day's clock. Stretches of under an
-  hour aren't added up, and pass for quiet. So do a day's lost rows if another stage has their hours,
-  unless that leaves one stage with fewer rows than another.
+  hour aren't added up, and pass for quiet. So does a stage's lost row if another stage has its
+  hours, unless that leaves one stage short. A day with no row at all is "Not in the table".
 
 ## How a notice is read
 
@@ -122,7 +122,7 @@ is read as "on Thursday", and "Ahead of the rugby on Sunday:" is a heading for S
 - In a stage's sentence, a day counts only if it opens the sentence or its clause, or follows the
   stage, a time, a date or a known word such as "implemented" or "until", passing over "on", "is
   expected" and the like. Otherwise the sentence is flagged, as for "ahead of the rugby on Sunday".
-  The words are in `reading/lead.stet`.
+  The day in "Sunday's rugby" is passed over.
 - "Suspended" has to be said plainly of loadshedding or a stage, or stand by itself. It's flagged if
   it's said of something else, such as "the outage on Tuesday", is hedged, or is for hours such as
   "during the day". Plain "power cuts" and "outages" are taken to be loadshedding.
@@ -177,7 +177,8 @@ can be wrong, so check **Read as**, and add the day or the date to the notice if
   list under today's heading. Under today's date or weekday, a longer period that started over 12
   hours ago is flagged.
 - **A list's line after midnight** stays on its list's own day, unless it starts just as the line
-  above ends. After "Stage 4: 22:00 - 05:00", "Stage 2: 06:00 - 16:00" isn't the next morning.
+  above ends, which takes the list on a day. After "Stage 4: 22:00 - 05:00", "Stage 2: 06:00 -
+  16:00" isn't the next morning.
 - **An end with only a time,** or a time and a weekday, is the next such time. If the period has no
   start, and that time went by at most 6 hours before the time of issue, it's flagged.
 
@@ -206,8 +207,9 @@ can be wrong, so check **Read as**, and add the day or the date to the notice if
 
 In `site/src/`, `reading/` turns pasted text into values, and `rules/` is the pipeline, with
 `sheet.stet` joining its steps. `desk.stet` is what's saved, `state.stet` holds it, and `views/`
-draws it. The words that mark a heading, a repeat or mere news are in `reading/hints.stet`, and what
-a daily pattern repeats is worked out in `reading/pattern.stet`.
+draws it. The words that mark a heading, a repeat or mere news are in `reading/hints.stet`, those
+that may lead up to a stage's day are in `reading/lead.stet`, and what a daily pattern repeats is
+worked out in `reading/pattern.stet`.
 
 It uses Stet's look, data table, code field, dialogs, tabs, toasts, tooltips, file button and icons.
 The charts are drawn by hand, since Stet has no part for them here. Three parts were left:
