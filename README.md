@@ -20,8 +20,11 @@ It opens on a made-up example. Press **Clear the example**, and then:
    English wordings, and can misread others. A sentence that it can't read is flagged under its
    notice. One warning names all such notices, on the sheet and wherever that's copied or printed.
 3. **Enter the generator's figures:** its fuel, its warm-up, and the longest gap to run through.
+4. **Enter a reading of the tank,** the deliveries that are made or booked, and the supplier's terms.
+   Press **Book** on an order once you've placed it.
 
-You get the runs, when to refuel, and what the newest notice changed, to copy, print or download.
+You get the runs, what diesel to order and by when, and what the newest notice changed, to copy,
+print or download. Without a reading, the sheet just says when to refuel.
 **Step by step** shows how any day was worked out.
 
 ## The rules, and what's proved
@@ -182,6 +185,35 @@ can be wrong, so check **Read as**, and add the day or the date to the notice if
 - **An end with only a time,** or a time and a weekday, is the next such time. If the period has no
   start, and that time went by at most 6 hours before the time of issue, it's flagged.
 
+## How the diesel is planned
+
+This all needs a reading, which replaces "Litres before run 1". It can't be in the future or above
+the tank's size, and the tank can't be made smaller than it.
+
+**The level** is followed from the reading, through every run, until two weeks after the sheet ends.
+
+- Within a run, the fuel burned so far is rounded up, counted from its start or from the reading.
+  The level stops at 0. A run that ends by the reading shows no level.
+- A delivery counts at its time, even during a run or after hours, and what doesn't fit is left out.
+  One at or before the reading is already in it.
+- There's a warning if any time between the reading and the first day is unknown or not in the
+  table. A reading over 31 days before the first day gives no levels or fills, and a warning.
+
+**A fill is possible** if all of it is within the supplier's hours, with the generator off, and its
+deadline isn't past. That's the last time within those hours that leaves the lead time. It fills the
+tank at its start, after any delivery at that minute. Going forward in time, just these are planned:
+
+1. If a run would be below the reserve, the last possible fill before it, unless that wouldn't raise
+   the level at the run's start.
+2. If the tank is below the reserve when a fill is possible, that fill, unless a delivery is due by
+   the next run's start.
+
+**The sheet lists** an Order for each fill whose deadline is before the sheet ends. It lists each
+Delivery after the reading, and each Short, that begins before the sheet, its last run or its last
+listed fill ends. A Short runs from the last minute that the reserve is whole, or from the reading,
+until it's restored. A warning names the first, and the changes say when that or the first deadline
+has moved, come or gone.
+
 ## Other things it does
 
 - All times are South African (UTC+2), wherever the device is.
@@ -195,10 +227,10 @@ can be wrong, so check **Read as**, and add the day or the date to the notice if
 - A gap too short to warm up in is run through, whatever the joining limit.
 - A run that crosses either end of the sheet is listed and fuelled whole, as far as a day beyond.
   The sheet warns if one may go on further.
-- Fuel is one rate, for warm-up too. Unknown times burn none. A refuelling fills the tank, and
-  a run that outlasts a full tank is topped up as it goes.
-- Refuelling is allowed no time, so the plan can ask for a fill in five minutes between two runs.
-- The page doesn't track the real tank, so enter its level again when you move the first day.
+- Fuel is one rate, for warm-up too. Unknown times burn none.
+- Without a reading, a refuelling fills the tank at any hour and takes no time, and a run that
+  outlasts a full tank is topped up as it goes. Deliveries aren't counted, and the level has to be
+  entered again when you move the first day.
 - The changes compare the sheet with the same one without its newest notice. If all that's left of a
   run lies beyond an end of the sheet, it's listed as changed, with the times that are left.
 - A new table asks again whether higher stages include the lower ones.
