@@ -11,6 +11,9 @@ pub const forever = 1_000_000_000
 
 pub type MinuteOfDay = Int where 0 <= it < minutes_a_day
 
+// Monday is 1.
+pub type Weekday = Int where 1 <= it <= 7
+
 // A date that the page takes from a person. The limits catch a year that's only half typed.
 pub type NearDate = Date where 2000 <= it.year <= 2099, "Choose a date from 2000 to 2099."
 
@@ -27,6 +30,9 @@ pub fn minute_of_day(minute: Int) -> MinuteOfDay { minute.floor_mod(minutes_a_da
 pub fn midnight(day: Int) -> Int { day * minutes_a_day }
 
 pub fn whole_day(day: Int) -> Span { Span { from: midnight(day), to: midnight(day + 1) } }
+
+// Day 0 was a Thursday.
+pub fn weekday_of(day: Int) -> Weekday { (day + 3).floor_mod(7) + 1 }
 
 pub fn date_of(day: Int) -> Date { Date.from_day_number(day) }
 

@@ -22,3 +22,7 @@ test "a span names its last day only if that's another one" {
 }
 
 expect [0, 45, 120, 1530].map(duration_text) == ["0 h", "45 min", "2 h", "25 h 30 min"]
+
+test "a day's weekday is the calendar's" (day: u16) {
+  expect weekday_of(day) == date_of(day).weekday()
+}

@@ -1,0 +1,34 @@
+// The supplier's terms: when it can fill the tank, and by when a fill has to be ordered.
+import json { Json }
+import ./clock { MinuteOfDay, Weekday }
+
+pub type LeadHours = Int where 1 <= it <= 72, "Enter 1 to 72 hours."
+pub type FillMinutes = Int where 5 <= it <= 240, "Enter 5 to 240 minutes."
+
+// The terms always leave room for a fill.
+pub data Supplier {
+  weekdays: List<Weekday> = [1, 2, 3, 4, 5],
+  opens: MinuteOfDay = 8 * 60,
+  closes: MinuteOfDay = 17 * 60,
+  lead_hours: LeadHours = 24,
+  fill_minutes: FillMinutes = 45,
+} where weekdays.size > 0 and opens + fill_minutes <= closes
+
+Supplier is Json
+
+fn Supplier.works_on(self, day: Int) -> Bool { @weekdays.has(clock.weekday_of(day)) }
+
+// Returns the last time within the supplier's hours that leaves the lead time before a fill.
+pub fn Supplier.deadline(self, start: Int) -> Int {
+  latest = start - @lead_hours * 60
+  var day = clock.day_of(latest - @opens)
+  while not @works_on(day) { day -= 1 }
+  min(latest, clock.midnight(day) + @closes)
+}
+
+// Whether a fill that starts then is all within the supplier's hours, and can still be ordered.
+pub fn Supplier.can_come(self, start: Int, now: Int) -> Bool {
+  @opens <= clock.minute_of_day(start) <= @closes - @fill_minutes
+    and @works_on(clock.day_of(start))
+    and @deadline(start) >= now
+}
