@@ -1,6 +1,10 @@
 import time { Date }
 import ./clock
+import ./course { Course }
+import ./diesel { Delivery, Diesel, TankReading }
+import ./fuel { LitresAnHour }
 import ./spans { Span }
+import ./supplier { Supplier }
 
 // Reads "2027-01-08 16:00", or "8 16:00" for a time in January 2027. The 8th is a Friday.
 pub fn at(text: Str) -> Int {
@@ -11,3 +15,20 @@ pub fn at(text: Str) -> Int {
 }
 
 pub fn during(from: Str, to: Str) -> Span { Span { from: at(from), to: at(to) } }
+
+// A course from 08:00 on Monday the 4th until Saturday, planned at 11:00, with the usual supplier.
+// Each run and each delivery is given by its times, and the generator burns a litre a minute.
+pub fn course_from(
+  litres: Int,
+  runs: [(Str, Str)],
+  deliveries: [(Str, Int)] = [],
+  rate: LitresAnHour = 60,
+) -> Course {
+  diesel = Diesel {
+    reading: TankReading { at: at("4 08:00"), litres },
+    deliveries: deliveries.map(it => Delivery { id: 0, at: at(it.0), litres: it.1 }),
+    supplier: Supplier {},
+  }
+
+  Course(diesel, runs.map(it => during(it.0, it.1)), rate, at("4 11:00"), at("9 00:00"))
+}
