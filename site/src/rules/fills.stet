@@ -70,8 +70,12 @@ pub fn plan(take course: Course, tank: Tank) -> Track {
   Track { course, tank, levels }
 }
 
-// What's in the tank as a minute comes, before anything is added.
-pub fn Track.before(self, index: Size) -> Int { max(arriving(@levels, index, @course), 0) }
+// What's in the tank as a time comes, before anything is added. It's none unless that's after the
+// reading, and on the course.
+pub fn Track.level_at(self, time: Int) -> Int? {
+  index = @course.index_of(time)
+  if 0 < index <= @levels.size { max(@after(index - 1), 0) } else { none }
+}
 
 // What it takes to fill the tank at that minute, after any delivery.
 pub fn Track.room_at(self, index: Size) -> Int {

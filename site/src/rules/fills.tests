@@ -57,5 +57,5 @@ test "with a reserve of 0, a run may empty the tank but not outlast it" {
 test "a tank that has run dry owes nothing to the next delivery" {
   course = course_from(10, [("4 18:00", "4 20:00")], deliveries: [("4 19:00", 200)])
   track = plan(course, tank)
-  expect ["4 19:00", "4 20:00"].map(it => track.before(course.index_of(at(it)))) == [0, 140]
+  expect track.level_at(at("4 19:00")) == 0 and track.level_at(at("4 20:00")) == 140
 }

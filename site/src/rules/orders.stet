@@ -1,0 +1,69 @@
+// Picks from the tank's track what a sheet lists: its orders, its deliveries and its Shorts.
+import ./diesel { Delivery }
+import ./fills { Track }
+import ./shorts { Short }
+import ./spans { Span }
+
+pub data Order { fill: Span, deadline: Int, litres: Int }
+
+// `spare` is the litres that won't fit.
+pub data Arrival { delivery: Delivery, spare: Int }
+
+// The deliveries and the Shorts are those that begin before `until`. `later_orders` aren't due
+// before the sheet ends, so they aren't listed.
+pub type Plan {
+  pub readonly track: Track,
+  pub readonly until: Int,
+  pub readonly orders: List<Order>,
+  pub readonly later_orders: List<Order>,
+  pub readonly arrivals: List<Arrival>,
+  pub readonly shorts: List<Short>,
+}
+
+// `runs_end` is when the sheet's last run ends.
+pub fn Plan.new(take track: Track, sheet_ends: Int, runs_end: Int) -> Plan {
+  planned = orders_on(track)
+  orders = planned.filter(order => order.deadline < sheet_ends)
+  until = max(max(sheet_ends, runs_end), orders.last()?.fill.to else sheet_ends)
+  Plan {
+    until,
+    orders,
+    later_orders: planned.filter(order => order.deadline >= sheet_ends),
+    arrivals: arrivals_on(track, until),
+    shorts: shorts.find(track).filter(short => short.span.from < until),
+    track,
+  }
+}
+
+fn orders_on(track: Track) -> List<Order> {
+  supplier = track.course.diesel.supplier
+  var found = List<Order>()
+  for index, level in track.levels {
+    if not level.is_filled { continue }
+    from = track.course.time_of(index)
+    found.push(Order {
+      fill: Span { from, to: from + supplier.fill_minutes },
+      deadline: supplier.deadline(from),
+      litres: track.room_at(index),
+    })
+  }
+
+  found
+}
+
+// Of those that come in the same minute, the first to be entered goes in first.
+fn arrivals_on(track: Track, until: Int) -> List<Arrival> {
+  diesel = track.course.diesel
+  due = diesel.deliveries.filter(it => not diesel.reading.takes_in(it) and it.at < until)
+  var found = List<Arrival>(), held: Int? = none
+  for delivery in due.sorted_by(it => (it.at, it.id)) {
+    if found.last()?.delivery.at != delivery.at { held = track.level_at(delivery.at) }
+    spare = held.map(litres => max(litres + delivery.litres - track.tank.capacity, 0)) else 0
+    held = held.map(litres => litres + delivery.litres - spare)
+    found.push(Arrival { delivery, spare })
+  }
+
+  found
+}
+
+pub fn Plan.litres_ordered(self) -> Int { @orders.sum(order => order.litres) }
