@@ -2,11 +2,8 @@
 import ./example
 import ./reading/table
 import ./rules/clock
-import ./rules/helpers
+import ./rules/helpers { march }
 import ./rules/sheet
-
-// Reads "1 16:00" as a time in March 2027.
-fn march(time: Str) -> Int { helpers.at("2027-03-{time.pad_start(8, fill: '0')}") }
 
 // The desk has an older notice of Stage 3, and then this one.
 fn desk_with(issued: Str, text: Str) -> Desk {

@@ -68,10 +68,11 @@ pub fn as_csv(sheet: Sheet, notes: [Text], last_change: Comparison?) -> Text {
 }
 
 fn cells(row: Row) -> List<Text> {
+  left = row.left.map(litres => "{litres}") else ""
   figures: List<Text> = match row.kind {
-    :run => [row.outages.join(", "), "{row.to - row.from}", "{row.litres}", "", "{row.left}"]
-    :refuel | :top_up => ["", "", "", "{row.litres}", ""]
-    :unknown | :unlisted => ["", "", "", "", ""]
+    :run => [row.outages.join(", "), "{row.to - row.from}", "{row.litres}", "", left]
+    :refuel | :top_up | :order | :delivery => ["", "", "", "{row.litres}", ""]
+    :short | :unknown | :unlisted => ["", "", "", "", ""]
   }
 
   [row.title(), stamp(row.from), stamp(row.to)] + figures + [row.note]

@@ -1,18 +1,25 @@
-// Puts a sheet into words, as one list in time order: its runs, its refuelling and its gaps.
+// Puts a sheet into words, as one list in time order: its runs, its fuel and its gaps.
 import fields
 import ./rules/clock
+import ./rules/fuel { Fueling }
+import ./rules/orders { Arrival, Order, Plan }
 import ./rules/sheet { Sheet }
+import ./rules/shorts { Short }
 import ./rules/spans { Span }
 
 pub table Kind | label: Str {
   run          | "Run"
   refuel       | "Refuel"
   top_up       | "Refuel while running"
+  order        | "Order"
+  delivery     | "Delivery"
+  short        | "Short"
   unknown      | "Unknown"
   unlisted     | "Not in the table"
 }
 
-// A row that isn't a run has a `note` in place of the figures that follow it.
+// A row that isn't a run has a `note` in place of the figures that follow it. `number` is a run's
+// number, or a delivery's id.
 pub data Row {
   kind: Kind,
   from: Int,
@@ -21,12 +28,12 @@ pub data Row {
   litres: Int = 0,
   number: Int = 0,
   outages: List<Text> = [],
-  left: Int = 0,
+  left: Int? = none,
 }
 
 pub Row is fields.Fields
 
-pub fn Row.id(self) -> Text { "{@kind.name} {@from}" }
+pub fn Row.id(self) -> Text { "{@kind.name} {@from} {@number}" }
 
 pub fn Row.title(self) -> Text {
   if @kind == :run { "Run {@number}" } else { @kind.label }
@@ -37,21 +44,23 @@ pub fn litres_text(litres: Int) -> Text { "{litres.with_commas()} L" }
 // The row is one of those for the run at `index`, and has that run's times and litres.
 spec fn is_for(row: Row, kind: Kind, sheet: Sheet, index: Int) -> Bool {
   spec run = sheet.runs[index]
-  spec step = sheet.fuel[index]
-  row.kind == kind and match kind {
-    :run => (row.from, row.to, row.litres, row.left) == (run.from, run.to, step.burned, step.left)
-    :refuel => step.added_before > 0
+  row.kind == kind and match (kind, sheet.fueling(index)) {
+    (:run, _) => (row.from, row.to, row.litres, row.left)
+      == (run.from, run.to, sheet.burned_in(run), sheet.left_by(index))
+    (:refuel, some(step)) => step.added_before > 0
       and (row.from, row.to, row.litres) == (run.from, run.from, step.added_before)
-    :top_up => step.top_up_by == row.from and (row.to, row.litres) == (run.to, step.added_during)
-    :unknown | :unlisted => false
+    (:top_up, some(step)) =>
+      step.top_up_by == row.from and (row.to, row.litres) == (run.to, step.added_during)
+    else => false
   }
 }
 
 spec fn has_rows_for(rows: [Row], sheet: Sheet, index: Int) -> Bool {
-  spec step = sheet.fuel[index]
   (any row in rows { is_for(row, :run, sheet, index) })
-    and (step.added_before <= 0 or any row in rows { is_for(row, :refuel, sheet, index) })
-    and (step.top_up_by is none or any row in rows { is_for(row, :top_up, sheet, index) })
+    and if sheet.fueling(index) is some(step) {
+      (step.added_before <= 0 or any row in rows { is_for(row, :refuel, sheet, index) })
+        and (step.top_up_by is none or any row in rows { is_for(row, :top_up, sheet, index) })
+    }
 }
 
 spec fn is_gap(row: Row, kind: Kind, span: Span) -> Bool {
@@ -74,6 +83,7 @@ pub fn list(sheet: Sheet) -> List<Row> {
     match row.kind {
       :unknown => any span in sheet.unknown { is_gap(row, :unknown, span) }
       :unlisted => any span in sheet.unlisted { is_gap(row, :unlisted, span) }
+      :order | :delivery | :short => sheet.plan() is not none
       else => any index in 0..sheet.runs.size { is_for(row, row.kind, sheet, index) }
     }
   }
@@ -81,17 +91,28 @@ pub fn list(sheet: Sheet) -> List<Row> {
   claim every i in 1..result.size { result[i - 1].from <= result[i].from }
 
   var rows = List<Row>()
+  if sheet.plan() is some(plan) {
+    rows.extend(plan.arrivals.map(delivery_row))
+    rows.extend(plan.orders.map(order_row))
+  }
+
   for index in 0..sheet.runs.size {
     // The runs so far have their rows, which saves the prover a long search.
     invariant every done in 0..index { has_rows_for(rows, sheet, done) }
 
-    step = sheet.fuel[index]
-    if step.added_before > 0 { rows.push(refuel_row(sheet, index)) }
+    (run, fueling) = (sheet.runs[index], sheet.fueling(index))
+    if fueling is some(step) and step.added_before > 0 { rows.push(refuel_row(run, step, index)) }
     rows.push(run_row(sheet, index))
-    if step.top_up_by is some(due) { rows.push(top_up_row(sheet, index, due)) }
+    if fueling is some(step) and step.top_up_by is some(due) {
+      rows.push(top_up_row(run, step, index, due))
+    }
   }
 
   spec for_runs = rows
+  if sheet.plan() is some(plan) {
+    rows.extend(plan.shorts.map(short => short_row(short, plan)))
+  }
+
   for span in sheet.unknown { rows.push(gap_row(:unknown, span, "No stage is announced")) }
   for span in sheet.unlisted {
     rows.push(gap_row(:unlisted, span, "The table lacks rows for the stage or the day"))
@@ -100,37 +121,81 @@ pub fn list(sheet: Sheet) -> List<Row> {
   // Neither the gaps nor the sort takes a run's rows away.
   prove every row in for_runs { rows.has(row) }
 
-  // The sort is stable, so a refuelling stays just above the run that it's for.
+  // The sort is stable, so fuel that comes as a run starts stays just above that run.
   in_order = rows.sorted_by(row => row.from)
   prove every row in for_runs { in_order.has(row) }
   in_order
 }
 
 fn run_row(sheet: Sheet, index: Size) -> Row {
-  (run, step) = (sheet.runs[index], sheet.fuel[index])
+  run = sheet.runs[index]
   Row {
     kind: :run,
     from: run.from,
     to: run.to,
-    litres: step.burned,
+    litres: sheet.burned_in(run),
     number: index + 1,
     outages: sheet.outages_in(run).map(clock.times_text),
-    left: step.left,
+    left: sheet.left_by(index),
   }
 }
 
-fn refuel_row(sheet: Sheet, index: Size) -> Row {
-  (due, litres) = (sheet.runs[index].from, sheet.fuel[index].added_before)
+fn refuel_row(run: Span, step: Fueling, index: Size) -> Row {
+  (due, litres) = (run.from, step.added_before)
   after = if index > 0 { "after run {index} and " } else { "" }
   note = "Add {litres_text(litres)} to fill the tank, {after}before {clock.moment_text(due)}."
   Row { kind: :refuel, from: due, to: due, note, litres }
 }
 
-fn top_up_row(sheet: Sheet, index: Size, due: Int) -> Row {
-  (run, step) = (sheet.runs[index], sheet.fuel[index])
+fn top_up_row(run: Span, step: Fueling, index: Size, due: Int) -> Row {
   note = "A full tank won't last run {index + 1}. Add {litres_text(step.added_during)} as it runs, "
     + "starting by {clock.moment_text(due)}."
   Row { kind: :top_up, from: due, to: run.to, note, litres: step.added_during }
+}
+
+fn order_row(order: Order) -> Row {
+  note = "{litres_text(order.litres)} by {clock.moment_text(order.deadline)}, "
+    + "for {clock.span_text(order.fill)}."
+  Row { kind: :order, from: order.fill.from, to: order.fill.to, note, litres: order.litres }
+}
+
+// Its `litres` are those that fit.
+fn delivery_row(arrival: Arrival) -> Row {
+  (due, litres) = (arrival.delivery.at, arrival.delivery.litres)
+  spare = if arrival.spare > 0 { " {litres_text(arrival.spare)} won't fit." } else { "" }
+  Row {
+    kind: :delivery,
+    from: due,
+    to: due,
+    note: "{litres_text(litres)} on {clock.moment_text(due)}.{spare}",
+    litres: litres - arrival.spare,
+    number: arrival.delivery.id,
+  }
+}
+
+fn short_row(short: Short, plan: Plan) -> Row {
+  Row { kind: :short, from: short.span.from, to: short.span.to, note: short_text(short, plan) }
+}
+
+pub fn short_text(short: Short, plan: Plan) -> Text {
+  (from, to) = (short.span.from, short.span.to)
+  var text = "Below the reserve from {clock.moment_text(from)}"
+  if to == plan.track.course.end() {
+    text.add(", and not restored by {clock.moment_text(to)}.")
+  } else if clock.day_of(to) == clock.day_of(from) {
+    text.add(" until {clock.time_text(to)}.")
+  } else {
+    text.add(" until {clock.moment_text(to)}.")
+  }
+
+  if short.empty_at is some(time) { text.add(" Empty at {clock.moment_text(time)}.") }
+
+  // No fuel may be counted on without a word of the order that brings it.
+  if plan.later_orders.first_where(order => order.fill.from == to) is some(order) {
+    text.add(" Restoring it takes an order that's due after these days: {order_row(order).note}")
+  }
+
+  text
 }
 
 fn gap_row(kind: Kind, span: Span, what: Str) -> Row {

@@ -11,6 +11,7 @@ pub data Minute { delivered: Int, can_fill: Bool, is_running: Bool, burned: Int 
 pub type Course {
   pub readonly diesel: Diesel,
   pub readonly runs: List<Span>,
+  pub readonly now: Int,
   pub readonly minutes: List<Minute>,
 }
 
@@ -26,7 +27,7 @@ pub fn Course.new(diesel: Diesel, runs: [Span], rate: LitresAnHour, now: Int, en
     burned: ages[i].map(age => litres_for(age + 1, rate) - litres_for(age, rate)) else 0,
   })
 
-  Course { diesel, runs, minutes }
+  Course { diesel, runs, now, minutes }
 }
 
 // Returns how long the generator has been running at each minute, counting none before `from`.
@@ -58,10 +59,12 @@ pub fn Course.time_of(self, index: Int) -> Int { @diesel.reading.at + index }
 
 pub fn Course.index_of(self, time: Int) -> Int { time - @diesel.reading.at }
 
+pub fn Course.end(self) -> Int { @time_of(@minutes.size) }
+
 // Whether a delivery is due after this minute and by the next run's start. With no run to come,
 // that's by the end of the course.
 pub fn Course.awaits_delivery(self, index: Int) -> Bool {
-  (time, end) = (@time_of(index), @time_of(@minutes.size))
+  (time, end) = (@time_of(index), @end())
   next_start = @runs.first_where(run => time < run.from < end)?.from else end
   @diesel.deliveries.any(delivery => time < delivery.at <= next_start)
 }

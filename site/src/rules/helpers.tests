@@ -14,6 +14,9 @@ pub fn at(text: Str) -> Int {
   clock.midnight(date.day_number()) + (clock.read_time(time_of_day) else panic("that isn't a time"))
 }
 
+// Reads "1 16:00" as a time in March 2027.
+pub fn march(time: Str) -> Int { at("2027-03-{time.pad_start(8, fill: '0')}") }
+
 pub fn during(from: Str, to: Str) -> Span { Span { from: at(from), to: at(to) } }
 
 // A course from 08:00 on Monday the 4th until Saturday, planned at 11:00, with the usual supplier.

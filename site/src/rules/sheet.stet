@@ -2,8 +2,12 @@
 import json { Json }
 import time { DayNumber }
 import ./clock
+import ./course { Course }
+import ./diesel { Diesel }
+import ./fills
 import ./fuel { Fueling, LitresAnHour, Tank }
 import ./gaps { is_unlisted }
+import ./orders { Plan }
 import ./outages { is_shed }
 import ./rotation { DatedSlot, Rotation, Slot, falls_on }
 import ./runs { JoinMinutes, WarmUpMinutes }
@@ -13,6 +17,9 @@ import ./timeline { Announcement, Stretch, stage_at }
 // A day in the years 2000 to 2099.
 pub type FirstDay = Int where 10_957 <= it <= 47_481
 pub type DayCount = Int where 1 <= it <= 31
+
+pub const max_reading_days = 31
+const days_followed_after = 14
 
 pub data Generator { rate: LitresAnHour, tank: Tank, join: JoinMinutes, warm_up: WarmUpMinutes }
 Generator is Json
@@ -54,7 +61,13 @@ fn days_from(first: Int, count: Size) -> List<DayNumber> {
   List.filled_by(count, i => first + i)
 }
 
-// `runs` has each run that touches the period, whole, and `fuel` has an entry for each of those.
+// What's known of the time between the reading and the first day.
+pub type History = known | has_gaps | too_long
+
+// Without a reading there's a Fueling for each run, and with one there's a plan of orders.
+pub type Fuel = refuelled(List<Fueling>) | ordered(Plan, History)
+
+// `runs` has each run that touches the period, whole.
 // The slots, outages and `nearby_runs` are all those within its reach.
 pub type Sheet {
   pub readonly setup: Setup,
@@ -63,11 +76,11 @@ pub type Sheet {
   pub readonly outages: List<Span>,
   pub readonly nearby_runs: List<Span>,
   pub readonly runs: List<Span>,
-  pub readonly fuel: List<Fueling>,
+  pub readonly fuel: Fuel,
   pub readonly unknown: List<Span>,
   pub readonly unlisted: List<Span>,
 }
-  claim @fuel.size == @runs.size
+  claim if @fuel is :refuelled(steps) { steps.size == @runs.size }
   claim @runs == @nearby_runs.filter(run => run.overlaps(@setup.period()))
   claim every outage in @outages {
     any run in @nearby_runs { run.contains(outage) }
@@ -109,8 +122,15 @@ pub spec fn is_off(
 // The first two steps, which don't depend on the generator.
 data Grid { stretches: List<Stretch>, slots: List<DatedSlot>, outages: List<Span> }
 
-fn grid_for(rotation: Rotation, announcements: [Announcement], setup: Setup) -> Grid {
-  claim every minute in setup.period().from..setup.period().to {
+fn grid_for(
+  rotation: Rotation,
+  announcements: [Announcement],
+  setup: Setup,
+  first_day: Int,
+  day_count: Int,
+) -> Grid {
+  require 1 <= first_day and 1 <= day_count and first_day + day_count < 100_000
+  claim every minute in first_day * 1440..(first_day + day_count) * 1440 {
     any part in result.stretches { part.span.has(minute) }
   }
 
@@ -123,21 +143,23 @@ fn grid_for(rotation: Rotation, announcements: [Announcement], setup: Setup) -> 
     if covers(result.outages, minute) { is_off(rotation, announcements, setup, minute) }
   }
 
-  claim every minute in setup.reach().from..setup.reach().to {
+  claim every minute in (first_day - 1) * 1440..(first_day + day_count + 1) * 1440 {
     if is_off(rotation, announcements, setup, minute) { covers(result.outages, minute) }
   }
 
-  // A run at the edge of the period may begin or end outside it, so look a day further each way.
+  // A run at the edge of these days may begin or end outside them, so look a day further each way.
   // A slot that reaches into those days may start on the day before them, or end on the day after.
-  reach = setup.reach()
-  days = days_from(setup.first_day - 2, setup.day_count + 3)
+  reach = Span {
+    from: clock.midnight(first_day - 1),
+    to: clock.midnight(first_day + day_count + 1),
+  }
+
+  days = days_from(first_day - 2, day_count + 3)
   window = Span { from: reach.from - clock.minutes_a_day, to: reach.to + clock.minutes_a_day }
   stretches = timeline.build(announcements, window)
   slots = rotation.slots_for(setup.area, days).filter(slot => slot.span.overlaps(reach))
   off = outages.find(slots, stretches, setup.includes_lower)
-  prove every day in setup.first_day - 2..setup.first_day + setup.day_count + 1 {
-    days[day - setup.first_day + 2] == day
-  }
+  prove every day in first_day - 2..first_day + day_count + 1 { days[day - first_day + 2] == day }
 
   prove every dated in slots { window.contains(dated.span) }
   prove every dated in slots {
@@ -264,17 +286,18 @@ pub fn make(rotation: Rotation, announcements: [Announcement], setup: Setup) -> 
   }
 
   // Each run has its fuel, and none leaves the tank below its reserve.
-  claim every i, step in result.fuel {
+  claim result.fuel is :refuelled(steps) and every i, step in steps {
     step.burned * 600 >= (result.runs[i].to - result.runs[i].from) * setup.generator.rate.units
       and setup.generator.tank.reserve <= step.left
   }
 
   // All that fuel.plan claims holds of these runs, with the tank and the rate that were entered.
-  claim result.fuel == fuel.plan(result.runs, setup.generator.tank, setup.generator.rate)
+  claim result.fuel is :refuelled(steps)
+    and steps == fuel.plan(result.runs, setup.generator.tank, setup.generator.rate)
   claim result.setup == setup
 
   (period, generator) = (setup.period(), setup.generator)
-  grid = grid_for(rotation, announcements, setup)
+  grid = grid_for(rotation, announcements, setup, setup.first_day, setup.day_count)
   nearby_runs = runs.plan(grid.outages, generator.join, generator.warm_up)
   planned = nearby_runs.filter(run => run.overlaps(period))
 
@@ -293,7 +316,7 @@ pub fn make(rotation: Rotation, announcements: [Announcement], setup: Setup) -> 
 
   Sheet {
     setup,
-    fuel: fuel.plan(planned, generator.tank, generator.rate),
+    fuel: :refuelled(fuel.plan(planned, generator.tank, generator.rate)),
     unknown: gaps.unannounced(grid.stretches, period),
     unlisted: gaps.unlisted(grid.stretches, days, rotation, setup.includes_lower),
     stretches: grid.stretches,
@@ -304,10 +327,83 @@ pub fn make(rotation: Rotation, announcements: [Announcement], setup: Setup) -> 
   }
 }
 
+// Returns the same sheet, with its fuel planned from a reading. It takes the table and the
+// announcements that the sheet was made from, since the tank is followed beyond the sheet's days.
+pub fn Sheet.with_diesel(
+  self,
+  rotation: Rotation,
+  announcements: [Announcement],
+  diesel: Diesel,
+  now: Int,
+) -> Sheet {
+  (period, generator, read_at) = (@setup.period(), @setup.generator, diesel.reading.at)
+  is_too_old = read_at < period.from - max_reading_days * clock.minutes_a_day
+  first_day = if is_too_old {
+    @setup.first_day
+  } else {
+    min(clock.day_of(read_at), @setup.first_day)
+  }
+
+  end_day = @setup.first_day + @setup.day_count + days_followed_after
+  grid = grid_for(rotation, announcements, @setup, first_day, end_day - first_day)
+  followed = runs.plan(grid.outages, generator.join, generator.warm_up)
+
+  // A reading that's too old isn't followed at all, so it gives no levels and no fills.
+  end = if is_too_old { read_at } else { clock.midnight(end_day) }
+  track = fills.plan(Course(diesel, followed, generator.rate, now, end), generator.tank)
+  history: History = if is_too_old {
+    :too_long
+  } else if has_gap_since(read_at, grid.stretches, rotation, @setup) {
+    :has_gaps
+  } else {
+    :known
+  }
+
+  plan = Plan(track, period.to, @runs.last()?.to else period.to)
+  Sheet { ..self, fuel: :ordered(plan, history) }
+}
+
+// Whether any time from then until the first day is unknown, or not in the table.
+fn has_gap_since(time: Int, stretches: [Stretch], rotation: Rotation, setup: Setup) -> Bool {
+  if time >= setup.period().from { return false }
+  between = Span { from: time, to: setup.period().from }
+  days = days_from(clock.day_of(time), setup.first_day - clock.day_of(time))
+  not gaps.unannounced(stretches, between).is_empty()
+    or gaps.unlisted(stretches, days, rotation, setup.includes_lower)
+      .any(it => it.overlaps(between))
+}
+
+pub fn Sheet.plan(self) -> read Plan? {
+  if @fuel is :ordered(plan, _) { plan } else { none }
+}
+
+// It's none if there's a reading.
+pub fn Sheet.fueling(self, index: Size) -> Fueling? {
+  if @fuel is :refuelled(steps) { steps[index] } else { none }
+}
+
+pub fn Sheet.burned_in(self, run: Span) -> Int {
+  fuel.litres_for(run.minutes(), @setup.generator.rate)
+}
+
+// Returns none if the run ends by the reading, or the reading is too old.
+pub fn Sheet.left_by(self, index: Size) -> Int? {
+  match @fuel {
+    :refuelled(steps) => steps[index].left
+    :ordered(plan, _) => plan.track.level_at(@runs[index].to)
+  }
+}
+
 pub fn Sheet.outages_in(self, run: Span) -> List<Span> { @outages.filter(it => run.contains(it)) }
 
 pub fn Sheet.outage_minutes(self) -> Int { @runs.sum(run => spans.total_minutes(@outages_in(run))) }
 
-pub fn Sheet.litres_burned(self) -> Int { @fuel.sum(step => step.burned) }
+pub fn Sheet.litres_burned(self) -> Int { @runs.sum(run => @burned_in(run)) }
 
-pub fn Sheet.litres_added(self) -> Int { @fuel.sum(step => step.added()) }
+// With a reading, that's the litres to order.
+pub fn Sheet.litres_added(self) -> Int {
+  match @fuel {
+    :refuelled(steps) => steps.sum(step => step.added())
+    :ordered(plan, _) => plan.litres_ordered()
+  }
+}

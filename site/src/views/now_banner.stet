@@ -33,7 +33,8 @@ fn generator_text(sheet: Sheet, now: Int) -> Text {
   }
 
   wait = "in {duration_text(run.from - now)}"
-  start = if sheet.fuel[index].added_before > 0 { "Refuel, then start" } else { "Start" }
+  needs_fuel = sheet.fueling(index) is some(step) and step.added_before > 0
+  start = if needs_fuel { "Refuel, then start" } else { "Start" }
   "{start} the generator at {later_text(run.from, now)}, {wait}."
 }
 

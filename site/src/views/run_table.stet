@@ -61,7 +61,7 @@ view RunCell(row: Row, field: Text) {
     </span>
     "length" => "{clock.duration_text(row.to - row.from)}"
     "fuel" => "{litres_text(row.litres)}"
-    else => "{litres_text(row.left)}"
+    else => "{row.left.map(litres_text) else ""}"
   }
 }
 

@@ -20,7 +20,7 @@ fn corners(sheet: Sheet) -> List<(Int, Int)> {
   var level: Int = sheet.setup.generator.tank.level
   var found: List<(Int, Int)> = [(extent(sheet).from, level)]
   for index, run in sheet.runs {
-    step = sheet.fuel[index]
+    step = sheet.fueling(index) else continue
     found.push((run.from, level))
     if step.added_before > 0 { found.push((run.from, step.at_start)) }
     if step.top_up_by is some(due) { found.push((due, step.left)) }

@@ -1,0 +1,158 @@
+// The diesel from end to end, on the example's table and generator, for a week at Stage 3. Unless a
+// test says otherwise, it's 11:00 on Monday 1 March, and the tank had 1,200 L at 08:00.
+import ./desk { Desk }
+import ./helpers { week_desk }
+import ./reading/table
+import ./rules/diesel { Delivery, Diesel, TankReading }
+import ./rules/helpers as times { march }
+import ./rules/supplier { Supplier }
+
+data Case {
+  desk: Desk,
+  reading: TankReading,
+  deliveries: List<Delivery> = [],
+  supplier: Supplier = Supplier {},
+  now: Int,
+}
+
+fn usual() -> Case {
+  reading = TankReading { at: march("1 08:00"), litres: 1200 }
+  Case { desk: week_desk(), reading, now: march("1 11:00") }
+}
+
+fn Case.read(self, litres: Int, time: Int) -> Case {
+  Case { ..self, reading: TankReading { at: time, litres } }
+}
+
+fn Case.delivered(self, litres: Int, time: Str) -> Case {
+  Case { ..self, deliveries: [Delivery { id: 1, at: march(time), litres }] }
+}
+
+fn Case.for_days(self, first: Int, day_count: Int) -> Case {
+  Case { ..self, desk: Desk { ..@desk, first_day: @desk.first_day + first - 1, day_count } }
+}
+
+fn Case.sheet(self) -> Sheet {
+  (rotation, announcements) =
+    (table.read(@desk.table).rotation, desk.announcements_in(@desk.notices))
+  setup = @desk.setup(rotation) else panic("the example is complete")
+  diesel = Diesel { reading: @reading, deliveries: @deliveries, supplier: @supplier }
+  sheet.make(rotation, announcements, setup).with_diesel(rotation, announcements, diesel, @now)
+}
+
+fn Case.notes(self) -> List<Text> {
+  list(@sheet()).filter(row => row.kind != :run).map(row => "{row.title()}: {row.note}")
+}
+
+fn Case.levels(self) -> List<Int?> {
+  list(@sheet()).filter(row => row.kind == :run).map(row => row.left)
+}
+
+const usual_notes: List<Text> = [
+  "Order: 981 L by Mon 1 Mar 16:15, for Tue 2 Mar 16:15 to 17:00.",
+  "Order: 1,135 L by Wed 3 Mar 16:15, for Thu 4 Mar 16:15 to 17:00.",
+  "Order: 454 L by Thu 4 Mar 16:15, for Fri 5 Mar 16:15 to 17:00.",
+  "Short: Below the reserve from Mon 8 Mar 02:35 until 08:00.",
+  "Order: 1,362 L by Fri 5 Mar 17:00, for Mon 8 Mar 08:00 to 08:45.",
+]
+
+test "a week's orders leave a Short after the weekend, unless the supplier opens on Saturday" {
+  (made, levels) = (usual().sheet(), usual().levels())
+  expect (made.runs.size, made.litres_burned(), made.litres_added()) == (15, 3405, 3932)
+  expect levels[0] == 973 and levels[3] == 1273 and levels[14] == 365
+  expect usual().notes() == usual_notes
+  six_days = Case { ..usual(), supplier: Supplier { weekdays: [1, 2, 3, 4, 5, 6] } }
+  expect six_days.notes()
+    == usual_notes[..2] + [
+      "Order: 908 L by Fri 5 Mar 16:15, for Sat 6 Mar 16:15 to 17:00.",
+      "Order: 1,135 L by Sat 6 Mar 17:00, for Mon 8 Mar 16:15 to 17:00.",
+    ]
+}
+
+test "an order is gone a minute after its deadline, unless it was booked" {
+  expect Case { ..usual(), now: march("1 16:15") }.notes() == usual_notes
+  late = Case { ..usual(), now: march("1 16:16") }
+  expect late.notes()[..2] == [
+    "Short: Below the reserve from Tue 2 Mar 22:24 until Wed 3 Mar 08:00.",
+    "Order: 1,435 L by Tue 2 Mar 08:00, for Wed 3 Mar 08:00 to 08:45.",
+  ]
+
+  booked = late.delivered(981, "2 16:15")
+  expect booked.notes() == ["Delivery: 981 L on Tue 2 Mar 16:15."] + usual_notes[1..]
+  expect booked.levels() == usual().levels() and booked.sheet().litres_added() == 2951
+}
+
+test "a sheet of other days has the same plan, as far as its deadlines go" {
+  expect usual().for_days(1, 1).notes() == usual_notes[..1]
+  expect usual().for_days(3, 2).notes() == usual_notes[..3]
+  expect usual().for_days(3, 2).levels()[0] == 1046 and usual().levels()[4] == 1046
+}
+
+test "a delivery counts at its time, as far as it fits, unless it's in the reading" {
+  early = usual().delivered(1200, "2 10:00")
+  expect early.notes()
+    == ["Delivery: 1,200 L on Tue 2 Mar 10:00. 219 L won't fit."] + usual_notes[1..]
+  expect early.levels() == usual().levels()
+
+  in_a_run = usual().delivered(1000, "2 21:00")
+  expect in_a_run.levels()[3] == 1292
+  expect in_a_run.notes()[1] == "Order: 1,116 L by Wed 3 Mar 16:15, for Thu 4 Mar 16:15 to 17:00."
+
+  counted = usual().delivered(300, "1 08:00")
+  expect counted.notes() == usual_notes and counted.levels() == usual().levels()
+}
+
+test "a low tank runs dry before the first possible fill" {
+  low = usual().read(500, march("1 08:00"))
+  expect low.levels()[..3] == [273, 46, 0]
+  expect low.notes()[..2] == [
+    "Short: Below the reserve from Mon 1 Mar 14:11 until Tue 2 Mar 11:00. Empty at Tue 2 Mar 04:22.",
+    "Order: 1,500 L by Mon 1 Mar 11:00, for Tue 2 Mar 11:00 to 11:45.",
+  ]
+  expect low.delivered(1500, "2 15:00").notes()
+    == [
+      "Short: Below the reserve from Mon 1 Mar 14:11 until Tue 2 Mar 15:00. Empty at Tue 2 Mar 04:22.",
+      "Delivery: 1,500 L on Tue 2 Mar 15:00.",
+    ] + usual_notes[1..]
+}
+
+test "a reading during a run counts from then, and one at its end leaves it with no level" {
+  afternoon = Case { ..usual(), now: march("1 15:00") }
+  during = afternoon.read(1000, march("1 13:00"))
+  expect list(during.sheet())[0].litres == 227 and during.levels()[0] == 872
+  expect during.notes()[0].starts_with("Order: 1,082 L by ")
+  expect afternoon.read(1000, march("1 14:30")).levels()[..2] == [none, 773]
+}
+
+test "a reading is followed for 31 days before the first day, and no longer" {
+  for time in ["2027-02-28 18:00", "2027-01-29 00:00"] {
+    earlier = usual().read(1200, times.at(time))
+    expect earlier.notes() == usual_notes and earlier.sheet().fuel is :ordered(_, :has_gaps)
+  }
+
+  too_old = usual().read(1200, times.at("2027-01-28 23:59"))
+  expect too_old.levels() == List.filled(15, none) and too_old.notes() == []
+  expect too_old.delivered(2000, "2 10:00").notes() == ["Delivery: 2,000 L on Tue 2 Mar 10:00."]
+}
+
+test "a Short that only an unlisted order can end says so" {
+  late = Case { ..usual().read(500, march("1 08:00")).for_days(1, 1), now: march("1 17:01") }
+  expect late.notes() == [
+    "Short: Below the reserve from Mon 1 Mar 14:11 until Wed 3 Mar 08:00. Empty at Tue 2 Mar 04:22. "
+      + "Restoring it takes an order that's due after these days: "
+      + "1,500 L by Tue 2 Mar 08:00, for Wed 3 Mar 08:00 to 08:45.",
+  ]
+}
+
+test "a Short that outlasts the two weeks isn't said to end" {
+  past = Case { ..usual().for_days(1, 2), now: march("30 11:00") }
+  expect past.notes() == [
+    "Short: Below the reserve from Tue 2 Mar 22:24, and not restored by Wed 17 Mar 00:00. "
+      + "Empty at Wed 3 Mar 12:35.",
+  ]
+}
+
+test "a reading from long after the sheet gives it no levels" {
+  later = Case { ..usual().read(100, march("30 08:00")), now: march("30 11:00") }
+  expect later.levels() == List.filled(15, none) and later.notes() == []
+}
