@@ -198,7 +198,8 @@ dialog.editor footer .ghost { margin-inline-end: auto }
 .run-table .note-row td { white-space: normal }
 .note-row p { display: flex; gap: .6rem; margin: 0 }
 .note-row svg { flex: none; margin-top: .15em }
-.kind-refuel td, .kind-top_up td { background: var(--diesel-wash); color: var(--diesel) }
+:is(.kind-refuel, .kind-top_up, .kind-order, .kind-delivery) td { background: var(--diesel-wash); color: var(--diesel) }
+.kind-short td { background: light-dark(#fde8e8, #3d1518); color: light-dark(#9f1239, #fda4af) }
 .kind-unknown td, .kind-unlisted td { background: var(--hatch) }
 
 /* On paper, there's just the sheet and what explains it. */

@@ -1,8 +1,10 @@
 // Everything that the manager has entered, which is all that the page saves.
 import json { Json }
 import ./reading/notice
+import ./rules/diesel { Delivery, Diesel, TankReading }
 import ./rules/rotation { Rotation }
 import ./rules/sheet { DayCount, FirstDay, Generator, Setup }
+import ./rules/supplier { Supplier }
 import ./rules/timeline { Announcement, Stage, stage_at }
 
 // A minute before the year 2100 or so.
@@ -95,7 +97,10 @@ pub data Desk {
   generator: Generator,
   first_day: FirstDay,
   day_count: DayCount = 7,
-}
+  reading: TankReading? = none,
+  deliveries: List<Delivery> = [],
+  supplier: Supplier = Supplier {},
+} where (reading?.litres else 0) <= generator.tank.capacity
 
 Desk is Json
 
@@ -131,6 +136,11 @@ pub fn Desk.setup(self, rotation: Rotation) -> Setup? {
     first_day: @first_day,
     day_count: @day_count,
   }
+}
+
+// Returns none until there's a reading.
+pub fn Desk.diesel(self) -> Diesel? {
+  Diesel { reading: try @reading, deliveries: @deliveries, supplier: @supplier }
 }
 
 // The answer about lower stages was for the old table, so a new one needs it again.

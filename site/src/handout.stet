@@ -13,12 +13,19 @@ pub fn title(setup: Setup) -> Text {
 }
 
 // What a reader who can't see the inputs needs to know about them.
-pub fn basis(setup: Setup, newest_issued: Int?) -> Text {
-  generator = setup.generator
+pub fn basis(sheet: Sheet, newest_issued: Int?) -> Text {
+  generator = sheet.setup.generator
   notice =
     newest_issued.map(it => "As of the notice of {clock.moment_text(it)}.") else "No notices."
   "{notice} Times are SAST. Starts include {generator.warm_up} min of warm-up. "
-    + "Fuel assumes {generator.rate} L/h, from {litres_text(generator.tank.level)} in the tank."
+    + "Fuel assumes {generator.rate} L/h, from {start_text(sheet)}"
+}
+
+fn start_text(sheet: Sheet) -> Text {
+  plan = sheet.plan() else return "{litres_text(sheet.setup.generator.tank.level)} in the tank."
+  (reading, now) = (plan.track.course.diesel.reading, plan.track.course.now)
+  "a reading of {litres_text(reading.litres)} on {clock.moment_text(reading.at)}. "
+    + "Planned on {clock.moment_text(now)}."
 }
 
 pub fn as_text(sheet: Sheet, notes: [Text], last_change: Comparison?) -> Text {
@@ -34,7 +41,13 @@ pub fn as_text(sheet: Sheet, notes: [Text], last_change: Comparison?) -> Text {
 fn heading(sheet: Sheet) -> Text { "Generator run sheet: {title(sheet.setup)}" }
 
 fn fuel_text(sheet: Sheet) -> Text {
-  "Fuel burned: {litres_text(sheet.litres_burned())}. To add: {litres_text(sheet.litres_added())}."
+  burned = "Fuel burned: {litres_text(sheet.litres_burned())}."
+  if sheet.needs_new_reading() { return "{burned} To order: unknown." }
+  "{burned} To {fuel_verb(sheet)}: {litres_text(sheet.litres_added())}."
+}
+
+pub fn fuel_verb(sheet: Sheet) -> Str {
+  if sheet.plan() is none { "add" } else { "order" }
 }
 
 fn change_lines(last_change: Comparison?) -> List<Text> {

@@ -1,12 +1,13 @@
 // A small site whose sheet can be worked out by hand. A page test starts at 11:00 on Monday 1 March
 // 2027, South African time.
 import json
-import test_tabs { BrowserTab, css, open_blank_tab }
+import test_tabs { BrowserTab, css, open_blank_tab, wait }
 import ./desk { Desk, Notice }
 import ./example
 import ./rules/clock
+import ./rules/diesel { TankReading }
 import ./rules/fuel { Tank }
-import ./rules/helpers { at }
+import ./rules/helpers { at, march }
 import ./rules/sheet { Generator }
 
 // Each stage ends with an empty row, so that the rows go round the clock.
@@ -55,14 +56,24 @@ pub fn week_desk() -> Desk {
   desk
 }
 
+// That week, with a reading from 08:00 on Monday.
+pub fn read_desk(litres: Int = 1200) -> Desk {
+  Desk { ..week_desk(), reading: TankReading { at: march("1 08:00"), litres } }
+}
+
 // The example's table, without each stage's rows that start at these hours.
 pub fn table_without(hours: [Int]) -> Text {
   starts = hours.map(hour => clock.time_text(hour * 60))
   example.table.lines().filter(line => not starts.any(it => line.starts_with(it))).join("\n")
 }
 
-pub fn open_with(desk: Desk, zone: Str = "Africa/Johannesburg") -> BrowserTab {
+pub fn open_with(
+  desk: Desk,
+  zone: Str = "Africa/Johannesburg",
+  after: Duration = 0s,
+) -> BrowserTab {
   tab = open_blank_tab()
+  wait(after)
   tab.set_time_zone(zone)
   tab.store(:local, "desk", json.encode(desk))
   tab.visit("/")
@@ -90,6 +101,10 @@ pub fn outages_shown(tab: BrowserTab) -> List<Text> { tab.texts(css("tr.run td:n
 pub fn runs_shown(tab: BrowserTab) -> List<Text> {
   tab.texts(css("tr.run td")).chunks(7).list().map(cells => cells.join(" | "))
 }
+
+pub fn notes_shown(tab: BrowserTab) -> List<Text> { tab.texts(css(".note-row p > span")) }
+
+pub fn warnings_shown(tab: BrowserTab) -> List<Text> { tab.texts(css("main .warning-note")) }
 
 pub fn totals_shown(tab: BrowserTab) -> Text { tab.texts(css(".totals dd")).join(" | ") }
 

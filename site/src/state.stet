@@ -42,13 +42,19 @@ pub live hour_warnings = warnings.about_hours(@rotation)
 live table_warnings = warnings.about_table(@rotation)
 live notice_warnings = warnings.about_notices(@notices)
 
-pub live run_sheet: Sheet? =
+live plain_sheet: Sheet? =
   @entered.setup(@rotation).map(setup => sheet.make(@rotation, @announcements, setup))
+
+// With a reading, the fuel is planned again each minute, since deadlines go by.
+pub live run_sheet: Sheet? = match @entered.diesel() {
+  some(diesel) => @plain_sheet.map(it => it.with_diesel(@rotation, @announcements, diesel, @now))
+  none => @plain_sheet
+}
 
 pub live sheet_warnings: List<Text> = @table_warnings
   + @notice_warnings
   + warnings.about_fuel(@entered)
-  + (@run_sheet.map(it => warnings.about_runs(it)) else [])
+  + (@run_sheet.map(it => warnings.about_runs(it) + warnings.about_diesel(it)) else [])
 
 pub live last_change: Comparison? = if @run_sheet is some(after) {
   comparison.since_previous(@rotation, @notices, after)

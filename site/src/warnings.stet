@@ -1,10 +1,11 @@
 // The reasons not to rely on a sheet, which go wherever it does.
 import ./desk { Desk, Notice }
 import ./example
+import ./rows { short_text }
 import ./rules/clock
 import ./rules/coverage
 import ./rules/rotation { Rotation, lacks_hour }
-import ./rules/sheet { Sheet }
+import ./rules/sheet { Sheet, max_reading_days }
 import ./table_facts
 
 // A sheet looks a day beyond its ends. A run that goes half that far may go on further still.
@@ -89,6 +90,28 @@ pub fn about_runs(sheet: Sheet) -> List<Text> {
   if sheet.runs.last() is some(last) and last.to > period.to + max_overhang {
     found.push(
       "Run {sheet.runs.size} goes on well past these days, and may stop later than it says."
+    )
+  }
+
+  found
+}
+
+pub fn about_diesel(sheet: Sheet) -> List<Text> {
+  :ordered(plan, history) = sheet.fuel else return []
+  var found = List<Text>()
+  if plan.shorts.first() is some(first) {
+    found.push("The diesel runs short. {short_text(first, plan)}")
+  }
+
+  match history {
+    :known => {}
+    :has_gaps => found.push(
+      "The level may be lower than shown, since some time since the reading is unknown "
+        + "or not in the table."
+    )
+    :too_long => found.push(
+      "The reading is over {max_reading_days} days before the first day, so there are no levels "
+        + "or orders. A new reading is needed."
     )
   }
 

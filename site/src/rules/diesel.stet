@@ -3,11 +3,14 @@ import json { Json }
 import ./fuel { Litres }
 import ./supplier { Supplier }
 
-pub data TankReading { at: Int, litres: Litres }
+// A minute before the year 2100 or so.
+pub type Time = Int where 0 <= it <= 70_000_000
+
+pub data TankReading { at: Time, litres: Litres }
 TankReading is Json
 
 // It may have been made, or only booked.
-pub data Delivery { key id: Int, at: Int, litres: Litres }
+pub data Delivery { key id: Int, at: Time, litres: Litres }
 Delivery is Json
 
 pub data Diesel { reading: TankReading, deliveries: List<Delivery>, supplier: Supplier }

@@ -377,6 +377,8 @@ pub fn Sheet.plan(self) -> read Plan? {
   if @fuel is :ordered(plan, _) { plan } else { none }
 }
 
+pub fn Sheet.needs_new_reading(self) -> Bool { @fuel is :ordered(_, :too_long) }
+
 // It's none if there's a reading.
 pub fn Sheet.fueling(self, index: Size) -> Fueling? {
   if @fuel is :refuelled(steps) { steps[index] } else { none }

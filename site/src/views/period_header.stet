@@ -8,9 +8,11 @@ import ../state
 
 const day_counts = [1, 2, 3, 7, 14, 31]
 
-// Nothing here knows what was really burned or delivered, so the tank's level has to be checked.
+// Without a reading, nothing here knows what was really burned or delivered, so the tank's level
+// has to be checked.
 fn move_to(day: Int) {
   state.set_first_day(day)
+  if state.entered.reading is not none { return }
   level = litres_text(state.entered.generator.tank.level)
   toasts.show(
     "The sheet still starts with {level} in the tank. Check that under Generator.",

@@ -24,7 +24,8 @@ pub view RunTable(sheet: Sheet) {
   ]
 
   // It's read from top to bottom, and printed, so it's all on one page.
-  live table = data_table.table(@lines, row => row.id(), @columns, Query { page_size: 1000 })
+  live query = Query { page_size: max(@lines.size, 1) }
+  live table = data_table.table(@lines, row => row.id(), @columns, @query)
 
   <data_table.Table
     table={@table}
@@ -66,12 +67,17 @@ view RunCell(row: Row, field: Text) {
 }
 
 view NoteRow(row: Row, width: Int) {
-  is_fuel = row.kind is :refuel | :top_up
+  icon = match row.kind {
+    :unknown | :unlisted => icons.circle_question_mark
+    :short => icons.triangle_alert
+    :delivery => icons.truck
+    else => icons.fuel
+  }
 
   <tr class="note-row kind-{row.kind.name}">
     <td colspan={width}>
       <p>
-        <Icon name={if is_fuel { icons.fuel } else { icons.circle_question_mark }}/>
+        <Icon name={icon}/>
         <span><b>"{row.title()}. "</b> {row.note}</span>
       </p>
     </td>

@@ -9,7 +9,7 @@ import ../state
 import ./run_table { RunTable }
 
 pub view SheetPanel(sheet: Sheet) {
-  live basis = handout.basis(sheet.setup, state.notices.last()?.issued)
+  live basis = handout.basis(sheet, state.notices.last()?.issued)
   live notes: List<Text> =
     [@basis, state.example_warning].filter(it => it != "") + state.sheet_warnings
 

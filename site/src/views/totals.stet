@@ -1,4 +1,5 @@
 // The sheet's four headline figures.
+import ../handout { fuel_verb }
 import ../rows { litres_text }
 import ../rules/clock { duration_text }
 import ../rules/sheet { Sheet }
@@ -17,7 +18,13 @@ pub view Totals(sheet: Sheet) {
       "in {sheet.runs.size.with_noun("run", "runs")}"
     </Total>
     <Total title="Fuel burned" figure={litres_text(sheet.litres_burned())}>
-      if to_add > 0 { "{litres_text(to_add)} to add" } else { "none to add" }
+      if sheet.needs_new_reading() {
+        "orders need a new reading"
+      } else if to_add > 0 {
+        "{litres_text(to_add)} to {fuel_verb(sheet)}"
+      } else {
+        "none to {fuel_verb(sheet)}"
+      }
     </Total>
     <Total title="Stage unknown" figure={duration_text(unknown)}>
       if unknown > 0 { "may hold more outages" } else { "every hour is announced" }
