@@ -4,12 +4,13 @@ import ./rows { litres_text }
 import ./rules/changes { Change, Verdict }
 import ./rules/clock { duration_text }
 import ./rules/gaps
+import ./rules/orders { Plan }
 import ./rules/rotation { Rotation }
 import ./rules/sheet { Sheet }
 import ./rules/spans { total_minutes }
 
 // Each of the numbers is how much more the sheet has now. `refuelling` is empty unless the first
-// refuelling has moved.
+// refuelling has moved, or with a reading, the first deadline or the first Short.
 pub data Comparison {
   changes: List<Change>,
   running: Int,
@@ -23,7 +24,12 @@ pub data Comparison {
 pub fn since_previous(rotation: Rotation, notices: [Notice], after: Sheet) -> Comparison? {
   if notices.size < 2 { return none }
   earlier = desk.announcements_in(notices[..notices.size - 1])
-  compare(rotation, sheet.make(rotation, earlier, after.setup), after)
+  var before = sheet.make(rotation, earlier, after.setup)
+  if after.plan() is some(plan) {
+    before = before.with_diesel(rotation, earlier, plan.track.course.diesel, plan.track.course.now)
+  }
+
+  compare(rotation, before, after)
 }
 
 fn compare(rotation: Rotation, before: Sheet, after: Sheet) -> Comparison {
@@ -92,7 +98,11 @@ fn compare(rotation: Rotation, before: Sheet, after: Sheet) -> Comparison {
     litres: after.litres_burned() - before.litres_burned(),
     unknown: total_minutes(after.unknown) - total_minutes(before.unknown),
     unlisted: total_minutes(after.unlisted) - total_minutes(before.unlisted),
-    refuelling: refuelling_text(first_refuelling(before), first_refuelling(after)),
+    refuelling: if before.plan() is some(was) and after.plan() is some(plan) {
+      orders_text(was, plan)
+    } else {
+      refuelling_text(first_refuelling(before), first_refuelling(after))
+    },
   }
 }
 
@@ -105,6 +115,26 @@ fn refuelling_text(before: Int?, after: Int?) -> Text {
   due = after else return "No refuelling is needed now."
   was = before.map(it => "not {clock.moment_text(it)}") else "where none was needed"
   "The first refuelling is now due by {clock.moment_text(due)}, {was}."
+}
+
+fn orders_text(before: Plan, after: Plan) -> Text {
+  deadline = deadline_text(before.first_deadline(), after.first_deadline())
+  short = first_short_text(before.shorts.first()?.span.from, after.shorts.first()?.span.from)
+  [deadline, short].filter(it => it != "").join(" ")
+}
+
+fn deadline_text(before: Int?, after: Int?) -> Text {
+  if before == after { return "" }
+  due = after else return "No order is due now."
+  was = before.map(it => "not {clock.moment_text(it)}") else "where no order was due"
+  "The first deadline is now {clock.moment_text(due)}, {was}."
+}
+
+fn first_short_text(before: Int?, after: Int?) -> Text {
+  if before == after { return "" }
+  from = after else return "There's no Short now."
+  was = before.map(it => "not {clock.moment_text(it)}") else "where there was none"
+  "The first Short is now from {clock.moment_text(from)}, {was}."
 }
 
 // "2 h 40 min more running, 227 L more fuel."

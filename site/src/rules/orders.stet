@@ -67,3 +67,5 @@ fn arrivals_on(track: Track, until: Int) -> List<Arrival> {
 }
 
 pub fn Plan.litres_ordered(self) -> Int { @orders.sum(order => order.litres) }
+
+pub fn Plan.first_deadline(self) -> Int? { @orders.first()?.deadline }

@@ -1,7 +1,10 @@
 import test_tabs { css }
+import ../desk { Desk }
 import ../helpers {
-  changes_shown, open_week_after, week_desk, open_with, paste_notice, runs_shown, small_desk,
+  changes_shown, notes_shown, read_desk, open_week_after, week_desk, open_with, paste_notice,
+  runs_shown, small_desk,
 }
+import ../rules/helpers as times { march }
 
 with test_tabs
 
@@ -77,5 +80,44 @@ test "a suspension drops its day's runs, and a stage that the table lacks leaves
     == ["In doubt", "Wed 3 Mar 03:50 to 06:30, since the table lacks rows for it"]
   expect tab.texts(css(".kind-unlisted")) == [
     "Not in the table. The table lacks rows for the stage or the day from Wed 3 Mar 00:00 to Thu 00:00. There may be outages that aren't listed, and one may run on past the end.",
+  ]
+}
+
+// Returns what the changes say of the diesel, after a notice that's issued on Monday at 11:00.
+fn diesel_changes(take desk: Desk, notice: Str) -> List<Text> {
+  desk.add_notice(march("1 11:00"), notice)
+  open_with(desk).texts(css(".refuelling"))
+}
+
+test "the changes say that the first deadline has moved, on the page, in the copy and in the file" {
+  tab = open_with(read_desk())
+  paste_notice(tab, "Stage 4 from 16:00 until 05:00 on Wednesday.")
+  expect notes_shown(tab)[0] == "Order. 981 L by Mon 1 Mar 11:05, for Tue 2 Mar 11:05 to 11:50."
+  moved = "The first deadline is now Mon 1 Mar 11:05, not Mon 1 Mar 16:15."
+  expect tab.texts(css(".refuelling")) == [moved]
+  tab.click("Copy")
+  tab.click("CSV")
+  expect (tab.copied() else "").ends_with(moved) and tab.downloads()[0].text().contains(moved)
+}
+
+test "the changes say that the first Short has moved" {
+  tab = open_with(read_desk())
+  paste_notice(tab, "Stage 6 from 16:00 on Friday until 05:00 on 8 March.")
+  expect tab.texts(css(".refuelling"))
+    == ["The first Short is now from Sat 6 Mar 16:36, not Mon 8 Mar 02:35."]
+  expect tab.texts(css(".kind-short")) == [
+    "Short. Below the reserve from Sat 6 Mar 16:36 until Mon 8 Mar 08:00. Empty at Sat 6 Mar 20:08.",
+  ]
+}
+
+test "they say when either has come or gone, and nothing if neither has" {
+  var desk = read_desk()
+  expect diesel_changes(desk, "Stage 3 on Wednesday.") == []
+  suspension = "Loadshedding is suspended until further notice."
+  expect diesel_changes(desk, suspension) == ["No order is due now. There's no Short now."]
+  desk.add_notice(march("1 10:00"), suspension)
+  expect diesel_changes(desk, "Stage 3 until further notice.") == [
+    "The first deadline is now Mon 1 Mar 16:15, where no order was due. "
+      + "The first Short is now from Mon 8 Mar 02:35, where there was none.",
   ]
 }

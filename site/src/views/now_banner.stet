@@ -1,4 +1,5 @@
 // Says what the grid and the generator are doing at this minute, and what comes next.
+import ../rows { litres_text }
 import ../rules/clock { duration_text, later_text }
 import ../rules/sheet { Sheet }
 import ./lanes { stage_shade, stage_text }
@@ -10,7 +11,10 @@ pub view NowBanner(sheet: Sheet, now: Int) {
 
   <section class="now-banner" aria-label="Right now">
     <span class="chip shade shade-{stage_shade(part.stage)}">{stage_text(part.stage)}</span>
-    <p><b>{grid_text(sheet, now)}</b>" " "{generator_text(sheet, now)}{gap_text(sheet, now)}"</p>
+    <p>
+      <b>{grid_text(sheet, now)}</b>
+      " {generator_text(sheet, now)}{gap_text(sheet, now)}{deadline_text(sheet, now)}"
+    </p>
     <time>"{clock.moment_text(now)} SAST"</time>
   </section>
 }
@@ -44,4 +48,9 @@ fn gap_text(sheet: Sheet, now: Int) -> Text {
   from = starts.filter(it => it > now).min() else return ""
   if sheet.runs.any(run => run.to > now and run.from <= from) { return "" }
   " Outages are unknown from {later_text(from, now)}."
+}
+
+fn deadline_text(sheet: Sheet, now: Int) -> Text {
+  order = sheet.plan()?.orders.first() else return ""
+  " Order {litres_text(order.litres)} by {later_text(order.deadline, now)}."
 }

@@ -1,5 +1,5 @@
 import test_tabs { css, wait }
-import ../helpers { drawn_minutes, open_with, small_desk }
+import ../helpers { drawn_minutes, open_with, read_desk, small_desk }
 
 with test_tabs
 
@@ -54,4 +54,16 @@ test "the banner says when what's known runs out before the next run" {
   expect open_with(desk).texts(css(".now-banner p")) == [
     "No outage is due now. Start the generator at 23:50, in 12 h 50 min. Outages are unknown from 12:00.",
   ]
+}
+
+test "with a reading, the banner gives the next deadline, and asks for no refuelling" {
+  tab = open_with(read_desk(), after: 315m)
+  start = "No outage is due now. Start the generator at 19:50"
+  expect tab.texts(css(".now-banner p")) == ["{start}, in 3 h 35 min. Order 981 L by 16:15."]
+  wait(1m)
+  expect tab.texts(css(".now-banner p")) == ["{start}, in 3 h 34 min. Order 1,435 L by Tue 08:00."]
+
+  var desk = read_desk(litres: 1500)
+  (desk.day_count, desk.generator.tank.level) = (1, 0)
+  expect open_with(desk).texts(css(".now-banner p")) == ["{start}, in 3 h 34 min."]
 }
