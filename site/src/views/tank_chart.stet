@@ -1,26 +1,35 @@
 // The tank's level through the period, as the plan has it.
 import ../rows { litres_text }
 import ../rules/clock
+import ../rules/fills { Track }
+import ../rules/fuel { Fueling }
 import ../rules/sheet { Sheet }
 import ../rules/spans { Span }
 
 const max_day_labels = 7
 
-// The period, with the whole of any run that crosses its ends.
+// The period, with the whole of any run that crosses its ends, and of any fill that's listed.
 fn extent(sheet: Sheet) -> Span {
   period = sheet.setup.period()
   Span {
     from: min(period.from, sheet.runs.first()?.from else period.from),
-    to: max(period.to, sheet.runs.last()?.to else period.to),
+    to: sheet.plan()?.until else max(period.to, sheet.runs.last()?.to else period.to),
   }
 }
 
 // Returns each corner of the line, as a minute and the litres in the tank.
 fn corners(sheet: Sheet) -> List<(Int, Int)> {
+  match sheet.fuel {
+    :refuelled(steps) => refuelled_corners(sheet, steps)
+    :ordered(plan, _) => tracked_corners(plan.track, extent(sheet))
+  }
+}
+
+fn refuelled_corners(sheet: Sheet, steps: [Fueling]) -> List<(Int, Int)> {
   var level: Int = sheet.setup.generator.tank.level
   var found: List<(Int, Int)> = [(extent(sheet).from, level)]
   for index, run in sheet.runs {
-    step = sheet.fueling(index) else continue
+    step = steps[index]
     found.push((run.from, level))
     if step.added_before > 0 { found.push((run.from, step.at_start)) }
     if step.top_up_by is some(due) { found.push((due, step.left)) }
@@ -32,11 +41,44 @@ fn corners(sheet: Sheet) -> List<(Int, Int)> {
   found
 }
 
+// The line turns where a run starts or stops, where fuel comes, and where the tank empties. It has
+// nothing from before the reading.
+fn tracked_corners(track: Track, span: Span) -> List<(Int, Int)> {
+  course = track.course
+  (first, end) =
+    (max(course.index_of(span.from), 0), min(course.index_of(span.to), track.levels.size))
+  if first >= end { return [] }
+  var found: List<(Int, Int)> = [(course.time_of(first), max(track.levels[first].litres, 0))]
+  for index in first + 1..end {
+    (before, level) = (max(track.after(index - 1), 0), max(track.levels[index].litres, 0))
+    has_emptied = before == 0 and track.levels[index - 1].litres > 0
+    has_turned = course.minutes[index].is_running != course.minutes[index - 1].is_running
+    if has_emptied or has_turned or level != before { found.push((course.time_of(index), before)) }
+    if level != before { found.push((course.time_of(index), level)) }
+  }
+
+  found.push((course.time_of(end), max(track.after(end - 1), 0)))
+  found
+}
+
 fn percent(part: Int, whole: Int) -> F64 { F64(part) * 100.0 / F64(whole) }
 
 pub view TankChart(sheet: Sheet) {
   (span, tank) = (extent(sheet), sheet.setup.generator.tank)
   points = corners(sheet)
+
+  if points.is_empty() {
+    <p class="muted tank-note">"The reading gives no levels for these days."</p>
+    return
+  }
+
+  // A listed fill may be days after the sheet ends.
+  first_day = sheet.setup.first_day
+  day_count = if sheet.plan() is none {
+    sheet.setup.day_count
+  } else {
+    clock.day_of(span.to) - first_day
+  }
 
   // The drawing's units are minutes across and litres down.
   line = points.map(((minute, litres)) => "{minute - span.from},{tank.capacity - litres}").join(" ")
@@ -54,8 +96,8 @@ pub view TankChart(sheet: Sheet) {
         style.width="{percent(gap.minutes(), span.minutes())}%"
       ></div>
     }
-    for index, day in sheet.setup.days() key day {
-      if index % sheet.setup.day_count.ceil_div(max_day_labels) == 0 {
+    for day in first_day..first_day + day_count key day {
+      if (day - first_day) % day_count.ceil_div(max_day_labels) == 0 {
         <span class="day" style.left="{percent(clock.midnight(day) - span.from, span.minutes())}%">
           <small>{clock.date_text(day)}</small>
         </span>
@@ -67,7 +109,7 @@ pub view TankChart(sheet: Sheet) {
       role="img"
       aria-label="The tank's level"
     >
-      <polygon points="0,{tank.capacity} {line} {span.minutes()},{tank.capacity}"/>
+      <polygon points="{points[0].0 - span.from},{tank.capacity} {line} {span.minutes()},{tank.capacity}"/>
       <line
         x1="0"
         x2={span.minutes()}

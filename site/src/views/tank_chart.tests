@@ -1,5 +1,7 @@
 import test_tabs { css }
-import ../helpers { open_with, small_desk }
+import ../helpers { open_with, read_desk, small_desk }
+import ../rules/diesel { Delivery }
+import ../rules/helpers as times { march }
 
 with test_tabs
 
@@ -24,4 +26,37 @@ test "with no runs the line is flat" {
   tab.click("Remove notice 1")
   tab.click("Tank level")
   expect tab.attribute(css(".tank polyline"), "points") == "0,200 4320,200"
+}
+
+test "with a reading, the line starts there, stops at 0, and jumps at each delivery and fill" {
+  var desk = read_desk(litres: 500)
+  desk.day_count = 1
+  desk.deliveries = [Delivery { id: 2, at: march("1 21:00"), litres: 50 }]
+  tab = open_with(desk)
+  tab.click("Tank level")
+
+  // It goes on to the end of the listed fill, at 11:45 on Tuesday. A full tank is 1,500 L.
+  expect tab.attribute(css(".tank polyline"), "points")
+    == "480,1000 710,1000 870,1227 1190,1227 1260,1327 1260,1277 1350,1404 "
+      + "1670,1404 1738,1500 1830,1500 2100,1500 2100,0 2145,0"
+  expect tab.attribute(css(".tank polygon"), "points")?.starts_with("480,1500 480,1000 ") == true
+  expect tab.has_text(css(".tank-note"), "The lowest level is 0 L.")
+}
+
+test "a reading from before the first day gives the level that the line starts at" {
+  var desk = read_desk()
+  (desk.first_day, desk.day_count) = (desk.first_day + 2, 2)
+  tab = open_with(desk)
+  tab.click("Tank level")
+  expect tab.attribute(css(".tank polyline"), "points")?.starts_with("0,227 230,227 390,454 ")
+    == true
+}
+
+test "a reading that's too old, or after the sheet, draws no line" {
+  var desk = read_desk()
+  desk.first_day += each(32, -7)
+  tab = open_with(desk)
+  tab.click("Tank level")
+  expect tab.texts(css(".tank-note")) == ["The reading gives no levels for these days."]
+  expect tab.count(css(".tank")) == 0
 }

@@ -9,7 +9,7 @@ import ./lanes { Bar, HourAxis, RunBars, StageLane, percent_of_day }
 
 pub view WeekChart(sheet: Sheet, changes: [Change], now: Int) {
   dropped = changes.filter(it => it.verdict == :dropped).map(it => it.run)
-  refuels = rows.list(sheet).filter(row => row.kind is :refuel | :top_up)
+  refuels = rows.list(sheet).filter(row => row.kind is :refuel | :top_up | :order | :delivery)
 
   <div
     class="chart week"
@@ -28,7 +28,10 @@ pub view WeekChart(sheet: Sheet, changes: [Change], now: Int) {
     if not dropped.is_empty() {
       <li><i class="ghost-run"></i>"Dropped by the newest notice"</li>
     }
-    <li class="diesel"><Icon name={icons.fuel}/>"Refuel by then"</li>
+    <li class="diesel">
+      <Icon name={icons.fuel}/>
+      if sheet.plan() is none { "Refuel by then" } else { "Fill or delivery" }
+    </li>
   </ul>
 }
 
@@ -63,9 +66,14 @@ view RefuelMarks(refuels: [Row], day: Int) {
     <span
       class="refuel-mark"
       style.left="{percent_of_day(clock.minute_of_day(row.from))}%"
-      data-tip="Add {litres_text(row.litres)} by {clock.time_text(row.from)}"
+      data-tip={tip_for(row)}
     >
       <Icon name={icons.fuel}/>
     </span>
   }
+}
+
+fn tip_for(row: Row) -> Text {
+  if row.kind is :order | :delivery { return "{row.title()}: {row.note}" }
+  "Add {litres_text(row.litres)} by {clock.time_text(row.from)}"
 }

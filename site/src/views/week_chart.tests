@@ -67,3 +67,13 @@ test "with a reading, the banner gives the next deadline, and asks for no refuel
   (desk.day_count, desk.generator.tank.level) = (1, 0)
   expect open_with(desk).texts(css(".now-banner p")) == ["{start}, in 3 h 34 min."]
 }
+
+test "with a reading, the chart marks the fills, and no refuelling" {
+  var desk = read_desk()
+  desk.day_count = 2
+  tab = open_with(desk)
+  expect drawn_minutes(tab, ".week .refuel-mark").0 == 16 * 60 + 15
+  expect tab.attribute(css(".week .refuel-mark"), "data-tip")
+    == "Order: 981 L by Mon 1 Mar 16:15, for Tue 2 Mar 16:15 to 17:00."
+  expect tab.texts(css(".legend .diesel")) == ["Fill or delivery"]
+}
