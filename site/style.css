@@ -63,6 +63,12 @@ body { font-variant-numeric: tabular-nums }
 .statements li { display: grid; grid-template-columns: 5.3rem 1fr; align-items: baseline; gap: .5rem; margin: 0 }
 .statements .chip { padding-inline: 0; text-align: center }
 
+.diesel-part { display: grid; grid-template-columns: minmax(0, 1fr); gap: .25rem; padding-top: .5rem; border-top: 1px solid var(--border) }
+.diesel-part h3 { flex: 1; margin: 0; font-size: .9rem }
+.diesel-part header, .entry { display: flex; align-items: center }
+.entry > span { flex: 1 }
+.entry small { margin-left: .25rem; color: var(--muted-foreground) }
+
 .fuel-facts { display: flex; flex-wrap: wrap; justify-content: space-between; gap: .5rem; margin: 0 }
 .fuel-facts dt { color: var(--muted-foreground); font-size: .78rem; font-weight: 400 }
 .fuel-facts dd { margin: 0; font-weight: 600 }

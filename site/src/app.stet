@@ -3,6 +3,7 @@ import widgets/dialog
 import widgets/toasts
 import widgets/tooltips
 import ./state
+import ./views/diesel_step { DieselStep }
 import ./views/generator_step { GeneratorStep }
 import ./views/notices_step { NoticesStep }
 import ./views/results { Results, WhatsMissing }
@@ -20,6 +21,7 @@ view Page() {
       <TableStep/>
       <NoticesStep/>
       <GeneratorStep/>
+      <DieselStep/>
     </aside>
     <main>
       if state.run_sheet is some(sheet) { <Results sheet={sheet}/> } else { <WhatsMissing/> }

@@ -8,6 +8,7 @@ import ./example
 import ./reading/table
 import ./rules/changes { Change }
 import ./rules/clock
+import ./rules/diesel { TankReading }
 import ./rules/fuel { LitresAnHour, Tank }
 import ./rules/runs { JoinMinutes, WarmUpMinutes }
 import ./rules/sheet { DayCount, FirstDay, Generator, Sheet }
@@ -95,6 +96,8 @@ pub fn set_fuel(rate: LitresAnHour, tank: Tank) {
   @saved.change(it => it.generator = Generator { ..it.generator, rate, tank })
 }
 
+pub fn set_reading(reading: TankReading?) { @saved.change(it => it.reading = reading) }
+
 pub fn set_first_day(day: FirstDay) { @saved.change(it => it.first_day = day) }
 
 pub fn set_day_count(count: DayCount) { @saved.change(it => it.day_count = count) }
@@ -104,7 +107,7 @@ pub fn remove_example() { @saved.change(it => example.remove_from(edit it)) }
 pub action start_over() {
   skip if running
 
-  detail = "Your table, notices and generator settings will be erased from this browser."
+  detail = "Your table, notices, generator and diesel will be erased from this browser."
   if await dialog.confirm("Start over?", detail: detail, accept: "Erase", is_destructive: true) {
     // The example already stands in for a damaged save, so setting it wouldn't write over that.
     if @saved.is_unreadable { _ = Storage.set(:local, storage_key, none) }

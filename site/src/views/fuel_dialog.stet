@@ -1,12 +1,19 @@
 // The tank's figures limit one another, so they're entered together.
 import widgets/dialog
+import ../rows { litres_text }
 import ../rules/fuel { Litres, LitresAnHour, Tank }
 import ../state
 import ./step { Warning }
 
 type Entry = valid(LitresAnHour, Tank) | invalid(Text)
 
-fn check(rate: LitresAnHour?, capacity: Litres?, reserve: Litres?, level: Litres?) -> Entry {
+fn check(
+  rate: LitresAnHour?,
+  capacity: Litres?,
+  reserve: Litres?,
+  level: Litres?,
+  reading: Litres?,
+) -> Entry {
   burns = rate else return :invalid("Enter the litres an hour, such as 85 or 12.5.")
   (some(full), some(least), some(held)) = (capacity, reserve, level)
     else return :invalid("Enter a whole number of litres in each of the tank's fields.")
@@ -14,11 +21,16 @@ fn check(rate: LitresAnHour?, capacity: Litres?, reserve: Litres?, level: Litres
     return :invalid("The reserve has to be less than the tank's size.")
   }
 
-  if held > full {
+  if reading is some(litres) and litres > full {
+    return :invalid("The tank can't be smaller than the reading of {litres_text(litres)}.")
+  }
+
+  // A reading replaces the level, whose field is then hidden, so the level gives way to the size.
+  if held > full and reading is none {
     return :invalid("The tank can't start with more than its size.")
   }
 
-  :valid(burns, Tank { capacity: full, reserve: least, level: held })
+  :valid(burns, Tank { capacity: full, reserve: least, level: min(held, full) })
 }
 
 pub view FuelDialog(on.close) {
@@ -26,7 +38,8 @@ pub view FuelDialog(on.close) {
   var capacity: Litres? = state.entered.generator.tank.capacity
   var reserve: Litres? = state.entered.generator.tank.reserve
   var level: Litres? = state.entered.generator.tank.level
-  live entry = check(@rate, @capacity, @reserve, @level)
+  live reading = state.entered.reading?.litres
+  live entry = check(@rate, @capacity, @reserve, @level, @reading)
 
   fn save() {
     :valid(burns, tank) = @entry else return
@@ -40,10 +53,17 @@ pub view FuelDialog(on.close) {
       <div class="field-pair">
         <label>"Litres an hour" <input inputmode="decimal" value={edit @rate}/></label>
         <label>"Tank size, litres" <input inputmode="numeric" value={edit @capacity}/></label>
-        <label>"Litres before run 1" <input inputmode="numeric" value={edit @level}/></label>
+        if @reading is none {
+          <label>"Litres before run 1" <input inputmode="numeric" value={edit @level}/></label>
+        }
         <label>"Reserve, litres" <input inputmode="numeric" value={edit @reserve}/></label>
         <small>
-          "Give the rate under your usual load. The plan refuels before it would burn the reserve."
+          "Give the rate under your usual load. "
+          if @reading is none {
+            "The plan refuels before it would burn the reserve."
+          } else {
+            "The plan orders fuel to keep the reserve whole, and warns where it can't."
+          }
         </small>
       </div>
       <div role="status">

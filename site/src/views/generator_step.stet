@@ -18,7 +18,9 @@ pub view GeneratorStep() {
     <dl class="fuel-facts">
       <div><dt>"Burns"</dt><dd>"{@generator.rate} L/h"</dd></div>
       <div><dt>"Tank"</dt><dd>{litres_text(@generator.tank.capacity)}</dd></div>
-      <div><dt>"Starts at"</dt><dd>{litres_text(@generator.tank.level)}</dd></div>
+      if state.entered.reading is none {
+        <div><dt>"Starts at"</dt><dd>{litres_text(@generator.tank.level)}</dd></div>
+      }
       <div><dt>"Reserve"</dt><dd>{litres_text(@generator.tank.reserve)}</dd></div>
     </dl>
     if @is_example {
