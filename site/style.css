@@ -66,6 +66,7 @@ body { font-variant-numeric: tabular-nums }
 .diesel-part { display: grid; grid-template-columns: minmax(0, 1fr); gap: .25rem; padding-top: .5rem; border-top: 1px solid var(--border) }
 .diesel-part h3 { flex: 1; margin: 0; font-size: .9rem }
 .diesel-part header, .entry { display: flex; align-items: center }
+.deliveries { max-height: 15rem; overflow-y: auto }
 .entry > span { flex: 1 }
 .entry small { margin-left: .25rem; color: var(--muted-foreground) }
 
@@ -203,6 +204,7 @@ dialog.editor footer .ghost { margin-inline-end: auto }
 .run-table td:nth-child(4) { white-space: normal }
 .run-table .note-row td { white-space: normal }
 .note-row p { display: flex; gap: .6rem; margin: 0 }
+.note-row button { flex: none; align-self: center; margin-block: -.25rem; margin-left: auto }
 .note-row svg { flex: none; margin-top: .15em }
 :is(.kind-refuel, .kind-top_up, .kind-order, .kind-delivery) td { background: var(--diesel-wash); color: var(--diesel) }
 .kind-short td { background: light-dark(#fde8e8, #3d1518); color: light-dark(#9f1239, #fda4af) }

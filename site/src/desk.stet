@@ -1,7 +1,8 @@
 // Everything that the manager has entered, which is all that the page saves.
 import json { Json }
 import ./reading/notice
-import ./rules/diesel { Delivery, Diesel, TankReading }
+import ./rules/diesel { Delivery, Diesel, TankReading, Time }
+import ./rules/fuel { Litres }
 import ./rules/rotation { Rotation }
 import ./rules/sheet { DayCount, FirstDay, Generator, Setup }
 import ./rules/supplier { Supplier }
@@ -179,6 +180,29 @@ pub fn Desk.remove_notice(edit self, id: Int) {
   claim @next_id == old @next_id
 
   @notices.retain(it => it.id != id)
+}
+
+// It gets an id that no other delivery has had, so an open editor can't write over the wrong one.
+pub fn Desk.add_delivery(edit self, at: Time, litres: Litres) {
+  claim @deliveries == old @deliveries + [Delivery { id: old @next_id, at, litres }]
+  claim identical(self, Desk { ..old self, deliveries: @deliveries, next_id: old @next_id + 1 })
+
+  @deliveries.push(Delivery { id: @next_id, at, litres })
+  @next_id += 1
+}
+
+// Puts a delivery in place of the one with its id.
+pub fn Desk.put_delivery(edit self, delivery: Delivery) {
+  claim @deliveries == (old @deliveries).filter(it => it.id != delivery.id) + [delivery]
+
+  @remove_delivery(delivery.id)
+  @deliveries.push(delivery)
+}
+
+pub fn Desk.remove_delivery(edit self, id: Int) {
+  claim @deliveries == (old @deliveries).filter(it => it.id != id)
+
+  @deliveries.retain(it => it.id != id)
 }
 
 // The ids go on counting up, since a notice from before can still come back by Undo.

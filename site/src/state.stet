@@ -8,8 +8,8 @@ import ./example
 import ./reading/table
 import ./rules/changes { Change }
 import ./rules/clock
-import ./rules/diesel { TankReading }
-import ./rules/fuel { LitresAnHour, Tank }
+import ./rules/diesel { Delivery, TankReading, Time }
+import ./rules/fuel { Litres, LitresAnHour, Tank }
 import ./rules/runs { JoinMinutes, WarmUpMinutes }
 import ./rules/sheet { DayCount, FirstDay, Generator, Sheet }
 import ./warnings
@@ -97,6 +97,12 @@ pub fn set_fuel(rate: LitresAnHour, tank: Tank) {
 }
 
 pub fn set_reading(reading: TankReading?) { @saved.change(it => it.reading = reading) }
+
+pub fn add_delivery(at: Time, litres: Litres) { @saved.change(it => it.add_delivery(at, litres)) }
+
+pub fn put_delivery(delivery: Delivery) { @saved.change(it => it.put_delivery(delivery)) }
+
+pub fn remove_delivery(id: Int) { @saved.change(it => it.remove_delivery(id)) }
 
 pub fn set_first_day(day: FirstDay) { @saved.change(it => it.first_day = day) }
 

@@ -330,7 +330,7 @@ pub fn make(rotation: Rotation, announcements: [Announcement], setup: Setup) -> 
 // Returns the same sheet, with its fuel planned from a reading. It takes the table and the
 // announcements that the sheet was made from, since the tank is followed beyond the sheet's days.
 pub fn Sheet.with_diesel(
-  self,
+  take self,
   rotation: Rotation,
   announcements: [Announcement],
   diesel: Diesel,

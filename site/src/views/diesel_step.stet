@@ -2,13 +2,21 @@
 import icons { Icon }
 import ../rows { litres_text }
 import ../rules/clock
-import ../rules/diesel { TankReading }
+import ../rules/diesel { Delivery, TankReading, Time }
+import ../rules/fuel { Litres }
 import ../state
 import ./litres_dialog { LitresDialog }
 import ./step { Step }
 
-// A reading is none if it's a new one.
-type Editing = nothing | reading(TankReading?)
+// A reading or a delivery is none if it's a new one.
+type Editing = nothing | reading(TankReading?) | delivery(Delivery?)
+
+fn save_delivery(original: Delivery?, at: Time, litres: Litres) {
+  match original {
+    some(before) => state.put_delivery(Delivery { ..before, at, litres })
+    none => state.add_delivery(at, litres)
+  }
+}
 
 pub view DieselStep() {
   var editing = Editing.nothing
@@ -29,6 +37,7 @@ pub view DieselStep() {
     } else {
       <p class="muted">"Enter what's in the tank, to see what to order and by when."</p>
     }
+    <Deliveries on.edit={@editing = :delivery(value)}/>
   </Step>
   match @editing {
     :nothing => {}
@@ -39,12 +48,50 @@ pub view DieselStep() {
       on.save={state.set_reading(TankReading { at: value.0, litres: value.1 })}
       on.close={@editing = :nothing}
     />
+    :delivery(original) => <LitresDialog
+      subject={:delivery}
+      first_time={original?.at else state.now}
+      first_litres={original?.litres}
+      on.save={save_delivery(original, value.0, value.1)}
+      on.close={@editing = :nothing}
+    />
   }
 }
 
-view Entry(name: Str, at: Int, litres: Int, on.edit, on.remove, ...div) {
+view Deliveries(on.edit: Delivery?) {
+  live latest_first = state.entered.deliveries.sorted_by(it => (it.at, it.id)).reversed()
+
+  <div class="diesel-part">
+    <header>
+      <h3>"Deliveries"</h3>
+      <button class="small" on.click={on.edit(none)}>"Add a delivery"</button>
+    </header>
+    if @latest_first.is_empty() {
+      <p class="muted">"None is made or booked."</p>
+    } else if state.entered.reading is none {
+      <p class="muted">"These count once there's a reading."</p>
+    }
+    <div class="deliveries">
+      for delivery in @latest_first {
+        <Entry
+          name="the delivery of {clock.moment_text(delivery.at)}"
+          at={delivery.at}
+          litres={delivery.litres}
+          on.edit={on.edit(delivery)}
+          on.remove={state.remove_delivery(delivery.id)}
+        >
+          if state.entered.reading is some(reading) and reading.takes_in(delivery) {
+            ", in the reading"
+          }
+        </Entry>
+      }
+    </div>
+  </div>
+}
+
+view Entry(name: Str, at: Int, litres: Int, children: view(), on.edit, on.remove, ...div) {
   <div class="entry" ...>
-    <span><b>{litres_text(litres)}</b>" " <small>{clock.moment_text(at)}</small></span>
+    <span><b>{litres_text(litres)}</b>" " <small>{clock.moment_text(at)} children()</small></span>
     <button class="ghost icon small" aria-label="Edit {name}" data-tip="Edit" on.click={on.edit()}>
       <Icon name={icons.pencil}/>
     </button>

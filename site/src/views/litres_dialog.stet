@@ -1,4 +1,4 @@
-// Where some litres and their time are entered or corrected.
+// Where a reading or a delivery is entered or corrected.
 import time { TimeOfDay }
 import widgets/dialog
 import ../rows { litres_text }
@@ -10,6 +10,7 @@ import ./step { Warning }
 
 pub table Subject | title: Str {
   reading         | "Tank reading"
+  delivery        | "Delivery"
 }
 
 // Says why a reading can't be saved, if it can't.

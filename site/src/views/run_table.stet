@@ -1,6 +1,7 @@
 // The run sheet itself.
 import icons { Icon }
 import extra/data_table { Query }
+import widgets/toasts
 import ../rows { Row, litres_text }
 import ../rules/clock
 import ../rules/sheet { Sheet }
@@ -66,6 +67,14 @@ view RunCell(row: Row, field: Text) {
   }
 }
 
+fn book(order: Row) {
+  state.add_delivery(order.from, order.litres)
+  toasts.show(
+    "{litres_text(order.litres)} is booked for {clock.moment_text(order.from)}.",
+    kind: :success,
+  )
+}
+
 view NoteRow(row: Row, width: Int) {
   icon = match row.kind {
     :unknown | :unlisted => icons.circle_question_mark
@@ -79,6 +88,15 @@ view NoteRow(row: Row, width: Int) {
       <p>
         <Icon name={icon}/>
         <span><b>"{row.title()}. "</b> {row.note}</span>
+        if row.kind == :order {
+          <button
+            class="small"
+            aria-label="Book {clock.moment_text(row.from)}"
+            on.click={book(row)}
+          >
+            "Book"
+          </button>
+        }
       </p>
     </td>
   </tr>
