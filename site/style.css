@@ -79,6 +79,7 @@ label.slider { gap: .15rem; font-weight: 400 }
 .period :is(input, select) { width: auto }
 .panel .sheet-title { min-width: 14rem; font-size: 1.15rem }
 
+.weekdays { display: flex; flex-wrap: wrap; gap: .35rem .9rem; margin: 0 }
 .field-pair { display: grid; grid-template-columns: repeat(2, minmax(0, 1fr)); gap: .5rem .75rem; align-items: end }
 .field-pair > small { grid-column: 1 / -1; color: var(--muted-foreground) }
 .read-as { display: grid; gap: .5rem; align-content: start; min-height: 6.5rem; padding: .75rem; border-radius: var(--radius); background: var(--paper) }

@@ -1,6 +1,6 @@
 import test_tabs { css, open_blank_tab, open_tab }
 import ./example
-import ./helpers { open_with, paste_notice, runs_shown, small_desk, totals_shown }
+import ./helpers { open_with, paste_notice, read_desk, runs_shown, small_desk, totals_shown }
 
 with test_tabs
 
@@ -96,6 +96,11 @@ test "a damaged save is reported, until starting over replaces it" {
 test "random use doesn't break the page" {
   set_time_limit(120s)
   open_with(small_desk()).run_random_steps(60)
+}
+
+test "nor does it with a reading" {
+  set_time_limit(120s)
+  open_with(read_desk(litres: 500)).run_random_steps(60)
 }
 
 test "the page fits a phone, with the inputs a tap away" {

@@ -12,6 +12,7 @@ import ./rules/diesel { Delivery, TankReading, Time }
 import ./rules/fuel { Litres, LitresAnHour, Tank }
 import ./rules/runs { JoinMinutes, WarmUpMinutes }
 import ./rules/sheet { DayCount, FirstDay, Generator, Sheet }
+import ./rules/supplier { Supplier }
 import ./warnings
 
 const storage_key = "desk"
@@ -103,6 +104,8 @@ pub fn add_delivery(at: Time, litres: Litres) { @saved.change(it => it.add_deliv
 pub fn put_delivery(delivery: Delivery) { @saved.change(it => it.put_delivery(delivery)) }
 
 pub fn remove_delivery(id: Int) { @saved.change(it => it.remove_delivery(id)) }
+
+pub fn set_supplier(supplier: Supplier) { @saved.change(it => it.supplier = supplier) }
 
 pub fn set_first_day(day: FirstDay) { @saved.change(it => it.first_day = day) }
 

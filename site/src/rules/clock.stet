@@ -40,9 +40,13 @@ pub fn time_of_day(minute: Int) -> TimeOfDay {
   TimeOfDay.from_ms_since_midnight(minute_of_day(minute) * 60_000)
 }
 
+pub fn from_time_of_day(clock_time: TimeOfDay) -> MinuteOfDay {
+  clock_time.ms_since_midnight() / 60_000
+}
+
 // Returns the minute that a form's date and time fields give, once both are filled in.
 pub fn combine(date: NearDate?, clock_time: TimeOfDay?) -> Int? {
-  midnight((try date).day_number()) + (try clock_time).ms_since_midnight() / 60_000
+  midnight((try date).day_number()) + from_time_of_day(try clock_time)
 }
 
 // Reads "16:00", "4:00", "16h00" or a spreadsheet's "16:00:00" as minutes after midnight. "24:00"

@@ -4,12 +4,14 @@ import ../rows { litres_text }
 import ../rules/clock
 import ../rules/diesel { Delivery, TankReading, Time }
 import ../rules/fuel { Litres }
+import ../rules/supplier { Supplier }
 import ../state
 import ./litres_dialog { LitresDialog }
 import ./step { Step }
+import ./supplier_dialog { SupplierDialog }
 
 // A reading or a delivery is none if it's a new one.
-type Editing = nothing | reading(TankReading?) | delivery(Delivery?)
+type Editing = nothing | reading(TankReading?) | delivery(Delivery?) | supplier
 
 fn save_delivery(original: Delivery?, at: Time, litres: Litres) {
   match original {
@@ -38,6 +40,13 @@ pub view DieselStep() {
       <p class="muted">"Enter what's in the tank, to see what to order and by when."</p>
     }
     <Deliveries on.edit={@editing = :delivery(value)}/>
+    <div class="diesel-part">
+      <header>
+        <h3>"Supplier"</h3>
+        <button class="small" on.click={@editing = :supplier}>"Edit supplier"</button>
+      </header>
+      <p class="terms">{terms_text(state.entered.supplier)}</p>
+    </div>
   </Step>
   match @editing {
     :nothing => {}
@@ -55,7 +64,14 @@ pub view DieselStep() {
       on.save={save_delivery(original, value.0, value.1)}
       on.close={@editing = :nothing}
     />
+    :supplier => <SupplierDialog on.close={@editing = :nothing}/>
   }
+}
+
+fn terms_text(supplier: Supplier) -> Text {
+  days = supplier.weekdays.map(day => "{clock.weekday_names[day - 1].first_bytes(3)}").join(", ")
+  "{days}, {clock.time_text(supplier.opens)} to {clock.time_text(supplier.closes)}. "
+    + "Order {supplier.lead_hours} h ahead. A fill takes {supplier.fill_minutes} min."
 }
 
 view Deliveries(on.edit: Delivery?) {
