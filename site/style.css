@@ -173,7 +173,7 @@ dialog.editor footer .ghost { margin-inline-end: auto }
 .tank line { stroke: #e11d48; stroke-dasharray: 5 4 }
 .tank small { color: var(--muted-foreground); font-size: inherit; white-space: nowrap }
 .tank .level { position: absolute; right: calc(100% + .5rem); display: grid; translate: 0 -50%; text-align: right }
-.tank .day { position: absolute; inset-block: 0; border-left: 1px solid var(--border) }
+.tank .day { position: absolute; inset-block: 0; right: -.75rem; overflow-x: clip; border-left: 1px solid var(--border) }
 .tank .day small { position: absolute; top: calc(100% + .25rem) }
 
 .legend { display: flex; flex-wrap: wrap; gap: .3rem 1.1rem; margin: 0; padding: 0; list-style: none; color: var(--muted-foreground); font-size: .78rem }

@@ -1,5 +1,6 @@
 import test_tabs { css, open_blank_tab, open_tab }
 import ./example
+import ./rules/diesel { TankReading }
 import ./helpers { open_with, paste_notice, read_desk, runs_shown, small_desk, totals_shown }
 
 with test_tabs
@@ -104,7 +105,7 @@ test "nor does it with a reading" {
 }
 
 test "the page fits a phone, with the inputs a tap away" {
-  tab = open_tab("/")
+  tab = if each(false, true) { open_with(read_desk()) } else { open_tab("/") }
   tab.resize(360, 800)
   for chart in ["Day by day", "Tank level", "Step by step"] {
     tab.click(chart)
@@ -166,4 +167,18 @@ test "one notice with hundreds of overlapping periods still opens" {
   desk.add_notice(desk.notices[0].issued, text)
   tab = open_with(desk)
   expect runs_shown(tab).size > 0 and tab.count(css("main .warning-note")) == 1
+}
+
+test "a month at Stage 8, with the oldest reading and over 1,000 deliveries, shows every row" {
+  set_time_limit(120s)
+  var desk = read_desk()
+  read_at = (desk.first_day - 31) * 1440
+  (desk.day_count, desk.reading) = (31, TankReading { at: read_at, litres: 100 })
+  desk.notices = []
+  desk.add_notice(read_at, "Stage 8 until further notice.")
+  for i in 1..=1100 { desk.add_delivery(read_at + i * 80, 20) }
+  tab = open_with(desk)
+  runs = runs_shown(tab)
+  expect tab.count(css(".kind-delivery")) == 1100 and runs[runs.size - 1].contains("Wed 31 Mar")
+  expect totals_shown(tab).contains("in {runs.size} runs")
 }

@@ -77,7 +77,7 @@ pub view TankChart(sheet: Sheet) {
   day_count = if sheet.plan() is none {
     sheet.setup.day_count
   } else {
-    clock.day_of(span.to) - first_day
+    clock.day_of(span.to - 1) + 1 - first_day
   }
 
   // The drawing's units are minutes across and litres down.

@@ -41,6 +41,7 @@ test "with a reading, the line starts there, stops at 0, and jumps at each deliv
       + "1670,1404 1738,1500 1830,1500 2100,1500 2100,0 2145,0"
   expect tab.attribute(css(".tank polygon"), "points")?.starts_with("480,1500 480,1000 ") == true
   expect tab.has_text(css(".tank-note"), "The lowest level is 0 L.")
+  expect tab.texts(css(".tank .day")) == ["1 Mar", "2 Mar"]
 }
 
 test "a reading from before the first day gives the level that the line starts at" {
