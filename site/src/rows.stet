@@ -67,8 +67,37 @@ spec fn is_gap(row: Row, kind: Kind, span: Span) -> Bool {
   (row.kind, row.from, row.to) == (kind, span.from, span.to)
 }
 
+// The row is for one of the plan's deliveries, orders or Shorts, and has its times and litres.
+spec fn is_from_plan(row: Row, plan: Plan) -> Bool {
+  (any arrival in plan.arrivals { is_delivery(row, arrival) })
+    or (any order in plan.orders { is_order(row, order) })
+    or any short in plan.shorts { is_gap(row, :short, short.span) }
+}
+
+spec fn is_delivery(row: Row, arrival: Arrival) -> Bool {
+  (row.kind, row.from) == (Kind.delivery, arrival.delivery.at)
+    and row.litres == arrival.delivery.litres - arrival.spare
+}
+
+spec fn is_order(row: Row, order: Order) -> Bool {
+  is_gap(row, :order, order.fill) and row.litres == order.litres
+}
+
+spec fn has_plan_rows(rows: [Row], plan: Plan) -> Bool {
+  (every arrival in plan.arrivals {
+    any row in rows { is_delivery(row, arrival) }
+  })
+    and (every order in plan.orders {
+      any row in rows { is_order(row, order) }
+    })
+    and every short in plan.shorts {
+      any row in rows { is_gap(row, :short, short.span) }
+    }
+}
+
 pub fn list(sheet: Sheet) -> List<Row> {
-  // Every run, refuelling and gap has its row.
+  // Every run, refuelling, order, delivery, Short and gap has its row.
+  claim if sheet.plan() is some(plan) { has_plan_rows(result, plan) }
   claim every index in 0..sheet.runs.size { has_rows_for(result, sheet, index) }
   claim every span in sheet.unknown {
     any row in result { is_gap(row, :unknown, span) }
@@ -83,19 +112,51 @@ pub fn list(sheet: Sheet) -> List<Row> {
     match row.kind {
       :unknown => any span in sheet.unknown { is_gap(row, :unknown, span) }
       :unlisted => any span in sheet.unlisted { is_gap(row, :unlisted, span) }
-      :order | :delivery | :short => sheet.plan() is not none
+      :order | :delivery | :short => sheet.plan() is some(plan) and is_from_plan(row, plan)
       else => any index in 0..sheet.runs.size { is_for(row, row.kind, sheet, index) }
     }
   }
 
   claim every i in 1..result.size { result[i - 1].from <= result[i].from }
 
-  var rows = List<Row>()
-  if sheet.plan() is some(plan) {
-    rows.extend(plan.arrivals.map(delivery_row))
-    rows.extend(plan.orders.map(order_row))
+  var rows = if sheet.plan() is some(plan) { plan_rows(plan) } else { List<Row>() }
+  spec for_plan = rows
+  for_runs = run_rows(sheet)
+  rows.extend(for_runs)
+  for span in sheet.unknown { rows.push(gap_row(:unknown, span, "No stage is announced")) }
+  for span in sheet.unlisted {
+    rows.push(gap_row(:unlisted, span, "The table lacks rows for the stage or the day"))
   }
 
+  // Neither the gaps nor the sort takes another row away.
+  prove every row in for_runs { rows.has(row) }
+  prove every row in for_plan { rows.has(row) }
+
+  // The sort is stable, so fuel that comes as a run starts stays just above that run.
+  in_order = rows.sorted_by(row => row.from)
+  prove every row in for_runs { in_order.has(row) }
+  prove every row in for_plan { in_order.has(row) }
+  in_order
+}
+
+fn plan_rows(plan: Plan) -> List<Row> {
+  claim has_plan_rows(result, plan)
+  claim every row in result {
+    row.kind is :order | :delivery | :short and is_from_plan(row, plan)
+  }
+
+  plan.arrivals.map(delivery_row)
+    + plan.orders.map(order_row)
+    + plan.shorts.map(short => short_row(short, plan))
+}
+
+fn run_rows(sheet: Sheet) -> List<Row> {
+  claim every index in 0..sheet.runs.size { has_rows_for(result, sheet, index) }
+  claim every row in result {
+    any index in 0..sheet.runs.size { is_for(row, row.kind, sheet, index) }
+  }
+
+  var rows = List<Row>()
   for index in 0..sheet.runs.size {
     // The runs so far have their rows, which saves the prover a long search.
     invariant every done in 0..index { has_rows_for(rows, sheet, done) }
@@ -108,23 +169,7 @@ pub fn list(sheet: Sheet) -> List<Row> {
     }
   }
 
-  spec for_runs = rows
-  if sheet.plan() is some(plan) {
-    rows.extend(plan.shorts.map(short => short_row(short, plan)))
-  }
-
-  for span in sheet.unknown { rows.push(gap_row(:unknown, span, "No stage is announced")) }
-  for span in sheet.unlisted {
-    rows.push(gap_row(:unlisted, span, "The table lacks rows for the stage or the day"))
-  }
-
-  // Neither the gaps nor the sort takes a run's rows away.
-  prove every row in for_runs { rows.has(row) }
-
-  // The sort is stable, so fuel that comes as a run starts stays just above that run.
-  in_order = rows.sorted_by(row => row.from)
-  prove every row in for_runs { in_order.has(row) }
-  in_order
+  rows
 }
 
 fn run_row(sheet: Sheet, index: Size) -> Row {

@@ -20,8 +20,44 @@ pub type Plan {
   pub readonly shorts: List<Short>,
 }
 
+// The order is for a fill that the track makes, with that fill's own deadline and litres.
+spec fn is_planned(order: Order, track: Track) -> Bool {
+  spec index = order.fill.from - track.course.diesel.reading.at
+  spec supplier = track.course.diesel.supplier
+  0 <= index < track.levels.size
+    and track.levels[index].is_filled
+    and order.fill.to == order.fill.from + supplier.fill_minutes
+    and order.deadline == supplier.deadline(order.fill.from)
+    and order.litres == track.room_at(index)
+}
+
+pub spec fn has_order_at(orders: [Order], time: Int) -> Bool {
+  any order in orders { order.fill.from == time }
+}
+
 // `runs_end` is when the sheet's last run ends.
 pub fn Plan.new(take track: Track, sheet_ends: Int, runs_end: Int) -> Plan {
+  claim result.track == old track and result.until >= max(sheet_ends, runs_end)
+  claim every order in result.orders {
+    is_planned(order, result.track) and order.deadline < sheet_ends
+  }
+
+  claim every index, level in result.track.levels {
+    spec time = result.track.course.time_of(index)
+    if level.is_filled and result.track.course.diesel.supplier.deadline(time) < sheet_ends {
+      has_order_at(result.orders, time)
+    }
+  }
+
+  // Until the list ends, a minute is in a listed Short just when it ends below the reserve.
+  claim every index in 0..result.track.levels.size {
+    spec time = result.track.course.time_of(index)
+    if time < result.until {
+      (result.track.after(index) < result.track.tank.reserve)
+        == any short in result.shorts { short.span.has(time) }
+    }
+  }
+
   planned = orders_on(track)
   orders = planned.filter(order => order.deadline < sheet_ends)
   until = max(max(sheet_ends, runs_end), orders.last()?.fill.to else sheet_ends)
@@ -36,6 +72,11 @@ pub fn Plan.new(take track: Track, sheet_ends: Int, runs_end: Int) -> Plan {
 }
 
 fn orders_on(track: Track) -> List<Order> {
+  claim every order in result { is_planned(order, track) }
+  claim every index, level in track.levels {
+    if level.is_filled { has_order_at(result, track.course.time_of(index)) }
+  }
+
   supplier = track.course.diesel.supplier
   var found = List<Order>()
   for index, level in track.levels {

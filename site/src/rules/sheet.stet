@@ -4,10 +4,10 @@ import time { DayNumber }
 import ./clock
 import ./course { Course }
 import ./diesel { Diesel }
-import ./fills
+import ./fills { Track }
 import ./fuel { Fueling, LitresAnHour, Tank }
 import ./gaps { is_unlisted }
-import ./orders { Plan }
+import ./orders { Plan, has_order_at }
 import ./outages { is_shed }
 import ./rotation { DatedSlot, Rotation, Slot, falls_on }
 import ./runs { JoinMinutes, WarmUpMinutes }
@@ -81,6 +81,8 @@ pub type Sheet {
   pub readonly unlisted: List<Span>,
 }
   claim if @fuel is :refuelled(steps) { steps.size == @runs.size }
+  // The runs are in order, and never overlap.
+  claim are_apart(@runs, 0)
   claim @runs == @nearby_runs.filter(run => run.overlaps(@setup.period()))
   claim every outage in @outages {
     any run in @nearby_runs { run.contains(outage) }
@@ -243,7 +245,7 @@ pub fn make(rotation: Rotation, announcements: [Announcement], setup: Setup) -> 
     }
   }
 
-  // No longer gap is, and the runs are in order and never overlap.
+  // No longer gap is.
   claim every minute: Int {
     if covers(result.runs, minute) {
       any next: Int {
@@ -251,8 +253,6 @@ pub fn make(rotation: Rotation, announcements: [Announcement], setup: Setup) -> 
       }
     }
   }
-
-  claim are_apart(result.runs, 0)
 
   // A minute is listed as unknown just when no notice covers it.
   claim every minute in setup.period().from..setup.period().to {
@@ -327,6 +327,39 @@ pub fn make(rotation: Rotation, announcements: [Announcement], setup: Setup) -> 
   }
 }
 
+// All that fills.plan and Course.new claim holds of the track, with the figures that were entered,
+// through each of the sheet's runs and for two weeks after it.
+spec fn is_followed(sheet: Sheet, track: Track, diesel: Diesel, now: Int) -> Bool {
+  spec generator = sheet.setup.generator
+  spec end = if sheet.fuel is :ordered(_, :too_long) {
+    diesel.reading.at
+  } else {
+    sheet.setup.period().to + 14 * 1440
+  }
+
+  track.tank == generator.tank
+    and are_apart(track.course.runs, 0)
+    and track.course == Course(diesel, track.course.runs, generator.rate, now, end)
+    and every run in sheet.runs {
+      any whole in track.course.runs { whole.contains(run) }
+    }
+}
+
+// Until the last of these runs ends, every fill that the levels count is listed, and so is a Short
+// for every minute that ends below the reserve.
+spec fn accounts_for(plan: Plan, on_sheet: [Span]) -> Bool {
+  every run in on_sheet {
+    every index, level in plan.track.levels {
+      spec time = plan.track.course.diesel.reading.at + index
+      if time < run.to {
+        (not level.is_filled or has_order_at(plan.orders, time))
+          and (plan.track.after(index) < plan.track.tank.reserve)
+            == any short in plan.shorts { short.span.has(time) }
+      }
+    }
+  }
+}
+
 // Returns the same sheet, with its fuel planned from a reading. It takes the table and the
 // announcements that the sheet was made from, since the tank is followed beyond the sheet's days.
 pub fn Sheet.with_diesel(
@@ -336,6 +369,28 @@ pub fn Sheet.with_diesel(
   diesel: Diesel,
   now: Int,
 ) -> Sheet {
+  // Nothing but the fuel changes, so no run does.
+  claim identical(result, Sheet { ..old self, fuel: result.fuel })
+  claim result.fuel is :ordered(plan, history)
+    and (history == :too_long) == (diesel.reading.at < result.setup.period().from - 31 * 1440)
+    and is_followed(result, plan.track, diesel, now)
+    and accounts_for(plan, result.runs)
+
+  // No run is shown to end below the reserve without a Short.
+  claim result.fuel is :ordered(plan, _) and every index, run in result.runs {
+    if result.left_by(index) is some(left) and left < result.setup.generator.tank.reserve {
+      any short in plan.shorts { short.span.has(run.to - 1) }
+    }
+  }
+
+  // The tank is also followed through the outages before and after the sheet's days.
+  claim result.fuel is :ordered(plan, _)
+    and every minute in diesel.reading.at..plan.track.course.end() {
+      if is_off(rotation, announcements, result.setup, minute) {
+        is_warm_at(plan.track.course.runs, minute, result.setup.generator.warm_up)
+      }
+    }
+
   (period, generator, read_at) = (@setup.period(), @setup.generator, diesel.reading.at)
   is_too_old = read_at < period.from - max_reading_days * clock.minutes_a_day
   first_day = if is_too_old {
@@ -346,7 +401,7 @@ pub fn Sheet.with_diesel(
 
   end_day = @setup.first_day + @setup.day_count + days_followed_after
   grid = grid_for(rotation, announcements, @setup, first_day, end_day - first_day)
-  followed = runs.plan(grid.outages, generator.join, generator.warm_up)
+  followed = runs_to_follow(grid.outages, @runs, generator)
 
   // A reading that's too old isn't followed at all, so it gives no levels and no fills.
   end = if is_too_old { read_at } else { clock.midnight(end_day) }
@@ -361,6 +416,20 @@ pub fn Sheet.with_diesel(
 
   plan = Plan(track, period.to, @runs.last()?.to else period.to)
   Sheet { ..self, fuel: :ordered(plan, history) }
+}
+
+// The runs for these outages, which take in the whole of each run that's on the sheet.
+fn runs_to_follow(off: [Span], on_sheet: [Span], generator: Generator) -> List<Span> {
+  claim are_apart(result, 0)
+  claim every run in on_sheet {
+    any whole in result { whole.contains(run) }
+  }
+
+  claim every minute: Int {
+    if covers(off, minute) { is_warm_at(result, minute, generator.warm_up) }
+  }
+
+  spans.join(runs.plan(off, generator.join, generator.warm_up) + on_sheet, 0)
 }
 
 // Whether any time from then until the first day is unknown, or not in the table.

@@ -16,10 +16,26 @@ pub data Supplier {
 
 Supplier is Json
 
+// The minute that the supplier closes still counts as within its hours.
+pub spec fn Supplier.is_open(self, time: Int) -> Bool {
+  @weekdays.has((time.floor_div(1440) + 3).floor_mod(7) + 1)
+    and @opens <= time.floor_mod(1440) <= @closes
+}
+
+// All of the fill is within one day's hours, and there's still a time at which to order it.
+pub spec fn Supplier.allows(self, start: Int, now: Int) -> Bool {
+  @is_open(start) and start.floor_mod(1440) + @fill_minutes <= @closes and any ordered: Int {
+    now <= ordered <= start - @lead_hours * 60 and @is_open(ordered)
+  }
+}
+
 fn Supplier.works_on(self, day: Int) -> Bool { @weekdays.has(clock.weekday_of(day)) }
 
 // Returns the last time within the supplier's hours that leaves the lead time before a fill.
 pub fn Supplier.deadline(self, start: Int) -> Int {
+  claim @is_open(result) and result <= start - @lead_hours * 60
+  claim every later in result + 1..=start - @lead_hours * 60 { not @is_open(later) }
+
   latest = start - @lead_hours * 60
   var day = clock.day_of(latest - @opens)
   while not @works_on(day) { day -= 1 }
@@ -28,6 +44,8 @@ pub fn Supplier.deadline(self, start: Int) -> Int {
 
 // Whether a fill that starts then is all within the supplier's hours, and can still be ordered.
 pub fn Supplier.can_come(self, start: Int, now: Int) -> Bool {
+  claim result == @allows(start, now)
+
   @opens <= clock.minute_of_day(start) <= @closes - @fill_minutes
     and @works_on(clock.day_of(start))
     and @deadline(start) >= now
