@@ -113,6 +113,8 @@ pub fn plan(take course: Course, tank: Tank) -> Track {
     invariant 0 <= last_possible <= index
       and (last_possible == 0 or course.minutes[last_possible].can_fill)
     invariant every i, level in levels { level.litres <= best[i].litres <= tank.capacity }
+
+    // Wherever a run has been short, every possible fill would have left it at the same level.
     invariant every i, level in levels {
       if runs_short(level, course.minutes[i], tank) { level.litres == best[i].litres }
     }
