@@ -376,6 +376,17 @@ pub fn Sheet.with_diesel(
     and is_followed(result, plan.track, diesel, now)
     and accounts_for(plan, result.runs)
 
+  // A fill is listed just when its deadline is before the sheet ends.
+  spec sheet_ends = result.setup.period().to
+  claim result.fuel is :ordered(plan, _)
+    and (every order in plan.orders { order.deadline < sheet_ends })
+    and every index, level in plan.track.levels {
+      spec time = diesel.reading.at + index
+      if level.is_filled and diesel.supplier.deadline(time) < sheet_ends {
+        has_order_at(plan.orders, time)
+      }
+    }
+
   // No run is shown to end below the reserve without a Short.
   claim result.fuel is :ordered(plan, _) and every index, run in result.runs {
     if result.left_by(index) is some(left) and left < result.setup.generator.tank.reserve {
@@ -443,6 +454,8 @@ fn has_gap_since(time: Int, stretches: [Stretch], rotation: Rotation, setup: Set
 }
 
 pub fn Sheet.plan(self) -> read Plan? {
+  claim if @fuel is :ordered(plan, _) { result == plan } else { result is none }
+
   if @fuel is :ordered(plan, _) { plan } else { none }
 }
 
@@ -450,15 +463,22 @@ pub fn Sheet.needs_new_reading(self) -> Bool { @fuel is :ordered(_, :too_long) }
 
 // It's none if there's a reading.
 pub fn Sheet.fueling(self, index: Size) -> Fueling? {
+  claim if @fuel is :refuelled(steps) { result == steps[index] } else { result is none }
+
   if @fuel is :refuelled(steps) { steps[index] } else { none }
 }
 
 pub fn Sheet.burned_in(self, run: Span) -> Int {
+  claim (result - 1) * 600 < (run.to - run.from) * @setup.generator.rate.units <= result * 600
+
   fuel.litres_for(run.minutes(), @setup.generator.rate)
 }
 
 // Returns none if the run ends by the reading, or the reading is too old.
 pub fn Sheet.left_by(self, index: Size) -> Int? {
+  claim if @fuel is :refuelled(steps) { result == steps[index].left }
+  claim if @fuel is :ordered(plan, _) { result == plan.track.level_at(@runs[index].to) }
+
   match @fuel {
     :refuelled(steps) => steps[index].left
     :ordered(plan, _) => plan.track.level_at(@runs[index].to)
