@@ -8,6 +8,16 @@ written in Stet, whose pages are experimental, and it has been tried only in Chr
     stet test           # runs the tests
     stet prove          # proves the claims
 
+## Questions for the owner
+
+- **Should a booked fill keep the list going, as an order does?** Deliveries and Shorts are listed
+  until the last *listed fill* ends, as was asked. So once an order for after the sheet's end
+  is booked, its row goes, and so do any Short and warning that lie between the sheet and it. The
+  Short is still coming, and shows again on a longer sheet.
+- **Should the order that ends a listed Short always be listed?** If it isn't due until after the
+  sheet ends, it has no row and isn't in the litres to order. The Short gives the time that it would
+  restore the reserve, and names that order and its deadline.
+
 ## Using it
 
 It opens on a made-up example. Press **Clear the example**, and then:
@@ -20,8 +30,8 @@ It opens on a made-up example. Press **Clear the example**, and then:
    English wordings, and can misread others. A sentence that it can't read is flagged under its
    notice. One warning names all such notices, on the sheet and wherever that's copied or printed.
 3. **Enter the generator's figures:** its fuel, its warm-up, and the longest gap to run through.
-4. **Enter a reading of the tank,** the deliveries that are made or booked, and the supplier's terms.
-   Press **Book** on an order once you've placed it.
+4. **Enter a reading of the tank,** the deliveries that are made or booked, and the supplier's
+   terms. Press **Book** on an order once you've placed it.
 
 You get the runs, what diesel to order and by when, and what the newest notice changed, to copy,
 print or download. Without a reading, the sheet just says when to refuel.
@@ -55,12 +65,26 @@ read. The claims are in `site/src/`: in `rules/`, `desk.stet`, `rows.stet`, `com
 - No run is for nothing. Each starts just the warm-up before a minute that's off, and ends with one.
 - On the sheet's days, a gap between two outages is run through just when it's within the joining
   limit, or no longer than the warm-up. Runs never overlap.
-- A run's fuel is its length times the rate, rounded up. No run starts with more than the tank
-  holds or ends below the reserve, and fuel is added only when a run would go into the reserve.
+- A run's fuel is its length times the rate, rounded up.
+- Without a reading, no run starts with more than the tank holds or ends below the reserve, and fuel
+  is added only when a run would go into the reserve.
 - "Refuel while running" is due within its run, at the last minute that the reserve is still whole.
   A run without it lasts to its end.
-- The sheet's rows have every run, refuelling and gap, and no other, in time order, with the sheet's
-  own times and litres.
+- The sheet's rows have every run, refuelling, order, delivery, Short and gap that it lists, and no
+  other, in time order, with the sheet's own times and litres.
+
+**The diesel**
+
+- Planning from a reading changes nothing on the sheet but its fuel, so it changes no run.
+- Unless the reading is too old, the tank is followed through the sheet's runs, and through every
+  outage from the reading until two weeks after the sheet.
+- Its level counts no fuel but the reading, the later deliveries and fills that are possible. Each
+  such fill is listed if it comes before the sheet's last run ends, or is due before the sheet does.
+- An order's deadline is the last time within the supplier's hours that leaves the lead time, and
+  its litres are what fills the tank.
+- Until the last run ends, a minute is in a listed Short just when it ends below the reserve.
+  There's a warning just when a Short is listed.
+- A run is short only at minutes when no choice of possible fills would have prevented it.
 
 **The changes**
 
@@ -76,6 +100,10 @@ month from the same date code as the sheet does. They don't follow the page's ow
 - Reading tables and notices, which includes how one notice's own periods are layered. Drawn tables
   are written in drawn layouts and read back, and a row that's then damaged has to be reported.
 - That the changes are from the sheet without its newest notice, and the figures beside them.
+- That the fills are just those of the two rules below, and that the tank burns nothing outside the
+  runs that the table and the notices call for.
+- Which deliveries are listed and what won't fit, when the tank is empty, the Shorts after the last
+  run, the warnings about the reading, and the refusals of a reading or of the supplier's terms.
 - That no row or change is listed twice, and that a table with a short stage is warned of.
 - That the warning of missing rows names each stretch once, and is beside the table and on the
   sheet, its copy, its file and its printout.
@@ -84,8 +112,9 @@ month from the same date code as the sheet does. They don't follow the page's ow
   downloaded.
 
 `model.tests` compares the runs, gaps, fuel, deadlines, totals and changes with a plain model that
-goes a minute at a time, on drawn tables, notices and generators. The test tables and notices are
-made up in the style of real ones, and none was copied from a municipality or Eskom.
+goes a minute at a time, on drawn tables, notices and generators. `diesel_model.tests` does the same
+for the orders, levels, deliveries and Shorts. The test tables and notices are made up in the style
+of real ones, and none was copied from a municipality or Eskom.
 
 ## How a table is read
 
@@ -214,6 +243,21 @@ listed fill ends. A Short runs from the last minute that the reserve is whole, o
 until it's restored. A warning names the first, and the changes say when that or the first deadline
 has moved, come or gone.
 
+In the odd cases:
+
+- A tank that runs dry is below even a reserve of 0, until fuel comes. One that a run just empties
+  hasn't run dry until another run needs it.
+- A run's level is from before any delivery in the minute that it stops. With no run to come, any
+  delivery before the two weeks are up counts as due for rule 2.
+- A Short has moved if its start has. One that outlasts the two weeks says that it's not restored.
+- The banner and the changes go by the listed orders. The banner shows only on the sheet's days.
+- With a reading that's too old, deliveries are listed without what won't fit. The file's "Litres
+  added" for a delivery is otherwise what fits.
+- The supplier takes orders through the minute that it closes, which is 23:59 at the latest.
+- The tank's chart starts with the sheet, or at a later reading, and goes on to the last listed
+  fill.
+- If the tank is made smaller than the hidden "Litres before run 1", that's lowered to its size.
+
 ## Other things it does
 
 - All times are South African (UTC+2), wherever the device is.
@@ -238,10 +282,11 @@ has moved, come or gone.
 ## The code
 
 In `site/src/`, `reading/` turns pasted text into values, and `rules/` is the pipeline, with
-`sheet.stet` joining its steps. `desk.stet` is what's saved, `state.stet` holds it, and `views/`
-draws it. The words that mark a heading, a repeat or mere news are in `reading/hints.stet`, those
-that may lead up to a stage's day are in `reading/lead.stet`, and what a daily pattern repeats is
-worked out in `reading/pattern.stet`.
+`sheet.stet` joining its steps. The diesel goes through `course.stet`, `fills.stet`, `shorts.stet`
+and `orders.stet`, a minute at a time. `desk.stet` is what's saved, `state.stet` holds it, and
+`views/` draws it. The words that mark a heading, a repeat or mere news are in `reading/hints.stet`,
+those that may lead up to a stage's day are in `reading/lead.stet`, and what a daily pattern repeats
+is worked out in `reading/pattern.stet`.
 
 It uses Stet's look, data table, code field, dialogs, tabs, toasts, tooltips, file button and icons.
 The charts are drawn by hand, since Stet has no part for them here. Three parts were left:
