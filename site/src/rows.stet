@@ -95,6 +95,15 @@ spec fn has_plan_rows(rows: [Row], plan: Plan) -> Bool {
     }
 }
 
+spec fn is_from_sheet(row: Row, sheet: Sheet) -> Bool {
+  match row.kind {
+    :unknown => any span in sheet.unknown { is_gap(row, :unknown, span) }
+    :unlisted => any span in sheet.unlisted { is_gap(row, :unlisted, span) }
+    :order | :delivery | :short => sheet.plan() is some(plan) and is_from_plan(row, plan)
+    else => any index in 0..sheet.runs.size { is_for(row, row.kind, sheet, index) }
+  }
+}
+
 pub fn list(sheet: Sheet) -> List<Row> {
   // Every run, refuelling, order, delivery, Short and gap has its row.
   claim if sheet.plan() is some(plan) { has_plan_rows(result, plan) }
@@ -108,20 +117,15 @@ pub fn list(sheet: Sheet) -> List<Row> {
   }
 
   // No row is for anything else, and they're in time order.
-  claim every row in result {
-    match row.kind {
-      :unknown => any span in sheet.unknown { is_gap(row, :unknown, span) }
-      :unlisted => any span in sheet.unlisted { is_gap(row, :unlisted, span) }
-      :order | :delivery | :short => sheet.plan() is some(plan) and is_from_plan(row, plan)
-      else => any index in 0..sheet.runs.size { is_for(row, row.kind, sheet, index) }
-    }
-  }
-
+  claim every row in result { is_from_sheet(row, sheet) }
   claim every i in 1..result.size { result[i - 1].from <= result[i].from }
 
   var rows = if sheet.plan() is some(plan) { plan_rows(plan) } else { List<Row>() }
   for_runs = run_rows(sheet)
   rows.extend(for_runs)
+
+  // This saves the prover a long search.
+  prove every row in rows { is_from_sheet(row, sheet) }
   for span in sheet.unknown { rows.push(gap_row(:unknown, span, "No stage is announced")) }
   for span in sheet.unlisted {
     rows.push(gap_row(:unlisted, span, "The table lacks rows for the stage or the day"))
