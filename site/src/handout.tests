@@ -16,7 +16,8 @@ fn forms(tab: BrowserTab) -> List<Text> {
   tab.set_printing(true)
   on_paper = tab.screen()
   tab.set_printing(false)
-  [on_screen, tab.copied() else "", tab.downloads()[0].text(), on_paper]
+  file = tab.downloads().last() else panic("it was downloaded")
+  [on_screen, tab.copied() else "", file.text(), on_paper]
 }
 
 test "the rows are in time order, and the totals have the litres to order" {
@@ -65,6 +66,52 @@ test "the plan follows the page's clock" {
     "Order. 1,435 L by Tue 2 Mar 08:00, for Wed 3 Mar 08:00 to 08:45.",
   ]
   expect tab.has_text(css(".basis"), "Planned on Mon 1 Mar 16:16.")
+}
+
+// Opens a sheet of Friday alone at this hour of that day, with a reading of 1,200 L from 08:00.
+fn open_friday_at(hour: Int) -> BrowserTab {
+  var desk = week_desk()
+  (desk.first_day, desk.day_count) = (desk.first_day + 4, 1)
+  desk.reading = TankReading { at: march("5 08:00"), litres: 1200 }
+  open_with(desk, after: 1m * (march("5 00:00") + hour * 60 - march("1 11:00")))
+}
+
+// Every form has the Short as a row and as a warning, and nothing to order.
+fn expect_only_short(tab: BrowserTab, short: Str) {
+  for text in forms(tab) {
+    expect text.contains("The diesel runs short. {short}")
+      and text.split_text(short).list().size == 3
+    expect text.contains("none to order") or text.contains("To order: 0 L.")
+  }
+}
+
+test "booking Monday's order leaves the weekend's Short on every form, and after a reload" {
+  set_time_limit(120s)
+  tab = open_friday_at(9)
+  short = "Below the reserve from Sat 6 Mar 20:24 until Mon 8 Mar 08:00. Empty at Sun 7 Mar 10:35."
+  expect notes_shown(tab)
+    == ["Short. {short}", "Order. 1,500 L by Fri 5 Mar 17:00, for Mon 8 Mar 08:00 to 08:45."]
+  expect warnings_shown(tab).has("The diesel runs short. {short}")
+  tab.click("Book Mon 8 Mar 08:00")
+  delivery = "1,500 L on Mon 8 Mar 08:00."
+  for _ in 0..2 {
+    expect notes_shown(tab) == ["Short. {short}", "Delivery. {delivery}"]
+    expect runs_shown(tab).size == 2 and forms(tab).all(text => text.contains(delivery))
+    expect_only_short(tab, short)
+    tab.reload()
+  }
+}
+
+test "so does letting that order's deadline go by" {
+  set_time_limit(120s)
+  tab = open_friday_at(17)
+  expect notes_shown(tab).size == 2
+  wait(1m)
+  short = "Below the reserve from Sat 6 Mar 20:24 until Tue 9 Mar 10:30. Empty at Sun 7 Mar 10:35. "
+    + "Restoring it takes an order that's due after these days: "
+    + "1,500 L by Mon 8 Mar 10:30, for Tue 9 Mar 10:30 to 11:15."
+  expect notes_shown(tab) == ["Short. {short}"]
+  expect_only_short(tab, short)
 }
 
 const lower_level =
