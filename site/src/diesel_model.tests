@@ -11,6 +11,7 @@ import ./rules/sheet { Generator, Setup, Sheet }
 import ./rules/spans { Span }
 import ./rules/supplier { Supplier }
 import ./rules/timeline { Announcement }
+import ./warnings
 
 data Site {
   rotation: Rotation,
@@ -220,9 +221,10 @@ fn rows_of(made: Sheet, kind: Kind) -> List<(Int, Int, Int)> {
   rows.list(made).filter(row => row.kind == kind).map(row => (row.from, row.to, row.litres))
 }
 
-fn Site.listed_until(self, made: Sheet) -> Int {
-  ends = (rows_of(made, :run) + rows_of(made, :order)).map(it => it.1)
-  max(@sheet_ends(), ends.max() else 0)
+// The first start of a fill whose deadline isn't before the sheet ends, or the last run's end.
+fn Site.looks_until(self) -> Int {
+  first_fill = Site { ..self, now: @sheet_ends() }.possible_fills([])[0]
+  max(first_fill, @plain_sheet().runs.last()?.to else 0)
 }
 
 fn levels_of(made: Sheet) -> List<Int?> {
@@ -247,7 +249,7 @@ test "the orders, the levels, the deliveries and the Shorts are the model's" (se
     == made.runs.map(run => if run.to > from { some(states[run.to - from].arrived) } else { none })
   expect rows_of(made, :refuel) == [] and rows_of(made, :top_up) == []
 
-  until = site.listed_until(made)
+  until = site.looks_until()
   due = site.diesel.deliveries.map(it => it.at).filter(it => from < it < until).sorted()
   delivered = rows_of(made, :delivery)
   expect delivered.map(it => it.0) == due
@@ -274,24 +276,37 @@ test "a run has a Short just when it would be short with every possible fill" (s
   expect rows_of(made, :run) == rows_of(site.plain_sheet(), :run)
 }
 
-test "booking any order leaves the levels, the Shorts and the other orders as they were" (
-  seed: u64,
-) {
-  set_time_limit(120s)
-  var site = draw_site(seed)
-  made = site.sheet()
-  orders = rows_of(made, :order)
-  if orders.is_empty() { return }
-  booked = orders[Int(seed % 1000) % orders.size]
-  site.diesel.deliveries.push(Delivery { id: 100, at: booked.0, litres: booked.2 })
-  after = site.sheet()
-  expect levels_of(after) == levels_of(made)
-  expect rows_of(after, :order) == orders.filter(it => it != booked)
+// The level at every minute, what's said of each Short, and the warnings.
+fn outlook(made: Sheet) -> (List<Int>, List<Text>, List<Text>) {
+  plan = made.plan() else panic("it has a reading")
+  shorts = rows.list(made).filter(row => row.kind == :short).map(row => row.note)
+  (plan.track.levels.map(it => it.litres), shorts, warnings.about_diesel(made))
+}
 
-  // Once it's booked, a fill that's past the sheet's end no longer makes the list go on to it.
-  until = site.listed_until(after)
-  expect rows_of(after, :short) == rows_of(made, :short).filter(it => it.0 < until)
-  expect rows_of(after, :delivery).has((booked.0, booked.0, booked.2)) == (booked.0 < until)
+test "booking the orders, in any order, changes no level, no other order and no Short" (seed: u64) {
+  set_time_limit(120s)
+  var site = draw_site(seed), rng = random.new(seed)
+  made = site.sheet()
+  var orders = rows_of(made, :order), delivered = rows_of(made, :delivery)
+  while not orders.is_empty() {
+    (at, _, litres) = orders.remove(rng.below(orders.size))
+    site.diesel.deliveries.push(Delivery { id: site.diesel.deliveries.size, at, litres })
+    delivered.push((at, at, litres))
+    after = site.sheet()
+    expect outlook(after) == outlook(made) and levels_of(after) == levels_of(made)
+    expect rows_of(after, :order) == orders
+    expect rows_of(after, :delivery) == delivered.sorted_by(it => it.0)
+  }
+}
+
+test "as the clock goes on, a run that the sheet showed to be short still is" (seed: u64) {
+  set_time_limit(120s)
+  site = draw_site(seed)
+  (made, runs) = (site.sheet(), site.long_sheet().runs)
+  later = Site { ..site, now: site.now + 1 + Int(seed % 5000) }.sheet()
+  for (from, _, _) in rows_of(made, :short).filter(short => runs.any(it => it.has(short.0))) {
+    expect rows_of(later, :short).any(it => it.0 <= from < it.1)
+  }
 }
 
 test "a gap is noted just when some time from the reading to the first day is one" (seed: u64) {

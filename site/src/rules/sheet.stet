@@ -12,6 +12,7 @@ import ./outages { is_shed }
 import ./rotation { DatedSlot, Rotation, Slot, falls_on }
 import ./runs { JoinMinutes, WarmUpMinutes }
 import ./spans { Span, are_apart, covers }
+import ./supplier { Supplier }
 import ./timeline { Announcement, Stretch, stage_at }
 
 // A day in the years 2000 to 2099.
@@ -345,17 +346,23 @@ spec fn is_followed(sheet: Sheet, track: Track, diesel: Diesel, now: Int) -> Boo
     }
 }
 
-// Until the last of these runs ends, every fill that the levels count is listed, and so is a Short
-// for every minute that ends below the reserve.
-spec fn accounts_for(plan: Plan, on_sheet: [Span]) -> Bool {
-  every run in on_sheet {
-    every index, level in plan.track.levels {
-      spec time = plan.track.course.diesel.reading.at + index
-      if time < run.to {
-        (not level.is_filled or has_order_at(plan.orders, time))
-          and (plan.track.after(index) < plan.track.tank.reserve)
-            == any short in plan.shorts { short.span.has(time) }
-      }
+// The sheet's last run isn't over by this time, or no order that's placed after its days could have
+// come. Neither depends on what's booked, or on the clock.
+spec fn looks_at(sheet: Sheet, supplier: Supplier, time: Int) -> Bool {
+  (any run in sheet.runs { time < run.to }) or every start: Int {
+    time < start or not supplier.allows(start, sheet.setup.period().to)
+  }
+}
+
+// As far as the plan looks, every fill that the levels count is listed, and so is a Short for every
+// minute that ends below the reserve.
+spec fn accounts_for(plan: Plan) -> Bool {
+  every index, level in plan.track.levels {
+    spec time = plan.track.course.diesel.reading.at + index
+    if time < plan.until {
+      (not level.is_filled or has_order_at(plan.orders, time))
+        and (plan.track.after(index) < plan.track.tank.reserve)
+          == any short in plan.shorts { short.span.has(time) }
     }
   }
 }
@@ -374,7 +381,22 @@ pub fn Sheet.with_diesel(
   claim result.fuel is :ordered(plan, history)
     and (history == :too_long) == (diesel.reading.at < result.setup.period().from - 31 * 1440)
     and is_followed(result, plan.track, diesel, now)
-    and accounts_for(plan, result.runs)
+    and accounts_for(plan)
+
+  // The plan looks just as far as that.
+  claim result.fuel is :ordered(plan, _) and every time: Int {
+    (time < plan.until) == looks_at(result, diesel.supplier, time)
+  }
+
+  // Each delivery and Short that begins by then is listed, and no later one. That takes in each
+  // listed order's time, so it has a row once it's booked.
+  claim result.fuel is :ordered(plan, _)
+    and (every short in plan.shorts { short.span.from < plan.until })
+    and (every order in plan.orders { order.fill.from < plan.until })
+    and every delivery in diesel.deliveries {
+      (diesel.reading.at < delivery.at < plan.until)
+        == any arrival in plan.arrivals { arrival.delivery == delivery }
+    }
 
   // A fill is listed just when its deadline is before the sheet ends.
   spec sheet_ends = result.setup.period().to
