@@ -8,16 +8,6 @@ written in Stet, whose pages are experimental, and it has been tried only in Chr
     stet test           # runs the tests
     stet prove          # proves the claims
 
-## Questions for the owner
-
-- **Should a booked fill keep the list going, as an order does?** Deliveries and Shorts are listed
-  until the last *listed fill* ends, as was asked. So once an order for after the sheet's end
-  is booked, its row goes, and so do any Short and warning that lie between the sheet and it. The
-  Short is still coming, and shows again on a longer sheet.
-- **Should the order that ends a listed Short always be listed?** If it isn't due until after the
-  sheet ends, it has no row and isn't in the litres to order. The Short gives the time that it would
-  restore the reserve, and names that order and its deadline.
-
 ## Using it
 
 It opens on a made-up example. Press **Clear the example**, and then:
@@ -78,11 +68,12 @@ read. The claims are in `site/src/`: in `rules/`, `desk.stet`, `rows.stet`, `com
 - Planning from a reading changes nothing on the sheet but its fuel, so it changes no run.
 - Unless the reading is too old, the tank is followed through the sheet's runs, and through every
   outage from the reading until two weeks after the sheet.
-- Its level counts no fuel but the reading, the later deliveries and fills that are possible. Each
-  such fill is listed if it comes before the sheet's last run ends, or is due before the sheet does.
+- How far the sheet looks is just as given below, whatever is booked and whatever the clock says.
+- The level counts no fuel but the reading, the later deliveries and fills that are possible. As far
+  as the sheet looks, each such fill and delivery is listed, and no later one is.
 - An order's deadline is the last time within the supplier's hours that leaves the lead time, and
   its litres are what fills the tank.
-- Until the last run ends, a minute is in a listed Short just when it ends below the reserve.
+- As far as the sheet looks, a minute is in a listed Short just when it ends below the reserve.
   There's a warning just when a Short is listed.
 - A run is short only at minutes when no choice of possible fills would have prevented it.
 
@@ -102,8 +93,9 @@ month from the same date code as the sheet does. They don't follow the page's ow
 - That the changes are from the sheet without its newest notice, and the figures beside them.
 - That the fills are just those of the two rules below, and that the tank burns nothing outside the
   runs that the table and the notices call for.
-- Which deliveries are listed and what won't fit, when the tank is empty, the Shorts after the last
-  run, the warnings about the reading, and the refusals of a reading or of the supplier's terms.
+- That booking an order changes no level, no other order and no Short.
+- What won't fit, when the tank is empty, when a Short ends if that's later than the sheet looks,
+  the warnings about the reading, and the refusals of a reading or of the supplier's terms.
 - That no row or change is listed twice, and that a table with a short stage is warned of.
 - That the warning of missing rows names each stretch once, and is beside the table and on the
   sheet, its copy, its file and its printout.
@@ -113,8 +105,8 @@ month from the same date code as the sheet does. They don't follow the page's ow
 
 `model.tests` compares the runs, gaps, fuel, deadlines, totals and changes with a plain model that
 goes a minute at a time, on drawn tables, notices and generators. `diesel_model.tests` does the same
-for the orders, levels, deliveries and Shorts. The test tables and notices are made up in the style
-of real ones, and none was copied from a municipality or Eskom.
+for the orders, levels, deliveries and Shorts, and books each order in turn. The test tables and
+notices are made up in the style of real ones, and none was copied from a municipality or Eskom.
 
 ## How a table is read
 
@@ -237,11 +229,16 @@ tank at its start, after any delivery at that minute. Going forward in time, jus
 2. If the tank is below the reserve when a fill is possible, that fill, unless a delivery is due by
    the next run's start.
 
+**The sheet looks** as far as the first time that a fill could start, going by the supplier's terms
+alone, with a deadline that isn't before the sheet ends. Until then, no order placed after its days
+can help. With the starting terms, a sheet whose last day is Friday looks as far as Tuesday at
+08:00. If its last run ends later, it looks as far as that.
+
 **The sheet lists** an Order for each fill whose deadline is before the sheet ends. It lists each
-Delivery after the reading, and each Short, that begins before the sheet, its last run or its last
-listed fill ends. A Short runs from the last minute that the reserve is whole, or from the reading,
-until it's restored. A warning names the first, and the changes say when that or the first deadline
-has moved, come or gone.
+Delivery after the reading, and each Short, that begins before the time that it looks to. A Short
+runs from the last minute that the reserve is whole, or from the reading, until it's restored. A
+warning names the first, and the changes say when that or the first deadline has moved, come or
+gone.
 
 In the odd cases:
 
@@ -250,12 +247,14 @@ In the odd cases:
 - A run's level is from before any delivery in the minute that it stops. With no run to come, any
   delivery before the two weeks are up counts as due for rule 2.
 - A Short has moved if its start has. One that outlasts the two weeks says that it's not restored.
+- An order that ends a listed Short has no row unless it's due before the sheet ends. The Short
+  names it instead. A delivery that ends one later than the sheet looks is neither listed nor named.
 - The banner and the changes go by the listed orders. The banner shows only on the sheet's days.
 - With a reading that's too old, deliveries are listed without what won't fit. The file's "Litres
   added" for a delivery is otherwise what fits.
 - The supplier takes orders through the minute that it closes, which is 23:59 at the latest.
-- The tank's chart starts with the sheet, or at a later reading, and goes on to the last listed
-  fill.
+- The tank's chart starts with the sheet, or at a later reading, and goes on as far as the sheet
+  looks.
 - If the tank is made smaller than the hidden "Litres before run 1", that's lowered to its size.
 
 ## Other things it does

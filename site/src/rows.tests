@@ -6,6 +6,7 @@ import ./reading/table
 import ./rules/diesel { Delivery, Diesel, TankReading }
 import ./rules/helpers as times { march }
 import ./rules/supplier { Supplier }
+import ./warnings
 
 data Case {
   desk: Desk,
@@ -82,9 +83,45 @@ test "an order is gone a minute after its deadline, unless it was booked" {
   expect booked.levels() == usual().levels() and booked.sheet().litres_added() == 2951
 }
 
-test "a sheet of other days has the same plan, as far as its deadlines go" {
+test "booking all four orders, in any order, leaves the Short and the levels" {
+  var case = usual()
+  for left in reverse 1..=4 {
+    order = list(case.sheet()).filter(row => row.kind == :order)[each(0..left)]
+    case.deliveries.push(Delivery { id: left, at: order.from, litres: order.litres })
+  }
+
+  expect case.notes() == [
+    "Delivery: 981 L on Tue 2 Mar 16:15.",
+    "Delivery: 1,135 L on Thu 4 Mar 16:15.",
+    "Delivery: 454 L on Fri 5 Mar 16:15.",
+    "Short: Below the reserve from Mon 8 Mar 02:35 until 08:00.",
+    "Delivery: 1,362 L on Mon 8 Mar 08:00.",
+  ]
+  expect warnings.about_diesel(case.sheet())
+    == ["The diesel runs short. Below the reserve from Mon 8 Mar 02:35 until 08:00."]
+  expect case.levels() == usual().levels() and case.sheet().litres_added() == 0
+}
+
+test "a delivery has a row until an order that's placed after the sheet's days could come" {
+  monday = usual().for_days(1, 1)
+  for (case, last, too_late) in [
+    (usual(), "9 07:59", "9 08:00"),
+    (Case { ..monday, supplier: Supplier { lead_hours: 4 } }, "2 11:59", "2 12:00"),
+    (Case { ..monday, supplier: Supplier { lead_hours: 72 } }, "5 07:59", "5 08:00"),
+  ] {
+    expect case.delivered(100, last).notes().count(it => it.starts_with("Delivery: 100 L")) == 1
+    expect case.delivered(100, too_late).notes().all(it => not it.starts_with("Delivery"))
+  }
+}
+
+test "a sheet of other days has the same plan, as far as it looks" {
   expect usual().for_days(1, 1).notes() == usual_notes[..1]
-  expect usual().for_days(3, 2).notes() == usual_notes[..3]
+  expect usual().for_days(3, 2).notes()
+    == usual_notes[..3] + [
+      "Short: Below the reserve from Mon 8 Mar 02:35 until 08:00. "
+        + "Restoring it takes an order that's due after these days: "
+        + "1,362 L by Fri 5 Mar 17:00, for Mon 8 Mar 08:00 to 08:45.",
+    ]
   expect usual().for_days(3, 2).levels()[0] == 1046 and usual().levels()[4] == 1046
 }
 

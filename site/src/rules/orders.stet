@@ -9,8 +9,8 @@ pub data Order { fill: Span, deadline: Int, litres: Int }
 // `spare` is the litres that won't fit.
 pub data Arrival { delivery: Delivery, spare: Int }
 
-// The deliveries and the Shorts are those that begin before `until`. `later_orders` aren't due
-// before the sheet ends, so they aren't listed.
+// `until` is how far the sheet looks, and the deliveries and the Shorts are those that begin before
+// it. `later_orders` aren't due before the sheet ends, so they aren't listed.
 pub type Plan {
   pub readonly track: Track,
   pub readonly until: Int,
@@ -58,12 +58,12 @@ pub fn Plan.new(take track: Track, sheet_ends: Int, runs_end: Int) -> Plan {
     }
   }
 
+  // Until then, no order that's placed after the sheet's days can help.
+  until = max(track.course.diesel.supplier.first_start(sheet_ends), runs_end)
   planned = orders_on(track)
-  orders = planned.filter(order => order.deadline < sheet_ends)
-  until = max(max(sheet_ends, runs_end), orders.last()?.fill.to else sheet_ends)
   Plan {
     until,
-    orders,
+    orders: planned.filter(order => order.deadline < sheet_ends),
     later_orders: planned.filter(order => order.deadline >= sheet_ends),
     arrivals: arrivals_on(track, until),
     shorts: shorts.find(track).filter(short => short.span.from < until),
@@ -94,6 +94,11 @@ fn orders_on(track: Track) -> List<Order> {
 
 // Of those that come in the same minute, the first to be entered goes in first.
 fn arrivals_on(track: Track, until: Int) -> List<Arrival> {
+  claim every delivery in track.course.diesel.deliveries {
+    (track.course.diesel.reading.at < delivery.at < until)
+      == any arrival in result { arrival.delivery == delivery }
+  }
+
   diesel = track.course.diesel
   due = diesel.deliveries.filter(it => not diesel.reading.takes_in(it) and it.at < until)
   var found = List<Arrival>(), held: Int? = none

@@ -19,18 +19,18 @@ test "a fill is listed if its deadline is before the sheet ends" {
   expect plan_until("7 00:00", course).litres_ordered() == 900
 }
 
-test "a Short is listed if it begins before the sheet, its last run or its last listed fill ends" {
+test "a Short is listed if it begins before a later order could come, or the last run ends" {
   course = course_from(200, runs)
-  expect plan_until("6 00:00", course).shorts == []
-  expect plan_until("6 00:00", course, runs_end: "7 00:40").shorts == []
-  expect plan_until("6 00:00", course, runs_end: "7 00:41").shorts.size == 1
-  expect plan_until("7 00:00", course).shorts.map(it => it.span) == [during("7 00:40", "7 08:00")]
+  expect plan_until("5 00:00", course).shorts == []
+  expect plan_until("5 00:00", course, runs_end: "7 00:40").shorts == []
+  expect plan_until("5 00:00", course, runs_end: "7 00:41").shorts.size == 1
+  expect plan_until("6 00:00", course).shorts.map(it => it.span) == [during("7 00:40", "7 08:00")]
 }
 
 test "so is a delivery after the reading" {
-  deliveries = ["5 17:00", "5 16:59", "4 08:01", "4 08:00"].map(it => (it, 1))
+  deliveries = ["6 08:00", "6 07:59", "4 08:01", "4 08:00"].map(it => (it, 1))
   plan = plan_until("5 00:00", course_from(200, runs, deliveries: deliveries))
-  expect plan.arrivals.map(it => it.delivery.at) == [at("4 08:01"), at("5 16:59")]
+  expect plan.arrivals.map(it => it.delivery.at) == [at("4 08:01"), at("6 07:59")]
 }
 
 test "deliveries in the same minute share the room in the tank" {

@@ -50,3 +50,13 @@ pub fn Supplier.can_come(self, start: Int, now: Int) -> Bool {
     and @works_on(clock.day_of(start))
     and @deadline(start) >= now
 }
+
+// Returns the first time that a fill could start, if it can't be ordered before `now`.
+pub fn Supplier.first_start(self, now: Int) -> Int {
+  claim @allows(result, now)
+    and every earlier: Int { earlier >= result or not @allows(earlier, now) }
+
+  var start = now
+  while not @can_come(start, now) { start += 1 }
+  start
+}

@@ -23,3 +23,14 @@ test "a fill can be ordered in the minute of its deadline, and no later" {
   expect usual.can_come(at("11 16:15"), at("8 17:00"))
   expect not usual.can_come(at("11 16:15"), at("8 17:01"))
 }
+
+test "the first fill that can be ordered after a day ends" {
+  days_end = ["5 00:00", "8 00:00", "9 00:00", "10 00:00", "11 00:00"]
+  expect days_end.map(it => usual.first_start(at(it)))
+    == ["6 08:00", "11 08:00", "12 08:00", "12 08:00", "12 08:00"].map(at)
+
+  // All of the fill has to be within the hours.
+  expect Supplier { lead_hours: 8, fill_minutes: 60 }.first_start(at("5 00:00")) == at("5 16:00")
+  expect Supplier { lead_hours: 8, fill_minutes: 61 }.first_start(at("5 00:00")) == at("6 08:00")
+  expect Supplier { weekdays: [1], lead_hours: 72 }.first_start(at("5 00:00")) == at("18 08:00")
+}

@@ -8,7 +8,8 @@ import ../rules/spans { Span }
 
 const max_day_labels = 7
 
-// The period, with the whole of any run that crosses its ends, and of any fill that's listed.
+// The period, with the whole of any run that crosses its ends. With a reading, it goes on as far as
+// the sheet looks.
 fn extent(sheet: Sheet) -> Span {
   period = sheet.setup.period()
   Span {
@@ -72,7 +73,7 @@ pub view TankChart(sheet: Sheet) {
     return
   }
 
-  // A listed fill may be days after the sheet ends.
+  // With a reading, the chart goes on past the sheet's days.
   first_day = sheet.setup.first_day
   day_count = if sheet.plan() is none {
     sheet.setup.day_count

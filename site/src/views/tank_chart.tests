@@ -35,13 +35,14 @@ test "with a reading, the line starts there, stops at 0, and jumps at each deliv
   tab = open_with(desk)
   tab.click("Tank level")
 
-  // It goes on to the end of the listed fill, at 11:45 on Tuesday. A full tank is 1,500 L.
+  // It goes on as far as the sheet looks, which is 08:00 on Wednesday. A full tank is 1,500 L.
   expect tab.attribute(css(".tank polyline"), "points")
     == "480,1000 710,1000 870,1227 1190,1227 1260,1327 1260,1277 1350,1404 "
-      + "1670,1404 1738,1500 1830,1500 2100,1500 2100,0 2145,0"
+      + "1670,1404 1738,1500 1830,1500 2100,1500 2100,0 2630,0 2790,227 3110,227 3270,454 "
+      + "3360,454"
   expect tab.attribute(css(".tank polygon"), "points")?.starts_with("480,1500 480,1000 ") == true
   expect tab.has_text(css(".tank-note"), "The lowest level is 0 L.")
-  expect tab.texts(css(".tank .day")) == ["1 Mar", "2 Mar"]
+  expect tab.texts(css(".tank .day")) == ["1 Mar", "2 Mar", "3 Mar"]
 }
 
 test "a reading from before the first day gives the level that the line starts at" {
@@ -53,9 +54,18 @@ test "a reading from before the first day gives the level that the line starts a
     == true
 }
 
-test "a reading that's too old, or after the sheet, draws no line" {
+test "a reading from just after the sheet's days is drawn as far as the sheet looks" {
   var desk = read_desk()
-  desk.first_day += each(32, -7)
+  desk.first_day -= 7
+  tab = open_with(desk)
+  tab.click("Tank level")
+  expect tab.attribute(css(".tank polyline"), "points")
+    == "10560,300 10790,300 10950,527 11270,527 11430,754 11750,754 11910,981 12000,981"
+}
+
+test "a reading that's too old, or later than the sheet looks, draws no line" {
+  var desk = read_desk()
+  desk.first_day += each(32, -10)
   tab = open_with(desk)
   tab.click("Tank level")
   expect tab.texts(css(".tank-note")) == ["The reading gives no levels for these days."]
