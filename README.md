@@ -254,7 +254,8 @@ In the odd cases:
   added" for a delivery is otherwise what fits.
 - The supplier takes orders through the minute that it closes, which is 23:59 at the latest.
 - The tank's chart starts with the sheet, or at a later reading, and goes on as far as the sheet
-  looks.
+  looks. It hatches what's unknown or not in the table past the sheet's days too, though that has no
+  row or warning.
 - If the tank is made smaller than the hidden "Litres before run 1", that's lowered to its size.
 
 ## Other things it does

@@ -314,5 +314,12 @@ test "a gap is noted just when some time from the reading to the first day is on
   (long, from) = (site.long_sheet(), site.diesel.reading.at)
   has_gap =
     (long.unknown + long.unlisted).any(it => max(it.from, from) < min(it.to, march("6 00:00")))
-  expect (site.sheet().fuel is :ordered(_, :has_gaps)) == has_gap
+  expect (site.sheet().fuel is :ordered(_, :has_gaps, _)) == has_gap
+}
+
+test "the blind times are a longer sheet's gaps, as far as this one looks" (seed: u64) {
+  site = draw_site(seed)
+  (long, seen) = (site.long_sheet(), Span { from: march("6 00:00"), to: site.looks_until() })
+  expect site.sheet().fuel is :ordered(_, _, blind)
+    and blind == (long.unknown + long.unlisted).filter_map(it => it.within(seen))
 }

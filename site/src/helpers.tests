@@ -108,10 +108,11 @@ pub fn warnings_shown(tab: BrowserTab) -> List<Text> { tab.texts(css("main .warn
 
 pub fn totals_shown(tab: BrowserTab) -> Text { tab.texts(css(".totals dd")).join(" | ") }
 
-// Reads back from a bar's style the minutes of the day that it's drawn over.
-pub fn drawn_minutes(tab: BrowserTab, selector: Str) -> (Int, Int) {
+// Reads back from a bar's style the minutes that it's drawn over, in a lane of this many.
+pub fn drawn_minutes(tab: BrowserTab, selector: Str, width: Int = 1440) -> (Int, Int) {
   style = tab.attribute(css(selector), "style") else panic("a bar has a style")
   numbers = style.replace("%", " ").replace(":", " ").words().list().filter_map(it => it.to_float())
-  minutes = numbers.map(percent => (percent * 14.4).round().to_int() else panic("it's a number"))
+  scale = F64(width) / 100.0
+  minutes = numbers.map(percent => (percent * scale).round().to_int() else panic("it's a number"))
   (minutes[0], minutes.sum())
 }

@@ -100,7 +100,7 @@ pub fn about_diesel(sheet: Sheet) -> List<Text> {
   claim result.any(it => it.starts_with("The diesel runs short. "))
     == (sheet.plan() is some(plan) and not plan.shorts.is_empty())
 
-  :ordered(plan, history) = sheet.fuel else return []
+  :ordered(plan, history, _) = sheet.fuel else return []
   var found = List<Text>()
   if plan.shorts.first() is some(first) {
     found.push("The diesel runs short. {short_text(first, plan)}")

@@ -66,7 +66,8 @@ fn days_from(first: Int, count: Size) -> List<DayNumber> {
 pub type History = known | has_gaps | too_long
 
 // Without a reading there's a Fueling for each run, and with one there's a plan of orders.
-pub type Fuel = refuelled(List<Fueling>) | ordered(Plan, History)
+// `blind` is what's unknown or not in the table, from the first day until as far as the plan looks.
+pub type Fuel = refuelled(List<Fueling>) | ordered(Plan, History, blind: List<Span>)
 
 // `runs` has each run that touches the period, whole.
 // The slots, outages and `nearby_runs` are all those within its reach.
@@ -332,7 +333,7 @@ pub fn make(rotation: Rotation, announcements: [Announcement], setup: Setup) -> 
 // through each of the sheet's runs and for two weeks after it.
 spec fn is_followed(sheet: Sheet, track: Track, diesel: Diesel, now: Int) -> Bool {
   spec generator = sheet.setup.generator
-  spec end = if sheet.fuel is :ordered(_, :too_long) {
+  spec end = if sheet.fuel is :ordered(_, :too_long, _) {
     diesel.reading.at
   } else {
     sheet.setup.period().to + 14 * 1440
@@ -378,19 +379,19 @@ pub fn Sheet.with_diesel(
 ) -> Sheet {
   // Nothing but the fuel changes, so no run does.
   claim identical(result, Sheet { ..old self, fuel: result.fuel })
-  claim result.fuel is :ordered(plan, history)
+  claim result.fuel is :ordered(plan, history, _)
     and (history == :too_long) == (diesel.reading.at < result.setup.period().from - 31 * 1440)
     and is_followed(result, plan.track, diesel, now)
     and accounts_for(plan)
 
   // The plan looks just as far as that.
-  claim result.fuel is :ordered(plan, _) and every time: Int {
+  claim result.fuel is :ordered(plan, _, _) and every time: Int {
     (time < plan.until) == looks_at(result, diesel.supplier, time)
   }
 
   // Each delivery and Short that begins by then is listed, and no later one. That takes in each
   // listed order's time, so it has a row once it's booked.
-  claim result.fuel is :ordered(plan, _)
+  claim result.fuel is :ordered(plan, _, _)
     and (every short in plan.shorts { short.span.from < plan.until })
     and (every order in plan.orders { order.fill.from < plan.until })
     and every delivery in diesel.deliveries {
@@ -400,7 +401,7 @@ pub fn Sheet.with_diesel(
 
   // A fill is listed just when its deadline is before the sheet ends.
   spec sheet_ends = result.setup.period().to
-  claim result.fuel is :ordered(plan, _)
+  claim result.fuel is :ordered(plan, _, _)
     and (every order in plan.orders { order.deadline < sheet_ends })
     and every index, level in plan.track.levels {
       spec time = diesel.reading.at + index
@@ -410,14 +411,14 @@ pub fn Sheet.with_diesel(
     }
 
   // No run is shown to end below the reserve without a Short.
-  claim result.fuel is :ordered(plan, _) and every index, run in result.runs {
+  claim result.fuel is :ordered(plan, _, _) and every index, run in result.runs {
     if result.left_by(index) is some(left) and left < result.setup.generator.tank.reserve {
       any short in plan.shorts { short.span.has(run.to - 1) }
     }
   }
 
   // The tank is also followed through the outages before and after the sheet's days.
-  claim result.fuel is :ordered(plan, _)
+  claim result.fuel is :ordered(plan, _, _)
     and every minute in diesel.reading.at..plan.track.course.end() {
       if is_off(rotation, announcements, result.setup, minute) {
         is_warm_at(plan.track.course.runs, minute, result.setup.generator.warm_up)
@@ -448,7 +449,8 @@ pub fn Sheet.with_diesel(
   }
 
   plan = Plan(track, period.to, @runs.last()?.to else period.to)
-  Sheet { ..self, fuel: :ordered(plan, history) }
+  blind = gaps_in(Span { from: period.from, to: plan.until }, grid.stretches, rotation, @setup)
+  Sheet { ..self, fuel: :ordered(plan, history, blind) }
 }
 
 // The runs for these outages, which take in the whole of each run that's on the sheet.
@@ -468,20 +470,24 @@ fn runs_to_follow(off: [Span], on_sheet: [Span], generator: Generator) -> List<S
 // Whether any time from then until the first day is unknown, or not in the table.
 fn has_gap_since(time: Int, stretches: [Stretch], rotation: Rotation, setup: Setup) -> Bool {
   if time >= setup.period().from { return false }
-  between = Span { from: time, to: setup.period().from }
-  days = days_from(clock.day_of(time), setup.first_day - clock.day_of(time))
-  not gaps.unannounced(stretches, between).is_empty()
-    or gaps.unlisted(stretches, days, rotation, setup.includes_lower)
-      .any(it => it.overlaps(between))
+  not gaps_in(Span { from: time, to: setup.period().from }, stretches, rotation, setup).is_empty()
+}
+
+// Returns the parts of the span that are unknown, or not in the table.
+fn gaps_in(span: Span, stretches: [Stretch], rotation: Rotation, setup: Setup) -> List<Span> {
+  first_day = clock.day_of(span.from)
+  days = days_from(first_day, clock.day_of(span.to - 1) + 1 - first_day)
+  unlisted = gaps.unlisted(stretches, days, rotation, setup.includes_lower)
+  gaps.unannounced(stretches, span) + unlisted.filter_map(it => it.within(span))
 }
 
 pub fn Sheet.plan(self) -> read Plan? {
-  claim if @fuel is :ordered(plan, _) { result == plan } else { result is none }
+  claim if @fuel is :ordered(plan, _, _) { result == plan } else { result is none }
 
-  if @fuel is :ordered(plan, _) { plan } else { none }
+  if @fuel is :ordered(plan, _, _) { plan } else { none }
 }
 
-pub fn Sheet.needs_new_reading(self) -> Bool { @fuel is :ordered(_, :too_long) }
+pub fn Sheet.needs_new_reading(self) -> Bool { @fuel is :ordered(_, :too_long, _) }
 
 // It's none if there's a reading.
 pub fn Sheet.fueling(self, index: Size) -> Fueling? {
@@ -499,11 +505,11 @@ pub fn Sheet.burned_in(self, run: Span) -> Int {
 // Returns none if the run ends by the reading, or the reading is too old.
 pub fn Sheet.left_by(self, index: Size) -> Int? {
   claim if @fuel is :refuelled(steps) { result == steps[index].left }
-  claim if @fuel is :ordered(plan, _) { result == plan.track.level_at(@runs[index].to) }
+  claim if @fuel is :ordered(plan, _, _) { result == plan.track.level_at(@runs[index].to) }
 
   match @fuel {
     :refuelled(steps) => steps[index].left
-    :ordered(plan, _) => plan.track.level_at(@runs[index].to)
+    :ordered(plan, _, _) => plan.track.level_at(@runs[index].to)
   }
 }
 
@@ -517,6 +523,6 @@ pub fn Sheet.litres_burned(self) -> Int { @runs.sum(run => @burned_in(run)) }
 pub fn Sheet.litres_added(self) -> Int {
   match @fuel {
     :refuelled(steps) => steps.sum(step => step.added())
-    :ordered(plan, _) => plan.litres_ordered()
+    :ordered(plan, _, _) => plan.litres_ordered()
   }
 }

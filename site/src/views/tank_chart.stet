@@ -18,11 +18,15 @@ fn extent(sheet: Sheet) -> Span {
   }
 }
 
+fn hatched(sheet: Sheet) -> List<Span> {
+  if sheet.fuel is :ordered(_, _, blind) { blind } else { sheet.unknown + sheet.unlisted }
+}
+
 // Returns each corner of the line, as a minute and the litres in the tank.
 fn corners(sheet: Sheet) -> List<(Int, Int)> {
   match sheet.fuel {
     :refuelled(steps) => refuelled_corners(sheet, steps)
-    :ordered(plan, _) => tracked_corners(plan.track, extent(sheet))
+    :ordered(plan, _, _) => tracked_corners(plan.track, extent(sheet))
   }
 }
 
@@ -90,7 +94,7 @@ pub view TankChart(sheet: Sheet) {
     <span class="level" style.top="{percent(tank.capacity - tank.reserve, tank.capacity)}%">
       "Reserve" <small>{litres_text(tank.reserve)}</small>
     </span>
-    for gap in sheet.unknown + sheet.unlisted key gap.from {
+    for gap in hatched(sheet) key gap.from {
       <div
         class="bar blind"
         style.left="{percent(gap.from - span.from, span.minutes())}%"

@@ -1,5 +1,5 @@
 import test_tabs { css }
-import ../helpers { open_with, read_desk, small_desk }
+import ../helpers { drawn_minutes, notes_shown, open_with, read_desk, runs_shown, small_desk }
 import ../rules/diesel { Delivery }
 import ../rules/helpers as times { march }
 
@@ -70,4 +70,31 @@ test "a reading that's too old, or later than the sheet looks, draws no line" {
   tab.click("Tank level")
   expect tab.texts(css(".tank-note")) == ["The reading gives no levels for these days."]
   expect tab.count(css(".tank")) == 0
+}
+
+// A week's sheet from Monday looks as far as 08:00 on Tuesday the 9th.
+const week_and_more = 8 * 1440 + 480
+
+test "unknown time past the sheet's days is hatched, and has no row" {
+  var desk = read_desk()
+  tab = open_with(desk)
+  tab.click("Tank level")
+  expect tab.count(css(".tank .blind")) == 0
+  (runs, notes) = (runs_shown(tab), notes_shown(tab))
+
+  desk.notices[0].text = "Stage 3 from 00:00 today until 12:00 on 8 March."
+  ended = open_with(desk)
+  ended.click("Tank level")
+  expect runs_shown(ended) == runs and notes_shown(ended) == notes
+  expect ended.attribute(css(".tank svg"), "viewBox") == "0 0 {week_and_more} 1500"
+  expect drawn_minutes(ended, ".tank .blind", width: week_and_more)
+    == (7 * 1440 + 720, week_and_more)
+}
+
+test "so is time that's not in the table, from the sheet's days to the chart's end" {
+  var desk = read_desk()
+  desk.add_notice(march("1 10:00"), "Stage 9 from 12:00 on Sunday until further notice.")
+  tab = open_with(desk)
+  tab.click("Tank level")
+  expect drawn_minutes(tab, ".tank .blind", width: week_and_more) == (6 * 1440 + 720, week_and_more)
 }
