@@ -67,7 +67,7 @@ read. The claims are in `site/src/`: in `rules/`, `desk.stet`, `rows.stet`, `com
 
 - Planning from a reading changes nothing on the sheet but its fuel, so it changes no run.
 - Unless the reading is too old, the tank is followed through the sheet's runs, and through every
-  outage from the reading until two weeks after the sheet.
+  outage from the reading until two weeks after the sheet. The sheet never looks further than that.
 - How far the sheet looks is just as given below, whatever is booked and whatever the clock says.
 - The level counts no fuel but the reading, the later deliveries and fills that are possible. As far
   as the sheet looks, each such fill and delivery is listed, and no later one is.

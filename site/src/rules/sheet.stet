@@ -85,6 +85,7 @@ pub type Sheet {
   claim if @fuel is :refuelled(steps) { steps.size == @runs.size }
   // The runs are in order, and never overlap.
   claim are_apart(@runs, 0)
+  claim every run in @runs { run.to <= @setup.reach().to + 1440 }
   claim @runs == @nearby_runs.filter(run => run.overlaps(@setup.period()))
   claim every outage in @outages {
     any run in @nearby_runs { run.contains(outage) }
@@ -143,6 +144,7 @@ fn grid_for(
   }
 
   claim are_apart(result.outages, 0)
+  claim every outage in result.outages { outage.to <= (first_day + day_count + 2) * 1440 }
   claim every minute: Int {
     if covers(result.outages, minute) { is_off(rotation, announcements, setup, minute) }
   }
@@ -166,6 +168,7 @@ fn grid_for(
   prove every day in first_day - 2..first_day + day_count + 1 { days[day - first_day + 2] == day }
 
   prove every dated in slots { window.contains(dated.span) }
+  prove every outage in off { covers(off, outage.to - 1) }
   prove every dated in slots {
     every since in dated.span.from..dated.span.to {
       every minute in since..dated.span.to {
@@ -384,10 +387,13 @@ pub fn Sheet.with_diesel(
     and is_followed(result, plan.track, diesel, now)
     and accounts_for(plan)
 
-  // The plan looks just as far as that.
+  // The plan looks just as far as the sheet should, and the tank is followed for all of that time.
   claim result.fuel is :ordered(plan, _, _) and every time: Int {
     (time < plan.until) == looks_at(result, diesel.supplier, time)
   }
+
+  claim result.fuel is :ordered(plan, history, _)
+    and (history == :too_long or plan.until <= plan.track.course.end())
 
   // Each delivery and Short that begins by then is listed, and no later one. That takes in each
   // listed order's time, so it has a row once it's booked.

@@ -56,6 +56,14 @@ pub fn Supplier.first_start(self, now: Int) -> Int {
   claim @allows(result, now)
     and every earlier: Int { earlier >= result or not @allows(earlier, now) }
 
+  // From midnight, there's a day to order on within a week, and it can come a week after that.
+  spec is_midnight = now.floor_mod(1440) == 0 and 0 <= now <= clock.forever
+  claim if is_midnight { result < now + 14 * 1440 }
+
+  spec today = now.floor_div(1440)
+  spec ordered = (today + (@weekdays[0] - today - 4).floor_mod(7)) * 1440 + @opens
+  prove @is_open(ordered) and (not is_midnight or @allows(ordered + 7 * 1440, now))
+
   var start = now
   while not @can_come(start, now) { start += 1 }
   start
