@@ -182,3 +182,15 @@ test "a month at Stage 8, with the oldest reading and over 1,000 deliveries, sho
   expect tab.count(css(".kind-delivery")) == 1100 and runs[runs.size - 1].contains("Wed 31 Mar")
   expect totals_shown(tab).contains("in {runs.size} runs")
 }
+
+test "a month is charted for 13 days more, if the supplier's one weekday has just gone by" {
+  set_time_limit(120s)
+  var desk = read_desk()
+  (desk.day_count, desk.supplier.weekdays, desk.supplier.lead_hours) = (31, [3], 72)
+  desk.add_notice(desk.notices[0].issued, "Stage 8 until further notice.")
+  tab = open_with(desk)
+  tab.click("Tank level")
+
+  // It's from run 1's warm-up, just before the first day, until 08:00 on Wednesday 14 April.
+  expect tab.attribute(css(".tank svg"), "viewBox") == "0 0 {10 + 44 * 1440 + 480} 1500"
+}

@@ -121,3 +121,11 @@ test "they say when either has come or gone, and nothing if neither has" {
       + "The first Short is now from Mon 8 Mar 02:35, where there was none.",
   ]
 }
+
+test "booking the order that ends a Short doesn't change what they say of it" {
+  tab = open_with(read_desk())
+  paste_notice(tab, "Stage 6 from 16:00 on Friday until 05:00 on 8 March.")
+  tab.click("Book Mon 8 Mar 08:00")
+  expect tab.texts(css(".refuelling"))
+    == ["The first Short is now from Sat 6 Mar 16:36, not Mon 8 Mar 02:35."]
+}
