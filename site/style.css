@@ -174,7 +174,7 @@ dialog.editor footer .ghost { margin-inline-end: auto }
 .tank small { color: var(--muted-foreground); font-size: inherit; white-space: nowrap }
 .tank .level { position: absolute; right: calc(100% + .5rem); display: grid; translate: 0 -50%; text-align: right }
 .tank .day { position: absolute; inset-block: 0; right: -.75rem; overflow-x: clip; border-left: 1px solid var(--border) }
-.tank .day small { position: absolute; top: calc(100% + .25rem) }
+.tank .day small { position: absolute; top: calc(100% + .25rem); line-height: 1.1; white-space: normal }
 
 .legend { display: flex; flex-wrap: wrap; gap: .3rem 1.1rem; margin: 0; padding: 0; list-style: none; color: var(--muted-foreground); font-size: .78rem }
 .legend li { display: flex; align-items: center; gap: .35rem; margin: 0 }
