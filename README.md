@@ -69,8 +69,8 @@ read. The claims are in `site/src/`: in `rules/`, `desk.stet`, `rows.stet`, `com
 - Unless the reading is too old, the tank is followed through the sheet's runs, and through every
   outage from the reading until two weeks after the sheet. The sheet never looks further than that.
 - How far the sheet looks is just as given below, whatever is booked and whatever the clock says.
-- The level counts no fuel but the reading, the later deliveries and fills that are possible. As far
-  as the sheet looks, each such fill and delivery is listed, and no later one is.
+- The level counts no fuel but the reading, the later deliveries and fills that are possible. Each
+  such fill or delivery is listed just when it starts before the time that the sheet looks to.
 - An order's deadline is the last time within the supplier's hours that leaves the lead time, and
   its litres are what fills the tank.
 - As far as the sheet looks, a minute is in a listed Short just when it ends below the reserve.
@@ -248,7 +248,8 @@ In the odd cases:
   delivery before the two weeks are up counts as due for rule 2.
 - A Short has moved if its start has. One that outlasts the two weeks says that it's not restored.
 - An order that ends a listed Short has no row unless it's due before the sheet ends. The Short
-  names it instead. A delivery that ends one later than the sheet looks is neither listed nor named.
+  names it instead. A delivery that ends one isn't named, and has a row only if the sheet looks past
+  its time.
 - The banner and the changes go by the listed orders. The banner shows only on the sheet's days.
 - With a reading that's too old, deliveries are listed without what won't fit. The file's "Litres
   added" for a delivery is otherwise what fits.
