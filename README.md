@@ -19,7 +19,8 @@ It opens on a made-up example. Press **Clear the example**, and then:
    Thereafter, Stage 2 until further notice." Check the periods that it shows you. It knows common
    English wordings, and can misread others. A sentence that it can't read is flagged under its
    notice. One warning names all such notices, on the sheet and wherever that's copied or printed.
-3. **Enter the generator's figures:** its fuel, its warm-up, and the longest gap to run through.
+3. **Enter the generator's figures:** its fuel, its warm-up, its cool-down, and the longest gap to
+   run through.
 4. **Enter a reading of the tank,** the deliveries that are made or booked, and the supplier's
    terms. Press **Book** on an order once you've placed it.
 
@@ -240,6 +241,10 @@ runs from the last minute that the reserve is whole, or from the reading, until 
 warning names the first, and the changes say when that or the first deadline has moved, come or
 gone.
 
+**The sheet warns** that the diesel may not last if any time from its end until as far as it looks
+is unknown or not in the table, and names the first such minute. It doesn't if its own last minute
+is such a time, since that has its row, or if there are no levels.
+
 In the odd cases:
 
 - A tank that runs dry is below even a reserve of 0, until fuel comes. One that a run just empties
@@ -256,7 +261,9 @@ In the odd cases:
 - The supplier takes orders through the minute that it closes, which is 23:59 at the latest.
 - The tank's chart starts with the sheet, or at a later reading, and goes on as far as the sheet
   looks. It hatches what's unknown or not in the table past the sheet's days too, though that has no
-  row or warning.
+  row.
+- There are no levels, and so no warning that the diesel may not last, just when the tank's chart
+  has no line: with no reading, one that's too old, or one from when the sheet has stopped looking.
 - If the tank is made smaller than the hidden "Litres before run 1", that's lowered to its size.
 
 ## Other things it does
@@ -269,10 +276,15 @@ In the odd cases:
   whatever slots are known still count.
 - Only the unknown or unlisted time itself is flagged. A slot that began in it could run on past its
   end, where it's shown as quiet, and both kinds of row say so.
-- A gap too short to warm up in is run through, whatever the joining limit.
+- Each run stops the cool-down after its last outage ends. That's 0 to 60 minutes, and starts at 0.
+  It's part of the run for all purposes, so a run is on the sheet even if only its cool-down is.
+- The joining limit is for the gap between two outages. A gap too short to cool down, stop and warm
+  up in is run through, whatever the limit.
+- No fill is planned during a cool-down. A delivery still counts then, and "Refuel while running"
+  can fall due then, as at any other time in a run.
 - A run that crosses either end of the sheet is listed and fuelled whole, as far as a day beyond.
   The sheet warns if one may go on further.
-- Fuel is one rate, for warm-up too. Unknown times burn none.
+- Fuel is one rate, for warm-up and cool-down too. Unknown times burn none.
 - Without a reading, a refuelling fills the tank at any hour and takes no time, and a run that
   outlasts a full tank is topped up as it goes. Deliveries aren't counted, and the level has to be
   entered again when you move the first day.
