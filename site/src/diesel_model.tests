@@ -56,6 +56,7 @@ fn draw_site(seed: u64) -> Site {
     tank: Tank { capacity, reserve: one_of(edit rng, [0, 60, 119]), level: 0 },
     join: one_of(edit rng, [0, 120]),
     warm_up: one_of(edit rng, [0, 0, 10]),
+    cool_down: one_of(edit rng, [0, 0, 15, 60]),
   }
 
   reading = TankReading {

@@ -55,6 +55,7 @@ fn draw_site(seed: u64) -> Site {
     tank: Tank { capacity, reserve: one_of(edit rng, [0, 20, 59]), level: rng.below(capacity + 1) },
     join: one_of(edit rng, [0, 29, 30, 60, 89, 90, 240, 360]),
     warm_up: one_of(edit rng, [0, 10, 29, 30, 60]),
+    cool_down: one_of(edit rng, [0, 0, 1, 19, 20, 30, 60]),
   }
 
   standing = DrawnNotice { stage: 3, from: 0, to: all_minutes - 30, issued: 0 }
@@ -188,12 +189,14 @@ fn spans_of(marks: [Bool]) -> List<Span> {
   found
 }
 
-// The generator goes while the grid is off, while it warms up, and through a gap within the limit.
+// The generator goes while the grid is off, while it warms up or cools down, and through a gap
+// within the limit.
 fn Site.runs_for(self, off: [Bool]) -> List<Span> {
   var running = List.filled(all_minutes, false), last_off: Int? = none
   for minute, is_off in off {
     if not is_off { continue }
     running[max(minute - @generator.warm_up, 0)..=minute].fill(true)
+    running[minute..min(minute + 1 + @generator.cool_down, all_minutes)].fill(true)
     if last_off is some(last) and minute - last - 1 <= @generator.join {
       running[last..minute].fill(true)
     }

@@ -5,6 +5,7 @@ import ./helpers { week_desk }
 import ./reading/table
 import ./rules/diesel { Delivery, Diesel, TankReading }
 import ./rules/helpers as times { march }
+import ./rules/sheet { Generator }
 import ./rules/supplier { Supplier }
 import ./warnings
 
@@ -31,6 +32,10 @@ fn Case.delivered(self, litres: Int, time: Str) -> Case {
 
 fn Case.for_days(self, first: Int, day_count: Int) -> Case {
   Case { ..self, desk: Desk { ..@desk, first_day: @desk.first_day + first - 1, day_count } }
+}
+
+fn Case.cooled(self, cool_down: Int) -> Case {
+  Case { ..self, desk: Desk { ..@desk, generator: Generator { ..@desk.generator, cool_down } } }
 }
 
 fn Case.sheet(self) -> Sheet {
@@ -192,4 +197,55 @@ test "a Short that outlasts the two weeks isn't said to end" {
 test "a reading from long after the sheet gives it no levels" {
   later = Case { ..usual().read(100, march("30 08:00")), now: march("30 11:00") }
   expect later.levels() == List.filled(15, none) and later.notes() == []
+}
+
+test "a cool-down burns more, and the orders and the Short follow it" {
+  cooled = usual().cooled(15)
+  expect cooled.notes() == [
+    "Order: 1,044 L by Mon 1 Mar 16:15, for Tue 2 Mar 16:15 to 17:00.",
+    "Order: 992 L by Wed 3 Mar 11:05, for Thu 4 Mar 11:05 to 11:50.",
+    "Order: 744 L by Thu 4 Mar 16:15, for Fri 5 Mar 16:15 to 17:00.",
+    "Short: Below the reserve from Sun 7 Mar 12:16 until Mon 8 Mar 08:00.",
+    "Order: 1,488 L by Fri 5 Mar 17:00, for Mon 8 Mar 08:00 to 08:45.",
+  ]
+  expect cooled.sheet().litres_added() == 4268
+}
+
+test "a reading as the grid comes back still has the cool-down to burn" {
+  cooled = Case { ..usual().cooled(15), now: march("1 15:00") }.read(1000, march("1 14:30"))
+  expect cooled.levels()[0] == 978 and cooled.notes()[0].starts_with("Order: 1,018 L by ")
+}
+
+test "a fill waits until the generator has cooled" {
+  friday = usual().cooled(15).for_days(5, 1).read(1200, march("5 08:00"))
+  expect Case { ..friday, now: march("5 17:01") }.notes() == [
+    "Short: Below the reserve from Sat 6 Mar 19:40 until Tue 9 Mar 10:45. Empty at Sun 7 Mar 04:16. "
+      + "Restoring it takes an order that's due after these days: "
+      + "1,500 L by Mon 8 Mar 10:45, for Tue 9 Mar 10:45 to 11:30.",
+  ]
+}
+
+fn Case.runs(self) -> List<Text> {
+  list(@sheet())
+    .filter(row => row.kind == :run)
+    .map(row => "{clock.span_text(Span { from: row.from, to: row.to })}, {row.litres} L")
+}
+
+test "a cool-down doesn't bring two outages within the joining limit" {
+  var monday = usual().cooled(15).for_days(1, 1)
+  monday.desk.notices[0].text = "Stage 6 from 00:00 today until further notice."
+  expect monday.runs().last() == "Mon 1 Mar 19:50 to Tue 06:45, 928 L"
+  monday.desk.generator.join = 85
+  runs = monday.runs()
+  expect runs[runs.size - 2..]
+    == ["Mon 1 Mar 19:50 to 22:45, 248 L", "Mon 1 Mar 23:50 to Tue 02:45, 248 L"]
+}
+
+test "a run is on the sheet even if only its cool-down is" {
+  var tuesday = usual().for_days(2, 1)
+  tuesday.desk.table = tuesday.desk.table.replace(":30", ":00")
+  tuesday.desk.area = 12
+  tuesday.desk.notices[0].text = "Stage 1 from 00:00 today until further notice."
+  expect tuesday.cooled(15).runs() == ["Mon 1 Mar 21:50 to Tue 00:15, 206 L"]
+  expect tuesday.cooled(0).runs() == []
 }

@@ -10,7 +10,7 @@ import ./gaps { is_unlisted }
 import ./orders { Plan, has_order_at }
 import ./outages { is_shed }
 import ./rotation { DatedSlot, Rotation, Slot, falls_on }
-import ./runs { JoinMinutes, WarmUpMinutes }
+import ./runs { CoolDownMinutes, JoinMinutes, WarmUpMinutes }
 import ./spans { Span, are_apart, covers }
 import ./supplier { Supplier }
 import ./timeline { Announcement, Stretch, stage_at }
@@ -22,7 +22,14 @@ pub type DayCount = Int where 1 <= it <= 31
 pub const max_reading_days = 31
 const days_followed_after = 14
 
-pub data Generator { rate: LitresAnHour, tank: Tank, join: JoinMinutes, warm_up: WarmUpMinutes }
+pub data Generator {
+  rate: LitresAnHour,
+  tank: Tank,
+  join: JoinMinutes,
+  warm_up: WarmUpMinutes,
+  cool_down: CoolDownMinutes = 0,
+}
+
 Generator is Json
 
 // All that a sheet depends on, apart from the table and the notices.
@@ -85,14 +92,19 @@ pub type Sheet {
   claim if @fuel is :refuelled(steps) { steps.size == @runs.size }
   // The runs are in order, and never overlap.
   claim are_apart(@runs, 0)
-  claim every run in @runs { run.to <= @setup.reach().to + 1440 }
+  claim every run in @runs {
+    run.to <= @setup.reach().to + 1440 + @setup.generator.cool_down
+  }
   claim @runs == @nearby_runs.filter(run => run.overlaps(@setup.period()))
   claim every outage in @outages {
     any run in @nearby_runs { run.contains(outage) }
   }
 
-spec fn is_warm_at(runs: [Span], minute: Int, warm_up: Int) -> Bool {
-  any run in runs { run.from <= minute - warm_up and minute < run.to }
+// One run has the minute, with the warm-up before it and the cool-down after it.
+spec fn is_served_at(runs: [Span], minute: Int, generator: Generator) -> Bool {
+  any run in runs {
+    run.from <= minute - generator.warm_up and minute + generator.cool_down < run.to
+  }
 }
 
 // The minute is in this day's slot, which has been shed at some time since it started.
@@ -202,7 +214,8 @@ fn grid_for(
 }
 
 pub fn make(rotation: Rotation, announcements: [Announcement], setup: Setup) -> Sheet {
-  // Whenever the table and the notices put the area off, the generator is running and warm.
+  // Whenever the table and the notices put the area off, the generator is running and warm, and it
+  // keeps running for the cool-down.
   claim every day in setup.first_day - 1..setup.first_day + setup.day_count {
     every slot in rotation.slots {
       spec start = day * 1440 + slot.starts
@@ -210,7 +223,7 @@ pub fn make(rotation: Rotation, announcements: [Announcement], setup: Setup) -> 
         if setup.period().has(minute)
             and falls_on(slot, setup.area, day)
             and is_shed(slot.stage, stage_at(announcements, minute), setup.includes_lower) {
-          is_warm_at(result.runs, minute, setup.generator.warm_up)
+          is_served_at(result.runs, minute, setup.generator)
         }
       }
     }
@@ -226,26 +239,28 @@ pub fn make(rotation: Rotation, announcements: [Announcement], setup: Setup) -> 
     if is_off(rotation, announcements, setup, minute) { covers(result.outages, minute) }
   }
 
-  // No run is for nothing: it warms up for a minute that's off, and its last minute is off too.
+  // No run is for nothing: it warms up for a minute that's off, and cools down after one.
   spec warm_up = setup.generator.warm_up
+  spec cool_down = setup.generator.cool_down
   claim every run in result.runs {
     run.overlaps(setup.period())
-      and run.from + warm_up < run.to
+      and run.from + warm_up < run.to - cool_down
       and is_off(rotation, announcements, setup, run.from + warm_up)
-      and is_off(rotation, announcements, setup, run.to - 1)
+      and is_off(rotation, announcements, setup, run.to - cool_down - 1)
   }
 
-  // A gap is run through if it's within the joining limit, or too short to warm up in. With
-  // `first == last`, this says that the generator is warm for every minute that the area is off.
-  spec longest_gap = max(setup.generator.join, warm_up)
+  // A gap is run through if it's within the joining limit, or too short to cool down and warm up
+  // in. With `first == last`, this says that every minute that's off has its warm-up and cool-down,
+  // even if only one of those is on the sheet's days.
+  spec longest_gap = max(setup.generator.join, cool_down + warm_up)
   claim every first in setup.reach().from..setup.reach().to {
     every last in first..setup.reach().to {
       if is_off(rotation, announcements, setup, first)
           and is_off(rotation, announcements, setup, last)
           and last - first - 1 <= longest_gap
           and first - warm_up < setup.period().to
-          and last >= setup.period().from {
-        any run in result.runs { run.from <= first - warm_up and last < run.to }
+          and last + cool_down >= setup.period().from {
+        any run in result.runs { run.from <= first - warm_up and last + cool_down < run.to }
       }
     }
   }
@@ -254,7 +269,8 @@ pub fn make(rotation: Rotation, announcements: [Announcement], setup: Setup) -> 
   claim every minute: Int {
     if covers(result.runs, minute) {
       any next: Int {
-        minute <= next <= minute + longest_gap and is_off(rotation, announcements, setup, next)
+        minute <= next + cool_down <= minute + longest_gap
+          and is_off(rotation, announcements, setup, next)
       }
     }
   }
@@ -303,7 +319,7 @@ pub fn make(rotation: Rotation, announcements: [Announcement], setup: Setup) -> 
 
   (period, generator) = (setup.period(), setup.generator)
   grid = grid_for(rotation, announcements, setup, setup.first_day, setup.day_count)
-  nearby_runs = runs.plan(grid.outages, generator.join, generator.warm_up)
+  nearby_runs = runs.plan(grid.outages, generator.join, generator.warm_up, generator.cool_down)
   planned = nearby_runs.filter(run => run.overlaps(period))
 
   prove every outage in grid.outages {
@@ -427,7 +443,7 @@ pub fn Sheet.with_diesel(
   claim result.fuel is :ordered(plan, _, _)
     and every minute in diesel.reading.at..plan.track.course.end() {
       if is_off(rotation, announcements, result.setup, minute) {
-        is_warm_at(plan.track.course.runs, minute, result.setup.generator.warm_up)
+        is_served_at(plan.track.course.runs, minute, result.setup.generator)
       }
     }
 
@@ -467,10 +483,10 @@ fn runs_to_follow(off: [Span], on_sheet: [Span], generator: Generator) -> List<S
   }
 
   claim every minute: Int {
-    if covers(off, minute) { is_warm_at(result, minute, generator.warm_up) }
+    if covers(off, minute) { is_served_at(result, minute, generator) }
   }
 
-  spans.join(runs.plan(off, generator.join, generator.warm_up) + on_sheet, 0)
+  spans.join(runs.plan(off, generator.join, generator.warm_up, generator.cool_down) + on_sheet, 0)
 }
 
 // Whether any time from then until the first day is unknown, or not in the table.
