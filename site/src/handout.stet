@@ -17,7 +17,13 @@ pub fn basis(sheet: Sheet, newest_issued: Int?) -> Text {
   generator = sheet.setup.generator
   notice =
     newest_issued.map(it => "As of the notice of {clock.moment_text(it)}.") else "No notices."
-  "{notice} Times are SAST. Starts include {generator.warm_up} min of warm-up. "
+  stops = if generator.cool_down > 0 {
+    "Stops include {generator.cool_down} min of cool-down. "
+  } else {
+    ""
+  }
+
+  "{notice} Times are SAST. Starts include {generator.warm_up} min of warm-up. {stops}"
     + "Fuel assumes {generator.rate} L/h, from {start_text(sheet)}"
 }
 

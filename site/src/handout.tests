@@ -1,4 +1,5 @@
 // The diesel on each form of the sheet.
+import json
 import test_tabs { BrowserTab, css, open_blank_tab, wait }
 import ./helpers {
   notes_shown, open_with, read_desk, runs_shown, totals_shown, warnings_shown, week_desk,
@@ -162,6 +163,27 @@ test "what was saved before there were readings opens without one" {
   expect runs_shown(tab)
     == ["Run 1 | Mon 1 Mar 13:50 | 16:30 | 14:00–16:30 | 2 h 40 min | 320 L | 680 L"]
   expect notes_shown(tab) == ["Refuel. Add 600 L to fill the tank, before Mon 1 Mar 13:50."]
+}
+
+test "every form says what cool-down the stops include" {
+  var desk = week_desk()
+  desk.generator.cool_down = 15
+  for text in forms(open_with(desk)) {
+    expect text.contains(
+      "Starts include 10 min of warm-up. Stops include 15 min of cool-down. Fuel "
+    )
+  }
+}
+
+test "what was saved before there was a cool-down opens with none, and its copy names none" {
+  saved = json.encode(week_desk()).replace(`,"cool_down":0`, "")
+  expect not saved.contains("cool")
+  tab = open_blank_tab()
+  tab.store(:local, "desk", saved)
+  tab.visit("/")
+  expect tab.value("Cool-down minutes") == "0"
+  expect totals_shown(tab).contains("in 15 runs | 3,405 L")
+  expect not forms(tab)[1].lower_ascii().contains("cool")
 }
 
 test "with a reading, moving the first day keeps the levels, and doesn't ask for one" {

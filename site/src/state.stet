@@ -10,7 +10,7 @@ import ./rules/changes { Change }
 import ./rules/clock
 import ./rules/diesel { Delivery, TankReading, Time }
 import ./rules/fuel { Litres, LitresAnHour, Tank }
-import ./rules/runs { JoinMinutes, WarmUpMinutes }
+import ./rules/runs { CoolDownMinutes, JoinMinutes, WarmUpMinutes }
 import ./rules/sheet { DayCount, FirstDay, Generator, Sheet }
 import ./rules/supplier { Supplier }
 import ./warnings
@@ -92,6 +92,8 @@ pub action remove_notice(notice: Notice) {
 pub fn set_join(minutes: JoinMinutes) { @saved.change(it => it.generator.join = minutes) }
 
 pub fn set_warm_up(minutes: WarmUpMinutes) { @saved.change(it => it.generator.warm_up = minutes) }
+
+pub fn set_cool_down(minutes: CoolDownMinutes) { @saved.change(it => it.generator.cool_down = minutes) }
 
 pub fn set_fuel(rate: LitresAnHour, tank: Tank) {
   @saved.change(it => it.generator = Generator { ..it.generator, rate, tank })

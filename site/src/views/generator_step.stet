@@ -38,6 +38,17 @@ pub view GeneratorStep() {
       />
     </label>
     <label class="slider">
+      <span>"Cool down for " <b>"{@generator.cool_down} min"</b></span>
+      <input
+        type="range"
+        aria-label="Cool-down minutes"
+        min="0"
+        max="60"
+        value={@generator.cool_down}
+        on.input={state.set_cool_down(value)}
+      />
+    </label>
+    <label class="slider">
       <span>"Keep running through gaps up to " <b>{duration_text(@generator.join)}</b></span>
       <input
         type="range"

@@ -1,5 +1,5 @@
-import test_tabs { css }
-import ../helpers { open_with, outages_shown, runs_shown, small_desk }
+import test_tabs { css, open_tab }
+import ../helpers { open_with, outages_shown, runs_shown, small_desk, totals_shown, week_desk }
 
 with test_tabs
 
@@ -12,7 +12,28 @@ test "the sliders join near neighbors and move each start" {
   tab.type("Longest gap to join", "90")
   tab.reload()
   expect outages_shown(tab)[0] == "14:00–16:30, 18:00–20:30, 22:00–00:30"
-  expect tab.texts(css(".slider b")) == ["25 min", "1 h 30 min"]
+  expect tab.texts(css(".slider b")) == ["25 min", "0 min", "1 h 30 min"]
+}
+
+test "the cool-down's slider moves each stop, and is kept after a reload" {
+  tab = open_with(week_desk())
+  tab.type("Cool-down minutes", "15")
+  for _ in 0..2 {
+    runs = runs_shown(tab)
+    expect runs.size == 15 and runs.all(run => run.contains("| 2 h 55 min | 248 L |"))
+    expect runs[0] == "Run 1 | Mon 1 Mar 11:50 | 14:45 | 12:00–14:30 | 2 h 55 min | 248 L | 952 L"
+    expect totals_shown(tab)
+      .starts_with("37 h 30 min | in 15 outages | 43 h 45 min | in 15 runs | 3,720 L |")
+    expect tab.texts(css(".slider span"))[1] == "Cool down for 15 min"
+    tab.reload()
+  }
+}
+
+test "the example has no cool-down, and the slider goes up to an hour" {
+  tab = open_tab("/")
+  expect tab.value("Cool-down minutes") == "0"
+  tab.type("Cool-down minutes", "60")
+  expect runs_shown(tab)[0].starts_with("Run 1 | Mon 1 Mar 11:50 | 15:30")
 }
 
 test "new fuel figures are used, and each run is rounded up" {

@@ -58,7 +58,8 @@ pub view StageLane(stretches: [Stretch], day: Int, tabindex: Int? = none) {
   </div>
 }
 
-// A run is drawn whole, with its outages on top. What shows through is warm-up, or a joined gap.
+// A run is drawn whole, with its outages on top. What shows through is warm-up, cool-down, or a
+// joined gap.
 pub view RunBars(sheet: Sheet, day: Int) {
   for index, run in sheet.runs key index {
     tip = "Run {index + 1}: {clock.span_text(run)}"

@@ -23,7 +23,7 @@ pub view WeekChart(sheet: Sheet, changes: [Change], now: Int) {
   </div>
   <ul class="legend">
     <li><i class="outage"></i>"Grid off"</li>
-    <li><i class="running"></i>"Warm-up, or a joined gap"</li>
+    <li><i class="running"></i>"Warm-up, cool-down, or a joined gap"</li>
     <li><i class="shade shade--1"></i>"Unknown"</li>
     if not dropped.is_empty() {
       <li><i class="ghost-run"></i>"Dropped by the newest notice"</li>

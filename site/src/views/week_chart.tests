@@ -1,5 +1,5 @@
 import test_tabs { css, wait }
-import ../helpers { drawn_minutes, open_with, read_desk, small_desk }
+import ../helpers { drawn_minutes, open_with, read_desk, small_desk, week_desk }
 
 with test_tabs
 
@@ -46,6 +46,26 @@ test "the banner follows the clock, in South African time wherever the device is
   wait(7h)
   expect tab.texts(css(".now-banner p"))
     == ["No outage is due now. Refuel, then start the generator at 21:50, in 50 min."]
+}
+
+test "the cool-down is drawn as part of its run, and the key names it" {
+  var desk = small_desk()
+  desk.generator.cool_down = 15
+  tab = open_with(desk)
+  expect drawn_minutes(tab, ".week .running.from-before") == (0, 45)
+  expect drawn_minutes(tab, ".week .outage.from-before") == (0, 30)
+  expect tab.texts(css(".legend li:has(.running)")) == ["Warm-up, cool-down, or a joined gap"]
+}
+
+test "the banner keeps the generator running while it cools" {
+  var desk = week_desk()
+  desk.generator.cool_down = 15
+  tab = open_with(desk, after: 215m)
+  expect tab.texts(css(".now-banner p"))
+    == ["No outage is due now. Keep the generator running until 14:45."]
+  wait(10m)
+  expect tab.texts(css(".now-banner p"))
+    == ["No outage is due now. Start the generator at 19:50, in 5 h 5 min."]
 }
 
 test "the banner says when what's known runs out before the next run" {

@@ -52,6 +52,9 @@ pub view Working(sheet: Sheet, notices: [Notice]) {
       <small>
         "Gaps up to {clock.duration_text(sheet.setup.generator.join)} are run through, "
         "and each run starts {sheet.setup.generator.warm_up} min early."
+        if sheet.setup.generator.cool_down > 0 {
+          " It then cools down for {sheet.setup.generator.cool_down} min after its last outage."
+        }
       </small>
     </h3>
     <Row label="Generator" class="outcome">

@@ -19,6 +19,18 @@ test "the steps show each notice, and which of the area's slots are shed" {
   expect drawn_minutes(tab, ".grid-off .outage:nth-of-type(2)") == (19 * 60, 20 * 60 + 30)
 }
 
+test "the last step draws the cool-down and says how long it is, if there is one" {
+  tab = open_with(small_desk())
+  tab.click("Step by step")
+  expect not tab.has_text(css(".working"), "cools down")
+  tab.type("Cool-down minutes", "15")
+  expect tab.has_text(
+    css(".working"),
+    "early. It then cools down for 15 min after its last outage.",
+  )
+  expect drawn_minutes(tab, ".working .running:first-child") == (13 * 60 + 50, 16 * 60 + 45)
+}
+
 test "an unannounced day sheds nothing, and a day that leaves the sheet isn't kept" {
   tab = open_with(small_desk())
   tab.click("Step by step")
