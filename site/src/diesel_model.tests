@@ -324,3 +324,15 @@ test "the blind times are a longer sheet's gaps, as far as this one looks" (seed
   expect site.sheet().fuel is :ordered(_, _, blind)
     and blind == (long.unknown + long.unlisted).filter_map(it => it.within(seen))
 }
+
+test "the first gap past the sheet's days is warned of, unless its last minute is one" (seed: u64) {
+  site = draw_site(seed)
+  long = site.long_sheet()
+  (gaps, until) = (long.unknown + long.unlisted, site.looks_until())
+  var first = site.sheet_ends() - 1
+  while first < until and not gaps.any(it => it.has(first)) { first += 1 }
+  is_warned = site.sheet_ends() <= first < until and site.diesel.reading.at < until
+  warning = "The diesel may not last: outages are unknown from {clock.moment_text(first)}."
+  expect warnings.about_diesel(site.sheet()).filter(it => it.contains("may not last"))
+    == if is_warned { [warning] } else { [] }
+}

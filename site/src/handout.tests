@@ -1,6 +1,7 @@
 // The diesel on each form of the sheet.
 import json
 import test_tabs { BrowserTab, css, open_blank_tab, wait }
+import ./desk { Desk }
 import ./helpers {
   notes_shown, open_with, read_desk, runs_shown, totals_shown, warnings_shown, week_desk,
 }
@@ -69,11 +70,17 @@ test "the plan follows the page's clock" {
   expect tab.has_text(css(".basis"), "Planned on Mon 1 Mar 16:16.")
 }
 
-// Opens a sheet of Friday alone at this hour of that day, with a reading of 1,200 L from 08:00.
-fn open_friday_at(hour: Int) -> BrowserTab {
+// A sheet of Friday alone, with a reading of 1,200 L from 08:00. It looks as far as Tuesday at
+// 08:00.
+fn friday_desk(notice_ends: Str = "further notice") -> Desk {
   var desk = week_desk()
+  desk.notices[0].text = "Stage 3 from 00:00 today until {notice_ends}."
   (desk.first_day, desk.day_count) = (desk.first_day + 4, 1)
   desk.reading = TankReading { at: march("5 08:00"), litres: 1200 }
+  desk
+}
+
+fn open_friday_at(hour: Int, desk: Desk) -> BrowserTab {
   open_with(desk, after: 1m * (march("5 00:00") + hour * 60 - march("1 11:00")))
 }
 
@@ -88,7 +95,7 @@ fn expect_only_short(tab: BrowserTab, short: Str) {
 
 test "booking Monday's order leaves the weekend's Short on every form, and after a reload" {
   set_time_limit(120s)
-  tab = open_friday_at(9)
+  tab = open_friday_at(9, friday_desk())
   short = "Below the reserve from Sat 6 Mar 20:24 until Mon 8 Mar 08:00. Empty at Sun 7 Mar 10:35."
   expect notes_shown(tab)
     == ["Short. {short}", "Order. 1,500 L by Fri 5 Mar 17:00, for Mon 8 Mar 08:00 to 08:45."]
@@ -105,7 +112,7 @@ test "booking Monday's order leaves the weekend's Short on every form, and after
 
 test "so does letting that order's deadline go by" {
   set_time_limit(120s)
-  tab = open_friday_at(17)
+  tab = open_friday_at(17, friday_desk())
   expect notes_shown(tab).size == 2
   wait(1m)
   short = "Below the reserve from Sat 6 Mar 20:24 until Tue 9 Mar 10:30. Empty at Sun 7 Mar 10:35. "
@@ -113,6 +120,21 @@ test "so does letting that order's deadline go by" {
     + "1,500 L by Mon 8 Mar 10:30, for Tue 9 Mar 10:30 to 11:15."
   expect notes_shown(tab) == ["Short. {short}"]
   expect_only_short(tab, short)
+}
+
+const may_not_last = "The diesel may not last"
+
+test "unknown time past the sheet's days is warned of on every form, unless there's no reading" {
+  set_time_limit(120s)
+  desk = friday_desk(notice_ends: "05:00 on 6 March")
+  tab = open_friday_at(9, desk)
+  expect runs_shown(tab).size == 2 and notes_shown(tab) == []
+  for text in forms(tab) {
+    expect text.contains("{may_not_last}: outages are unknown from Sat 6 Mar 05:00.")
+    expect text.contains("none to order") or text.contains("To order: 0 L.")
+  }
+
+  expect forms(open_with(Desk { ..desk, reading: none })).all(it => not it.contains(may_not_last))
 }
 
 const lower_level =

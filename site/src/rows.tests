@@ -249,3 +249,51 @@ test "a run is on the sheet even if only its cool-down is" {
   expect tuesday.cooled(15).runs() == ["Mon 1 Mar 21:50 to Tue 00:15, 206 L"]
   expect tuesday.cooled(0).runs() == []
 }
+
+// Friday's sheet looks as far as 08:00 on Tuesday the 9th.
+fn friday_until(notice_ends: Str) -> Case {
+  var friday = usual().for_days(5, 1).read(1200, march("5 08:00"))
+  friday.desk.notices[0].text = "Stage 3 from 00:00 today until {notice_ends}."
+  Case { ..friday, now: march("5 09:00") }
+}
+
+fn Case.doubts(self) -> List<Text> {
+  warnings.about_diesel(@sheet()).filter(it => it.starts_with("The diesel may not last"))
+}
+
+fn unknown_from(time: Str) -> List<Text> {
+  ["The diesel may not last: outages are unknown from {time}."]
+}
+
+test "unknown time is warned of if it starts from the sheet's end until as far as it looks" {
+  expect friday_until("23:00 on 5 March").doubts() == []
+  expect friday_until("23:59 on 5 March").doubts() == []
+  expect friday_until("00:00 on 6 March").doubts() == unknown_from("Sat 6 Mar 00:00")
+  expect friday_until("07:59 on 9 March").doubts() == unknown_from("Tue 9 Mar 07:59")
+  expect friday_until("08:00 on 9 March").doubts() == []
+}
+
+test "the first such minute is named, even if it's not in the table and a later one is unknown" {
+  var friday = friday_until("12:00 on 8 March")
+  friday.desk.add_notice(march("5 07:00"), "Stage 9 from 10:00 until 11:00 on 7 March.")
+  expect friday.doubts() == unknown_from("Sun 7 Mar 10:00")
+
+  // Of the sheet's own time, only its last minute takes the warning away.
+  friday.desk.add_notice(march("5 07:00"), "Stage 9 from 22:00 until 23:59 on 5 March.")
+  expect friday.doubts() == unknown_from("Sun 7 Mar 10:00")
+  friday.desk.add_notice(march("5 07:00"), "Stage 9 from 23:00 on 5 March until 00:00 on 6 March.")
+  expect friday.doubts() == []
+}
+
+test "it isn't warned of if the reading is too old or too late to give a level" {
+  friday = friday_until("05:00 on 6 March")
+  for (time, has_levels) in [
+    ("2027-02-01 23:59", false),
+    ("2027-02-02 00:00", true),
+    ("2027-03-09 07:59", true),
+    ("2027-03-09 08:00", false),
+  ] {
+    later = Case { ..friday.read(1200, times.at(time)), now: march("9 09:00") }
+    expect later.doubts() == if has_levels { unknown_from("Sat 6 Mar 05:00") } else { [] }
+  }
+}

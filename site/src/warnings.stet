@@ -106,6 +106,10 @@ pub fn about_diesel(sheet: Sheet) -> List<Text> {
     found.push("The diesel runs short. {short_text(first, plan)}")
   }
 
+  if sheet.blind_from() is some(from) {
+    found.push("The diesel may not last: outages are unknown from {clock.moment_text(from)}.")
+  }
+
   match history {
     :known => {}
     :has_gaps => found.push(

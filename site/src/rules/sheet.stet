@@ -511,6 +511,16 @@ pub fn Sheet.plan(self) -> read Plan? {
 
 pub fn Sheet.needs_new_reading(self) -> Bool { @fuel is :ordered(_, :too_long, _) }
 
+// Returns the first minute past the sheet's days that its levels take for quiet, though it's unknown
+// or not in the table. It's none if the sheet's own last minute is one, since that has a row.
+pub fn Sheet.blind_from(self) -> Int? {
+  :ordered(plan, history, blind) = @fuel else return none
+  has_levels = history != :too_long and plan.track.course.diesel.reading.at < plan.until
+  ends = @setup.period().to
+  if not has_levels or blind.any(gap => gap.has(ends - 1)) { return none }
+  blind.map(gap => gap.from).filter(from => from >= ends).min()
+}
+
 // It's none if there's a reading.
 pub fn Sheet.fueling(self, index: Size) -> Fueling? {
   claim if @fuel is :refuelled(steps) { result == steps[index] } else { result is none }
