@@ -51,11 +51,13 @@ read. The claims are in `site/src/`: in `rules/`, `desk.stet`, `rows.stet`, `com
 - It's listed as "Not in the table" just when its stage needs a list that has no cell for that day.
 - The outages are exactly the minutes that the area is off, as far as a day beyond the sheet, and
   none is in two of them. Once a slot is shed, it's an outage to its end, even past midnight.
-- Whenever the area is off during the sheet's days, a run covers that minute, and began at least the
-  warm-up before it.
-- No run is for nothing. Each starts just the warm-up before a minute that's off, and ends with one.
+- Whenever the area is off during the sheet's days, a run covers that minute, began at least the
+  warm-up before it, and goes on for at least the cool-down after it. That also holds of a minute
+  beyond those days, if its warm-up or its cool-down reaches into them.
+- No run is for nothing. Each starts just the warm-up before a minute that's off, and stops just the
+  cool-down after one.
 - On the sheet's days, a gap between two outages is run through just when it's within the joining
-  limit, or no longer than the warm-up. Runs never overlap.
+  limit, or no longer than the cool-down and the warm-up together. Runs never overlap.
 - A run's fuel is its length times the rate, rounded up.
 - Without a reading, no run starts with more than the tank holds or ends below the reserve, and fuel
   is added only when a run would go into the reserve.
@@ -72,6 +74,7 @@ read. The claims are in `site/src/`: in `rules/`, `desk.stet`, `rows.stet`, `com
 - How far the sheet looks is just as given below, whatever is booked and whatever the clock says.
 - The level counts no fuel but the reading, the later deliveries and fills that are possible. Each
   such fill or delivery is listed just when it starts before the time that the sheet looks to.
+- No fill is planned during an outage or its cool-down, even if the outage ended before the reading.
 - An order's deadline is the last time within the supplier's hours that leaves the lead time, and
   its litres are what fills the tank.
 - As far as the sheet looks, a minute is in a listed Short just when it ends below the reserve.

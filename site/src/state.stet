@@ -93,7 +93,9 @@ pub fn set_join(minutes: JoinMinutes) { @saved.change(it => it.generator.join = 
 
 pub fn set_warm_up(minutes: WarmUpMinutes) { @saved.change(it => it.generator.warm_up = minutes) }
 
-pub fn set_cool_down(minutes: CoolDownMinutes) { @saved.change(it => it.generator.cool_down = minutes) }
+pub fn set_cool_down(minutes: CoolDownMinutes) {
+  @saved.change(it => it.generator.cool_down = minutes)
+}
 
 pub fn set_fuel(rate: LitresAnHour, tank: Tank) {
   @saved.change(it => it.generator = Generator { ..it.generator, rate, tank })

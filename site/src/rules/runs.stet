@@ -42,5 +42,16 @@ pub fn plan(
   }
 
   joined = spans.join(outages, max(join, cool_down + warm_up))
+
+  // The cool-down and the warm-up together are no longer than the gap that was joined.
+  prove every span in joined {
+    every minute in span.from - warm_up..span.to + cool_down {
+      spec within = max(minute - cool_down, span.from)
+      covers(joined, within) and any outage in outages {
+        outage.from - max(join, cool_down + warm_up) <= minute - cool_down < outage.to
+      }
+    }
+  }
+
   joined.map(span => Span { from: span.from - warm_up, to: span.to + cool_down })
 }

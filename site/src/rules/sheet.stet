@@ -447,6 +447,16 @@ pub fn Sheet.with_diesel(
       }
     }
 
+  // No fill, listed or not, is planned during an outage or its cool-down, even if that outage ended
+  // before the reading.
+  spec cool_down = result.setup.generator.cool_down
+  claim result.fuel is :ordered(plan, _, _) and every index, level in plan.track.levels {
+    spec start = diesel.reading.at + index
+    not level.is_filled or every minute in start - cool_down..start + diesel.supplier.fill_minutes {
+      not is_off(rotation, announcements, result.setup, minute)
+    }
+  }
+
   (period, generator, read_at) = (@setup.period(), @setup.generator, diesel.reading.at)
   is_too_old = read_at < period.from - max_reading_days * clock.minutes_a_day
   first_day = if is_too_old {
@@ -511,8 +521,9 @@ pub fn Sheet.plan(self) -> read Plan? {
 
 pub fn Sheet.needs_new_reading(self) -> Bool { @fuel is :ordered(_, :too_long, _) }
 
-// Returns the first minute past the sheet's days that its levels take for quiet, though it's unknown
-// or not in the table. It's none if the sheet's own last minute is one, since that has a row.
+// Returns the first minute past the sheet's days that its levels take for quiet, though it's
+// unknown or not in the table. It's none if the sheet's own last minute is one, since that has a
+// row.
 pub fn Sheet.blind_from(self) -> Int? {
   :ordered(plan, history, blind) = @fuel else return none
   has_levels = history != :too_long and plan.track.course.diesel.reading.at < plan.until
