@@ -79,6 +79,8 @@ read. The claims are in `site/src/`: in `rules/`, `desk.stet`, `rows.stet`, `com
   its litres are what fills the tank.
 - As far as the sheet looks, a minute is in a listed Short just when it ends below the reserve.
   There's a warning just when a Short is listed.
+- The warning that the diesel may not last is given just as below, and the minute that's found for
+  it is the first from the sheet's end that's unknown or not in the table.
 - A run is short only at minutes when no choice of possible fills would have prevented it.
 
 **The changes**
@@ -104,8 +106,8 @@ month from the same date code as the sheet does. They don't follow the page's ow
 - That the warning of missing rows names each stretch once, and is beside the table and on the
   sheet, its copy, its file and its printout.
 - That a run which crosses an end of the sheet is whole unless the sheet warns.
-- The totals, the rows' words, dates and the clock, saving, Undo, and all that's drawn, copied or
-  downloaded.
+- The totals, the words of the rows and the warnings, dates and the clock, saving, Undo, and all
+  that's drawn, copied or downloaded.
 
 `model.tests` compares the runs, gaps, fuel, deadlines, totals and changes with a plain model that
 goes a minute at a time, on drawn tables, notices and generators. `diesel_model.tests` does the same

@@ -96,9 +96,22 @@ pub fn about_runs(sheet: Sheet) -> List<Text> {
   found
 }
 
+// Each of the diesel's warnings is known by its first words, which differ by their 12th letter.
+proof fn are_told_apart(warning: Str) {
+  claim if warning.starts_with("The diesel runs short. ") {
+    warning[4] == 'd' and warning[11] == 'r'
+  }
+
+  claim if warning.starts_with("The diesel may not last: ") {
+    warning[4] == 'd' and warning[11] == 'm'
+  }
+}
+
 pub fn about_diesel(sheet: Sheet) -> List<Text> {
   claim result.any(it => it.starts_with("The diesel runs short. "))
     == (sheet.plan() is some(plan) and not plan.shorts.is_empty())
+  claim result.any(it => it.starts_with("The diesel may not last: "))
+    == (sheet.blind_from() is not none)
 
   :ordered(plan, history, _) = sheet.fuel else return []
   var found = List<Text>()
@@ -120,6 +133,13 @@ pub fn about_diesel(sheet: Sheet) -> List<Text> {
       "The reading is over {max_reading_days} days before the first day, so there are no levels "
         + "or orders. A new reading is needed."
     )
+  }
+
+  prove every warning in found {
+    (not warning.starts_with("The diesel runs short. ") or not plan.shorts.is_empty())
+      and (not warning.starts_with("The diesel may not last: ") or sheet.blind_from() is not none)
+  } by {
+    are_told_apart(warning)
   }
 
   found

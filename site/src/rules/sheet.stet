@@ -136,6 +136,20 @@ pub spec fn is_off(
   }
 }
 
+// No notice covers the minute, or its stage needs a list that the table lacks that day.
+spec fn is_blind(
+  rotation: Rotation,
+  announcements: [Announcement],
+  setup: Setup,
+  minute: Int,
+) -> Bool {
+  spec stage = stage_at(announcements, minute)
+  stage is none or any day: DayNumber {
+    day * 1440 <= minute < (day + 1) * 1440
+      and is_unlisted(rotation, stage, day, setup.includes_lower)
+  }
+}
+
 // The first two steps, which don't depend on the generator.
 data Grid { stretches: List<Stretch>, slots: List<DatedSlot>, outages: List<Span> }
 
@@ -457,6 +471,13 @@ pub fn Sheet.with_diesel(
     }
   }
 
+  // The blind times are the minutes that are unknown or not in the table, as far as it looks.
+  claim result.fuel is :ordered(plan, _, blind) and every minute: Int {
+    covers(blind, minute)
+      == (result.setup.period().from <= minute < plan.until
+        and is_blind(rotation, announcements, result.setup, minute))
+  }
+
   (period, generator, read_at) = (@setup.period(), @setup.generator, diesel.reading.at)
   is_too_old = read_at < period.from - max_reading_days * clock.minutes_a_day
   first_day = if is_too_old {
@@ -507,9 +528,30 @@ fn has_gap_since(time: Int, stretches: [Stretch], rotation: Rotation, setup: Set
 
 // Returns the parts of the span that are unknown, or not in the table.
 fn gaps_in(span: Span, stretches: [Stretch], rotation: Rotation, setup: Setup) -> List<Span> {
+  claim every minute: Int {
+    covers(result, minute)
+      == (span.has(minute) and any part in stretches {
+        part.span.has(minute)
+          and (part.stage is none or any day: DayNumber {
+            day * 1440 <= minute < (day + 1) * 1440
+              and is_unlisted(rotation, part.stage, day, setup.includes_lower)
+          })
+      })
+  }
+
   first_day = clock.day_of(span.from)
   days = days_from(first_day, clock.day_of(span.to - 1) + 1 - first_day)
   unlisted = gaps.unlisted(stretches, days, rotation, setup.includes_lower)
+  prove every day: DayNumber {
+    if day * 1440 < span.to and span.from < (day + 1) * 1440 { days[day - first_day] == day }
+  }
+
+  prove every minute in span.from..span.to {
+    covers(unlisted, minute) == any day: DayNumber {
+      gaps.is_gap(stretches, day, rotation, setup.includes_lower, minute)
+    }
+  }
+
   gaps.unannounced(stretches, span) + unlisted.filter_map(it => it.within(span))
 }
 
@@ -525,10 +567,25 @@ pub fn Sheet.needs_new_reading(self) -> Bool { @fuel is :ordered(_, :too_long, _
 // unknown or not in the table. It's none if the sheet's own last minute is one, since that has a
 // row.
 pub fn Sheet.blind_from(self) -> Int? {
+  spec sheet_ends = @setup.period().to
+  claim (result is not none)
+    == (@fuel is :ordered(plan, history, blind)
+      and history != :too_long
+      and plan.track.course.diesel.reading.at < plan.until
+      and not covers(blind, sheet_ends - 1)
+      and any minute: Int { minute >= sheet_ends and covers(blind, minute) })
+
+  claim if result is some(first) and @fuel is :ordered(_, _, blind) {
+    first >= sheet_ends
+      and covers(blind, first)
+      and every minute in sheet_ends..first { not covers(blind, minute) }
+  }
+
   :ordered(plan, history, blind) = @fuel else return none
   has_levels = history != :too_long and plan.track.course.diesel.reading.at < plan.until
   ends = @setup.period().to
   if not has_levels or blind.any(gap => gap.has(ends - 1)) { return none }
+  prove every gap in blind { covers(blind, gap.from) }
   blind.map(gap => gap.from).filter(from => from >= ends).min()
 }
 
