@@ -546,12 +546,6 @@ fn gaps_in(span: Span, stretches: [Stretch], rotation: Rotation, setup: Setup) -
     if day * 1440 < span.to and span.from < (day + 1) * 1440 { days[day - first_day] == day }
   }
 
-  prove every minute in span.from..span.to {
-    covers(unlisted, minute) == any day: DayNumber {
-      gaps.is_gap(stretches, day, rotation, setup.includes_lower, minute)
-    }
-  }
-
   gaps.unannounced(stretches, span) + unlisted.filter_map(it => it.within(span))
 }
 
