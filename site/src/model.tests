@@ -153,6 +153,12 @@ fn Site.off_nearby(self) -> List<Bool> {
   off
 }
 
+// Leaves out the slots that lie wholly further out than that. The others count to their ends.
+fn Site.off_in_nearby_slots(self) -> List<Bool> {
+  (from, to) = (sheet_starts - 1440, sheet_starts + (@day_count + 1) * 1440)
+  Site { ..self, slots: @slots.filter(it => it.to > from and it.from < to) }.off()
+}
+
 fn Site.unknown(self) -> List<Bool> {
   stages = @stages()
   List.filled_by(all_minutes, it => @is_on_sheet(it) and stages[it] is none)
@@ -223,7 +229,8 @@ test "the runs are the model's as far as a day beyond, and whole unless the shee
 ) {
   site = draw_site(seed)
   (made, off) = (site.sheet(), site.off())
-  expect site.cut_short(made.runs) == site.cut_short(site.sheet_runs_for(site.off_nearby()))
+  expect site.cut_short(made.runs)
+    == site.cut_short(site.sheet_runs_for(site.off_in_nearby_slots()))
 
   if warnings.about_runs(made).is_empty() {
     expected = site.sheet_runs_for(off)

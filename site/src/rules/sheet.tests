@@ -30,6 +30,14 @@ test "runs that cross either end of the sheet are kept whole" {
   expect sheet.outage_minutes() == 150 + 270 and sheet.litres_burned() == 160 + 280
 }
 
+test "a run is joined to a slot that starts within a day of the sheet, but is shed only later" {
+  long = Slot { ..slot(1, 9, 23), minutes: 23 * 60 }
+  announcements = [announced(1, "9 00:00", "10 12:00"), announced(1, "11 00:00", "12 00:00")]
+  setup = Setup { ..two_days(), generator: Generator { ..generator, join: 120 } }
+  sheet = make(Rotation { slots: [long, slot(1, 10, 23)] }, announcements, setup)
+  expect sheet.runs == [during("9 22:50", "11 01:30")]
+}
+
 test "a stage or a day that the table lacks is reported, as is a time with no notice" {
   rotation = Rotation { slots: [slot(1, 8, 10)] }
   announcements = [announced(1, "8 05:00", "9 12:00"), announced(2, "8 09:00", "8 16:00")]
