@@ -295,6 +295,7 @@ In the odd cases:
   entered again when you move the first day.
 - The changes compare the sheet with the same one without its newest notice. If all that's left of a
   run lies beyond an end of the sheet, it's listed as changed, with the times that are left.
+  Those are known only as far as a day beyond, and there's no warning if it goes on further.
 - A new table asks again whether higher stages include the lower ones.
 
 ## The code
