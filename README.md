@@ -31,57 +31,69 @@ print or download. Without a reading, the sheet just says when to refuel.
 ## The rules, and what's proved
 
 These are proved for every input, starting from the table and each notice's periods as they were
-read. The claims are in `site/src/`: in `rules/`, `desk.stet`, `rows.stet`, `comparison.stet` and
-`warnings.stet`.
+read. So a misread notice still gives a wrong sheet, and REVIEWS.md lists wordings that are misread.
+Time that's unknown or not in the table counts only the outages that are known, so the levels can be
+too high there. The claims are in `site/src/`: in `rules/`, `desk.stet`, `rows.stet`,
+`comparison.stet` and `warnings.stet`.
 
 **The table**
 
-- There's a warning of missing rows just when a listed day has an hour or more on end without one.
-  The stretches found are whole, and take in every such hour.
+- There's a warning of missing rows just when one of the table's days has an hour or more on end
+  with no row at any stage. Every such stretch is found, from its start to its end.
 
 **The notices**
 
 - Each minute has the stage from the newest notice that covers it, so a newer notice changes no
-  other minute. That's by time of issue, and then by paste, whatever order they're kept in.
+  other minute. The newest is the last issued, or in a tie the last pasted.
 - Pasting, correcting or removing a notice leaves the others as they are.
 
-**The finished sheet**
+**The runs**
 
-- A minute is listed as unknown just when no notice covers it.
-- It's listed as "Not in the table" just when its stage needs a list that has no cell for that day.
-- The outages are exactly the minutes that the area is off, as far as a day beyond the sheet, and
-  none is in two of them. Once a slot is shed, it's an outage to its end, even past midnight.
-- Whenever the area is off during the sheet's days, a run covers that minute, began at least the
-  warm-up before it, and goes on for at least the cool-down after it. That also holds of a minute
-  beyond those days, if its warm-up or its cool-down reaches into them.
+- A minute of the sheet is listed as unknown just when no notice covers it.
+- It's listed as "Not in the table" just when its stage needs rows that the table lacks that day.
+- The outages are exactly the minutes that the area is off, as far as a day beyond the sheet, and no
+  minute counts twice. Once a slot is shed, it's an outage to its end, even past midnight.
+- Whenever the area is off on the sheet's days, the generator is running. It started at least the
+  warm-up before, and goes on for at least the cool-down after. The same holds of an outage beyond
+  those days, if its warm-up or its cool-down reaches into them.
 - No run is for nothing. Each starts just the warm-up before a minute that's off, and stops just the
   cool-down after one.
 - On the sheet's days, a gap between two outages is run through just when it's within the joining
   limit, or no longer than the cool-down and the warm-up together. Runs never overlap.
 - A run's fuel is its length times the rate, rounded up.
-- Without a reading, no run starts with more than the tank holds or ends below the reserve, and fuel
-  is added only when a run would go into the reserve.
+- The sheet has a row for each of its runs, refuellings, orders, deliveries, Shorts and times that
+  are unknown or not in the table. It has no other rows, and they're in time order.
+- A run's row has that run's start, stop, fuel and level.
+
+**The diesel, without a reading**
+
+- If you refuel as the sheet says, no run starts with more than the tank holds or ends below the
+  reserve. Fuel is added only when a run would go into the reserve.
 - "Refuel while running" is due within its run, at the last minute that the reserve is still whole.
   A run without it lasts to its end.
-- The sheet's rows have every run, refuelling, order, delivery, Short and gap that it lists, and no
-  other, in time order, with the sheet's own times and litres.
 
-**The diesel**
+**The diesel, with a reading**
 
-- Planning from a reading changes nothing on the sheet but its fuel, so it changes no run.
-- Unless the reading is too old, the tank is followed through the sheet's runs, and through every
-  outage from the reading until two weeks after the sheet. The sheet never looks further than that.
-- How far the sheet looks is just as given below, whatever is booked and whatever the clock says.
-- The level counts no fuel but the reading, the later deliveries and fills that are possible. Each
-  such fill or delivery is listed just when it starts before the time that the sheet looks to.
+A fill is a visit by the supplier that the sheet plans, and a Short is a stretch below the reserve.
+"How the diesel is planned", below, says when a fill is possible and when a reading is too old.
+
+- The reading, the deliveries and the supplier's terms change no run.
+- The sheet looks ahead until an order placed after its days could first come, or until its last
+  run's listed stop if that's later. Neither a booking nor the clock changes how far that is.
+- Unless the reading is too old, the level counts the fuel for the sheet's runs, and for every
+  outage with its warm-up and cool-down, from the reading until two weeks after the sheet. The sheet
+  never looks further than that.
+- The level gains no fuel but the deliveries after the reading, and fills that are possible. Each of
+  those is listed just when it starts before the sheet stops looking.
 - No fill is planned during an outage or its cool-down, even if the outage ended before the reading.
 - An order's deadline is the last time within the supplier's hours that leaves the lead time, and
   its litres are what fills the tank.
-- As far as the sheet looks, a minute is in a listed Short just when it ends below the reserve.
-  There's a warning just when a Short is listed.
-- The warning that the diesel may not last is given just as below, and the minute that's found for
-  it is the first from the sheet's end that's unknown or not in the table.
+- From the reading until the sheet stops looking, a minute is in a listed Short just when it ends
+  below the reserve. There's a warning just when a Short is listed.
 - A run is short only at minutes when no choice of possible fills would have prevented it.
+- The sheet warns that the diesel may not last just when it looks past its days into time that's
+  unknown or not in the table, and it finds the first such minute. It leaves that out if there are
+  no levels, or if its own last minute is such a time.
 
 **The changes**
 
@@ -90,24 +102,27 @@ read. The claims are in `site/src/`: in `rules/`, `desk.stet`, `rows.stet`, `com
 - A run that has gone is "In doubt" just when some of its time is now "Not in the table", on the
   sheet's days or a day beyond them, and "Dropped" otherwise.
 
-**Where the proofs stop.** They say nothing of a call that panics, and they take the day of the
-month from the same date code as the sheet does. They don't follow the page's own wiring in
-`state.stet`. These are only tested:
+**Where the proofs stop.** They say nothing of a call that panics, and they trust the code that
+gives a date its day of the month. These are only tested:
 
-- Reading tables and notices, which includes how one notice's own periods are layered. Drawn tables
+- Reading tables and notices, which includes which of one notice's own periods wins. Drawn tables
   are written in drawn layouts and read back, and a row that's then damaged has to be reported.
+- That what you enter reaches the rules, and that their answers reach the page.
+- The wording of rows and warnings, with the figures in it. So an order's deadline and litres, or a
+  Short's times, are proved as they're worked out, and only tested as they're written. A run's "Grid
+  off" times are only tested too.
 - That the changes are from the sheet without its newest notice, and the figures beside them.
-- That the fills are just those of the two rules below, and that the tank burns nothing outside the
-  runs that the table and the notices call for.
+- That gaps are run through before and after the sheet's days too, so that the level counts their
+  fuel and no fill is planned in them. Also that the tank burns nothing outside the runs.
+- That the fills are just those of the two rules below.
 - That booking an order changes no level, no other order and no Short.
 - What won't fit, when the tank is empty, when a Short ends if that's later than the sheet looks,
   the warnings about the reading, and the refusals of a reading or of the supplier's terms.
-- That no row or change is listed twice, and that a table with a short stage is warned of.
-- That the warning of missing rows names each stretch once, and is beside the table and on the
-  sheet, its copy, its file and its printout.
+- That no row, change or stretch of missing rows is listed twice, and that a stage with fewer rows
+  than the others is warned of.
 - That a run which crosses an end of the sheet is whole unless the sheet warns.
-- The totals, the words of the rows and the warnings, dates and the clock, saving, Undo, and all
-  that's drawn, copied or downloaded.
+- The totals, dates and the clock, saving, Undo, and all that's drawn, copied, printed or
+  downloaded, warnings included.
 
 `model.tests` compares the runs, gaps, fuel, deadlines, totals and changes with a plain model that
 goes a minute at a time, on drawn tables, notices and generators. `diesel_model.tests` does the same
