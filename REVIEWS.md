@@ -95,3 +95,111 @@ unless it says otherwise. Only question 5's sheet has a warning.
    "Stage 8 from 16:00 today until further notice." as the first notice. After "Loadshedding is
    suspended until 05:00 on Tuesday.", they say "Tue 2 Mar 04:50 to 22:30, was 17:50–22:30", though
    the run goes on for over a week. The old times name no days, however long that run was.
+
+## 9 January 2027, a second look (a3b5a51)
+
+Nine more bugs: eight kinds of notice, and one table, that are misread with no flag. Each loses a
+needed run, or part of one. The code is as it was for the review above, so its bugs are still open,
+and the numbers here go on from its own.
+
+### What I tried
+
+All of it was in Chromium, on the built page.
+
+- About 180 more notices: sentences out of time order, exceptions, history, and one notice quoted in
+  another. Twelve others were wrapped at each of their spaces in turn.
+- 28 tables, with days on two lines, mistyped times, page breaks and footnotes, and six files.
+- 60 drawn sites with a reading, in three time zones, some across a year's end or a leap day. The
+  copy and the file agreed with the page. Booking all 187 orders, in a random order, changed no run,
+  level, Short or other order.
+- Printing in dark mode, a phone's width, typed dates and figures, South African locales, and the
+  first and last dates allowed. I found nothing wrong there.
+- The clock going on, a sheet opened days later, and a new notice over a booked delivery.
+
+### Bugs, worst first
+
+The setup is the one above, with 15 runs, and each notice is pasted on Monday at 11:00. **Read as**
+shows what was made of it, but nothing is flagged, and no warning tells of it. A flag would also be
+right for any of them.
+
+8. **What holds until a stage starts is put after that stage ends.** "Stage 6 from 16:00 on Tuesday
+   until 22:00. Loadshedding is suspended until 16:00 on Tuesday."
+   - Right: suspended from now until Tue 2 Mar 16:00, which leaves 12 runs, as it does with the two
+     sentences the other way round.
+   - Seen: suspended from Tue 2 Mar 22:00 until Tue *9* Mar 16:00. All 11 runs from Wednesday on are
+     "Dropped", and the three that should go stay.
+   - With "Loadshedding remains suspended until then." or "Until then, loadshedding is suspended."
+     as the second sentence, it's suspended from Tuesday 22:00 until further notice.
+9. **"No loadshedding" suspends it, whatever comes next.** "There will be no loadshedding exemptions
+   until further notice."
+   - Right: no stage is announced, and all 15 runs stay.
+   - Seen: suspended until further notice, and all 15 are "Dropped".
+   - "There will be no loadshedding relief until Friday." and "No loadshedding schedule is available
+     until Friday." each drop 11.
+10. **"Will now be" takes away a day's end.** "Loadshedding will now be suspended on Wednesday."
+    - Right: Wednesday alone, which leaves 13 runs, as it does without "now".
+    - Seen: from Wednesday until further notice, and 11 runs are "Dropped".
+11. **Suspending one stage also suspends the stage that's said to remain.** "Stage 6 is suspended
+    until Friday, and Stage 4 remains until further notice."
+    - Right: Stage 4 throughout, which is 20 runs.
+    - Seen: no loadshedding until Saturday 00:00, and 6 runs.
+    - "Stage 4 remains in place until further notice. Stage 6 has been suspended from 16:00 today."
+      leaves one run.
+12. **An exception is read as the suspension.** "Loadshedding is suspended until Friday, apart from
+    Wednesday."
+    - Right: Wednesday's two runs stay. With "except", such a sentence is flagged.
+    - Seen: suspended *from* Wednesday, so its runs are "Dropped", and Monday's and Tuesday's stay.
+    - "Loadshedding is suspended on Tuesday, excluding 16:00 to 22:00." suspends just those hours,
+      so the run for Tuesday's 20:00 outage starts at 21:50.
+13. **A stage that the notice withdraws wins over the one that it announces.** "Stage 6 from 16:00
+    today until 05:00 on Thursday. Please disregard the earlier notice of Stage 2 on Tuesday."
+    - Right: Stage 6 on Tuesday, and 5,105 L, as with the first sentence alone.
+    - Seen: Stage 2 on Tuesday, and 4,255 L. Tuesday's 00:00, 12:00 and 18:00 outages are missed.
+    - "Eskom previously announced Stage 2 from 05:00 on Tuesday until 05:00 on Thursday." wins in
+      the same way, and so does that older notice when it's quoted under "-----Original
+      Message-----".
+14. **A second line of days is read from the first column, wherever it stands.** In the example's
+    table, put the days on two lines: 1 to 16, and under 2 to 15, the days 18 to 31. The place for
+    17 is blank, as if that cell were lost. Make the sheet for seven days from Thursday 18 March.
+    - Right: the 18th has the column of the 2nd, which it's under, and there are 16 runs, as there
+      are with the 17. Or else the line is reported.
+    - Seen, with tabs or spaces: "Every row was read", and each day from the 18th on has the areas
+      of the day before. Thursday's 03:50 run is at 11:50, and Friday's 11:50 run is at 19:50. The
+      only sign is "days 1–16, 18–31" in the summary, and the sheet says nothing.
+15. **A suspension that has already begun is put on tomorrow.** "Loadshedding was suspended at
+    midnight. Stage 6 from 16:00 until 22:00."
+    - Right: both are Monday's, as they are with "at 00:00 today".
+    - Seen: both are Tuesday's, and Tuesday's 03:50 run is "Dropped".
+16. **A day that's wrapped onto the next line is lost.** "Loadshedding will be suspended from 10:00
+    until 16:00⏎tomorrow. Stage 4 from 16:00 on Tuesday until 05:00 on Wednesday."
+    - Right: suspended on Tuesday, as it is on one line.
+    - Seen: suspended today, and the 11:50 run, 50 minutes away, is "Dropped". Unlike bug 3, the
+      subject is on the right line.
+
+### For the owner to decide
+
+7. **Should a stage that's for someone else be flagged?** "Loadshedding is suspended for public
+   hospitals until further notice." drops all 15 runs, and "Loadshedding is suspended in
+   KwaZulu-Natal until Friday." drops 11. Where a notice has a line for "Eskom customers:" and one
+   for "City customers:", the later line wins.
+8. **Should "this evening" count as pm?** By README.md's rule for "4:00", "Loadshedding is suspended
+   from 9:00 this evening until 05:00 on Tuesday." starts at 09:00, and drops both of Monday's runs.
+9. **Should a period in another year be flagged?** "Stage 6 from 16:00 on 2 March 2026 until 05:00
+   on 4 March 2026." has a mistyped year, and "No run has changed." **Read as** shows no year.
+10. **Should a slot of an odd length be warned of?** With Stage 1's "12:00-14:30" mistyped as
+    "12:00-12:30", Monday's first run stops two hours early. With "12:00-2:30" it runs until
+    Tuesday.
+11. **Should an order stay bookable just after its deadline?** Take a reading of 1,200 L on Monday
+    at 08:00, and "Stage 6 from 16:00 today until 05:00 on Wednesday." The first order is then due
+    in the present minute, and moves with the clock. At 11:05 it's 1,434 L for Tue 11:05. If she
+    phones that in and presses **Book** a minute later, the row has become 1,500 L for Tue 14:30.
+12. **Should a booked delivery be warned of once it falls in a run?** With that reading and no
+    second notice, book the order for Fri 16:15, and paste "Stage 8 on Friday." The tanker now comes
+    during an outage, with no warning. The sheet also orders 851 L for 15:05, so 418 of its 454 L
+    won't fit.
+13. **Should a sheet whose days have gone by say so?** On Thursday 11 March, with the first day left
+    at 1 March, enter a reading of 100 L, which is below the reserve. It says "none to order", and
+    has no warning. The banner has gone, and there's a small **Start from today** button.
+14. **Should a file that isn't UTF-8 be opened?** A CSV in Windows-1252 with an en dash in its times
+    gets "That file isn't text. Save it as CSV". Beside that is "Every row was read", which is about
+    the old table.
