@@ -213,9 +213,13 @@ fn Site.runs_for(self, off: [Bool]) -> List<Span> {
   spans_of(running)
 }
 
-fn Site.sheet_runs_for(self, off: [Bool]) -> List<Span> {
+fn Site.has_on_sheet(self, run: Span) -> Bool {
   from = origin() + sheet_starts
-  @runs_for(off).filter(run => run.to > from and run.from < from + @day_count * 1440)
+  run.to > from and run.from < from + @day_count * 1440
+}
+
+fn Site.sheet_runs_for(self, off: [Bool]) -> List<Span> {
+  @runs_for(off).filter(run => @has_on_sheet(run))
 }
 
 // Cuts runs off a day beyond the sheet's ends.
@@ -320,8 +324,23 @@ fn Site.first_refuelling(self, runs: [Span]) -> Int? {
 
 fn share_a_minute(a: Span, b: Span) -> Bool { max(a.from, b.from) < min(a.to, b.to) }
 
+// A changed run that's wholly off the sheet may be cut off a day beyond it.
+fn Site.as_far_as_known(self, found: [Change]) -> List<Change> {
+  found.map(change => {
+    (from, to) = @cut_short([change.run])[0]
+    if @has_on_sheet(change.run) { change } else { Change { ..change, run: Span { from, to } } }
+  })
+}
+
 test "the changes are the model's, and nothing is dropped that still has an outage" (seed: u64) {
-  site = draw_site(seed)
+  expect_the_models_changes(draw_site(seed))
+}
+
+test "all that's left of a run may go on for more than a day beyond the sheet" {
+  expect_the_models_changes(draw_site(540543021))
+}
+
+fn expect_the_models_changes(site: Site) {
   (made, previous) = (site.sheet(), site.without_newest())
   found = comparison.since_previous(site.rotation(), site.desk().notices_in_order(), made)
   expect (found is none) == (site.notices.size == 1)
@@ -337,7 +356,8 @@ test "the changes are the model's, and nothing is dropped that still has an outa
   if [made, previous.sheet()].any(it => not warnings.about_runs(it).is_empty()) { return }
 
   (before, after) = (previous.sheet_runs_for(previous.off()), site.sheet_runs_for(site.off()))
-  everywhere = site.runs_for(site.off())
+  beyond = site.runs_for(site.off_in_nearby_slots()).filter(it => not site.has_on_sheet(it))
+  everywhere = after + beyond
   var expected = List<Change>()
   for run in everywhere.filter(it => not before.has(it)) {
     was = before.filter(it => share_a_minute(it, run))
@@ -355,7 +375,8 @@ test "the changes are the model's, and nothing is dropped that still has an outa
     }
   }
 
-  expect compared.changes == expected.sorted_by(it => it.run.from)
+  expect site.as_far_as_known(compared.changes)
+    == site.as_far_as_known(expected.sorted_by(it => it.run.from))
   expect compared.running == after.sum(it => it.to - it.from) - before.sum(it => it.to - it.from)
   expect compared.litres == site.litres_for(after) - site.litres_for(before)
   expect compared.unknown == site.unknown().count(it => it) - previous.unknown().count(it => it)
