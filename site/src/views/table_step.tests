@@ -1,4 +1,5 @@
-import test_tabs { css, open_tab }
+import test_tabs { BrowserTab, css, open_tab }
+import ../example
 import ../helpers {
   open_with, outages_shown, runs_shown, small_desk, small_table, table_without, totals_shown,
   week_desk,
@@ -110,5 +111,43 @@ test "half a table is used, with a warning beside it and on every form of the sh
   tab.set_printing(true)
   for text in [tab.copied() else "", tab.downloads()[0].text(), tab.screen()] {
     expect text.lines().count(line => line.contains(warning)) == 1
+  }
+}
+
+// The example's table, with the days 17 to 31 on a line under the days 1 to 15.
+fn with_two_lines_of_days(mark: Str, seventeenth: Str) -> Text {
+  first = List.filled_by(16, it => "{it + 1}").join(mark)
+  second = List.filled_by(14, it => "{it + 18}").join(mark)
+  rows = example.table.lines()[1..].map(line => if line.starts_with("Stage") {
+    "{line}"
+  } else {
+    line.words().list().map(it => "{it}").join(mark)
+  })
+
+  "Day{mark}{first}\n{mark}{seventeenth}{mark}{second}\n{rows.join("\n")}"
+}
+
+fn paste_table(tab: BrowserTab, text: Str) {
+  tab.type(css("textarea"), "")
+  tab.paste(css("textarea"), text)
+}
+
+test "a second line of days that has lost its 17 is reported, until that's mended" {
+  for mark in ["\t", "  "] {
+    var desk = week_desk()
+    desk.first_day += 17
+    tab = open_with(desk)
+    tab.click("Edit table")
+    paste_table(tab, with_two_lines_of_days(mark, ""))
+    expect tab.texts(css("dialog .warning-note"))
+      == ["Line 2: It starts at day 18, but the days above it end at 16."]
+    expect tab.is_disabled("Use this table")
+
+    paste_table(tab, with_two_lines_of_days(mark, "17"))
+    tab.click("Use this table")
+    tab.click(yes)
+    expect runs_shown(tab).size == 16 and totals_shown(tab).contains("| 3,632 L |")
+    expect runs_shown(tab)[0].starts_with("Run 1 | Thu 18 Mar 03:50 | 06:30")
+    tab.close()
   }
 }
