@@ -38,7 +38,9 @@ test "a column may be for two days of the month" {
     "1/1 22:00+120 4", "1/17 22:00+120 4", "1/18 22:00+120 5", "1/2 22:00+120 5", "1/3 22:00+120 6",
   ]
   expect slots_of("Day 1/17 2/18 3\nStage 1 22:00-24:00 4 5 6") == expected
-  expect slots_of("Stage 1\n\t1\t2\t3\n\t17\t18\t\n22:00-24:00\t4\t5\t6") == expected
+  expect slots_of("Stage 1\n\t1\t2\t3\n\t4\t5\t\n22:00-24:00\t4\t5\t6") == [
+    "1/1 22:00+120 4", "1/2 22:00+120 5", "1/3 22:00+120 6", "1/4 22:00+120 4", "1/5 22:00+120 5",
+  ]
 }
 
 test "a row that can't be read is reported by its line" {
@@ -111,7 +113,7 @@ fn draw_table(edit rng: Rng) -> DrawnTable {
   (width, is_paired) = [(2, false), (3, false), (4, true), (16, true), (31, false)][rng.below(5)]
   columns = List.filled_by(
     width,
-    i => [i + 1, i + 17].filter(day => day == i + 1 or (is_paired and day <= 31)),
+    i => [i + 1, i + 1 + width].filter(day => day == i + 1 or (is_paired and day <= 31)),
   )
   (first_stage, stages) = (1 + rng.below(14), 1 + rng.below(3))
   (first_start, minutes) = (rng.below(16) * 30, 30 + rng.below(24) * 30)
@@ -469,5 +471,33 @@ test "under days with no label, a line with none is the same days, other days or
   for (line, is_row) in [(";1;2;3", false), (";4;5;6", false), (";2;3;4", true), (";3;4;5", true)] {
     text = ";1;2;3\nStage 1\n06:00-08:30;7;1;1\n{line}\n10:00-12:30;7;7;7"
     expect (line, read(text).problems.map(it => it.line)) == (line, if is_row { [4] } else { [] })
+  }
+}
+
+test "whichever day is lost from the lines of days, no other gets the wrong areas" (seed: u64) {
+  var rng = random.new(seed)
+  layout = draw_layout(edit rng)
+
+  // A column with no areas, or with two in each cell, can hide that the others have moved.
+  var drawn = draw_table(edit rng)
+  (column, areas) = ([0, drawn.columns.size - 1][rng.below(2)], rng.below(4))
+  for edit row in drawn.rows {
+    if areas < 3 { row.areas[column] = List.filled_by(areas, it => it + 1) }
+  }
+
+  (whole, right) = (write(edit rng, drawn, layout), drawn.slots())
+  for at, line in whole {
+    days = line.cells.filter(cell => cell != "" and table_line.read_numbers(cell) is not none)
+    if line.row is not none or days.is_empty() { continue }
+    for day in [days[0], days[days.size - 1], days[rng.below(days.size)]] {
+      cell = line.cells.find(day) else panic("it's one of the line's cells")
+      var blanked = copy whole, closed_up = copy whole
+      blanked[at].cells[cell] = ""
+      closed_up[at].cells.remove(cell)
+      for text in [layout.text(blanked), layout.text(closed_up)] {
+        expect (text, read(text).rotation.slots.first_where(it => not right.has(it)))
+          == (text, none)
+      }
+    }
   }
 }
