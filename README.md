@@ -106,7 +106,8 @@ A fill is a visit by the supplier that the sheet plans, and a Short is a stretch
 gives a date its day of the month. These are only tested:
 
 - Reading tables and notices, which includes which of one notice's own periods wins. Drawn tables
-  are written in drawn layouts and read back, and a row that's then damaged has to be reported.
+  are written in drawn layouts and read back, and a row that's then damaged has to be reported. A
+  day that's lost from the lines of days must give no other day the wrong areas.
 - That what you enter reaches the rules, and that their answers reach the page.
 - The wording of rows and warnings, with the figures in it. So an order's deadline and litres, or a
   Short's times, are proved as they're worked out, and only tested as they're written. A run's "Grid
@@ -138,6 +139,9 @@ notices are made up in the style of real ones, and none was copied from a munici
   under the last day, since a spare blank may have taken the lost cell's place.
 - A line with no label whose numbers count up is more days if it's right under the days. Lower down
   it's reported, unless the days had no label either, and it starts as they do or has none of them.
+- A line of days that's right under another is reported unless it counts on from it.
+- Days that start after the 1st may have lost their first. So a line of days under them is reported
+  if it starts further left, and so is a row that has more cells, even blank ones.
 - The days need no label, since published tables often have none. Without one, a row that has lost
   its times, and whose areas count up just as more days would, is taken for days.
 - If a listed day's rows, of all stages together, leave an hour or more of the clock uncovered, one

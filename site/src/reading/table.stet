@@ -54,9 +54,8 @@ fn Reader.read_line(edit self, text: Str) {
   line = table_line.split(text, @separator)
   if not has_digit(text) { return @read_title(line.label()) }
   if line.header() is some(header) and not @is_really_a_row(header) {
-    @add_header(header)
     if line.label().stage is some(stage) { @stage = stage }
-    return
+    return @add_header(header)
   }
 
   @is_after_header = false
@@ -82,12 +81,13 @@ fn Reader.is_really_a_row(self, header: Header) -> Bool {
   if @is_after_header { return false }
   days_above = above.days.flatten()
   not above.title.is_empty()
-    or (header.days[0][0] != days_above[0]
+    or (header.first_day() != above.first_day()
       and header.days.flatten().any(day => days_above.has(day)))
 }
 
 // Some tables have the days 17 to 31 on a second line, under the days 1 to 16.
 fn Reader.add_header(edit self, header: Header) {
+  flaw = if @is_after_header and @header is some(above) { flaw_under(above, header) } else { none }
   if @is_after_header and edit @header is some(above) and header.days.size <= above.days.size {
     for column, days in header.days { above.days[column].extend(days) }
   } else {
@@ -95,6 +95,21 @@ fn Reader.add_header(edit self, header: Header) {
   }
 
   @is_after_header = true
+  if flaw is some(message) { fail BadRow { message } }
+}
+
+// Both lines are read from their first days, so a day that either has lost would move the others.
+fn flaw_under(above: Header, header: Header) -> Text? {
+  (first, last_above) = (header.first_day(), try above.days.flatten().max())
+  if first != last_above + 1 {
+    return "It starts at day {first}, but the days above it end at {last_above}."
+  }
+
+  if header.first_column < above.first_column and above.first_day() > 1 {
+    return "It starts further left than the days above it, which may have lost their first."
+  }
+
+  none
 }
 
 // A title such as "Stage 2 schedule, 2027" has no times, and too few numbers to be a row.
@@ -154,6 +169,11 @@ fn Reader.read_row(edit self, whole: Line) {
     fail BadRow {
       message: "It may have lost a cell. Put “-” under the last day if that has no area.",
     }
+  }
+
+  // With a blank under the last day, a row still fits days that have lost their first.
+  if cells.size > header.cell_count - header.first_column and header.first_day() > 1 {
+    fail BadRow { message: "It's longer than the line of days, which may have lost its first." }
   }
 
   for column, days in header.days {

@@ -501,3 +501,15 @@ test "whichever day is lost from the lines of days, no other gets the wrong area
     }
   }
 }
+
+test "each line of days has to count on from the one above, and stand under it" {
+  row = "Stage 1 06:00-08:30"
+  expect slots_of("Day 1 2\n3 4\nMon Tue\n5 6\n{row} 7 8").size == 6
+  expect slots_of("17;18\n{row};7;8") == ["1/17 06:00+150 7", "1/18 06:00+150 8"]
+  expect problems_of("Day 1 2 3\n4 5\n7 8 9\n{row} 7 8 9")
+    == ["3: It starts at day 7, but the days above it end at 5."]
+  expect problems_of("Day;;2;3\n;4;5;\n{row};-;8;9")
+    == ["2: It starts further left than the days above it, which may have lost their first."]
+  expect problems_of("Day;2;3\n{row};7;8;")
+    == ["2: It's longer than the line of days, which may have lost its first."]
+}

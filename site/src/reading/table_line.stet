@@ -110,6 +110,8 @@ pub data Header {
   has_stage_column: Bool,
 }
 
+pub fn Header.first_day(self) -> Int { @days[0][0] }
+
 // Returns none unless the line's cells count up through days of the month.
 pub fn Line.header(self) -> Header? {
   label = @label()

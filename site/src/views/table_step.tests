@@ -145,6 +145,7 @@ test "a second line of days that has lost its 17 is reported, until that's mende
 
     paste_table(tab, with_two_lines_of_days(mark, "17"))
     tab.click("Use this table")
+    tab.type("Your area", "7")
     tab.click(yes)
     expect runs_shown(tab).size == 16 and totals_shown(tab).contains("| 3,632 L |")
     expect runs_shown(tab)[0].starts_with("Run 1 | Thu 18 Mar 03:50 | 06:30")
