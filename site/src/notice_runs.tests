@@ -1,0 +1,33 @@
+// What a second notice does to a week at Stage 3, which by itself has 15 runs and burns 3,405 L.
+import ./desk
+import ./helpers { week_desk }
+import ./reading/notice
+import ./reading/table
+import ./rules/clock
+import ./rules/helpers as times { march }
+import ./rules/sheet { Sheet }
+
+fn sheet_after(text: Str) -> Sheet {
+  var entered = week_desk()
+  entered.add_notice(march("1 11:00"), text)
+  rotation = table.read(entered.table).rotation
+  setup = entered.setup(rotation) else panic("the week has its area")
+  sheet.make(rotation, desk.announcements_in(entered.notices), setup)
+}
+
+// Lists the notice's periods, then its flags, and then the week's runs and litres.
+fn outcome(text: Str) -> List<Text> {
+  (reading, made) = (notice.read(text, march("1 11:00")), sheet_after(text))
+  reading.statements.map(it => "{it.stage}: {clock.span_text(it.span)}")
+    + reading.unread.map(it => it.reason)
+    + ["{made.runs.size} runs, {made.litres_burned()} L"]
+}
+
+test "a suspension for one day ends with it, though it says “now”" {
+  expect outcome("Loadshedding will now be suspended on Wednesday.")
+    == ["0: Wed 3 Mar 00:00 to Thu 00:00", "13 runs, 2951 L"]
+  expect outcome("Loadshedding will now be suspended from Wednesday.")
+    == ["0: Wed 3 Mar 00:00 until further notice", "4 runs, 908 L"]
+  expect outcome("Loadshedding is now suspended until Wednesday.")
+    == ["0: Mon 1 Mar 11:00 to Thu 4 Mar 00:00", "9 runs, 2043 L"]
+}
