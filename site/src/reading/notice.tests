@@ -1288,3 +1288,49 @@ test "after “thereafter”, a weekday counts from the previous period's last d
     }
   }
 }
+
+// Each has a # for the day that says when its period starts, and an @ for what's announced.
+const days_that_start: List<Text> = [
+  "@ on #",
+  "On #, @",
+  "@ from #",
+  "@ on # until 22:00",
+  "@ on # from 16:00",
+  "@ from # until Friday",
+  "#: @",
+  "#:\n@",
+  "#:\n@ until 22:00",
+  "From #:\n@",
+  "# and Friday:\n@",
+  "Stage 1 until 12:00. @ on #",
+]
+
+test "where a day says when a period starts, “now” changes nothing" {
+  for place in days_that_start {
+    for said in [
+      "Loadshedding will now be suspended", "Loadshedding is now suspended",
+      "Now loadshedding is suspended", "Stage 4 is now suspended", "There is now no loadshedding",
+      "Stage 6 will now be implemented", "Loadshedding is now at Stage 6",
+    ] {
+      for day in ["today", "tomorrow", "Monday", "Wednesday", "3 March"] {
+        text = place.replace("#", day).replace("@", said)
+        expect (text, on_monday(text))
+          == (text, on_monday(text.replace(" now ", " ").replace("Now l", "L")))
+      }
+    }
+  }
+}
+
+test "what starts at once lasts beyond today, but not beyond a later day of its own" {
+  for at_once in ["with immediate effect", "immediately", "under way", "from now"] {
+    for place in ["@ today", "Monday, 1 March 2027: @", "Today:\n@"] {
+      expect on_monday(place.replace("@", "Stage 6 {at_once}"))
+        == ["6: Mon 1 Mar 11:00 until further notice"]
+    }
+  }
+
+  expect on_monday("Loadshedding on Wednesday is suspended with immediate effect.")
+    == ["0: Wed 3 Mar 00:00 to Thu 00:00"]
+  expect on_monday("Today:\nStage 6 from 16:00 until 22:00.\nStage 2 now until 16:00.")[1]
+    == "2: Mon 1 Mar 11:00 to 16:00"
+}
