@@ -185,6 +185,8 @@ is read as "on Thursday", and "Ahead of the rugby on Sunday:" is a heading for S
 - A stage with a start and no end lasts until its notice's next one, or until further notice.
   If the next gives only an earlier time of day, that's on the day after if it says "then", and is
   flagged if it doesn't. "Until Friday" includes Friday.
+- Where a day says when a period starts, "now" changes nothing. That goes for a heading's day too,
+  even if it's today's date. "From now", and "with immediate effect" today, still have no end.
 - A start is right where the previous period ends if it gives that weekday and time, or gives just
   that time after "thereafter", "then" or "followed by".
 - Otherwise "from 05:00 until 16:00 on Sunday" is all on Sunday, while "from 16:00 until 05:00 on

@@ -22,7 +22,8 @@ pub data Clause {
   start: Point = Point {},
   end: Point = Point {},
   says_from: Bool = false,
-  starts_now: Bool = false,
+  says_now: Bool = false,
+  is_at_once: Bool = false,
   is_under_way: Bool = false,
   gives_way: Bool = false,
   follows_on: Bool = false,
@@ -60,7 +61,7 @@ fn without_old_stage(sentence: [Token]) -> List<Token> {
     }
 
     if token == :stage(0) {
-      subject = kept.find_last_where(it => not is_filler(it) and it != :continues)
+      subject = kept.find_last_where(it => not is_filler(it) and it is not :continues | :now)
       if subject is some(at) and is_stage(kept[at]) { kept.remove(at) }
     }
 
@@ -103,7 +104,8 @@ fn read(tokens: [Token], is_daily: Bool) -> Clause {
         else fail Unclear { reason: "Stages go up to 16." }
       :from => (is_at_end, clause.says_from) = (false, true)
       :until if is_an_end(tokens, at) => (is_at_end, is_in_reason) = (true, false)
-      :now => clause.starts_now = true
+      :now => clause.says_now = true
+      :at_once => clause.is_at_once = true
       :continues => {
         clause.is_under_way = true
         if not is_in_reason and is_said_of_stage(tokens, at) { clause.gives_way = true }
@@ -252,7 +254,7 @@ fn is_said_of_stage(tokens: [Token], verb_at: Size) -> Bool {
 
   stage_at = tokens.find_where(is_stage) else return false
   between = tokens[min(stage_at, verb_at) + 1..max(stage_at, verb_at)]
-  between.all(it => is_filler(it) or it is :until | :now) and between.count(it => it == :other) <= 2
+  between.all(it => is_filler(it) or it is :until | :now | :at_once) and between.count(it => it == :other) <= 2
 }
 
 // Whether a sentence says when something starts or stops, as "This continues until Friday" does.

@@ -302,7 +302,7 @@ fn Reader.start_of(self, part: Clause) -> Int? {
   }
 
   if part.start.time is some(time) { return @place_start(time, part) }
-  if part.starts_now and not part.follows_on { return none }
+  if @starts_now(part) and not part.follows_on { return none }
   if part.follows_on {
     return @ended else fail @nothing_before("It isn't clear what it follows.")
   }
@@ -325,6 +325,17 @@ fn Reader.start_of(self, part: Clause) -> Int? {
   }
 
   if is_later { midnight(day) } else { none }
+}
+
+// In "will now be suspended on Wednesday", or under that day's heading, "now" isn't a start.
+fn Reader.starts_now(self, part: Clause) -> Bool {
+  if part.start.day is some(name) {
+    return part.is_at_once and @start_day(name, part) == clock.day_of(@issued)
+  }
+
+  is_first_under_day = @heading?.is_this_week == false and @statements.size == @heading_at
+  has_heading_day = is_first_under_day or @is_under_later_day()
+  part.is_at_once or (part.says_now and (part.says_from or not has_heading_day))
 }
 
 fn Reader.start_on(self, name: DayName, time: Int, part: Clause) -> Int {
@@ -421,7 +432,7 @@ fn Reader.end_of(self, part: Clause, from: Int) -> Int? {
 
   if part.end.time is some(time) { return from + clock.minute_of_day(time - from - 1) + 1 }
   if part.is_until_further_notice { return forever }
-  has_start = part.start.time is not none or part.says_from or part.starts_now or part.follows_on
+  has_start = part.start.time is not none or part.says_from or @starts_now(part) or part.follows_on
   is_from_heading = @heading?.says_from == true and not part.start.is_given()
   if has_start or is_from_heading { none } else { midnight(clock.day_of(from) + 1) }
 }

@@ -12,6 +12,7 @@ pub type Token =
   | day(DayName, Lead)
   | of_day(DayName, Lead)
   | now
+  | at_once
   | continues
   | resumes
   | further_notice
@@ -84,7 +85,7 @@ pub fn starts_with_loadshedding(words: [Text]) -> Bool {
 
 // A dash means "until" in "16:00 - 22:00", but not in "Stage 4 - 16:00" or "until 22:00 - Monday".
 fn ends_in_a_start(tokens: [Token]) -> Bool {
-  before = tokens.find_last_where(it => it is not :time(_) | :day(_, _) | :now)
+  before = tokens.find_last_where(it => it is not :time(_) | :day(_, _) | :now | :at_once)
   not tokens.is_empty() and before != tokens.size - 1 and before.map(at => tokens[at]) != :until
 }
 
@@ -119,7 +120,7 @@ fn read_phrase(words: [Text], lead: Lead) -> (List<Token>, Size)? {
     ["announced" | "communicated" | "said", "on" | "at", ..] => ([:hint(:event)], 1)
     ["further", "notice", ..] => ([:further_notice], 2)
     ["to", "be" | "stay" | "remain", "suspended", ..] => ([], 1)
-    ["under", "way", ..] => ([:now], 2)
+    ["under", "way", ..] => ([:at_once], 2)
     ["after", "which" | "that", ..] => ([:thereafter], 2)
     ["every" | "each", "day" | "night", ..] => ([:daily], 2)
     ["every" | "each", "morning" | "afternoon" | "evening" | "other" | "second", ..] =>
@@ -169,7 +170,8 @@ fn read_hidden_days(word: Str, lead: Lead) -> List<Token>? {
 fn meaning_of(word: Str) -> Token {
   match word {
     "suspended" => :stage(0)
-    "now" | "immediate" | "immediately" | "underway" => :now
+    "now" => :now
+    "immediate" | "immediately" | "underway" => :at_once
     "remain" | "remains" | "continue" | "continues" => :continues
     "resume" | "resumes" | "resumed" => :resumes
     "from" | "starting" => :from
