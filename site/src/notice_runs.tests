@@ -31,3 +31,23 @@ test "a suspension for one day ends with it, though it says “now”" {
   expect outcome("Loadshedding is now suspended until Wednesday.")
     == ["0: Mon 1 Mar 11:00 to Thu 4 Mar 00:00", "9 runs, 2043 L"]
 }
+
+const before_or_after =
+  "It could come before the period above it, or after. Give its start, or say “thereafter”."
+
+test "a suspension that could come before Stage 6 isn't put in the week after" {
+  (first, stage_6) = ("Stage 6 from 16:00 on Tuesday until 22:00.", "6: Tue 2 Mar 16:00 to 22:00")
+  expect outcome("{first} Loadshedding is suspended until 16:00 on Tuesday.")
+    == [stage_6, before_or_after, "15 runs, 3575 L"]
+  expect outcome("{first} Loadshedding remains suspended until 16:00 on Tuesday.")
+    == [stage_6, "0: Mon 1 Mar 11:00 to Tue 16:00", "12 runs, 2894 L"]
+}
+
+test "“thereafter”, or a period before that's already under way, settles where a suspension goes" {
+  (first, tuesday) = ("Stage 6 from 16:00 until 05:00.", "0: Tue 2 Mar 05:00 to 16:00")
+  expect outcome("{first} Loadshedding is suspended until 16:00.")[1] == before_or_after
+  for opening in ["{first} Thereafter,", "Stage 6 until 05:00 on Tuesday."] {
+    found = outcome("{opening} Loadshedding is suspended until 16:00.")
+    expect found[1] == tuesday and found.size == 3
+  }
+}
