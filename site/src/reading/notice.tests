@@ -1334,3 +1334,50 @@ test "what starts at once lasts beyond today, but not beyond a later day of its 
   expect on_monday("Today:\nStage 6 from 16:00 until 22:00.\nStage 2 now until 16:00.")[1]
     == "2: Mon 1 Mar 11:00 to 16:00"
 }
+
+test "a period with no start follows the one above, unless it could come before that" (seed: u64) {
+  var rng = random.new(seed)
+  issued = at("8 10:00") + rng.below(7) * minutes_a_day
+
+  // There may be a first period, and then the last one could come between the two.
+  free_from = issued + [0, 1 + rng.below(40)][rng.below(2)] * 60
+  opening = if free_from > issued { "Stage 1 from now until {when(free_from)}. " } else { "" }
+  from = free_from + rng.below(50) * 60
+  to = from + (1 + rng.below(23)) * 60
+  above = "{opening}Stage 6 from {when(from)} until {when(to)}"
+  end = [from, free_from + (1 + rng.below(140)) * 60][rng.below(2)]
+  for (said, every_so_often) in [(when(end), 7 * 1440), (clock.time_text(end), 1440)] {
+    first_end = free_from + 1 + (end - free_from - 1).floor_mod(every_so_often)
+    after = Span { from: to, to: to + 1 + (end - to - 1).floor_mod(every_so_often) }
+    for last in ["loadshedding is suspended", "Stage 2"] {
+      for (link, is_settled) in [
+        (".", false), (", and", false), (". Thereafter,", true), (", then", true),
+        (", after which", true), (". Afterwards,", true), (", whereafter", true), (", when", true),
+      ] {
+        text = "{above}{link} {last} until {said}."
+        reading = read(text, issued)
+        placed = reading.statements.first_where(it => it.stage is 0 | 2)?.span
+        is_flagged = first_end <= from and not is_settled
+        expect (text, placed) == (text, if is_flagged { none } else { after })
+        expect reading.unread.size == if is_flagged { 1 } else { 0 }
+      }
+    }
+  }
+}
+
+test "nor is it put late after an open end, a flag, a pattern, two periods or a heading" {
+  for text in [
+    "Stage 6 from 16:00 on Wednesday. Suspended until 16:00 on Tuesday.",
+    "Stage 6 on Wednesday. Stage 8 is possible. Suspended until 16:00 on Tuesday.",
+    "Stage 6 daily from 16:00 to 22:00 until Thursday. Suspended until 16:00.",
+    "Stage 6 on Wednesday, then Stage 6 until 05:00. Suspended until 16:00 on Tuesday.",
+    "Tuesday:\nStage 6: 16:00 - 22:00\nNo loadshedding until 16:00",
+  ] {
+    reading = read(text, at("2027-03-01 11:00"))
+    expect (text, reading.statements.all(it => it.stage == 6)) == (text, true)
+    expect reading.unread.any(it => it.reason.starts_with("It could come before the period above"))
+  }
+
+  expect on_monday("Tuesday:\nStage 6: 05:00 - 16:00\nNo loadshedding until 22:00")
+    == ["6: Tue 2 Mar 05:00 to 16:00", "0: Tue 2 Mar 16:00 to 22:00"]
+}
