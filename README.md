@@ -187,6 +187,10 @@ is read as "on Thursday", and "Ahead of the rugby on Sunday:" is a heading for S
   flagged if it doesn't. "Until Friday" includes Friday.
 - Where a day says when a period starts, "now" changes nothing. That goes for a heading's day too,
   even if it's today's date. "From now", and "with immediate effect" today, still have no end.
+- A period with no start follows the one before it. It's flagged if, without that one, it would end
+  by that one's start. If it ends on a weekday, that goes for every period above it under its
+  heading. "Thereafter", "then", "followed by" and "until 16:00, when" settle it, and a stage that
+  "remains" or "continues" is already under way.
 - A start is right where the previous period ends if it gives that weekday and time, or gives just
   that time after "thereafter", "then" or "followed by".
 - Otherwise "from 05:00 until 16:00 on Sunday" is all on Sunday, while "from 16:00 until 05:00 on

@@ -94,6 +94,8 @@ fn edges_in(span: Span, edges: [Int]) -> (Int, Int) {
 // `last_end` is when the statement before this one ended, if it said, and `ended` is the same
 // unless a heading or an unread sentence has come since. `heading_day` is none under a heading that
 // doesn't come to one day, and `heading_at` is how many statements came before the heading.
+// `gaps` has, for each statement since, where one with no start would have begun, and where it
+// does.
 type Reader {
   issued: Int,
   day: Int,
@@ -102,6 +104,7 @@ type Reader {
   heading: Heading? = none,
   heading_day: Int? = none,
   heading_at: Size = 0,
+  gaps: List<(Int, Int)> = [],
   is_last_unfinished: Bool = false,
   statements: List<Statement> = [],
 }
@@ -142,6 +145,7 @@ fn Reader.read_section(edit self, section: Section) -> List<Unread> {
 fn Reader.begin(edit self, heading: Heading) {
   previous = @heading_day
   (@heading, @heading_day, @heading_at, @ended) = (heading, none, @statements.size, none)
+  @gaps = []
   @heading_day = heading.day(clock.day_of(@issued), previous) catch e {
     fail Unclear { reason: "{e.reason} {mend_heading}" }
   }
@@ -264,6 +268,13 @@ fn Reader.add(edit self, part: Clause) {
     }
   }
 
+  if start is not none and @could_come_earlier(part, to) {
+    fail Unclear {
+      reason: "It could come before the period above it, or after. "
+        + "Give its start, or say “thereafter”.",
+    }
+  }
+
   // A stage that was given no end lasts until the notice's next one starts.
   if @is_last_unfinished and edit @statements.last() is some(last) and last.span.from < from {
     last.span = Span { from: last.span.from, to: from }
@@ -276,10 +287,19 @@ fn Reader.add(edit self, part: Clause) {
     gives_way: part.gives_way,
   })
 
+  @gaps.push((@ended else @opening_of(@day) else @issued, from))
   @is_last_unfinished = end is none
   @ended = if to < forever { to } else { none }
   @last_end = @ended
   @day = clock.day_of(from)
+}
+
+// Whether a period with no start, which was read as ending at `to`, would end by the start of the
+// one above if that weren't there. A weekday could be a week out, so that's tried for each above.
+fn Reader.could_come_earlier(self, part: Clause, to: Int) -> Bool {
+  if part.start.is_given() or part.follows_on or not part.end.is_given() { return false }
+  gaps = if part.end.day is some(:weekday(_)) { @gaps[..] } else { @gaps.last_items(1) }
+  gaps.any(((opens, closes)) => (@end_of(part, opens) else forever) <= closes < to)
 }
 
 // Whether the words that were read as `to` also fit a time shortly before the notice's own.

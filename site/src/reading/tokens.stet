@@ -1,5 +1,6 @@
 // Splits a notice into sentences, and a sentence into the few kinds of word that matter.
 import ../rules/clock
+import ./clause
 import ./dates { DayName }
 import ./hints { Hint }
 import ./lead { Lead }
@@ -66,6 +67,7 @@ pub fn read(words: [Text]) -> List<Token> {
   while at < words.size {
     if words[at] == "-" and ends_in_a_start(tokens) { tokens.push(:until) }
     if suspension.doubt(words, at) is some(word) { tokens.push(:doubt(word)) }
+    if words[at] == "when" and ends_a_period(tokens) { tokens.push(:thereafter) }
     (found, used) = read_phrase(words[at..], lead) else (read_word(words[at], lead), 1)
     lead = lead.after(words[at..], found)
     tokens.extend(found)
@@ -87,6 +89,13 @@ pub fn starts_with_loadshedding(words: [Text]) -> Bool {
 fn ends_in_a_start(tokens: [Token]) -> Bool {
   before = tokens.find_last_where(it => it is not :time(_) | :day(_, _) | :now | :at_once)
   not tokens.is_empty() and before != tokens.size - 1 and before.map(at => tokens[at]) != :until
+}
+
+// "When" means "thereafter" in "Stage 4 until 16:00, when Stage 2 will resume".
+fn ends_a_period(tokens: [Token]) -> Bool {
+  at = tokens.find_last_where(it => it is not :time(_) | :day(_, _) | :part_of_day | :night | :pause)
+    else return false
+  tokens[at] == :until and tokens[at..].any(clause.is_time) and tokens.any(clause.is_stage)
 }
 
 // Commas, dashes and colons become words of their own, except inside a date or a time.
@@ -176,7 +185,7 @@ fn meaning_of(word: Str) -> Token {
     "resume" | "resumes" | "resumed" => :resumes
     "from" | "starting" => :from
     "until" | "till" | "to" | "through" => :until
-    "thereafter" | "then" | "followed" => :thereafter
+    "thereafter" | "then" | "followed" | "whereafter" | "afterwards" => :thereafter
     "daily" | "nightly" | "everyday" => :daily
     "," | "and" | "while" => :pause
     "&" | "+" => :ampersand
