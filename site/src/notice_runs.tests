@@ -51,3 +51,22 @@ test "“thereafter”, or a period before that's already under way, settles whe
     expect found[1] == tuesday and found.size == 3
   }
 }
+
+const unchanged = "15 runs, 3405 L"
+
+// Returns the notice's one flag, which has to leave the week as it was.
+fn flag_on(text: Str) -> Text {
+  found = outcome(text)
+  expect (text, found[1..]) == (text, [unchanged])
+  found[0]
+}
+
+const no_end = "“Until” gives no end here. Put a time or a day right after it, beside the stage."
+
+test "an end isn't taken for a start" {
+  expect flag_on("Loadshedding is suspended until at least 16:00 today.") == no_end
+  expect flag_on("Stage 6 until this Thursday.") == no_end
+  expect outcome(
+    "Stage 6 from 16:00 on Tuesday until 22:00. Until then, loadshedding is suspended."
+  ) == ["6: Tue 2 Mar 16:00 to 22:00", no_end, "15 runs, 3575 L"]
+}
