@@ -1,6 +1,6 @@
 import random
 import sim
-import ../rules/helpers { at, during }
+import ../rules/helpers { at, during, march }
 
 // Reads a notice that was issued at 10:00 on Friday 8 January 2027.
 fn periods(text: Str) -> List<Text> {
@@ -1137,8 +1137,8 @@ const unknown_news: List<Text> = [
 ]
 
 test "no day moves a stage from behind a word that the reader doesn't know" (seed: u64) {
-  var rng = random.new(seed), word = "q"
-  for _ in 0..rng.below(8) { word.push(u8(97 + rng.below(26))) }
+  var rng = random.new(seed)
+  word = unheard_of_word(edit rng)
   day = ["Thursday", "tomorrow", "4 March", "Thursday, 4 March", "04/03/2027"][rng.below(5)]
   times = ["from 16:00 until 22:00", "from 16:00", "daily from 16:00 to 22:00"][rng.below(3)]
   for place in places_for_news {
@@ -1380,4 +1380,48 @@ test "nor is it put late after an open end, a flag, a pattern, two periods or a 
 
   expect on_monday("Tuesday:\nStage 6: 05:00 - 16:00\nNo loadshedding until 22:00")
     == ["6: Tue 2 Mar 05:00 to 16:00", "0: Tue 2 Mar 16:00 to 22:00"]
+}
+
+fn unheard_of_word(edit rng: random.Rng) -> Text {
+  var word = "q"
+  for _ in 0..rng.below(8) { word.push(u8(97 + rng.below(26))) }
+  word
+}
+
+// Each has a # for "until" and what follows it, and an @ for what's announced.
+const places_for_until: List<Text> = [
+  "@ #.",
+  "@ from 12:00 #.",
+  "#, @.",
+  "#, @ from 12:00.",
+  "#: @",
+  "#: @ from 12:00 today",
+  "#:\n@ from 12:00 today",
+  "@ from 12:00 due to repairs #.",
+  "@ from 12:00. That holds #.",
+  "@ until 15:00 #.",
+  "@ daily from 12:00 to 15:00 #.",
+  "@ from 12:00 to 15:00. {repeat_daily} #.",
+]
+
+test "wherever “until” stands, it gives an end or its sentence is flagged" (seed: u64) {
+  var rng = random.new(seed)
+  until = ["until", "till", "til", "Until"][rng.below(4)]
+  between = ["", "", "this", "then", "at least", ",", unheard_of_word(edit rng)][rng.below(7)]
+  (end, meant) = [("16:00", "1 16:00"), ("Thursday", "5 00:00")][rng.below(2)]
+  for place in places_for_until {
+    for said in ["Loadshedding is suspended", "Stage 6"] {
+      text = place.replace("#", "{until} {between} {end}").replace("@", said)
+      reading = read(text, march("1 11:00"))
+      last_end = reading.announcements(0).map(it => it.span.to).max()
+      is_followed =
+        last_end == march(meant) or (text.contains("daily") and last_end == march("4 15:00"))
+      expect (text, reading.unread.any(it => it.sentence.contains(until)))
+        == (text, not is_followed)
+    }
+  }
+}
+
+test "a heading whose “until” is passed over gives its day to no line" {
+  expect read("Until this Thursday:\nSuspended from 12:00", march("1 11:00")).statements == []
 }
