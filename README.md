@@ -158,9 +158,10 @@ known by their words and punctuation, so an unusual one can still be missed. No 
 as** is wiped out by its own notice. These rules are tested on drawn notices, and aren't proved.
 
 A notice's periods are used without being confirmed. The reader passes over other words that it
-doesn't know, and only **Read as** shows what that did. "Phase 6" is left out, "until this Thursday"
-is read as "on Thursday", and "Ahead of the rugby on Sunday:" is a heading for Sunday.
+doesn't know, and only **Read as** shows what that did. "Phase 6" is left out, and "Ahead of the rugby on Sunday:" is a heading for Sunday.
 
+- "Until" is never passed over, even in a reason, a heading or other news. It has to give a period
+  its one end, with the time or the day right after it, or its sentence is flagged.
 - A heading that names one day gives it to the lines below, up to the next heading. Under one that
   doesn't come to one day, such as "Saturday and Sunday", each line that needs the day is flagged
   and isn't used. A heading for a later day is flagged if no stage follows it.

@@ -222,10 +222,8 @@ fn Clause.leaves_days_out(self, tokens: [Token]) -> Bool {
   if @is_daily { return false }
 
   // "From 16:00 to 22:00 until Friday" has two ends, since it comes round each day.
-  if has_hours
-      and (count_ends(said) > 1 or said.any(it => it is :further_notice | :hint(:onwards))) {
-    return true
-  }
+  if count_ends(tokens) > 1 { return true }
+  if has_hours and said.any(it => it is :further_notice | :hint(:onwards)) { return true }
 
   // "Stage 4 will be repeated on Sunday" is one period, and "at 16:00, and again on Sunday" is two.
   rest = said[said.find_where(is_a_when) else said.size..]
@@ -271,7 +269,7 @@ fn count_ends(tokens: [Token]) -> Int {
   count
 }
 
-fn is_an_end(tokens: [Token], at: Size) -> Bool {
+pub fn is_an_end(tokens: [Token], at: Size) -> Bool {
   tokens[at..] is [:until, next, ..] and is_a_when(next)
 }
 

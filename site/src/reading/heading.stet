@@ -30,17 +30,21 @@ pub fn sections(notice: Str) -> List<Section> {
   var found = List<Section>(), section = Section {}
   for text in tokens.sentences(notice) {
     words = tokens.words_of(text)
-    var rest = tokens.read(words), is_heading = false
-    flaw = wording.flaw(words, rest)
+    parsed = tokens.read(words)
+    var rest = copy parsed.tokens, headed = 0, is_heading = false
     while find(text, rest) is some((heading, used)) {
       if is_heading and heading.is_guess { break }
       if is_heading { section.sentences.push(Sentence { text, tokens: [] }) }
-      found.push(replace(edit section, Section { heading }))
+      has_until = parsed.terms.any(it => it.says_until() and headed <= it.at < headed + used)
+      is_in_doubt = heading.is_in_doubt or has_until
+      found.push(replace(edit section, Section { heading: Heading { ..heading, is_in_doubt } }))
+      headed += used
       rest.remove_range(0, used)
       is_heading = true
       if used == 0 { break }
     }
 
+    flaw = wording.flaw(words, parsed, headed)
     section.sentences.push(Sentence { text, tokens: rest, flaw })
   }
 

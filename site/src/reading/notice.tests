@@ -822,7 +822,7 @@ test "news beside a stage leaves its period as it is, or has the sentence flagge
     for place in places_for_news {
       for news in dated_news {
         sentence = place.replace("@", times).replace("#", news)
-        undated = sentence.replace(" #", "")
+        undated = sentence.replace(" until #", "").replace(" #", "")
         expect (undated, read(undated, at("8 10:00")).announcements(0)) == (undated, alone)
 
         for date in ["on Thursday", "on 12 January", "at 14:00", "at 14:00 on Thursday"] {

@@ -62,15 +62,23 @@ fn is_wrapped(above: Str, below: Str) -> Bool {
   joining_words.has(last) or (joining_words.has(first) and first != "from")
 }
 
-pub fn read(words: [Text]) -> List<Token> {
-  var tokens = List<Token>(), at = 0, lead = Lead.opening
+// A word or a phrase, with what it means. That's `other` if it has only hints, or no token at all.
+// `at` is its place among the sentence's tokens.
+pub data Term { text: Text, token: Token, at: Size }
+
+pub data Parsed { tokens: List<Token>, terms: List<Term> }
+
+pub fn read(words: [Text]) -> Parsed {
+  var tokens = List<Token>(), terms = List<Term>(), at = 0, lead = Lead.opening
   while at < words.size {
+    first_new = tokens.size
     if words[at] == "-" and ends_in_a_start(tokens) { tokens.push(:until) }
     if suspension.doubt(words, at) is some(word) { tokens.push(:doubt(word)) }
     if words[at] == "when" and ends_a_period(tokens) { tokens.push(:thereafter) }
     (found, used) = read_phrase(words[at..], lead) else (read_word(words[at], lead), 1)
     lead = lead.after(words[at..], found)
     tokens.extend(found)
+    terms.extend(terms_for(words[at..at + used].join(" "), tokens, first_new))
     at += used
   }
 
@@ -78,8 +86,20 @@ pub fn read(words: [Text]) -> List<Token> {
     or (words.first() == "it" and tokens.any(token => token is :continues | :daily))
   if refers and tokens.first() == :other { tokens[0] = :hint(:refers) }
 
-  tokens
+  Parsed { tokens, terms }
 }
+
+// A phrase has a term for each thing that it means, as "tonight" has for its day and its night.
+fn terms_for(text: Str, tokens: [Token], first: Size) -> List<Term> {
+  var terms = List<Term>()
+  for at in first..tokens.size {
+    if not is_filler(tokens[at]) { terms.push(Term { text, token: tokens[at], at }) }
+  }
+
+  if terms.is_empty() { [Term { text, token: :other, at: first }] } else { terms }
+}
+
+pub fn Term.says_until(self) -> Bool { @text is "until" | "till" | "til" }
 
 pub fn starts_with_loadshedding(words: [Text]) -> Bool {
   words is ["loadshedding", ..] | ["load", "shedding", ..] | ["load", "-", "shedding", ..]
@@ -93,8 +113,9 @@ fn ends_in_a_start(tokens: [Token]) -> Bool {
 
 // "When" means "thereafter" in "Stage 4 until 16:00, when Stage 2 will resume".
 fn ends_a_period(tokens: [Token]) -> Bool {
-  at = tokens.find_last_where(it => it is not :time(_) | :day(_, _) | :part_of_day | :night | :pause)
-    else return false
+  at = tokens.find_last_where(
+    it => it is not :time(_) | :day(_, _) | :part_of_day | :night | :pause
+  ) else return false
   tokens[at] == :until and tokens[at..].any(clause.is_time) and tokens.any(clause.is_stage)
 }
 
@@ -184,7 +205,7 @@ fn meaning_of(word: Str) -> Token {
     "remain" | "remains" | "continue" | "continues" => :continues
     "resume" | "resumes" | "resumed" => :resumes
     "from" | "starting" => :from
-    "until" | "till" | "to" | "through" => :until
+    "until" | "till" | "til" | "to" | "through" => :until
     "thereafter" | "then" | "followed" | "whereafter" | "afterwards" => :thereafter
     "daily" | "nightly" | "everyday" => :daily
     "," | "and" | "while" => :pause

@@ -3,7 +3,7 @@ test "a wrapped line is one sentence, and a list's lines aren't" {
     == ["Stage 2 from 16:00 until 05:00.", "Then Stage 4 from 05:00.", "Stage 1", "Stage 3"]
 }
 
-fn tokens_in(sentence: Str) -> List<Token> { read(words_of(sentence)) }
+fn tokens_in(sentence: Str) -> List<Token> { read(words_of(sentence)).tokens }
 
 test "times and stages are found however they're written" {
   expect tokens_in("STAGE four: 16h00–5 am.") == [:stage(4), :colon, :time(960), :until, :time(300)]

@@ -1,11 +1,18 @@
 // Wordings that leave a whole sentence in doubt, whatever its stages and headings are.
 import ../rules/clock
-import ./tokens { Token }
+import ./clause
+import ./tokens { Parsed, Term, Token }
 
-// Says why the sentence has to be flagged, if it does.
-pub fn flaw(words: [Text], found: [Token]) -> Text? {
-  if has_level(words, found) {
+// Says why the sentence has to be flagged, if it does. Its first `headed` tokens are a heading's.
+pub fn flaw(words: [Text], parsed: Parsed, headed: Size) -> Text? {
+  if has_level(words, parsed.tokens) {
     return "It has “Level” and a number. If that's a stage, write “Stage”."
+  }
+
+  for it in parsed.terms {
+    if it.says_until() and (it.at < headed or not clause.is_an_end(parsed.tokens, it.at)) {
+      return "“Until” gives no end here. Put a time or a day right after it, beside the stage."
+    }
   }
 
   time = try time_without_half(words)
