@@ -64,9 +64,48 @@ fn flag_on(text: Str) -> Text {
 const no_end = "“Until” gives no end here. Put a time or a day right after it, beside the stage."
 
 test "an end isn't taken for a start" {
-  expect flag_on("Loadshedding is suspended until at least 16:00 today.") == no_end
-  expect flag_on("Stage 6 until this Thursday.") == no_end
+  expect flag_on("Loadshedding is suspended until at least 16:00 today.")
+    == "The word “least” isn't understood here. {no_end}"
+  expect flag_on("Stage 6 until this Thursday.")
+    == "The word “this” isn't understood here. {no_end}"
   expect outcome(
     "Stage 6 from 16:00 on Tuesday until 22:00. Until then, loadshedding is suspended."
   ) == ["6: Tue 2 Mar 16:00 to 22:00", no_end, "15 runs, 3575 L"]
+}
+
+test "a sentence with a word that isn't understood is flagged by that word, and changes no run" {
+  for (text, word) in [
+    ("Stage 6 will continue into Thursday.", "into"),
+    ("Loadshedding will be suspended from 12:00 for the rest of the day.", "rest"),
+    ("Stage 6 from 16:00 on Tuesday until 22:00 the following day.", "the following"),
+    ("There will be no loadshedding exemptions until further notice.", "exemptions"),
+    ("There is no guarantee that loadshedding will be suspended on Tuesday.", "guarantee"),
+    ("Loadshedding is suspended for public hospitals until further notice.", "hospitals"),
+    ("Stage 2 load curtailment will be implemented from 16:00 until 22:00.", "curtailment"),
+  ] {
+    expect (text, flag_on(text).contains("“{word}”")) == (text, true)
+  }
+}
+
+test "Eskom's usual wordings are read with no flag" {
+  for opening in [
+    "Eskom is pleased to announce that",
+    "Due to lower demand and the recovery of three generating units,",
+  ] {
+    expect outcome("{opening} loadshedding will be suspended from 12:00 until 16:00 today.")
+      == ["0: Mon 1 Mar 12:00 to 16:00", "14 runs, 3178 L"]
+  }
+
+  expect outcome(
+    "As a result of improved generation capacity, loadshedding will remain suspended until 16:00 on Tuesday."
+  ) == ["0: Mon 1 Mar 11:00 to Tue 16:00", "12 runs, 2724 L"]
+  expect outcome(
+    "Loadshedding is suspended with immediate effect until 16:00, when Stage 2 will resume until 05:00 tomorrow morning."
+  ) == ["0: Mon 1 Mar 11:00 to 16:00", "2: Mon 1 Mar 16:00 to Tue 05:00", "13 runs, 2951 L"]
+  expect outcome(
+    "Eskom regrets to inform the public that Stage 4 loadshedding will be implemented from 16:00 until 05:00 on Wednesday to replenish the emergency reserves."
+  ) == ["4: Mon 1 Mar 16:00 to Wed 3 Mar 05:00", "16 runs, 3632 L"]
+  expect outcome(
+    "Stage 6 will unfortunately be implemented nationwide from 16:00 until 22:00, followed by Stage 4 which will continue until 05:00 on Wednesday."
+  ) == ["6: Mon 1 Mar 16:00 to 22:00", "4: Mon 1 Mar 22:00 to Wed 3 Mar 05:00", "16 runs, 3632 L"]
 }
