@@ -1,0 +1,166 @@
+import random
+import ../rules/clock
+import ../rules/helpers { march }
+import ./notice { Reading }
+
+fn reading_of(text: Str) -> Reading { notice.read(text, march("1 11:00")) }
+
+fn periods(text: Str) -> List<Text> {
+  reading = reading_of(text)
+  expect (text, reading.unread) == (text, [])
+  reading.statements.map(it => "{it.stage}: {clock.span_text(it.span)}")
+}
+
+// Returns the flag of a sentence that isn't used.
+fn flag_on(text: Str) -> Text {
+  reading = reading_of(text)
+  expect (text, reading.statements, reading.unread.size) == (text, [], 1)
+  reading.unread[0].reason
+}
+
+fn unheard_of_word(seed: u64) -> Text {
+  var rng = random.new(seed), word = ["q", "zé", "ш"][rng.below(3)].repeat(1)
+  for _ in 0..rng.below(8) { word.push(u8(97 + rng.below(26))) }
+  word
+}
+
+// Each of these has no reason in it. Every word counts from the bar on.
+const usual_sentences: List<Text> = [
+  "| Loadshedding is suspended until further notice.",
+  "| Load-shedding has been temporarily suspended until 16:00 this afternoon.",
+  "| Eskom is pleased to announce that loadshedding will be suspended from 12:00 until 16:00 today.",
+  "| Please note that there will be no load shedding on Tuesday.",
+  "| No loadshedding is expected for the rest of today.",
+  "| Eskom has suspended loadshedding with effect from 22:00 tonight.",
+  "| Loadshedding will continue to be suspended daily from 05:00 to 16:00 until Friday.",
+  "| Monday, 1 March 2027: As a result, loadshedding remains suspended until 05:00 on Friday.",
+  "| Outlook for Tuesday: No loadshedding: 05:00 - 16:00",
+  "| Tuesday's loadshedding is suspended.",
+  "| Stage_4 will run until 16:00 and will then be suspended until 22:00.",
+  "| Loadshedding will be suspended at midnight, and Eskom will implement Stage_2 from 16:00 on Tuesday.",
+  "It is with great regret that Stage_6 | loadshedding will be implemented continuously until Friday.",
+  "Stage_3 | will continue to be implemented until 05:00 on Tuesday, as previously communicated.",
+  "Stage_4 | will be maintained until 16:00, whereafter it will be reduced to Stage_2 until 22:00.",
+  "Stage_2 | rotational loadshedding will start at 16:00 and remain in effect until 5 am on Friday.",
+  "Stage_2 | will be implemented overnight from 22:00 until 05:00, with Stage_1 from 05:00 onwards.",
+  "City customers will be on Stage_3 | from 16:00 until 22:00 SAST this Thursday.",
+]
+
+test "an unheard-of word is named wherever it counts, and the sentence isn't used" (seed: u64) {
+  word = unheard_of_word(seed)
+  for sentence in usual_sentences {
+    (free, some(rest)) = sentence.cut('|') else panic("it has a bar")
+    counted = rest.trim().split(' ').list().map(it => "{it}")
+    expect periods("{free}{rest}".replace("_", " ")) != []
+    for at in 0..counted.size {
+      text = "{free}{counted[..at].join(" ")} {word} {counted[at..].join(" ")}".replace("_", " ")
+
+      // The word may part two that are only read together, and then another may be named.
+      reading = reading_of(text)
+      expect (text, reading.statements) == (text, [])
+      is_named = reading.unread.any(
+        it => it.reason.contains("“{word}”")
+          or it.reason.contains("leaves it in doubt")
+          or it.reason.contains("isn't a time or a date")
+      )
+      expect (text, is_named) == (text, true)
+    }
+  }
+}
+
+// Each has a # for anything at all.
+const any_reasons: List<Text> = [
+  "due to #", "owing to the # and a #", "because # is #", "as a result of #, # and #",
+  "due to #, #, and #", "following the #", "thanks to # from #", "in order to # the #",
+  "to replenish the #", "as # has #", "after # units #", "due to # for # in #",
+]
+
+test "a reason may say anything, but doesn't hide what comes after it" (seed: u64) {
+  word = unheard_of_word(seed)
+  for said in ["loadshedding is suspended", "Stage 2 will be implemented"] {
+    for times in ["from 12:00 until 16:00", "on Tuesday"] {
+      alone = periods("{said} {times}.")
+      for reason in any_reasons.map(it => it.replace("#", word)) {
+        for text in [
+          "{reason}, {said} {times}.",
+          "{said} {times} {reason}.",
+          "{said}, {reason}, {times}.",
+        ] {
+          if text.ends_with(", on Tuesday.") { continue }
+          expect (text, periods(text)) == (text, alone)
+        }
+
+        for after in [
+          ", # only", " but only for #", ", in # and #", " and is for #", " and only #",
+        ] {
+          _ = flag_on("{said} {times} {reason}{after.replace("#", word)}.")
+        }
+      }
+    }
+  }
+
+  for reason in any_reasons.map(it => it.replace("#", word)) {
+    for before in [", # that", " # that", ", for # and #,", ", # and # know that", " and only #,"] {
+      _ = flag_on("{reason}{before.replace("#", word)} loadshedding is suspended on Tuesday.")
+    }
+  }
+}
+
+test "a word that's understood in one place is flagged where it would be passed over" {
+  for (text, word) in [
+    ("Loadshedding is suspended and will return at 16:00.", "return"),
+    ("Loadshedding is suspended, and will be implemented at 16:00.", "implemented"),
+    ("Loadshedding is suspended today, loadshedding from 16:00.", "loadshedding"),
+    ("Loadshedding is suspended, starting again at 16:00.", "again"),
+    ("Loadshedding continues until 22:00 and is suspended on Tuesday.", "continues"),
+    ("Loadshedding was to be suspended today.", "was"),
+    ("Is loadshedding suspended until Friday?", "is"),
+    ("Loadshedding is suspended for the public until Friday.", "for"),
+    ("Loadshedding is suspended at Eskom until Friday.", "eskom"),
+    ("Loadshedding is suspended from 12:00 for today.", "for"),
+    ("Loadshedding is suspended from 12:00 today only.", "only"),
+    ("From 12:00 Stage 4 is suspended all day.", "all"),
+    ("For Tuesday only: suspended from 12:00.", "only"),
+    ("Loadshedding is temporarily suspended from 12:00.", "temporarily"),
+    ("Loadshedding is suspended from 22:00 overnight.", "overnight"),
+    ("Loadshedding is suspended from 14:00 through the night.", "through"),
+    ("Loadshedding is suspended from 12:00 to this Thursday.", "to"),
+    ("Loadshedding is suspended from 12:00 - this Thursday.", "this"),
+    ("Loadshedding is suspended from 9:00 this evening until 05:00 on Tuesday.", "this evening"),
+    ("Loadshedding is suspended from 09:00 p.m.", "p"),
+    ("Loadshedding is suspended at night from 22:00 until Friday.", "at"),
+    ("Loadshedding is suspended after Tuesday.", "after"),
+    ("Loadshedding is suspended on Tuesday after hours.", "after"),
+    ("Loadshedding is suspended on Tuesday as far as units are concerned.", "far"),
+    ("Loadshedding is suspended from 12:00 while repairs continue.", "repairs"),
+    ("Loadshedding is suspended from 12:00, due to return on Tuesday.", "due"),
+    ("Loadshedding is suspended from 12:00 due to low demand for the rest of the day.", "for"),
+    ("Loadshedding is suspended due to low demand and restarts from 16:00.", "restarts"),
+    ("Loadshedding is suspended → 16:00.", "→"),
+    ("Wednesday's loadshedding is suspended until Friday.", "wednesday's"),
+    ("The loadshedding forecast is suspended until Friday.", "forecast"),
+    ("No loadshedding schedule until Friday.", "schedule"),
+    ("Hospitals on Tuesday: no loadshedding", "hospitals"),
+    ("Tuesday if possible: no loadshedding", "if"),
+    ("Stage 6 starts on Tuesday.", "starts"),
+    ("Stage 6 until Friday, and starts at 16:00.", "starts"),
+    ("Stage 6 on Tuesday onwards.", "onwards"),
+    ("Stage 6 will be reduced at 16:00.", "reduced"),
+    ("Stage 6 is due to start on Tuesday from 16:00.", "due"),
+    ("Stage 6 from 16:00 on Tuesday until 22:00 following day.", "following"),
+  ] {
+    expect (text, flag_on(text).contains("“{word}”")) == (text, true)
+  }
+}
+
+test "a sentence that repeats a suspension has to be understood in full" (seed: u64) {
+  word = unheard_of_word(seed)
+  repeat = "This pattern will be repeated daily"
+  for (first, is_checked) in [("Suspended", true), ("Stage 4", false)] {
+    text = "{first} from 12:00 until 16:00. {repeat}"
+    expect reading_of("{text} until Friday.").statements.map(it => it.days) == [5]
+    reading = reading_of("{text} for {word} until Friday.")
+    expect reading.statements.map(it => it.days) == [if is_checked { 1 } else { 5 }]
+    expect reading.unread.any(it => it.reason.contains("“{word}”")) == is_checked
+  }
+}
