@@ -157,9 +157,20 @@ A heading, or a sentence that says when a stage applies or repeats, is followed 
 known by their words and punctuation, so an unusual one can still be missed. No period under **Read
 as** is wiped out by its own notice. These rules are tested on drawn notices, and aren't proved.
 
-A notice's periods are used without being confirmed. The reader passes over other words that it
-doesn't know, and only **Read as** shows what that did. "Phase 6" is left out, and "Ahead of the rugby on Sunday:" is a heading for Sunday.
+A notice's periods are used without being confirmed. **A sentence with a word that the page doesn't
+understand is flagged, naming that word, and isn't used.**
 
+- In a sentence that suspends loadshedding, that goes for every word, with those of a heading on its
+  line. So it does in one that repeats a suspension daily. In any other stage's sentence, it goes
+  from the first stage to the end.
+- A word is understood only if the page acts on it, or if it can't change the stage, its times or
+  whom it's for where it stands. So "for Tuesday" is understood, but not in "from 12:00 for Tuesday",
+  and "this evening" isn't beside 9:00. "Stage 6 starts on Tuesday" is flagged, for want of a time.
+- A reason may say anything. It opens with words such as "due to", "as a result of", "because" or
+  "to replenish", and runs to a comma, a time or the stage, or on through a list with "and". After
+  its stage, it ends at "but", "only for" and the like. If no comma parts it from a suspension that
+  follows, it may have only common words about supply and demand.
+- Even in a reason, a word such as "not", "may" or "last" is flagged, and so is a time.
 - "Until" is never passed over, even in a reason, a heading or other news. It has to give a period
   its one end, with the time or the day right after it, or its sentence is flagged.
 - A heading that names one day gives it to the lines below, up to the next heading. Under one that
@@ -172,7 +183,7 @@ doesn't know, and only **Read as** shows what that did. "Phase 6" is left out, a
 - In a stage's sentence, a day counts only if it opens the sentence or its clause, or follows the
   stage, a time, a date or a known word such as "implemented" or "until", passing over "on", "is
   expected" and the like. Otherwise the sentence is flagged, as for "ahead of the rugby on Sunday".
-  The day in "Sunday's rugby" is passed over.
+  Before the stage, the day in "Sunday's rugby" is passed over.
 - "Suspended" has to be said plainly of loadshedding or a stage, or stand by itself. It's flagged if
   it's said of something else, such as "the outage on Tuesday", is hedged, or is for hours such as
   "during the day". Plain "power cuts" and "outages" are taken to be loadshedding.
@@ -330,7 +341,9 @@ In `site/src/`, `reading/` turns pasted text into values, and `rules/` is the pi
 `sheet.stet` joining its steps. The diesel goes through `course.stet`, `fills.stet`, `shorts.stet`
 and `orders.stet`, a minute at a time. `desk.stet` is what's saved, `state.stet` holds it, and
 `views/` draws it. The words that mark a heading, a repeat or mere news are in `reading/hints.stet`,
-those that may lead up to a stage's day are in `reading/lead.stet`, and what a daily pattern repeats
+those that may lead up to a stage's day are in `reading/lead.stet`, and the others that a stage's
+sentence may have are in `reading/vocabulary.stet`. Where each is understood is in
+`reading/understanding.stet`, how far a reason goes is in `reading/reasons.stet`, and what a daily pattern repeats
 is worked out in `reading/pattern.stet`.
 
 It uses Stet's look, data table, code field, dialogs, tabs, toasts, tooltips, file button and icons.

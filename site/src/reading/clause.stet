@@ -87,7 +87,7 @@ fn find_old_stage(tokens: [Token]) -> Size? {
 fn without_fillers(tokens: [Token]) -> List<Token> { tokens.filter(it => not is_filler(it)) }
 
 // Between two stages, the second's clause begins at "then", or else at the last comma or "and".
-fn end_of_clause(sentence: [Token], stage_at: Size) -> Size {
+pub fn end_of_clause(sentence: [Token], stage_at: Size) -> Size {
   after = sentence[stage_at + 1..]
   between = after[..after.find_where(is_stage) else return sentence.size]
   cut = between.find(:thereafter) else between.find_last_where(it => it == :pause) else between.size
@@ -98,6 +98,7 @@ fn read(tokens: [Token], is_daily: Bool) -> Clause {
   var clause = Clause { stage: 0, is_daily }, is_at_end = false, is_in_reason = false
   var has_stray_day = false
   for at, token in tokens {
+    if token == :from and not leads_to_a_start(tokens[at + 1..]) { continue }
     if token is :pause | :stage(_) | :from | :time(_) { is_in_reason = false }
     match token {
       :stage(number) => clause.stage = Stage.of(number)
@@ -252,7 +253,8 @@ fn is_said_of_stage(tokens: [Token], verb_at: Size) -> Bool {
 
   stage_at = tokens.find_where(is_stage) else return false
   between = tokens[min(stage_at, verb_at) + 1..max(stage_at, verb_at)]
-  between.all(it => is_filler(it) or it is :until | :now | :at_once) and between.count(it => it == :other) <= 2
+  between.all(it => is_filler(it) or it is :until | :now | :at_once)
+    and between.count(it => it == :other) <= 2
 }
 
 // Whether a sentence says when something starts or stops, as "This continues until Friday" does.
@@ -273,8 +275,14 @@ pub fn is_an_end(tokens: [Token], at: Size) -> Bool {
   tokens[at..] is [:until, next, ..] and is_a_when(next)
 }
 
+// What follows "from" doesn't in "due to power from Koeberg, loadshedding is suspended on Tuesday".
+pub fn leads_to_a_start(after: [Token]) -> Bool {
+  after.first_where(it => is_a_when(it) or it is :now | :at_once | :thereafter | :pause) is some(it)
+    and it != :pause
+}
+
 // "To" only means "until" when one of these comes next.
-fn is_a_when(token: Token) -> Bool { token is :time(_) | :day(_, _) | :further_notice }
+pub fn is_a_when(token: Token) -> Bool { token is :time(_) | :day(_, _) | :further_notice }
 
 fn Point.add(edit self, token: Token) {
   match token {

@@ -4,6 +4,7 @@ import ../rules/clock
 import ./clause { is_stage, is_time }
 import ./dates { DayName }
 import ./tokens { Token, is_filler }
+import ./understanding
 import ./wording
 
 // `days` has each day that it names, and `numbers` each bare day of the month, such as the 2 in
@@ -21,7 +22,8 @@ pub data Heading {
 }
 
 // `flaw` says why its wording can't be trusted, even if its tokens can be read.
-pub data Sentence { text: Text, tokens: List<Token>, flaw: Text? = none }
+// `unknown` has the words in it that aren't understood.
+pub data Sentence { text: Text, tokens: List<Token>, flaw: Text? = none, unknown: List<Text> = [] }
 
 // The first sentence under a heading is the heading's own, with whatever else that has to say.
 pub data Section { heading: Heading? = none, sentences: List<Sentence> = [] }
@@ -45,7 +47,8 @@ pub fn sections(notice: Str) -> List<Section> {
     }
 
     flaw = wording.flaw(words, parsed, headed)
-    section.sentences.push(Sentence { text, tokens: rest, flaw })
+    unknown = understanding.unknown_words(parsed.terms, headed)
+    section.sentences.push(Sentence { text, tokens: rest, flaw, unknown })
   }
 
   found + [section]

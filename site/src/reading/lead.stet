@@ -28,7 +28,10 @@ fn role_of(words: [Text], found: [Token]) -> Role {
   if found.any(it => it is :stage(_) | :time(_) | :day(_, _)) { return :known }
   if words[0] is "," | ":" | "-" { return :comma }
   if found.any(it => it is :pause | :ampersand | :thereafter) { return :joiner }
-  if found.any(it => it is :from | :until | :now | :at_once | :daily | :part_of_day | :night) { return :small }
+  if found.any(it => it is :from | :until | :now | :at_once | :daily | :part_of_day | :night) {
+    return :small
+  }
+
   if found.any(it => it is :continues | :resumes | :hint(:repeats)) { return :link }
   if words is ["as", "of", ..] or not words[0].bytes.any(it => it is 'a'..='z') { return :small }
   role_of_word(words[0])

@@ -182,15 +182,32 @@ fn Reader.heading_flaw(self, section: Section, unread: [Unread], later: [Section
 // Keeps none of a sentence that it can't read.
 fn Reader.read_whole(edit self, sentence: Sentence) {
   (before, first_new) = (copy self, @statements.size)
-  {
-    @read_sentence(sentence.tokens)
-    if sentence.flaw is some(reason) { fail Unclear { reason } }
-  } catch e {
+  var flaw = sentence.flaw
+  @read_sentence(sentence.tokens) catch e { flaw = e.reason }
+
+  // A sentence that names no stage has to be understood if it repeats a suspension.
+  unknown = sentence.unknown.filter(word => not (flaw else "").contains("“{word}”"))
+  if not unknown.is_empty() {
+    if sentence.tokens.any(clause.is_stage) or @suspensions() != before.suspensions() {
+      flaw = "{not_understood(unknown)} {flaw else ""}".trim()
+    }
+  }
+
+  if flaw is some(reason) {
     self = Reader { ..before, ended: none }
-    fail e
+    fail Unclear { reason }
   }
 
   for edit it in @statements[first_new..] { it.sentence = sentence.text }
+}
+
+fn Reader.suspensions(self) -> List<Statement> { @statements.filter(it => it.stage == 0) }
+
+fn not_understood(words: [Text]) -> Text {
+  quoted = words.map(word => "“{word}”")
+  if quoted is [only] { return "The word {only} isn't understood here." }
+  last = quoted.size - 1
+  "The words {quoted[..last].join(", ")} and {quoted[last]} aren't understood here."
 }
 
 fn Reader.read_sentence(edit self, sentence: [Token]) {

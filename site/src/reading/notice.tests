@@ -94,10 +94,12 @@ test "a stage that remains starts now, and one that's suspended isn't announced"
 
 test "what would bring load shedding back, or extend it, is never passed over" {
   expect refusal("Loadshedding is suspended and will resume at 16:00")
-    == "It doesn't say which stage resumes."
+    == "The words “and”, “will” and “resume” aren't understood here. "
+      + "It doesn't say which stage resumes."
   expect refusal("Loadshedding resumes on Monday") == "It has a time, but names no stage."
   expect refusal("This will continue until Friday") == "It has a time, but names no stage."
-  expect refusal("Stages 2 and 3 on Monday") == "The word “stages” leaves it in doubt."
+  expect refusal("Stages 2 and 3 on Monday")
+    == "The words “and” and “3” aren't understood here. The word “stages” leaves it in doubt."
 }
 
 test "a daily pattern" {
@@ -127,9 +129,12 @@ test "a daily pattern" {
 test "what can't be read for sure is reported, and announces nothing" {
   expect refusal("Stage 4 will not be implemented at 16:00") == "The word “not” leaves it in doubt."
   expect refusal("Stage 4 ends at 16:00") == "The word “ends” leaves it in doubt."
-  expect refusal("Stage 4 is regretted") == "It doesn't say when."
+  expect refusal("Stage 4 is expected") == "It doesn't say when."
+  expect refusal("Stage 4 is regretted")
+    == "The word “regretted” isn't understood here. It doesn't say when."
   expect refusal("Suspended until Monday morning") == "It needs a time of day."
-  expect refusal("Stage 4 on Monday from 16 to 22") == "“16” isn't a time or a date."
+  expect refusal("Stage 4 on Monday from 16 to 22")
+    == "The word “22” isn't understood here. “16” isn't a time or a date."
   expect refusal("Stage 4 on Monday and Tuesday") == "It has too many days for one stage."
   expect refusal("Stage 4 05:00-10:00, 16:00-22:00") == "It has too many times for one stage."
   expect refusal("Stage 4 from 16:00 until 05:00 today") == "It ends before it starts."
@@ -221,6 +226,15 @@ test "a heading gives its one day to the list, whatever else it says" (_run: u16
   (line, from, to) = sim.one_of(list_lines)
   text = under(sim.one_of(names_of(day)), line)
   reading = read(text, at("8 10:00"))
+
+  // On a suspension's own line, a heading's other news is part of its sentence.
+  has_news =
+    text.contains("units") and text.contains(": No loadshedding") or text.contains("change): No")
+  if has_news {
+    expect reading.statements == [] and reading.unread[0].reason.ends_with("understood here.")
+    return
+  }
+
   expect (text, reading.statements.map(it => it.span))
     == (text, [Span { from: midnight(day) + from * 60, to: midnight(day) + to * 60 }])
   expect reading.unread.all(it => it.sentence.ends_with("Stage 8 is possible."))
@@ -823,7 +837,11 @@ test "news beside a stage leaves its period as it is, or has the sentence flagge
       for news in dated_news {
         sentence = place.replace("@", times).replace("#", news)
         undated = sentence.replace(" until #", "").replace(" #", "")
-        expect (undated, read(undated, at("8 10:00")).announcements(0)) == (undated, alone)
+
+        // An update is no reason, so after the stage it isn't understood.
+        is_flagged = news.contains("update") and not place.starts_with("#")
+        expect (undated, read(undated, at("8 10:00")).announcements(0))
+          == (undated, if is_flagged { [] } else { alone })
 
         for date in ["on Thursday", "on 12 January", "at 14:00", "at 14:00 on Thursday"] {
           text = sentence.replace("#", date)
@@ -1052,7 +1070,8 @@ test "the small hours of a named night are flagged at either end of a period" {
 test "a stage that lasts until a suspension isn't taken for what's suspended" {
   for verb in ["will continue", "remains", "applies", ""] {
     for link in ["until it is", "till loadshedding is", "until"] {
-      expect refusal("Stage 4 {verb} {link} suspended at 22:00.") == "It doesn't say when."
+      flag = refusal("Stage 4 {verb} {link} suspended at 22:00.")
+      expect without_unknown_words([flag]) == ["It doesn't say when."]
     }
   }
 }
@@ -1107,11 +1126,18 @@ fn on_monday(text: Str) -> List<Text> {
 const stray_day =
   "A day in it may not be the stage's. Put it right after the stage, or take it out."
 
+// A flag opens with any words that aren't understood, which understanding.tests is about.
+fn without_unknown_words(flags: [Text]) -> List<Text> {
+  flags.map(flag => "{flag.cut_text("understood here. ").1 else flag}")
+}
+
 test "the day of the rugby isn't the stage's" {
+  expect on_monday("Stage 6 from 16:00 until 22:00 ahead of the rugby on Sunday.")
+    == ["The words “ahead”, “of” and “rugby” aren't understood here. {stray_day}"]
+  expect on_monday("Stage 6 from 16:00 until further notice and will be reviewed on Thursday.")
+    == ["The word “reviewed” isn't understood here. {stray_day}"]
   for text in [
-    "Stage 6 from 16:00 until 22:00 ahead of the rugby on Sunday.",
     "Ahead of the cold front on Thursday, Stage 6 will be implemented from 16:00 until 22:00.",
-    "Stage 6 from 16:00 until further notice and will be reviewed on Thursday.",
     "Stage 6 from 16:00 until 22:00 and on Tuesday.",
   ] {
     expect on_monday(text) == [stray_day]
@@ -1151,7 +1177,7 @@ test "no day moves a stage from behind a word that the reader doesn't know" (see
         stray_day
       }
 
-      expect (text, on_monday(text).join("; ")) == (text, reason)
+      expect (text, without_unknown_words(on_monday(text))) == (text, [reason])
     }
   }
 }
@@ -1186,7 +1212,7 @@ test "a day counts where it opens a clause, or follows the stage, a time or a kn
 
 test "after its stage, a day that's only tacked on is flagged" {
   for link in [" and", ", and on", " &", " plus", " like", " as on", " for the rugby, on"] {
-    expect on_monday("{evening}{link} Tuesday.") == [stray_day]
+    expect without_unknown_words(on_monday("{evening}{link} Tuesday.")) == [stray_day]
   }
 
   expect on_monday("{evening}, and on Tuesday, Stage 4 from 05:00.") == [stray_day]
@@ -1221,7 +1247,7 @@ test "a sentence is flagged just when it has am or pm beside a time that could b
 
 test "am or pm counts with full stops or after “between”, but only in its own sentence" {
   for times in ["from 4:00 to 10:00 p.m.", "from 4:00 to 11:00 a.m.", "between 4:00 and 10pm."] {
-    expect on_monday("Suspended on Tuesday {times}")
+    expect without_unknown_words(on_monday("Suspended on Tuesday {times}"))
       == ["“4:00” could be am or pm. Write the times on the 24-hour clock."]
   }
 

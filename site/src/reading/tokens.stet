@@ -99,6 +99,14 @@ fn terms_for(text: Str, tokens: [Token], first: Size) -> List<Term> {
   if terms.is_empty() { [Term { text, token: :other, at: first }] } else { terms }
 }
 
+pub fn Term.is_small(self) -> Bool { @token == :other and is_small(@text) }
+
+fn is_small(word: Str) -> Bool { word is "on" | "at" | "the" | "-" }
+
+pub fn starts_with_a_when(terms: [Term]) -> Bool {
+  terms.first_where(it => not it.is_small()) is some(first) and clause.is_a_when(first.token)
+}
+
 pub fn Term.says_until(self) -> Bool { @text is "until" | "till" | "til" }
 
 pub fn starts_with_loadshedding(words: [Text]) -> Bool {
@@ -146,6 +154,7 @@ fn read_phrase(words: [Text], lead: Lead) -> (List<Token>, Size)? {
     ["suspension", "of", "stage", ..] | ["provided", "that", ..] => ([:doubt(words[0])], 2)
     ["during", "the", "day", ..] | ["off", "-", "peak", ..] => ([:part_of_day], 3)
     ["peak", "hours" | "times" | "periods", ..] => ([:part_of_day], 2)
+    ["as", "a", "result", "of", ..] => ([:reason], 4)
     ["the", "following", ..] | ["as", "follows", ..] => ([:hint(:lead_in)], 2)
     ["announced" | "communicated" | "said", "on" | "at", ..] => ([:hint(:event)], 1)
     ["further", "notice", ..] => ([:further_notice], 2)
@@ -172,7 +181,7 @@ fn read_phrase(words: [Text], lead: Lead) -> (List<Token>, Size)? {
 pub fn read_word(word: Str, lead: Lead = :opening) -> List<Token> {
   if read_time(word) is some(time) { return [:time(time)] }
   if word.bytes.any(byte => byte.is_digit()) { return [:number(word)] }
-  if word is "on" | "at" | "the" | "-" { return [] }
+  if is_small(word) { return [] }
   if word.ends_with("n't") { return [:doubt(word)] }
   if word == "tonight" { return [:day(:after_issue(0), lead), :night] }
   if word.strip_suffix("'s") is some(owner) and dates.read(["{owner}"]) is some((day, _)) {

@@ -18,30 +18,37 @@ fn flag_on(text: Str) -> Text {
   reading.unread[0].reason
 }
 
+// The text is in the answer, so that a failure shows it.
+fn expect_named(word: Str, text: Str) {
+  flag = flag_on(text)
+  expect (if flag.contains("“{word}”") { "named" } else { "{text} {flag}" }) == "named"
+}
+
 fn unheard_of_word(seed: u64) -> Text {
   var rng = random.new(seed), word = ["q", "zé", "ш"][rng.below(3)].repeat(1)
   for _ in 0..rng.below(8) { word.push(u8(97 + rng.below(26))) }
   word
 }
 
-// Each of these has no reason in it. Every word counts from the bar on.
+// Each of these has no reason in it. Every word counts from the bar on, and those that are tied by
+// a line make one name, time or date.
 const usual_sentences: List<Text> = [
   "| Loadshedding is suspended until further notice.",
   "| Load-shedding has been temporarily suspended until 16:00 this afternoon.",
   "| Eskom is pleased to announce that loadshedding will be suspended from 12:00 until 16:00 today.",
-  "| Please note that there will be no load shedding on Tuesday.",
-  "| No loadshedding is expected for the rest of today.",
+  "| Please note that there will be no_load_shedding on Tuesday.",
+  "| No_loadshedding is expected for the rest of today.",
   "| Eskom has suspended loadshedding with effect from 22:00 tonight.",
   "| Loadshedding will continue to be suspended daily from 05:00 to 16:00 until Friday.",
-  "| Monday, 1 March 2027: As a result, loadshedding remains suspended until 05:00 on Friday.",
-  "| Outlook for Tuesday: No loadshedding: 05:00 - 16:00",
+  "| Monday,_1_March_2027: As a result, loadshedding remains suspended until 05:00 on Friday.",
+  "| Outlook for Tuesday: No_loadshedding: 05:00 - 16:00",
   "| Tuesday's loadshedding is suspended.",
   "| Stage_4 will run until 16:00 and will then be suspended until 22:00.",
   "| Loadshedding will be suspended at midnight, and Eskom will implement Stage_2 from 16:00 on Tuesday.",
   "It is with great regret that Stage_6 | loadshedding will be implemented continuously until Friday.",
   "Stage_3 | will continue to be implemented until 05:00 on Tuesday, as previously communicated.",
   "Stage_4 | will be maintained until 16:00, whereafter it will be reduced to Stage_2 until 22:00.",
-  "Stage_2 | rotational loadshedding will start at 16:00 and remain in effect until 5 am on Friday.",
+  "Stage_2 | rotational loadshedding will start at 16:00 and remain in effect until 5_am on Friday.",
   "Stage_2 | will be implemented overnight from 22:00 until 05:00, with Stage_1 from 05:00 onwards.",
   "City customers will be on Stage_3 | from 16:00 until 22:00 SAST this Thursday.",
 ]
@@ -54,16 +61,7 @@ test "an unheard-of word is named wherever it counts, and the sentence isn't use
     expect periods("{free}{rest}".replace("_", " ")) != []
     for at in 0..counted.size {
       text = "{free}{counted[..at].join(" ")} {word} {counted[at..].join(" ")}".replace("_", " ")
-
-      // The word may part two that are only read together, and then another may be named.
-      reading = reading_of(text)
-      expect (text, reading.statements) == (text, [])
-      is_named = reading.unread.any(
-        it => it.reason.contains("“{word}”")
-          or it.reason.contains("leaves it in doubt")
-          or it.reason.contains("isn't a time or a date")
-      )
-      expect (text, is_named) == (text, true)
+      expect_named(word, text)
     }
   }
 }
@@ -114,6 +112,9 @@ test "a word that's understood in one place is flagged where it would be passed 
     ("Loadshedding is suspended, starting again at 16:00.", "again"),
     ("Loadshedding continues until 22:00 and is suspended on Tuesday.", "continues"),
     ("Loadshedding was to be suspended today.", "was"),
+    ("No loadshedding will be suspended on Tuesday.", "no loadshedding"),
+    ("Power is suspended until Friday.", "power"),
+    ("Loadshedding is suspended until Friday due to low demand in Gauteng only.", "only"),
     ("Is loadshedding suspended until Friday?", "is"),
     ("Loadshedding is suspended for the public until Friday.", "for"),
     ("Loadshedding is suspended at Eskom until Friday.", "eskom"),
@@ -149,7 +150,7 @@ test "a word that's understood in one place is flagged where it would be passed 
     ("Stage 6 is due to start on Tuesday from 16:00.", "due"),
     ("Stage 6 from 16:00 on Tuesday until 22:00 following day.", "following"),
   ] {
-    expect (text, flag_on(text).contains("“{word}”")) == (text, true)
+    expect_named(word, text)
   }
 }
 

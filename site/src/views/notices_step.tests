@@ -52,8 +52,10 @@ test "a sentence that wasn't read is flagged on the sheet until it's corrected" 
   paste_notice(tab, "Stage 1 daily from 05:00 to 09:00 until Wednesday. Stage 2 may follow.")
   expect tab.texts(css(".notice .statements span"))[1]
     == "05:00–09:00 daily, Mon 1 Mar to Wed 3 Mar"
-  expect tab.texts(css(".notice .warning-note"))
-    == ["Not read: “Stage 2 may follow.” The word “may” leaves it in doubt."]
+  expect tab.texts(css(".notice .warning-note")) == [
+    "Not read: “Stage 2 may follow.” The word “follow” isn't understood here. "
+      + "The word “may” leaves it in doubt.",
+  ]
   expect tab.has_text(css("main"), "leaves out 1 sentence")
   tab.click("Edit notice 2")
   tab.type(css("textarea"), suspension)
