@@ -109,3 +109,8 @@ test "Eskom's usual wordings are read with no flag" {
     "Stage 6 will unfortunately be implemented nationwide from 16:00 until 22:00, followed by Stage 4 which will continue until 05:00 on Wednesday."
   ) == ["6: Mon 1 Mar 16:00 to 22:00", "4: Mon 1 Mar 22:00 to Wed 3 Mar 05:00", "16 runs, 3632 L"]
 }
+
+test "a suspension that's said to remain until a time ends then" {
+  expect outcome("Loadshedding will be suspended from 12:00 and will remain suspended until 16:00.")
+    == ["0: Mon 1 Mar 12:00 to 16:00", "14 runs, 3178 L"]
+}
