@@ -1451,3 +1451,24 @@ test "wherever “until” stands, it gives an end or its sentence is flagged" (
 test "a heading whose “until” is passed over gives its day to no line" {
   expect read("Until this Thursday:\nSuspended from 12:00", march("1 11:00")).statements == []
 }
+
+test "a stage that's given a start, and then remains until an end, has just that time" {
+  for (first, again) in [
+    ("Loadshedding is suspended", "will remain suspended"),
+    ("Stage 4", "Stage 4 will continue"),
+  ] {
+    for start in ["now", "with immediate effect", "at 08:00", "from 12:00", "from Wednesday"] {
+      for end in ["until 22:00", "until 05:00", "until Friday"] {
+        whole = read("{first} {start} {end}.", march("1 11:00")).announcements(0)
+        for link in [" and ", ", and ", ". "] {
+          text = "{first} {start}{link}{again} {end}."
+          found = read(text, march("1 11:00")).announcements(0)
+          for minute in march("1 00:00")..march("8 00:00") by 30 {
+            expect (text, timeline.stage_at(found, minute))
+              == (text, timeline.stage_at(whole, minute))
+          }
+        }
+      }
+    }
+  }
+}
