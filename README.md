@@ -196,7 +196,8 @@ understand is flagged, naming that word, and isn't used.**
   that line, or remove the line if it's no heading. The flags say how to mend it.
 - A stage with a start and no end lasts until its notice's next one, or until further notice.
   If the next gives only an earlier time of day, that's on the day after if it says "then", and is
-  flagged if it doesn't. "Until Friday" includes Friday.
+  flagged if it doesn't. If the next says that the same stage "remains until" some time, that's its
+  end. "Until Friday" includes Friday.
 - Where a day says when a period starts, "now" changes nothing. That goes for a heading's day too,
   even if it's today's date. "From now", and "with immediate effect" today, still have no end.
 - A period with no start follows the one before it. It's flagged if, without that one, it would end

@@ -265,7 +265,13 @@ fn Reader.is_under_later_day(self) -> Bool {
 }
 
 fn Reader.add(edit self, part: Clause) {
-  start = @start_of(part)
+  var start = @start_of(part), gives_way = part.gives_way
+  if @ends_last(part, start else @issued) and @statements.pop() is some(last) {
+    if not last.starts_at_issue { start = last.span.from }
+    (gives_way, @is_last_unfinished) = (last.gives_way, false)
+    _ = @gaps.pop()
+  }
+
   from = start else @issued
   end = @end_of(part, from)
   to = end else forever
@@ -301,7 +307,7 @@ fn Reader.add(edit self, part: Clause) {
     stage: part.stage,
     span: Span { from, to },
     starts_at_issue: start is none,
-    gives_way: part.gives_way,
+    gives_way,
   })
 
   @gaps.push((@ended else @opening_of(@day) else @issued, from))
@@ -309,6 +315,14 @@ fn Reader.add(edit self, part: Clause) {
   @ended = if to < forever { to } else { none }
   @last_end = @ended
   @day = clock.day_of(from)
+}
+
+// In "suspended from 12:00, and will remain suspended until 16:00", the second clause only gives
+// the first its end. It would otherwise start too soon to cut the first short.
+fn Reader.ends_last(self, part: Clause, from: Int) -> Bool {
+  last = @statements[@heading_at..].last() else return false
+  is_just_an_end = part.is_under_way and part.end.is_given() and not part.start.is_given()
+  is_just_an_end and @is_last_unfinished and last.stage == part.stage and from <= last.span.from
 }
 
 // Whether a period with no start, which was read as ending at `to`, would end by the start of the

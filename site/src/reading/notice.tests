@@ -1458,7 +1458,7 @@ test "a stage that's given a start, and then remains until an end, has just that
     ("Stage 4", "Stage 4 will continue"),
   ] {
     for start in ["now", "with immediate effect", "at 08:00", "from 12:00", "from Wednesday"] {
-      for end in ["until 22:00", "until 05:00", "until Friday"] {
+      for end in ["until 22:00", "until 04:00", "until Friday"] {
         whole = read("{first} {start} {end}.", march("1 11:00")).announcements(0)
         for link in [" and ", ", and ", ". "] {
           text = "{first} {start}{link}{again} {end}."
