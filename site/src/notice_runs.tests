@@ -114,3 +114,18 @@ test "a suspension that's said to remain until a time ends then" {
   expect outcome("Loadshedding will be suspended from 12:00 and will remain suspended until 16:00.")
     == ["0: Mon 1 Mar 12:00 to 16:00", "14 runs, 3178 L"]
 }
+
+test "a line break before a small letter doesn't change what a sentence says" {
+  expect flag_on("Planned maintenance at Koeberg has been\nsuspended until Friday.")
+    == flag_on("Planned maintenance at Koeberg has been suspended until Friday.")
+
+  wrapped = "Loadshedding will be suspended from 10:00 until 16:00\ntomorrow. "
+    + "Stage 4 from 16:00 on Tuesday until 05:00 on Wednesday."
+  expect outcome(wrapped)[..2] == ["0: Tue 2 Mar 10:00 to 16:00", "4: Tue 2 Mar 16:00 to Wed 05:00"]
+  expect outcome(wrapped).size == 3 and sheet_after(wrapped).runs[0].from == march("1 11:50")
+}
+
+test "a list in small letters keeps its lines" {
+  expect outcome("tuesday:\nstage 2: 05:00 - 16:00\nstage 6: 16:00 - 22:00")
+    == ["2: Tue 2 Mar 05:00 to 16:00", "6: Tue 2 Mar 16:00 to 22:00", "15 runs, 3575 L"]
+}
