@@ -1,0 +1,111 @@
+import random { Rng }
+import ../rules/clock
+import ../rules/helpers { march }
+import ./notice
+
+// Lists the periods, and then a mark for each flag.
+fn read_as(text: Str) -> List<Text> {
+  reading = notice.read(text, march("1 11:00"))
+  reading.statements.map(it => "{it.stage}: {clock.span_text(it.span)} x{it.days}")
+    + reading.unread.map(_ => "flagged")
+}
+
+fn one_of(edit rng: Rng, choices: [Text]) -> Text { choices[rng.below(choices.size)] }
+
+// Some of these make a sentence that's read, and some make one that has to be flagged.
+const openings: List<Text> = [
+  "", "", "On Tuesday ", "Tomorrow, ", "Today ", "Tuesday: ", "From 12:00 ",
+  "Hospitals on Tuesday: ", "Due to lower demand, ", "There is no guarantee that ",
+  "Eskom is pleased to announce that ", "Monday, 1 March 2027: ",
+]
+
+const subjects: List<Text> = [
+  "loadshedding is suspended",
+  "stage 4 loadshedding will be implemented",
+  "stage 2",
+  "suspended",
+  "stage 6 loadshedding is suspended",
+  "there will be no loadshedding",
+  "no load shedding",
+  "planned maintenance at Koeberg has been suspended",
+  "loadshedding is no longer suspended",
+  "loadshedding will be reduced from stage 4 to stage 2",
+  "stage 3 remains",
+]
+
+const times: List<Text> = [
+  "",
+  " from 12:00 until 16:00",
+  " until 22:00",
+  " from 13:00 until 16:00 tomorrow",
+  " tomorrow",
+  " until 04:00 tomorrow morning",
+  " on Wednesday",
+  " tomorrow from 05:00 to 16:00",
+  " until further notice",
+  " daily from 12:00 to 16:00",
+  " from 12:00 to 16:00 daily until Friday",
+  " until Friday for hospitals only",
+  ": 12:00 - 16:00",
+  " until 22:00 due to breakdowns",
+]
+
+const links: List<Text> = [
+  ", and ", " and ", ", then ", ", followed by ", ", and on Thursday ", ". ",
+]
+
+fn draw_sentence(edit rng: Rng) -> Text {
+  var text = one_of(edit rng, openings) + one_of(edit rng, subjects) + one_of(edit rng, times)
+  if rng.chance(0.5) {
+    text.add(one_of(edit rng, links) + one_of(edit rng, subjects) + one_of(edit rng, times))
+  }
+
+  if rng.chance(0.3) { text = text.lower_ascii() }
+  text + one_of(edit rng, [".", ".", ""])
+}
+
+test "a sentence that's wrapped before small letters is read as on one line" (seed: u64) {
+  var rng = random.new(seed)
+  text = draw_sentence(edit rng)
+  (words, whole) = (text.split(' ').list(), read_as(text))
+  line_end = one_of(edit rng, ["\n", "\r\n", " \n  ", "\n\n"])
+  for chosen in 1..words.size {
+    var wrapped = "{words[0]}"
+    for at in 1..words.size {
+      is_break = words[at][0] is 'a'..='z' and (at == chosen or rng.chance(0.1))
+      wrapped.add("{if is_break { line_end } else { " " }}{words[at]}")
+    }
+
+    // Where the pieces look like a list, one of them may be flagged that wouldn't be otherwise.
+    found = read_as(wrapped)
+    is_safe = found == whole or (found.has("flagged") and wrapped.has(':'))
+    expect (if is_safe { "the same" } else { wrapped }) == "the same"
+  }
+}
+
+const headings: List<Text> = ["#:", "#", "Outlook for #", "Outlook for #:", "Loadshedding on #:"]
+
+// Each has a # for the stage, and an @ for its hours.
+const items: List<Text> = ["#: @", "# @", "# from @", "#: @,", "From @: #", "@ #"]
+
+// Each has a % for its day as well.
+const dated_items: List<Text> = ["%: #", "% - #", "% # @", "%: #: @", "On %, # from @", "% @: #"]
+
+test "a list is read in small letters as it is with capitals" (seed: u64) {
+  var rng = random.new(seed)
+  var lines: List<Text> = if rng.chance(0.3) { ["Load-shedding update"] } else { [] }
+  (heading, is_dated) = (one_of(edit rng, headings), rng.chance(0.4))
+  item = one_of(edit rng, if is_dated { dated_items } else { items })
+  for day in ["Tomorrow", "Wednesday", "Friday, 5 March"].first_items(1 + rng.below(3)) {
+    if not is_dated { lines.push(heading.replace("#", day)) }
+    for hours in ["05:00 to 12:00", "13:00 - 16:00"].first_items(if is_dated { 1 } else { 2 }) {
+      stage = one_of(edit rng, ["Stage 2", "Stage 6", "No load-shedding", "Suspended"])
+      lines.push(item.replace("%", day).replace("#", stage).replace("@", hours))
+    }
+  }
+
+  text = lines.join(one_of(edit rng, ["\n", "\n\n"]))
+  expect not read_as(text).has("flagged")
+  expect (if read_as(text.lower_ascii()) == read_as(text) { "the same" } else { text })
+    == "the same"
+}
