@@ -171,6 +171,20 @@ understand is flagged, naming that word, and isn't used.**
   its stage, it ends at "but", "only for" and the like. If no comma parts it from a suspension that
   follows, it may have only common words about supply and demand.
 - Even in a reason, a word such as "not", "may" or "last" is flagged, and so is a time.
+
+**A line that starts with a small letter** goes on from an unfinished sentence above it, even past a
+blank line. A sentence is finished by ".", "!" or "?".
+
+- A list keeps its lines, even in small letters. Its lines start afresh with a stage, a day or a
+  time, under a heading or a whole line. A day alone on its line is a heading if a stage opens the
+  next line, unless it has a full stop, or is in small letters between lines with capitals.
+- Any other break ends the sentence, unless the line ends in "from", "until", "till", "to", "on",
+  "at", "and", "will", "be", "then", "thereafter" or "followed by". So a sentence that's wrapped
+  before a capital, a digit or a mark such as ">" can be misread with no flag. "Until 16:00⏎Tuesday."
+  may lose its day, and "PLANNED MAINTENANCE HAS BEEN⏎SUSPENDED UNTIL FRIDAY" suspends loadshedding.
+
+**The other rules** are these.
+
 - "Until" is never passed over, even in a reason, a heading or other news. It has to give a period
   its one end, with the time or the day right after it, or its sentence is flagged.
 - A heading that names one day gives it to the lines below, up to the next heading. Under one that
@@ -341,7 +355,7 @@ In the odd cases:
 In `site/src/`, `reading/` turns pasted text into values, and `rules/` is the pipeline, with
 `sheet.stet` joining its steps. The diesel goes through `course.stet`, `fills.stet`, `shorts.stet`
 and `orders.stet`, a minute at a time. `desk.stet` is what's saved, `state.stet` holds it, and
-`views/` draws it. The words that mark a heading, a repeat or mere news are in `reading/hints.stet`,
+`views/` draws it. `reading/lines.stet` tells a wrapped line from a list's. The words that mark a heading, a repeat or mere news are in `reading/hints.stet`,
 those that may lead up to a stage's day are in `reading/lead.stet`, and the others that a stage's
 sentence may have are in `reading/vocabulary.stet`. Where each is understood is in
 `reading/understanding.stet`, how far a reason goes is in `reading/reasons.stet`, and what a daily pattern repeats

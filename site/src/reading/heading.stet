@@ -3,6 +3,7 @@
 import ../rules/clock
 import ./clause { is_stage, is_time }
 import ./dates { DayName }
+import ./lines
 import ./tokens { Token, is_filler }
 import ./understanding
 import ./wording
@@ -30,7 +31,7 @@ pub data Section { heading: Heading? = none, sentences: List<Sentence> = [] }
 
 pub fn sections(notice: Str) -> List<Section> {
   var found = List<Section>(), section = Section {}
-  for text in tokens.sentences(notice) {
+  for text in lines.sentences(notice) {
     words = tokens.words_of(text)
     parsed = tokens.read(words)
     var rest = copy parsed.tokens, headed = 0, is_heading = false
@@ -55,7 +56,7 @@ pub fn sections(notice: Str) -> List<Section> {
 }
 
 // Returns the heading that a sentence is or starts with, and how many of its tokens that uses up.
-fn find(text: Str, sentence: [Token]) -> (Heading, Size)? {
+pub fn find(text: Str, sentence: [Token]) -> (Heading, Size)? {
   for at, token in sentence {
     if is_stage(token) or is_time(token) or token == :daily { break }
     if token == :colon and at + 1 < sentence.size and read(sentence[..at]) is some(heading) {

@@ -3,6 +3,11 @@ import ../rules/clock
 import ../rules/helpers { march }
 import ./notice
 
+test "a wrapped line is one sentence, and a list's lines aren't" {
+  expect sentences("Stage 2 from 16:00\nuntil 05:00. Then Stage 4 from\n05:00.\n\nStage 1\nStage 3")
+    == ["Stage 2 from 16:00 until 05:00.", "Then Stage 4 from 05:00.", "Stage 1", "Stage 3"]
+}
+
 // Lists the periods, and then a mark for each flag.
 fn read_as(text: Str) -> List<Text> {
   reading = notice.read(text, march("1 11:00"))
@@ -14,7 +19,7 @@ fn one_of(edit rng: Rng, choices: [Text]) -> Text { choices[rng.below(choices.si
 
 // Some of these make a sentence that's read, and some make one that has to be flagged.
 const openings: List<Text> = [
-  "", "", "On Tuesday ", "Tomorrow, ", "Today ", "Tuesday: ", "From 12:00 ",
+  "", "", "On Tuesday ", "Tomorrow, ", "Today, ", "Tuesday: ", "From 12:00 ",
   "Hospitals on Tuesday: ", "Due to lower demand, ", "There is no guarantee that ",
   "Eskom is pleased to announce that ", "Monday, 1 March 2027: ",
 ]
@@ -76,9 +81,9 @@ test "a sentence that's wrapped before small letters is read as on one line" (se
       wrapped.add("{if is_break { line_end } else { " " }}{words[at]}")
     }
 
-    // Where the pieces look like a list, one of them may be flagged that wouldn't be otherwise.
+    // Where the pieces look like a list, they may be flagged instead.
     found = read_as(wrapped)
-    is_safe = found == whole or (found.has("flagged") and wrapped.has(':'))
+    is_safe = found == whole or (found.has("flagged") and text.contains(": "))
     expect (if is_safe { "the same" } else { wrapped }) == "the same"
   }
 }

@@ -1,4 +1,4 @@
-// Splits a notice into sentences, and a sentence into the few kinds of word that matter.
+// Splits a sentence into the few kinds of word that matter.
 import ../rules/clock
 import ./clause
 import ./dates { DayName }
@@ -35,32 +35,7 @@ pub type Token =
 
 pub fn is_filler(token: Token) -> Bool { token is :hint(_) | :other }
 
-const joining_words: List<Text> = ["from", "until", "till", "to", "on", "at", "and", "will", "be"]
 const number_words: List<Text> = ["one", "two", "three", "four", "five", "six", "seven", "eight"]
-
-// A sentence ends at a full stop or at the end of a line, unless the line was plainly wrapped.
-pub fn sentences(text: Str) -> List<Text> {
-  var lines = List<Text>()
-  for line in text.lines() {
-    if edit lines.last() is some(above) and is_wrapped(above, line) {
-      above.add(" {line.trim()}")
-    } else {
-      lines.push(line.trim())
-    }
-  }
-
-  found = lines.flat_map(line => line.replace(". ", ".\n").lines().map(it => "{it.trim()}"))
-  found.filter(sentence => not sentence.is_empty())
-}
-
-fn is_wrapped(above: Str, below: Str) -> Bool {
-  (top, bottom) = (pieces(above, ""), pieces(below, ""))
-  last = top.last() else return false
-  first = bottom.first() else return false
-  ending = pieces(plain_text.simplify(top.last_items(2).join(" ")), ":,")
-  if ending is [.., "thereafter" | "then"] | ["followed", "by"] { return true }
-  joining_words.has(last) or (joining_words.has(first) and first != "from")
-}
 
 // A word or a phrase, with what it means. That's `other` if it has only hints, or no token at all.
 // `at` is its place among the sentence's tokens.

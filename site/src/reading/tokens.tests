@@ -1,8 +1,3 @@
-test "a wrapped line is one sentence, and a list's lines aren't" {
-  expect sentences("Stage 2 from 16:00\nuntil 05:00. Then Stage 4 from\n05:00.\n\nStage 1\nStage 3")
-    == ["Stage 2 from 16:00 until 05:00.", "Then Stage 4 from 05:00.", "Stage 1", "Stage 3"]
-}
-
 fn tokens_in(sentence: Str) -> List<Token> { read(words_of(sentence)).tokens }
 
 test "times and stages are found however they're written" {
