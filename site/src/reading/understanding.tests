@@ -115,6 +115,7 @@ test "a word that's understood in one place is flagged where it would be passed 
     ("No loadshedding will be suspended on Tuesday.", "no loadshedding"),
     ("Power is suspended until Friday.", "power"),
     ("Loadshedding is suspended until Friday due to low demand in Gauteng only.", "only"),
+    ("Loadshedding is suspended until Friday due to low demand and covers hospitals.", "covers"),
     ("Is loadshedding suspended until Friday?", "is"),
     ("Loadshedding is suspended for the public until Friday.", "for"),
     ("Loadshedding is suspended at Eskom until Friday.", "eskom"),
