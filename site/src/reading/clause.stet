@@ -275,7 +275,7 @@ pub fn is_an_end(tokens: [Token], at: Size) -> Bool {
   tokens[at..] is [:until, next, ..] and is_a_when(next)
 }
 
-// What follows "from" doesn't in "due to power from Koeberg, loadshedding is suspended on Tuesday".
+// Whether a "from" with these after it gives a start, unlike that in "due to power from Koeberg".
 pub fn leads_to_a_start(after: [Token]) -> Bool {
   after.first_where(it => is_a_when(it) or it is :now | :at_once | :thereafter | :pause) is some(it)
     and it != :pause

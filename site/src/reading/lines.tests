@@ -114,3 +114,26 @@ test "a list is read in small letters as it is with capitals" (seed: u64) {
   expect (if read_as(text.lower_ascii()) == read_as(text) { "the same" } else { text })
     == "the same"
 }
+
+test "each of these lists keeps all of its lines" {
+  for text in [
+    "load-shedding update\n1 march\nstage 3: under way until 22:00\n2 march\nstage 1",
+    "this week's outlook\ntuesday\nstage 1\nwednesday\nno loadshedding",
+    "stage 2: 12:00 - 16:00 for hospitals\nstage 6: 16:00 - 22:00",
+    "stage 2: 12:00 - 16:00 due to breakdowns\non wednesday:",
+    "stage 2: 12:00 - 16:00 daily\nno loadshedding: 16:00 - 22:00",
+    "tuesday: stage 2 all day\nwednesday: stage 4 all day",
+    "Stage 2 from 12:00 to 16:00\nwednesday\nstage 4",
+    "a) stage 2 on tuesday\nb) stage 4 on wednesday",
+  ] {
+    expect sentences(text).join("\n") == text
+  }
+}
+
+test "a small letter goes on from a sentence just when that's unfinished" {
+  expect sentences("Stage 2 until 16:00\n\ntomorrow\nStage 4 on Friday")
+    == ["Stage 2 until 16:00 tomorrow", "Stage 4 on Friday"]
+  for mark in [".", "!", "?", ".”", ".)"] {
+    expect sentences("Stage 2 until 16:00{mark}\nplease save power").size == 2
+  }
+}

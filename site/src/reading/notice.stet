@@ -94,8 +94,7 @@ fn edges_in(span: Span, edges: [Int]) -> (Int, Int) {
 // `last_end` is when the statement before this one ended, if it said, and `ended` is the same
 // unless a heading or an unread sentence has come since. `heading_day` is none under a heading that
 // doesn't come to one day, and `heading_at` is how many statements came before the heading.
-// `gaps` has, for each statement since, where one with no start would have begun, and where it
-// does.
+// Each statement since has a gap, from where it would begin with no start until where it does.
 type Reader {
   issued: Int,
   day: Int,

@@ -121,7 +121,8 @@ fn list_size(terms: [Term], stage: Token?) -> Size {
     is_closed = terms.get(at)?.token is none | some(:pause | :colon | :thereafter)
 
     // After its stage, "and covers hospitals" is as likely as "and strikes at mines".
-    has_verb = item.any(it => hints.of(it.text).has(:verb)) or (item.size > 1 and first.text.ends_with("s"))
+    has_verb =
+      item.any(it => hints.of(it.text).has(:verb)) or (item.size > 1 and first.text.ends_with("s"))
     is_doubtful = (may_be_clause or (stage is not none and has_verb))
       and not item.any(it => vocabulary.is_about_supply(it.text))
     if not is_closed or is_doubtful or vocabulary.opens_a_new_point(first.text) { break }

@@ -166,3 +166,20 @@ test "a sentence that repeats a suspension has to be understood in full" (seed: 
     expect reading.unread.any(it => it.reason.contains("“{word}”")) == is_checked
   }
 }
+
+test "more of the usual wordings give their periods with no flag" {
+  for text in [
+    "Due to lower demand loadshedding will be suspended @.",
+    "With the improvement in generation capacity, loadshedding is therefore suspended @.",
+    "Loadshedding will be suspended @ because demand is low and units have returned.",
+    "Eskom can confirm that @, loadshedding will be suspended.",
+    "POWER ALERT: Loadshedding is suspended during the day @.",
+    "Stage 2 will be implemented by Eskom during the afternoon peak @.",
+    "Stage 2 is to be implemented as @ to further replenish the reserves.",
+    "Stage 2 will take effect @ in the afternoon, due to low reserves, and the need for repairs.",
+  ] {
+    found = periods(text.replace("@", "from 12:00 until 16:00"))
+    expect (text, found)
+      == (text, ["{if text.starts_with("Stage") { 2 } else { 0 }}: Mon 1 Mar 12:00 to 16:00"])
+  }
+}

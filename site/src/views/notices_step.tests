@@ -209,3 +209,14 @@ test "after “until Tuesday”, “thereafter … on Tuesday” is that same Tu
     == ["Stage 2", "Tue 2 Mar 16:00 to Fri 5 Mar 05:00"]
   expect runs_shown(tab).size == 14 and totals_shown(tab).contains("| 3,178 L |")
 }
+
+test "a word that isn't understood is named under its notice, and the sheet warns of it" {
+  tab = open_week_after(
+    "Stage 3 until 22:00. Loadshedding is suspended for public hospitals until further notice."
+  )
+  expect tab.texts(css(".notice .warning-note")) == [
+    "Not read: “Loadshedding is suspended for public hospitals until further notice.” "
+      + "The words “for”, “public” and “hospitals” aren't understood here.",
+  ]
+  expect runs_shown(tab).size == 15 and changes_shown(tab) == [] and tab.is_visible(one_left_out)
+}
