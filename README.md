@@ -17,8 +17,9 @@ It opens on a made-up example. Press **Clear the example**, and then:
    A row that can't be read is marked, and has to be mended before the table can be used.
 2. **Paste each notice** as it comes, such as "Stage 4 from 16:00 today until 05:00 on Monday.
    Thereafter, Stage 2 until further notice." Check the periods that it shows you. It knows common
-   English wordings, and can misread others. A sentence that it can't read is flagged under its
-   notice. One warning names all such notices, on the sheet and wherever that's copied or printed.
+   English wordings. A sentence that it can't read, or with a word that it doesn't understand, is
+   flagged under its notice, and isn't used. One warning names all such notices, on the sheet and
+   wherever that's copied or printed.
 3. **Enter the generator's figures:** its fuel, its warm-up, its cool-down, and the longest gap to
    run through.
 4. **Enter a reading of the tank,** the deliveries that are made or booked, and the supplier's
@@ -31,7 +32,7 @@ print or download. Without a reading, the sheet just says when to refuel.
 ## The rules, and what's proved
 
 These are proved for every input, starting from the table and each notice's periods as they were
-read. So a misread notice still gives a wrong sheet, and REVIEWS.md lists wordings that are misread.
+read. So a misread notice still gives a wrong sheet, and "Known limits", below, lists such wordings.
 Time that's unknown or not in the table counts only the outages that are known, so the levels can be
 too high there. The claims are in `site/src/`: in `rules/`, `desk.stet`, `rows.stet`,
 `comparison.stet` and `warnings.stet`.
@@ -105,9 +106,10 @@ A fill is a visit by the supplier that the sheet plans, and a Short is a stretch
 **Where the proofs stop.** They say nothing of a call that panics, and they trust the code that
 gives a date its day of the month. These are only tested:
 
-- Reading tables and notices, which includes which of one notice's own periods wins. Drawn tables
-  are written in drawn layouts and read back, and a row that's then damaged has to be reported. A
-  day that's lost from the lines of days must give no other day the wrong areas.
+- Reading tables and notices, which includes which words are understood, where a wrapped line goes
+  on, and which of one notice's own periods wins. Drawn tables are written in drawn layouts and read
+  back, and a row that's then damaged has to be reported. A day that's lost from the lines of days
+  must give no other day the wrong areas.
 - That what you enter reaches the rules, and that their answers reach the page.
 - The wording of rows and warnings, with the figures in it. So an order's deadline and litres, or a
   Short's times, are proved as they're worked out, and only tested as they're written. A run's "Grid
@@ -164,13 +166,16 @@ understand is flagged, naming that word, and isn't used.**
   line. So it does in one that repeats a suspension daily. In any other stage's sentence, it goes
   from the first stage to the end.
 - A word is understood only if the page acts on it, or if it can't change the stage, its times or
-  whom it's for where it stands. So "for Tuesday" is understood, but not in "from 12:00 for Tuesday",
-  and "this evening" isn't beside 9:00. "Stage 6 starts on Tuesday" is flagged, for want of a time.
+  whom it's for where it stands. So "for Tuesday" is understood, but not in "from 12:00 for
+  Tuesday", and "this evening" isn't beside 9:00. "Stage 6 starts on Tuesday" is flagged, for want
+  of a time.
 - A reason may say anything. It opens with words such as "due to", "as a result of", "because" or
   "to replenish", and runs to a comma, a time or the stage, or on through a list with "and". After
   its stage, it ends at "but", "only for" and the like. If no comma parts it from a suspension that
   follows, it may have only common words about supply and demand.
 - Even in a reason, a word such as "not", "may" or "last" is flagged, and so is a time.
+- The rest of the notice is read without a flagged sentence, so a period that it would have ended
+  goes on until it's mended.
 
 **A line that starts with a small letter** goes on from an unfinished sentence above it, even past a
 blank line. A sentence is finished by ".", "!" or "?".
@@ -180,8 +185,8 @@ blank line. A sentence is finished by ".", "!" or "?".
   next line, unless it has a full stop, or is in small letters between lines with capitals.
 - Any other break ends the sentence, unless the line ends in "from", "until", "till", "to", "on",
   "at", "and", "will", "be", "then", "thereafter" or "followed by". So a sentence that's wrapped
-  before a capital, a digit or a mark such as ">" can be misread with no flag. "Until 16:00⏎Tuesday."
-  may lose its day, and "PLANNED MAINTENANCE HAS BEEN⏎SUSPENDED UNTIL FRIDAY" suspends loadshedding.
+  before a capital, a digit or a mark such as ">" can be misread with no flag. A "Tuesday" that's
+  wrapped onto the next line may be lost, and so may the subject of a "SUSPENDED" there.
 
 **The other rules** are these.
 
@@ -350,16 +355,55 @@ In the odd cases:
   Those are known only as far as a day beyond, and there's no warning if it goes on further.
 - A new table asks again whether higher stages include the lower ones.
 
+## Known limits
+
+These notices are misread with no flag, so check **Read as**. REVIEWS.md has more on most of them.
+
+- Words before the first stage aren't checked in a sentence that suspends nothing. So a stage that's
+  withdrawn or quoted is used, and of lines for "Eskom customers:" and "City customers:" the later
+  wins. Nor is a line with no stage checked: "Phase 6" is left out, "For hospitals:" limits nothing
+  below it, and "Ahead of the rugby on Sunday:" is a heading for Sunday.
+- A reason isn't checked, even if it goes on to say whom a suspension is for. In "It is suspended",
+  "it" is always loadshedding.
+- "Stage 6 is suspended" suspends all loadshedding, even if Stage 4 is said to remain.
+- "Midnight" is the one that ends a day. So a list that starts at "midnight" lands a day late, and
+  so does "was suspended at midnight". Write "00:00".
+- In "Stage 6 until 22:00, and from 05:00 on Wednesday, Stage 2 …", Stage 6 can take Stage 2's
+  start. Write two sentences.
+- "Thereafter, loadshedding is suspended on Wednesday" has no end. Give it one.
+- A day that's a guess isn't flagged. On a Tuesday, "Monday" is next week's, "until 00:00 on
+  Tuesday" is as that day starts, and a day at a sentence's end is only its last stage's.
+- A mistyped year is used as it is, and **Read as** doesn't show it.
+
+With a table:
+
+- The advice that both answers on lower stages give the same runs can be false if the table lacks
+  the announced stage, as one with only Stage 1 does.
+- A slot of an odd length isn't warned of, and nor are lost rows that leave the stages equally
+  short.
+- A file that isn't UTF-8 is refused as not text.
+
+On the sheet:
+
+- It doesn't say when the evening before it is unknown or not in the table, though a slot from then
+  may run into its first day.
+- A run is followed only a day beyond it, so a Short later in that run may not be listed. A changed
+  run may be cut off there with no warning, and the times that it was at name no days.
+- An order that's due this minute moves with the clock, so **Book** may get a later one.
+- A booked delivery that comes to fall in a run isn't warned of.
+- One whose days have gone by has no warning of that, and may say "none to order".
+
 ## The code
 
 In `site/src/`, `reading/` turns pasted text into values, and `rules/` is the pipeline, with
 `sheet.stet` joining its steps. The diesel goes through `course.stet`, `fills.stet`, `shorts.stet`
 and `orders.stet`, a minute at a time. `desk.stet` is what's saved, `state.stet` holds it, and
-`views/` draws it. `reading/lines.stet` tells a wrapped line from a list's. The words that mark a heading, a repeat or mere news are in `reading/hints.stet`,
-those that may lead up to a stage's day are in `reading/lead.stet`, and the others that a stage's
-sentence may have are in `reading/vocabulary.stet`. Where each is understood is in
-`reading/understanding.stet`, how far a reason goes is in `reading/reasons.stet`, and what a daily pattern repeats
-is worked out in `reading/pattern.stet`.
+`views/` draws it. `reading/lines.stet` tells a wrapped line from a list's. The words that mark a
+heading, a repeat or mere news are in `reading/hints.stet`, those that may lead up to a stage's day
+are in `reading/lead.stet`, and the others that a stage's sentence may have are in
+`reading/vocabulary.stet`. Where each is understood is in `reading/understanding.stet`, how far a
+reason goes is in `reading/reasons.stet`, and what a daily pattern repeats is worked out in
+`reading/pattern.stet`.
 
 It uses Stet's look, data table, code field, dialogs, tabs, toasts, tooltips, file button and icons.
 The charts are drawn by hand, since Stet has no part for them here. Three parts were left:

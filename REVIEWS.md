@@ -1,5 +1,7 @@
 # Reviews
 
+Each review is of the code as it was then. README.md's "Known limits" has what's still open.
+
 ## 9 January 2027, after the cool-down ticket (2a4f986)
 
 Seven bugs. Six are notices that are misread with no flag, and five of those drop needed runs.
