@@ -357,7 +357,7 @@ In the odd cases:
 
 ## Known limits
 
-These notices are misread with no flag, so check **Read as**. REVIEWS.md has more on most of them.
+These notices are misread with no flag, so check **Read as**.
 
 - Words before the first stage aren't checked in a sentence that suspends nothing. So a stage that's
   withdrawn or quoted is used, and of lines for "Eskom customers:" and "City customers:" the later
@@ -371,6 +371,9 @@ These notices are misread with no flag, so check **Read as**. REVIEWS.md has mor
 - In "Stage 6 until 22:00, and from 05:00 on Wednesday, Stage 2 …", Stage 6 can take Stage 2's
   start. Write two sentences.
 - "Thereafter, loadshedding is suspended on Wednesday" has no end. Give it one.
+- Under a statement's own date, a stage with no times can end at midnight, as it does in "Monday, 1
+  March 2027: Stage 6 is now in effect." An older notice then takes over. Add "until further
+  notice", or the time that it ends.
 - A day that's a guess isn't flagged. On a Tuesday, "Monday" is next week's, "until 00:00 on
   Tuesday" is as that day starts, and a day at a sentence's end is only its last stage's.
 - A mistyped year is used as it is, and **Read as** doesn't show it.
@@ -381,6 +384,8 @@ With a table:
   the announced stage, as one with only Stage 1 does.
 - A slot of an odd length isn't warned of, and nor are lost rows that leave the stages equally
   short.
+- A footnote such as "Stage 2 includes Stage 1", under a table from a PDF, can be reported as a row.
+  Delete that line.
 - A file that isn't UTF-8 is refused as not text.
 
 On the sheet:
