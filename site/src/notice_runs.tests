@@ -6,18 +6,19 @@ import ./reading/table
 import ./rules/clock
 import ./rules/helpers as times { march }
 import ./rules/sheet { Sheet }
+import ./warnings
 
-fn sheet_after(text: Str) -> Sheet {
+fn sheet_after(text: Str, issued: Str = "1 11:00") -> Sheet {
   var entered = week_desk()
-  entered.add_notice(march("1 11:00"), text)
+  entered.add_notice(march(issued), text)
   rotation = table.read(entered.table).rotation
   setup = entered.setup(rotation) else panic("the week has its area")
   sheet.make(rotation, desk.announcements_in(entered.notices), setup)
 }
 
 // Lists the notice's periods, then its flags, and then the week's runs and litres.
-fn outcome(text: Str) -> List<Text> {
-  (reading, made) = (notice.read(text, march("1 11:00")), sheet_after(text))
+fn outcome(text: Str, issued: Str = "1 11:00") -> List<Text> {
+  (reading, made) = (notice.read(text, march(issued)), sheet_after(text, issued))
   reading.statements.map(it => "{it.stage}: {clock.span_text(it.span)}")
     + reading.unread.map(it => it.reason)
     + ["{made.runs.size} runs, {made.litres_burned()} L"]
@@ -128,4 +129,49 @@ test "a line break before a small letter doesn't change what a sentence says" {
 test "a list in small letters keeps its lines" {
   expect outcome("tuesday:\nstage 2: 05:00 - 16:00\nstage 6: 16:00 - 22:00")
     == ["2: Tue 2 Mar 05:00 to 16:00", "6: Tue 2 Mar 16:00 to 22:00", "15 runs, 3575 L"]
+}
+
+const gone_by = "05:00 has gone by, so it could be today's or tomorrow's."
+
+test "a start is today's for just 6 hours, and tomorrow's after just 12" {
+  text = "Stage 6 from 05:00 until further notice."
+  expect outcome(text) == ["6: Mon 1 Mar 05:00 until further notice", "17 runs, 8194 L"]
+  expect outcome(text, "1 11:01") == [gone_by, unchanged]
+  expect outcome(text, "1 17:00") == [gone_by, unchanged]
+  expect outcome(text, "1 17:01") == ["6: Tue 2 Mar 05:00 until further notice", "17 runs, 7429 L"]
+}
+
+test "a period that's still under way keeps its start only if it's a day long at most" {
+  expect outcome("Stage 6 from 05:00 until 05:00.", "1 12:00")
+    == ["6: Mon 1 Mar 05:00 to Tue 05:00", "15 runs, 4170 L"]
+  expect outcome("Stage 6 from 05:00 until 05:00 on Wednesday.", "1 12:00") == [gone_by, unchanged]
+}
+
+test "a period that ends on the weekday and at the time that it starts is a whole week" {
+  expect outcome("Stage 6 from 16:00 on Tuesday until 16:00 on Tuesday.")
+    == ["6: Tue 2 Mar 16:00 to Tue 9 Mar 16:00", "16 runs, 7202 L"]
+}
+
+test "a flagged sentence doesn't end the period before it, and the sheet warns" {
+  text = "Loadshedding is suspended from 12:00. Stage 4 from 16:00 for most customers."
+  expect outcome(text) == [
+    "0: Mon 1 Mar 12:00 until further notice",
+    "The words “for”, “most” and “customers” aren't understood here.",
+    "0 runs, 0 L",
+  ]
+
+  var entered = week_desk()
+  entered.add_notice(march("1 11:00"), text)
+  expect warnings.about_notices(entered.notices)
+    == ["This sheet leaves out 1 sentence of notice 2 that couldn't be read."]
+}
+
+test "a day is passed over after “due to”, and flagged after “to allow”" {
+  for reason in ["due to repairs on Thursday", "to allow repairs"] {
+    expect outcome("Stage 6 from 16:00 until 22:00 {reason}.")
+      == ["6: Mon 1 Mar 16:00 to 22:00", "15 runs, 3405 L"]
+  }
+
+  expect outcome("Stage 6 from 16:00 until 22:00 to allow repairs on Thursday.")
+    == ["A day or a time in it may belong to other news. Take that news out.", unchanged]
 }

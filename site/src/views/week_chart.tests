@@ -1,5 +1,8 @@
 import test_tabs { css, wait }
-import ../helpers { drawn_minutes, open_with, read_desk, small_desk, week_desk }
+import ../helpers {
+  drawn_minutes, notes_shown, open_with, read_desk, runs_shown, small_desk, week_desk,
+}
+import ../rules/helpers as times { march }
 
 with test_tabs
 
@@ -96,4 +99,19 @@ test "with a reading, the chart marks the fills, and no refuelling" {
   expect tab.attribute(css(".week .refuel-mark"), "data-tip")
     == "Order: 981 L by Mon 1 Mar 16:15, for Tue 2 Mar 16:15 to 17:00."
   expect tab.texts(css(".legend .diesel")) == ["Fill or delivery"]
+}
+
+test "two deliveries in the same minute each have a row and a mark, in the order of entry" {
+  var desk = read_desk()
+  for litres in [200, 400] { desk.add_delivery(march("1 10:00"), litres) }
+  tab = open_with(desk)
+  (first, second) = ("200 L on Mon 1 Mar 10:00.", "400 L on Mon 1 Mar 10:00. 300 L won't fit.")
+  expect notes_shown(tab).filter(it => it.starts_with("Delivery"))
+    == ["Delivery. {first}", "Delivery. {second}"]
+  expect tab.count(css(".week .today .refuel-mark")) == 2
+  expect tab.attribute(css(".week .today .refuel-mark:has(+ .refuel-mark)"), "data-tip")
+    == "Delivery: {first}"
+  expect tab.attribute(css(".week .today .refuel-mark + .refuel-mark"), "data-tip")
+    == "Delivery: {second}"
+  expect runs_shown(tab)[0].ends_with("| 1,273 L")
 }
