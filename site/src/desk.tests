@@ -1,43 +1,8 @@
 // Notices from end to end, on the example's table and generator. 1 March 2027 is a Monday.
-import ./example
-import ./reading/table
+import ./helpers as site { week_desk }
+import ./reading/helpers { Pasted, in_march, on_monday, sheet_for }
 import ./rules/clock
-import ./rules/helpers { march }
-import ./rules/sheet
-
-// The desk has an older notice of Stage 3, and then this one.
-fn desk_with(issued: Str, text: Str) -> Desk {
-  var desk = example.desk_for(clock.day_of(march("1 00:00")))
-  (desk.notices, desk.day_count) = ([], 16)
-  desk.add_notice(march("1 00:00"), "Stage 3 from 00:00 today until further notice.")
-  desk.add_notice(march(issued), text)
-  desk
-}
-
-fn Desk.read_as(self) -> List<Text> {
-  @notices[1].reading().statements.map(it => "{it.stage}: {clock.span_text(it.span)}")
-}
-
-fn Desk.flagged(self) -> List<Text> { @notices[1].reading().unread.map(it => it.sentence) }
-
-fn Desk.sheet(self) -> sheet.Sheet {
-  rotation = table.read(@table).rotation
-  setup = @setup(rotation) else panic("the example is complete")
-  sheet.make(rotation, announcements_in(@notices), setup)
-}
-
-// Returns the runs that start on a day in March.
-fn Desk.runs_on(self, day: Int) -> List<Text> {
-  @sheet().runs.filter(run => clock.day_of(run.from) == @first_day + day - 1).map(clock.times_text)
-}
-
-fn Desk.stages_on(self, day: Int) -> List<Text> {
-  announcements = announcements_in(@notices)
-  stretches = timeline.build(announcements, clock.whole_day(@first_day + day - 1))
-  stretches.map(
-    it => "{it.stage else panic("it's announced")} from {clock.time_text(it.span.from)}"
-  )
-}
+import ./rules/helpers as times { march }
 
 const two_lines = "No loadshedding: 05:00 - 16:00\nStage 4: 16:00 - 05:00"
 
@@ -47,87 +12,82 @@ test "a list under tomorrow's heading leaves today's runs alone" {
     "Tomorrow (Tuesday):",
     "Loadshedding for tomorrow is as follows:",
   ] {
-    desk = desk_with("1 11:00", "{heading}\n{two_lines}")
-    expect desk.read_as() == ["0: Tue 2 Mar 05:00 to 16:00", "4: Tue 2 Mar 16:00 to Wed 05:00"]
-    expect desk.flagged() == [] and desk.runs_on(1).has("11:50–14:30")
+    pasted = on_monday("{heading}\n{two_lines}")
+    expect pasted.used() == ["0: Tue 2 Mar 05:00 to 16:00", "4: Tue 2 Mar 16:00 to Wed 05:00"]
+    expect pasted.flagged() == [] and pasted.runs_on(1).has("11:50–14:30")
   }
 }
 
 test "a list under several days is flagged, and none of it is used" {
   for heading in ["Saturday and Sunday", "2 - 4 March"] {
-    desk = desk_with("5 11:00", "{heading}\n{two_lines}")
-    expect desk.read_as() == []
-      and desk.flagged() == [heading] + two_lines.lines().map(it => "{it}")
-    expect desk.runs_on(5) == desk_with("5 11:00", "").runs_on(5)
+    pasted = in_march("5 11:00", "{heading}\n{two_lines}")
+    expect pasted.used() == []
+      and pasted.flagged() == [heading] + two_lines.lines().map(it => "{it}")
+    expect pasted.runs_on(5) == in_march("5 11:00", "").runs_on(5)
   }
 }
 
 test "news that names a day is no heading" {
-  desk = desk_with("1 11:00", "Two units broke down on Sunday.\nStage 4 from 16:00 until 05:00.")
-  expect desk.read_as() == ["4: Mon 1 Mar 16:00 to Tue 05:00"] and desk.flagged() == []
+  pasted = on_monday("Two units broke down on Sunday.\nStage 4 from 16:00 until 05:00.")
+  expect pasted.used() == ["4: Mon 1 Mar 16:00 to Tue 05:00"] and pasted.flagged() == []
 }
 
 test "a start after “thereafter” is where the previous period ends" {
   text = "Stage 4 until 05:00 on Tuesday. Thereafter, Stage 6 from 05:00 until 16:00 on Friday."
-  desk = desk_with("1 11:00", text)
-  expect desk.read_as()
+  pasted = on_monday(text)
+  expect pasted.used()
     == ["4: Mon 1 Mar 11:00 to Tue 05:00", "6: Tue 2 Mar 05:00 to Fri 5 Mar 16:00"]
-  expect desk.runs_on(3) == ["03:50–14:30", "19:50–22:30"]
-  expect desk_with("1 11:00", text.replace("Thereafter, ", "")).read_as()[1]
-    == "6: Fri 5 Mar 05:00 to 16:00"
+  expect pasted.runs_on(3) == ["03:50–14:30", "19:50–22:30"]
+  expect on_monday(text.replace("Thereafter, ", "")).used()[1] == "6: Fri 5 Mar 05:00 to 16:00"
 }
 
 test "a start at the weekday and time when the previous period ends is right there" {
-  desk = desk_with(
+  pasted = in_march(
     "7 15:00",
     "Stage 3 from 05:00 on Monday until 16:00 on Sunday. Loadshedding will be suspended from 16:00 on Sunday until 05:00 on Monday.",
   )
-  expect desk.read_as()
+  expect pasted.used()
     == ["3: Mon 8 Mar 05:00 to Sun 14 Mar 16:00", "0: Sun 14 Mar 16:00 to Mon 05:00"]
-  expect desk.runs_on(8).has("01:50–04:30")
-  expect not desk.runs_on(14).any(run => run.starts_with("21:50"))
+  expect pasted.runs_on(8).has("01:50–04:30")
+  expect not pasted.runs_on(14).any(run => run.starts_with("21:50"))
 }
 
 test "an evening notice's 05:00 is tomorrow's, and one that's pasted a little late is today's" {
-  desk = desk_with("1 19:00", "Loadshedding will be suspended from 05:00 until further notice.")
-  expect desk.read_as() == ["0: Tue 2 Mar 05:00 until further notice"]
-  expect desk.runs_on(1).has("19:50–22:30") and desk.runs_on(2) == ["03:50–06:30"]
-  expect desk_with("1 16:20", "Stage 4 from 16:00 until 05:00").read_as()
+  pasted = in_march("1 19:00", "Loadshedding will be suspended from 05:00 until further notice.")
+  expect pasted.used() == ["0: Tue 2 Mar 05:00 until further notice"]
+  expect pasted.runs_on(1).has("19:50–22:30") and pasted.runs_on(2) == ["03:50–06:30"]
+  expect in_march("1 16:20", "Stage 4 from 16:00 until 05:00").used()
     == ["4: Mon 1 Mar 16:00 to Tue 05:00"]
 }
 
 test "a stage that continues gives way to its own notice's other periods" {
   (rise, rest) = ("Stage 6 from 16:00 until 22:00.", "Stage 3 will continue until 05:00 on Friday.")
   for text in ["{rise} {rest}", "{rest} {rise}"] {
-    desk = desk_with("2 11:00", text)
-    expect desk.stages_on(2) == ["3 from 00:00", "6 from 16:00", "3 from 22:00"]
-    expect desk.runs_on(2).last() == "17:50–22:30" and desk.flagged() == []
+    pasted = in_march("2 11:00", text)
+    expect pasted.stages_on(2) == ["3 from 00:00", "6 from 16:00", "3 from 22:00"]
+    expect pasted.runs_on(2).last() == "17:50–22:30" and pasted.flagged() == []
   }
 }
 
 test "one day of a daily pattern can be suspended without a warning" {
-  desk = desk_with(
-    "1 11:00",
-    "Stage 4 daily from 16:00 to 22:00 until Friday. Loadshedding is suspended on Wednesday.",
+  pasted = on_monday(
+    "Stage 4 daily from 16:00 to 22:00 until Friday. Loadshedding is suspended on Wednesday."
   )
-  expect desk.stages_on(3) == ["0 from 00:00"] and desk.flagged() == []
+  expect pasted.stages_on(3) == ["0 from 00:00"] and pasted.flagged() == []
 }
 
 test "a period that its own notice wipes out is flagged" {
-  desk = desk_with("2 11:00", "Stage 6 from 16:00 until 22:00. Stage 2 from now until Friday.")
-  expect desk.read_as() == ["2: Tue 2 Mar 11:00 to Sat 6 Mar 00:00"]
-  expect desk.flagged() == ["Stage 6 from 16:00 until 22:00."]
+  pasted = in_march("2 11:00", "Stage 6 from 16:00 until 22:00. Stage 2 from now until Friday.")
+  expect pasted.used() == ["2: Tue 2 Mar 11:00 to Sat 6 Mar 00:00"]
+  expect pasted.flagged() == ["Stage 6 from 16:00 until 22:00."]
 }
 
 test "a sentence that says that a pattern repeats is flagged" {
   for days in ["for the rest of the week", "on Tuesday and Wednesday"] {
     last = "This pattern will be repeated {days}."
-    desk = desk_with(
-      "1 11:00",
-      "Stage 6 from 16:00 until 05:00, followed by Stage 4 until 16:00. {last}",
-    )
-    expect desk.read_as() == ["6: Mon 1 Mar 16:00 to Tue 05:00", "4: Tue 2 Mar 05:00 to 16:00"]
-    expect desk.flagged() == [last]
+    pasted = on_monday("Stage 6 from 16:00 until 05:00, followed by Stage 4 until 16:00. {last}")
+    expect pasted.used() == ["6: Mon 1 Mar 16:00 to Tue 05:00", "4: Tue 2 Mar 05:00 to 16:00"]
+    expect pasted.flagged() == [last]
   }
 }
 
@@ -135,30 +95,29 @@ const repeated = "This pattern will be repeated daily until further notice."
 const night_then_day = "Stage 6 until 05:00 on Tuesday. Thereafter, Stage 4 from 05:00 until 16:00."
 const day_and_night: List<Text> = ["6 from 00:00", "4 from 05:00", "6 from 16:00"]
 
-fn week_with(issued: Str, text: Str) -> Desk { Desk { ..desk_with(issued, text), day_count: 7 } }
-
 // Whether these are the stages of every day from this one to Sunday.
-fn Desk.keeps_to(self, stages: [Text], from: Int = 2) -> Bool {
-  List.filled_by(8 - from, i => @stages_on(from + i)).all(it => it == stages)
+fn keeps_to(pasted: Pasted, stages: [Text], from: Int = 2) -> Bool {
+  List.filled_by(8 - from, i => pasted.stages_on(from + i)).all(it => it == stages)
 }
 
 test "a period that starts before a pattern's 24 hours is repeated for the part inside" {
-  var desk = week_with("1 14:00", "{night_then_day} {repeated}")
-  expect desk.stages_on(1) == ["3 from 00:00", "6 from 14:00"] and desk.keeps_to(day_and_night)
-  expect desk.runs_on(4) == ["01:50–06:30", "11:50–22:30"] and desk.flagged() == []
-  expect (desk.sheet().runs.size, desk.sheet().litres_burned()) == (18, 6806)
-  desk.remove_notice(desk.notices[0].id)
-  expect desk.sheet().unknown.map(clock.span_text) == ["Mon 1 Mar 00:00 to 14:00"]
+  pasted = in_march("1 14:00", "{night_then_day} {repeated}")
+  expect pasted.stages_on(1) == ["3 from 00:00", "6 from 14:00"] and keeps_to(pasted, day_and_night)
+  expect pasted.runs_on(4) == ["01:50–06:30", "11:50–22:30"] and pasted.flagged() == []
+  expect pasted.totals() == "18 runs, 6806 L"
+  var entered = pasted.desk()
+  entered.remove_notice(entered.notices[0].id)
+  expect sheet_for(entered).unknown.map(clock.span_text) == ["Mon 1 Mar 00:00 to 14:00"]
 }
 
 test "a pattern is the same whenever its notice was issued" {
-  late = week_with("1 20:00", "{night_then_day} {repeated}")
-  expect late.stages_on(1) == ["3 from 00:00", "6 from 20:00"] and late.keeps_to(day_and_night)
+  late = in_march("1 20:00", "{night_then_day} {repeated}")
+  expect late.stages_on(1) == ["3 from 00:00", "6 from 20:00"] and keeps_to(late, day_and_night)
   expect late.runs_on(2).last() == "17:50–22:30" and late.flagged() == []
 
   text = night_then_day.replace("Stage 6", "Stage 6 from 14:00")
-  early = week_with("1 11:00", "{text} {repeated}")
-  expect early.stages_on(1) == ["3 from 00:00", "6 from 14:00"] and early.keeps_to(day_and_night)
+  early = on_monday("{text} {repeated}")
+  expect early.stages_on(1) == ["3 from 00:00", "6 from 14:00"] and keeps_to(early, day_and_night)
   expect early.flagged() == []
 }
 
@@ -167,60 +126,59 @@ test "a period that starts at the time of issue is repeated from the start of th
     "Stage 4 until 16:00. Thereafter, Stage 6 from 16:00 until 05:00. {repeated}",
     "Stage 4 until 16:00 and Stage 6 from 16:00 until 05:00 daily until further notice.",
   ] {
-    desk = week_with("1 14:00", text)
-    expect desk.stages_on(1) == ["3 from 00:00", "4 from 14:00", "6 from 16:00"]
-    expect desk.keeps_to(day_and_night) and desk.flagged() == []
-    expect desk.runs_on(6).has("09:50–12:30")
+    pasted = in_march("1 14:00", text)
+    expect pasted.stages_on(1) == ["3 from 00:00", "4 from 14:00", "6 from 16:00"]
+    expect keeps_to(pasted, day_and_night) and pasted.flagged() == []
+    expect pasted.runs_on(6).has("09:50–12:30")
   }
 }
 
 test "a suspension that remains is repeated from the start of the 24 hours" {
   text = "Loadshedding will remain suspended until 16:00. "
     + "Thereafter, Stage 3 from 16:00 until midnight. {repeated}"
-  desk = week_with("1 14:00", text)
-  expect desk.stages_on(1) == ["3 from 00:00", "0 from 14:00", "3 from 16:00"]
-  expect desk.keeps_to(["0 from 00:00", "3 from 16:00"])
-  expect desk.sheet().runs.map(run => clock.moment_text(run.from)) == [
+  pasted = in_march("1 14:00", text)
+  expect pasted.stages_on(1) == ["3 from 00:00", "0 from 14:00", "3 from 16:00"]
+  expect keeps_to(pasted, ["0 from 00:00", "3 from 16:00"])
+  expect pasted.sheet().runs.map(run => clock.moment_text(run.from)) == [
     "Mon 1 Mar 11:50", "Mon 1 Mar 19:50", "Tue 2 Mar 19:50", "Thu 4 Mar 19:50", "Fri 5 Mar 17:50",
     "Sat 6 Mar 17:50",
   ]
-  expect desk.sheet().litres_burned() == 1362
+  expect pasted.sheet().litres_burned() == 1362
 }
 
 test "each period of a pattern last starts on its last day" {
-  desk = week_with("1 14:00", "{night_then_day} {repeated.replace("further notice", "Thursday")}")
-  expect desk.stages_on(4) == day_and_night
-  expect desk.stages_on(5) == ["6 from 00:00", "3 from 05:00"]
-  expect desk.keeps_to(["3 from 00:00"], from: 6)
-  expect (desk.sheet().runs.size, desk.sheet().litres_burned()) == (16, 5332)
+  pasted = in_march("1 14:00", "{night_then_day} {repeated.replace("further notice", "Thursday")}")
+  expect pasted.stages_on(4) == day_and_night
+  expect pasted.stages_on(5) == ["6 from 00:00", "3 from 05:00"]
+  expect keeps_to(pasted, ["3 from 00:00"], from: 6)
+  expect pasted.totals() == "16 runs, 5332 L"
 }
 
 test "what's outside a pattern isn't repeated" {
-  evenings = week_with("1 11:00", "Stage 6 from 16:00 until 22:00. {repeated}")
-  expect evenings.keeps_to(["3 from 00:00", "6 from 16:00", "3 from 22:00"], from: 1)
+  evenings = on_monday("Stage 6 from 16:00 until 22:00. {repeated}")
+  expect keeps_to(evenings, ["3 from 00:00", "6 from 16:00", "3 from 22:00"], from: 1)
 
   text = "Stage 8 until 05:00 on Tuesday. "
     + "Thereafter, Stage 4 from 05:00 until 16:00, followed by Stage 6 until 05:00. {repeated}"
-  after_a_night = week_with("1 11:00", text)
+  after_a_night = on_monday(text)
   expect after_a_night.stages_on(2) == ["8 from 00:00", "4 from 05:00", "6 from 16:00"]
-  expect after_a_night.keeps_to(day_and_night, from: 3)
+  expect keeps_to(after_a_night, day_and_night, from: 3)
 
-  own_sentence = week_with(
-    "1 11:00",
-    "Stage 6 until 05:00 on Tuesday. Thereafter, Stage 4 daily from 05:00 until 16:00 until further notice.",
+  own_sentence = on_monday(
+    "Stage 6 until 05:00 on Tuesday. Thereafter, Stage 4 daily from 05:00 until 16:00 until further notice."
   )
-  expect own_sentence.keeps_to(["3 from 00:00", "4 from 05:00", "3 from 16:00"], from: 3)
-  expect [evenings, after_a_night, own_sentence].all(desk => desk.flagged() == [])
+  expect keeps_to(own_sentence, ["3 from 00:00", "4 from 05:00", "3 from 16:00"], from: 3)
+  expect [evenings, after_a_night, own_sentence].all(pasted => pasted.flagged() == [])
 }
 
 test "a repeat is flagged if it would stretch a period that's alone or before a break" {
-  alone = week_with("1 11:00", "Stage 4 until 16:00 daily.")
-  expect alone.flagged() == ["Stage 4 until 16:00 daily."] and alone.read_as() == []
+  alone = on_monday("Stage 4 until 16:00 daily.")
+  expect alone.flagged() == ["Stage 4 until 16:00 daily."] and alone.used() == []
 
-  desk = week_with("1 11:00", "Stage 6 until 14:00. Stage 4 from 16:00 until 22:00. {repeated}")
-  expect desk.flagged() == [repeated]
-  expect desk.read_as() == ["6: Mon 1 Mar 11:00 to 14:00", "4: Mon 1 Mar 16:00 to 22:00"]
-  expect desk.keeps_to(["3 from 00:00"])
+  pasted = on_monday("Stage 6 until 14:00. Stage 4 from 16:00 until 22:00. {repeated}")
+  expect pasted.flagged() == [repeated]
+  expect pasted.used() == ["6: Mon 1 Mar 11:00 to 14:00", "4: Mon 1 Mar 16:00 to 22:00"]
+  expect keeps_to(pasted, ["3 from 00:00"])
 }
 
 test "a heading that stops its list says how to mend it" {
@@ -230,16 +188,16 @@ test "a heading that stops its list says how to mend it" {
     "Loadshedding update 1/2",
     "Saturday and Sunday",
   ] {
-    desk = week_with("1 11:00", "{heading}\n{list}")
-    expect desk.read_as() == [] and desk.flagged() == [heading] + list.lines().map(it => "{it}")
-    for unread in desk.notices[1].reading().unread {
+    pasted = on_monday("{heading}\n{list}")
+    expect pasted.used() == [] and pasted.flagged() == [heading] + list.lines().map(it => "{it}")
+    for unread in pasted.reading().unread {
       expect unread.reason.contains("Put one day alone on")
       expect unread.reason.ends_with("line if it's no heading.")
     }
   }
 
-  mended = week_with("1 11:00", "Tuesday, 2 March\n{list}")
-  expect mended.read_as() == ["2: Tue 2 Mar 05:00 to 16:00", "4: Tue 2 Mar 16:00 to Wed 05:00"]
+  mended = on_monday("Tuesday, 2 March\n{list}")
+  expect mended.used() == ["2: Tue 2 Mar 05:00 to 16:00", "4: Tue 2 Mar 16:00 to Wed 05:00"]
   expect mended.flagged() == []
 }
 
@@ -286,22 +244,22 @@ fn hourly_stages(notices: [Notice]) -> List<Int?> {
   )
 }
 
-data Pasted { id: Int, draft: Draft, is_on_desk: Bool = true }
+data Entry { id: Int, draft: Draft, is_on_desk: Bool = true }
 
-fn Pasted.notice(self) -> Notice {
+fn Entry.notice(self) -> Notice {
   Notice { id: @id, issued: @draft.time_of_issue(), text: @draft.text() }
 }
 
 test "whole notices override by time of issue and then by paste, whatever is done to them" (
   steps: Steps,
 ) {
-  empty = Desk { ..desk_with("1 00:00", ""), notices: [] }
-  var desk = copy empty, pasted = List<Pasted>(), removed = List<Size>()
+  empty = Desk { ..week_desk(), notices: [] }
+  var desk = copy empty, pasted = List<Entry>(), removed = List<Size>()
   for step in steps {
     match step {
       :paste(draft) => {
         desk.add_notice(draft.time_of_issue(), draft.text())
-        pasted.push(Pasted { id: desk.notices[desk.notices.size - 1].id, draft })
+        pasted.push(Entry { id: desk.notices[desk.notices.size - 1].id, draft })
       }
       :correct(which, draft) => if not pasted.is_empty() {
         edit entry = pasted[Int(which) % pasted.size]
@@ -332,7 +290,7 @@ test "whole notices override by time of issue and then by paste, whatever is don
 }
 
 test "a save whose next id is already taken still gives a new notice its own" {
-  var desk = Desk { ..desk_with("1 11:00", "Stage 2 today."), next_id: 3 }
+  var desk = Desk { ..on_monday("Stage 2 today.").desk(), next_id: 3 }
   desk.add_notice(march("1 11:00"), "Stage 4 today.")
   expect desk.notices_in_order().map(it => it.id) == [3, 4, 5]
 }

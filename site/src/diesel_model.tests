@@ -5,7 +5,7 @@ import ./rows { Kind }
 import ./rules/clock
 import ./rules/diesel { Delivery, Diesel, TankReading }
 import ./rules/fuel { LitresAnHour, Tank }
-import ./rules/helpers { march }
+import ./rules/helpers { march, one_of }
 import ./rules/rotation { Rotation, Slot }
 import ./rules/sheet { Generator, Setup, Sheet }
 import ./rules/spans { Span }
@@ -20,8 +20,6 @@ data Site {
   diesel: Diesel,
   now: Int,
 }
-
-fn one_of(edit rng: Rng, choices: [Int]) -> Int { choices[rng.below(choices.size)] }
 
 // Most times are on the hour, so that they often just meet.
 fn draw_time(edit rng: Rng, from: Str, hours: Int) -> Int {

@@ -1,14 +1,14 @@
 // The whole pipeline beside a plain model, which goes a minute at a time and shares none of its
 // code. Times here count from 28 January 2027, and the sheet starts on the 31st, so the model sees
 // past both its ends.
-import random { Rng }
+import random
 import ./comparison
 import ./desk { Desk }
 import ./rows
 import ./rules/changes { Change }
 import ./rules/clock
 import ./rules/fuel { LitresAnHour, Tank }
-import ./rules/helpers { at }
+import ./rules/helpers { at, one_of }
 import ./rules/rotation { Rotation, Slot }
 import ./rules/sheet { Generator, Sheet }
 import ./rules/spans { Span }
@@ -28,8 +28,6 @@ data Site {
   generator: Generator,
   day_count: Int,
 }
-
-fn one_of(edit rng: Rng, choices: [Int]) -> Int { choices[rng.below(choices.size)] }
 
 // Times are on the half hour, and limits within a minute of one, so that they often just meet.
 fn draw_site(seed: u64) -> Site {

@@ -1,35 +1,14 @@
 // What a second notice does to a week at Stage 3, which by itself has 15 runs and burns 3,405 L.
-import ./desk
-import ./helpers { week_desk }
-import ./reading/notice
-import ./reading/table
-import ./rules/clock
+import ./reading/helpers { in_march, on_monday, unchanged }
 import ./rules/helpers as times { march }
-import ./rules/sheet { Sheet }
 import ./warnings
 
-fn sheet_after(text: Str, issued: Str = "1 11:00") -> Sheet {
-  var entered = week_desk()
-  entered.add_notice(march(issued), text)
-  rotation = table.read(entered.table).rotation
-  setup = entered.setup(rotation) else panic("the week has its area")
-  sheet.make(rotation, desk.announcements_in(entered.notices), setup)
-}
-
-// Lists the notice's periods, then its flags, and then the week's runs and litres.
-fn outcome(text: Str, issued: Str = "1 11:00") -> List<Text> {
-  (reading, made) = (notice.read(text, march(issued)), sheet_after(text, issued))
-  reading.statements.map(it => "{it.stage}: {clock.span_text(it.span)}")
-    + reading.unread.map(it => it.reason)
-    + ["{made.runs.size} runs, {made.litres_burned()} L"]
-}
-
 test "a suspension for one day ends with it, though it says “now”" {
-  expect outcome("Loadshedding will now be suspended on Wednesday.")
+  expect on_monday("Loadshedding will now be suspended on Wednesday.").outcome()
     == ["0: Wed 3 Mar 00:00 to Thu 00:00", "13 runs, 2951 L"]
-  expect outcome("Loadshedding will now be suspended from Wednesday.")
+  expect on_monday("Loadshedding will now be suspended from Wednesday.").outcome()
     == ["0: Wed 3 Mar 00:00 until further notice", "4 runs, 908 L"]
-  expect outcome("Loadshedding is now suspended until Wednesday.")
+  expect on_monday("Loadshedding is now suspended until Wednesday.").outcome()
     == ["0: Mon 1 Mar 11:00 to Thu 4 Mar 00:00", "9 runs, 2043 L"]
 }
 
@@ -38,40 +17,31 @@ const before_or_after =
 
 test "a suspension that could come before Stage 6 isn't put in the week after" {
   (first, stage_6) = ("Stage 6 from 16:00 on Tuesday until 22:00.", "6: Tue 2 Mar 16:00 to 22:00")
-  expect outcome("{first} Loadshedding is suspended until 16:00 on Tuesday.")
+  expect on_monday("{first} Loadshedding is suspended until 16:00 on Tuesday.").outcome()
     == [stage_6, before_or_after, "15 runs, 3575 L"]
-  expect outcome("{first} Loadshedding remains suspended until 16:00 on Tuesday.")
+  expect on_monday("{first} Loadshedding remains suspended until 16:00 on Tuesday.").outcome()
     == [stage_6, "0: Mon 1 Mar 11:00 to Tue 16:00", "12 runs, 2894 L"]
 }
 
 test "“thereafter”, or a period before that's already under way, settles where a suspension goes" {
   (first, tuesday) = ("Stage 6 from 16:00 until 05:00.", "0: Tue 2 Mar 05:00 to 16:00")
-  expect outcome("{first} Loadshedding is suspended until 16:00.")[1] == before_or_after
+  expect on_monday("{first} Loadshedding is suspended until 16:00.").outcome()[1] == before_or_after
   for opening in ["{first} Thereafter,", "Stage 6 until 05:00 on Tuesday."] {
-    found = outcome("{opening} Loadshedding is suspended until 16:00.")
+    found = on_monday("{opening} Loadshedding is suspended until 16:00.").outcome()
     expect found[1] == tuesday and found.size == 3
   }
-}
-
-const unchanged = "15 runs, 3405 L"
-
-// Returns the notice's one flag, which has to leave the week as it was.
-fn flag_on(text: Str) -> Text {
-  found = outcome(text)
-  expect (text, found[1..]) == (text, [unchanged])
-  found[0]
 }
 
 const no_end = "“Until” gives no end here. Put a time or a day right after it, beside the stage."
 
 test "an end isn't taken for a start" {
-  expect flag_on("Loadshedding is suspended until at least 16:00 today.")
-    == "The word “least” isn't understood here. {no_end}"
-  expect flag_on("Stage 6 until this Thursday.")
-    == "The word “this” isn't understood here. {no_end}"
-  expect outcome(
+  expect on_monday("Loadshedding is suspended until at least 16:00 today.").outcome()
+    == ["The word “least” isn't understood here. {no_end}", unchanged]
+  expect on_monday("Stage 6 until this Thursday.").outcome()
+    == ["The word “this” isn't understood here. {no_end}", unchanged]
+  expect on_monday(
     "Stage 6 from 16:00 on Tuesday until 22:00. Until then, loadshedding is suspended."
-  ) == ["6: Tue 2 Mar 16:00 to 22:00", no_end, "15 runs, 3575 L"]
+  ).outcome() == ["6: Tue 2 Mar 16:00 to 22:00", no_end, "15 runs, 3575 L"]
 }
 
 test "a sentence with a word that isn't understood is flagged by that word, and changes no run" {
@@ -84,7 +54,8 @@ test "a sentence with a word that isn't understood is flagged by that word, and 
     ("Loadshedding is suspended for public hospitals until further notice.", "hospitals"),
     ("Stage 2 load curtailment will be implemented from 16:00 until 22:00.", "curtailment"),
   ] {
-    expect (text, flag_on(text).contains("“{word}”")) == (text, true)
+    expect (text, on_monday(text).flag().contains("“{word}”")) == (text, true)
+    expect on_monday(text).totals() == unchanged
   }
 }
 
@@ -93,41 +64,48 @@ test "Eskom's usual wordings are read with no flag" {
     "Eskom is pleased to announce that",
     "Due to lower demand and the recovery of three generating units,",
   ] {
-    expect outcome("{opening} loadshedding will be suspended from 12:00 until 16:00 today.")
+    expect on_monday("{opening} loadshedding will be suspended from 12:00 until 16:00 today.")
+        .outcome()
       == ["0: Mon 1 Mar 12:00 to 16:00", "14 runs, 3178 L"]
   }
 
-  expect outcome(
+  expect on_monday(
     "As a result of improved generation capacity, loadshedding will remain suspended until 16:00 on Tuesday."
-  ) == ["0: Mon 1 Mar 11:00 to Tue 16:00", "12 runs, 2724 L"]
-  expect outcome(
+  ).outcome() == ["0: Mon 1 Mar 11:00 to Tue 16:00", "12 runs, 2724 L"]
+  expect on_monday(
     "Loadshedding is suspended with immediate effect until 16:00, when Stage 2 will resume until 05:00 tomorrow morning."
-  ) == ["0: Mon 1 Mar 11:00 to 16:00", "2: Mon 1 Mar 16:00 to Tue 05:00", "13 runs, 2951 L"]
-  expect outcome(
+  ).outcome()
+    == ["0: Mon 1 Mar 11:00 to 16:00", "2: Mon 1 Mar 16:00 to Tue 05:00", "13 runs, 2951 L"]
+  expect on_monday(
     "Eskom regrets to inform the public that Stage 4 loadshedding will be implemented from 16:00 until 05:00 on Wednesday to replenish the emergency reserves."
-  ) == ["4: Mon 1 Mar 16:00 to Wed 3 Mar 05:00", "16 runs, 3632 L"]
-  expect outcome(
+  ).outcome() == ["4: Mon 1 Mar 16:00 to Wed 3 Mar 05:00", "16 runs, 3632 L"]
+  expect on_monday(
     "Stage 6 will unfortunately be implemented nationwide from 16:00 until 22:00, followed by Stage 4 which will continue until 05:00 on Wednesday."
-  ) == ["6: Mon 1 Mar 16:00 to 22:00", "4: Mon 1 Mar 22:00 to Wed 3 Mar 05:00", "16 runs, 3632 L"]
+  ).outcome()
+    == ["6: Mon 1 Mar 16:00 to 22:00", "4: Mon 1 Mar 22:00 to Wed 3 Mar 05:00", "16 runs, 3632 L"]
 }
 
 test "a suspension that's said to remain until a time ends then" {
-  expect outcome("Loadshedding will be suspended from 12:00 and will remain suspended until 16:00.")
-    == ["0: Mon 1 Mar 12:00 to 16:00", "14 runs, 3178 L"]
+  expect on_monday(
+    "Loadshedding will be suspended from 12:00 and will remain suspended until 16:00."
+  ).outcome() == ["0: Mon 1 Mar 12:00 to 16:00", "14 runs, 3178 L"]
 }
 
 test "a line break before a small letter doesn't change what a sentence says" {
-  expect flag_on("Planned maintenance at Koeberg has been\nsuspended until Friday.")
-    == flag_on("Planned maintenance at Koeberg has been suspended until Friday.")
+  flag = on_monday("Planned maintenance at Koeberg has been suspended until Friday.").flag()
+  expect on_monday("Planned maintenance at Koeberg has been\nsuspended until Friday.").outcome()
+    == [flag, unchanged]
 
   wrapped = "Loadshedding will be suspended from 10:00 until 16:00\ntomorrow. "
     + "Stage 4 from 16:00 on Tuesday until 05:00 on Wednesday."
-  expect outcome(wrapped)[..2] == ["0: Tue 2 Mar 10:00 to 16:00", "4: Tue 2 Mar 16:00 to Wed 05:00"]
-  expect outcome(wrapped).size == 3 and sheet_after(wrapped).runs[0].from == march("1 11:50")
+  expect on_monday(wrapped).outcome()[..2]
+    == ["0: Tue 2 Mar 10:00 to 16:00", "4: Tue 2 Mar 16:00 to Wed 05:00"]
+  expect on_monday(wrapped).outcome().size == 3
+    and on_monday(wrapped).sheet().runs[0].from == march("1 11:50")
 }
 
 test "a list in small letters keeps its lines" {
-  expect outcome("tuesday:\nstage 2: 05:00 - 16:00\nstage 6: 16:00 - 22:00")
+  expect on_monday("tuesday:\nstage 2: 05:00 - 16:00\nstage 6: 16:00 - 22:00").outcome()
     == ["2: Tue 2 Mar 05:00 to 16:00", "6: Tue 2 Mar 16:00 to 22:00", "15 runs, 3575 L"]
 }
 
@@ -135,43 +113,42 @@ const gone_by = "05:00 has gone by, so it could be today's or tomorrow's."
 
 test "a start is today's for just 6 hours, and tomorrow's after just 12" {
   text = "Stage 6 from 05:00 until further notice."
-  expect outcome(text) == ["6: Mon 1 Mar 05:00 until further notice", "17 runs, 8194 L"]
-  expect outcome(text, "1 11:01") == [gone_by, unchanged]
-  expect outcome(text, "1 17:00") == [gone_by, unchanged]
-  expect outcome(text, "1 17:01") == ["6: Tue 2 Mar 05:00 until further notice", "17 runs, 7429 L"]
+  expect on_monday(text).outcome() == ["6: Mon 1 Mar 05:00 until further notice", "17 runs, 8194 L"]
+  expect in_march("1 11:01", text).outcome() == [gone_by, unchanged]
+  expect in_march("1 17:00", text).outcome() == [gone_by, unchanged]
+  expect in_march("1 17:01", text).outcome()
+    == ["6: Tue 2 Mar 05:00 until further notice", "17 runs, 7429 L"]
 }
 
 test "a period that's still under way keeps its start only if it's a day long at most" {
-  expect outcome("Stage 6 from 05:00 until 05:00.", "1 12:00")
+  expect in_march("1 12:00", "Stage 6 from 05:00 until 05:00.").outcome()
     == ["6: Mon 1 Mar 05:00 to Tue 05:00", "15 runs, 4170 L"]
-  expect outcome("Stage 6 from 05:00 until 05:00 on Wednesday.", "1 12:00") == [gone_by, unchanged]
+  expect in_march("1 12:00", "Stage 6 from 05:00 until 05:00 on Wednesday.").outcome()
+    == [gone_by, unchanged]
 }
 
 test "a period that ends on the weekday and at the time that it starts is a whole week" {
-  expect outcome("Stage 6 from 16:00 on Tuesday until 16:00 on Tuesday.")
+  expect on_monday("Stage 6 from 16:00 on Tuesday until 16:00 on Tuesday.").outcome()
     == ["6: Tue 2 Mar 16:00 to Tue 9 Mar 16:00", "16 runs, 7202 L"]
 }
 
 test "a flagged sentence doesn't end the period before it, and the sheet warns" {
   text = "Loadshedding is suspended from 12:00. Stage 4 from 16:00 for most customers."
-  expect outcome(text) == [
+  expect on_monday(text).outcome() == [
     "0: Mon 1 Mar 12:00 until further notice",
     "The words “for”, “most” and “customers” aren't understood here.",
     "0 runs, 0 L",
   ]
-
-  var entered = week_desk()
-  entered.add_notice(march("1 11:00"), text)
-  expect warnings.about_notices(entered.notices)
+  expect warnings.about_notices(on_monday(text).desk().notices)
     == ["This sheet leaves out 1 sentence of notice 2 that couldn't be read."]
 }
 
 test "a day is passed over after “due to”, and flagged after “to allow”" {
   for reason in ["due to repairs on Thursday", "to allow repairs"] {
-    expect outcome("Stage 6 from 16:00 until 22:00 {reason}.")
+    expect on_monday("Stage 6 from 16:00 until 22:00 {reason}.").outcome()
       == ["6: Mon 1 Mar 16:00 to 22:00", "15 runs, 3405 L"]
   }
 
-  expect outcome("Stage 6 from 16:00 until 22:00 to allow repairs on Thursday.")
+  expect on_monday("Stage 6 from 16:00 until 22:00 to allow repairs on Thursday.").outcome()
     == ["A day or a time in it may belong to other news. Take that news out.", unchanged]
 }

@@ -1,21 +1,14 @@
 import random { Rng }
-import ../rules/clock
-import ../rules/helpers { march }
-import ./notice
+import ../rules/helpers as rules { one_of }
+import ./helpers { on_monday }
 
 test "a wrapped line is one sentence, and a list's lines aren't" {
   expect sentences("Stage 2 from 16:00\nuntil 05:00. Then Stage 4 from\n05:00.\n\nStage 1\nStage 3")
     == ["Stage 2 from 16:00 until 05:00.", "Then Stage 4 from 05:00.", "Stage 1", "Stage 3"]
 }
 
-// Lists the periods, and then a mark for each flag.
-fn read_as(text: Str) -> List<Text> {
-  reading = notice.read(text, march("1 11:00"))
-  reading.statements.map(it => "{it.stage}: {clock.span_text(it.span)} x{it.days}")
-    + reading.unread.map(_ => "flagged")
-}
-
-fn one_of(edit rng: Rng, choices: [Text]) -> Text { choices[rng.below(choices.size)] }
+// Two notices are read alike if they have the same periods, and as many flags.
+fn gist(text: Str) -> (List<Text>, Size) { (on_monday(text).used(), on_monday(text).flags().size) }
 
 // Some of these make a sentence that's read, and some make one that has to be flagged.
 const openings: List<Text> = [
@@ -72,7 +65,7 @@ fn draw_sentence(edit rng: Rng) -> Text {
 test "a sentence that's wrapped before small letters is read as on one line" (seed: u64) {
   var rng = random.new(seed)
   text = draw_sentence(edit rng)
-  (words, whole) = (text.split(' ').list(), read_as(text))
+  (words, whole) = (text.split(' ').list(), gist(text))
   line_end = one_of(edit rng, ["\n", "\r\n", " \n  ", "\n\n"])
   for chosen in 1..words.size {
     var wrapped = "{words[0]}"
@@ -82,8 +75,8 @@ test "a sentence that's wrapped before small letters is read as on one line" (se
     }
 
     // Where the pieces look like a list, they may be flagged instead.
-    found = read_as(wrapped)
-    is_safe = found == whole or (found.has("flagged") and text.contains(": "))
+    is_flagged = on_monday(wrapped).flags() != []
+    is_safe = gist(wrapped) == whole or (is_flagged and text.contains(": "))
     expect (if is_safe { "the same" } else { wrapped }) == "the same"
   }
 }
@@ -110,9 +103,8 @@ test "a list is read in small letters as it is with capitals" (seed: u64) {
   }
 
   text = lines.join(one_of(edit rng, ["\n", "\n\n"]))
-  expect not read_as(text).has("flagged")
-  expect (if read_as(text.lower_ascii()) == read_as(text) { "the same" } else { text })
-    == "the same"
+  expect on_monday(text).flags() == []
+  expect (if gist(text.lower_ascii()) == gist(text) { "the same" } else { text }) == "the same"
 }
 
 test "each of these lists keeps all of its lines" {

@@ -1,20 +1,9 @@
 import random
 import sim
-import ../rules/helpers { at, during, march }
-
-// Reads a notice that was issued at 10:00 on Friday 8 January 2027.
-fn periods(text: Str) -> List<Text> {
-  reading = read(text, at("8 10:00"))
-  expect reading.unread == []
-  reading.statements.map(
-    it => "{it.stage}: {clock.span_text(it.span)}{if it.days > 1 { " x{it.days}" } else { "" }}"
-  )
-}
-
-fn refusal(text: Str) -> Text {
-  reading = read(text, at("8 10:00"))
-  expect reading.statements == [] and reading.unread.size == 1
-  reading.unread[0].reason
+import ../rules/helpers as rules { at, during, march }
+import ./helpers {
+  evening, on_friday, on_monday, places_for_news, repeat_daily, unheard_of_word, ways_to_start_now,
+  weekday_and_time, when, without_unknown_words,
 }
 
 test "a statement in Eskom's style" {
@@ -23,7 +12,7 @@ test "a statement in Eskom's style" {
     implemented from 16:00 today until 05:00 on Monday. Thereafter, loadshedding will be reduced
     to Stage 2 until further notice. Eskom will publish an update on Sunday.
     """
-  expect periods(text)
+  expect on_friday(text).periods()
     == ["4: Fri 8 Jan 16:00 to Mon 11 Jan 05:00", "2: Mon 11 Jan 05:00 until further notice"]
 }
 
@@ -40,14 +29,14 @@ test "a list in the City of Cape Town's style" {
     11 January
     Stage 1
     """
-  expect periods(text) == [
+  expect on_friday(text).periods() == [
     "3: Fri 8 Jan 10:00 to 22:00", "4: Fri 8 Jan 22:00 to Sat 05:00", "2: Sat 9 Jan 05:00 to 06:00",
     "0: Sun 10 Jan 05:00 to 16:00", "1: Mon 11 Jan 00:00 to Tue 00:00",
   ]
 }
 
 test "a list's line stays on the list's day, unless it starts as the line above ends" {
-  expect periods("Sunday:\nStage 4: 22:00 - 05:00\nStage 2: 06:00 - 16:00")
+  expect on_friday("Sunday:\nStage 4: 22:00 - 05:00\nStage 2: 06:00 - 16:00").periods()
     == ["4: Sun 10 Jan 22:00 to Mon 05:00", "2: Sun 10 Jan 06:00 to 16:00"]
 }
 
@@ -61,59 +50,63 @@ test "one period, in many wordings" {
     "Loadshedding will be increased from Stage 2 to Stage 4 at 16h00 until Saturday at 05h00.",
     "Stage 4 from 16:00 due to breakdowns until 05:00",
   ] {
-    expect periods(text) == ["4: Fri 8 Jan 16:00 to Sat 05:00"]
+    expect on_friday(text).periods() == ["4: Fri 8 Jan 16:00 to Sat 05:00"]
   }
 }
 
 test "a day with no time is the whole day, or what's left of today" {
-  expect periods("Stage 2 on Sunday") == ["2: Sun 10 Jan 00:00 to Mon 00:00"]
-  expect periods("Loadshedding is suspended today") == ["0: Fri 8 Jan 10:00 to Sat 00:00"]
-  expect periods("Stage 2 from Sunday to Monday") == ["2: Sun 10 Jan 00:00 to Tue 12 Jan 00:00"]
+  expect on_friday("Stage 2 on Sunday").periods() == ["2: Sun 10 Jan 00:00 to Mon 00:00"]
+  expect on_friday("Loadshedding is suspended today").periods()
+    == ["0: Fri 8 Jan 10:00 to Sat 00:00"]
+  expect on_friday("Stage 2 from Sunday to Monday").periods()
+    == ["2: Sun 10 Jan 00:00 to Tue 12 Jan 00:00"]
 }
 
 test "times that share a day, midnight, and a weekday that has come round again" {
-  expect periods("Suspended from 05:00 until 16:00 on Sunday") == ["0: Sun 10 Jan 05:00 to 16:00"]
-  expect periods("Stage 1 until midnight, then Stage 3 from midnight until 05:00")
+  expect on_friday("Suspended from 05:00 until 16:00 on Sunday").periods()
+    == ["0: Sun 10 Jan 05:00 to 16:00"]
+  expect on_friday("Stage 1 until midnight, then Stage 3 from midnight until 05:00").periods()
     == ["1: Fri 8 Jan 10:00 to Sat 00:00", "3: Sat 9 Jan 00:00 to 05:00"]
-  expect periods("Stage 1 from 16:00 until 05:00 on Friday")
+  expect on_friday("Stage 1 from 16:00 until 05:00 on Friday").periods()
     == ["1: Fri 8 Jan 16:00 to Fri 15 Jan 05:00"]
 }
 
 test "a stage with no end lasts until the next, and doesn't come back after it" {
-  expect periods("Stage 2 with immediate effect. Stage 4 from 16:00 to 22:00.")
+  expect on_friday("Stage 2 with immediate effect. Stage 4 from 16:00 to 22:00.").periods()
     == ["2: Fri 8 Jan 10:00 to 16:00", "4: Fri 8 Jan 16:00 to 22:00"]
-  expect periods("Stage 6 from 12:00") == ["6: Fri 8 Jan 12:00 until further notice"]
+  expect on_friday("Stage 6 from 12:00").periods() == ["6: Fri 8 Jan 12:00 until further notice"]
 }
 
 test "a stage that remains starts now, and one that's suspended isn't announced" {
-  expect periods("Stage 4 from 16:00 to 22:00. Loadshedding remains suspended until 16:00.")
+  expect on_friday("Stage 4 from 16:00 to 22:00. Loadshedding remains suspended until 16:00.")
+      .periods()
     == ["4: Fri 8 Jan 16:00 to 22:00", "0: Fri 8 Jan 10:00 to 16:00"]
-  expect periods("9 January: Stage 4 loadshedding is suspended until 16:00")
+  expect on_friday("9 January: Stage 4 loadshedding is suspended until 16:00").periods()
     == ["0: Sat 9 Jan 00:00 to 16:00"]
 }
 
 test "what would bring load shedding back, or extend it, is never passed over" {
-  expect refusal("Loadshedding is suspended and will resume at 16:00")
+  expect on_friday("Loadshedding is suspended and will resume at 16:00").flag()
     == "The words “and”, “will” and “resume” aren't understood here. "
       + "It doesn't say which stage resumes."
-  expect refusal("Loadshedding resumes on Monday") == "It has a time, but names no stage."
-  expect refusal("This will continue until Friday") == "It has a time, but names no stage."
-  expect refusal("Stages 2 and 3 on Monday")
+  expect on_friday("Loadshedding resumes on Monday").flag() == "It has a time, but names no stage."
+  expect on_friday("This will continue until Friday").flag() == "It has a time, but names no stage."
+  expect on_friday("Stages 2 and 3 on Monday").flag()
     == "The words “and” and “3” aren't understood here. The word “stages” leaves it in doubt."
 }
 
 test "a daily pattern" {
-  expect periods(
+  expect on_friday(
     "Stage 2 from 05:00 to 16:00 and Stage 4 from 16:00 to 05:00 daily until Monday. Then Stage 1."
-  )
+  ).periods()
     == [
       "2: Fri 8 Jan 05:00 to 16:00 x4",
       "4: Fri 8 Jan 16:00 to Sat 05:00 x4",
       "1: Tue 12 Jan 05:00 until further notice",
     ]
-  expect periods(
+  expect on_friday(
     "Stage 6 until 05:00 on Sunday, followed by Stage 1 until 16:00 and Stage 3 until 05:00. This pattern will be repeated daily until further notice."
-  )
+  ).periods()
     == [
       "6: Fri 8 Jan 10:00 to Sun 10 Jan 05:00",
       "1: Sun 10 Jan 05:00 to 16:00 x62",
@@ -121,35 +114,38 @@ test "a daily pattern" {
     ]
 
   announced =
-    read("Stage 3 daily from 22:00 to 02:00 until tomorrow", at("8 10:00")).announcements(5)
+    on_friday("Stage 3 daily from 22:00 to 02:00 until tomorrow").reading().announcements(5)
   expect announced.map(it => clock.span_text(it.span))
     == ["Fri 8 Jan 22:00 to Sat 02:00", "Sat 9 Jan 22:00 to Sun 02:00"]
 }
 
 test "what can't be read for sure is reported, and announces nothing" {
-  expect refusal("Stage 4 will not be implemented at 16:00") == "The word “not” leaves it in doubt."
-  expect refusal("Stage 4 ends at 16:00") == "The word “ends” leaves it in doubt."
-  expect refusal("Stage 4 is expected") == "It doesn't say when."
-  expect refusal("Stage 4 is regretted")
+  expect on_friday("Stage 4 will not be implemented at 16:00").flag()
+    == "The word “not” leaves it in doubt."
+  expect on_friday("Stage 4 ends at 16:00").flag() == "The word “ends” leaves it in doubt."
+  expect on_friday("Stage 4 is expected").flag() == "It doesn't say when."
+  expect on_friday("Stage 4 is regretted").flag()
     == "The word “regretted” isn't understood here. It doesn't say when."
-  expect refusal("Suspended until Monday morning") == "It needs a time of day."
-  expect refusal("Stage 4 on Monday from 16 to 22")
+  expect on_friday("Suspended until Monday morning").flag() == "It needs a time of day."
+  expect on_friday("Stage 4 on Monday from 16 to 22").flag()
     == "The word “22” isn't understood here. “16” isn't a time or a date."
-  expect refusal("Stage 4 on Monday and Tuesday") == "It has too many days for one stage."
-  expect refusal("Stage 4 05:00-10:00, 16:00-22:00") == "It has too many times for one stage."
-  expect refusal("Stage 4 from 16:00 until 05:00 today") == "It ends before it starts."
-  expect refusal("Stage 4 on 31 February") == "That date doesn't exist, or isn't on that weekday."
-  expect refusal("Stage 17 from 16:00") == "Stages go up to 16."
-  expect refusal("Loadshedding resumes at 16:00") == "It has a time, but names no stage."
-  expect refusal("Thereafter Stage 2") == "It isn't clear what it follows."
-  expect refusal("Stage 2 daily from 16:00") == "What's repeated daily has to fit in 24 hours."
+  expect on_friday("Stage 4 on Monday and Tuesday").flag() == "It has too many days for one stage."
+  expect on_friday("Stage 4 05:00-10:00, 16:00-22:00").flag()
+    == "It has too many times for one stage."
+  expect on_friday("Stage 4 from 16:00 until 05:00 today").flag() == "It ends before it starts."
+  expect on_friday("Stage 4 on 31 February").flag()
+    == "That date doesn't exist, or isn't on that weekday."
+  expect on_friday("Stage 17 from 16:00").flag() == "Stages go up to 16."
+  expect on_friday("Loadshedding resumes at 16:00").flag() == "It has a time, but names no stage."
+  expect on_friday("Thereafter Stage 2").flag() == "It isn't clear what it follows."
+  expect on_friday("Stage 2 daily from 16:00").flag()
+    == "What's repeated daily has to fit in 24 hours."
 }
 
 test "half of a sentence is never kept, and the others still are" {
-  reading = read(
-    "Stage 1 until 12:00. Stage 2 until 16:00, then Stage 3 until late 9. Then Stage 4.",
-    at("8 10:00"),
-  )
+  reading = on_friday(
+    "Stage 1 until 12:00. Stage 2 until 16:00, then Stage 3 until late 9. Then Stage 4."
+  ).reading()
   expect reading.statements.map(it => it.stage) == [1] and reading.unread.size == 2
 }
 
@@ -161,7 +157,7 @@ const vocabulary: List<Text> = [
 
 test "any jumble that names a stage is either read or reported" (picks: List<u8>) {
   text = picks.map(pick => vocabulary[Int(pick) % vocabulary.size]).join(" ")
-  reading = read(text, at("8 10:00"))
+  reading = on_friday(text).reading()
   _ = reading.announcements(0).map(it => clock.span_text(it.span))
   if text.contains("Stage") { expect reading != Reading {} }
 }
@@ -225,7 +221,7 @@ test "a heading gives its one day to the list, whatever else it says" (_run: u16
   day = clock.day_of(at("9 00:00")) + Sim.below(6)
   (line, from, to) = sim.one_of(list_lines)
   text = under(sim.one_of(names_of(day)), line)
-  reading = read(text, at("8 10:00"))
+  reading = on_friday(text).reading()
 
   // On a suspension's own line, a heading's other news is part of its sentence.
   has_news =
@@ -257,7 +253,7 @@ test "nothing is used from under a heading that doesn't come to one day" (_run: 
   line = sim.one_of(list_lines).0
   for days in not_one_day {
     text = under(days, line)
-    reading = read(text, at("8 10:00"))
+    reading = on_friday(text).reading()
 
     // "Monday - Wednesday: Stage 2" is a whole period in itself.
     if days == "Monday - Wednesday" and text.ends_with(": Stage 2") {
@@ -287,7 +283,8 @@ test "news and reasons don't give their day to what follows" {
     "Call 086 003 7566",
     "Update 2:",
   ] {
-    expect periods("{news}\nStage 4 from 16:00 until 05:00.") == ["4: Fri 8 Jan 16:00 to Sat 05:00"]
+    expect on_friday("{news}\nStage 4 from 16:00 until 05:00.").periods()
+      == ["4: Fri 8 Jan 16:00 to Sat 05:00"]
   }
 }
 
@@ -298,72 +295,68 @@ test "headings with a possessive, a bullet, a full stop or a start" {
     "Sun. 10 Jan:",
     "Outage times for Sunday.",
   ] {
-    expect periods("{heading}\nStage 4: 16:00 - 22:00") == ["4: Sun 10 Jan 16:00 to 22:00"]
+    expect on_friday("{heading}\nStage 4: 16:00 - 22:00").periods()
+      == ["4: Sun 10 Jan 16:00 to 22:00"]
   }
 
-  expect periods("From Sunday:\nStage 4") == ["4: Sun 10 Jan 00:00 until further notice"]
-  expect refusal("Sunday evening:\nSuspended")
+  expect on_friday("From Sunday:\nStage 4").periods()
+    == ["4: Sun 10 Jan 00:00 until further notice"]
+  expect on_friday("Sunday evening:\nSuspended").flag()
     == "It needs a time, since its heading is for part of a day. "
       + "Put one day alone on the heading's line, or remove that line if it's no heading."
 }
 
 test "days before a colon can be a stage's own start and end" {
-  expect periods("Until Sunday: Stage 4") == ["4: Fri 8 Jan 10:00 to Mon 11 Jan 00:00"]
-  expect periods("Sunday to Monday: Stage 4") == ["4: Sun 10 Jan 00:00 to Tue 12 Jan 00:00"]
+  expect on_friday("Until Sunday: Stage 4").periods() == ["4: Fri 8 Jan 10:00 to Mon 11 Jan 00:00"]
+  expect on_friday("Sunday to Monday: Stage 4").periods()
+    == ["4: Sun 10 Jan 00:00 to Tue 12 Jan 00:00"]
 }
 
 test "a week of headings runs on into the next" {
-  expect periods("Outlook for the week:\nThursday: Stage 1\nFriday: Stage 2")
+  expect on_friday("Outlook for the week:\nThursday: Stage 1\nFriday: Stage 2").periods()
     == ["1: Thu 14 Jan 00:00 to Fri 00:00", "2: Fri 15 Jan 00:00 to Sat 00:00"]
 }
 
 test "a line with its own day is still read under several days" {
-  expect periods("Saturday and Sunday:\nStage 4 from 16:00 on Sunday until 05:00")
+  expect on_friday("Saturday and Sunday:\nStage 4 from 16:00 on Sunday until 05:00").periods()
     == ["4: Sun 10 Jan 16:00 to Mon 05:00"]
 }
 
 test "a title for this week leaves a stage with its own end alone, but not a list" {
-  expect periods("This week's outlook\nStage 4 until 05:00 on Monday.")
+  expect on_friday("This week's outlook\nStage 4 until 05:00 on Monday.").periods()
     == ["4: Fri 8 Jan 10:00 to Mon 11 Jan 05:00"]
   for text in [
     "This week's outlook\nStage 4: 16:00 - 22:00",
     "Next week's outlook\nStage 4 until Monday",
   ] {
-    expect read(text, at("8 10:00")).statements == []
+    expect on_friday(text).reading().statements == []
   }
 }
 
 test "a heading isn't passed over for the day on which its first line ends" {
   line = "Stage 4 from 05:00 until 16:00 on Friday"
-  expect periods("15 January:\n{line}") == ["4: Fri 15 Jan 05:00 to 16:00"]
-  expect refusal("Sunday:\n{line}")
+  expect on_friday("15 January:\n{line}").periods() == ["4: Fri 15 Jan 05:00 to 16:00"]
+  expect on_friday("Sunday:\n{line}").flag()
     == "It could start on its heading's day, or on the day that it ends. "
       + "Say which day it starts on, or remove the heading's line if it's no heading."
 }
 
 test "a stage's own sentence can give its day by a possessive, or end in a colon" {
-  expect periods("Sunday's loadshedding will be Stage 4 from 16:00 to 22:00")
+  expect on_friday("Sunday's loadshedding will be Stage 4 from 16:00 to 22:00").periods()
     == ["4: Sun 10 Jan 16:00 to 22:00"]
-  expect periods("After Thursday's outages, Stage 4 from 16:00 to 22:00")
+  expect on_friday("After Thursday's outages, Stage 4 from 16:00 to 22:00").periods()
     == ["4: Fri 8 Jan 16:00 to 22:00"]
-  expect periods("Stage 4 until 05:00 on Sunday:") == ["4: Fri 8 Jan 10:00 to Sun 10 Jan 05:00"]
+  expect on_friday("Stage 4 until 05:00 on Sunday:").periods()
+    == ["4: Fri 8 Jan 10:00 to Sun 10 Jan 05:00"]
 }
 
 test "a heading with no stage below it is flagged" {
   for text in ["Sunday", "Sunday:\nNo change", "Saturday and Sunday:"] {
-    expect refusal(text) == "It names a day, but no stage follows."
+    expect on_friday(text).flag() == "It names a day, but no stage follows."
   }
 
-  expect refusal("Sunday: same as Saturday")
+  expect on_friday("Sunday: same as Saturday").flag()
     == "It may say when a stage applies or repeats, but names none."
-}
-
-// "16:00 on Sunday", where 00:00 may be written as the midnight that ends the day before.
-fn weekday_and_time(minute: Int, says_midnight: Bool) -> (Text, Text) {
-  is_midnight = says_midnight and clock.minute_of_day(minute) == 0
-  day = clock.day_of(minute) - if is_midnight { 1 } else { 0 }
-  weekday = clock.weekday_names[clock.date_of(day).weekday() - 1]
-  (weekday, if is_midnight { "midnight" } else { clock.time_text(minute) })
 }
 
 test "periods that are written end to end are read end to end, for weeks" (_run: u16) {
@@ -399,13 +392,14 @@ test "a weekday a week on is found however the start names it" {
     "Friday:\nSuspended: 16:00 - 22:00",
     "Then suspended from 16:00 on Friday until 22:00.",
   ] {
-    expect periods("Stage 3 from Saturday until 16:00 on Friday.\n{second}")[1]
+    expect on_friday("Stage 3 from Saturday until 16:00 on Friday.\n{second}").periods()[1]
       == "0: Fri 15 Jan 16:00 to 22:00"
   }
 
-  expect periods("Stage 3 from Saturday until Friday. Stage 1 from Saturday.")[1]
+  expect on_friday("Stage 3 from Saturday until Friday. Stage 1 from Saturday.").periods()[1]
     == "1: Sat 16 Jan 00:00 until further notice"
-  expect periods("Stage 3 until 16:00 on Thursday. Thereafter, Stage 1 from 05:00 on Saturday.")[1]
+  expect on_friday("Stage 3 until 16:00 on Thursday. Thereafter, Stage 1 from 05:00 on Saturday.")
+      .periods()[1]
     == "1: Sat 16 Jan 05:00 until further notice"
 }
 
@@ -441,11 +435,11 @@ test "the rest of a notice can settle that a start long past is today's" {
 }
 
 test "a start that could be today's or tomorrow's is flagged" {
-  expect refusal("Suspended from 02:00 until 04:00")
+  expect on_friday("Suspended from 02:00 until 04:00").flag()
     == "02:00 has gone by, so it could be today's or tomorrow's."
   dated = read("Friday, 8 January 2027: Suspended from 05:00 until further notice", at("8 19:00"))
   expect dated.statements == [] and dated.unread.size == 1
-  expect refusal("Suspended from 02:00 tonight")
+  expect on_friday("Suspended from 02:00 tonight").flag()
     == "That time of night could be on either of two days."
 }
 
@@ -489,19 +483,19 @@ test "each period of a notice counts or is flagged, and one that continues gives
 }
 
 test "a stage that's said twice, or remains within another that does, isn't wiped out" {
-  expect periods("Stage 4 from 16:00 to 22:00. Stage 4 from 16:00 to 05:00.").size == 2
-  expect periods("Stage 6 remains until 22:00. Stage 3 will continue until Sunday.").size == 2
+  expect on_friday("Stage 4 from 16:00 to 22:00. Stage 4 from 16:00 to 05:00.").periods().size == 2
+  expect on_friday("Stage 6 remains until 22:00. Stage 3 will continue until Sunday.")
+      .periods().size
+    == 2
 }
 
 test "a sentence is flagged once, for all of its periods that are wiped out" {
   text = "Stage 2 until 16:00, then Stage 4 until 22:00. Suspended today."
-  expect read(text, at("8 10:00")).unread.map(it => it.reason) == [
+  expect on_friday(text).reading().unread.map(it => it.reason) == [
     "The rest of the notice overrides all of Fri 8 Jan 10:00 to 16:00. "
       + "The rest of the notice overrides all of Fri 8 Jan 16:00 to 22:00.",
   ]
 }
-
-const evening = "Stage 6 from 16:00 until 22:00"
 
 // Each of these, with any of the days below, takes a stage beyond today.
 const ways_to_repeat: List<Text> = [
@@ -545,7 +539,7 @@ test "whatever takes a stage beyond today is followed or flagged" {
   for way in ways_to_repeat {
     for days in more_days {
       text = "{evening}{way} {days}."
-      reading = read(text, at("8 10:00"))
+      reading = on_friday(text).reading()
       repeats = reading.statements.map(it => it.days)
       is_followed = repeats == [if days == "until Monday" { 4 } else { max_repeats }]
         and days is "until Monday" | "until further notice" | "indefinitely" | "each evening"
@@ -571,16 +565,16 @@ test "what doesn't say when a stage applies changes nothing, and isn't flagged" 
     "This is to replenish the reserves for the week ahead.",
   ] {
     for text in ["{evening}. {aside}", "{aside} {evening}."] {
-      expect (text, read(text, at("8 10:00")).unread) == (text, [])
-      expect periods(text) == ["6: Fri 8 Jan 16:00 to 22:00"]
+      expect (text, on_friday(text).reading().unread) == (text, [])
+      expect on_friday(text).periods() == ["6: Fri 8 Jan 16:00 to 22:00"]
     }
   }
 }
 
 test "“daily” only repeats the stages if it's about them" {
-  expect read("{evening}. Eskom will publish updates daily.", at("8 10:00")).statements[0].days == 1
+  expect on_friday("{evening}. Eskom will publish updates daily.").reading().statements[0].days == 1
   for pattern in ["Daily until Monday", "It will be repeated daily until Monday, due to 3 faults"] {
-    expect periods("{evening}. {pattern}.") == ["6: Fri 8 Jan 16:00 to 22:00 x4"]
+    expect on_friday("{evening}. {pattern}.").periods() == ["6: Fri 8 Jan 16:00 to 22:00 x4"]
   }
 }
 
@@ -590,30 +584,16 @@ test "a stage's own sentence may say “repeated” or “again” of one period
     "Stage 6: 16:00 - 22:00 - Sunday",
     "Stage 6 from 16:00 to 22:00 again on Sunday, after repeated breakdowns",
   ] {
-    expect periods(text) == ["6: Sun 10 Jan 16:00 to 22:00"]
+    expect on_friday(text).periods() == ["6: Sun 10 Jan 16:00 to 22:00"]
   }
 
-  expect refusal("Stage 6 from 16:00 to 22:00 until Sunday")
+  expect on_friday("Stage 6 from 16:00 to 22:00 until Sunday").flag()
     == "It isn't clear which days it's for."
-}
-
-// "16:00 on Sunday"
-fn when(minute: Int) -> Text {
-  (weekday, time) = weekday_and_time(minute, false)
-  "{time} on {weekday}"
 }
 
 fn stage_by(reading: Reading, minute: Int) -> Stage? {
   timeline.stage_at(reading.announcements(0), minute)
 }
-
-// Each starts at the time of issue, and has a # for the stage.
-const ways_to_start_now: List<Text> = [
-  "Stage #", "Stage # from now", "Stage # with immediate effect", "Stage # from today",
-  "Stage # will continue", "Loadshedding remains at Stage #", "Today:\nStage #",
-]
-
-const repeat_daily = "This pattern will be repeated daily"
 
 test "a pattern repeats its last 24 hours, at whatever hour it's issued" (_run: u16) {
   for _ in 0..10 {
@@ -709,14 +689,14 @@ test "however periods overlap, a repeat loses none and starts none at the time o
 
 test "a period that runs on past a pattern has to last as long, or the repeat is flagged" {
   pattern = "{evening}. {repeat_daily}"
-  expect periods("Stage 3 until further notice. {pattern}.")
+  expect on_friday("Stage 3 until further notice. {pattern}.").periods()
     == ["3: Fri 8 Jan 10:00 until further notice", "6: Fri 8 Jan 16:00 to 22:00 x62"]
-  expect periods("Stage 3 will continue until Monday. {pattern} until Monday.")
+  expect on_friday("Stage 3 will continue until Monday. {pattern} until Monday.").periods()
     == ["3: Fri 8 Jan 10:00 to Tue 12 Jan 00:00", "6: Fri 8 Jan 16:00 to 22:00 x4"]
-  expect periods("Stage 3 daily from 05:00 to 16:00. {pattern}.")
+  expect on_friday("Stage 3 daily from 05:00 to 16:00. {pattern}.").periods()
     == ["3: Fri 8 Jan 05:00 to 16:00 x62", "6: Fri 8 Jan 16:00 to 22:00 x62"]
   for first in ["Suspended until Monday", "Suspended daily from 05:00 to 16:00 until Monday"] {
-    reading = read("{first}. {pattern} until Tuesday.", at("8 10:00"))
+    reading = on_friday("{first}. {pattern} until Tuesday.").reading()
     expect reading.unread.map(it => it.sentence) == ["{repeat_daily} until Tuesday."]
   }
 }
@@ -730,16 +710,16 @@ test "a pattern's last weekday doesn't depend on the hour of issue" {
 }
 
 test "a lone period from the time of issue isn't repeated, even if it lasts just 24 hours" {
-  expect refusal("Suspended until 10:00 daily")
+  expect on_friday("Suspended until 10:00 daily").flag()
     == "It isn't clear when Fri 8 Jan 10:00 to Sat 10:00 starts on the later days. "
       + "Give each period that's repeated a start and an end, all within 24 hours."
-  expect periods("Suspended from 10:00 until 10:00 daily")
+  expect on_friday("Suspended from 10:00 until 10:00 daily").periods()
     == ["0: Fri 8 Jan 10:00 to Sat 10:00 x62"]
 }
 
 test "a repeat doesn't stretch a period that its notice has wiped out" {
   text = "Suspended until 16:00. Stage 4 from 05:00 until 16:00. {repeat_daily}."
-  expect read(text, at("8 10:00")).unread.map(it => it.sentence)
+  expect on_friday(text).reading().unread.map(it => it.sentence)
     == ["{repeat_daily}.", "Suspended until 16:00."]
 }
 
@@ -780,29 +760,31 @@ test "whenever a heading stops a line from being read, the line's flag says what
 test "each way of saying “daily” repeats a period, for 62 days at most" {
   for daily in ["daily", "nightly", "every day", "every night", "each day", "each night"] {
     text = "Stage 4 {daily} from 22:00 to 05:00"
-    expect periods("{text} until Sunday.") == ["4: Fri 8 Jan 22:00 to Sat 05:00 x3"]
-    expect periods("{text} until 30 June.") == ["4: Fri 8 Jan 22:00 to Sat 05:00 x62"]
+    expect on_friday("{text} until Sunday.").periods() == ["4: Fri 8 Jan 22:00 to Sat 05:00 x3"]
+    expect on_friday("{text} until 30 June.").periods() == ["4: Fri 8 Jan 22:00 to Sat 05:00 x62"]
   }
 }
 
 test "hours on days that aren't named are flagged, and not read as today's alone" {
   for days in ["on some evenings", "in the mornings", "on most nights", "weekly"] {
-    expect refusal("Stage 4 from 16:00 to 22:00 {days}.") != ""
+    expect on_friday("Stage 4 from 16:00 to 22:00 {days}.").flag() != ""
   }
 }
 
 test "“after which”, a day's own loadshedding, and a web page's spaces and apostrophes" {
-  expect periods("Stage 4 until 16:00 on Sunday, after which Stage 2 until 22:00.")
+  expect on_friday("Stage 4 until 16:00 on Sunday, after which Stage 2 until 22:00.").periods()
     == ["4: Fri 8 Jan 10:00 to Sun 10 Jan 16:00", "2: Sun 10 Jan 16:00 to 22:00"]
-  expect periods("Tuesday’s loadshedding will be Stage\u{a0}4 from 16:00\u{a0}to 22:00.")
+  expect on_friday("Tuesday’s loadshedding will be Stage\u{a0}4 from 16:00\u{a0}to 22:00.")
+      .periods()
     == ["4: Tue 12 Jan 16:00 to 22:00"]
-  expect refusal("Stage 4 won’t apply from 16:00 to 22:00.").contains("won't")
+  expect on_friday("Stage 4 won’t apply from 16:00 to 22:00.").flag().contains("won't")
 }
 
 test "yesterday's news doesn't move today's stage to next week" {
-  expect refusal("After two units tripped on Thursday, Stage 4 applies from 16:00 until 22:00.")
+  expect on_friday("After two units tripped on Thursday, Stage 4 applies from 16:00 until 22:00.")
+      .flag()
     == "A day or a time in it may belong to other news. Take that news out."
-  expect refusal("Loadshedding was suspended on Wednesday.")
+  expect on_friday("Loadshedding was suspended on Wednesday.").flag()
     == "It may tell of a day gone by. Give the date, or take it out."
 }
 
@@ -821,18 +803,9 @@ const dated_news: List<Text> = [
   "while repairs continue until #",
 ]
 
-// Each has a # for the news, and an @ for the stage's own times.
-const places_for_news: List<Text> = [
-  "#, Stage 4 will apply @.",
-  "# Stage 4 will apply @.",
-  "Stage 4, #, will apply @.",
-  "Stage 4 will apply @ #.",
-  "Stage 4 will apply @, #.",
-]
-
 test "news beside a stage leaves its period as it is, or has the sentence flagged" {
   for times in ["from 16:00 until 22:00", "until further notice", "from 16:00", "until Monday"] {
-    alone = read("Stage 4 will apply {times}.", at("8 10:00")).announcements(0)
+    alone = on_friday("Stage 4 will apply {times}.").reading().announcements(0)
     for place in places_for_news {
       for news in dated_news {
         sentence = place.replace("@", times).replace("#", news)
@@ -840,12 +813,12 @@ test "news beside a stage leaves its period as it is, or has the sentence flagge
 
         // An update is no reason, so after the stage it isn't understood.
         is_flagged = news.contains("update") and not place.starts_with("#")
-        expect (undated, read(undated, at("8 10:00")).announcements(0))
+        expect (undated, on_friday(undated).reading().announcements(0))
           == (undated, if is_flagged { [] } else { alone })
 
         for date in ["on Thursday", "on 12 January", "at 14:00", "at 14:00 on Thursday"] {
           text = sentence.replace("#", date)
-          reading = read(text, at("8 10:00"))
+          reading = on_friday(text).reading()
           expect (text, reading.announcements(0))
             == (text, if reading.unread.is_empty() { alone } else { [] })
         }
@@ -870,8 +843,8 @@ test "what a stage was on an earlier weekday changes nothing that's to come" {
       "until Thursday",
     ] {
       for text in ["{standing} {history} {date}.", "{standing} {date}, {history}."] {
-        expect (text, read(text, at("8 10:00")).announcements(0))
-          == (text, read(standing, at("8 10:00")).announcements(0))
+        expect (text, on_friday(text).reading().announcements(0))
+          == (text, on_friday(standing).reading().announcements(0))
       }
     }
   }
@@ -886,18 +859,18 @@ test "a stage keeps its own days beside news, a title or a past start" {
     ("Media statement: From 16:00, Stage 4 until Monday.", "Fri 8 Jan 16:00"),
     ("After 16:00 on Sunday, Stage 4 until Monday.", "Sun 10 Jan 16:00"),
   ] {
-    expect periods(text) == ["4: {expected} to Tue 12 Jan 00:00"]
+    expect on_friday(text).periods() == ["4: {expected} to Tue 12 Jan 00:00"]
   }
 }
 
 test "what isn't a suspension of loadshedding takes no run away" {
-  expect refusal("Loadshedding cannot be suspended on Sunday.")
+  expect on_friday("Loadshedding cannot be suspended on Sunday.").flag()
     == "The word “cannot” leaves it in doubt."
-  expect refusal("Maintenance is suspended until Monday.")
+  expect on_friday("Maintenance is suspended until Monday.").flag()
     == "The word “maintenance” leaves it in doubt."
-  expect refusal("Loadshedding is suspended during the day until further notice.")
+  expect on_friday("Loadshedding is suspended during the day until further notice.").flag()
     == "It needs a time of day."
-  expect periods("There will be no load reduction on Sunday.") == []
+  expect on_friday("There will be no load reduction on Sunday.").periods() == []
 }
 
 // Each of these three parts of a sentence says whether it leaves loadshedding plainly suspended.
@@ -947,7 +920,7 @@ test "loadshedding is suspended just when a sentence plainly says so, and else i
     for (verb, is_sure) in verbs {
       for (extent, is_whole) in extents {
         text = "{subject} {verb} suspended on Sunday {extent}."
-        (reading, is_plain) = (read(text, at("8 10:00")), is_ours and is_sure and is_whole)
+        (reading, is_plain) = (on_friday(text).reading(), is_ours and is_sure and is_whole)
         expect (text, reading.announcements(0)) == (text, if is_plain { sunday } else { [] })
         expect reading.unread.is_empty() == is_plain
       }
@@ -958,7 +931,7 @@ test "loadshedding is suspended just when a sentence plainly says so, and else i
     "Eskom has suspended loadshedding", "No load shedding", "No load-shedding", "•Suspended",
     "✅ Suspended", "Status: suspended", "Status - suspended",
   ] {
-    expect periods("{opening} on Sunday") == ["0: Sun 10 Jan 00:00 to Mon 00:00"]
+    expect on_friday("{opening} on Sunday").periods() == ["0: Sun 10 Jan 00:00 to Mon 00:00"]
   }
 }
 
@@ -969,20 +942,23 @@ test "a stage that's denied, stopped or only hoped for is flagged, and not annou
     "# stops", "# is ending",
   ] {
     for times in ["on Sunday", "at 22:00"] {
-      expect refusal("{wording.replace("#", "Stage 1")} {times}.").ends_with("leaves it in doubt.")
+      expect on_friday("{wording.replace("#", "Stage 1")} {times}.")
+        .flag()
+        .ends_with("leaves it in doubt.")
     }
   }
 }
 
 test "the stage that's being left doesn't take the new one's times" {
-  expect refusal("8 January: Loadshedding will be increased to Stage 6 from Stage 4 at 16:00.")
+  expect on_friday("8 January: Loadshedding will be increased to Stage 6 from Stage 4 at 16:00.")
+      .flag()
     == "It isn't clear which stage the times are for. Take the old stage out."
 }
 
 test "a change of stage announces the new one alone, or is flagged" {
   for heading in ["", "Friday, 8 January: ", "Sunday:\n"] {
     for times in ["at 16:00", "until 22:00", "from 16:00 until Monday"] {
-      alone = read("{heading}Stage 6 {times}.", at("8 10:00")).announcements(0)
+      alone = on_friday("{heading}Stage 6 {times}.").reading().announcements(0)
       for (wording, has_to_be_read) in [
         ("It rises from Stage 4 to Stage 6 @", true),
         ("It rises @ from Stage 4 to Stage 6", true),
@@ -997,7 +973,7 @@ test "a change of stage announces the new one alone, or is flagged" {
         ("Stage 6 rather than Stage 4 @", false),
       ] {
         text = "{heading}{wording.replace("@", times)}."
-        reading = read(text, at("8 10:00"))
+        reading = on_friday(text).reading()
         expect (text, reading.announcements(0))
           == (text, if has_to_be_read or reading.unread.is_empty() { alone } else { [] })
       }
@@ -1006,7 +982,7 @@ test "a change of stage announces the new one alone, or is flagged" {
 }
 
 test "a suspension from the evening ends when the next morning's stage starts" {
-  expect periods("Suspended from 22:00, then Stage 4 from 05:00 until 16:00.")
+  expect on_friday("Suspended from 22:00, then Stage 4 from 05:00 until 16:00.").periods()
     == ["0: Fri 8 Jan 22:00 to Sat 05:00", "4: Sat 9 Jan 05:00 to 16:00"]
 }
 
@@ -1032,7 +1008,7 @@ test "periods that give only their starts each last until the next, or are flagg
 }
 
 test "a start that's before an open period's, and doesn't say that it follows, is flagged" {
-  reading = read("Suspended from 22:00. Stage 4 from 05:00 until 16:00.", at("8 10:00"))
+  reading = on_friday("Suspended from 22:00. Stage 4 from 05:00 until 16:00.").reading()
   expect reading.unread.map(it => it.reason) == [
     "It could start before the stage above it, or on the day after. Say which day it starts on.",
   ]
@@ -1062,7 +1038,7 @@ test "an end that went by within six hours isn't put off by a day or a week" (se
 
 test "the small hours of a named night are flagged at either end of a period" {
   for end in ["from", "until"] {
-    expect refusal("Stage 4 {end} 02:00 on Monday night")
+    expect on_friday("Stage 4 {end} 02:00 on Monday night").flag()
       == "That time of night could be on either of two days."
   }
 }
@@ -1070,7 +1046,7 @@ test "the small hours of a named night are flagged at either end of a period" {
 test "a stage that lasts until a suspension isn't taken for what's suspended" {
   for verb in ["will continue", "remains", "applies", ""] {
     for link in ["until it is", "till loadshedding is", "until"] {
-      flag = refusal("Stage 4 {verb} {link} suspended at 22:00.")
+      flag = on_friday("Stage 4 {verb} {link} suspended at 22:00.").flag()
       expect without_unknown_words([flag]) == ["It doesn't say when."]
     }
   }
@@ -1081,7 +1057,7 @@ test "an outage that's suspended isn't loadshedding" {
     "The planned outage in Bellville on Tuesday has been suspended.",
     "The Koeberg unit's outage has been suspended until further notice.",
   ] {
-    expect refusal(text).ends_with("leaves it in doubt.")
+    expect on_friday(text).flag().ends_with("leaves it in doubt.")
   }
 }
 
@@ -1093,7 +1069,7 @@ test "a day or a time after the subject doesn't hide what's suspended" {
       "from 00:00 to 24:00 on Sunday", "on Sunday 00:00 - 24:00", "on Sunday,",
     ] {
       text = "{subject} {extent} has been suspended."
-      reading = read(text, at("8 10:00"))
+      reading = on_friday(text).reading()
 
       // A stage with a day of its own may be one that's announced, and "it" may plan anything.
       is_plain = is_ours and not text.starts_with("Stage") and not text.contains(" it planned")
@@ -1112,35 +1088,24 @@ test "a suspension that stands by itself, or follows on from a stage, needs no s
     "Stage 4 will run until Saturday then suspended until 22:00.",
     "Stage 4 will run until Saturday and will then be suspended until 22:00.",
   ] {
-    expect periods(text).last() == "0: Sun 10 Jan 00:00 to 22:00"
+    expect on_friday(text).periods().last() == "0: Sun 10 Jan 00:00 to 22:00"
   }
-}
-
-// Reads a notice that was issued at 11:00 on Monday 1 March 2027, and lists its flags as well.
-fn on_monday(text: Str) -> List<Text> {
-  reading = read(text, at("2027-03-01 11:00"))
-  reading.statements.map(it => "{it.stage}: {clock.span_text(it.span)}")
-    + reading.unread.map(it => it.reason)
 }
 
 const stray_day =
   "A day in it may not be the stage's. Put it right after the stage, or take it out."
 
-// A flag opens with any words that aren't understood, which understanding.tests is about.
-fn without_unknown_words(flags: [Text]) -> List<Text> {
-  flags.map(flag => "{flag.cut_text("understood here. ").1 else flag}")
-}
-
 test "the day of the rugby isn't the stage's" {
-  expect on_monday("Stage 6 from 16:00 until 22:00 ahead of the rugby on Sunday.")
+  expect on_monday("Stage 6 from 16:00 until 22:00 ahead of the rugby on Sunday.").read_as()
     == ["The words “ahead”, “of” and “rugby” aren't understood here. {stray_day}"]
   expect on_monday("Stage 6 from 16:00 until further notice and will be reviewed on Thursday.")
+      .read_as()
     == ["The word “reviewed” isn't understood here. {stray_day}"]
   for text in [
     "Ahead of the cold front on Thursday, Stage 6 will be implemented from 16:00 until 22:00.",
     "Stage 6 from 16:00 until 22:00 and on Tuesday.",
   ] {
-    expect on_monday(text) == [stray_day]
+    expect on_monday(text).read_as() == [stray_day]
   }
 
   for text in [
@@ -1148,10 +1113,10 @@ test "the day of the rugby isn't the stage's" {
     "On Thursday, Stage 6 from 16:00 until 22:00.",
     "Stage 6 from 16:00 until 22:00 on Thursday, 4 March.",
   ] {
-    expect on_monday(text) == ["6: Thu 4 Mar 16:00 to 22:00"]
+    expect on_monday(text).read_as() == ["6: Thu 4 Mar 16:00 to 22:00"]
   }
 
-  expect on_monday("Stage 6 from 16:00 until 22:00 due to the cold front on Thursday.")
+  expect on_monday("Stage 6 from 16:00 until 22:00 due to the cold front on Thursday.").read_as()
     == ["6: Mon 1 Mar 16:00 to 22:00"]
 }
 
@@ -1177,7 +1142,7 @@ test "no day moves a stage from behind a word that the reader doesn't know" (see
         stray_day
       }
 
-      expect (text, without_unknown_words(on_monday(text))) == (text, [reason])
+      expect (text, without_unknown_words(on_monday(text).read_as())) == (text, [reason])
     }
   }
 }
@@ -1205,17 +1170,17 @@ test "a day counts where it opens a clause, or follows the stage, a time or a kn
   ] {
     for day in ["Thursday", "4 March", "Thursday, 4 March"] {
       text = wording.replace("#", day).replace("@", "from 16:00 until 22:00")
-      expect (text, on_monday(text).last()) == (text, "6: Thu 4 Mar 16:00 to 22:00")
+      expect (text, on_monday(text).read_as().last()) == (text, "6: Thu 4 Mar 16:00 to 22:00")
     }
   }
 }
 
 test "after its stage, a day that's only tacked on is flagged" {
   for link in [" and", ", and on", " &", " plus", " like", " as on", " for the rugby, on"] {
-    expect without_unknown_words(on_monday("{evening}{link} Tuesday.")) == [stray_day]
+    expect without_unknown_words(on_monday("{evening}{link} Tuesday.").read_as()) == [stray_day]
   }
 
-  expect on_monday("{evening}, and on Tuesday, Stage 4 from 05:00.") == [stray_day]
+  expect on_monday("{evening}, and on Tuesday, Stage 4 from 05:00.").read_as() == [stray_day]
 }
 
 // Ways to write a time, each with whether it has am or pm, and whether it could be either.
@@ -1237,7 +1202,7 @@ test "a sentence is flagged just when it has am or pm beside a time that could b
         "Stage 4 from {start} on Tuesday, then Stage 2 from {end} on Wednesday.",
         "I am told that Stage 4 applies daily from {start} to {end}.",
       ] {
-        reading = read(text, at("2027-03-01 11:00"))
+        reading = on_monday(text).reading()
         expect (text, reading.unread.size) == (text, if is_mixed { 1 } else { 0 })
         expect reading.statements.is_empty() == is_mixed
       }
@@ -1247,13 +1212,13 @@ test "a sentence is flagged just when it has am or pm beside a time that could b
 
 test "am or pm counts with full stops or after “between”, but only in its own sentence" {
   for times in ["from 4:00 to 10:00 p.m.", "from 4:00 to 11:00 a.m.", "between 4:00 and 10pm."] {
-    expect without_unknown_words(on_monday("Suspended on Tuesday {times}"))
+    expect without_unknown_words(on_monday("Suspended on Tuesday {times}").read_as())
       == ["“4:00” could be am or pm. Write the times on the 24-hour clock."]
   }
 
-  expect on_monday("Suspended on Tuesday from 09:00 to 11:00 a.m.")
+  expect on_monday("Suspended on Tuesday from 09:00 to 11:00 a.m.").read_as()
     == ["0: Tue 2 Mar 09:00 to 11:00"]
-  expect on_monday("Stage 2 until 4 pm. Then Stage 1 until 10:00.")
+  expect on_monday("Stage 2 until 4 pm. Then Stage 1 until 10:00.").read_as()
     == ["2: Mon 1 Mar 11:00 to 16:00", "1: Mon 1 Mar 16:00 to Tue 10:00"]
 }
 
@@ -1266,14 +1231,14 @@ test "a sentence with “Level” and a number is flagged once, wherever they ar
       "Two units failed, so it's #.", "Stage 4 on Tuesday due to #.", "This is # daily.",
     ] {
       sentence = wording.replace("#", level)
-      reading = read("Stage 2 until 16:00. {sentence}", at("8 10:00"))
+      reading = on_friday("Stage 2 until 16:00. {sentence}").reading()
       expect reading.unread.map(it => it.sentence) == [sentence]
       expect reading.announcements(0)
-        == read("Stage 2 until 16:00.", at("8 10:00")).announcements(0)
+        == on_friday("Stage 2 until 16:00.").reading().announcements(0)
     }
   }
 
-  expect refusal("The level goes up to 6 on Tuesday.").contains("“Level”")
+  expect on_friday("The level goes up to 6 on Tuesday.").flag().contains("“Level”")
 }
 
 test "a level with no number of its own changes nothing" {
@@ -1282,7 +1247,7 @@ test "a level with no number of its own changes nothing" {
     "Stage 2 until 16:00 due to low diesel levels at 3 stations.",
     "Stage 2 until 16:00. The dam level is low.",
   ] {
-    expect periods(text) == ["2: Fri 8 Jan 10:00 to 16:00"]
+    expect on_friday(text).periods() == ["2: Fri 8 Jan 10:00 to 16:00"]
   }
 }
 
@@ -1294,7 +1259,7 @@ test "a start with only a time is on the day that the period before it started" 
     for ending in [" until 10:00", " until 04:00", " until further notice", ""] {
       for link in [", and", ".", "\n"] {
         text = "Stage 2 from {when(start)}{ending}{link} {evening}."
-        expect (text, read(text, at("8 10:00")).statements.last()?.span)
+        expect (text, on_friday(text).reading().statements.last()?.span)
           == (text, Span { from: start + 11 * 60, to: start + 17 * 60 })
       }
     }
@@ -1308,7 +1273,7 @@ test "after “thereafter”, a weekday counts from the previous period's last d
       for days_on in 0..7 {
         start = at("{date + days_on} 16:00")
         text = "Stage 4 until {end}. Thereafter, Stage 2 from {when(start)}."
-        expect (text, read(text, at("8 10:00")).statements.last()?.span)
+        expect (text, on_friday(text).reading().statements.last()?.span)
           == (text, Span { from: start, to: forever })
       }
     }
@@ -1340,8 +1305,8 @@ test "where a day says when a period starts, “now” changes nothing" {
     ] {
       for day in ["today", "tomorrow", "Monday", "Wednesday", "3 March"] {
         text = place.replace("#", day).replace("@", said)
-        expect (text, on_monday(text))
-          == (text, on_monday(text.replace(" now ", " ").replace("Now l", "L")))
+        expect (text, on_monday(text).read_as())
+          == (text, on_monday(text.replace(" now ", " ").replace("Now l", "L")).read_as())
       }
     }
   }
@@ -1350,14 +1315,14 @@ test "where a day says when a period starts, “now” changes nothing" {
 test "what starts at once lasts beyond today, but not beyond a later day of its own" {
   for at_once in ["with immediate effect", "immediately", "under way", "from now"] {
     for place in ["@ today", "Monday, 1 March 2027: @", "Today:\n@"] {
-      expect on_monday(place.replace("@", "Stage 6 {at_once}"))
+      expect on_monday(place.replace("@", "Stage 6 {at_once}")).read_as()
         == ["6: Mon 1 Mar 11:00 until further notice"]
     }
   }
 
-  expect on_monday("Loadshedding on Wednesday is suspended with immediate effect.")
+  expect on_monday("Loadshedding on Wednesday is suspended with immediate effect.").read_as()
     == ["0: Wed 3 Mar 00:00 to Thu 00:00"]
-  expect on_monday("Today:\nStage 6 from 16:00 until 22:00.\nStage 2 now until 16:00.")[1]
+  expect on_monday("Today:\nStage 6 from 16:00 until 22:00.\nStage 2 now until 16:00.").read_as()[1]
     == "2: Mon 1 Mar 11:00 to 16:00"
 }
 
@@ -1399,19 +1364,13 @@ test "nor is it put late after an open end, a flag, a pattern, two periods or a 
     "Stage 6 on Wednesday, then Stage 6 until 05:00. Suspended until 16:00 on Tuesday.",
     "Tuesday:\nStage 6: 16:00 - 22:00\nNo loadshedding until 16:00",
   ] {
-    reading = read(text, at("2027-03-01 11:00"))
+    reading = on_monday(text).reading()
     expect (text, reading.statements.all(it => it.stage == 6)) == (text, true)
     expect reading.unread.any(it => it.reason.starts_with("It could come before the period above"))
   }
 
-  expect on_monday("Tuesday:\nStage 6: 05:00 - 16:00\nNo loadshedding until 22:00")
+  expect on_monday("Tuesday:\nStage 6: 05:00 - 16:00\nNo loadshedding until 22:00").read_as()
     == ["6: Tue 2 Mar 05:00 to 16:00", "0: Tue 2 Mar 16:00 to 22:00"]
-}
-
-fn unheard_of_word(edit rng: random.Rng) -> Text {
-  var word = "q"
-  for _ in 0..rng.below(8) { word.push(u8(97 + rng.below(26))) }
-  word
 }
 
 // Each has a # for "until" and what follows it, and an @ for what's announced.
@@ -1438,7 +1397,7 @@ test "wherever “until” stands, it gives an end or its sentence is flagged" (
   for place in places_for_until {
     for said in ["Loadshedding is suspended", "Stage 6"] {
       text = place.replace("#", "{until} {between} {end}").replace("@", said)
-      reading = read(text, march("1 11:00"))
+      reading = on_monday(text).reading()
       last_end = reading.announcements(0).map(it => it.span.to).max()
       is_followed =
         last_end == march(meant) or (text.contains("daily") and last_end == march("4 15:00"))
@@ -1449,7 +1408,7 @@ test "wherever “until” stands, it gives an end or its sentence is flagged" (
 }
 
 test "a heading whose “until” is passed over gives its day to no line" {
-  expect read("Until this Thursday:\nSuspended from 12:00", march("1 11:00")).statements == []
+  expect on_monday("Until this Thursday:\nSuspended from 12:00").reading().statements == []
 }
 
 test "a stage that's given a start, and then remains until an end, has just that time" {
@@ -1459,10 +1418,10 @@ test "a stage that's given a start, and then remains until an end, has just that
   ] {
     for start in ["now", "with immediate effect", "at 08:00", "from 12:00", "from Wednesday"] {
       for end in ["until 22:00", "until 04:00", "until Friday"] {
-        whole = read("{first} {start} {end}.", march("1 11:00")).announcements(0)
+        whole = on_monday("{first} {start} {end}.").reading().announcements(0)
         for link in [" and ", ", and ", ". "] {
           text = "{first} {start}{link}{again} {end}."
-          found = read(text, march("1 11:00")).announcements(0)
+          found = on_monday(text).reading().announcements(0)
           for minute in march("1 00:00")..march("8 00:00") by 30 {
             expect (text, timeline.stage_at(found, minute))
               == (text, timeline.stage_at(whole, minute))

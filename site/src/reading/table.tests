@@ -1,4 +1,5 @@
 import random { Rng }
+import ../rules/helpers { one_of }
 import ./plain_text
 
 // Lists each slot as "stage/day start+minutes areas", in one order whatever the layout.
@@ -95,8 +96,6 @@ data Layout {
   blank: Text,
   line_end: Text,
 }
-
-fn one_of(edit rng: Rng, choices: [Text]) -> Text { choices[rng.below(choices.size)] }
 
 // Some rows count up as a header does, and some are empty.
 fn draw_areas(edit rng: Rng, width: Size) -> List<List<Int>> {

@@ -1,34 +1,13 @@
 import random
-import ../rules/clock
-import ../rules/helpers { march }
-import ./notice { Reading }
-
-fn reading_of(text: Str) -> Reading { notice.read(text, march("1 11:00")) }
-
-fn periods(text: Str) -> List<Text> {
-  reading = reading_of(text)
-  expect (text, reading.unread) == (text, [])
-  reading.statements.map(it => "{it.stage}: {clock.span_text(it.span)}")
-}
-
-// Returns the flag of a sentence that isn't used.
-fn flag_on(text: Str) -> Text {
-  reading = reading_of(text)
-  expect (text, reading.statements, reading.unread.size) == (text, [], 1)
-  reading.unread[0].reason
-}
+import ./helpers { on_monday, unheard_of_word }
 
 // The text is in the answer, so that a failure shows it.
 fn expect_named(word: Str, text: Str) {
-  flag = flag_on(text)
+  flag = on_monday(text).flag()
   expect (if flag.contains("“{word}”") { "named" } else { "{text} {flag}" }) == "named"
 }
 
-fn unheard_of_word(seed: u64) -> Text {
-  var rng = random.new(seed), word = ["q", "zé", "ш"][rng.below(3)].repeat(1)
-  for _ in 0..rng.below(8) { word.push(u8(97 + rng.below(26))) }
-  word
-}
+const any_script: List<Text> = ["q", "zé", "ш"]
 
 // Each of these has no reason in it. Every word counts from the bar on, and those that are tied by
 // a line make one name, time or date.
@@ -54,11 +33,12 @@ const usual_sentences: List<Text> = [
 ]
 
 test "an unheard-of word is named wherever it counts, and the sentence isn't used" (seed: u64) {
-  word = unheard_of_word(seed)
+  var rng = random.new(seed)
+  word = unheard_of_word(edit rng, any_script)
   for sentence in usual_sentences {
     (free, some(rest)) = sentence.cut('|') else panic("it has a bar")
     counted = rest.trim().split(' ').list().map(it => "{it}")
-    expect periods("{free}{rest}".replace("_", " ")) != []
+    expect on_monday("{free}{rest}".replace("_", " ")).periods() != []
     for at in 0..counted.size {
       text = "{free}{counted[..at].join(" ")} {word} {counted[at..].join(" ")}".replace("_", " ")
       expect_named(word, text)
@@ -74,10 +54,11 @@ const any_reasons: List<Text> = [
 ]
 
 test "a reason may say anything, but doesn't hide what comes after it" (seed: u64) {
-  word = unheard_of_word(seed)
+  var rng = random.new(seed)
+  word = unheard_of_word(edit rng, any_script)
   for said in ["loadshedding is suspended", "Stage 2 will be implemented"] {
     for times in ["from 12:00 until 16:00", "on Tuesday"] {
-      alone = periods("{said} {times}.")
+      alone = on_monday("{said} {times}.").periods()
       for reason in any_reasons.map(it => it.replace("#", word)) {
         for text in [
           "{reason}, {said} {times}.",
@@ -85,13 +66,13 @@ test "a reason may say anything, but doesn't hide what comes after it" (seed: u6
           "{said}, {reason}, {times}.",
         ] {
           if text.ends_with(", on Tuesday.") { continue }
-          expect (text, periods(text)) == (text, alone)
+          expect (text, on_monday(text).periods()) == (text, alone)
         }
 
         for after in [
           ", # only", " but only for #", ", in # and #", " and is for #", " and only #",
         ] {
-          _ = flag_on("{said} {times} {reason}{after.replace("#", word)}.")
+          _ = on_monday("{said} {times} {reason}{after.replace("#", word)}.").flag()
         }
       }
     }
@@ -99,7 +80,8 @@ test "a reason may say anything, but doesn't hide what comes after it" (seed: u6
 
   for reason in any_reasons.map(it => it.replace("#", word)) {
     for before in [", # that", " # that", ", for # and #,", ", # and # know that", " and only #,"] {
-      _ = flag_on("{reason}{before.replace("#", word)} loadshedding is suspended on Tuesday.")
+      _ = on_monday("{reason}{before.replace("#", word)} loadshedding is suspended on Tuesday.")
+        .flag()
     }
   }
 }
@@ -156,12 +138,13 @@ test "a word that's understood in one place is flagged where it would be passed 
 }
 
 test "a sentence that repeats a suspension has to be understood in full" (seed: u64) {
-  word = unheard_of_word(seed)
+  var rng = random.new(seed)
+  word = unheard_of_word(edit rng, any_script)
   repeat = "This pattern will be repeated daily"
   for (first, is_checked) in [("Suspended", true), ("Stage 4", false)] {
     text = "{first} from 12:00 until 16:00. {repeat}"
-    expect reading_of("{text} until Friday.").statements.map(it => it.days) == [5]
-    reading = reading_of("{text} for {word} until Friday.")
+    expect on_monday("{text} until Friday.").reading().statements.map(it => it.days) == [5]
+    reading = on_monday("{text} for {word} until Friday.").reading()
     expect reading.statements.map(it => it.days) == [if is_checked { 1 } else { 5 }]
     expect reading.unread.any(it => it.reason.contains("“{word}”")) == is_checked
   }
@@ -178,7 +161,7 @@ test "more of the usual wordings give their periods with no flag" {
     "Stage 2 is to be implemented as @ to further replenish the reserves.",
     "Stage 2 will take effect @ in the afternoon, due to low reserves, and the need for repairs.",
   ] {
-    found = periods(text.replace("@", "from 12:00 until 16:00"))
+    found = on_monday(text.replace("@", "from 12:00 until 16:00")).periods()
     expect (text, found)
       == (text, ["{if text.starts_with("Stage") { 2 } else { 0 }}: Mon 1 Mar 12:00 to 16:00"])
   }

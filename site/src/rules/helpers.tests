@@ -1,3 +1,4 @@
+import random { Rng }
 import time { Date }
 import ./clock
 import ./course { Course }
@@ -18,6 +19,8 @@ pub fn at(text: Str) -> Int {
 pub fn march(time: Str) -> Int { at("2027-03-{time.pad_start(8, fill: '0')}") }
 
 pub fn during(from: Str, to: Str) -> Span { Span { from: at(from), to: at(to) } }
+
+pub fn one_of<T: Copy>(edit rng: Rng, choices: [T]) -> T { choices[rng.below(choices.size)] }
 
 // A course from 08:00 on Monday the 4th until Saturday, planned at 11:00, with the usual supplier.
 // Each run and each delivery is given by its times, and the generator burns a litre a minute.
