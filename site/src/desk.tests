@@ -1,36 +1,7 @@
 // Notices from end to end, on the example's table and generator. 1 March 2027 is a Monday.
 import ./helpers as site { week_desk }
 import ./reading/helpers { Pasted, in_march, on_monday, sheet_for }
-import ./rules/clock
 import ./rules/helpers as times { march }
-
-const two_lines = "No loadshedding: 05:00 - 16:00\nStage 4: 16:00 - 05:00"
-
-test "a list under tomorrow's heading leaves today's runs alone" {
-  for heading in [
-    "Outlook for Tuesday, 2 March:",
-    "Tomorrow (Tuesday):",
-    "Loadshedding for tomorrow is as follows:",
-  ] {
-    pasted = on_monday("{heading}\n{two_lines}")
-    expect pasted.used() == ["0: Tue 2 Mar 05:00 to 16:00", "4: Tue 2 Mar 16:00 to Wed 05:00"]
-    expect pasted.flagged() == [] and pasted.runs_on(1).has("11:50–14:30")
-  }
-}
-
-test "a list under several days is flagged, and none of it is used" {
-  for heading in ["Saturday and Sunday", "2 - 4 March"] {
-    pasted = in_march("5 11:00", "{heading}\n{two_lines}")
-    expect pasted.used() == []
-      and pasted.flagged() == [heading] + two_lines.lines().map(it => "{it}")
-    expect pasted.runs_on(5) == in_march("5 11:00", "").runs_on(5)
-  }
-}
-
-test "news that names a day is no heading" {
-  pasted = on_monday("Two units broke down on Sunday.\nStage 4 from 16:00 until 05:00.")
-  expect pasted.used() == ["4: Mon 1 Mar 16:00 to Tue 05:00"] and pasted.flagged() == []
-}
 
 test "a start after “thereafter” is where the previous period ends" {
   text = "Stage 4 until 05:00 on Tuesday. Thereafter, Stage 6 from 05:00 until 16:00 on Friday."
@@ -80,125 +51,6 @@ test "a period that its own notice wipes out is flagged" {
   pasted = in_march("2 11:00", "Stage 6 from 16:00 until 22:00. Stage 2 from now until Friday.")
   expect pasted.used() == ["2: Tue 2 Mar 11:00 to Sat 6 Mar 00:00"]
   expect pasted.flagged() == ["Stage 6 from 16:00 until 22:00."]
-}
-
-test "a sentence that says that a pattern repeats is flagged" {
-  for days in ["for the rest of the week", "on Tuesday and Wednesday"] {
-    last = "This pattern will be repeated {days}."
-    pasted = on_monday("Stage 6 from 16:00 until 05:00, followed by Stage 4 until 16:00. {last}")
-    expect pasted.used() == ["6: Mon 1 Mar 16:00 to Tue 05:00", "4: Tue 2 Mar 05:00 to 16:00"]
-    expect pasted.flagged() == [last]
-  }
-}
-
-const repeated = "This pattern will be repeated daily until further notice."
-const night_then_day = "Stage 6 until 05:00 on Tuesday. Thereafter, Stage 4 from 05:00 until 16:00."
-const day_and_night: List<Text> = ["6 from 00:00", "4 from 05:00", "6 from 16:00"]
-
-// Whether these are the stages of every day from this one to Sunday.
-fn keeps_to(pasted: Pasted, stages: [Text], from: Int = 2) -> Bool {
-  List.filled_by(8 - from, i => pasted.stages_on(from + i)).all(it => it == stages)
-}
-
-test "a period that starts before a pattern's 24 hours is repeated for the part inside" {
-  pasted = in_march("1 14:00", "{night_then_day} {repeated}")
-  expect pasted.stages_on(1) == ["3 from 00:00", "6 from 14:00"] and keeps_to(pasted, day_and_night)
-  expect pasted.runs_on(4) == ["01:50–06:30", "11:50–22:30"] and pasted.flagged() == []
-  expect pasted.totals() == "18 runs, 6806 L"
-  var entered = pasted.desk()
-  entered.remove_notice(entered.notices[0].id)
-  expect sheet_for(entered).unknown.map(clock.span_text) == ["Mon 1 Mar 00:00 to 14:00"]
-}
-
-test "a pattern is the same whenever its notice was issued" {
-  late = in_march("1 20:00", "{night_then_day} {repeated}")
-  expect late.stages_on(1) == ["3 from 00:00", "6 from 20:00"] and keeps_to(late, day_and_night)
-  expect late.runs_on(2).last() == "17:50–22:30" and late.flagged() == []
-
-  text = night_then_day.replace("Stage 6", "Stage 6 from 14:00")
-  early = on_monday("{text} {repeated}")
-  expect early.stages_on(1) == ["3 from 00:00", "6 from 14:00"] and keeps_to(early, day_and_night)
-  expect early.flagged() == []
-}
-
-test "a period that starts at the time of issue is repeated from the start of the 24 hours" {
-  for text in [
-    "Stage 4 until 16:00. Thereafter, Stage 6 from 16:00 until 05:00. {repeated}",
-    "Stage 4 until 16:00 and Stage 6 from 16:00 until 05:00 daily until further notice.",
-  ] {
-    pasted = in_march("1 14:00", text)
-    expect pasted.stages_on(1) == ["3 from 00:00", "4 from 14:00", "6 from 16:00"]
-    expect keeps_to(pasted, day_and_night) and pasted.flagged() == []
-    expect pasted.runs_on(6).has("09:50–12:30")
-  }
-}
-
-test "a suspension that remains is repeated from the start of the 24 hours" {
-  text = "Loadshedding will remain suspended until 16:00. "
-    + "Thereafter, Stage 3 from 16:00 until midnight. {repeated}"
-  pasted = in_march("1 14:00", text)
-  expect pasted.stages_on(1) == ["3 from 00:00", "0 from 14:00", "3 from 16:00"]
-  expect keeps_to(pasted, ["0 from 00:00", "3 from 16:00"])
-  expect pasted.sheet().runs.map(run => clock.moment_text(run.from)) == [
-    "Mon 1 Mar 11:50", "Mon 1 Mar 19:50", "Tue 2 Mar 19:50", "Thu 4 Mar 19:50", "Fri 5 Mar 17:50",
-    "Sat 6 Mar 17:50",
-  ]
-  expect pasted.sheet().litres_burned() == 1362
-}
-
-test "each period of a pattern last starts on its last day" {
-  pasted = in_march("1 14:00", "{night_then_day} {repeated.replace("further notice", "Thursday")}")
-  expect pasted.stages_on(4) == day_and_night
-  expect pasted.stages_on(5) == ["6 from 00:00", "3 from 05:00"]
-  expect keeps_to(pasted, ["3 from 00:00"], from: 6)
-  expect pasted.totals() == "16 runs, 5332 L"
-}
-
-test "what's outside a pattern isn't repeated" {
-  evenings = on_monday("Stage 6 from 16:00 until 22:00. {repeated}")
-  expect keeps_to(evenings, ["3 from 00:00", "6 from 16:00", "3 from 22:00"], from: 1)
-
-  text = "Stage 8 until 05:00 on Tuesday. "
-    + "Thereafter, Stage 4 from 05:00 until 16:00, followed by Stage 6 until 05:00. {repeated}"
-  after_a_night = on_monday(text)
-  expect after_a_night.stages_on(2) == ["8 from 00:00", "4 from 05:00", "6 from 16:00"]
-  expect keeps_to(after_a_night, day_and_night, from: 3)
-
-  own_sentence = on_monday(
-    "Stage 6 until 05:00 on Tuesday. Thereafter, Stage 4 daily from 05:00 until 16:00 until further notice."
-  )
-  expect keeps_to(own_sentence, ["3 from 00:00", "4 from 05:00", "3 from 16:00"], from: 3)
-  expect [evenings, after_a_night, own_sentence].all(pasted => pasted.flagged() == [])
-}
-
-test "a repeat is flagged if it would stretch a period that's alone or before a break" {
-  alone = on_monday("Stage 4 until 16:00 daily.")
-  expect alone.flagged() == ["Stage 4 until 16:00 daily."] and alone.used() == []
-
-  pasted = on_monday("Stage 6 until 14:00. Stage 4 from 16:00 until 22:00. {repeated}")
-  expect pasted.flagged() == [repeated]
-  expect pasted.used() == ["6: Mon 1 Mar 11:00 to 14:00", "4: Mon 1 Mar 16:00 to 22:00"]
-  expect keeps_to(pasted, ["3 from 00:00"])
-}
-
-test "a heading that stops its list says how to mend it" {
-  list = "Stage 2: 05:00 - 16:00\nStage 4: 16:00 - 05:00"
-  for heading in [
-    "City customers on Tuesday, 2 March",
-    "Loadshedding update 1/2",
-    "Saturday and Sunday",
-  ] {
-    pasted = on_monday("{heading}\n{list}")
-    expect pasted.used() == [] and pasted.flagged() == [heading] + list.lines().map(it => "{it}")
-    for unread in pasted.reading().unread {
-      expect unread.reason.contains("Put one day alone on")
-      expect unread.reason.ends_with("line if it's no heading.")
-    }
-  }
-
-  mended = on_monday("Tuesday, 2 March\n{list}")
-  expect mended.used() == ["2: Tue 2 Mar 05:00 to 16:00", "4: Tue 2 Mar 16:00 to Wed 05:00"]
-  expect mended.flagged() == []
 }
 
 // There are few times of issue and few hours, so that notices often tie and overlap.

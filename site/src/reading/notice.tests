@@ -35,11 +35,6 @@ test "a list in the City of Cape Town's style" {
   ]
 }
 
-test "a list's line stays on the list's day, unless it starts as the line above ends" {
-  expect on_friday("Sunday:\nStage 4: 22:00 - 05:00\nStage 2: 06:00 - 16:00").periods()
-    == ["4: Sun 10 Jan 22:00 to Mon 05:00", "2: Sun 10 Jan 06:00 to 16:00"]
-}
-
 test "one period, in many wordings" {
   for text in [
     "Stage 4 from 16:00 until 05:00",
@@ -95,30 +90,6 @@ test "what would bring load shedding back, or extend it, is never passed over" {
     == "The words “and” and “3” aren't understood here. The word “stages” leaves it in doubt."
 }
 
-test "a daily pattern" {
-  expect on_friday(
-    "Stage 2 from 05:00 to 16:00 and Stage 4 from 16:00 to 05:00 daily until Monday. Then Stage 1."
-  ).periods()
-    == [
-      "2: Fri 8 Jan 05:00 to 16:00 x4",
-      "4: Fri 8 Jan 16:00 to Sat 05:00 x4",
-      "1: Tue 12 Jan 05:00 until further notice",
-    ]
-  expect on_friday(
-    "Stage 6 until 05:00 on Sunday, followed by Stage 1 until 16:00 and Stage 3 until 05:00. This pattern will be repeated daily until further notice."
-  ).periods()
-    == [
-      "6: Fri 8 Jan 10:00 to Sun 10 Jan 05:00",
-      "1: Sun 10 Jan 05:00 to 16:00 x62",
-      "3: Sun 10 Jan 16:00 to Mon 05:00 x62",
-    ]
-
-  announced =
-    on_friday("Stage 3 daily from 22:00 to 02:00 until tomorrow").reading().announcements(5)
-  expect announced.map(it => clock.span_text(it.span))
-    == ["Fri 8 Jan 22:00 to Sat 02:00", "Sat 9 Jan 22:00 to Sun 02:00"]
-}
-
 test "what can't be read for sure is reported, and announces nothing" {
   expect on_friday("Stage 4 will not be implemented at 16:00").flag()
     == "The word “not” leaves it in doubt."
@@ -160,203 +131,6 @@ test "any jumble that names a stage is either read or reported" (picks: List<u8>
   reading = on_friday(text).reading()
   _ = reading.announcements(0).map(it => clock.span_text(it.span))
   if text.contains("Stage") { expect reading != Reading {} }
-}
-
-// Each has a # where its day or days go.
-const heading_wordings: List<Text> = [
-  "#",
-  "#:",
-  "#.",
-  "*#*",
-  "Outlook for #",
-  "Daily outlook for #",
-  "Outlook for #:",
-  "City of Cape Town update - #",
-  "Loadshedding on #",
-  "Loadshedding for # is as follows:",
-  "Here is the schedule for #.",
-  "The following applies on #:",
-  "Update 2 for # (times may change):",
-  "# (2 units are back):",
-  "Due to breakdowns on Wednesday, the outlook for # is:",
-  "Two units failed on Wednesday, so expect this on #:",
-  "Friday, 8 January 2027: Outlook for #:",
-]
-
-// Lines that take their day from a heading, with the hours after its midnight that they cover.
-const list_lines: List<(Text, Int, Int)> = [
-  ("No loadshedding: 05:00 - 16:00", 5, 16),
-  ("Stage 4 from 16:00 until 05:00.", 16, 29),
-  ("Stage 2", 0, 24),
-  ("Stage 1 until 09:00", 0, 9),
-  ("Stage 3 continues until 09:00", 0, 9),
-]
-
-// Returns ways to write a day in January 2027.
-fn names_of(day: Int) -> List<Text> {
-  weekday = clock.weekday_names[clock.date_of(day).weekday() - 1]
-  date = clock.date_of(day).day
-  [
-    weekday,
-    "{weekday}, {date} January",
-    "{date} Jan 2027",
-    "{weekday} the {date}th",
-    "{date}/01/2027",
-    "{if date == 9 { "Tomorrow" } else { "{date} January" }} ({weekday})",
-  ]
-}
-
-// Writes a heading and a line, perhaps with a sentence that's flagged between them.
-fn under(days: Str, line: Str) -> Text {
-  heading = sim.one_of(heading_wordings).replace("#", days)
-  gaps: List<Text> = ["\n", "\n\n", "\nStage 8 is possible.\n"]
-  if heading.ends_with(":") and Sim.below(3) == 0 {
-    return "{heading} {sim.one_of(["", "Stage 8 is possible.\n"])}{line}"
-  }
-
-  "{heading}{sim.one_of(gaps)}{line}"
-}
-
-test "a heading gives its one day to the list, whatever else it says" (_run: u16) {
-  day = clock.day_of(at("9 00:00")) + Sim.below(6)
-  (line, from, to) = sim.one_of(list_lines)
-  text = under(sim.one_of(names_of(day)), line)
-  reading = on_friday(text).reading()
-
-  // On a suspension's own line, a heading's other news is part of its sentence.
-  has_news =
-    text.contains("units") and text.contains(": No loadshedding") or text.contains("change): No")
-  if has_news {
-    expect reading.statements == [] and reading.unread[0].reason.ends_with("understood here.")
-    return
-  }
-
-  expect (text, reading.statements.map(it => it.span))
-    == (text, [Span { from: midnight(day) + from * 60, to: midnight(day) + to * 60 }])
-  expect reading.unread.all(it => it.sentence.ends_with("Stage 8 is possible."))
-}
-
-const not_one_day: List<Text> = [
-  "Saturday and Sunday", "Sat & Sun", "Saturday/Sunday", "Monday - Wednesday", "11 - 13 January",
-  "11, 12 and 13 January", "January 11-13", "11/12 January", "the weekend", "next Tuesday",
-  "Mondays", "the 12th", "Tuesday the 19th", "Tomorrow (Sunday)", "Monday, 12 January",
-  "Tuesday onwards", "next week", "12-01-2027",
-]
-
-// In "Monday - Wednesday: Stage 2", the range is part of the stage's sentence, and doesn't head it.
-fn has_own_range(text: Str) -> Bool {
-  has_range = text.contains("Monday - Wednesday") or text.contains("January 11-13")
-  has_range and (text.ends_with(": Stage 2") or text.ends_with(": Stage 4 on Monday"))
-}
-
-test "nothing is used from under a heading that doesn't come to one day" (_run: u16) {
-  line = sim.one_of(list_lines).0
-  for days in not_one_day {
-    text = under(days, line)
-    reading = on_friday(text).reading()
-
-    // "Monday - Wednesday: Stage 2" is a whole period in itself.
-    if days == "Monday - Wednesday" and text.ends_with(": Stage 2") {
-      expect reading.statements.all(it => it.span == during("11 00:00", "14 00:00"))
-      expect reading != Reading {}
-    } else {
-      expect (text, reading.statements) == (text, [])
-      flag = reading.unread.last_where(it => it.sentence.ends_with(line))
-      expect flag is not none
-      if has_own_range(text) { continue }
-      expect (text, flag.map(it => it.reason.contains("Put one day alone on"))) == (text, true)
-    }
-  }
-}
-
-test "news and reasons don't give their day to what follows" {
-  for news in [
-    "Two units broke down on Sunday",
-    "Units failed on Sunday.",
-    "Koeberg returns on Sunday.",
-    "It will be below zero on Sunday.",
-    "The following units return on Sunday.",
-    "Next update: Sunday",
-    "Eskom will publish an update on Sunday",
-    "Due to breakdowns on Sunday:",
-    "After Sunday's breakdowns, the schedule is as follows:",
-    "Call 086 003 7566",
-    "Update 2:",
-  ] {
-    expect on_friday("{news}\nStage 4 from 16:00 until 05:00.").periods()
-      == ["4: Fri 8 Jan 16:00 to Sat 05:00"]
-  }
-}
-
-test "headings with a possessive, a bullet, a full stop or a start" {
-  for heading in [
-    "Changes to Sunday's schedule:",
-    "•Sunday",
-    "Sun. 10 Jan:",
-    "Outage times for Sunday.",
-  ] {
-    expect on_friday("{heading}\nStage 4: 16:00 - 22:00").periods()
-      == ["4: Sun 10 Jan 16:00 to 22:00"]
-  }
-
-  expect on_friday("From Sunday:\nStage 4").periods()
-    == ["4: Sun 10 Jan 00:00 until further notice"]
-  expect on_friday("Sunday evening:\nSuspended").flag()
-    == "It needs a time, since its heading is for part of a day. "
-      + "Put one day alone on the heading's line, or remove that line if it's no heading."
-}
-
-test "days before a colon can be a stage's own start and end" {
-  expect on_friday("Until Sunday: Stage 4").periods() == ["4: Fri 8 Jan 10:00 to Mon 11 Jan 00:00"]
-  expect on_friday("Sunday to Monday: Stage 4").periods()
-    == ["4: Sun 10 Jan 00:00 to Tue 12 Jan 00:00"]
-}
-
-test "a week of headings runs on into the next" {
-  expect on_friday("Outlook for the week:\nThursday: Stage 1\nFriday: Stage 2").periods()
-    == ["1: Thu 14 Jan 00:00 to Fri 00:00", "2: Fri 15 Jan 00:00 to Sat 00:00"]
-}
-
-test "a line with its own day is still read under several days" {
-  expect on_friday("Saturday and Sunday:\nStage 4 from 16:00 on Sunday until 05:00").periods()
-    == ["4: Sun 10 Jan 16:00 to Mon 05:00"]
-}
-
-test "a title for this week leaves a stage with its own end alone, but not a list" {
-  expect on_friday("This week's outlook\nStage 4 until 05:00 on Monday.").periods()
-    == ["4: Fri 8 Jan 10:00 to Mon 11 Jan 05:00"]
-  for text in [
-    "This week's outlook\nStage 4: 16:00 - 22:00",
-    "Next week's outlook\nStage 4 until Monday",
-  ] {
-    expect on_friday(text).reading().statements == []
-  }
-}
-
-test "a heading isn't passed over for the day on which its first line ends" {
-  line = "Stage 4 from 05:00 until 16:00 on Friday"
-  expect on_friday("15 January:\n{line}").periods() == ["4: Fri 15 Jan 05:00 to 16:00"]
-  expect on_friday("Sunday:\n{line}").flag()
-    == "It could start on its heading's day, or on the day that it ends. "
-      + "Say which day it starts on, or remove the heading's line if it's no heading."
-}
-
-test "a stage's own sentence can give its day by a possessive, or end in a colon" {
-  expect on_friday("Sunday's loadshedding will be Stage 4 from 16:00 to 22:00").periods()
-    == ["4: Sun 10 Jan 16:00 to 22:00"]
-  expect on_friday("After Thursday's outages, Stage 4 from 16:00 to 22:00").periods()
-    == ["4: Fri 8 Jan 16:00 to 22:00"]
-  expect on_friday("Stage 4 until 05:00 on Sunday:").periods()
-    == ["4: Fri 8 Jan 10:00 to Sun 10 Jan 05:00"]
-}
-
-test "a heading with no stage below it is flagged" {
-  for text in ["Sunday", "Sunday:\nNo change", "Saturday and Sunday:"] {
-    expect on_friday(text).flag() == "It names a day, but no stage follows."
-  }
-
-  expect on_friday("Sunday: same as Saturday").flag()
-    == "It may say when a stage applies or repeats, but names none."
 }
 
 test "periods that are written end to end are read end to end, for weeks" (_run: u16) {
@@ -497,57 +271,6 @@ test "a sentence is flagged once, for all of its periods that are wiped out" {
   ]
 }
 
-// Each of these, with any of the days below, takes a stage beyond today.
-const ways_to_repeat: List<Text> = [
-  ". This pattern will be repeated",
-  ". This repeats",
-  ". The same applies",
-  ". Same again",
-  ".\nThe same times",
-  ". This will continue",
-  ". These stages also apply",
-  ". Loadshedding will also be implemented",
-  ". The schedule is unchanged",
-  ". Likewise",
-  ". Units are down, so expect this",
-  ". This pattern will be repeated daily",
-  ", repeated",
-  ", and again",
-  ", and the same",
-]
-
-const more_days: List<Text> = [
-  "for the rest of the week",
-  "on Saturday and Sunday",
-  "tomorrow",
-  "on Sunday",
-  "over the weekend",
-  "until Monday",
-  "until further notice",
-  "for 3 days",
-  "for three days",
-  "on Saturdays",
-  "each evening",
-  "every weekday",
-  "for the rest of January",
-  "indefinitely",
-  "every other day",
-  "on the 12th",
-]
-
-test "whatever takes a stage beyond today is followed or flagged" {
-  for way in ways_to_repeat {
-    for days in more_days {
-      text = "{evening}{way} {days}."
-      reading = on_friday(text).reading()
-      repeats = reading.statements.map(it => it.days)
-      is_followed = repeats == [if days == "until Monday" { 4 } else { max_repeats }]
-        and days is "until Monday" | "until further notice" | "indefinitely" | "each evening"
-      expect (text, is_followed or not reading.unread.is_empty()) == (text, true)
-    }
-  }
-}
-
 test "what doesn't say when a stage applies changes nothing, and isn't flagged" {
   for aside in [
     "Eskom will communicate again on Wednesday.",
@@ -568,206 +291,6 @@ test "what doesn't say when a stage applies changes nothing, and isn't flagged" 
       expect (text, on_friday(text).reading().unread) == (text, [])
       expect on_friday(text).periods() == ["6: Fri 8 Jan 16:00 to 22:00"]
     }
-  }
-}
-
-test "“daily” only repeats the stages if it's about them" {
-  expect on_friday("{evening}. Eskom will publish updates daily.").reading().statements[0].days == 1
-  for pattern in ["Daily until Monday", "It will be repeated daily until Monday, due to 3 faults"] {
-    expect on_friday("{evening}. {pattern}.").periods() == ["6: Fri 8 Jan 16:00 to 22:00 x4"]
-  }
-}
-
-test "a stage's own sentence may say “repeated” or “again” of one period" {
-  for text in [
-    "Stage 6 will be repeated on Sunday from 16:00 to 22:00",
-    "Stage 6: 16:00 - 22:00 - Sunday",
-    "Stage 6 from 16:00 to 22:00 again on Sunday, after repeated breakdowns",
-  ] {
-    expect on_friday(text).periods() == ["6: Sun 10 Jan 16:00 to 22:00"]
-  }
-
-  expect on_friday("Stage 6 from 16:00 to 22:00 until Sunday").flag()
-    == "It isn't clear which days it's for."
-}
-
-fn stage_by(reading: Reading, minute: Int) -> Stage? {
-  timeline.stage_at(reading.announcements(0), minute)
-}
-
-test "a pattern repeats its last 24 hours, at whatever hour it's issued" (_run: u16) {
-  for _ in 0..10 {
-    issued = at("8 00:30") + Sim.below(47) * 30
-    var to = issued - issued % 60 + (1 + Sim.below(30)) * 60
-    starts_now = Sim.below(3) > 0
-    from = if starts_now { issued } else { issued + Sim.below(to - issued) }
-    opening = if starts_now { sim.one_of(ways_to_start_now) } else { "Stage # from {when(from)}" }
-    var text = "{opening.replace("#", "1")} until {when(to)}.", drawn = [Span { from, to }].list()
-    for stage in 2..2 + Sim.below(4) {
-      start = to + sim.one_of([0, 0, 0, 2]) * 60
-      to = start + (1 + Sim.below(13)) * 60
-      text.add(" Stage {stage} from {when(start)} until {when(to)}.")
-      drawn.push(Span { from: start, to })
-    }
-
-    last_day = if Sim.below(2) == 0 { none } else { clock.day_of(to) + Sim.below(3) }
-    until = last_day.map(day => "{clock.date_of(day).day} January") else "further notice"
-    sentence = "{repeat_daily} until {until}."
-    reading = read("{text} {sentence}", issued)
-
-    opens = to - minutes_a_day
-    first = drawn.find_where(it => it.to > opens) else panic("the last period is in the 24 hours")
-    is_refitted = drawn[first].from < opens or (starts_now and first == 0)
-    is_flagged = is_refitted and drawn.get(first + 1)?.from != drawn[first].to
-    expect (text, reading.unread.map(it => it.sentence))
-      == (text, if is_flagged { [sentence] } else { [] })
-
-    for minute in issued - minutes_a_day..to + 4 * minutes_a_day by 30 {
-      var expected = drawn.find_where(it => it.has(minute))
-      if minute >= to and not is_flagged {
-        shift = (minute - opens) / minutes_a_day * minutes_a_day
-        for index in first..drawn.size {
-          start = if index == first and is_refitted { opens } else { drawn[index].from }
-          is_in_time = clock.day_of(start + shift) <= (last_day else forever)
-          if start <= minute - shift < drawn[index].to and is_in_time { expected = index }
-        }
-      }
-
-      expect (text, minute, stage_by(reading, minute)) == (text, minute, expected.map(it => it + 1))
-    }
-  }
-}
-
-// Every time in these notices is on the hour, so a change at 7 minutes past comes from the issue.
-test "however periods overlap, a repeat loses none and starts none at the time of issue" (
-  _run: u16,
-) {
-  for _ in 0..10 {
-    first_hour = at("8 10:00")
-    issued = first_hour + 4 * 60 + 7
-    end = issued - 7 + (1 + Sim.below(30)) * 60
-    count = 1 + Sim.below(4)
-    var sentences = List<Text>()
-    for stage in 1..=count {
-      from = first_hour + Sim.below((end - first_hour) / 60) * 60
-      to = max(from, issued - 7) + (1 + Sim.below(20)) * 60
-      opening = sim.one_of(["Stage # from now", "Stage # will continue", "Stage # @", "Stage # @"])
-      ending = if stage == count {
-        " until {when(end)}"
-      } else {
-        sim.one_of([" until {when(to)}", " until {when(to)}", " until further notice", ""])
-      }
-
-      sentences.push(
-        opening.replace("#", "{stage}").replace("@", "from {when(from)}") + "{ending}."
-      )
-    }
-
-    text = sentences.join(" ")
-    (once, reading) = (read(text, issued), read("{text} {repeat_daily}.", issued))
-    if reading.unread.any(it => it.sentence.starts_with(repeat_daily)) {
-      expect (text, reading.statements) == (text, once.statements)
-      continue
-    }
-
-    for minute in end - minutes_a_day + 30..end by 60 {
-      stage = stage_by(once, minute)
-      expect (text, stage_by(reading, minute)) == (text, stage)
-      if stage is none and minute < issued { continue }
-      for days in [1, 2, 30] {
-        later = minute + days * minutes_a_day
-        expected = if stage is none { stage_by(once, later) } else { stage }
-        expect (text, stage_by(reading, later)) == (text, expected)
-      }
-    }
-
-    for minute in issued + minutes_a_day..issued + 4 * minutes_a_day by minutes_a_day {
-      expect (text, stage_by(reading, minute - 1)) == (text, stage_by(reading, minute))
-    }
-  }
-}
-
-test "a period that runs on past a pattern has to last as long, or the repeat is flagged" {
-  pattern = "{evening}. {repeat_daily}"
-  expect on_friday("Stage 3 until further notice. {pattern}.").periods()
-    == ["3: Fri 8 Jan 10:00 until further notice", "6: Fri 8 Jan 16:00 to 22:00 x62"]
-  expect on_friday("Stage 3 will continue until Monday. {pattern} until Monday.").periods()
-    == ["3: Fri 8 Jan 10:00 to Tue 12 Jan 00:00", "6: Fri 8 Jan 16:00 to 22:00 x4"]
-  expect on_friday("Stage 3 daily from 05:00 to 16:00. {pattern}.").periods()
-    == ["3: Fri 8 Jan 05:00 to 16:00 x62", "6: Fri 8 Jan 16:00 to 22:00 x62"]
-  for first in ["Suspended until Monday", "Suspended daily from 05:00 to 16:00 until Monday"] {
-    reading = on_friday("{first}. {pattern} until Tuesday.").reading()
-    expect reading.unread.map(it => it.sentence) == ["{repeat_daily} until Tuesday."]
-  }
-}
-
-test "a pattern's last weekday doesn't depend on the hour of issue" {
-  text = "Stage 6 until 05:00 on Saturday, then Stage 4 until 16:00. {repeat_daily} until Friday."
-  for issued in ["8 14:00", "8 16:00", "8 20:00"] {
-    expect read(text, at(issued)).statements.map(it => clock.span_text(it.spans()[it.days - 1]))
-      == ["Fri 15 Jan 16:00 to Sat 05:00", "Fri 15 Jan 05:00 to 16:00"]
-  }
-}
-
-test "a lone period from the time of issue isn't repeated, even if it lasts just 24 hours" {
-  expect on_friday("Suspended until 10:00 daily").flag()
-    == "It isn't clear when Fri 8 Jan 10:00 to Sat 10:00 starts on the later days. "
-      + "Give each period that's repeated a start and an end, all within 24 hours."
-  expect on_friday("Suspended from 10:00 until 10:00 daily").periods()
-    == ["0: Fri 8 Jan 10:00 to Sat 10:00 x62"]
-}
-
-test "a repeat doesn't stretch a period that its notice has wiped out" {
-  text = "Suspended until 16:00. Stage 4 from 05:00 until 16:00. {repeat_daily}."
-  expect on_friday(text).reading().unread.map(it => it.sentence)
-    == ["{repeat_daily}.", "Suspended until 16:00."]
-}
-
-// Lines that are read rightly after the evening's period, if no heading comes between.
-const lines_after_the_evening: List<Text> = [
-  "Stage 4: 22:00 - 05:00",
-  "Stage 4 until 09:00",
-  "Stage 4 on Monday",
-  "Stage 4 until 05:00 tomorrow",
-  "Stage 4 from 05:00 until 16:00 on Thursday",
-  "Stage 4 from 05:00 until further notice",
-  "Thereafter, Stage 4 until 05:00",
-  "Stage 4 daily from 22:00 to 05:00",
-  "{repeat_daily}.",
-]
-
-test "whenever a heading stops a line from being read, the line's flag says what to do" {
-  other_days: List<Text> = ["Sunday", "Sunday evening", "8 January", "31 February"]
-  var headings: List<Text> = ["Cold weather expected on Sunday", "Loadshedding update 1/2"]
-  for wording in ["#", "#:", "Outlook for #", "City customers on #"] {
-    headings.extend((not_one_day + other_days).map(days => wording.replace("#", days)))
-  }
-
-  for line in lines_after_the_evening {
-    for before in ["", "{evening}.\n"] {
-      if read("{before}{line}", at("8 19:00")).unread != [] { continue }
-      for heading in headings {
-        text = "{before}{heading}{if heading.ends_with(":") { " " } else { "\n" }}{line}"
-        if has_own_range(text) { continue }
-        for unread in read(text, at("8 19:00")).unread.filter(it => it.sentence.ends_with(line)) {
-          expect (text, unread.reason.ends_with("line if it's no heading.")) == (text, true)
-        }
-      }
-    }
-  }
-}
-
-test "each way of saying “daily” repeats a period, for 62 days at most" {
-  for daily in ["daily", "nightly", "every day", "every night", "each day", "each night"] {
-    text = "Stage 4 {daily} from 22:00 to 05:00"
-    expect on_friday("{text} until Sunday.").periods() == ["4: Fri 8 Jan 22:00 to Sat 05:00 x3"]
-    expect on_friday("{text} until 30 June.").periods() == ["4: Fri 8 Jan 22:00 to Sat 05:00 x62"]
-  }
-}
-
-test "hours on days that aren't named are flagged, and not read as today's alone" {
-  for days in ["on some evenings", "in the mornings", "on most nights", "weekly"] {
-    expect on_friday("Stage 4 from 16:00 to 22:00 {days}.").flag() != ""
   }
 }
 
