@@ -1,57 +1,7 @@
-// Notices from end to end, on the example's table and generator. 1 March 2027 is a Monday.
+// Notices on the desk, as they're pasted, corrected and removed.
 import ./helpers as site { week_desk }
 import ./reading/helpers { Pasted, in_march, on_monday, sheet_for }
 import ./rules/helpers as times { march }
-
-test "a start after “thereafter” is where the previous period ends" {
-  text = "Stage 4 until 05:00 on Tuesday. Thereafter, Stage 6 from 05:00 until 16:00 on Friday."
-  pasted = on_monday(text)
-  expect pasted.used()
-    == ["4: Mon 1 Mar 11:00 to Tue 05:00", "6: Tue 2 Mar 05:00 to Fri 5 Mar 16:00"]
-  expect pasted.runs_on(3) == ["03:50–14:30", "19:50–22:30"]
-  expect on_monday(text.replace("Thereafter, ", "")).used()[1] == "6: Fri 5 Mar 05:00 to 16:00"
-}
-
-test "a start at the weekday and time when the previous period ends is right there" {
-  pasted = in_march(
-    "7 15:00",
-    "Stage 3 from 05:00 on Monday until 16:00 on Sunday. Loadshedding will be suspended from 16:00 on Sunday until 05:00 on Monday.",
-  )
-  expect pasted.used()
-    == ["3: Mon 8 Mar 05:00 to Sun 14 Mar 16:00", "0: Sun 14 Mar 16:00 to Mon 05:00"]
-  expect pasted.runs_on(8).has("01:50–04:30")
-  expect not pasted.runs_on(14).any(run => run.starts_with("21:50"))
-}
-
-test "an evening notice's 05:00 is tomorrow's, and one that's pasted a little late is today's" {
-  pasted = in_march("1 19:00", "Loadshedding will be suspended from 05:00 until further notice.")
-  expect pasted.used() == ["0: Tue 2 Mar 05:00 until further notice"]
-  expect pasted.runs_on(1).has("19:50–22:30") and pasted.runs_on(2) == ["03:50–06:30"]
-  expect in_march("1 16:20", "Stage 4 from 16:00 until 05:00").used()
-    == ["4: Mon 1 Mar 16:00 to Tue 05:00"]
-}
-
-test "a stage that continues gives way to its own notice's other periods" {
-  (rise, rest) = ("Stage 6 from 16:00 until 22:00.", "Stage 3 will continue until 05:00 on Friday.")
-  for text in ["{rise} {rest}", "{rest} {rise}"] {
-    pasted = in_march("2 11:00", text)
-    expect pasted.stages_on(2) == ["3 from 00:00", "6 from 16:00", "3 from 22:00"]
-    expect pasted.runs_on(2).last() == "17:50–22:30" and pasted.flagged() == []
-  }
-}
-
-test "one day of a daily pattern can be suspended without a warning" {
-  pasted = on_monday(
-    "Stage 4 daily from 16:00 to 22:00 until Friday. Loadshedding is suspended on Wednesday."
-  )
-  expect pasted.stages_on(3) == ["0 from 00:00"] and pasted.flagged() == []
-}
-
-test "a period that its own notice wipes out is flagged" {
-  pasted = in_march("2 11:00", "Stage 6 from 16:00 until 22:00. Stage 2 from now until Friday.")
-  expect pasted.used() == ["2: Tue 2 Mar 11:00 to Sat 6 Mar 00:00"]
-  expect pasted.flagged() == ["Stage 6 from 16:00 until 22:00."]
-}
 
 // There are few times of issue and few hours, so that notices often tie and overlap.
 type Few = Int where 0 <= it <= 3

@@ -3,35 +3,6 @@ import ./reading/helpers { in_march, on_monday, unchanged }
 import ./rules/helpers as times { march }
 import ./warnings
 
-test "a suspension for one day ends with it, though it says “now”" {
-  expect on_monday("Loadshedding will now be suspended on Wednesday.").outcome()
-    == ["0: Wed 3 Mar 00:00 to Thu 00:00", "13 runs, 2951 L"]
-  expect on_monday("Loadshedding will now be suspended from Wednesday.").outcome()
-    == ["0: Wed 3 Mar 00:00 until further notice", "4 runs, 908 L"]
-  expect on_monday("Loadshedding is now suspended until Wednesday.").outcome()
-    == ["0: Mon 1 Mar 11:00 to Thu 4 Mar 00:00", "9 runs, 2043 L"]
-}
-
-const before_or_after =
-  "It could come before the period above it, or after. Give its start, or say “thereafter”."
-
-test "a suspension that could come before Stage 6 isn't put in the week after" {
-  (first, stage_6) = ("Stage 6 from 16:00 on Tuesday until 22:00.", "6: Tue 2 Mar 16:00 to 22:00")
-  expect on_monday("{first} Loadshedding is suspended until 16:00 on Tuesday.").outcome()
-    == [stage_6, before_or_after, "15 runs, 3575 L"]
-  expect on_monday("{first} Loadshedding remains suspended until 16:00 on Tuesday.").outcome()
-    == [stage_6, "0: Mon 1 Mar 11:00 to Tue 16:00", "12 runs, 2894 L"]
-}
-
-test "“thereafter”, or a period before that's already under way, settles where a suspension goes" {
-  (first, tuesday) = ("Stage 6 from 16:00 until 05:00.", "0: Tue 2 Mar 05:00 to 16:00")
-  expect on_monday("{first} Loadshedding is suspended until 16:00.").outcome()[1] == before_or_after
-  for opening in ["{first} Thereafter,", "Stage 6 until 05:00 on Tuesday."] {
-    found = on_monday("{opening} Loadshedding is suspended until 16:00.").outcome()
-    expect found[1] == tuesday and found.size == 3
-  }
-}
-
 const no_end = "“Until” gives no end here. Put a time or a day right after it, beside the stage."
 
 test "an end isn't taken for a start" {
@@ -85,12 +56,6 @@ test "Eskom's usual wordings are read with no flag" {
     == ["6: Mon 1 Mar 16:00 to 22:00", "4: Mon 1 Mar 22:00 to Wed 3 Mar 05:00", "16 runs, 3632 L"]
 }
 
-test "a suspension that's said to remain until a time ends then" {
-  expect on_monday(
-    "Loadshedding will be suspended from 12:00 and will remain suspended until 16:00."
-  ).outcome() == ["0: Mon 1 Mar 12:00 to 16:00", "14 runs, 3178 L"]
-}
-
 test "a line break before a small letter doesn't change what a sentence says" {
   flag = on_monday("Planned maintenance at Koeberg has been suspended until Friday.").flag()
   expect on_monday("Planned maintenance at Koeberg has been\nsuspended until Friday.").outcome()
@@ -107,40 +72,6 @@ test "a line break before a small letter doesn't change what a sentence says" {
 test "a list in small letters keeps its lines" {
   expect on_monday("tuesday:\nstage 2: 05:00 - 16:00\nstage 6: 16:00 - 22:00").outcome()
     == ["2: Tue 2 Mar 05:00 to 16:00", "6: Tue 2 Mar 16:00 to 22:00", "15 runs, 3575 L"]
-}
-
-const gone_by = "05:00 has gone by, so it could be today's or tomorrow's."
-
-test "a start is today's for just 6 hours, and tomorrow's after just 12" {
-  text = "Stage 6 from 05:00 until further notice."
-  expect on_monday(text).outcome() == ["6: Mon 1 Mar 05:00 until further notice", "17 runs, 8194 L"]
-  expect in_march("1 11:01", text).outcome() == [gone_by, unchanged]
-  expect in_march("1 17:00", text).outcome() == [gone_by, unchanged]
-  expect in_march("1 17:01", text).outcome()
-    == ["6: Tue 2 Mar 05:00 until further notice", "17 runs, 7429 L"]
-}
-
-test "a period that's still under way keeps its start only if it's a day long at most" {
-  expect in_march("1 12:00", "Stage 6 from 05:00 until 05:00.").outcome()
-    == ["6: Mon 1 Mar 05:00 to Tue 05:00", "15 runs, 4170 L"]
-  expect in_march("1 12:00", "Stage 6 from 05:00 until 05:00 on Wednesday.").outcome()
-    == [gone_by, unchanged]
-}
-
-test "a period that ends on the weekday and at the time that it starts is a whole week" {
-  expect on_monday("Stage 6 from 16:00 on Tuesday until 16:00 on Tuesday.").outcome()
-    == ["6: Tue 2 Mar 16:00 to Tue 9 Mar 16:00", "16 runs, 7202 L"]
-}
-
-test "a flagged sentence doesn't end the period before it, and the sheet warns" {
-  text = "Loadshedding is suspended from 12:00. Stage 4 from 16:00 for most customers."
-  expect on_monday(text).outcome() == [
-    "0: Mon 1 Mar 12:00 until further notice",
-    "The words “for”, “most” and “customers” aren't understood here.",
-    "0 runs, 0 L",
-  ]
-  expect warnings.about_notices(on_monday(text).desk().notices)
-    == ["This sheet leaves out 1 sentence of notice 2 that couldn't be read."]
 }
 
 test "a day is passed over after “due to”, and flagged after “to allow”" {

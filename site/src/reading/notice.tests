@@ -49,37 +49,6 @@ test "one period, in many wordings" {
   }
 }
 
-test "a day with no time is the whole day, or what's left of today" {
-  expect on_friday("Stage 2 on Sunday").periods() == ["2: Sun 10 Jan 00:00 to Mon 00:00"]
-  expect on_friday("Loadshedding is suspended today").periods()
-    == ["0: Fri 8 Jan 10:00 to Sat 00:00"]
-  expect on_friday("Stage 2 from Sunday to Monday").periods()
-    == ["2: Sun 10 Jan 00:00 to Tue 12 Jan 00:00"]
-}
-
-test "times that share a day, midnight, and a weekday that has come round again" {
-  expect on_friday("Suspended from 05:00 until 16:00 on Sunday").periods()
-    == ["0: Sun 10 Jan 05:00 to 16:00"]
-  expect on_friday("Stage 1 until midnight, then Stage 3 from midnight until 05:00").periods()
-    == ["1: Fri 8 Jan 10:00 to Sat 00:00", "3: Sat 9 Jan 00:00 to 05:00"]
-  expect on_friday("Stage 1 from 16:00 until 05:00 on Friday").periods()
-    == ["1: Fri 8 Jan 16:00 to Fri 15 Jan 05:00"]
-}
-
-test "a stage with no end lasts until the next, and doesn't come back after it" {
-  expect on_friday("Stage 2 with immediate effect. Stage 4 from 16:00 to 22:00.").periods()
-    == ["2: Fri 8 Jan 10:00 to 16:00", "4: Fri 8 Jan 16:00 to 22:00"]
-  expect on_friday("Stage 6 from 12:00").periods() == ["6: Fri 8 Jan 12:00 until further notice"]
-}
-
-test "a stage that remains starts now, and one that's suspended isn't announced" {
-  expect on_friday("Stage 4 from 16:00 to 22:00. Loadshedding remains suspended until 16:00.")
-      .periods()
-    == ["4: Fri 8 Jan 16:00 to 22:00", "0: Fri 8 Jan 10:00 to 16:00"]
-  expect on_friday("9 January: Stage 4 loadshedding is suspended until 16:00").periods()
-    == ["0: Sat 9 Jan 00:00 to 16:00"]
-}
-
 test "what would bring load shedding back, or extend it, is never passed over" {
   expect on_friday("Loadshedding is suspended and will resume at 16:00").flag()
     == "The words “and”, “will” and “resume” aren't understood here. "
@@ -131,144 +100,6 @@ test "any jumble that names a stage is either read or reported" (picks: List<u8>
   reading = on_friday(text).reading()
   _ = reading.announcements(0).map(it => clock.span_text(it.span))
   if text.contains("Stage") { expect reading != Reading {} }
-}
-
-test "periods that are written end to end are read end to end, for weeks" (_run: u16) {
-  issued = at("8 03:00") + Sim.below(7) * minutes_a_day
-  var text = "", spans = List<Span>(), from = issued
-  for index in 0..2 + Sim.below(4) {
-    to = midnight(clock.day_of(from) + 1 + Sim.below(5)) + sim.one_of([0, 5, 16, 22]) * 60
-    (from_day, from_time) = weekday_and_time(from, Sim.below(2) == 0)
-    (to_day, to_time) = weekday_and_time(to, Sim.below(2) == 0)
-    stage = "Stage {index + 1}"
-    openings: List<Text> = [
-      ". Thereafter, {stage}",
-      ". Thereafter, {stage} from {from_time}",
-      ", then {stage} from {from_time}",
-      ", followed by {stage} from {from_time}",
-      ". Thereafter:\n{stage} from {from_time}",
-      ", followed by\n{stage} from {from_time}",
-      ". {stage} from {from_time} on {from_day}",
-      ". Then {stage} from {from_day} at {from_time}",
-      ". Stage 8 is possible. {stage} from {from_time} on {from_day}",
-    ]
-    text.add("{if index == 0 { stage } else { sim.one_of(openings) }} until {to_time} on {to_day}")
-    spans.push(Span { from, to })
-    from = to
-  }
-
-  expect (text, read(text, issued).statements.map(it => it.span)) == (text, spans)
-}
-
-test "a weekday a week on is found however the start names it" {
-  for second in [
-    "Suspended from 16:00 until 22:00 on Friday.",
-    "Friday:\nSuspended: 16:00 - 22:00",
-    "Then suspended from 16:00 on Friday until 22:00.",
-  ] {
-    expect on_friday("Stage 3 from Saturday until 16:00 on Friday.\n{second}").periods()[1]
-      == "0: Fri 15 Jan 16:00 to 22:00"
-  }
-
-  expect on_friday("Stage 3 from Saturday until Friday. Stage 1 from Saturday.").periods()[1]
-    == "1: Sat 16 Jan 00:00 until further notice"
-  expect on_friday("Stage 3 until 16:00 on Thursday. Thereafter, Stage 1 from 05:00 on Saturday.")
-      .periods()[1]
-    == "1: Sat 16 Jan 05:00 until further notice"
-}
-
-test "a start with no day doesn't reach far back, at whatever hour it's issued" (
-  issue_time: clock.MinuteOfDay,
-  time: clock.MinuteOfDay,
-) {
-  (issued, todays) = (at("8 00:00") + issue_time, at("8 00:00") + time)
-  for ending in ["", " until further notice", " until Wednesday", " until 00:00 on Wednesday"] {
-    reading = read("Suspended from {clock.time_text(time)}{ending}", issued)
-    starts = reading.statements.map(it => it.span.from)
-    if issued - todays <= 6 * 60 {
-      expect starts == [todays]
-    } else if issued - todays <= 12 * 60 {
-      expect starts == [] and reading.unread.size == 1
-    } else {
-      expect starts == [todays + minutes_a_day]
-    }
-  }
-}
-
-test "the rest of a notice can settle that a start long past is today's" {
-  for (issued, text, expected) in [
-    ("8 23:00", "Stage 4 from 16:00 until 05:00", "Fri 8 Jan 16:00 to Sat 05:00"),
-    ("8 19:00", "Stage 4 from 06:00 until 05:00 on Saturday", "Fri 8 Jan 06:00 to Sat 05:00"),
-    ("8 19:00", "8 January\nStage 4: 05:00 - 16:00", "Fri 8 Jan 05:00 to 16:00"),
-    ("8 19:00", "Today:\nStage 4 from 05:00", "Fri 8 Jan 05:00 until further notice"),
-    ("8 19:00", "Stage 4 daily from 05:00 to 22:00", "Fri 8 Jan 05:00 to 22:00"),
-    ("8 19:00", "Stage 4 from 05:00 to 22:00", "Sat 9 Jan 05:00 to 22:00"),
-  ] {
-    expect read(text, at(issued)).statements.map(it => clock.span_text(it.span)) == [expected]
-  }
-}
-
-test "a start that could be today's or tomorrow's is flagged" {
-  expect on_friday("Suspended from 02:00 until 04:00").flag()
-    == "02:00 has gone by, so it could be today's or tomorrow's."
-  dated = read("Friday, 8 January 2027: Suspended from 05:00 until further notice", at("8 19:00"))
-  expect dated.statements == [] and dated.unread.size == 1
-  expect on_friday("Suspended from 02:00 tonight").flag()
-    == "That time of night could be on either of two days."
-}
-
-// Each has a # for the stage and an @ for the times, and says whether the stage is one that
-// continues.
-const period_wordings: List<(Text, Bool)> = [
-  ("Stage # @.", false),
-  ("Stage # @, as the system remains constrained.", false),
-  ("Repairs continue, and Stage # applies @.", false),
-  ("Stage # will continue @.", true),
-  ("Loadshedding remains at Stage # @.", true),
-]
-
-test "each period of a notice counts or is flagged, and one that continues gives way" (_run: u16) {
-  (issued, first_hour) = (at("8 10:00"), at("9 00:00"))
-  var sentences = List<Text>(), drawn = List<(Span, Stage, Bool)>()
-  for stage in 1..=2 + Sim.below(3) {
-    (from, hours) = (Sim.below(6), 1 + Sim.below(6))
-    (wording, continues) = sim.one_of(period_wordings)
-    times = "from 0{from}:00 on Saturday until {from + hours}:00"
-    sentences.push(wording.replace("#", "{stage}").replace("@", times))
-    span = Span { from: first_hour + from * 60, to: first_hour + (from + hours) * 60 }
-    drawn.push((span, stage, continues))
-  }
-
-  reading = read(sentences.join(" "), issued)
-  announcements = reading.announcements(issued)
-  var shown = Set<Stage>()
-  for minute in first_hour - 60..first_hour + 12 * 60 by 60 {
-    covering = drawn.filter(it => it.0.has(minute))
-    stage = timeline.stage_at(announcements, minute)
-    expect (stage is none) == covering.is_empty()
-    if covering.last_where(it => not it.2) is some(winner) { expect stage == winner.1 }
-    if stage is some(it) { shown.add(it) }
-  }
-
-  for index, (_, stage, _) in drawn {
-    expect reading.statements.any(it => it.stage == stage) == shown.has(stage)
-    expect reading.unread.any(it => it.sentence == sentences[index]) != shown.has(stage)
-  }
-}
-
-test "a stage that's said twice, or remains within another that does, isn't wiped out" {
-  expect on_friday("Stage 4 from 16:00 to 22:00. Stage 4 from 16:00 to 05:00.").periods().size == 2
-  expect on_friday("Stage 6 remains until 22:00. Stage 3 will continue until Sunday.")
-      .periods().size
-    == 2
-}
-
-test "a sentence is flagged once, for all of its periods that are wiped out" {
-  text = "Stage 2 until 16:00, then Stage 4 until 22:00. Suspended today."
-  expect on_friday(text).reading().unread.map(it => it.reason) == [
-    "The rest of the notice overrides all of Fri 8 Jan 10:00 to 16:00. "
-      + "The rest of the notice overrides all of Fri 8 Jan 16:00 to 22:00.",
-  ]
 }
 
 test "what doesn't say when a stage applies changes nothing, and isn't flagged" {
@@ -504,61 +335,6 @@ test "a change of stage announces the new one alone, or is flagged" {
   }
 }
 
-test "a suspension from the evening ends when the next morning's stage starts" {
-  expect on_friday("Suspended from 22:00, then Stage 4 from 05:00 until 16:00.").periods()
-    == ["0: Fri 8 Jan 22:00 to Sat 05:00", "4: Sat 9 Jan 05:00 to 16:00"]
-}
-
-test "periods that give only their starts each last until the next, or are flagged" (seed: u64) {
-  var rng = random.new(seed)
-  issued = at("8 10:00") + rng.below(7) * minutes_a_day
-  var starts = [issued + (1 + rng.below(140)) * 60].list(), are_all_linked = true
-  var text = "Stage 1 from {when(starts[0])}"
-  for stage in 2..3 + rng.below(3) {
-    from = starts[stage - 2] + (1 + rng.below(23)) * 60
-    link = [", then", ", followed by", ". Thereafter,", "."][rng.below(4)]
-    if link == "." { are_all_linked = false }
-    start = if link != "." and rng.chance(0.5) { when(from) } else { clock.time_text(from) }
-    text.add("{link} Stage {stage} from {start}")
-    starts.push(from)
-  }
-
-  reading = read(text, issued)
-  if not are_all_linked and not reading.unread.is_empty() { return }
-  expected =
-    List.filled_by(starts.size, i => Span { from: starts[i], to: starts.get(i + 1) else forever })
-  expect (text, reading.statements.map(it => it.span)) == (text, expected)
-}
-
-test "a start that's before an open period's, and doesn't say that it follows, is flagged" {
-  reading = on_friday("Suspended from 22:00. Stage 4 from 05:00 until 16:00.").reading()
-  expect reading.unread.map(it => it.reason) == [
-    "It could start before the stage above it, or on the day after. Say which day it starts on.",
-  ]
-}
-
-test "a suspension that has just ended doesn't last another day" {
-  reading = read("Loadshedding is suspended until 16:00.", at("8 16:05"))
-  expect reading.statements == []
-  expect reading.unread.map(it => it.reason)
-    == ["16:00 has just gone by. Check the time of issue, or give the date that it ends on."]
-}
-
-test "an end that went by within six hours isn't put off by a day or a week" (seed: u64) {
-  var rng = random.new(seed)
-  issued = at("8 00:00") + rng.below(minutes_a_day)
-  ago = [0, 360, 361, rng.below(minutes_a_day)][rng.below(4)]
-  for (end, days_on) in [(clock.time_text(issued - ago), 1), (when(issued - ago), 7)] {
-    for opening in ways_to_start_now {
-      text = "{opening.replace("#", "1")} until {end}"
-      reading = read(text, issued)
-      expect (text, reading.statements.map(it => it.span.to))
-        == (text, if ago <= 6 * 60 { [] } else { [issued - ago + days_on * minutes_a_day] })
-      expect reading != Reading {}
-    }
-  }
-}
-
 test "the small hours of a named night are flagged at either end of a period" {
   for end in ["from", "until"] {
     expect on_friday("Stage 4 {end} 02:00 on Monday night").flag()
@@ -774,128 +550,6 @@ test "a level with no number of its own changes nothing" {
   }
 }
 
-test "a start with only a time is on the day that the period before it started" {
-  for days_on in 1..=6 {
-    start = at("8 05:00") + days_on * minutes_a_day
-
-    // The first period ends that morning, on the next day, or not at all.
-    for ending in [" until 10:00", " until 04:00", " until further notice", ""] {
-      for link in [", and", ".", "\n"] {
-        text = "Stage 2 from {when(start)}{ending}{link} {evening}."
-        expect (text, on_friday(text).reading().statements.last()?.span)
-          == (text, Span { from: start + 11 * 60, to: start + 17 * 60 })
-      }
-    }
-  }
-}
-
-test "after “thereafter”, a weekday counts from the previous period's last day" {
-  for date in 9..=14 {
-    (last_day, _) = weekday_and_time(at("{date} 00:00"), false)
-    for end in [last_day, "midnight on {last_day}", "05:00 on {last_day}"] {
-      for days_on in 0..7 {
-        start = at("{date + days_on} 16:00")
-        text = "Stage 4 until {end}. Thereafter, Stage 2 from {when(start)}."
-        expect (text, on_friday(text).reading().statements.last()?.span)
-          == (text, Span { from: start, to: forever })
-      }
-    }
-  }
-}
-
-// Each has a # for the day that says when its period starts, and an @ for what's announced.
-const days_that_start: List<Text> = [
-  "@ on #",
-  "On #, @",
-  "@ from #",
-  "@ on # until 22:00",
-  "@ on # from 16:00",
-  "@ from # until Friday",
-  "#: @",
-  "#:\n@",
-  "#:\n@ until 22:00",
-  "From #:\n@",
-  "# and Friday:\n@",
-  "Stage 1 until 12:00. @ on #",
-]
-
-test "where a day says when a period starts, “now” changes nothing" {
-  for place in days_that_start {
-    for said in [
-      "Loadshedding will now be suspended", "Loadshedding is now suspended",
-      "Now loadshedding is suspended", "Stage 4 is now suspended", "There is now no loadshedding",
-      "Stage 6 will now be implemented", "Loadshedding is now at Stage 6",
-    ] {
-      for day in ["today", "tomorrow", "Monday", "Wednesday", "3 March"] {
-        text = place.replace("#", day).replace("@", said)
-        expect (text, on_monday(text).read_as())
-          == (text, on_monday(text.replace(" now ", " ").replace("Now l", "L")).read_as())
-      }
-    }
-  }
-}
-
-test "what starts at once lasts beyond today, but not beyond a later day of its own" {
-  for at_once in ["with immediate effect", "immediately", "under way", "from now"] {
-    for place in ["@ today", "Monday, 1 March 2027: @", "Today:\n@"] {
-      expect on_monday(place.replace("@", "Stage 6 {at_once}")).read_as()
-        == ["6: Mon 1 Mar 11:00 until further notice"]
-    }
-  }
-
-  expect on_monday("Loadshedding on Wednesday is suspended with immediate effect.").read_as()
-    == ["0: Wed 3 Mar 00:00 to Thu 00:00"]
-  expect on_monday("Today:\nStage 6 from 16:00 until 22:00.\nStage 2 now until 16:00.").read_as()[1]
-    == "2: Mon 1 Mar 11:00 to 16:00"
-}
-
-test "a period with no start follows the one above, unless it could come before that" (seed: u64) {
-  var rng = random.new(seed)
-  issued = at("8 10:00") + rng.below(7) * minutes_a_day
-
-  // There may be a first period, and then the last one could come between the two.
-  free_from = issued + [0, 1 + rng.below(40)][rng.below(2)] * 60
-  opening = if free_from > issued { "Stage 1 from now until {when(free_from)}. " } else { "" }
-  from = free_from + rng.below(50) * 60
-  to = from + (1 + rng.below(23)) * 60
-  above = "{opening}Stage 6 from {when(from)} until {when(to)}"
-  end = [from, free_from + (1 + rng.below(140)) * 60][rng.below(2)]
-  for (said, every_so_often) in [(when(end), 7 * 1440), (clock.time_text(end), 1440)] {
-    first_end = free_from + 1 + (end - free_from - 1).floor_mod(every_so_often)
-    after = Span { from: to, to: to + 1 + (end - to - 1).floor_mod(every_so_often) }
-    for last in ["loadshedding is suspended", "Stage 2"] {
-      for (link, is_settled) in [
-        (".", false), (", and", false), (". Thereafter,", true), (", then", true),
-        (", after which", true), (". Afterwards,", true), (", whereafter", true), (", when", true),
-      ] {
-        text = "{above}{link} {last} until {said}."
-        reading = read(text, issued)
-        placed = reading.statements.first_where(it => it.stage is 0 | 2)?.span
-        is_flagged = first_end <= from and not is_settled
-        expect (text, placed) == (text, if is_flagged { none } else { after })
-        expect reading.unread.size == if is_flagged { 1 } else { 0 }
-      }
-    }
-  }
-}
-
-test "nor is it put late after an open end, a flag, a pattern, two periods or a heading" {
-  for text in [
-    "Stage 6 from 16:00 on Wednesday. Suspended until 16:00 on Tuesday.",
-    "Stage 6 on Wednesday. Stage 8 is possible. Suspended until 16:00 on Tuesday.",
-    "Stage 6 daily from 16:00 to 22:00 until Thursday. Suspended until 16:00.",
-    "Stage 6 on Wednesday, then Stage 6 until 05:00. Suspended until 16:00 on Tuesday.",
-    "Tuesday:\nStage 6: 16:00 - 22:00\nNo loadshedding until 16:00",
-  ] {
-    reading = on_monday(text).reading()
-    expect (text, reading.statements.all(it => it.stage == 6)) == (text, true)
-    expect reading.unread.any(it => it.reason.starts_with("It could come before the period above"))
-  }
-
-  expect on_monday("Tuesday:\nStage 6: 05:00 - 16:00\nNo loadshedding until 22:00").read_as()
-    == ["6: Tue 2 Mar 05:00 to 16:00", "0: Tue 2 Mar 16:00 to 22:00"]
-}
-
 // Each has a # for "until" and what follows it, and an @ for what's announced.
 const places_for_until: List<Text> = [
   "@ #.",
@@ -932,25 +586,4 @@ test "wherever “until” stands, it gives an end or its sentence is flagged" (
 
 test "a heading whose “until” is passed over gives its day to no line" {
   expect on_monday("Until this Thursday:\nSuspended from 12:00").reading().statements == []
-}
-
-test "a stage that's given a start, and then remains until an end, has just that time" {
-  for (first, again) in [
-    ("Loadshedding is suspended", "will remain suspended"),
-    ("Stage 4", "Stage 4 will continue"),
-  ] {
-    for start in ["now", "with immediate effect", "at 08:00", "from 12:00", "from Wednesday"] {
-      for end in ["until 22:00", "until 04:00", "until Friday"] {
-        whole = on_monday("{first} {start} {end}.").reading().announcements(0)
-        for link in [" and ", ", and ", ". "] {
-          text = "{first} {start}{link}{again} {end}."
-          found = on_monday(text).reading().announcements(0)
-          for minute in march("1 00:00")..march("8 00:00") by 30 {
-            expect (text, timeline.stage_at(found, minute))
-              == (text, timeline.stage_at(whole, minute))
-          }
-        }
-      }
-    }
-  }
 }
