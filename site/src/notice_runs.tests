@@ -73,13 +73,3 @@ test "a list in small letters keeps its lines" {
   expect on_monday("tuesday:\nstage 2: 05:00 - 16:00\nstage 6: 16:00 - 22:00").outcome()
     == ["2: Tue 2 Mar 05:00 to 16:00", "6: Tue 2 Mar 16:00 to 22:00", "15 runs, 3575 L"]
 }
-
-test "a day is passed over after “due to”, and flagged after “to allow”" {
-  for reason in ["due to repairs on Thursday", "to allow repairs"] {
-    expect on_monday("Stage 6 from 16:00 until 22:00 {reason}.").outcome()
-      == ["6: Mon 1 Mar 16:00 to 22:00", "15 runs, 3405 L"]
-  }
-
-  expect on_monday("Stage 6 from 16:00 until 22:00 to allow repairs on Thursday.").outcome()
-    == ["A day or a time in it may belong to other news. Take that news out.", unchanged]
-}

@@ -112,6 +112,9 @@ pub fn when(minute: Int) -> Text {
   "{time} on {weekday}"
 }
 
+// Starts for a word that needn't be in English letters.
+pub const any_script: List<Text> = ["q", "zé", "ш"]
+
 // It's one of the `starts`, and then some letters.
 pub fn unheard_of_word(edit rng: Rng, starts: [Text] = ["q"]) -> Text {
   var word = one_of(edit rng, starts)

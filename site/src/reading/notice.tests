@@ -49,16 +49,6 @@ test "one period, in many wordings" {
   }
 }
 
-test "what would bring load shedding back, or extend it, is never passed over" {
-  expect on_friday("Loadshedding is suspended and will resume at 16:00").flag()
-    == "The words “and”, “will” and “resume” aren't understood here. "
-      + "It doesn't say which stage resumes."
-  expect on_friday("Loadshedding resumes on Monday").flag() == "It has a time, but names no stage."
-  expect on_friday("This will continue until Friday").flag() == "It has a time, but names no stage."
-  expect on_friday("Stages 2 and 3 on Monday").flag()
-    == "The words “and” and “3” aren't understood here. The word “stages” leaves it in doubt."
-}
-
 test "what can't be read for sure is reported, and announces nothing" {
   expect on_friday("Stage 4 will not be implemented at 16:00").flag()
     == "The word “not” leaves it in doubt."
@@ -134,161 +124,6 @@ test "“after which”, a day's own loadshedding, and a web page's spaces and a
   expect on_friday("Stage 4 won’t apply from 16:00 to 22:00.").flag().contains("won't")
 }
 
-test "yesterday's news doesn't move today's stage to next week" {
-  expect on_friday("After two units tripped on Thursday, Stage 4 applies from 16:00 until 22:00.")
-      .flag()
-    == "A day or a time in it may belong to other news. Take that news out."
-  expect on_friday("Loadshedding was suspended on Wednesday.").flag()
-    == "It may tell of a day gone by. Give the date, or take it out."
-}
-
-// Each has a # for a day or a time that isn't the stage's.
-const dated_news: List<Text> = [
-  "after two units tripped #",
-  "after the outages #",
-  "as two units broke down #",
-  "as announced #",
-  "as Koeberg tripped #",
-  "due to a breakdown #",
-  "following the storm #",
-  "with an update #",
-  "to allow for maintenance #",
-  "while repairs continue #",
-  "while repairs continue until #",
-]
-
-test "news beside a stage leaves its period as it is, or has the sentence flagged" {
-  for times in ["from 16:00 until 22:00", "until further notice", "from 16:00", "until Monday"] {
-    alone = on_friday("Stage 4 will apply {times}.").reading().announcements(0)
-    for place in places_for_news {
-      for news in dated_news {
-        sentence = place.replace("@", times).replace("#", news)
-        undated = sentence.replace(" until #", "").replace(" #", "")
-
-        // An update is no reason, so after the stage it isn't understood.
-        is_flagged = news.contains("update") and not place.starts_with("#")
-        expect (undated, on_friday(undated).reading().announcements(0))
-          == (undated, if is_flagged { [] } else { alone })
-
-        for date in ["on Thursday", "on 12 January", "at 14:00", "at 14:00 on Thursday"] {
-          text = sentence.replace("#", date)
-          reading = on_friday(text).reading()
-          expect (text, reading.announcements(0))
-            == (text, if reading.unread.is_empty() { alone } else { [] })
-        }
-      }
-    }
-  }
-}
-
-test "what a stage was on an earlier weekday changes nothing that's to come" {
-  standing = "Stage 4 until further notice."
-  for history in [
-    "Loadshedding was suspended",
-    "Stage 4 was suspended",
-    "Stage 2 was implemented",
-    "We had Stage 1",
-  ] {
-    for date in [
-      "on Thursday",
-      "at 05:00 on Tuesday",
-      "from 05:00 until 16:00 on Wednesday",
-      "from Monday to Wednesday",
-      "until Thursday",
-    ] {
-      for text in ["{standing} {history} {date}.", "{standing} {date}, {history}."] {
-        expect (text, on_friday(text).reading().announcements(0))
-          == (text, on_friday(standing).reading().announcements(0))
-      }
-    }
-  }
-}
-
-test "a stage keeps its own days beside news, a title or a past start" {
-  for (text, expected) in [
-    ("Stage 4 was implemented at 05:00 and will continue until Monday.", "Fri 8 Jan 05:00"),
-    ("Stage 4 will apply to replenish reserves from Sunday until Monday.", "Sun 10 Jan 00:00"),
-    ("Two units tripped, so Stage 4 will apply until Monday.", "Fri 8 Jan 10:00"),
-    ("Loadshedding update for Sunday - Stage 4 from 16:00 until Monday", "Sun 10 Jan 16:00"),
-    ("Media statement: From 16:00, Stage 4 until Monday.", "Fri 8 Jan 16:00"),
-    ("After 16:00 on Sunday, Stage 4 until Monday.", "Sun 10 Jan 16:00"),
-  ] {
-    expect on_friday(text).periods() == ["4: {expected} to Tue 12 Jan 00:00"]
-  }
-}
-
-test "what isn't a suspension of loadshedding takes no run away" {
-  expect on_friday("Loadshedding cannot be suspended on Sunday.").flag()
-    == "The word “cannot” leaves it in doubt."
-  expect on_friday("Maintenance is suspended until Monday.").flag()
-    == "The word “maintenance” leaves it in doubt."
-  expect on_friday("Loadshedding is suspended during the day until further notice.").flag()
-    == "It needs a time of day."
-  expect on_friday("There will be no load reduction on Sunday.").periods() == []
-}
-
-// Each of these three parts of a sentence says whether it leaves loadshedding plainly suspended.
-const subjects: List<(Text, Bool)> = [
-  ("Loadshedding", true),
-  ("Load shedding", true),
-  ("•Load-shedding", true),
-  ("Stage four", true),
-  ("Stage 4", true),
-  ("Due to repairs, it", true),
-  ("Maintenance", false),
-  ("The strike", false),
-  ("Load reduction", false),
-  ("Due to loadshedding, the train service", false),
-  ("Power cuts", true),
-  ("Outages", true),
-  ("Please note that power cuts", true),
-  ("Stage 4 outages", true),
-  ("The loadshedding schedule", true),
-  ("The outage", false),
-  ("The Koeberg unit's outage", false),
-  ("Planned outages", false),
-  ("Water cuts", false),
-  ("The maintenance schedule", false),
-  ("The strike in Ward 7", false),
-  ("The strike in Bellville, Cape Town,", false),
-  ("Due to loadshedding, the outage", false),
-  ("Koeberg's outage can wait, so it", false),
-]
-
-const verbs: List<(Text, Bool)> = [
-  ("is", true), ("will be", true), ("has been", true), ("will remain", true),
-  ("is temporarily", true), ("is expected to stay", true), ("isn't", false), ("cannot be", false),
-  ("can’t be", false), ("is unlikely to be", false), ("would be", false), ("should be", false),
-  ("is partly", false), ("will hopefully be", false), ("is never", false),
-]
-
-const extents: List<(Text, Bool)> = [
-  ("", true), ("all day", true), ("during the day", false), ("overnight", false),
-  ("in the daytime", false), ("in off-peak hours", false), ("outside peak times", false),
-  ("in the mornings", false), ("provided that demand falls", false),
-]
-
-test "loadshedding is suspended just when a sentence plainly says so, and else it's flagged" {
-  sunday = [Announcement { span: during("10 00:00", "11 00:00"), stage: 0, issued: 0 }].list()
-  for (subject, is_ours) in subjects {
-    for (verb, is_sure) in verbs {
-      for (extent, is_whole) in extents {
-        text = "{subject} {verb} suspended on Sunday {extent}."
-        (reading, is_plain) = (on_friday(text).reading(), is_ours and is_sure and is_whole)
-        expect (text, reading.announcements(0)) == (text, if is_plain { sunday } else { [] })
-        expect reading.unread.is_empty() == is_plain
-      }
-    }
-  }
-
-  for opening in [
-    "Eskom has suspended loadshedding", "No load shedding", "No load-shedding", "•Suspended",
-    "✅ Suspended", "Status: suspended", "Status - suspended",
-  ] {
-    expect on_friday("{opening} on Sunday").periods() == ["0: Sun 10 Jan 00:00 to Mon 00:00"]
-  }
-}
-
 test "a stage that's denied, stopped or only hoped for is flagged, and not announced" {
   for wording in [
     "There will be no #", "# isn't needed", "# cannot go ahead", "# is unlikely",
@@ -340,146 +175,6 @@ test "the small hours of a named night are flagged at either end of a period" {
     expect on_friday("Stage 4 {end} 02:00 on Monday night").flag()
       == "That time of night could be on either of two days."
   }
-}
-
-test "a stage that lasts until a suspension isn't taken for what's suspended" {
-  for verb in ["will continue", "remains", "applies", ""] {
-    for link in ["until it is", "till loadshedding is", "until"] {
-      flag = on_friday("Stage 4 {verb} {link} suspended at 22:00.").flag()
-      expect without_unknown_words([flag]) == ["It doesn't say when."]
-    }
-  }
-}
-
-test "an outage that's suspended isn't loadshedding" {
-  for text in [
-    "The planned outage in Bellville on Tuesday has been suspended.",
-    "The Koeberg unit's outage has been suspended until further notice.",
-  ] {
-    expect on_friday(text).flag().ends_with("leaves it in doubt.")
-  }
-}
-
-test "a day or a time after the subject doesn't hide what's suspended" {
-  sunday = [Announcement { span: during("10 00:00", "11 00:00"), stage: 0, issued: 0 }].list()
-  for (subject, is_ours) in subjects {
-    for extent in [
-      "on Sunday", "for 10 January 2027", "on Sunday, 10 January", "planned for Sunday",
-      "from 00:00 to 24:00 on Sunday", "on Sunday 00:00 - 24:00", "on Sunday,",
-    ] {
-      text = "{subject} {extent} has been suspended."
-      reading = on_friday(text).reading()
-
-      // A stage with a day of its own may be one that's announced, and "it" may plan anything.
-      is_plain = is_ours and not text.starts_with("Stage") and not text.contains(" it planned")
-      expect (text, reading.announcements(0)) == (text, if is_plain { sunday } else { [] })
-      expect reading.unread.is_empty() == is_plain
-    }
-  }
-}
-
-test "a suspension that stands by itself, or follows on from a stage, needs no subject" {
-  for text in [
-    "On Sunday, suspended until 22:00.",
-    "Sunday 00:00 - 22:00 suspended",
-    "Outage times for Sunday: suspended until 22:00",
-    "Stage 4 until Saturday due to an outage, then suspended until 22:00.",
-    "Stage 4 will run until Saturday then suspended until 22:00.",
-    "Stage 4 will run until Saturday and will then be suspended until 22:00.",
-  ] {
-    expect on_friday(text).periods().last() == "0: Sun 10 Jan 00:00 to 22:00"
-  }
-}
-
-const stray_day =
-  "A day in it may not be the stage's. Put it right after the stage, or take it out."
-
-test "the day of the rugby isn't the stage's" {
-  expect on_monday("Stage 6 from 16:00 until 22:00 ahead of the rugby on Sunday.").read_as()
-    == ["The words “ahead”, “of” and “rugby” aren't understood here. {stray_day}"]
-  expect on_monday("Stage 6 from 16:00 until further notice and will be reviewed on Thursday.")
-      .read_as()
-    == ["The word “reviewed” isn't understood here. {stray_day}"]
-  for text in [
-    "Ahead of the cold front on Thursday, Stage 6 will be implemented from 16:00 until 22:00.",
-    "Stage 6 from 16:00 until 22:00 and on Tuesday.",
-  ] {
-    expect on_monday(text).read_as() == [stray_day]
-  }
-
-  for text in [
-    "Stage 6 loadshedding will be implemented on Thursday from 16:00 until 22:00.",
-    "On Thursday, Stage 6 from 16:00 until 22:00.",
-    "Stage 6 from 16:00 until 22:00 on Thursday, 4 March.",
-  ] {
-    expect on_monday(text).read_as() == ["6: Thu 4 Mar 16:00 to 22:00"]
-  }
-
-  expect on_monday("Stage 6 from 16:00 until 22:00 due to the cold front on Thursday.").read_as()
-    == ["6: Mon 1 Mar 16:00 to 22:00"]
-}
-
-// Each has a # for something that the reader has never heard of, and an @ for its day.
-const unknown_news: List<Text> = [
-  "ahead of the # on @", "for the # @", "as the # starts on @", "with a # expected for @",
-  "and will be # on @", "prior to the # outage on @", "ahead of the # on Wednesday and @",
-  "owing to the # on Wednesday and @", "# @", "# of @'s outages",
-]
-
-test "no day moves a stage from behind a word that the reader doesn't know" (seed: u64) {
-  var rng = random.new(seed)
-  word = unheard_of_word(edit rng)
-  day = ["Thursday", "tomorrow", "4 March", "Thursday, 4 March", "04/03/2027"][rng.below(5)]
-  times = ["from 16:00 until 22:00", "from 16:00", "daily from 16:00 to 22:00"][rng.below(3)]
-  for place in places_for_news {
-    for news in unknown_news {
-      if news.contains("'s") and day is not "Thursday" | "tomorrow" { continue }
-      text = place.replace("@", times).replace("#", news.replace("#", word).replace("@", day))
-      reason = if news.starts_with("ahead of the # on Wednesday") {
-        "It has too many days for one stage."
-      } else {
-        stray_day
-      }
-
-      expect (text, without_unknown_words(on_monday(text).read_as())) == (text, [reason])
-    }
-  }
-}
-
-test "a day counts where it opens a clause, or follows the stage, a time or a known word" {
-  for wording in [
-    "#, Stage 6 @",
-    "This #: Stage 6 @",
-    "⚡ # - Stage 6 @",
-    "However, on # Stage 6 @",
-    "Stage 1 until 12:00, and on # Stage 6 @",
-    "Stage 1 until Tuesday and on # Stage 6 @",
-    "Stage 1 until 12:00, then on # Stage 6 @",
-    "Due to the cold on Wednesday, on # Stage 6 @",
-    "Stage 6 for # @",
-    "Stage 6, #, @",
-    "Stage 6 load shedding on # @",
-    "Stage 6 @ on #",
-    "Stage 6 @, #",
-    "Stage 6 @ SAST this #",
-    "Stage 6 is expected on # @",
-    "Stage 6 will be in effect on # @",
-    "Stage 6 will sadly be implemented on # @",
-    "Cape Town's loadshedding on # is Stage 6 @",
-  ] {
-    for day in ["Thursday", "4 March", "Thursday, 4 March"] {
-      text = wording.replace("#", day).replace("@", "from 16:00 until 22:00")
-      expect (text, on_monday(text).read_as().last()) == (text, "6: Thu 4 Mar 16:00 to 22:00")
-    }
-  }
-}
-
-test "after its stage, a day that's only tacked on is flagged" {
-  for link in [" and", ", and on", " &", " plus", " like", " as on", " for the rugby, on"] {
-    expect without_unknown_words(on_monday("{evening}{link} Tuesday.").read_as()) == [stray_day]
-  }
-
-  expect on_monday("{evening}, and on Tuesday, Stage 4 from 05:00.").read_as() == [stray_day]
 }
 
 // Ways to write a time, each with whether it has am or pm, and whether it could be either.

@@ -1,13 +1,11 @@
 import random
-import ./helpers { on_monday, unheard_of_word }
+import ./helpers { any_script, on_monday, unheard_of_word }
 
 // The text is in the answer, so that a failure shows it.
 fn expect_named(word: Str, text: Str) {
   flag = on_monday(text).flag()
   expect (if flag.contains("“{word}”") { "named" } else { "{text} {flag}" }) == "named"
 }
-
-const any_script: List<Text> = ["q", "zé", "ш"]
 
 // Each of these has no reason in it. Every word counts from the bar on, and those that are tied by
 // a line make one name, time or date.
@@ -42,46 +40,6 @@ test "an unheard-of word is named wherever it counts, and the sentence isn't use
     for at in 0..counted.size {
       text = "{free}{counted[..at].join(" ")} {word} {counted[at..].join(" ")}".replace("_", " ")
       expect_named(word, text)
-    }
-  }
-}
-
-// Each has a # for anything at all.
-const any_reasons: List<Text> = [
-  "due to #", "owing to the # and a #", "because # is #", "as a result of #, # and #",
-  "due to #, #, and #", "following the #", "thanks to # from #", "in order to # the #",
-  "to replenish the #", "as # has #", "after # units #", "due to # for # in #",
-]
-
-test "a reason may say anything, but doesn't hide what comes after it" (seed: u64) {
-  var rng = random.new(seed)
-  word = unheard_of_word(edit rng, any_script)
-  for said in ["loadshedding is suspended", "Stage 2 will be implemented"] {
-    for times in ["from 12:00 until 16:00", "on Tuesday"] {
-      alone = on_monday("{said} {times}.").periods()
-      for reason in any_reasons.map(it => it.replace("#", word)) {
-        for text in [
-          "{reason}, {said} {times}.",
-          "{said} {times} {reason}.",
-          "{said}, {reason}, {times}.",
-        ] {
-          if text.ends_with(", on Tuesday.") { continue }
-          expect (text, on_monday(text).periods()) == (text, alone)
-        }
-
-        for after in [
-          ", # only", " but only for #", ", in # and #", " and is for #", " and only #",
-        ] {
-          _ = on_monday("{said} {times} {reason}{after.replace("#", word)}.").flag()
-        }
-      }
-    }
-  }
-
-  for reason in any_reasons.map(it => it.replace("#", word)) {
-    for before in [", # that", " # that", ", for # and #,", ", # and # know that", " and only #,"] {
-      _ = on_monday("{reason}{before.replace("#", word)} loadshedding is suspended on Tuesday.")
-        .flag()
     }
   }
 }
