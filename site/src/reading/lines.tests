@@ -1,6 +1,7 @@
+// Wrapped lines, and the lines of a list.
 import random { Rng }
-import ../rules/helpers as rules { one_of }
-import ./helpers { on_monday }
+import ../rules/helpers as rules { march, one_of }
+import ./helpers { on_monday, unchanged }
 
 test "a wrapped line is one sentence, and a list's lines aren't" {
   expect sentences("Stage 2 from 16:00\nuntil 05:00. Then Stage 4 from\n05:00.\n\nStage 1\nStage 3")
@@ -128,4 +129,22 @@ test "a small letter goes on from a sentence just when that's unfinished" {
   for mark in [".", "!", "?", ".”", ".)"] {
     expect sentences("Stage 2 until 16:00{mark}\nplease save power").size == 2
   }
+}
+
+test "a line break before a small letter doesn't change what a sentence says" {
+  flag = on_monday("Planned maintenance at Koeberg has been suspended until Friday.").flag()
+  expect on_monday("Planned maintenance at Koeberg has been\nsuspended until Friday.").outcome()
+    == [flag, unchanged]
+
+  wrapped = "Loadshedding will be suspended from 10:00 until 16:00\ntomorrow. "
+    + "Stage 4 from 16:00 on Tuesday until 05:00 on Wednesday."
+  expect on_monday(wrapped).outcome()[..2]
+    == ["0: Tue 2 Mar 10:00 to 16:00", "4: Tue 2 Mar 16:00 to Wed 05:00"]
+  expect on_monday(wrapped).outcome().size == 3
+    and on_monday(wrapped).sheet().runs[0].from == march("1 11:50")
+}
+
+test "a list in small letters keeps its lines" {
+  expect on_monday("tuesday:\nstage 2: 05:00 - 16:00\nstage 6: 16:00 - 22:00").outcome()
+    == ["2: Tue 2 Mar 05:00 to 16:00", "6: Tue 2 Mar 16:00 to 22:00", "15 runs, 3575 L"]
 }

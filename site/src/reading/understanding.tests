@@ -1,5 +1,6 @@
+// Words that aren't understood, and the usual wordings, which have none.
 import random
-import ./helpers { any_script, on_monday, unheard_of_word }
+import ./helpers { any_script, on_monday, unchanged, unheard_of_word }
 
 // The text is in the answer, so that a failure shows it.
 fn expect_named(word: Str, text: Str) {
@@ -122,5 +123,46 @@ test "more of the usual wordings give their periods with no flag" {
     found = on_monday(text.replace("@", "from 12:00 until 16:00")).periods()
     expect (text, found)
       == (text, ["{if text.starts_with("Stage") { 2 } else { 0 }}: Mon 1 Mar 12:00 to 16:00"])
+  }
+}
+
+test "Eskom's usual wordings are read with no flag" {
+  for opening in [
+    "Eskom is pleased to announce that",
+    "Due to lower demand and the recovery of three generating units,",
+  ] {
+    expect on_monday("{opening} loadshedding will be suspended from 12:00 until 16:00 today.")
+        .outcome()
+      == ["0: Mon 1 Mar 12:00 to 16:00", "14 runs, 3178 L"]
+  }
+
+  expect on_monday(
+    "As a result of improved generation capacity, loadshedding will remain suspended until 16:00 on Tuesday."
+  ).outcome() == ["0: Mon 1 Mar 11:00 to Tue 16:00", "12 runs, 2724 L"]
+  expect on_monday(
+    "Loadshedding is suspended with immediate effect until 16:00, when Stage 2 will resume until 05:00 tomorrow morning."
+  ).outcome()
+    == ["0: Mon 1 Mar 11:00 to 16:00", "2: Mon 1 Mar 16:00 to Tue 05:00", "13 runs, 2951 L"]
+  expect on_monday(
+    "Eskom regrets to inform the public that Stage 4 loadshedding will be implemented from 16:00 until 05:00 on Wednesday to replenish the emergency reserves."
+  ).outcome() == ["4: Mon 1 Mar 16:00 to Wed 3 Mar 05:00", "16 runs, 3632 L"]
+  expect on_monday(
+    "Stage 6 will unfortunately be implemented nationwide from 16:00 until 22:00, followed by Stage 4 which will continue until 05:00 on Wednesday."
+  ).outcome()
+    == ["6: Mon 1 Mar 16:00 to 22:00", "4: Mon 1 Mar 22:00 to Wed 3 Mar 05:00", "16 runs, 3632 L"]
+}
+
+test "a sentence with a word that isn't understood is flagged by that word, and changes no run" {
+  for (text, word) in [
+    ("Stage 6 will continue into Thursday.", "into"),
+    ("Loadshedding will be suspended from 12:00 for the rest of the day.", "rest"),
+    ("Stage 6 from 16:00 on Tuesday until 22:00 the following day.", "the following"),
+    ("There will be no loadshedding exemptions until further notice.", "exemptions"),
+    ("There is no guarantee that loadshedding will be suspended on Tuesday.", "guarantee"),
+    ("Loadshedding is suspended for public hospitals until further notice.", "hospitals"),
+    ("Stage 2 load curtailment will be implemented from 16:00 until 22:00.", "curtailment"),
+  ] {
+    expect (text, on_monday(text).flag().contains("“{word}”")) == (text, true)
+    expect on_monday(text).totals() == unchanged
   }
 }
