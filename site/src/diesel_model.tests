@@ -1,5 +1,5 @@
-// The diesel beside a plain model of the ticket's words, which follows the whole tank again for
-// each fill that it considers. Its runs are those of one long sheet, which model.tests checks.
+// The diesel beside a plain model of README.md's rules for it, which follows the whole tank again
+// for each fill that it considers. Its runs are those of one long sheet, which model.tests checks.
 import random { Rng }
 import ./rows { Kind }
 import ./rules/clock

@@ -109,7 +109,7 @@ fn Site.sheet(self) -> Sheet {
   sheet.make(@rotation(), desk.announcements_in(entered.notices), setup)
 }
 
-fn Site.is_on_sheet(self, minute: Int) -> Bool {
+fn Site.is_minute_on_sheet(self, minute: Int) -> Bool {
   sheet_starts <= minute < sheet_starts + @day_count * 1440
 }
 
@@ -143,8 +143,9 @@ fn Site.off(self) -> List<Bool> {
   off
 }
 
-// Leaves out what's more than a day beyond the sheet's ends.
-fn Site.off_nearby(self) -> List<Bool> {
+// Leaves out each minute that's more than a day beyond the sheet's ends, even partway through a
+// slot.
+fn Site.off_cut_a_day_out(self) -> List<Bool> {
   var off = @off()
   off[..sheet_starts - 1440].fill(false)
   off[sheet_starts + (@day_count + 1) * 1440..].fill(false)
@@ -152,14 +153,14 @@ fn Site.off_nearby(self) -> List<Bool> {
 }
 
 // Leaves out the slots that lie wholly further out than that. The others count to their ends.
-fn Site.off_in_nearby_slots(self) -> List<Bool> {
+fn Site.off_in_whole_slots(self) -> List<Bool> {
   (from, to) = (sheet_starts - 1440, sheet_starts + (@day_count + 1) * 1440)
   Site { ..self, slots: @slots.filter(it => it.to > from and it.from < to) }.off()
 }
 
 fn Site.unknown(self) -> List<Bool> {
   stages = @stages()
-  List.filled_by(all_minutes, it => @is_on_sheet(it) and stages[it] is none)
+  List.filled_by(all_minutes, it => @is_minute_on_sheet(it) and stages[it] is none)
 }
 
 fn Site.lacks_rows(self, announced: Int?, day: Int) -> Bool {
@@ -211,13 +212,13 @@ fn Site.runs_for(self, off: [Bool]) -> List<Span> {
   spans_of(running)
 }
 
-fn Site.has_on_sheet(self, run: Span) -> Bool {
+fn Site.does_run_touch_sheet(self, run: Span) -> Bool {
   from = origin() + sheet_starts
   run.to > from and run.from < from + @day_count * 1440
 }
 
 fn Site.sheet_runs_for(self, off: [Bool]) -> List<Span> {
-  @runs_for(off).filter(run => @has_on_sheet(run))
+  @runs_for(off).filter(run => @does_run_touch_sheet(run))
 }
 
 // Cuts runs off a day beyond the sheet's ends.
@@ -231,8 +232,7 @@ test "the runs are the model's as far as a day beyond, and whole unless the shee
 ) {
   site = draw_site(seed)
   (made, off) = (site.sheet(), site.off())
-  expect site.cut_short(made.runs)
-    == site.cut_short(site.sheet_runs_for(site.off_in_nearby_slots()))
+  expect site.cut_short(made.runs) == site.cut_short(site.sheet_runs_for(site.off_in_whole_slots()))
 
   if warnings.about_runs(made).is_empty() {
     expected = site.sheet_runs_for(off)
@@ -248,7 +248,7 @@ test "the times that are unknown, or not in the table, are the model's" (seed: u
   (listed, stages) = (rows.list(site.sheet()), site.stages())
   unlisted = List.filled_by(
     all_minutes,
-    it => site.is_on_sheet(it) and site.lacks_rows(stages[it], it / 1440),
+    it => site.is_minute_on_sheet(it) and site.lacks_rows(stages[it], it / 1440),
   )
 
   for (kind, marks) in [(rows.Kind.unknown, site.unknown()), (rows.Kind.unlisted, unlisted)] {
@@ -326,7 +326,11 @@ fn share_a_minute(a: Span, b: Span) -> Bool { max(a.from, b.from) < min(a.to, b.
 fn Site.as_far_as_known(self, found: [Change]) -> List<Change> {
   found.map(change => {
     (from, to) = @cut_short([change.run])[0]
-    if @has_on_sheet(change.run) { change } else { Change { ..change, run: Span { from, to } } }
+    if @does_run_touch_sheet(change.run) {
+      change
+    } else {
+      Change { ..change, run: Span { from, to } }
+    }
   })
 }
 
@@ -344,7 +348,7 @@ fn expect_the_models_changes(site: Site) {
   expect (found is none) == (site.notices.size == 1)
   compared = found else return
 
-  (outages, unlisted) = (spans_of(site.off_nearby()), spans_of(site.unlisted_nearby()))
+  (outages, unlisted) = (spans_of(site.off_cut_a_day_out()), spans_of(site.unlisted_nearby()))
   for change in compared.changes.filter(it => it.verdict == :dropped) {
     expect not outages.any(outage => share_a_minute(outage, change.run))
     expect not unlisted.any(gap => share_a_minute(gap, change.run))
@@ -354,7 +358,7 @@ fn expect_the_models_changes(site: Site) {
   if [made, previous.sheet()].any(it => not warnings.about_runs(it).is_empty()) { return }
 
   (before, after) = (previous.sheet_runs_for(previous.off()), site.sheet_runs_for(site.off()))
-  beyond = site.runs_for(site.off_in_nearby_slots()).filter(it => not site.has_on_sheet(it))
+  beyond = site.runs_for(site.off_in_whole_slots()).filter(it => not site.does_run_touch_sheet(it))
   everywhere = after + beyond
   var expected = List<Change>()
   for run in everywhere.filter(it => not before.has(it)) {
