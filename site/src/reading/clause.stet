@@ -1,8 +1,8 @@
 // Works out what a sentence says about each stage that it names, before any date is looked up.
 import ../rules/timeline { Stage }
 import ./dates { DayName }
-import ./lead { Lead }
-import ./tokens { Token, is_filler }
+import ./tokens { is_filler }
+import ./words/kinds { Lead, Token }
 
 // Why a sentence can't be read.
 pub data Unclear { reason: Text }

@@ -4,9 +4,10 @@ import ../rules/clock
 import ./clause { is_stage, is_time }
 import ./dates { DayName }
 import ./lines
-import ./tokens { Token, is_filler }
+import ./tokens { is_filler }
 import ./understanding
 import ./wording
+import ./words/kinds { Token }
 
 // `days` has each day that it names, and `numbers` each bare day of the month, such as the 2 in
 // "2 - 4 March". It's in doubt if it may cover other days, and `is_guess` if it may be no heading.

@@ -2,10 +2,9 @@
 import unicode
 import ./clause { is_a_when, is_stage }
 import ./heading { Heading }
-import ./hints
 import ./plain_text { pieces }
-import ./tokens { Term, Token }
-import ./vocabulary { kind_of }
+import ./tokens { Term }
+import ./words/dictionary { look_up }
 
 const joining_words: List<Text> = ["from", "until", "till", "to", "on", "at", "and", "will", "be"]
 
@@ -72,9 +71,10 @@ fn line_of(text: Str) -> Line {
   terms = parsed.terms.filter(it => not it.is_small())
 
   // "Loadshedding is suspended" and "Outlook for Tuesday" have a subject before their openings.
-  has_subject = terms.first() is some(first) and kind_of(first.text) is :name | :title | :lead_in
+  has_subject =
+    terms.first() is some(first) and look_up(first.text).kind is :name | :title | :lead_in
   at = terms.find_where(it => {
-    is_subject = kind_of(it.text) is :name | :title | :lead_in | :helper or it.text == "for"
+    is_subject = look_up(it.text).kind is :name | :title | :lead_in | :helper or it.text == "for"
     not (has_subject and is_subject)
   })
 
@@ -100,7 +100,7 @@ fn is_list_break(above: Str, below: Str, next: Str) -> Bool {
   has_comma = above.ends_with(",")
   rest = top.own[stage_at + 1..top.own.size - if has_comma { 1 } else { 0 }]
   if rest.any(it => it.token is :pause | :thereafter) { return false }
-  is_whole = top.ends_in_a_when() or rest.all(it => kind_of(it.text) == :name)
+  is_whole = top.ends_in_a_when() or rest.all(it => look_up(it.text).kind == :name)
   has_times = rest.any(it => is_a_when(it.token))
   if not bottom.has_stage() {
     return (is_whole or has_times) and is_next_heading(top, bottom, line_of(next))
@@ -152,7 +152,7 @@ fn is_next_heading(top: Line, line: Line, next: Line) -> Bool {
 
 // "Loadshedding update" is one.
 fn Line.is_title(self) -> Bool {
-  @own.is_empty() and tokens.words_of(@text).last() is some(last) and hints.of(last).has(:news)
+  @own.is_empty() and tokens.words_of(@text).last() is some(last) and look_up(last).hints.has(:news)
 }
 
 fn Line.has_no_capitals(self) -> Bool { @text == unicode.lower(@text) }
@@ -162,7 +162,7 @@ fn Line.has_stage(self) -> Bool { @own.any(it => is_stage(it.token)) }
 // Whether it starts as "Stage 2:" or "Tuesday:" does.
 fn Line.has_label(self) -> Bool {
   @opening is some(:stage | :day)
-    and @own[1..].first_where(it => kind_of(it.text) != :name)?.token == :colon
+    and @own[1..].first_where(it => look_up(it.text).kind != :name)?.token == :colon
 }
 
 // Whether nothing but its own day and times comes before its stage.
@@ -171,7 +171,7 @@ fn Line.leads_to_stage(self, may_have_commas: Bool) -> Bool {
   @own[..at].all(it => {
     is_a_when(it.token)
       or it.token is :from | :until | :colon
-      or kind_of(it.text) is :name | :helper
+      or look_up(it.text).kind is :name | :helper
       or (may_have_commas and it.text == ",")
   })
 }

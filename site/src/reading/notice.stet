@@ -7,7 +7,7 @@ import ./clause { Clause, Point, Unclear }
 import ./dates { DayName }
 import ./heading { Heading, Section, Sentence }
 import ./pattern { max_repeats }
-import ./tokens { Token }
+import ./words/kinds { Token }
 
 // A notice may be pasted this many minutes after a start or an end that it announces.
 const max_lateness = 6 * 60

@@ -1,9 +1,9 @@
 // Finds a sentence's reasons, such as "due to breakdowns", which may say anything. So where it
 // isn't clear that a reason goes on, it's taken to have ended.
 import ./clause { is_stage }
-import ./hints
-import ./tokens { Term, Token }
-import ./vocabulary
+import ./tokens { Term }
+import ./words/dictionary { look_up }
+import ./words/kinds { Token }
 
 // Says of each term whether it's in a reason.
 pub fn mark(terms: [Term]) -> List<Bool> {
@@ -42,8 +42,8 @@ fn opener_size(before: [Term], rest: [Term]) -> Size? {
     ["due" | "owing" | "thanks", "to", ..] => 2
     ["in", "order", "to", ..] | ["in", "light" | "view", "of", ..] | ["on", "account", "of", ..] =>
       3
-    ["to", verb, ..] if vocabulary.is_purpose(verb) => 2
-    ["to", "further", verb, ..] if vocabulary.is_purpose(verb) => 3
+    ["to", verb, ..] if look_up(verb).has(:purpose) => 2
+    ["to", "further", verb, ..] if look_up(verb).has(:purpose) => 3
     ["with", ..] if before.is_empty() => 1
     ["because" | "as a result of" | "given" | "following" | "after" | "as" | "while", ..] => 1
     else => none
@@ -51,18 +51,18 @@ fn opener_size(before: [Term], rest: [Term]) -> Size? {
 }
 
 fn says_when(verb: Str) -> Bool {
-  vocabulary.kind_of(verb) == :starts or verb is "be" | "restart" | "expire" | "finish"
+  look_up(verb).kind == :starts or verb is "be" | "restart" | "expire" | "finish"
 }
 
 // Some openers can also say when, or for whom: "after hours", "as far as hospitals are concerned".
 fn gives_a_reason(before: [Term], part: [Term]) -> Bool {
   said = part[1..].filter(it => it.text != "the")
-  hinted = said.flat_map(it => hints.of(it.text))
+  hinted = said.flat_map(it => look_up(it.text).hints)
   first = said.first() else return part[0].text == "as a result of"
   is_about_time = first.token is :part_of_day | :night | :day(_, _) or first.text is "day" | "peak"
   match part[0].text {
     "following" => not is_about_time
-    "with" => vocabulary.is_about_supply(first.text)
+    "with" => look_up(first.text).has(:supply)
     "after" => not is_about_time and hinted.any(it => it is :news | :event | :topic)
     "while" => hinted.has(:news) and not before.any(it => it.token == :stage(0))
     "as" => not said.any(it => it.text == "as")
@@ -93,7 +93,7 @@ fn part_size(terms: [Term], stage: Token?, takes_days: Bool) -> Size {
 
 // "For hospitals only" and "only for hospitals" do, and "only two units" doesn't.
 fn turns_away(terms: [Term]) -> Bool {
-  if terms[0].text != "only" { return vocabulary.turns_away(terms[0].text) }
+  if terms[0].text != "only" { return look_up(terms[0].text).has(:turns_away) }
   (terms.get(1)?.text else ",") is "," | "for" | "in" | "at" | "on" | "to"
 }
 
@@ -121,11 +121,12 @@ fn list_size(terms: [Term], stage: Token?) -> Size {
     is_closed = terms.get(at)?.token is none | some(:pause | :colon | :thereafter)
 
     // After its stage, "and covers hospitals" is as likely as "and strikes at mines".
-    has_verb =
-      item.any(it => hints.of(it.text).has(:verb)) or (item.size > 1 and first.text.ends_with("s"))
+    has_verb = item.any(it => look_up(it.text).hints.has(:verb))
+      or (item.size > 1 and first.text.ends_with("s"))
     is_doubtful = (may_be_clause or (stage is not none and has_verb))
-      and not item.any(it => vocabulary.is_about_supply(it.text))
-    if not is_closed or is_doubtful or vocabulary.opens_a_new_point(first.text) { break }
+      and not item.any(it => look_up(it.text).has(:supply))
+    is_new_point = look_up(first.text).marks.any(it => it is :new_point | :turns_away)
+    if not is_closed or is_doubtful or is_new_point { break }
     if is_last { size = at }
   }
 
@@ -135,7 +136,7 @@ fn list_size(terms: [Term], stage: Token?) -> Size {
 fn size_about_supply(terms: [Term]) -> Size {
   var size = 0
   for at, term in terms {
-    if vocabulary.is_about_supply(term.text) {
+    if look_up(term.text).has(:supply) {
       size = at + 1
     } else if term.text is not "," | "and" | "the" | "a" | "an" | "of" | "in" {
       break

@@ -1,8 +1,8 @@
 // A suspension takes runs away, so "suspended" has to be said plainly of loadshedding, or stand by
 // itself. This finds what it's said of.
 import ./dates
-import ./hints
 import ./tokens { is_filler, read_word }
+import ./words/dictionary { look_up }
 
 // The words that may stand between "loadshedding" and "suspended".
 const helping_words: List<Text> = [
@@ -22,7 +22,7 @@ pub fn doubt(words: [Text], at: Size) -> Text? {
   if words[at] != "suspended" or tokens.starts_with_loadshedding(words[at + 1..]) { return none }
   before = words[..at]
   verb = before[without_last(before, word => helping_words.has(word)).size..]
-  has_verb = verb.any(word => hints.of(word).has(:verb))
+  has_verb = verb.any(word => look_up(word).hints.has(:verb))
   subject = without_when(before[..before.size - verb.size], verb, has_verb)
 
   // "Stage 4 outages" and "water cuts" are told apart by the word before the general one.
@@ -62,7 +62,7 @@ fn without_last(words: [Text], is_dropped: fn(Text) -> Bool) -> [Text] {
 
 fn is_loadshedding(word: Str) -> Bool { word is "loadshedding" | "shedding" | "stage" }
 
-fn is_topic(word: Str) -> Bool { hints.of(word).has(:topic) }
+fn is_topic(word: Str) -> Bool { look_up(word).hints.has(:topic) }
 
 fn is_general(word: Str) -> Bool {
   (is_topic(word) and not is_loadshedding(word)) or word is "power" | "rolling" | "all" | "eskom's"

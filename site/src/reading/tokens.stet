@@ -1,37 +1,12 @@
 // Splits a sentence into the few kinds of word that matter.
 import ../rules/clock
 import ./clause
-import ./dates { DayName }
-import ./hints { Hint }
-import ./lead { Lead }
+import ./dates
+import ./lead { lead_after }
 import ./plain_text { pieces }
 import ./suspension
-
-pub type Token =
-  | stage(Int)
-  | time(Int)
-  | day(DayName, Lead)
-  | of_day(DayName, Lead)
-  | now
-  | at_once
-  | continues
-  | resumes
-  | further_notice
-  | from
-  | until
-  | thereafter
-  | daily
-  | pause
-  | ampersand
-  | colon
-  | part_of_day
-  | night
-  | reason
-  | after
-  | doubt(Text)
-  | number(Text)
-  | hint(Hint)
-  | other
+import ./words/dictionary { look_up }
+import ./words/kinds { Lead, Token }
 
 pub fn is_filler(token: Token) -> Bool { token is :hint(_) | :other }
 
@@ -51,7 +26,7 @@ pub fn read(words: [Text]) -> Parsed {
     if suspension.doubt(words, at) is some(word) { tokens.push(:doubt(word)) }
     if words[at] == "when" and ends_a_period(tokens) { tokens.push(:thereafter) }
     (found, used) = read_phrase(words[at..], lead) else (read_word(words[at], lead), 1)
-    lead = lead.after(words[at..], found)
+    lead = lead_after(lead, words[at..], found)
     tokens.extend(found)
     terms.extend(terms_for(words[at..at + used].join(" "), tokens, first_new))
     at += used
@@ -74,9 +49,7 @@ fn terms_for(text: Str, tokens: [Token], first: Size) -> List<Term> {
   if terms.is_empty() { [Term { text, token: :other, at: first }] } else { terms }
 }
 
-pub fn Term.is_small(self) -> Bool { @token == :other and is_small(@text) }
-
-fn is_small(word: Str) -> Bool { word is "on" | "at" | "the" | "-" }
+pub fn Term.is_small(self) -> Bool { @token == :other and look_up(@text).has(:small) }
 
 pub fn starts_with_a_when(terms: [Term]) -> Bool {
   terms.first_where(it => not it.is_small()) is some(first) and clause.is_a_when(first.token)
@@ -144,7 +117,7 @@ fn read_phrase(words: [Text], lead: Lead) -> (List<Token>, Size)? {
     ["rest" | "remainder" | "end", "of", month, ..] if dates.read_month(month) is not none =>
       ([:doubt(month), :hint(:some_days)], 3)
     ["like", ..] if dates.read(words[1..]) is not none => ([:hint(:likewise)], 1)
-    ["repeated", noun, ..] if hints.of(noun).has(:news) => ([:other], 1)
+    ["repeated", noun, ..] if look_up(noun).hints.has(:news) => ([:other], 1)
     ["this", "morning" | "afternoon" | "evening", ..] =>
       ([:day(:after_issue(0), lead), :part_of_day], 2)
     ["between", first, "and", ..] => ([:from, :time(try read_time(first)), :until], 3)
@@ -156,7 +129,8 @@ fn read_phrase(words: [Text], lead: Lead) -> (List<Token>, Size)? {
 pub fn read_word(word: Str, lead: Lead = :opening) -> List<Token> {
   if read_time(word) is some(time) { return [:time(time)] }
   if word.bytes.any(byte => byte.is_digit()) { return [:number(word)] }
-  if is_small(word) { return [] }
+  entry = look_up(word)
+  if entry.has(:small) { return [] }
   if word.ends_with("n't") { return [:doubt(word)] }
   if word == "tonight" { return [:day(:after_issue(0), lead), :night] }
   if word.strip_suffix("'s") is some(owner) and dates.read(["{owner}"]) is some((day, _)) {
@@ -164,8 +138,8 @@ pub fn read_word(word: Str, lead: Lead = :opening) -> List<Token> {
   }
 
   if read_hidden_days(word, lead) is some(found) { return found }
-  (meaning, hinted) = (meaning_of(word), hints.of(word).map(hint => Token.hint(hint)))
-  if meaning == :other and not hinted.is_empty() { hinted } else { [meaning] + hinted }
+  hinted = entry.hints.map(hint => Token.hint(hint))
+  if entry.means == :other and not hinted.is_empty() { hinted } else { [entry.means] + hinted }
 }
 
 // "•Monday" is a day. "Mondays" and "Sat/Sun" name days too, but not in a way that's read.
@@ -177,37 +151,6 @@ fn read_hidden_days(word: Str, lead: Lead) -> List<Token>? {
     [:day(day, lead)]
   } else {
     [:doubt(word), :hint(:some_days)]
-  }
-}
-
-// A doubt is a word that may turn the sentence's meaning round, or that names a time vaguely.
-fn meaning_of(word: Str) -> Token {
-  match word {
-    "suspended" => :stage(0)
-    "now" => :now
-    "immediate" | "immediately" | "underway" => :at_once
-    "remain" | "remains" | "continue" | "continues" => :continues
-    "resume" | "resumes" | "resumed" => :resumes
-    "from" | "starting" => :from
-    "until" | "till" | "til" | "to" | "through" => :until
-    "thereafter" | "then" | "followed" | "whereafter" | "afterwards" => :thereafter
-    "daily" | "nightly" | "everyday" => :daily
-    "," | "and" | "while" => :pause
-    "&" | "+" => :ampersand
-    ":" => :colon
-    "morning" | "afternoon" | "evening" | "daytime" | "overnight" => :part_of_day
-    "mornings" | "afternoons" | "evenings" | "nights" => :part_of_day
-    "night" => :night
-    "due" | "owing" | "because" | "following" => :reason
-    "after" => :after
-    "not" | "never" | "longer" | "cancelled" | "canceled" | "instead" | "except" => :doubt(word)
-    "may" | "might" | "could" | "if" | "unless" | "possible" | "possibly" | "or" => :doubt(word)
-    "cannot" | "unlikely" | "should" | "would" | "hope" | "hopes" => :doubt(word)
-    "end" | "ends" | "ended" | "ending" | "stop" | "stops" | "stopped" => :doubt(word)
-    "lifted" | "postponed" | "delayed" | "replaces" | "replacing" | "rather" => :doubt(word)
-    "before" | "since" | "next" | "last" | "every" | "yesterday" => :doubt(word)
-    "week" | "weekend" | "weekends" | "weekdays" => :doubt(word)
-    else => :other
   }
 }
 

@@ -3,10 +3,10 @@
 // it's for.
 import unicode
 import ./clause { is_a_when, is_stage, is_time }
-import ./hints
 import ./reasons
-import ./tokens { Term, Token }
-import ./vocabulary { Kind }
+import ./tokens { Term }
+import ./words/dictionary { look_up, max_phrase_words }
+import ./words/kinds { Kind, Token }
 
 // A term, or a stock phrase of several. It's headed if it's in a heading that opens the sentence.
 data Word { text: Text, token: Token, kind: Kind, is_headed: Bool }
@@ -47,7 +47,7 @@ fn clauses(terms: [Term], headed: Size) -> List<List<Word>> {
         words.push(Word { text, token: :other, kind, is_headed })
         at += size - 1
       } else if not term.is_small() or (term.text == "at" and meanings.get(at + 1) == :night) {
-        kind = if term.token is :stage(1..=16) { :name } else { vocabulary.kind_of(term.text) }
+        kind = if term.token is :stage(1..=16) { :name } else { look_up(term.text).kind }
         words.push(Word { text: term.text, token, kind, is_headed })
       }
 
@@ -86,9 +86,10 @@ fn size_of_clause(meanings: [Token]) -> Size {
 // Returns the longest stock phrase that the terms start with, and how many of them it has.
 fn stock_phrase(terms: [Term]) -> (Text, Kind, Size)? {
   var text = terms[0].text, found: (Text, Kind, Size)? = none
-  for at, term in terms.first_items(vocabulary.max_phrase_words)[1..] {
+  for at, term in terms.first_items(max_phrase_words)[1..] {
     text.add(" {term.text}")
-    if vocabulary.kind_of_phrase(text) is some(kind) { found = (text, kind, at + 2) }
+    kind = look_up(text).kind
+    if kind != :other { found = (text, kind, at + 2) }
   }
 
   found
@@ -192,7 +193,8 @@ fn Part.understands_verb(self, at: Size) -> Bool {
 
   // "Loadshedding planned for Sunday is suspended" is plain, and "Is it suspended?" is a question.
   is_tie = @words[at].text is "planned" | "scheduled" | "set" and @words[at + 1].text == "for"
-  is_question = at == 0 and hints.of(@words[at].text).has(:verb) and @words[at + 1].kind == :name
+  is_question =
+    at == 0 and look_up(@words[at].text).hints.has(:verb) and @words[at + 1].kind == :name
   is_speakers = @words[at..].first_where(it => it.kind != :helper)?.kind == :lead_in
   is_tie or is_speakers or not (is_question or between.any(it => is_fact(it.token)))
 }
@@ -222,15 +224,15 @@ fn Part.understands_repeat(self, at: Size) -> Bool {
     return @words[..at].last()?.text is not some("-" | "to" | "until" | "till" | "til")
   }
 
-  @is_daily or (hints.of(word.text).has(:repeats) and not @suspends())
+  @is_daily or (look_up(word.text).hints.has(:repeats) and not @suspends())
 }
 
 // The day in "Tuesday's loadshedding" is used if it's the only one, and it's for that day alone.
 fn Part.is_whose_day(self, at: Size) -> Bool {
   @words.get(at + 1) is some(next)
-    and hints.of(next.text).has(:topic)
+    and look_up(next.text).hints.has(:topic)
     and not @is_open()
-    and not @words.any(it => it.token is :day(_, _) or hints.of(it.text).has(:past))
+    and not @words.any(it => it.token is :day(_, _) or look_up(it.text).hints.has(:past))
 }
 
 // A part of the day is passed over once there's a time, so that has to agree with it.

@@ -1,7 +1,8 @@
 // Wordings that leave a whole sentence in doubt, whatever its stages and headings are.
 import ../rules/clock
 import ./clause
-import ./tokens { Parsed, Term, Token }
+import ./tokens { Parsed }
+import ./words/kinds { Token }
 
 // Says why the sentence has to be flagged, if it does. Its first `headed` tokens are a heading's.
 pub fn flaw(words: [Text], parsed: Parsed, headed: Size) -> Text? {
