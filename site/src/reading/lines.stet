@@ -6,8 +6,6 @@ import ./plain_text { pieces }
 import ./tokens { Term }
 import ./words/dictionary { look_up }
 
-const joining_words: List<Text> = ["from", "until", "till", "to", "on", "at", "and", "will", "be"]
-
 // A sentence ends at a full stop or at the end of a line, unless the line was wrapped.
 pub fn sentences(text: Str) -> List<Text> {
   lines = text.lines().map(cut_at_full_stops)
@@ -53,11 +51,11 @@ fn breaks_off(above: Str) -> Bool {
   words = pieces(above, "")
   ending = pieces(plain_text.simplify(words.last_items(2).join(" ")), ":,")
   ending is [.., "thereafter" | "then"] | ["followed", "by"]
-    or (words.last() is some(last) and joining_words.has(last))
+    or (words.last() is some(last) and look_up(last).has(:joins_lines))
 }
 
 fn starts_with_a_join(line: Str) -> Bool {
-  pieces(line, "").first() is some(first) and joining_words.has(first) and first != "from"
+  pieces(line, "").first() is some(first) and look_up(first).has(:joins_lines) and first != "from"
 }
 
 // What a line of a list starts with.
@@ -180,5 +178,5 @@ fn Line.ends_in_a_when(self) -> Bool {
   last = @own.last_where(it => it.text != ",") else return false
   is_a_when(last.token)
     or last.token is :daily | :part_of_day | :night | :at_once
-    or last.text is "day" | "onwards" | "hrs" | "sast"
+    or look_up(last.text).has(:closes_a_when)
 }

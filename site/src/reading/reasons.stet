@@ -38,7 +38,7 @@ fn opener_size(before: [Term], rest: [Term]) -> Size? {
   match rest.first_items(4).map(it => it.text) {
     // "Is due to start" and "due to return on Tuesday" say when.
     ["due", ..] if before.last()?.text is some("is" | "are" | "was") => none
-    ["due", "to", verb, next] if says_when(verb) and next != "of" => none
+    ["due", "to", verb, next] if is_timing_verb(verb) and next != "of" => none
     ["due" | "owing" | "thanks", "to", ..] => 2
     ["in", "order", "to", ..] | ["in", "light" | "view", "of", ..] | ["on", "account", "of", ..] =>
       3
@@ -50,16 +50,15 @@ fn opener_size(before: [Term], rest: [Term]) -> Size? {
   }
 }
 
-fn says_when(verb: Str) -> Bool {
-  look_up(verb).kind == :starts or verb is "be" | "restart" | "expire" | "finish"
-}
+fn is_timing_verb(verb: Str) -> Bool { look_up(verb).kind == :starts or look_up(verb).has(:timing) }
 
 // Some openers can also say when, or for whom: "after hours", "as far as hospitals are concerned".
 fn gives_a_reason(before: [Term], part: [Term]) -> Bool {
   said = part[1..].filter(it => it.text != "the")
   hinted = said.flat_map(it => look_up(it.text).hints)
   first = said.first() else return part[0].text == "as a result of"
-  is_about_time = first.token is :part_of_day | :night | :day(_, _) or first.text is "day" | "peak"
+  is_about_time =
+    first.token is :part_of_day | :night | :day(_, _) or look_up(first.text).has(:hours)
   match part[0].text {
     "following" => not is_about_time
     "with" => look_up(first.text).has(:supply)
@@ -101,8 +100,7 @@ fn turns_away(terms: [Term]) -> Bool {
 fn says_how_long(terms: [Term]) -> Bool {
   is_for = terms[0].text == "for" or terms[0].text.starts_with("for ")
   is_for and terms.first_items(4).any(it => {
-    it.token is :number(_) | :day(_, _) | :part_of_day | :night
-      or it.text is "rest" | "remainder" | "day" | "days" | "hour" | "hours" | "while"
+    it.token is :number(_) | :day(_, _) | :part_of_day | :night or look_up(it.text).has(:length)
   })
 }
 
@@ -138,7 +136,7 @@ fn size_about_supply(terms: [Term]) -> Size {
   for at, term in terms {
     if look_up(term.text).has(:supply) {
       size = at + 1
-    } else if term.text is not "," | "and" | "the" | "a" | "an" | "of" | "in" {
+    } else if not look_up(term.text).has(:amid_supply) {
       break
     }
   }

@@ -32,7 +32,7 @@ pub fn read(words: [Text]) -> Parsed {
     at += used
   }
 
-  refers = words.first() is some("this" | "these" | "that")
+  refers = (words.first() is some(first) and look_up(first).has(:refers))
     or (words.first() == "it" and tokens.any(token => token is :continues | :daily))
   if refers and tokens.first() == :other { tokens[0] = :hint(:refers) }
 
@@ -55,7 +55,7 @@ pub fn starts_with_a_when(terms: [Term]) -> Bool {
   terms.first_where(it => not it.is_small()) is some(first) and clause.is_a_when(first.token)
 }
 
-pub fn Term.says_until(self) -> Bool { @text is "until" | "till" | "til" }
+pub fn Term.says_until(self) -> Bool { look_up(@text).kind == :link(:until) }
 
 pub fn starts_with_loadshedding(words: [Text]) -> Bool {
   words is ["loadshedding", ..] | ["load", "shedding", ..] | ["load", "-", "shedding", ..]

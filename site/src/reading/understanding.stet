@@ -6,7 +6,7 @@ import ./clause { is_a_when, is_stage, is_time }
 import ./reasons
 import ./tokens { Term }
 import ./words/dictionary { look_up, max_phrase_words }
-import ./words/kinds { Kind, Token }
+import ./words/kinds { Kind, Link, Token }
 
 // A term, or a stock phrase of several. It's headed if it's in a heading that opens the sentence.
 data Word { text: Text, token: Token, kind: Kind, is_headed: Bool }
@@ -146,37 +146,35 @@ fn Part.understands_other(self, at: Size) -> Bool {
     :title => is_before_stage and after.first_where(it => it.kind != :helper)?.text != "suspended"
     :confines => @understands_limit(at)
     :repeats => @understands_repeat(at)
-    :other => @understands_link(at)
+    :link(link) => @understands_link(link, at)
+    // A bullet or a picture says nothing, but an arrow before a time may.
+    :other => (at == 0 or not is_a_when(after.first()?.token else :other))
+      and not word.text.chars.any(unicode.is_letter)
   }
 }
 
-// Each of these is understood only beside certain other words.
-fn Part.understands_link(self, at: Size) -> Bool {
+fn Part.understands_link(self, link: Link, at: Size) -> Bool {
   (before, after) = (@words[..at], @words[at + 1..])
   (last, next) = (before.last()?.token else :other, after.first()?.token else :other)
-  time = if last is :time(minute) { minute } else { none }
-  match @words[at].text {
-    "with" => next == :at_once or is_stage(next) or after.first()?.text == "loadshedding"
-    // An "until" that gives no end has its own flag.
-    "until" | "till" | "til" => true
-    "to" => next is :stage(_) | :number(_) | :continues
+  match link {
+    :brings_in => next == :at_once or is_stage(next) or after.first()?.text == "loadshedding"
+    :until => true
+    :leads_to => next is :stage(_) | :number(_) | :continues
       or after.first()?.kind is some(:helper | :applies | :starts | :lead_in)
-    "as" => next == :from
-    "extended" | "through" | "up" => next == :until
-    "peak" => last == :part_of_day and @has_both_times()
-    "effect" => last == :at_once
-    "by" => last == :thereafter
-    "but" | "whilst" => not @parts_facts(at)
-    "was" | "were" => is_stage(next) or after.first()?.kind is some(:applies | :changes)
-    "onwards" | "onward" | "indefinitely" => @is_open()
-    "in" => is_time(last) and next == :part_of_day
-    "at" => is_time(last) or @has_both_times()
-    "hrs" | "hours" | "o'clock" => is_time(last)
-    "a" | "am" if time is some(minute) => minute < 12 * 60
-    "p" | "pm" if time is some(minute) => minute >= 12 * 60
-    "m" => before.last()?.text is some("a" | "p")
-    // A bullet or a picture says nothing, but an arrow before a time may.
-    else => (at == 0 or not is_a_when(next)) and not @words[at].text.chars.any(unicode.is_letter)
+    :before_from => next == :from
+    :before_until => next == :until
+    :after_part_of_day => last == :part_of_day and @has_both_times()
+    :after_at_once => last == :at_once
+    :after_thereafter => last == :thereafter
+    :contrast => not @parts_facts(at)
+    :was => is_stage(next) or after.first()?.kind is some(:applies | :changes)
+    :endless => @is_open()
+    :within => is_time(last) and next == :part_of_day
+    :at => is_time(last) or @has_both_times()
+    :after_time => is_time(last)
+    :am => last is :time(minute) and minute < 12 * 60
+    :pm => last is :time(minute) and minute >= 12 * 60
+    :after_a_or_p => before.last()?.text is some("a" | "p")
   }
 }
 
@@ -186,13 +184,13 @@ fn Part.understands_verb(self, at: Size) -> Bool {
   stage_at = @stage_at else return true
   between = @between(at).filter(it => not it.is_headed)
   if at > stage_at {
-    is_adverb = @words[at].text is "again" | "once again"
+    is_adverb = look_up(@words[at].text).has(:adverb)
     return (is_adverb or @words[stage_at].text != "suspended")
       and not between.any(it => is_fact(it.token) or it.token is :pause | :colon)
   }
 
   // "Loadshedding planned for Sunday is suspended" is plain, and "Is it suspended?" is a question.
-  is_tie = @words[at].text is "planned" | "scheduled" | "set" and @words[at + 1].text == "for"
+  is_tie = look_up(@words[at].text).has(:ties_day) and @words[at + 1].text == "for"
   is_question =
     at == 0 and look_up(@words[at].text).hints.has(:verb) and @words[at + 1].kind == :name
   is_speakers = @words[at..].first_where(it => it.kind != :helper)?.kind == :lead_in
@@ -221,7 +219,8 @@ fn Part.understands_limit(self, at: Size) -> Bool {
 fn Part.understands_repeat(self, at: Size) -> Bool {
   word = @words[at]
   if word.text == "this" and @words.get(at + 1)?.token is some(:day(_, _)) {
-    return @words[..at].last()?.text is not some("-" | "to" | "until" | "till" | "til")
+    last = @words[..at].last() else return true
+    return last.text != "-" and last.kind is not :link(:leads_to | :until)
   }
 
   @is_daily or (look_up(word.text).hints.has(:repeats) and not @suspends())
@@ -243,12 +242,11 @@ fn Part.fits_times(self, at: Size) -> Bool {
 
   // A clause that has no time for it, or a night with a morning's time, has its own flag.
   if (times.is_empty() or @words[at].token == :night) and not @words[at].is_headed { return true }
-  not times.is_empty() and match @words[at].text.strip_prefix("this ") else @words[at].text {
-    "morning" => times.all(it => it <= 12 * 60)
-    "afternoon" | "evening" | "night" | "tonight" => times.all(it => it >= 12 * 60)
-    "overnight" | "daytime" | "during the day" => @has_both_times()
-    else => false
-  }
+  if times.is_empty() { return false }
+  part = look_up(@words[at].text.strip_prefix("this ") else @words[at].text)
+  if part.has(:before_noon) { return times.all(it => it <= 12 * 60) }
+  if part.has(:after_noon) { return times.all(it => it >= 12 * 60) }
+  part.has(:needs_hours) and @has_both_times()
 }
 
 // A lone day is read as that day alone, and a time after "until" as the end.

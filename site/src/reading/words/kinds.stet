@@ -49,7 +49,28 @@ pub type Kind =
   | title     // It says what's being given out.
   | confines  // It keeps a period within its day, or says that it ends.
   | repeats   // It's about a daily pattern.
+  | link(Link)
   | other
+
+// Each of these is understood only beside certain other words.
+pub type Link =
+  | brings_in          // "with Stage 1", "with immediate effect"
+  | until              // It has to give an end, or wording.stet flags it.
+  | leads_to           // "to Stage 2", "to be implemented"
+  | before_from        // "as from"
+  | before_until       // "up until"
+  | after_part_of_day  // "the evening peak"
+  | after_at_once      // "immediate effect"
+  | after_thereafter   // "followed by"
+  | contrast           // It mustn't part a stage from its times.
+  | was                // "was implemented"
+  | endless            // It's for a period that's read as having no end.
+  | within             // "at 05:00 in the morning"
+  | at                 // "22:00 at night"
+  | after_time         // "16:00 hrs"
+  | am                 // It follows a morning's time.
+  | pm                 // It follows a later one.
+  | after_a_or_p       // "a.m."
 
 // What comes before a day, passing over "on" and the like. It's `known` after the stage, a time, a
 // date or a known word, and an `opening` where a clause could begin.
@@ -81,11 +102,32 @@ pub type Hint =
   | week       // Those days are a week.
   | onwards    // It has no end.
 
+// A list of words that one rule needs.
 pub type Mark =
   // For tokens.stet.
-  | small       // It has no token at all, and is never flagged.
+  | small            // It has no token at all, and is never flagged.
+  | refers           // As a sentence's first word, it may stand for the stages above.
+  // For lines.stet.
+  | joins_lines      // A line that ends with it goes on, and so may one that starts with it.
+  | closes_a_when    // It may be the last word of a line's times, as in "all day".
+  // For suspension.stet, which finds what "suspended" is said of.
+  | loadshedding     // It's loadshedding itself.
+  | general          // The word before it says whose it is, as it does for a topic.
+  | helps_suspended  // It may stand between the subject and "suspended".
+  | ties_day         // It may tie a day to the subject, as in "Loadshedding planned for Tuesday".
+  | bounds_subject   // A subject starts after it.
+  | reports          // So does a general one, as in "Eskom says power cuts are suspended".
   // For reasons.stet.
-  | purpose     // After "to", it opens a reason.
-  | supply      // Where it isn't clear that a reason goes on, it does only through these.
-  | new_point   // What it opens isn't the next item in a list of reasons.
-  | turns_away  // Nor is what this opens, and after its stage a reason ends at it.
+  | purpose          // After "to", it opens a reason.
+  | timing           // After "due to", it says when and not why, as a verb that `starts` does.
+  | hours            // After "after" or "following", it says when and not why.
+  | length           // After "for", it says how long a suspension is, and so ends its reason.
+  | supply           // Where it isn't clear that a reason goes on, it does only through these.
+  | amid_supply      // It may stand between those.
+  | new_point        // What it opens isn't the next item in a list of reasons.
+  | turns_away       // Nor is what this opens, and after its stage a reason ends at it.
+  // For understanding.stet.
+  | adverb           // It's the one kind of helper that may follow "suspended".
+  | before_noon      // It's a part of the day whose times have to be by noon.
+  | after_noon       // Its times have to be from noon on.
+  | needs_hours      // It needs both a start and an end.
