@@ -1,7 +1,7 @@
 // Works out what a sentence says about each stage that it names, before any date is looked up.
 import ../rules/timeline { Stage }
 import ./dates { DayName }
-import ./tokens { is_filler }
+import ./tokens { is_a_when, is_an_end, is_filler, is_stage, is_time, leads_to_a_start }
 import ./words/kinds { Lead, Token }
 
 // Why a sentence can't be read.
@@ -42,10 +42,6 @@ pub fn read_all(sentence: [Token], is_daily: Bool = false) -> List<Clause> {
 
   clauses
 }
-
-pub fn is_stage(token: Token) -> Bool { token is :stage(_) }
-
-pub fn is_time(token: Token) -> Bool { token is :time(_) }
 
 pub fn resolve(name: DayName, issue_day: Int, earliest: Int) -> Int {
   name.resolve(issue_day, earliest)
@@ -270,19 +266,6 @@ fn count_ends(tokens: [Token]) -> Int {
 
   count
 }
-
-pub fn is_an_end(tokens: [Token], at: Size) -> Bool {
-  tokens[at..] is [:until, next, ..] and is_a_when(next)
-}
-
-// Whether a "from" with these after it gives a start, unlike that in "due to power from Koeberg".
-pub fn leads_to_a_start(after: [Token]) -> Bool {
-  after.first_where(it => is_a_when(it) or it is :now | :at_once | :thereafter | :pause) is some(it)
-    and it != :pause
-}
-
-// "To" only means "until" when one of these comes next.
-pub fn is_a_when(token: Token) -> Bool { token is :time(_) | :day(_, _) | :further_notice }
 
 fn Point.add(edit self, token: Token) {
   match token {

@@ -1,10 +1,10 @@
 // Finds a notice's headings, which give their day to the lines below them, and tells what else a
 // line with no stage is about.
 import ../rules/clock
-import ./clause { is_stage, is_time }
+import ./clause
 import ./dates { DayName }
 import ./lines
-import ./tokens { is_filler }
+import ./tokens { is_filler, is_stage, is_time }
 import ./understanding
 import ./wording
 import ./words/kinds { Token }

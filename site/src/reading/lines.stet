@@ -1,10 +1,10 @@
 // Splits a notice into sentences, and so tells a line that was wrapped from a line of a list.
 import unicode
-import ./clause { is_a_when, is_stage }
 import ./heading { Heading }
 import ./plain_text { pieces }
-import ./tokens { Term }
+import ./tokens { Term, is_a_when, is_stage }
 import ./words/dictionary { look_up }
+import ./words/phrases
 
 // A sentence ends at a full stop or at the end of a line, unless the line was wrapped.
 pub fn sentences(text: Str) -> List<Text> {
@@ -50,7 +50,7 @@ fn starts_small(line: Str) -> Bool {
 fn breaks_off(above: Str) -> Bool {
   words = pieces(above, "")
   ending = pieces(plain_text.simplify(words.last_items(2).join(" ")), ":,")
-  ending is [.., "thereafter" | "then"] | ["followed", "by"]
+  phrases.ends_leading_on(ending)
     or (words.last() is some(last) and look_up(last).has(:joins_lines))
 }
 
@@ -106,7 +106,7 @@ fn is_list_break(above: Str, below: Str, next: Str) -> Bool {
 
   // "Stage 6" may go on with "suspended until 16:00", or with "loadshedding is suspended: …".
   if bottom.has_label() and not starts_with_a_join(below) {
-    return has_times or (is_whole and not tokens.starts_with_loadshedding(tokens.words_of(below)))
+    return has_times or (is_whole and not phrases.starts_with_loadshedding(tokens.words_of(below)))
   }
 
   if bottom.opening == :stage { return top.ends_in_a_when() and not has_comma }

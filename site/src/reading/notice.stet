@@ -7,6 +7,7 @@ import ./clause { Clause, Point, Unclear }
 import ./dates { DayName }
 import ./heading { Heading, Section, Sentence }
 import ./pattern { max_repeats }
+import ./tokens { is_stage, is_time }
 import ./words/kinds { Token }
 
 // A notice may be pasted this many minutes after a start or an end that it announces.
@@ -167,7 +168,7 @@ fn Reader.heading_flaw(self, section: Section, unread: [Unread], later: [Section
   }
 
   if heading.is_news or heading.is_guess { return none }
-  if section.sentences.any(it => it.tokens.any(clause.is_stage)) { return none }
+  if section.sentences.any(it => it.tokens.any(is_stage)) { return none }
   today = clock.day_of(@issued)
   next_days = later.first()?.heading?.days else []
   is_title = match @heading_day {
@@ -187,7 +188,7 @@ fn Reader.read_whole(edit self, sentence: Sentence) {
   // A sentence that names no stage has to be understood if it repeats a suspension.
   unknown = sentence.unknown.filter(word => not (flaw else "").contains("“{word}”"))
   if not unknown.is_empty() {
-    if sentence.tokens.any(clause.is_stage) or @suspensions() != before.suspensions() {
+    if sentence.tokens.any(is_stage) or @suspensions() != before.suspensions() {
       flaw = "{not_understood(unknown)} {flaw else ""}".trim()
     }
   }
@@ -210,8 +211,8 @@ fn not_understood(words: [Text]) -> Text {
 }
 
 fn Reader.read_sentence(edit self, sentence: [Token]) {
-  is_pattern = sentence.has(:daily) and not sentence.any(clause.is_time)
-  if not sentence.any(clause.is_stage) and not is_pattern {
+  is_pattern = sentence.has(:daily) and not sentence.any(is_time)
+  if not sentence.any(is_stage) and not is_pattern {
     if clause.sets_a_time(sentence) {
       fail Unclear { reason: "It has a time, but names no stage." }
     }

@@ -1,9 +1,9 @@
 // Finds a sentence's reasons, such as "due to breakdowns", which may say anything. So where it
 // isn't clear that a reason goes on, it's taken to have ended.
-import ./clause { is_stage }
-import ./tokens { Term }
+import ./tokens { Term, is_stage }
 import ./words/dictionary { look_up }
 import ./words/kinds { Token }
+import ./words/phrases
 
 // Says of each term whether it's in a reason.
 pub fn mark(terms: [Term]) -> List<Bool> {
@@ -20,7 +20,8 @@ pub fn mark(terms: [Term]) -> List<Bool> {
 // Returns how many terms the reason that opens here has, which is 0 if none does.
 fn size_at(terms: [Term], at: Size) -> Size {
   (before, rest) = (terms[..at], terms[at..])
-  opener = opener_size(before, rest) else return 0
+  opener =
+    phrases.reason_opener(before.last()?.text, rest.first_items(4).map(it => it.text)) else return 0
   stage = before.last_where(it => is_stage(it.token))?.token
 
   // A day after "due to" is passed over, but in any other reason it may be taken for the stage's.
@@ -33,24 +34,6 @@ fn size_at(terms: [Term], at: Size) -> Size {
   sure = if is_open { opener } else { first + list_size(rest[first..], stage) }
   sure + size_about_supply(rest[sure..])
 }
-
-fn opener_size(before: [Term], rest: [Term]) -> Size? {
-  match rest.first_items(4).map(it => it.text) {
-    // "Is due to start" and "due to return on Tuesday" say when.
-    ["due", ..] if before.last()?.text is some("is" | "are" | "was") => none
-    ["due", "to", verb, next] if is_timing_verb(verb) and next != "of" => none
-    ["due" | "owing" | "thanks", "to", ..] => 2
-    ["in", "order", "to", ..] | ["in", "light" | "view", "of", ..] | ["on", "account", "of", ..] =>
-      3
-    ["to", verb, ..] if look_up(verb).has(:purpose) => 2
-    ["to", "further", verb, ..] if look_up(verb).has(:purpose) => 3
-    ["with", ..] if before.is_empty() => 1
-    ["because" | "as a result of" | "given" | "following" | "after" | "as" | "while", ..] => 1
-    else => none
-  }
-}
-
-fn is_timing_verb(verb: Str) -> Bool { look_up(verb).kind == :starts or look_up(verb).has(:timing) }
 
 // Some openers can also say when, or for whom: "after hours", "as far as hospitals are concerned".
 fn gives_a_reason(before: [Term], part: [Term]) -> Bool {
@@ -79,7 +62,7 @@ fn part_size(terms: [Term], stage: Token?, takes_days: Bool) -> Size {
       :pause | :colon | :stage(_) | :time(_) | :thereafter | :daily => true
       :day(_, _) | :of_day(_, _) => not takes_days
       :until => tokens.starts_with_a_when(rest)
-      :from => clause.leads_to_a_start(rest.map(it => it.token))
+      :from => tokens.leads_to_a_start(rest.map(it => it.token))
       else => (stage is not none and turns_away(terms[at..]))
         or (stage == :stage(0) and says_how_long(terms[at..]))
     }
@@ -90,10 +73,9 @@ fn part_size(terms: [Term], stage: Token?, takes_days: Bool) -> Size {
   terms.size
 }
 
-// "For hospitals only" and "only for hospitals" do, and "only two units" doesn't.
 fn turns_away(terms: [Term]) -> Bool {
   if terms[0].text != "only" { return look_up(terms[0].text).has(:turns_away) }
-  (terms.get(1)?.text else ",") is "," | "for" | "in" | "at" | "on" | "to"
+  phrases.does_only_limit(terms.get(1)?.text)
 }
 
 // "Due to low demand for the rest of the day" may be all that ends a suspension.

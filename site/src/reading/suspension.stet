@@ -3,10 +3,12 @@
 import ./dates
 import ./tokens { is_filler, read_word }
 import ./words/dictionary { look_up }
+import ./words/numbers
+import ./words/phrases
 
 // Returns the word that's in the way, such as "maintenance" or "partly".
 pub fn doubt(words: [Text], at: Size) -> Text? {
-  if words[at] != "suspended" or tokens.starts_with_loadshedding(words[at + 1..]) { return none }
+  if words[at] != "suspended" or phrases.starts_with_loadshedding(words[at + 1..]) { return none }
   before = words[..at]
   verb = before[without_last(before, word => look_up(word).has(:helps_suspended)).size..]
   has_verb = verb.any(word => look_up(word).hints.has(:verb))
@@ -63,7 +65,7 @@ fn is_break(word: Str) -> Bool {
 fn is_in_day_or_time(word: Str) -> Bool {
   not is_break(word)
     and (not read_word(word).any(is_filler)
-      or tokens.read_count(word) is not none
+      or numbers.read_count(word) is not none
       or dates.read([word]) is not none
       or dates.read_month(word) is not none)
 }

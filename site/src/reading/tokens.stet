@@ -1,16 +1,31 @@
 // Splits a sentence into the few kinds of word that matter.
-import ../rules/clock
-import ./clause
 import ./dates
 import ./lead { lead_after }
 import ./plain_text { pieces }
 import ./suspension
 import ./words/dictionary { look_up }
 import ./words/kinds { Lead, Token }
+import ./words/numbers { read_time }
+import ./words/phrases
 
 pub fn is_filler(token: Token) -> Bool { token is :hint(_) | :other }
 
-const number_words: List<Text> = ["one", "two", "three", "four", "five", "six", "seven", "eight"]
+pub fn is_stage(token: Token) -> Bool { token is :stage(_) }
+
+pub fn is_time(token: Token) -> Bool { token is :time(_) }
+
+// "To" only means "until" when one of these comes next.
+pub fn is_a_when(token: Token) -> Bool { token is :time(_) | :day(_, _) | :further_notice }
+
+pub fn is_an_end(tokens: [Token], at: Size) -> Bool {
+  tokens[at..] is [:until, next, ..] and is_a_when(next)
+}
+
+// Whether a "from" with these after it gives a start, unlike that in "due to power from Koeberg".
+pub fn leads_to_a_start(after: [Token]) -> Bool {
+  after.first_where(it => is_a_when(it) or it is :now | :at_once | :thereafter | :pause) is some(it)
+    and it != :pause
+}
 
 // A word or a phrase, with what it means. That's `other` if it has only hints, or no token at all.
 // `at` is its place among the sentence's tokens.
@@ -25,7 +40,7 @@ pub fn read(words: [Text]) -> Parsed {
     if words[at] == "-" and ends_in_a_start(tokens) { tokens.push(:until) }
     if suspension.doubt(words, at) is some(word) { tokens.push(:doubt(word)) }
     if words[at] == "when" and ends_a_period(tokens) { tokens.push(:thereafter) }
-    (found, used) = read_phrase(words[at..], lead) else (read_word(words[at], lead), 1)
+    (found, used) = phrases.read(words[at..], lead) else (read_word(words[at], lead), 1)
     lead = lead_after(lead, words[at..], found)
     tokens.extend(found)
     terms.extend(terms_for(words[at..at + used].join(" "), tokens, first_new))
@@ -52,14 +67,10 @@ fn terms_for(text: Str, tokens: [Token], first: Size) -> List<Term> {
 pub fn Term.is_small(self) -> Bool { @token == :other and look_up(@text).has(:small) }
 
 pub fn starts_with_a_when(terms: [Term]) -> Bool {
-  terms.first_where(it => not it.is_small()) is some(first) and clause.is_a_when(first.token)
+  terms.first_where(it => not it.is_small()) is some(first) and is_a_when(first.token)
 }
 
 pub fn Term.says_until(self) -> Bool { look_up(@text).kind == :link(:until) }
-
-pub fn starts_with_loadshedding(words: [Text]) -> Bool {
-  words is ["loadshedding", ..] | ["load", "shedding", ..] | ["load", "-", "shedding", ..]
-}
 
 // A dash means "until" in "16:00 - 22:00", but not in "Stage 4 - 16:00" or "until 22:00 - Monday".
 fn ends_in_a_start(tokens: [Token]) -> Bool {
@@ -72,7 +83,7 @@ fn ends_a_period(tokens: [Token]) -> Bool {
   at = tokens.find_last_where(
     it => it is not :time(_) | :day(_, _) | :part_of_day | :night | :pause
   ) else return false
-  tokens[at] == :until and tokens[at..].any(clause.is_time) and tokens.any(clause.is_stage)
+  tokens[at] == :until and tokens[at..].any(is_time) and tokens.any(is_stage)
 }
 
 // Commas, dashes and colons become words of their own, except inside a date or a time.
@@ -87,43 +98,6 @@ pub fn words_of(sentence: Str) -> List<Text> {
   }
 
   words
-}
-
-// Reads what may take several words, and returns its tokens with the number of words taken.
-fn read_phrase(words: [Text], lead: Lead) -> (List<Token>, Size)? {
-  if dates.read(words) is some((day, used)) { return ([:day(day, lead)], used) }
-  match words {
-    // "Stages 2 and 3" counts as naming a stage, so that it's reported.
-    ["stage", "s", number, ..] if read_count(number) is not none =>
-      ([:stage(0), :doubt("stages")], 3)
-    ["stage", number, ..] => ([:stage(try read_count(number))], 2)
-    ["no", ..] if starts_with_loadshedding(words[1..]) => ([:stage(0)], 2)
-    ["no" | "suspend" | "suspends" | "suspending", "stage", ..] => ([:doubt(words[0])], 1)
-    ["suspension", "of", "stage", ..] | ["provided", "that", ..] => ([:doubt(words[0])], 2)
-    ["during", "the", "day", ..] | ["off", "-", "peak", ..] => ([:part_of_day], 3)
-    ["peak", "hours" | "times" | "periods", ..] => ([:part_of_day], 2)
-    ["as", "a", "result", "of", ..] => ([:reason], 4)
-    ["the", "following", ..] | ["as", "follows", ..] => ([:hint(:lead_in)], 2)
-    ["announced" | "communicated" | "said", "on" | "at", ..] => ([:hint(:event)], 1)
-    ["further", "notice", ..] => ([:further_notice], 2)
-    ["to", "be" | "stay" | "remain", "suspended", ..] => ([], 1)
-    ["under", "way", ..] => ([:at_once], 2)
-    ["after", "which" | "that", ..] => ([:thereafter], 2)
-    ["every" | "each", "day" | "night", ..] => ([:daily], 2)
-    ["every" | "each", "morning" | "afternoon" | "evening" | "other" | "second", ..] =>
-      ([:doubt(words[0]), :hint(:some_days)], 2)
-    ["for" | "next" | "every" | "another", count, "hours" | "days" | "nights", ..]
-      if read_count(count) is not none => ([:number(count), :hint(:some_days)], 3)
-    ["rest" | "remainder" | "end", "of", month, ..] if dates.read_month(month) is not none =>
-      ([:doubt(month), :hint(:some_days)], 3)
-    ["like", ..] if dates.read(words[1..]) is not none => ([:hint(:likewise)], 1)
-    ["repeated", noun, ..] if look_up(noun).hints.has(:news) => ([:other], 1)
-    ["this", "morning" | "afternoon" | "evening", ..] =>
-      ([:day(:after_issue(0), lead), :part_of_day], 2)
-    ["between", first, "and", ..] => ([:from, :time(try read_time(first)), :until], 3)
-    [hour, "am" | "pm", ..] => ([:time(try read_time(hour + words[1]))], 2)
-    else => none
-  }
 }
 
 pub fn read_word(word: Str, lead: Lead = :opening) -> List<Token> {
@@ -152,20 +126,4 @@ fn read_hidden_days(word: Str, lead: Lead) -> List<Token>? {
   } else {
     [:doubt(word), :hint(:some_days)]
   }
-}
-
-pub fn read_count(word: Str) -> Int? {
-  word.parse_digits(10) else return try number_words.find_where(name => name == word) + 1
-}
-
-// Also reads "4pm", "4:30pm", "noon", and "midnight", which is the one that ends a day.
-fn read_time(word: Str) -> Int? {
-  if word is "noon" | "midday" { return 12 * 60 }
-  if word == "midnight" { return clock.minutes_a_day }
-  if not (word.ends_with("am") or word.ends_with("pm")) { return clock.read_time(word) }
-
-  digits = word.first_bytes(word.size - 2)
-  time = try clock.read_time(if digits.has(':') { "{digits}" } else { "{digits}:00" })
-  if not (60 <= time < 13 * 60) { return none }
-  time % (12 * 60) + if word.ends_with("pm") { 12 * 60 } else { 0 }
 }

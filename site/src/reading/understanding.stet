@@ -2,9 +2,9 @@
 // if the page acts on it, or if, just where it stands, it can't change the stage, its times or whom
 // it's for.
 import unicode
-import ./clause { is_a_when, is_stage, is_time }
+import ./clause
 import ./reasons
-import ./tokens { Term }
+import ./tokens { Term, is_a_when, is_stage, is_time }
 import ./words/dictionary { look_up, max_phrase_words }
 import ./words/kinds { Kind, Link, Token }
 
@@ -113,7 +113,7 @@ fn Part.understands(self, at: Size) -> Bool {
     :stage(_) | :time(_) | :day(_, _) | :further_notice | :until | :daily | :colon => true
     :now | :at_once => true
     :from => next is :stage(_) | :number(_)
-      or clause.leads_to_a_start(@words[at + 1..].map(it => it.token))
+      or tokens.leads_to_a_start(@words[at + 1..].map(it => it.token))
     :pause | :ampersand | :thereafter => word.text == "," or not @suspends() or not @parts_facts(at)
     :continues => @understands_verb(at)
     :of_day(_, _) => @is_whose_day(at)

@@ -1,8 +1,8 @@
 // Wordings that leave a whole sentence in doubt, whatever its stages and headings are.
 import ../rules/clock
-import ./clause
 import ./tokens { Parsed }
 import ./words/kinds { Token }
+import ./words/numbers
 
 // Says why the sentence has to be flagged, if it does. Its first `headed` tokens are a heading's.
 pub fn flaw(words: [Text], parsed: Parsed, headed: Size) -> Text? {
@@ -11,7 +11,7 @@ pub fn flaw(words: [Text], parsed: Parsed, headed: Size) -> Text? {
   }
 
   for it in parsed.terms {
-    if it.says_until() and (it.at < headed or not clause.is_an_end(parsed.tokens, it.at)) {
+    if it.says_until() and (it.at < headed or not tokens.is_an_end(parsed.tokens, it.at)) {
       return "“Until” gives no end here. Put a time or a day right after it, beside the stage."
     }
   }
@@ -26,7 +26,7 @@ fn has_level(words: [Text], found: [Token]) -> Bool {
   for at, word in words {
     (before, some(ending)) = word.cut_text("level") else continue
     if before.bytes.any(byte => byte is 'a'..='z') { continue }
-    is_count_next = words.get(at + 1) is some(next) and tokens.read_count(next) is not none
+    is_count_next = words.get(at + 1) is some(next) and numbers.read_count(next) is not none
     if ending is "" | "s" and is_count_next { return true }
     if ending.bytes.any(byte => byte.is_digit()) { return true }
     if ending == "" and found.any(it => it is :number(_)) { return true }

@@ -1,4 +1,6 @@
-// Every word that the page knows, each in one row. kinds.stet says what the columns are for.
+// The words that the page knows, each in one row. kinds.stet says what the columns are for. Beside
+// it are the phrases and the numbers, and ../dates.stet has the days and the months. A rule that's
+// about one particular word or pair, as that for "Level" is, names it where the rule is.
 //
 // To teach the page a word, add it to the row of one that's used in the same way. If a stage's
 // sentence is flagged only because the word "isn't understood", all that it needs is a `kind`.
@@ -58,7 +60,7 @@ const entries = by_word([
   row("due owing because following", means: :reason),
   row("after", means: :after),
 
-  // These are read as phrases, which gives them their meanings.
+  // These mean two things or are phrases, so tokens.stet and phrases.stet give their meanings.
   row("tonight", marks: [:after_noon]),
   row("during_the_day", marks: [:needs_hours]),
 
