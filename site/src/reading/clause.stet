@@ -1,6 +1,7 @@
 // Works out what a sentence says about each stage that it names, before any date is looked up.
 import ../rules/timeline { Stage }
 import ./dates { DayName }
+import ./reasons { without_reasons }
 import ./tokens { is_a_when, is_an_end, is_filler, is_stage, is_time, leads_to_a_start }
 import ./words/kinds { Lead, Token }
 
@@ -91,16 +92,15 @@ pub fn end_of_clause(sentence: [Token], stage_at: Size) -> Size {
 }
 
 fn read(tokens: [Token], is_daily: Bool) -> Clause {
-  var clause = Clause { stage: 0, is_daily }, is_at_end = false, is_in_reason = false
-  var has_stray_day = false
+  var clause = Clause { stage: 0, is_daily }, is_at_end = false, has_stray_day = false
+  openers = reasons.openers(tokens, :own_times)
   for at, token in tokens {
-    if token == :from and not leads_to_a_start(tokens[at + 1..]) { continue }
-    if token is :pause | :stage(_) | :from | :time(_) { is_in_reason = false }
+    is_in_reason = openers[at] is not none
     match token {
       :stage(number) => clause.stage = Stage.of(number)
         else fail Unclear { reason: "Stages go up to 16." }
-      :from => (is_at_end, clause.says_from) = (false, true)
-      :until if is_an_end(tokens, at) => (is_at_end, is_in_reason) = (true, false)
+      :from if leads_to_a_start(tokens[at + 1..]) => (is_at_end, clause.says_from) = (false, true)
+      :until if is_an_end(tokens, at) => is_at_end = true
       :now => clause.says_now = true
       :at_once => clause.is_at_once = true
       :continues => {
@@ -109,7 +109,6 @@ fn read(tokens: [Token], is_daily: Bool) -> Clause {
       }
       :thereafter => clause.follows_on = true
       :further_notice => clause.is_until_further_notice = true
-      :reason => is_in_reason = true
       :doubt(word) => fail Unclear { reason: "The word “{word}” leaves it in doubt." }
       // In "due to the loss of 3 units on Monday", neither the number nor the day is the stage's.
       else => if not is_in_reason {
@@ -120,15 +119,16 @@ fn read(tokens: [Token], is_daily: Bool) -> Clause {
     }
   }
 
-  if dates_other_news(tokens) {
+  if reasons.dates_other_news(tokens) {
     fail Unclear { reason: "A day or a time in it may belong to other news. Take that news out." }
   }
 
-  if has_past_weekday(tokens) {
+  said = without_reasons(tokens, :own_hints)
+  if has_past_weekday(said) {
     fail Unclear { reason: "It may tell of a day gone by. Give the date, or take it out." }
   }
 
-  if clause.start.day is none and clause.end.day is none { clause.start.day = whose_day(tokens) }
+  if clause.start.day is none and clause.end.day is none { clause.start.day = whose_day(said) }
 
   // In "suspended, and will resume at 16:00", the time isn't when the suspension starts.
   if clause.stage == 0 and tokens.has(:resumes) {
@@ -144,7 +144,7 @@ fn read(tokens: [Token], is_daily: Bool) -> Clause {
     }
   }
 
-  if clause.leaves_days_out(tokens) {
+  if clause.leaves_days_out(tokens, said) {
     fail Unclear { reason: "It isn't clear which days it's for." }
   }
 
@@ -163,47 +163,15 @@ fn counts(lead: Lead, before: [Token]) -> Bool {
   lead == :known or before.last() is some(:from | :until) or (lead == :opening and can_open)
 }
 
-// Whether a day or a time may not be the stage's, as in "after two units tripped on Thursday".
-fn dates_other_news(tokens: [Token]) -> Bool {
-  for part in tokens.split_where(it => it is :pause | :colon) {
-    before_stage = part[..part.find_where(is_stage) else part.size]
-    var opener: Token? = none
-    for at, token in part {
-      if token is :stage(_) | :from or is_an_end(part, at) { opener = none }
-      if token == :reason or (opener is none and opens_news(part, at)) { opener = token }
-      if opener is none { continue }
-      if is_time(token) { return true }
-
-      // A reason's day is passed over. Other news that comes before any stage is news throughout.
-      is_dated = token is :day(_, _) or (at < before_stage.size and before_stage.any(is_a_when))
-      if opener != :reason and is_dated { return true }
-    }
-  }
-
-  false
-}
-
-// "After 16:00" is a start, and "Loadshedding update" is a title.
-fn opens_news(part: [Token], at: Size) -> Bool {
-  match part[at] {
-    :after => not (part.get(at + 1) is some(next) and is_a_when(next))
-    :hint(:news) => not (part[..at].last() == :hint(:topic) and part[at..].any(is_stage))
-    :hint(:event) => true
-    else => false
-  }
-}
-
 // A weekday is read as one to come, which it isn't in "Stage 2 was implemented on Tuesday".
-fn has_past_weekday(tokens: [Token]) -> Bool {
-  said = without_reasons(tokens)
+fn has_past_weekday(said: [Token]) -> Bool {
   verb_at = said.find_last_where(it => it == :hint(:past)) else return false
   rest = said[verb_at..]
   said[..verb_at + (rest.find(:pause) else rest.size)].any(it => it is :day(:weekday(_), _))
 }
 
 // Finds the day in "Tuesday's loadshedding will be Stage 4".
-fn whose_day(tokens: [Token]) -> DayName? {
-  said = without_reasons(tokens)
+fn whose_day(said: [Token]) -> DayName? {
   at = try said.find_where(it => it is :of_day(_, _))
   [:of_day(name, lead), :hint(:topic), ..] = said[at..] else return none
   if said.has(:hint(:past)) { return none }
@@ -211,9 +179,9 @@ fn whose_day(tokens: [Token]) -> DayName? {
   name
 }
 
-// Whether the words take the stage to days that the clause, as it was read, doesn't have.
-fn Clause.leaves_days_out(self, tokens: [Token]) -> Bool {
-  said = without_reasons(tokens)
+// Whether the words take the stage to days that the clause, as it was read, doesn't have. `said`
+// has the tokens that aren't in a reason.
+fn Clause.leaves_days_out(self, tokens: [Token], said: [Token]) -> Bool {
   has_hours = @start.time is not none and @end.time is not none
   if has_hours and @end.day is none and said.has(:hint(:some_days)) { return true }
   if @is_daily { return false }
@@ -229,18 +197,6 @@ fn Clause.leaves_days_out(self, tokens: [Token]) -> Bool {
   rest.has(:hint(:repeats))
     or (said.has(:hint(:repeats)) and not has_day)
     or (after_pause.has(:hint(:likewise)) and after_pause.any(it => it is :day(_, _)))
-}
-
-// Leaves out what follows "due to" or "after", or news such as "to rebuild reserves for some days".
-pub fn without_reasons(tokens: [Token]) -> List<Token> {
-  var kept = List<Token>(), is_in_reason = false
-  for token in tokens {
-    if token is :pause | :stage(_) | :from | :time(_) { is_in_reason = false }
-    if token is :reason | :after | :hint(:news | :event) { is_in_reason = true }
-    if not is_in_reason { kept.push(token) }
-  }
-
-  kept
 }
 
 // Whether it's the stage that continues or remains, and not "the system remains constrained".

@@ -4,6 +4,7 @@ import ../rules/clock
 import ./clause
 import ./dates { DayName }
 import ./lines
+import ./reasons { without_reasons }
 import ./tokens { is_filler, is_stage, is_time }
 import ./understanding
 import ./wording
@@ -49,7 +50,7 @@ pub fn sections(notice: Str) -> List<Section> {
     }
 
     flaw = wording.flaw(words, parsed, headed)
-    unknown = understanding.unknown_words(parsed.terms, headed)
+    unknown = understanding.unknown_words(parsed, headed)
     section.sentences.push(Sentence { text, tokens: rest, flaw, unknown })
   }
 
@@ -180,18 +181,10 @@ fn parts(sentence: [Token]) -> List<List<Token>> {
 // Leaves out the reasons and the history, such as "due to breakdowns on Sunday", whose days aren't
 // the stages'.
 fn own_part(sentence: [Token]) -> List<Token> {
-  var own = List<Token>()
-  for part in parts(sentence) {
-    var is_aside = part.has(:hint(:past)) and not part.has(:hint(:topic))
-    for token in part {
-      if token is :reason | :after { is_aside = true }
-      if token == :hint(:topic) { is_aside = false }
-      if not is_aside { own.push(token) }
-    }
-  }
-
-  own
+  parts(sentence).filter(it => not is_history(it)).flat_map(it => without_reasons(it, :heading))
 }
+
+fn is_history(part: [Token]) -> Bool { part.has(:hint(:past)) and not part.has(:hint(:topic)) }
 
 // Returns the numbers that are days of the month, as in "2 - 4 March" and "Tuesday the 9th", but
 // not "Update 2 for Tuesday" or "Tuesday (2 units are back)".

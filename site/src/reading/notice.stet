@@ -7,6 +7,7 @@ import ./clause { Clause, Point, Unclear }
 import ./dates { DayName }
 import ./heading { Heading, Section, Sentence }
 import ./pattern { max_repeats }
+import ./reasons { without_reasons }
 import ./tokens { is_stage, is_time }
 import ./words/kinds { Token }
 
@@ -496,7 +497,7 @@ fn Reader.read_daily(edit self, sentence: [Token]) {
   for part in clause.read_all(rest, is_daily: true) { @add(part) }
   if first == @statements.size {
     has_limit = rest.any(it => it is :doubt(_) | :day(_, _))
-      or clause.without_reasons(rest).any(it => it is :number(_) | :hint(:some_days))
+      or without_reasons(rest, :own_hints).any(it => it is :number(_) | :hint(:some_days))
     is_other_news =
       rest.any(it => it is :other | :hint(:news)) and not heading.is_about_stages(rest)
     reason = "It isn't clear what's repeated, or when."

@@ -1,6 +1,8 @@
 // Reasons and other news, whose words, days and times aren't the stage's.
 import random
-import ./helpers { any_script, on_friday, on_monday, places_for_news, unchanged, unheard_of_word }
+import ./helpers {
+  any_script, evening, on_friday, on_monday, places_for_news, unchanged, unheard_of_word,
+}
 
 // Each has a # for anything at all.
 const any_reasons: List<Text> = [
@@ -132,5 +134,43 @@ test "a stage keeps its own days beside news, a title or a past start" {
     ("After 16:00 on Sunday, Stage 4 until Monday.", "Sun 10 Jan 16:00"),
   ] {
     expect on_friday(text).periods() == ["4: {expected} to Tue 12 Jan 00:00"]
+  }
+}
+
+const other_news = "A day or a time in it may belong to other news. Take that news out."
+const on_the_day = "6: Mon 1 Mar 16:00 to 22:00"
+const on_the_next = "6: Tue 2 Mar 16:00 to 22:00"
+
+test "each search for reasons has its own openers" {
+  for (text, expected) in [
+    ("{evening} due to 2 units.", on_the_day),
+    ("{evening} after 2 units tripped.", "“2” isn't a time or a date."),
+    ("{evening} after repeated breakdowns.", on_the_day),
+    ("{evening} to replenish the reserves for some days.", on_the_day),
+    ("{evening} to allow repairs to 2 units.", "“2” isn't a time or a date."),
+    ("After 16:00 on Tuesday Stage 6 until 22:00.", on_the_next),
+    ("Loadshedding update for Tuesday - {evening}.", on_the_next),
+    ("Update for Tuesday:\n{evening}.", on_the_next),
+  ] {
+    expect (text, on_monday(text).read_as()) == (text, [expected])
+  }
+}
+
+test "each search for reasons has its own ends" {
+  for (text, expected) in [
+    ("After the storm on Sunday the outlook for Tuesday:\n{evening}.", on_the_next),
+    ("Due to repairs from Wednesday:\n{evening}.", on_the_day),
+    ("Stage 6 on Tuesday due to a fault at 14:00.", other_news),
+    ("Stage 6 because repairs until Friday were needed.", "6: Mon 1 Mar 11:00 to Sat 6 Mar 00:00"),
+    ("{evening} due to power from 2 units.", on_the_day),
+    ("{evening} due to power on some days.", on_the_day),
+    ("{evening} due to power from Koeberg on some days.", "It isn't clear which days it's for."),
+    ("On Tuesday due to broken units, Stage 6.", "6: Tue 2 Mar 00:00 to Wed 00:00"),
+    ("On Tuesday due to power from broken units, Stage 6.", other_news),
+    ("{evening} due to repairs: Thursday.", on_the_day),
+    ("{evening} due to repairs: hospitals.", "The word “hospitals” isn't understood here."),
+    ("{evening} due to repairs daily at hospitals.", "The word “hospitals” isn't understood here."),
+  ] {
+    expect (text, on_monday(text).read_as()) == (text, [expected])
   }
 }

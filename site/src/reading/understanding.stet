@@ -4,7 +4,7 @@
 import unicode
 import ./clause
 import ./reasons
-import ./tokens { Term, is_a_when, is_stage, is_time }
+import ./tokens { Parsed, Term, is_a_when, is_stage, is_time }
 import ./words/dictionary { look_up, max_phrase_words }
 import ./words/kinds { Kind, Link, Token }
 
@@ -15,13 +15,14 @@ data Word { text: Text, token: Token, kind: Kind, is_headed: Bool }
 data Part { words: List<Word>, stage_at: Size?, is_daily: Bool }
 
 // Returns each such word once. The first `headed` of the sentence's tokens are a heading's.
-pub fn unknown_words(terms: [Term], headed: Size) -> List<Text> {
+pub fn unknown_words(sentence: Parsed, headed: Size) -> List<Text> {
+  terms = sentence.terms
   (is_daily, has_stage) = (terms.any(it => it.token == :daily), terms.any(it => is_stage(it.token)))
   if not has_stage and not is_daily { return [] }
 
   // In a sentence that suspends nothing, the words before the first stage may say anything.
   var is_counting = not has_stage or terms.any(it => it.token == :stage(0)), unknown = Set<Text>()
-  for words in clauses(terms, headed) {
+  for words in clauses(sentence, headed) {
     part = Part { stage_at: words.find_where(it => is_stage(it.token)), words, is_daily }
     for at, word in part.words {
       if is_stage(word.token) { is_counting = true }
@@ -33,8 +34,9 @@ pub fn unknown_words(terms: [Term], headed: Size) -> List<Text> {
 }
 
 // Returns the words of each stage's clause, without the likes of "on" and "the".
-fn clauses(terms: [Term], headed: Size) -> List<List<Word>> {
-  (meanings, is_in_reason) = (meanings_of(terms), reasons.mark(terms))
+fn clauses(sentence: Parsed, headed: Size) -> List<List<Word>> {
+  terms = sentence.terms
+  (meanings, is_in_reason) = (meanings_of(terms), reasons.free_words(sentence))
   var found = List<List<Word>>(), at = 0
   while at < terms.size {
     end = at + size_of_clause(meanings[at..])
