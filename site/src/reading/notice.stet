@@ -2,12 +2,15 @@
 // or says when one applies, is either read whole or reported, and is never passed over.
 import ../rules/clock { forever, midnight, minutes_a_day }
 import ../rules/spans { Span }
-import ../rules/timeline { Announcement, Stage }
+import ../rules/timeline { Announcement }
 import ./clause { Clause, Point, Unclear }
 import ./dates { DayName }
-import ./heading { Heading, Section, Sentence }
+import ./heading { Heading }
+import ./layers
 import ./pattern { max_repeats }
 import ./reasons { without_reasons }
+import ./sections { Section, Sentence }
+import ./statement { Statement }
 import ./tokens { is_stage, is_time }
 import ./words/kinds { Token }
 
@@ -18,78 +21,12 @@ const max_lateness = 6 * 60
 const mend_heading =
   "Put one day alone on the heading's line, or remove that line if it's no heading."
 
-// A stage for a period, which comes round on `days` days in a row. The days after the first have
-// the times of `repeated_as`, which is the period as it's cut or stretched to fit its pattern.
-// It gives way to its notice's other periods if it's one that "continues" or "remains".
-pub data Statement {
-  stage: Stage,
-  span: Span,
-  days: Size = 1,
-  repeated_as: Span? = none,
-  starts_at_issue: Bool = false,
-  gives_way: Bool = false,
-  sentence: Text = "",
-}
-
-// Returns the hours that come round each day, as they fall on the first.
-pub fn Statement.hours(self) -> Span { @repeated_as else @span }
-
-// Returns the period on each of its days.
-pub fn Statement.spans(self) -> List<Span> {
-  hours = @hours()
-  List.filled_by(@days, day => {
-    shift = day * minutes_a_day
-    if day == 0 { @span } else { Span { from: hours.from + shift, to: hours.to + shift } }
-  })
-}
-
 pub data Unread { sentence: Text, reason: Text }
 
 pub data Reading { statements: List<Statement> = [], unread: List<Unread> = [] }
 
 pub fn Reading.announcements(self, issued: Int) -> List<Announcement> {
-  in_layers(@statements)
-    .flat_map(it => it.spans().map(span => Announcement { span, stage: it.stage, issued }))
-}
-
-// The later in the list wins, so those that give way come first, each before any that it contains.
-pub fn in_layers(statements: [Statement]) -> List<Statement> {
-  beneath = statements.filter(it => it.gives_way).sorted_by(it => (it.span.from, -it.span.to))
-  beneath + statements.filter(it => not it.gives_way)
-}
-
-// Flags each period whose stage never applies because of the notice's others, and takes it out.
-fn Reading.flag_wiped_out(edit self, issued: Int) {
-  if @statements.size < 2 { return }
-
-  // The stage only changes where a period starts or ends, so lay the periods down over those edges.
-  announced = @announcements(issued)
-  edges = Set.of(announced.flat_map(it => [it.span.from, it.span.to])).keys().sorted()
-  var stages = List<Stage?>.filled(edges.size, none)
-  for it in announced {
-    (first, end) = edges_in(it.span, edges)
-    stages[first..end].fill(it.stage)
-  }
-
-  for it in replace(edit @statements, []) {
-    ranges = it.spans().map(span => edges_in(span, edges))
-    if ranges.any(((first, end)) => stages[first..end].has(it.stage)) {
-      @statements.push(it)
-      continue
-    }
-
-    reason = "The rest of the notice overrides all of {clock.span_text(it.span)}."
-    if edit @unread.last() is some(last) and last.sentence == it.sentence {
-      last.reason.add(" {reason}")
-    } else {
-      @unread.push(Unread { sentence: it.sentence, reason })
-    }
-  }
-}
-
-// Returns the range of the sorted edges that lie in the span.
-fn edges_in(span: Span, edges: [Int]) -> (Int, Int) {
-  (edges.partition_point(it => it < span.from), edges.partition_point(it => it < span.to))
+  layers.announcements(@statements, issued)
 }
 
 // `day` is the one that's being talked about, which a time with no day of its own falls on.
@@ -113,19 +50,28 @@ type Reader {
 // Words such as "today" and "Monday" count from when the notice was issued.
 pub fn read(text: Str, issued: Int) -> Reading {
   var reader = Reader { issued, day: clock.day_of(issued) }, unread = List<Unread>()
-  sections = heading.sections(text)
-  for at, section in sections {
+  all = sections.split(text)
+  for at, section in all {
     found = reader.read_section(section)
-    if reader.heading_flaw(section, found, sections[at + 1..]) is some(reason) {
+    if reader.heading_flaw(section, found, all[at + 1..]) is some(reason) {
       unread.push(Unread { sentence: section.sentences[0].text, reason })
     }
 
     unread.extend(found)
   }
 
-  var reading = Reading { statements: reader.statements, unread }
-  reading.flag_wiped_out(issued)
-  reading
+  for it in layers.remove_wiped_out(edit reader.statements) { flag_wiped_out(it, edit unread) }
+  Reading { statements: reader.statements, unread }
+}
+
+// A sentence has one flag for all of its periods that are wiped out.
+fn flag_wiped_out(period: Statement, edit unread: List<Unread>) {
+  reason = "The rest of the notice overrides all of {clock.span_text(period.span)}."
+  if edit unread.last() is some(last) and last.sentence == period.sentence {
+    last.reason.add(" {reason}")
+  } else {
+    unread.push(Unread { sentence: period.sentence, reason })
+  }
 }
 
 // Returns the sentences that it couldn't read.

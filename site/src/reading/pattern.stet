@@ -2,7 +2,8 @@
 import ../rules/clock { forever, midnight, minutes_a_day, span_text }
 import ../rules/spans { Span }
 import ./clause { Unclear }
-import ./notice { Statement }
+import ./layers { in_layers }
+import ./statement { Statement }
 
 // A daily pattern is followed for this long at most. After that, the stage is unknown.
 pub const max_repeats = 62
@@ -30,10 +31,10 @@ pub fn hours_of(period: Statement, window: Span) -> Span {
 
 // Fails if repeating the members up to `last_day` would lose a period, or be a guess at its hours.
 pub fn check(periods: [Statement], window: Span, last_day: Int?, issued: Int) {
-  layers = notice.in_layers(periods.filter(it => reaches(it, window)))
-  members = layers.filter(it => is_member(it, window))
-  for at, it in layers {
-    (beneath, above) = (layers[..at], layers[at + 1..])
+  stack = in_layers(periods.filter(it => reaches(it, window)))
+  members = stack.filter(it => is_member(it, window))
+  for at, it in stack {
+    (beneath, above) = (stack[..at], stack[at + 1..])
     if not is_member(it, window) {
       if not lasts_through(it, last_day) {
         fail doubt(it, "reaches into the 24 hours that are repeated, but has its own end")

@@ -1,5 +1,6 @@
 // Shows how a notice was understood, so that it can be checked against the notice's own words.
-import ../reading/notice { Reading, Statement }
+import ../reading/notice { Reading }
+import ../reading/statement { Statement }
 import ../rules/clock
 import ../rules/spans { Span }
 import ./lanes { stage_shade, stage_text }
