@@ -7,6 +7,10 @@ import ./reasons { without_reasons }
 import ./tokens { is_filler, is_stage, is_time }
 import ./words/kinds { Token }
 
+// Wherever a heading stops a line from being read, the flag ends with how to mend it.
+pub const mend_heading =
+  "Put one day alone on the heading's line, or remove that line if it's no heading."
+
 // `days` has each day that it names, and `numbers` each bare day of the month, such as the 2 in
 // "2 - 4 March". It's in doubt if it may cover other days, and `is_guess` if it may be no heading.
 // `is_this_week` is for a title such as "Outlook for the week", which names no day.

@@ -6,9 +6,11 @@ import ../rules/timeline { Stage }
 // A stage for a period, which comes round on `days` days in a row. The days after the first have
 // the times of `repeated_as`, which is the period as it's cut or stretched to fit its pattern.
 // It gives way to its notice's other periods if it's one that "continues" or "remains".
+// `free_from` is where it would have started if it had given no start.
 pub data Statement {
   stage: Stage,
   span: Span,
+  free_from: Int,
   days: Size = 1,
   repeated_as: Span? = none,
   starts_at_issue: Bool = false,
