@@ -1,25 +1,97 @@
-// Works out what a daily pattern repeats. A `window` is the 24 hours that end with its last period.
+// Reads a sentence that says "daily", and repeats its periods.
+// A `window` is the 24 hours that end with the pattern's last period.
 import ../rules/clock { forever, midnight, minutes_a_day, span_text }
 import ../rules/spans { Span }
 import ./clause { Unclear }
+import ./context { Context }
+import ./dates { DayName }
+import ./heading
 import ./layers { in_layers }
+import ./placing
+import ./reasons { without_reasons }
 import ./statement { Statement }
+import ./words/kinds { Token }
 
 // A daily pattern is followed for this long at most. After that, the stage is unknown.
 pub const max_repeats = 62
 
+// "Daily" repeats the stages in its own sentence. If there are none, as in "This pattern will be
+// repeated daily", it repeats the 24 hours that end with the period before it.
+pub fn add(edit context: Context, sentence: [Token]) {
+  (rest, last_day) = split_off_last_day(sentence)
+  first = context.statements.size
+  for part in clause.read_all(rest, is_daily: true) { placing.add(edit context, part) }
+  if first == context.statements.size {
+    has_limit = rest.any(it => it is :doubt(_) | :day(_, _))
+      or without_reasons(rest, :own_hints).any(it => it is :number(_) | :hint(:some_days))
+    is_other_news =
+      rest.any(it => it is :other | :hint(:news)) and not heading.is_about_stages(rest)
+    reason = "It isn't clear what's repeated, or when."
+    if has_limit or is_other_news { fail Unclear { reason } }
+    if context.end_to_follow() is none { fail context.nothing_before(reason) }
+    return repeat(edit context, 0, last_24_hours(context), last_day)
+  }
+
+  window = last_24_hours(context)
+  if not context.statements[first..].all(it => window.contains(it.span)) { fail too_long }
+  repeat(edit context, first, window, last_day)
+}
+
+const too_long = Unclear { reason: "What's repeated daily has to fit in 24 hours." }
+
+// Takes "until Friday" or "until further notice" out of a sentence about a daily pattern.
+fn split_off_last_day(sentence: [Token]) -> (List<Token>, DayName?) {
+  for at in reverse 0..sentence.size {
+    match sentence[at..] {
+      [:until, :day(_, _), :time(_), ..] => {}
+      [:until, :day(name, _), ..] => return (sentence[..at] + sentence[at + 2..], name)
+      else => {}
+    }
+  }
+
+  (sentence.filter(token => token != :further_notice), none)
+}
+
+fn last_24_hours(context: Context) -> Span {
+  end = context.end_to_follow() else fail too_long
+  Span { from: end - minutes_a_day, to: end }
+}
+
+// Repeats what the statements from `first` on announce for the window.
+fn repeat(edit context: Context, first: Size, window: Span, last_day: DayName?) {
+  // A weekday counts from the first whole period, whose day doesn't depend on the time of issue.
+  members = context.statements[first..].filter(it => is_member(it, window))
+  last = members.last() else fail too_long
+  whole = members.first_where(it => not is_refitted(it, window)) else last
+  first_day = clock.day_of(whole.span.from)
+  until = last_day.map(name => context.resolve(name, first_day))
+  if until is some(day) and day < first_day { fail Unclear { reason: "It ends before it starts." } }
+  check(context.statements[first..], window, until, context.issued)
+
+  var ended = 0
+  for edit it in context.statements[first..] {
+    if not is_member(it, window) { continue }
+    hours = hours_of(it, window)
+    wanted = until.map(day => day - clock.day_of(hours.from) + 1) else max_repeats
+    (it.days, it.repeated_as) = (wanted.clamp(1, max_repeats), hours)
+    ended = max(ended, hours.to + (it.days - 1) * minutes_a_day)
+  }
+
+  context.ending = if until is none { :endless } else { :at(ended) }
+}
+
 // Whether the period ends in the window, and isn't part of an earlier pattern.
-pub fn is_member(period: Statement, window: Span) -> Bool {
+fn is_member(period: Statement, window: Span) -> Bool {
   period.days == 1 and window.from < period.span.to <= window.to
 }
 
 // Whether a member has to be cut or stretched, to start where the window does.
-pub fn is_refitted(period: Statement, window: Span) -> Bool {
+fn is_refitted(period: Statement, window: Span) -> Bool {
   period.starts_at_issue or period.span.from < window.from
 }
 
 // Returns the hours that a member is repeated for.
-pub fn hours_of(period: Statement, window: Span) -> Span {
+fn hours_of(period: Statement, window: Span) -> Span {
   require is_member(period, window)
 
   if is_refitted(period, window) {
@@ -30,7 +102,7 @@ pub fn hours_of(period: Statement, window: Span) -> Span {
 }
 
 // Fails if repeating the members up to `last_day` would lose a period, or be a guess at its hours.
-pub fn check(periods: [Statement], window: Span, last_day: Int?, issued: Int) {
+fn check(periods: [Statement], window: Span, last_day: Int?, issued: Int) {
   stack = in_layers(periods.filter(it => reaches(it, window)))
   members = stack.filter(it => is_member(it, window))
   for at, it in stack {
