@@ -32,6 +32,24 @@ pub data Clause {
   is_daily: Bool = false,
 }
 
+pub fn Clause.has_end(self) -> Bool { @end.is_given() or @is_until_further_notice }
+
+// What settles whether a period is open, and so lasts until its notice's next one. placing.stet
+// goes by this, and understanding.stet asks it too, since "all day" or "onwards" is understood only
+// if the period will be placed that way.
+pub data Bounds {
+  has_time: Bool,
+  says_from: Bool,
+  starts_now: Bool,
+  follows_on: Bool,
+  has_end: Bool,
+}
+
+// A period that's given only a day isn't open, since it ends with that day.
+pub fn Bounds.is_open(self) -> Bool {
+  (@has_time or @says_from or @starts_now or @follows_on) and not @has_end
+}
+
 // Returns a clause for each stage in the sentence.
 pub fn read_all(sentence: [Token], is_daily: Bool = false) -> List<Clause> {
   var clauses = List<Clause>(), rest = without_old_stage(sentence)

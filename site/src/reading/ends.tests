@@ -113,3 +113,14 @@ test "a suspension that's said to remain until a time ends then" {
     "Loadshedding will be suspended from 12:00 and will remain suspended until 16:00."
   ).outcome() == ["0: Mon 1 Mar 12:00 to 16:00", "14 runs, 3178 L"]
 }
+
+test "“onwards” is understood just where a period is placed as open" {
+  for (times, is_open) in [
+    ("at 16:00", true), ("from Tuesday", true), ("now", true), ("immediately", true),
+    ("on Tuesday", false), ("now on Tuesday", false), ("from 16:00 until 22:00", false),
+  ] {
+    ends = on_monday("Stage 6 {times}.").reading().statements.map(it => it.span.to)
+    expect (times, ends == [forever]) == (times, is_open)
+    expect (times, on_monday("Stage 6 {times} onwards.").flags() == []) == (times, is_open)
+  }
+}

@@ -1,7 +1,7 @@
 // Gives a clause its start and its end, from its own words and from what came before it.
 import ../rules/clock { forever, midnight, minutes_a_day }
 import ../rules/spans { Span }
-import ./clause { Clause, Point, Unclear }
+import ./clause { Bounds, Clause, Point, Unclear }
 import ./context { Context }
 import ./dates { DayName }
 import ./heading { mend_heading }
@@ -25,7 +25,7 @@ pub fn add(edit context: Context, part: Clause) {
     free_from: context.free_from(),
   }
 
-  context.add_period(period, end_of(context, part, period.span.from) is none)
+  context.add_period(period, is_open(context, part))
 }
 
 // In "suspended from 12:00, and will remain suspended until 16:00", the second clause only gives
@@ -47,7 +47,7 @@ fn end_last(edit context: Context, part: Clause, own_start: Int?) {
 // periods before it under its heading.
 fn span_of(context: Context, part: Clause, start: Int?, above: [Statement]) -> Span {
   from = start else context.issued
-  to = end_of(context, part, from) else forever
+  to = end_of(context, part, from)
   if to <= from {
     reason = "It ends before it starts."
     fail if context.is_under_later_day() and part.start.day is none {
@@ -74,12 +74,36 @@ fn span_of(context: Context, part: Clause, start: Int?, above: [Statement]) -> S
   Span { from, to }
 }
 
+// Returns `forever` if the period is open, or lasts until further notice.
+fn end_of(context: Context, part: Clause, from: Int) -> Int {
+  if part.end.day is some(name) {
+    to = midnight(context.resolve(name, clock.day_of(from))) + (part.end.time else minutes_a_day)
+    return if to <= from and name is :weekday(_) { to + 7 * minutes_a_day } else { to }
+  }
+
+  if part.end.time is some(time) { return from + clock.minute_of_day(time - from - 1) + 1 }
+  if part.is_until_further_notice or is_open(context, part) { return forever }
+  midnight(clock.day_of(from) + 1)
+}
+
+// `Part.is_open`, in understanding.stet, asks the same of a clause's bare words.
+fn is_open(context: Context, part: Clause) -> Bool {
+  is_from_heading = context.heading?.says_from == true and not part.start.is_given()
+  Bounds {
+    has_time: part.start.time is not none,
+    says_from: part.says_from or is_from_heading,
+    starts_now: starts_now(context, part),
+    follows_on: part.follows_on,
+    has_end: part.has_end(),
+  }.is_open()
+}
+
 // Whether a period with no start, which was read as ending at `to`, would end by the start of the
 // one above if that weren't there. A weekday could be a week out, so that's tried for each above.
 fn could_come_earlier(context: Context, part: Clause, to: Int, above: [Statement]) -> Bool {
   if part.start.is_given() or part.follows_on or not part.end.is_given() { return false }
   tried = if part.end.day is some(:weekday(_)) { above } else { above.last_items(1) }
-  tried.any(it => (end_of(context, part, it.free_from) else forever) <= it.span.from < to)
+  tried.any(it => end_of(context, part, it.free_from) <= it.span.from < to)
 }
 
 // Whether the words that were read as `to` also fit a time shortly before the notice's own.
@@ -103,34 +127,26 @@ fn start_of(context: Context, part: Clause) -> Int? {
 
   if part.start.time is some(time) { return place_start(context, time, part) }
   if starts_now(context, part) and not part.follows_on { return none }
+  ended = context.end_to_follow()
   if part.follows_on {
-    return context.end_to_follow()
-      else fail context.nothing_before("It isn't clear what it follows.")
+    return ended else fail context.nothing_before("It isn't clear what it follows.")
   }
 
   day = current_day(context, part)
-  has_end = part.end.is_given() or part.is_until_further_notice
-  if not has_end and (context.heading is none or context.end_to_follow() is not none) {
+  if not part.has_end() and (context.heading is none or ended is not none) {
     fail Unclear { reason: "It doesn't say when." }
   }
 
   is_later = context.is_under_later_day()
   if context.heading?.is_part_of_day == true
-      and context.end_to_follow() is none
-      and (is_later or not has_end) {
+      and ended is none
+      and (is_later or not part.has_end()) {
     fail Unclear {
       reason: "It needs a time, since its heading is for part of a day. {mend_heading}",
     }
   }
 
-  if not part.is_under_way {
-    return if context.end_to_follow() is none {
-      context.opening_of(day)
-    } else {
-      context.end_to_follow()
-    }
-  }
-
+  if not part.is_under_way { return ended else context.opening_of(day) }
   if is_later { midnight(day) } else { none }
 }
 
@@ -165,16 +181,9 @@ fn start_on(context: Context, name: DayName, time: Int, part: Clause) -> Int {
 
 // A weekday after "thereafter" counts from the previous period's last day, or else its first.
 fn start_day(context: Context, name: DayName, part: Clause) -> Int {
-  previous = if context.end_to_follow() is some(ended) {
-    ended - 1
-  } else {
-    open_since(context) else context.issued
-  }
-
-  context.resolve(
-    name,
-    clock.day_of(if part.follows_on { max(previous, context.issued) } else { context.issued }),
-  )
+  previous = context.end_to_follow().map(it => it - 1) else open_since(context) else context.issued
+  earliest = if part.follows_on { max(previous, context.issued) } else { context.issued }
+  context.resolve(name, clock.day_of(earliest))
 }
 
 // Returns the start that the previous period gave, if it gave no end and no heading has come since.
@@ -235,7 +244,7 @@ fn place_start(context: Context, time: Int, part: Clause) -> Int {
 
 // Chooses between a start that went by much earlier today, and the same time tomorrow.
 fn place_past_start(context: Context, start: Int, part: Clause) -> Int {
-  end = end_of(context, part, start) else forever
+  end = end_of(context, part, start)
   is_short = end <= start + minutes_a_day
   is_tomorrow_nearer = context.issued - start > minutes_a_day / 2
   if context.heading is some(heading) {
@@ -251,21 +260,6 @@ fn place_past_start(context: Context, start: Int, part: Clause) -> Int {
   if is_short and end > context.issued { return start }
   reason = "{clock.time_text(start)} has gone by, so it could be today's or tomorrow's."
   fail if context.heading is none { Unclear { reason } } else { at_odds(reason) }
-}
-
-// Returns none if the clause gives no end.
-fn end_of(context: Context, part: Clause, from: Int) -> Int? {
-  if part.end.day is some(name) {
-    to = midnight(context.resolve(name, clock.day_of(from))) + (part.end.time else minutes_a_day)
-    return if to <= from and name is :weekday(_) { to + 7 * minutes_a_day } else { to }
-  }
-
-  if part.end.time is some(time) { return from + clock.minute_of_day(time - from - 1) + 1 }
-  if part.is_until_further_notice { return forever }
-  has_start =
-    part.start.time is not none or part.says_from or starts_now(context, part) or part.follows_on
-  is_from_heading = context.heading?.says_from == true and not part.start.is_given()
-  if has_start or is_from_heading { none } else { midnight(clock.day_of(from) + 1) }
 }
 
 // For a line whose start doesn't agree with the day that its heading gives.

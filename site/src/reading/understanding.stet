@@ -2,7 +2,7 @@
 // if the page acts on it, or if, just where it stands, it can't change the stage, its times or whom
 // it's for.
 import unicode
-import ./clause
+import ./clause { Bounds }
 import ./reasons
 import ./tokens { Parsed, Term, is_a_when, is_stage, is_time }
 import ./words/dictionary { look_up, max_phrase_words }
@@ -254,7 +254,7 @@ fn Part.fits_times(self, at: Size) -> Bool {
 // A lone day is read as that day alone, and a time after "until" as the end.
 fn Part.can_start(self, at: Size) -> Bool {
   is_before_from = @words.get(at + 1)?.token == :from
-  (@is_open() or @has_end()) and (is_before_from or not @is_at_end(at))
+  (@is_open() or @has(:until)) and (is_before_from or not @is_at_end(at))
 }
 
 fn Part.suspends(self) -> Bool { @stage_at is some(at) and @words[at].token == :stage(0) }
@@ -275,16 +275,19 @@ fn Part.is_at_end(self, at: Size) -> Bool {
   @words[..at].last_where(it => it.token is :from | :until)?.token == :until
 }
 
-fn Part.has_end(self) -> Bool { @words.any(it => it.token == :until) }
+fn Part.has(self, token: Token) -> Bool { @words.any(it => it.token == token) }
 
-// Whether it's read as having a start and no end.
+// Whether it's read as having a start and no end. This goes by its words alone, as they come before
+// it's read, while `placing.is_open` also knows its dates and a heading on an earlier line.
 fn Part.is_open(self) -> Bool {
   has_day = @words.any(it => it.token is :day(_, _) | :of_day(_, _))
-  has_start = @words.any(
-    it => it.token is :time(_) | :from | :thereafter | :at_once
-      or (it.token == :now and not has_day)
-  )
-  has_start and not @has_end()
+  Bounds {
+    has_time: @words.any(it => is_time(it.token)),
+    says_from: @has(:from),
+    starts_now: @has(:at_once) or (@has(:now) and not has_day),
+    follows_on: @has(:thereafter),
+    has_end: @has(:until),
+  }.is_open()
 }
 
 // Whether it gives its hours, and no more than one day.
