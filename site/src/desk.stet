@@ -4,7 +4,7 @@ import ./reading/notice
 import ./rules/diesel { Delivery, Diesel, TankReading, Time }
 import ./rules/fuel { Litres }
 import ./rules/rotation { Rotation }
-import ./rules/sheet { DayCount, FirstDay, Generator, Setup }
+import ./rules/setup { DayCount, FirstDay, Generator, Setup }
 import ./rules/supplier { Supplier }
 import ./rules/timeline { Announcement, Stage, stage_at }
 

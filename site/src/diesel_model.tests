@@ -7,7 +7,8 @@ import ./rules/diesel { Delivery, Diesel, TankReading }
 import ./rules/fuel { LitresAnHour, Tank }
 import ./rules/helpers { march, one_of }
 import ./rules/rotation { Rotation, Slot }
-import ./rules/sheet { Generator, Setup, Sheet }
+import ./rules/setup { Generator, Setup }
+import ./rules/sheet { Sheet }
 import ./rules/spans { Span }
 import ./rules/supplier { Supplier }
 import ./rules/timeline { Announcement }

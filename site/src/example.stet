@@ -2,7 +2,7 @@
 import ./desk { Desk, Notice }
 import ./rules/clock
 import ./rules/fuel { Tank }
-import ./rules/sheet { Generator }
+import ./rules/setup { Generator }
 
 // How far round the 16 areas each stage is from the first.
 const stage_offsets = [0, 8, 12, 4, 1, 10, 13, 6]

@@ -3,7 +3,8 @@ import csv
 import ./comparison { Comparison, change_text, verdict_text }
 import ./rows { Row, litres_text }
 import ./rules/clock
-import ./rules/sheet { Setup, Sheet }
+import ./rules/setup { Setup }
+import ./rules/sheet { Sheet }
 
 // "Area 7, Mon 1 Mar to Sun 7 Mar 2027"
 pub fn title(setup: Setup) -> Text {

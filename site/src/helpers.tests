@@ -8,7 +8,7 @@ import ./rules/clock
 import ./rules/diesel { TankReading }
 import ./rules/fuel { Tank }
 import ./rules/helpers { at, march }
-import ./rules/sheet { Generator }
+import ./rules/setup { Generator }
 
 // Each stage ends with an empty row, so that the rows go round the clock.
 pub const small_table = """

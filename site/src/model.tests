@@ -10,7 +10,8 @@ import ./rules/clock
 import ./rules/fuel { LitresAnHour, Tank }
 import ./rules/helpers { at, one_of }
 import ./rules/rotation { Rotation, Slot }
-import ./rules/sheet { Generator, Sheet }
+import ./rules/setup { Generator, Setup }
+import ./rules/sheet { Sheet }
 import ./rules/spans { Span }
 import ./warnings
 
@@ -98,7 +99,7 @@ fn Site.desk(self) -> Desk {
 
 fn Site.sheet(self) -> Sheet {
   entered = @desk()
-  setup = sheet.Setup {
+  setup = Setup {
     area: 7,
     includes_lower: @includes_lower,
     generator: @generator,

@@ -5,7 +5,7 @@ import ./helpers { week_desk }
 import ./reading/table
 import ./rules/diesel { Delivery, Diesel, TankReading }
 import ./rules/helpers as times { march }
-import ./rules/sheet { Generator }
+import ./rules/setup { Generator }
 import ./rules/supplier { Supplier }
 import ./warnings
 

@@ -11,7 +11,8 @@ import ./rules/clock
 import ./rules/diesel { Delivery, TankReading, Time }
 import ./rules/fuel { Litres, LitresAnHour, Tank }
 import ./rules/runs { CoolDownMinutes, JoinMinutes, WarmUpMinutes }
-import ./rules/sheet { DayCount, FirstDay, Generator, Sheet }
+import ./rules/setup { DayCount, FirstDay, Generator }
+import ./rules/sheet { Sheet }
 import ./rules/supplier { Supplier }
 import ./warnings
 

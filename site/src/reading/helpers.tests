@@ -5,7 +5,8 @@ import ../desk { Desk }
 import ../helpers as site { week_desk }
 import ../rules/clock
 import ../rules/helpers as times { at, march, one_of }
-import ../rules/sheet { DayCount, Sheet }
+import ../rules/setup { DayCount }
+import ../rules/sheet { Sheet }
 import ../rules/timeline
 import ./notice { Reading }
 import ./table

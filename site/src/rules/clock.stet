@@ -1,6 +1,6 @@
 // Dates and times in South Africa, which keeps UTC+2 all year. A time is a count of minutes, and a
 // day is a count of days, both from the start of 1970 there.
-import time { Date, TimeOfDay }
+import time { Date, DayNumber, TimeOfDay }
 import ./spans { Span }
 
 pub const minutes_a_day = 1440
@@ -30,6 +30,13 @@ pub fn minute_of_day(minute: Int) -> MinuteOfDay { minute.floor_mod(minutes_a_da
 pub fn midnight(day: Int) -> Int { day * minutes_a_day }
 
 pub fn whole_day(day: Int) -> Span { Span { from: midnight(day), to: midnight(day + 1) } }
+
+pub fn days_from(first: Int, count: Size) -> List<DayNumber> {
+  require -1 <= first and first + count < 200_000
+  claim result.size == count and every i in 0..count { result[i] == first + i }
+
+  List.filled_by(count, i => first + i)
+}
 
 // Day 0 was a Thursday.
 pub fn weekday_of(day: Int) -> Weekday { (day + 3).floor_mod(7) + 1 }

@@ -1,73 +1,23 @@
 // The whole pipeline, from a table and announcements to a run sheet.
-import json { Json }
 import time { DayNumber }
 import ./clock
 import ./course { Course }
 import ./diesel { Diesel }
 import ./fills { Track }
-import ./fuel { Fueling, LitresAnHour, Tank }
+import ./fuel { Fueling }
 import ./gaps { is_unlisted }
+import ./grid { grid_for, is_off }
 import ./orders { Plan, has_order_at }
 import ./outages { is_shed }
-import ./rotation { DatedSlot, Rotation, Slot, falls_on }
-import ./runs { CoolDownMinutes, JoinMinutes, WarmUpMinutes }
+import ./rotation { DatedSlot, Rotation, falls_on }
+import ./runs
+import ./setup { Generator, Setup, is_served_at }
 import ./spans { Span, are_apart, covers }
 import ./supplier { Supplier }
 import ./timeline { Announcement, Stretch, stage_at }
 
-// A day in the years 2000 to 2099.
-pub type FirstDay = Int where 10_957 <= it <= 47_481
-pub type DayCount = Int where 1 <= it <= 31
-
 pub const max_reading_days = 31
 const days_followed_after = 14
-
-pub data Generator {
-  rate: LitresAnHour,
-  tank: Tank,
-  join: JoinMinutes,
-  warm_up: WarmUpMinutes,
-  cool_down: CoolDownMinutes = 0,
-}
-
-Generator is Json
-
-// All that a sheet depends on, apart from the table and the notices.
-pub data Setup {
-  area: Int,
-  includes_lower: Bool,
-  generator: Generator,
-  first_day: FirstDay,
-  day_count: DayCount,
-}
-
-pub fn Setup.period(self) -> Span {
-  claim result.from == @first_day * 1440 and result.to - result.from == @day_count * 1440
-
-  Span { from: clock.midnight(@first_day), to: clock.midnight(@first_day + @day_count) }
-}
-
-// The period, with a day on each side of it.
-pub fn Setup.reach(self) -> Span {
-  claim result.from == @period().from - 1440 and result.to == @period().to + 1440
-
-  Span { from: clock.midnight(@first_day - 1), to: clock.midnight(@first_day + @day_count + 1) }
-}
-
-pub fn Setup.days(self) -> List<DayNumber> { days_from(@first_day, @day_count) }
-
-pub fn Setup.days_in_reach(self) -> List<DayNumber> {
-  claim result.size == @day_count + 2 and every i, day in result { day == @first_day - 1 + i }
-
-  days_from(@first_day - 1, @day_count + 2)
-}
-
-fn days_from(first: Int, count: Size) -> List<DayNumber> {
-  require -1 <= first and first + count < 200_000
-  claim result.size == count and every i in 0..count { result[i] == first + i }
-
-  List.filled_by(count, i => first + i)
-}
 
 // What's known of the time between the reading and the first day.
 pub type History = known | has_gaps | too_long
@@ -100,42 +50,6 @@ pub type Sheet {
     any run in @nearby_runs { run.contains(outage) }
   }
 
-// One run has the minute, with the warm-up before it and the cool-down after it.
-spec fn is_served_at(runs: [Span], minute: Int, generator: Generator) -> Bool {
-  any run in runs {
-    run.from <= minute - generator.warm_up and minute + generator.cool_down < run.to
-  }
-}
-
-// The minute is in this day's slot, which has been shed at some time since it started.
-spec fn has_begun(
-  slot: Slot,
-  day: Int,
-  announcements: [Announcement],
-  setup: Setup,
-  minute: Int,
-) -> Bool {
-  spec start = day * 1440 + slot.starts
-  minute < start + slot.minutes and any since: Int {
-    start <= since <= minute
-      and is_shed(slot.stage, stage_at(announcements, since), setup.includes_lower)
-  }
-}
-
-// Whether the table and the notices put the area off at this minute.
-pub spec fn is_off(
-  rotation: Rotation,
-  announcements: [Announcement],
-  setup: Setup,
-  minute: Int,
-) -> Bool {
-  any day: DayNumber {
-    any slot in rotation.slots {
-      falls_on(slot, setup.area, day) and has_begun(slot, day, announcements, setup, minute)
-    }
-  }
-}
-
 // No notice covers the minute, or its stage needs a list that the table lacks that day.
 spec fn is_blind(
   rotation: Rotation,
@@ -148,83 +62,6 @@ spec fn is_blind(
     day * 1440 <= minute < (day + 1) * 1440
       and is_unlisted(rotation, stage, day, setup.includes_lower)
   }
-}
-
-// The first two steps, which don't depend on the generator.
-data Grid { stretches: List<Stretch>, slots: List<DatedSlot>, outages: List<Span> }
-
-fn grid_for(
-  rotation: Rotation,
-  announcements: [Announcement],
-  setup: Setup,
-  first_day: Int,
-  day_count: Int,
-) -> Grid {
-  require 1 <= first_day and 1 <= day_count and first_day + day_count < 100_000
-  claim every minute in first_day * 1440..(first_day + day_count) * 1440 {
-    any part in result.stretches { part.span.has(minute) }
-  }
-
-  claim every part in result.stretches {
-    every minute in part.span.from..part.span.to { part.stage == stage_at(announcements, minute) }
-  }
-
-  claim are_apart(result.outages, 0)
-  claim every outage in result.outages { outage.to <= (first_day + day_count + 2) * 1440 }
-  claim every minute: Int {
-    if covers(result.outages, minute) { is_off(rotation, announcements, setup, minute) }
-  }
-
-  claim every minute in (first_day - 1) * 1440..(first_day + day_count + 1) * 1440 {
-    if is_off(rotation, announcements, setup, minute) { covers(result.outages, minute) }
-  }
-
-  // A run at the edge of these days may begin or end outside them, so look a day further each way.
-  // A slot that reaches into those days may start on the day before them, or end on the day after.
-  reach = Span {
-    from: clock.midnight(first_day - 1),
-    to: clock.midnight(first_day + day_count + 1),
-  }
-
-  days = days_from(first_day - 2, day_count + 3)
-  window = Span { from: reach.from - clock.minutes_a_day, to: reach.to + clock.minutes_a_day }
-  stretches = timeline.build(announcements, window)
-  slots = rotation.slots_for(setup.area, days).filter(slot => slot.span.overlaps(reach))
-  off = outages.find(slots, stretches, setup.includes_lower)
-  prove every day in first_day - 2..first_day + day_count + 1 { days[day - first_day + 2] == day }
-
-  prove every dated in slots { window.contains(dated.span) }
-  prove every outage in off { covers(off, outage.to - 1) }
-  prove every dated in slots {
-    every since in dated.span.from..dated.span.to {
-      every minute in since..dated.span.to {
-        if is_shed(dated.stage, stage_at(announcements, since), setup.includes_lower) {
-          covers(off, minute)
-        }
-      }
-    }
-  }
-
-  prove every dated in slots {
-    every part in stretches {
-      if part.span.overlaps(dated.span) {
-        stage_at(announcements, max(part.span.from, dated.span.from)) == part.stage
-      }
-    }
-  }
-
-  prove every minute: Int {
-    if covers(off, minute) {
-      any dated in slots {
-        minute < dated.span.to and any since: Int {
-          dated.span.from <= since <= minute
-            and is_shed(dated.stage, stage_at(announcements, since), setup.includes_lower)
-        }
-      }
-    }
-  }
-
-  Grid { stretches, slots, outages: off }
 }
 
 pub fn make(rotation: Rotation, announcements: [Announcement], setup: Setup) -> Sheet {
@@ -540,7 +377,7 @@ fn gaps_in(span: Span, stretches: [Stretch], rotation: Rotation, setup: Setup) -
   }
 
   first_day = clock.day_of(span.from)
-  days = days_from(first_day, clock.day_of(span.to - 1) + 1 - first_day)
+  days = clock.days_from(first_day, clock.day_of(span.to - 1) + 1 - first_day)
   unlisted = gaps.unlisted(stretches, days, rotation, setup.includes_lower)
   prove every day: DayNumber {
     if day * 1440 < span.to and span.from < (day + 1) * 1440 { days[day - first_day] == day }

@@ -1,3 +1,4 @@
+import ./fuel { Tank }
 import ./helpers { at, during }
 import ./rotation { Slot }
 import ./timeline { Stage }

@@ -3,7 +3,7 @@ import widgets/toasts
 import ../handout
 import ../rows { litres_text }
 import ../rules/clock { NearDate }
-import ../rules/sheet { Setup }
+import ../rules/setup { Setup }
 import ../state
 
 const day_counts = [1, 2, 3, 7, 14, 31]
