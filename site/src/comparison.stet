@@ -1,9 +1,9 @@
 // Puts into words what the newest notice did to the sheet.
 import ./desk { Notice }
 import ./rows { litres_text }
+import ./rules/blind_times { is_unlisted_at }
 import ./rules/changes { Change, Verdict }
 import ./rules/clock { duration_text }
-import ./rules/gaps
 import ./rules/orders { Plan }
 import ./rules/rotation { Rotation }
 import ./rules/sheet { Sheet }
@@ -67,7 +67,7 @@ fn compare(rotation: Rotation, before: Sheet, after: Sheet) -> Comparison {
   claim every change in result.changes {
     change.verdict != :dropped or every day in after.setup.days_in_reach() {
       every minute in change.run.from..change.run.to {
-        not gaps.is_gap(after.stretches, day, rotation, after.setup.includes_lower, minute)
+        not is_unlisted_at(after.stretches, day, rotation, after.setup.includes_lower, minute)
       }
     }
   }
@@ -76,7 +76,7 @@ fn compare(rotation: Rotation, before: Sheet, after: Sheet) -> Comparison {
   claim every change in result.changes {
     change.verdict != :in_doubt or any day in after.setup.days_in_reach() {
       any minute in change.run.from..change.run.to {
-        gaps.is_gap(after.stretches, day, rotation, after.setup.includes_lower, minute)
+        is_unlisted_at(after.stretches, day, rotation, after.setup.includes_lower, minute)
       }
     }
   }
@@ -85,10 +85,10 @@ fn compare(rotation: Rotation, before: Sheet, after: Sheet) -> Comparison {
   to_compare =
     after.nearby_runs.filter(run => run.overlaps(period) or before.runs.any(it => it.overlaps(run)))
   days = after.setup.days_in_reach()
-  unlisted = gaps.unlisted(after.stretches, days, rotation, after.setup.includes_lower)
-  prove every gap in unlisted {
+  unlisted = blind_times.unlisted(after.stretches, days, rotation, after.setup.includes_lower)
+  prove every span in unlisted {
     every run in before.runs {
-      not gap.overlaps(run) or spans.covers(unlisted, max(gap.from, run.from))
+      not span.overlaps(run) or spans.covers(unlisted, max(span.from, run.from))
     }
   }
 

@@ -309,27 +309,27 @@ test "as the clock goes on, a run that the sheet showed to be short still is" (s
   }
 }
 
-test "a gap is noted just when some time from the reading to the first day is one" (seed: u64) {
+test "the history is partly blind just when some time before the first day is" (seed: u64) {
   site = draw_site(seed)
   (long, from) = (site.long_sheet(), site.diesel.reading.at)
-  has_gap =
+  is_any_blind =
     (long.unknown + long.unlisted).any(it => max(it.from, from) < min(it.to, march("6 00:00")))
-  expect (site.sheet().fuel is :ordered(_, :has_gaps, _)) == has_gap
+  expect (site.sheet().fuel is :ordered(_, :partly_blind, _)) == is_any_blind
 }
 
-test "the blind times are a longer sheet's gaps, as far as this one looks" (seed: u64) {
+test "the blind times are a longer sheet's, as far as this one looks" (seed: u64) {
   site = draw_site(seed)
   (long, seen) = (site.long_sheet(), Span { from: march("6 00:00"), to: site.looks_until() })
   expect site.sheet().fuel is :ordered(_, _, blind)
     and blind == (long.unknown + long.unlisted).filter_map(it => it.within(seen))
 }
 
-test "the first gap past the sheet's days is warned of, unless its last minute is one" (seed: u64) {
+test "the first blind time past the sheet is warned of, unless it ends in one" (seed: u64) {
   site = draw_site(seed)
   long = site.long_sheet()
-  (gaps, until) = (long.unknown + long.unlisted, site.looks_until())
+  (blind, until) = (long.unknown + long.unlisted, site.looks_until())
   var first = site.sheet_ends() - 1
-  while first < until and not gaps.any(it => it.has(first)) { first += 1 }
+  while first < until and not blind.any(it => it.has(first)) { first += 1 }
   is_warned = site.sheet_ends() <= first < until and site.diesel.reading.at < until
   warning = "The diesel may not last: outages are unknown from {clock.moment_text(first)}."
   expect warnings.about_diesel(site.sheet()).filter(it => it.contains("may not last"))

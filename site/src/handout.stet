@@ -1,4 +1,5 @@
-// The sheet as text to send to the shift, and as a spreadsheet. Both keep its gaps and warnings.
+// The sheet as text to send to the shift, and as a spreadsheet. Both keep its blind times and its
+// warnings.
 import csv
 import ./comparison { Comparison, change_text, verdict_text }
 import ./rows { Row, litres_text }

@@ -352,7 +352,7 @@ fn expect_the_models_changes(site: Site) {
   (outages, unlisted) = (spans_of(site.off_cut_a_day_out()), spans_of(site.unlisted_nearby()))
   for change in compared.changes.filter(it => it.verdict == :dropped) {
     expect not outages.any(outage => share_a_minute(outage, change.run))
-    expect not unlisted.any(gap => share_a_minute(gap, change.run))
+    expect not unlisted.any(it => share_a_minute(it, change.run))
   }
 
   // Beyond its ends, the sheet may have only part of a run, as the first test allows.
@@ -373,7 +373,7 @@ fn expect_the_models_changes(site: Site) {
 
   for run in before {
     if not everywhere.any(it => share_a_minute(it, run)) {
-      is_unlisted = unlisted.any(gap => share_a_minute(gap, run))
+      is_unlisted = unlisted.any(it => share_a_minute(it, run))
       expected.push(Change { run, verdict: if is_unlisted { :in_doubt } else { :dropped } })
     }
   }

@@ -1,4 +1,4 @@
-// Puts a sheet into words, as one list in time order: its runs, its fuel and its gaps.
+// Puts a sheet into words, as one list in time order: its runs, its fuel and its blind times.
 import fields
 import ./rules/clock
 import ./rules/fuel { Fueling }
@@ -63,7 +63,7 @@ spec fn has_rows_for(rows: [Row], sheet: Sheet, index: Int) -> Bool {
     }
 }
 
-spec fn is_gap(row: Row, kind: Kind, span: Span) -> Bool {
+spec fn has_times(row: Row, kind: Kind, span: Span) -> Bool {
   (row.kind, row.from, row.to) == (kind, span.from, span.to)
 }
 
@@ -71,7 +71,7 @@ spec fn is_gap(row: Row, kind: Kind, span: Span) -> Bool {
 spec fn is_from_plan(row: Row, plan: Plan) -> Bool {
   (any arrival in plan.arrivals { is_delivery(row, arrival) })
     or (any order in plan.orders { is_order(row, order) })
-    or any short in plan.shorts { is_gap(row, :short, short.span) }
+    or any short in plan.shorts { has_times(row, :short, short.span) }
 }
 
 spec fn is_delivery(row: Row, arrival: Arrival) -> Bool {
@@ -80,7 +80,7 @@ spec fn is_delivery(row: Row, arrival: Arrival) -> Bool {
 }
 
 spec fn is_order(row: Row, order: Order) -> Bool {
-  is_gap(row, :order, order.fill) and row.litres == order.litres
+  has_times(row, :order, order.fill) and row.litres == order.litres
 }
 
 spec fn has_plan_rows(rows: [Row], plan: Plan) -> Bool {
@@ -91,29 +91,29 @@ spec fn has_plan_rows(rows: [Row], plan: Plan) -> Bool {
       any row in rows { is_order(row, order) }
     })
     and every short in plan.shorts {
-      any row in rows { is_gap(row, :short, short.span) }
+      any row in rows { has_times(row, :short, short.span) }
     }
 }
 
 spec fn is_from_sheet(row: Row, sheet: Sheet) -> Bool {
   match row.kind {
-    :unknown => any span in sheet.unknown { is_gap(row, :unknown, span) }
-    :unlisted => any span in sheet.unlisted { is_gap(row, :unlisted, span) }
+    :unknown => any span in sheet.unknown { has_times(row, :unknown, span) }
+    :unlisted => any span in sheet.unlisted { has_times(row, :unlisted, span) }
     :order | :delivery | :short => sheet.plan() is some(plan) and is_from_plan(row, plan)
     else => any index in 0..sheet.runs.size { is_for(row, row.kind, sheet, index) }
   }
 }
 
 pub fn list(sheet: Sheet) -> List<Row> {
-  // Every run, refuelling, order, delivery, Short and gap has its row.
+  // Every run, refuelling, order, delivery, Short and blind time has its row.
   claim if sheet.plan() is some(plan) { has_plan_rows(result, plan) }
   claim every index in 0..sheet.runs.size { has_rows_for(result, sheet, index) }
   claim every span in sheet.unknown {
-    any row in result { is_gap(row, :unknown, span) }
+    any row in result { has_times(row, :unknown, span) }
   }
 
   claim every span in sheet.unlisted {
-    any row in result { is_gap(row, :unlisted, span) }
+    any row in result { has_times(row, :unlisted, span) }
   }
 
   // No row is for anything else, and they're in time order.
@@ -126,12 +126,15 @@ pub fn list(sheet: Sheet) -> List<Row> {
 
   // This saves the prover a long search.
   prove every row in rows { is_from_sheet(row, sheet) }
-  for span in sheet.unknown { rows.push(gap_row(:unknown, span, "No stage is announced")) }
-  for span in sheet.unlisted {
-    rows.push(gap_row(:unlisted, span, "The table lacks rows for the stage or the day"))
+  for span in sheet.unknown {
+    rows.push(blind_row(:unknown, span, "No stage is announced"))
   }
 
-  // Neither the gaps nor the sort takes another row away.
+  for span in sheet.unlisted {
+    rows.push(blind_row(:unlisted, span, "The table lacks rows for the stage or the day"))
+  }
+
+  // Neither the blind times nor the sort takes another row away.
   prove every row in for_runs { rows.has(row) }
 
   // The sort is stable, so fuel that comes as a run starts stays just above that run.
@@ -243,7 +246,7 @@ pub fn short_text(short: Short, plan: Plan) -> Text {
   text
 }
 
-fn gap_row(kind: Kind, span: Span, what: Str) -> Row {
+fn blind_row(kind: Kind, span: Span, what: Str) -> Row {
   note = "{what} from {clock.span_text(span)}. "
     + "There may be outages that aren't listed, and one may run on past the end."
   Row { kind, from: span.from, to: span.to, note }

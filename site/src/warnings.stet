@@ -125,7 +125,7 @@ pub fn about_diesel(sheet: Sheet) -> List<Text> {
 
   match history {
     :known => {}
-    :has_gaps => found.push(
+    :partly_blind => found.push(
       "The level may be lower than shown, since some time since the reading is unknown "
         + "or not in the table."
     )

@@ -45,7 +45,7 @@ pub fn between(before: [Span], after: [Span], unlisted: [Span]) -> List<Change> 
 
   claim every change in result {
     if change.verdict is :dropped | :in_doubt {
-      (change.verdict == :in_doubt) == any gap in unlisted { gap.overlaps(change.run) }
+      (change.verdict == :in_doubt) == any span in unlisted { span.overlaps(change.run) }
     }
   }
 
@@ -56,7 +56,7 @@ pub fn between(before: [Span], after: [Span], unlisted: [Span]) -> List<Change> 
 
   for run in before {
     if after.any(it => it.overlaps(run)) { continue }
-    is_unlisted = unlisted.any(gap => gap.overlaps(run))
+    is_unlisted = unlisted.any(span => span.overlaps(run))
     found.push(Change { run, verdict: if is_unlisted { :in_doubt } else { :dropped } })
   }
 

@@ -1,11 +1,10 @@
 // The whole pipeline, from a table and announcements to a run sheet.
-import time { DayNumber }
+import ./blind_times { is_blind, is_unlisted }
 import ./clock
 import ./course { Course }
 import ./diesel { Diesel }
 import ./fills { Track }
 import ./fuel { Fueling }
-import ./gaps { is_unlisted }
 import ./grid { grid_for, is_off }
 import ./orders { Plan, has_order_at }
 import ./outages { is_shed }
@@ -20,7 +19,7 @@ pub const max_reading_days = 31
 const days_followed_after = 14
 
 // What's known of the time between the reading and the first day.
-pub type History = known | has_gaps | too_long
+pub type History = known | partly_blind | too_long
 
 // Without a reading there's a Fueling for each run, and with one there's a plan of orders.
 // `blind` is what's unknown or not in the table, from the first day until as far as the plan looks.
@@ -49,20 +48,6 @@ pub type Sheet {
   claim every outage in @outages {
     any run in @nearby_runs { run.contains(outage) }
   }
-
-// No notice covers the minute, or its stage needs a list that the table lacks that day.
-spec fn is_blind(
-  rotation: Rotation,
-  announcements: [Announcement],
-  setup: Setup,
-  minute: Int,
-) -> Bool {
-  spec stage = stage_at(announcements, minute)
-  stage is none or any day: DayNumber {
-    day * 1440 <= minute < (day + 1) * 1440
-      and is_unlisted(rotation, stage, day, setup.includes_lower)
-  }
-}
 
 pub fn make(rotation: Rotation, announcements: [Announcement], setup: Setup) -> Sheet {
   // Whenever the table and the notices put the area off, the generator is running and warm, and it
@@ -189,8 +174,8 @@ pub fn make(rotation: Rotation, announcements: [Announcement], setup: Setup) -> 
   Sheet {
     setup,
     fuel: :refuelled(fuel.plan(planned, generator.tank, generator.rate)),
-    unknown: gaps.unannounced(grid.stretches, period),
-    unlisted: gaps.unlisted(grid.stretches, days, rotation, setup.includes_lower),
+    unknown: blind_times.unknown(grid.stretches, period),
+    unlisted: blind_times.unlisted(grid.stretches, days, rotation, setup.includes_lower),
     stretches: grid.stretches,
     slots: grid.slots,
     outages: grid.outages,
@@ -312,7 +297,7 @@ pub fn Sheet.with_diesel(
   claim result.fuel is :ordered(plan, _, blind) and every minute: Int {
     covers(blind, minute)
       == (result.setup.period().from <= minute < plan.until
-        and is_blind(rotation, announcements, result.setup, minute))
+        and is_blind(rotation, announcements, result.setup.includes_lower, minute))
   }
 
   (period, generator, read_at) = (@setup.period(), @setup.generator, diesel.reading.at)
@@ -332,14 +317,19 @@ pub fn Sheet.with_diesel(
   track = fills.plan(Course(diesel, followed, generator.rate, now, end), generator.tank)
   history: History = if is_too_old {
     :too_long
-  } else if has_gap_since(read_at, grid.stretches, rotation, @setup) {
-    :has_gaps
+  } else if is_any_blind_since(read_at, grid.stretches, rotation, @setup) {
+    :partly_blind
   } else {
     :known
   }
 
   plan = Plan(track, period.to, @runs.last()?.to else period.to)
-  blind = gaps_in(Span { from: period.from, to: plan.until }, grid.stretches, rotation, @setup)
+  blind = blind_times.within(
+    Span { from: period.from, to: plan.until },
+    grid.stretches,
+    rotation,
+    @setup.includes_lower,
+  )
   Sheet { ..self, fuel: :ordered(plan, history, blind) }
 }
 
@@ -358,33 +348,17 @@ fn runs_to_follow(off: [Span], on_sheet: [Span], generator: Generator) -> List<S
 }
 
 // Whether any time from then until the first day is unknown, or not in the table.
-fn has_gap_since(time: Int, stretches: [Stretch], rotation: Rotation, setup: Setup) -> Bool {
+fn is_any_blind_since(time: Int, stretches: [Stretch], rotation: Rotation, setup: Setup) -> Bool {
   if time >= setup.period().from { return false }
-  not gaps_in(Span { from: time, to: setup.period().from }, stretches, rotation, setup).is_empty()
+  not blind_times.within(
+    Span { from: time, to: setup.period().from },
+    stretches,
+    rotation,
+    setup.includes_lower,
+  ).is_empty()
 }
 
-// Returns the parts of the span that are unknown, or not in the table.
-fn gaps_in(span: Span, stretches: [Stretch], rotation: Rotation, setup: Setup) -> List<Span> {
-  claim every minute: Int {
-    covers(result, minute)
-      == (span.has(minute) and any part in stretches {
-        part.span.has(minute)
-          and (part.stage is none or any day: DayNumber {
-            day * 1440 <= minute < (day + 1) * 1440
-              and is_unlisted(rotation, part.stage, day, setup.includes_lower)
-          })
-      })
-  }
-
-  first_day = clock.day_of(span.from)
-  days = clock.days_from(first_day, clock.day_of(span.to - 1) + 1 - first_day)
-  unlisted = gaps.unlisted(stretches, days, rotation, setup.includes_lower)
-  prove every day: DayNumber {
-    if day * 1440 < span.to and span.from < (day + 1) * 1440 { days[day - first_day] == day }
-  }
-
-  gaps.unannounced(stretches, span) + unlisted.filter_map(it => it.within(span))
-}
+pub fn Sheet.blind(self) -> List<Span> { @unknown + @unlisted }
 
 pub fn Sheet.plan(self) -> read Plan? {
   claim if @fuel is :ordered(plan, _, _) { result == plan } else { result is none }
@@ -415,9 +389,9 @@ pub fn Sheet.blind_from(self) -> Int? {
   :ordered(plan, history, blind) = @fuel else return none
   has_levels = history != :too_long and plan.track.course.diesel.reading.at < plan.until
   ends = @setup.period().to
-  if not has_levels or blind.any(gap => gap.has(ends - 1)) { return none }
-  prove every gap in blind { covers(blind, gap.from) }
-  blind.map(gap => gap.from).filter(from => from >= ends).min()
+  if not has_levels or blind.any(it => it.has(ends - 1)) { return none }
+  prove every span in blind { covers(blind, span.from) }
+  blind.map(it => it.from).filter(from => from >= ends).min()
 }
 
 // It's none if there's a reading.

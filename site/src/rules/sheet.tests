@@ -1,3 +1,4 @@
+import time
 import ./fuel { Tank }
 import ./helpers { at, during }
 import ./rotation { Slot }

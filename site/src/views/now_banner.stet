@@ -13,7 +13,7 @@ pub view NowBanner(sheet: Sheet, now: Int) {
     <span class="chip shade shade-{stage_shade(part.stage)}">{stage_text(part.stage)}</span>
     <p>
       <b>{grid_text(sheet, now)}</b>
-      " {generator_text(sheet, now)}{gap_text(sheet, now)}{deadline_text(sheet, now)}"
+      " {generator_text(sheet, now)}{blind_text(sheet, now)}{deadline_text(sheet, now)}"
     </p>
     <time>"{clock.moment_text(now)} SAST"</time>
   </section>
@@ -42,9 +42,9 @@ fn generator_text(sheet: Sheet, now: Int) -> Text {
   "{start} the generator at {later_text(run.from, now)}, {wait}."
 }
 
-// The next run isn't certain to be the next if there's a gap in what's known before it.
-fn gap_text(sheet: Sheet, now: Int) -> Text {
-  starts = (sheet.unknown + sheet.unlisted).map(gap => gap.from)
+// The next run isn't certain to be the next if a blind time comes before it.
+fn blind_text(sheet: Sheet, now: Int) -> Text {
+  starts = sheet.blind().map(it => it.from)
   from = starts.filter(it => it > now).min() else return ""
   if sheet.runs.any(run => run.to > now and run.from <= from) { return "" }
   " Outages are unknown from {later_text(from, now)}."

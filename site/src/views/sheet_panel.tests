@@ -13,7 +13,7 @@ fn open_monday() -> test_tabs.BrowserTab {
   tab
 }
 
-test "the copied text has the runs, the refuelling, the gaps, the warnings and the changes" {
+test "the copied text has the runs, the refuelling, blind times, warnings and changes" {
   tab = open_monday()
   tab.click("Copy")
   expect tab.copied() == """

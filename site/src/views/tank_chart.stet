@@ -19,7 +19,7 @@ fn extent(sheet: Sheet) -> Span {
 }
 
 fn hatched(sheet: Sheet) -> List<Span> {
-  if sheet.fuel is :ordered(_, _, blind) { blind } else { sheet.unknown + sheet.unlisted }
+  if sheet.fuel is :ordered(_, _, blind) { blind } else { sheet.blind() }
 }
 
 // Returns each corner of the line, as a minute and the litres in the tank.
@@ -94,11 +94,11 @@ pub view TankChart(sheet: Sheet) {
     <span class="level" style.top="{percent(tank.capacity - tank.reserve, tank.capacity)}%">
       "Reserve" <small>{litres_text(tank.reserve)}</small>
     </span>
-    for gap in hatched(sheet) key gap.from {
+    for blind in hatched(sheet) key blind.from {
       <div
         class="bar blind"
-        style.left="{percent(gap.from - span.from, span.minutes())}%"
-        style.width="{percent(gap.minutes(), span.minutes())}%"
+        style.left="{percent(blind.from - span.from, span.minutes())}%"
+        style.width="{percent(blind.minutes(), span.minutes())}%"
       ></div>
     }
     for day in first_day..first_day + day_count key day {

@@ -1,13 +1,15 @@
 // The times that the sheet can't speak for. They're shown, so that they don't pass for quiet ones.
+// A minute is *unknown* if no notice covers it, and *unlisted* if its stage needs a list that the
+// table lacks that day, which the page calls "Not in the table". It's *blind* if it's either.
 import time { DayNumber }
 import ./clock
 import ./outages
 import ./rotation { Rotation }
 import ./spans { Span, are_apart, covers }
-import ./timeline { Stage, Stretch }
+import ./timeline { Announcement, Stage, Stretch, stage_at }
 
 // Returns the parts of the period that have no announced stage.
-pub fn unannounced(stretches: [Stretch], period: Span) -> List<Span> {
+pub fn unknown(stretches: [Stretch], period: Span) -> List<Span> {
   claim every minute: Int {
     covers(result, minute)
       == (period.has(minute)
@@ -39,7 +41,7 @@ pub spec fn is_unlisted(
 }
 
 // The minute is on this day, and its stage needs a list that the table lacks.
-pub spec fn is_gap(
+pub spec fn is_unlisted_at(
   stretches: [Stretch],
   day: DayNumber,
   rotation: Rotation,
@@ -60,8 +62,9 @@ pub fn unlisted(
 ) -> List<Span> {
   claim are_apart(result, 0)
   claim every minute: Int {
-    covers(result, minute)
-      == any day in days { is_gap(stretches, day, rotation, includes_lower, minute) }
+    covers(result, minute) == any day in days {
+      is_unlisted_at(stretches, day, rotation, includes_lower, minute)
+    }
   }
 
   var found = List<Span>()
@@ -79,7 +82,7 @@ fn unlisted_on(
   includes_lower: Bool,
 ) -> List<Span> {
   claim every minute: Int {
-    covers(result, minute) == is_gap(stretches, day, rotation, includes_lower, minute)
+    covers(result, minute) == is_unlisted_at(stretches, day, rotation, includes_lower, minute)
   }
 
   var found = List<Span>()
@@ -101,4 +104,44 @@ fn lacks_rows(rotation: Rotation, stage: Stage, day: DayNumber, includes_lower: 
   }
 
   false
+}
+
+pub spec fn is_blind(
+  rotation: Rotation,
+  announcements: [Announcement],
+  includes_lower: Bool,
+  minute: Int,
+) -> Bool {
+  spec stage = stage_at(announcements, minute)
+  stage is none or any day: DayNumber {
+    day * 1440 <= minute < (day + 1) * 1440 and is_unlisted(rotation, stage, day, includes_lower)
+  }
+}
+
+// Returns the parts of the span that are blind.
+pub fn within(
+  span: Span,
+  stretches: [Stretch],
+  rotation: Rotation,
+  includes_lower: Bool,
+) -> List<Span> {
+  claim every minute: Int {
+    covers(result, minute)
+      == (span.has(minute) and any part in stretches {
+        part.span.has(minute)
+          and (part.stage is none or any day: DayNumber {
+            day * 1440 <= minute < (day + 1) * 1440
+              and is_unlisted(rotation, part.stage, day, includes_lower)
+          })
+      })
+  }
+
+  first_day = clock.day_of(span.from)
+  days = clock.days_from(first_day, clock.day_of(span.to - 1) + 1 - first_day)
+  not_in_table = unlisted(stretches, days, rotation, includes_lower)
+  prove every day: DayNumber {
+    if day * 1440 < span.to and span.from < (day + 1) * 1440 { days[day - first_day] == day }
+  }
+
+  unknown(stretches, span) + not_in_table.filter_map(it => it.within(span))
 }
