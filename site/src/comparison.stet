@@ -25,8 +25,8 @@ pub fn since_previous(rotation: Rotation, notices: [Notice], after: Sheet) -> Co
   if notices.size < 2 { return none }
   earlier = desk.announcements_in(notices[..notices.size - 1])
   var before = sheet.make(rotation, earlier, after.setup)
-  if after.plan() is some(plan) {
-    before = before.with_diesel(rotation, earlier, plan.track.course.diesel, plan.track.course.now)
+  if after.forecast() is some(forecast) {
+    before = before.with_diesel(rotation, earlier, forecast.diesel(), forecast.planned_at())
   }
 
   compare(rotation, before, after)

@@ -314,14 +314,14 @@ test "the history is partly blind just when some time before the first day is" (
   (long, from) = (site.long_sheet(), site.diesel.reading.at)
   is_any_blind =
     (long.unknown + long.unlisted).any(it => max(it.from, from) < min(it.to, march("6 00:00")))
-  expect (site.sheet().fuel is :ordered(_, :partly_blind, _)) == is_any_blind
+  expect (site.sheet().forecast()?.history == :partly_blind) == is_any_blind
 }
 
 test "the blind times are a longer sheet's, as far as this one looks" (seed: u64) {
   site = draw_site(seed)
   (long, seen) = (site.long_sheet(), Span { from: march("6 00:00"), to: site.looks_until() })
-  expect site.sheet().fuel is :ordered(_, _, blind)
-    and blind == (long.unknown + long.unlisted).filter_map(it => it.within(seen))
+  expect site.sheet().forecast()?.blind
+    == (long.unknown + long.unlisted).filter_map(it => it.within(seen))
 }
 
 test "the first blind time past the sheet is warned of, unless it ends in one" (seed: u64) {

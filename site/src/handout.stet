@@ -30,8 +30,9 @@ pub fn basis(sheet: Sheet, newest_issued: Int?) -> Text {
 }
 
 fn start_text(sheet: Sheet) -> Text {
-  plan = sheet.plan() else return "{litres_text(sheet.setup.generator.tank.level)} in the tank."
-  (reading, now) = (plan.track.course.diesel.reading, plan.track.course.now)
+  forecast =
+    sheet.forecast() else return "{litres_text(sheet.setup.generator.tank.level)} in the tank."
+  (reading, now) = (forecast.reading(), forecast.planned_at())
   "a reading of {litres_text(reading.litres)} on {clock.moment_text(reading.at)}. "
     + "Planned on {clock.moment_text(now)}."
 }

@@ -169,7 +169,7 @@ test "a reading during a run counts from then, and one at its end leaves it with
 test "a reading is followed for 31 days before the first day, and no longer" {
   for time in ["2027-02-28 18:00", "2027-01-29 00:00"] {
     earlier = usual().read(1200, times.at(time))
-    expect earlier.notes() == usual_notes and earlier.sheet().fuel is :ordered(_, :partly_blind, _)
+    expect earlier.notes() == usual_notes and earlier.sheet().forecast()?.history == :partly_blind
   }
 
   too_old = usual().read(1200, times.at("2027-01-28 23:59"))

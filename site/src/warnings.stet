@@ -4,8 +4,9 @@ import ./example
 import ./rows { short_text }
 import ./rules/clock
 import ./rules/coverage
+import ./rules/forecast { max_reading_days }
 import ./rules/rotation { Rotation, lacks_hour }
-import ./rules/sheet { Sheet, max_reading_days }
+import ./rules/sheet { Sheet }
 import ./table_facts
 
 // A sheet looks a day beyond its ends. A run that goes half that far may go on further still.
@@ -111,19 +112,20 @@ pub fn about_diesel(sheet: Sheet) -> List<Text> {
   claim result.any(it => it.starts_with("The diesel runs short. "))
     == (sheet.plan() is some(plan) and not plan.shorts.is_empty())
   claim result.any(it => it.starts_with("The diesel may not last: "))
-    == (sheet.blind_from() is not none)
+    == (sheet.forecast() is some(made) and made.blind_from() is not none)
 
-  :ordered(plan, history, _) = sheet.fuel else return []
+  made = sheet.forecast() else return []
+  plan = made.plan
   var found = List<Text>()
   if plan.shorts.first() is some(first) {
     found.push("The diesel runs short. {short_text(first, plan)}")
   }
 
-  if sheet.blind_from() is some(from) {
+  if made.blind_from() is some(from) {
     found.push("The diesel may not last: outages are unknown from {clock.moment_text(from)}.")
   }
 
-  match history {
+  match made.history {
     :known => {}
     :partly_blind => found.push(
       "The level may be lower than shown, since some time since the reading is unknown "
@@ -137,7 +139,7 @@ pub fn about_diesel(sheet: Sheet) -> List<Text> {
 
   prove every warning in found {
     (not warning.starts_with("The diesel runs short. ") or not plan.shorts.is_empty())
-      and (not warning.starts_with("The diesel may not last: ") or sheet.blind_from() is not none)
+      and (not warning.starts_with("The diesel may not last: ") or made.blind_from() is not none)
   } by {
     are_told_apart(warning)
   }

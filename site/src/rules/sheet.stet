@@ -1,29 +1,20 @@
 // The whole pipeline, from a table and announcements to a run sheet.
-import ./blind_times { is_blind, is_unlisted }
+import ./blind_times { is_unlisted }
 import ./clock
-import ./course { Course }
 import ./diesel { Diesel }
-import ./fills { Track }
+import ./forecast { Forecast }
 import ./fuel { Fueling }
 import ./grid { grid_for, is_off }
-import ./orders { Plan, has_order_at }
+import ./orders { Plan }
 import ./outages { is_shed }
 import ./rotation { DatedSlot, Rotation, falls_on }
 import ./runs
-import ./setup { Generator, Setup, is_served_at }
+import ./setup { Setup, is_served_at }
 import ./spans { Span, are_apart, covers }
-import ./supplier { Supplier }
 import ./timeline { Announcement, Stretch, stage_at }
 
-pub const max_reading_days = 31
-const days_followed_after = 14
-
-// What's known of the time between the reading and the first day.
-pub type History = known | partly_blind | too_long
-
 // Without a reading there's a Fueling for each run, and with one there's a plan of orders.
-// `blind` is what's unknown or not in the table, from the first day until as far as the plan looks.
-pub type Fuel = refuelled(List<Fueling>) | ordered(Plan, History, blind: List<Span>)
+pub type Fuel = refuelled(List<Fueling>) | ordered(Forecast)
 
 // `runs` has each run that touches the period, whole.
 // The slots, outages and `nearby_runs` are all those within its reach.
@@ -184,47 +175,8 @@ pub fn make(rotation: Rotation, announcements: [Announcement], setup: Setup) -> 
   }
 }
 
-// All that fills.plan and Course.new claim holds of the track, with the figures that were entered,
-// through each of the sheet's runs and for two weeks after it.
-spec fn is_followed(sheet: Sheet, track: Track, diesel: Diesel, now: Int) -> Bool {
-  spec generator = sheet.setup.generator
-  spec end = if sheet.fuel is :ordered(_, :too_long, _) {
-    diesel.reading.at
-  } else {
-    sheet.setup.period().to + 14 * 1440
-  }
-
-  track.tank == generator.tank
-    and are_apart(track.course.runs, 0)
-    and track.course == Course(diesel, track.course.runs, generator.rate, now, end)
-    and every run in sheet.runs {
-      any whole in track.course.runs { whole.contains(run) }
-    }
-}
-
-// The sheet's last run isn't over by this time, or no order that's placed after its days could have
-// come. Neither depends on what's booked, or on the clock.
-spec fn looks_at(sheet: Sheet, supplier: Supplier, time: Int) -> Bool {
-  (any run in sheet.runs { time < run.to }) or every start: Int {
-    time < start or not supplier.allows(start, sheet.setup.period().to)
-  }
-}
-
-// As far as the plan looks, every fill that the levels count is listed, and so is a Short for every
-// minute that ends below the reserve.
-spec fn accounts_for(plan: Plan) -> Bool {
-  every index, level in plan.track.levels {
-    spec time = plan.track.course.diesel.reading.at + index
-    if time < plan.until {
-      (not level.is_filled or has_order_at(plan.orders, time))
-        and (plan.track.after(index) < plan.track.tank.reserve)
-          == any short in plan.shorts { short.span.has(time) }
-    }
-  }
-}
-
 // Returns the same sheet, with its fuel planned from a reading. It takes the table and the
-// announcements that the sheet was made from, since the tank is followed beyond the sheet's days.
+// announcements that the sheet was made from.
 pub fn Sheet.with_diesel(
   take self,
   rotation: Rotation,
@@ -234,165 +186,38 @@ pub fn Sheet.with_diesel(
 ) -> Sheet {
   // Nothing but the fuel changes, so no run does.
   claim identical(result, Sheet { ..old self, fuel: result.fuel })
-  claim result.fuel is :ordered(plan, history, _)
-    and (history == :too_long) == (diesel.reading.at < result.setup.period().from - 31 * 1440)
-    and is_followed(result, plan.track, diesel, now)
-    and accounts_for(plan)
 
-  // The plan looks just as far as the sheet should, and the tank is followed for all of that time.
-  claim result.fuel is :ordered(plan, _, _) and every time: Int {
-    (time < plan.until) == looks_at(result, diesel.supplier, time)
-  }
-
-  claim result.fuel is :ordered(plan, history, _)
-    and (history == :too_long or plan.until <= plan.track.course.end())
-
-  // Each delivery and Short that begins by then is listed, and no later one. That takes in each
-  // listed order's time, so it has a row once it's booked.
-  claim result.fuel is :ordered(plan, _, _)
-    and (every short in plan.shorts { short.span.from < plan.until })
-    and (every order in plan.orders { order.fill.from < plan.until })
-    and every delivery in diesel.deliveries {
-      (diesel.reading.at < delivery.at < plan.until)
-        == any arrival in plan.arrivals { arrival.delivery == delivery }
-    }
-
-  // A fill is listed just when its deadline is before the sheet ends.
-  spec sheet_ends = result.setup.period().to
-  claim result.fuel is :ordered(plan, _, _)
-    and (every order in plan.orders { order.deadline < sheet_ends })
-    and every index, level in plan.track.levels {
-      spec time = diesel.reading.at + index
-      if level.is_filled and diesel.supplier.deadline(time) < sheet_ends {
-        has_order_at(plan.orders, time)
-      }
-    }
+  // All that forecast.make claims holds of this sheet's runs and setup.
+  claim result.fuel is :ordered(made)
+    and made == forecast.make(rotation, announcements, result.setup, result.runs, diesel, now)
 
   // No run is shown to end below the reserve without a Short.
-  claim result.fuel is :ordered(plan, _, _) and every index, run in result.runs {
+  claim result.fuel is :ordered(made) and every index, run in result.runs {
     if result.left_by(index) is some(left) and left < result.setup.generator.tank.reserve {
-      any short in plan.shorts { short.span.has(run.to - 1) }
+      any short in made.plan.shorts { short.span.has(run.to - 1) }
     }
   }
 
-  // The tank is also followed through the outages before and after the sheet's days.
-  claim result.fuel is :ordered(plan, _, _)
-    and every minute in diesel.reading.at..plan.track.course.end() {
-      if is_off(rotation, announcements, result.setup, minute) {
-        is_served_at(plan.track.course.runs, minute, result.setup.generator)
-      }
-    }
-
-  // No fill, listed or not, is planned during an outage or its cool-down, even if that outage ended
-  // before the reading.
-  spec cool_down = result.setup.generator.cool_down
-  claim result.fuel is :ordered(plan, _, _) and every index, level in plan.track.levels {
-    spec start = diesel.reading.at + index
-    not level.is_filled or every minute in start - cool_down..start + diesel.supplier.fill_minutes {
-      not is_off(rotation, announcements, result.setup, minute)
-    }
-  }
-
-  // The blind times are the minutes that are unknown or not in the table, as far as it looks.
-  claim result.fuel is :ordered(plan, _, blind) and every minute: Int {
-    covers(blind, minute)
-      == (result.setup.period().from <= minute < plan.until
-        and is_blind(rotation, announcements, result.setup.includes_lower, minute))
-  }
-
-  (period, generator, read_at) = (@setup.period(), @setup.generator, diesel.reading.at)
-  is_too_old = read_at < period.from - max_reading_days * clock.minutes_a_day
-  first_day = if is_too_old {
-    @setup.first_day
-  } else {
-    min(clock.day_of(read_at), @setup.first_day)
-  }
-
-  end_day = @setup.first_day + @setup.day_count + days_followed_after
-  grid = grid_for(rotation, announcements, @setup, first_day, end_day - first_day)
-  followed = runs_to_follow(grid.outages, @runs, generator)
-
-  // A reading that's too old isn't followed at all, so it gives no levels and no fills.
-  end = if is_too_old { read_at } else { clock.midnight(end_day) }
-  track = fills.plan(Course(diesel, followed, generator.rate, now, end), generator.tank)
-  history: History = if is_too_old {
-    :too_long
-  } else if is_any_blind_since(read_at, grid.stretches, rotation, @setup) {
-    :partly_blind
-  } else {
-    :known
-  }
-
-  plan = Plan(track, period.to, @runs.last()?.to else period.to)
-  blind = blind_times.within(
-    Span { from: period.from, to: plan.until },
-    grid.stretches,
-    rotation,
-    @setup.includes_lower,
-  )
-  Sheet { ..self, fuel: :ordered(plan, history, blind) }
+  planned = forecast.make(rotation, announcements, @setup, @runs, diesel, now)
+  Sheet { ..self, fuel: :ordered(planned) }
 }
 
-// The runs for these outages, which take in the whole of each run that's on the sheet.
-fn runs_to_follow(off: [Span], on_sheet: [Span], generator: Generator) -> List<Span> {
-  claim are_apart(result, 0)
-  claim every run in on_sheet {
-    any whole in result { whole.contains(run) }
-  }
+// It's none without a reading.
+pub fn Sheet.forecast(self) -> read Forecast? {
+  claim if @fuel is :ordered(made) { result == made } else { result is none }
 
-  claim every minute: Int {
-    if covers(off, minute) { is_served_at(result, minute, generator) }
-  }
-
-  spans.join(runs.plan(off, generator.join, generator.warm_up, generator.cool_down) + on_sheet, 0)
+  if @fuel is :ordered(made) { made } else { none }
 }
-
-// Whether any time from then until the first day is unknown, or not in the table.
-fn is_any_blind_since(time: Int, stretches: [Stretch], rotation: Rotation, setup: Setup) -> Bool {
-  if time >= setup.period().from { return false }
-  not blind_times.within(
-    Span { from: time, to: setup.period().from },
-    stretches,
-    rotation,
-    setup.includes_lower,
-  ).is_empty()
-}
-
-pub fn Sheet.blind(self) -> List<Span> { @unknown + @unlisted }
 
 pub fn Sheet.plan(self) -> read Plan? {
-  claim if @fuel is :ordered(plan, _, _) { result == plan } else { result is none }
+  claim if @fuel is :ordered(made) { result == made.plan } else { result is none }
 
-  if @fuel is :ordered(plan, _, _) { plan } else { none }
+  if @fuel is :ordered(made) { made.plan } else { none }
 }
 
-pub fn Sheet.needs_new_reading(self) -> Bool { @fuel is :ordered(_, :too_long, _) }
+pub fn Sheet.needs_new_reading(self) -> Bool { @forecast()?.history == :too_long }
 
-// Returns the first minute past the sheet's days that its levels take for quiet, though it's
-// unknown or not in the table. It's none if the sheet's own last minute is one, since that has a
-// row.
-pub fn Sheet.blind_from(self) -> Int? {
-  spec sheet_ends = @setup.period().to
-  claim (result is not none)
-    == (@fuel is :ordered(plan, history, blind)
-      and history != :too_long
-      and plan.track.course.diesel.reading.at < plan.until
-      and not covers(blind, sheet_ends - 1)
-      and any minute: Int { minute >= sheet_ends and covers(blind, minute) })
-
-  claim if result is some(first) and @fuel is :ordered(_, _, blind) {
-    first >= sheet_ends
-      and covers(blind, first)
-      and every minute in sheet_ends..first { not covers(blind, minute) }
-  }
-
-  :ordered(plan, history, blind) = @fuel else return none
-  has_levels = history != :too_long and plan.track.course.diesel.reading.at < plan.until
-  ends = @setup.period().to
-  if not has_levels or blind.any(it => it.has(ends - 1)) { return none }
-  prove every span in blind { covers(blind, span.from) }
-  blind.map(it => it.from).filter(from => from >= ends).min()
-}
+pub fn Sheet.blind(self) -> List<Span> { @unknown + @unlisted }
 
 // It's none if there's a reading.
 pub fn Sheet.fueling(self, index: Size) -> Fueling? {
@@ -410,11 +235,11 @@ pub fn Sheet.burned_in(self, run: Span) -> Int {
 // Returns none if the run ends by the reading, or the reading is too old.
 pub fn Sheet.left_by(self, index: Size) -> Int? {
   claim if @fuel is :refuelled(steps) { result == steps[index].left }
-  claim if @fuel is :ordered(plan, _, _) { result == plan.track.level_at(@runs[index].to) }
+  claim if @fuel is :ordered(made) { result == made.plan.track.level_at(@runs[index].to) }
 
   match @fuel {
     :refuelled(steps) => steps[index].left
-    :ordered(plan, _, _) => plan.track.level_at(@runs[index].to)
+    :ordered(made) => made.plan.track.level_at(@runs[index].to)
   }
 }
 
@@ -428,6 +253,6 @@ pub fn Sheet.litres_burned(self) -> Int { @runs.sum(run => @burned_in(run)) }
 pub fn Sheet.litres_added(self) -> Int {
   match @fuel {
     :refuelled(steps) => steps.sum(step => step.added())
-    :ordered(plan, _, _) => plan.litres_ordered()
+    :ordered(made) => made.plan.litres_ordered()
   }
 }

@@ -2,6 +2,7 @@ import time
 import ./fuel { Tank }
 import ./helpers { at, during }
 import ./rotation { Slot }
+import ./setup { Generator }
 import ./timeline { Stage }
 
 const generator = Generator {

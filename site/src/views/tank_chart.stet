@@ -18,15 +18,13 @@ fn extent(sheet: Sheet) -> Span {
   }
 }
 
-fn hatched(sheet: Sheet) -> List<Span> {
-  if sheet.fuel is :ordered(_, _, blind) { blind } else { sheet.blind() }
-}
+fn hatched(sheet: Sheet) -> List<Span> { sheet.forecast()?.blind else sheet.blind() }
 
 // Returns each corner of the line, as a minute and the litres in the tank.
 fn corners(sheet: Sheet) -> List<(Int, Int)> {
   match sheet.fuel {
     :refuelled(steps) => refuelled_corners(sheet, steps)
-    :ordered(plan, _, _) => tracked_corners(plan.track, extent(sheet))
+    :ordered(forecast) => tracked_corners(forecast.plan.track, extent(sheet))
   }
 }
 
@@ -47,12 +45,11 @@ fn refuelled_corners(sheet: Sheet, steps: [Fueling]) -> List<(Int, Int)> {
 }
 
 // The line turns where a run starts or stops, where fuel comes, and where the tank empties. It has
-// nothing from before the reading.
+// nothing from before the reading, and needs a forecast that has levels.
 fn tracked_corners(track: Track, span: Span) -> List<(Int, Int)> {
   course = track.course
   (first, end) =
     (max(course.index_of(span.from), 0), min(course.index_of(span.to), track.levels.size))
-  if first >= end { return [] }
   var found: List<(Int, Int)> = [(course.time_of(first), max(track.levels[first].litres, 0))]
   for index in first + 1..end {
     (before, level) = (max(track.after(index - 1), 0), max(track.levels[index].litres, 0))
@@ -69,13 +66,13 @@ fn tracked_corners(track: Track, span: Span) -> List<(Int, Int)> {
 fn percent(part: Int, whole: Int) -> F64 { F64(part) * 100.0 / F64(whole) }
 
 pub view TankChart(sheet: Sheet) {
-  (span, tank) = (extent(sheet), sheet.setup.generator.tank)
-  points = corners(sheet)
-
-  if points.is_empty() {
+  if sheet.forecast() is some(forecast) and not forecast.has_levels() {
     <p class="muted tank-note">"The reading gives no levels for these days."</p>
     return
   }
+
+  (span, tank) = (extent(sheet), sheet.setup.generator.tank)
+  points = corners(sheet)
 
   // With a reading, the chart goes on past the sheet's days.
   first_day = sheet.setup.first_day
