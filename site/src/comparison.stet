@@ -9,7 +9,7 @@ import ./rules/rotation { Rotation }
 import ./rules/sheet { Sheet }
 import ./rules/spans { total_minutes }
 
-// Each of the numbers is how much more the sheet has now. `refuelling` is empty unless the first
+// Each of the numbers is how much more the sheet has now. `fuel_news` is empty unless the first
 // refuelling has moved, or with a reading, the first deadline or the first Short.
 pub data Comparison {
   changes: List<Change>,
@@ -17,7 +17,7 @@ pub data Comparison {
   litres: Int,
   unknown: Int,
   unlisted: Int,
-  refuelling: Text,
+  fuel_news: Text,
 }
 
 // Compares the sheet with the same one without the last of its notices, which are oldest first.
@@ -98,7 +98,7 @@ fn compare(rotation: Rotation, before: Sheet, after: Sheet) -> Comparison {
     litres: after.litres_burned() - before.litres_burned(),
     unknown: total_minutes(after.unknown) - total_minutes(before.unknown),
     unlisted: total_minutes(after.unlisted) - total_minutes(before.unlisted),
-    refuelling: if before.plan() is some(was) and after.plan() is some(plan) {
+    fuel_news: if before.plan() is some(was) and after.plan() is some(plan) {
       orders_text(was, plan)
     } else {
       refuelling_text(first_refuelling(before), first_refuelling(after))

@@ -1,17 +1,15 @@
 // Everything that the manager has entered, which is all that the page saves.
 import json { Json }
 import ./reading/notice
-import ./rules/diesel { Delivery, Diesel, TankReading, Time }
+import ./rules/clock { Time }
+import ./rules/diesel { Delivery, Diesel, TankReading }
 import ./rules/fuel { Litres }
 import ./rules/rotation { Rotation }
 import ./rules/setup { DayCount, FirstDay, Generator, Setup }
 import ./rules/supplier { Supplier }
 import ./rules/timeline { Announcement, Stage, stage_at }
 
-// A minute before the year 2100 or so.
-pub type Issued = Int where 0 <= it <= 70_000_000
-
-pub data Notice { key id: Int, issued: Issued, text: Text, is_example: Bool = false }
+pub data Notice { key id: Int, issued: Time, text: Text, is_example: Bool = false }
 Notice is Json
 
 pub fn Notice.reading(self) -> notice.Reading { notice.read(@text, @issued) }
@@ -81,7 +79,7 @@ pub fn announcements_in(notices: [Notice]) -> List<Announcement> {
 }
 
 // An example that's given other words is no longer one.
-pub fn Notice.corrected(self, issued: Issued, text: Str) -> Notice {
+pub fn Notice.corrected(self, issued: Time, text: Str) -> Notice {
   // It keeps its place among the notices that were issued with it.
   claim result.id == @id and result.issued == issued and result.text == text
 
@@ -152,7 +150,7 @@ pub fn Desk.set_table(edit self, text: Str) {
   if text != @table { (@table, @includes_lower) = (text, none) }
 }
 
-pub fn Desk.add_notice(edit self, issued: Issued, text: Str) {
+pub fn Desk.add_notice(edit self, issued: Time, text: Str) {
   claim @notices == old @notices + [Notice { id: @next_id - 1, issued, text }]
 
   // It wins a tie with any notice on the desk, and its id isn't one that Undo could bring back.

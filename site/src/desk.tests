@@ -9,7 +9,7 @@ data Draft { issued: Few, stage: Few, from: Few, hours: Few, has_second_period: 
 type Step = paste(Draft) | correct(which: u8, Draft) | remove(which: u8) | undo | start_over
 type Steps = List<Step> where it.size <= 12
 
-fn Draft.time_of_issue(self) -> Issued { march("1 08:00") + @issued }
+fn Draft.time_of_issue(self) -> Time { march("1 08:00") + @issued }
 
 // Returns each period's stage, and its first and last hour. A second one overrides the first.
 fn Draft.periods(self) -> List<(Int, Int, Int)> {

@@ -63,7 +63,7 @@ fn change_lines(last_change: Comparison?) -> List<Text> {
   change = last_change else return []
   var lines: List<Text> = ["Since the previous notice: {change.summary()}"]
   lines.extend(change.changes.map(it => "{verdict_text(it.verdict)}: {change_text(it)}"))
-  if change.refuelling != "" { lines.push(change.refuelling) }
+  if change.fuel_news != "" { lines.push(change.fuel_news) }
   lines
 }
 

@@ -385,13 +385,13 @@ fn expect_the_models_changes(site: Site) {
   expect compared.unknown == site.unknown().count(it => it) - previous.unknown().count(it => it)
 
   (was_due, due) = (site.first_refuelling(before), site.first_refuelling(after))
-  expect (compared.refuelling == "") == (was_due == due)
+  expect (compared.fuel_news == "") == (was_due == due)
   if was_due != due {
-    expect compared.refuelling.contains(
+    expect compared.fuel_news.contains(
       due.map(it => "now due by {clock.moment_text(it)},") else "No refuelling is needed now."
     )
     expect due is none
-      or compared.refuelling.contains(
+      or compared.fuel_news.contains(
         was_due.map(it => "not {clock.moment_text(it)}.") else "none was needed"
       )
   }

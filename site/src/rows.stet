@@ -18,25 +18,26 @@ pub table Kind | label: Str {
   unlisted     | "Not in the table"
 }
 
-// A row that isn't a run has a `note` in place of the figures that follow it. `number` is a run's
-// number, or a delivery's id.
+// A row that isn't a run has a `note` in place of the figures that follow it.
 pub data Row {
   kind: Kind,
   from: Int,
   to: Int,
   note: Text = "",
   litres: Int = 0,
-  number: Int = 0,
+  run_number: Int? = none,
+  delivery_id: Int? = none,
   outages: List<Text> = [],
   left: Int? = none,
 }
 
 pub Row is fields.Fields
 
-pub fn Row.id(self) -> Text { "{@kind.name} {@from} {@number}" }
+// Only deliveries can be of one kind and in the same minute.
+pub fn Row.id(self) -> Text { "{@kind.name} {@from} {@delivery_id else 0}" }
 
 pub fn Row.title(self) -> Text {
-  if @kind == :run { "Run {@number}" } else { @kind.label }
+  if @run_number is some(number) { "Run {number}" } else { @kind.label }
 }
 
 pub fn litres_text(litres: Int) -> Text { "{litres.with_commas()} L" }
@@ -182,7 +183,7 @@ fn run_row(sheet: Sheet, index: Size) -> Row {
     from: run.from,
     to: run.to,
     litres: sheet.burned_in(run),
-    number: index + 1,
+    run_number: index + 1,
     outages: sheet.outages_in(run).map(clock.times_text),
     left: sheet.left_by(index),
   }
@@ -217,7 +218,7 @@ fn delivery_row(arrival: Arrival) -> Row {
     to: due,
     note: "{litres_text(litres)} on {clock.moment_text(due)}.{spare}",
     litres: litres - arrival.spare,
-    number: arrival.delivery.id,
+    delivery_id: arrival.delivery.id,
   }
 }
 

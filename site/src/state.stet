@@ -3,12 +3,12 @@ import storage
 import widgets/dialog
 import widgets/toasts
 import ./comparison { Comparison }
-import ./desk { Desk, Issued, Notice }
+import ./desk { Desk, Notice }
 import ./example
 import ./reading/table
 import ./rules/changes { Change }
-import ./rules/clock
-import ./rules/diesel { Delivery, TankReading, Time }
+import ./rules/clock { Time }
+import ./rules/diesel { Delivery, TankReading }
 import ./rules/fuel { Litres, LitresAnHour, Tank }
 import ./rules/runs { CoolDownMinutes, JoinMinutes, WarmUpMinutes }
 import ./rules/setup { DayCount, FirstDay, Generator }
@@ -56,7 +56,7 @@ pub live run_sheet: Sheet? = match @entered.diesel() {
 
 pub live sheet_warnings: List<Text> = @table_warnings
   + @notice_warnings
-  + warnings.about_fuel(@entered)
+  + warnings.about_example_fuel(@entered)
   + (@run_sheet.map(it => warnings.about_runs(it) + warnings.about_diesel(it)) else [])
 
 pub live last_change: Comparison? = if @run_sheet is some(after) {
@@ -79,7 +79,7 @@ pub fn set_area(area: Int?) { @saved.change(it => it.area = area) }
 
 pub fn confirm_lower_stages(answer: Bool) { @saved.change(it => it.includes_lower = answer) }
 
-pub fn add_notice(issued: Issued, text: Text) { @saved.change(it => it.add_notice(issued, text)) }
+pub fn add_notice(issued: Time, text: Text) { @saved.change(it => it.add_notice(issued, text)) }
 
 pub fn put_notice(notice: Notice) { @saved.change(it => it.put_notice(notice)) }
 

@@ -43,7 +43,7 @@ pub fn about_hours(rotation: Rotation) -> List<Text> {
 }
 
 // With the example's table, the whole sheet is already marked as made up.
-pub fn about_fuel(entered: Desk) -> List<Text> {
+pub fn about_example_fuel(entered: Desk) -> List<Text> {
   if entered.table == example.table or not example.has_its_fuel(entered.generator) { return [] }
   ["This sheet uses the made-up example's fuel figures."]
 }
@@ -97,8 +97,10 @@ pub fn about_runs(sheet: Sheet) -> List<Text> {
   found
 }
 
-// Each of the diesel's warnings is known by its first words, which differ by their 12th letter.
-proof fn are_told_apart(warning: Str) {
+// The claims below know a warning by its first words, so they need no other to start with those.
+// The prover sees that two openings differ only once it's shown a letter where they do. The 5th
+// tells "The diesel" from "The level" and "The reading", and the 12th tells "runs" from "may".
+proof fn openings_differ(warning: Str) {
   claim if warning.starts_with("The diesel runs short. ") {
     warning[4] == 'd' and warning[11] == 'r'
   }
@@ -141,7 +143,7 @@ pub fn about_diesel(sheet: Sheet) -> List<Text> {
     (not warning.starts_with("The diesel runs short. ") or not plan.shorts.is_empty())
       and (not warning.starts_with("The diesel may not last: ") or made.blind_from() is not none)
   } by {
-    are_told_apart(warning)
+    openings_differ(warning)
   }
 
   found

@@ -9,6 +9,9 @@ const minutes_ahead_of_utc = 120
 // The end of whatever lasts until further notice. It's some 2,000 years away.
 pub const forever = 1_000_000_000
 
+// A time that's saved, which is a minute before the year 2100 or so.
+pub type Time = Int where 0 <= it <= 70_000_000
+
 pub type MinuteOfDay = Int where 0 <= it < minutes_a_day
 
 // Monday is 1.

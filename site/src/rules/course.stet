@@ -1,6 +1,7 @@
 // Lays out the time from the reading a minute at a time: what's burned, what's delivered, and
 // whether a fill is possible. None of that depends on the tank's level.
-import ./diesel { Diesel, Time }
+import ./clock { Time }
+import ./diesel { Diesel }
 import ./fuel { LitresAnHour, litres_for }
 import ./spans { Span, are_apart, covers }
 

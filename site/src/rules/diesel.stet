@@ -1,10 +1,8 @@
 // What the manager knows of her diesel: what was in the tank, what comes, and who brings it.
 import json { Json }
+import ./clock { Time }
 import ./fuel { Litres }
 import ./supplier { Supplier }
-
-// A minute before the year 2100 or so.
-pub type Time = Int where 0 <= it <= 70_000_000
 
 pub data TankReading { at: Time, litres: Litres }
 TankReading is Json

@@ -16,7 +16,7 @@ pub view ChangesPanel(comparison: Comparison, notice_count: Int) {
         </li>
       }
     </ul>
-    if comparison.refuelling != "" { <p class="refuelling">{comparison.refuelling}</p> }
+    if comparison.fuel_news != "" { <p class="refuelling">{comparison.fuel_news}</p> }
   </section>
 }
 

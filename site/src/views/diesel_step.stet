@@ -1,8 +1,8 @@
 // The tank's reading, the deliveries, and the supplier's terms.
 import icons { Icon }
 import ../rows { litres_text }
-import ../rules/clock
-import ../rules/diesel { Delivery, TankReading, Time }
+import ../rules/clock { Time }
+import ../rules/diesel { Delivery, TankReading }
 import ../rules/fuel { Litres }
 import ../rules/supplier { Supplier }
 import ../state

@@ -2,8 +2,7 @@
 import time { TimeOfDay }
 import widgets/dialog
 import ../rows { litres_text }
-import ../rules/clock { NearDate }
-import ../rules/diesel { Time }
+import ../rules/clock { NearDate, Time }
 import ../rules/fuel { Litres }
 import ../state
 import ./step { Warning }
