@@ -114,7 +114,6 @@ pub fn make(
 
   // It says that it has levels just when the track has one for some minute that it looks at.
   claim result.has_levels() == (plan.track.levels.size > 0 and diesel.reading.at < plan.until)
-  claim result.has_levels() == (result.history != :too_long and diesel.reading.at < plan.until)
 
   // Each delivery and Short that begins by then is listed, and no later one. That takes in each
   // listed order's time, so it has a row once it's booked.
@@ -215,7 +214,8 @@ fn is_any_blind_since(time: Int, stretches: [Stretch], rotation: Rotation, setup
 // It's none if the sheet's own last minute is blind, since that has a row.
 pub fn Forecast.blind_from(self) -> Int? {
   claim (result is not none)
-    == (@has_levels()
+    == (@history != :too_long
+      and @reading().at < @plan.until
       and not covers(@blind, @sheet_ends - 1)
       and any minute: Int { minute >= @sheet_ends and covers(@blind, minute) })
 
