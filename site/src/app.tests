@@ -1,4 +1,4 @@
-import test_tabs { css, open_blank_tab, open_tab }
+import test_tabs { css, open_blank_tab, open_tab, wait }
 import ./example
 import ./rules/diesel { TankReading }
 import ./helpers { open_with, paste_notice, read_desk, runs_shown, small_desk, totals_shown }
@@ -57,6 +57,60 @@ test "a first visit shows the example" {
 
   // On the 1st, Stage 1 takes the areas in order from midnight, so the seventh slot is area 7's.
   expect runs_shown(tab)[0].starts_with("Run 1 | Mon 1 Mar 11:50 | 14:30")
+}
+
+const readme_table = """
+  Day          1  2
+  Stage 1
+  00:00-06:00  1  2
+  06:00-12:00  2  3
+  12:00-18:00  3  4
+  18:00-00:00  4  1
+  Stage 2
+  00:00-06:00  3  4
+  06:00-12:00  4  1
+  12:00-18:00  1  2
+  18:00-00:00  2  3
+  """
+
+const readme_notice =
+  "Stage 1 from 00:00 today until 05:00 on Tuesday. Thereafter, Stage 2 until further notice."
+
+test "README.md's steps give its sheet, on whatever day they're taken" {
+  set_time_limit(120s)
+  tab = open_blank_tab()
+  wait(each(0h, 100h))
+  tab.visit("/")
+  tab.click("Clear the example")
+  tab.click("Paste table")
+  tab.type(css("textarea"), readme_table)
+  tab.click("Use this table")
+  tab.type("Your area", "3")
+  tab.click("Yes, Stage 3 also sheds 1 and 2")
+  tab.click("Paste a notice")
+  tab.type(css("textarea"), readme_notice)
+  tab.type("Issued on", "2027-03-01")
+  tab.type("Issued at", "00:00")
+  expect tab.count(css("dialog .statements li")) == 2
+  tab.click("Save notice")
+  tab.click("Edit fuel")
+  tab.type("Litres an hour", "60")
+  tab.type("Tank size, litres", "1000")
+  tab.type("Litres before run 1", "900")
+  tab.type("Reserve, litres", "100")
+  tab.click("Save fuel")
+  expect tab.texts(css(".slider b")) == ["10 min", "0 min", "1 h 30 min"]
+  tab.type("First day", "2027-03-01")
+  if tab.is_visible("Go") { tab.click("Go") }
+  tab.type("Days", "2")
+  expect runs_shown(tab) == [
+    "Run 1 | Mon 1 Mar 11:50 | 18:00 | 12:00–18:00 | 6 h 10 min | 370 L | 530 L",
+    "Run 2 | Tue 2 Mar 05:50 | 12:00 | 06:00–12:00 | 6 h 10 min | 370 L | 160 L",
+    "Run 3 | Tue 2 Mar 17:50 | Wed 00:00 | 18:00–00:00 | 6 h 10 min | 370 L | 630 L",
+  ]
+  expect tab.texts(css(".note-row"))
+    == ["Refuel. Add 840 L to fill the tank, after run 2 and before Tue 2 Mar 17:50."]
+  expect totals_shown(tab).contains("| 1,110 L |") and tab.count(css(".warning-note")) == 0
 }
 
 test "the example says that it's one, even in a copy, and clearing it keeps what was pasted" {
